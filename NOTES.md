@@ -1,0 +1,14 @@
+# Notes
+
+## Open questions
+- **How exact is an "exact phrase"?** For now it's the same whole words in the same order, whatever their case and the punctuation between them. So "may by order" finds "may, by Order", and a phrase can run past a full stop inside a section.
+- **Which of two acts of one year is older?** For now, the one that comes first in the caller's list.
+- **Should the earliest use name a section?** For now it names the oldest act that uses the phrase, since acts are all that the wavelet tree records.
+
+## Rules that must always hold
+1. The ranking is what I'd get by counting the phrase in every act, with ties going to the older act.
+2. A phrase never runs from one section into the next, or from one act into the next.
+3. Limiting the years removes acts from the list, and doesn't change the counts or the order of the rest.
+4. No act older than the earliest use has the phrase.
+5. The acts that share two phrases are all those that use both, and no others.
+6. A common phrase doesn't keep me waiting: no question visits each occurrence.
