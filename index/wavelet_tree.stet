@@ -1,0 +1,111 @@
+// A wavelet tree holds a list of numbers, and says which of them occur in a span of the list, and
+// how often, without reading that span.
+//
+// Each row holds one bit of every value, highest bit first, and so splits each branch's values into
+// a lower and an upper half. The rows are laid out as in a wavelet matrix: the next row has all the
+// lower halves and then all the upper ones. Opening a branch then takes just two lookups, and no
+// table of where each branch starts.
+
+import ./bit_row { BitRow }
+import ./span { Span }
+
+// `rows[n]` holds bit `n` of each value, so the root's row is the last.
+pub type WaveletTree { rows: List<Row> }
+
+type Row { bits: BitRow, zeros: u32 }
+
+// A value, and the number of times that it occurs.
+pub data Tally { value: u32, count: u32 }
+
+// The 2^height values from `lowest` up. Their occurrences are at `span` in row `height - 1`.
+type Branch { lowest: u32, height: u32, span: Span }
+
+pub fn WaveletTree.new(take values: List<u32>) -> WaveletTree {
+  require values.size <= u32.max_value()
+
+  height = (values.max() else 0).bit_width()
+  var rows = List<Row>(), next = List<u32>.filled(values.size, 0)
+  for bit in reverse 0..height {
+    bits = BitRow.new(values.chunks(64).map(chunk => gather_bits(chunk, bit)))
+    zeros = u32(values.size) - bits.ones_before(u32(values.size))
+    rows.push(Row { bits, zeros })
+    if bit > 0 {
+      partition(values, bit, zeros, edit next)
+      swap(edit values, edit next)
+    }
+  }
+
+  rows.reverse()
+  WaveletTree { rows }
+}
+
+// Packs one bit of each value into a word.
+fn gather_bits(values: [u32], bit: Int) -> u64 {
+  require values.size <= 64, 0 <= bit < 32
+
+  var word: u64 = 0
+  for at, value in values { word |= u64((value >> bit) & 1) << at }
+  word
+}
+
+// Copies the values in which `bit` is 0 and then the rest, keeping each group in its order.
+fn partition(values: [u32], bit: Int, zeros: u32, edit out: [u32]) {
+  require 0 <= bit < 32
+
+  var next_zero = 0, next_one = Int(zeros)
+  for value in values {
+    one = Int((value >> bit) & 1)
+    out[next_zero + one * (next_one - next_zero)] = value  // A branch here can't be predicted.
+    next_zero += 1 - one
+    next_one += one
+  }
+}
+
+// Returns the `limit` values that occur most in `span`, commonest first, and lowest first in a tie.
+pub fn WaveletTree.most_frequent(self, span: Span, limit: Size) -> List<Tally> {
+  var found = List<Tally>(), waiting = Heap<Branch>()
+  if not span.is_empty() { waiting.push(@root(span), opens_before) }
+  while found.size < limit and waiting.pop(opens_before) is some(branch) {
+    if branch.height == 0 {
+      found.push(branch.tally())
+      continue
+    }
+
+    for half in @halves(branch) {
+      if not half.span.is_empty() { waiting.push(half, opens_before) }
+    }
+  }
+
+  found
+}
+
+// No value in a branch is commoner than the whole branch, or lower than its lowest. So when a leaf
+// comes first in this order, it outranks every value in the branches that are still waiting.
+fn opens_before(a: Branch, b: Branch) -> Bool {
+  (a.span.length(), b.lowest) > (b.span.length(), a.lowest)
+}
+
+fn WaveletTree.root(self, span: Span) -> Branch {
+  Branch { lowest: 0, height: u32(@rows.size), span }
+}
+
+// Splits a branch into its lower and upper values.
+inline fn WaveletTree.halves(self, branch: Branch) -> [Branch; 2] {
+  height = branch.height - 1
+  row = @rows[height]
+  Span { start, end } = branch.span
+  ones_to_start = row.bits.ones_before(start)
+  ones_to_end = row.bits.ones_before(end)
+  lower = Span { start: start - ones_to_start, end: end - ones_to_end }
+  upper = Span { start: row.zeros + ones_to_start, end: row.zeros + ones_to_end }
+  [
+    Branch { lowest: branch.lowest, height, span: lower },
+    Branch { lowest: branch.lowest | (u32(1) << height), height, span: upper },
+  ]
+}
+
+fn Branch.tally(self) -> Tally {
+  require @height == 0
+
+  Tally { value: @lowest, count: @span.length() }
+}
