@@ -1,0 +1,89 @@
+// Splits text into words. Sections and phrases both go through here, so they always agree on what
+// a word is.
+
+import unicode
+
+// A sign is a word by itself, since "£5" and "5%" aren't the same phrase. A gap separates words.
+type Kind = letter | digit | sign | invisible | gap
+
+const plain_bytes = ascii_set_where(c => c is 'a'..='z' | '0'..='9')
+
+// Calls `visit` with each word, in the one spelling that stands for all the ways of typing it.
+pub inline fn each_word(text: Str, visit: fn(Str)) {
+  var at: Size = 0
+  while at < text.size {
+    // Most words are in lowercase ASCII and end at a space, and those need no more work.
+    plain_end = text.skip(at, plain_bytes)
+    if text.get(plain_end) == ' ' {
+      if plain_end > at { visit(text[at..plain_end]) }
+      at = plain_end + 1
+      continue
+    }
+
+    (first, size) = text.decode_char(at) else panic("a word ended inside a character")
+    var end = at + size
+    match kind_of(first) {
+      :letter | :digit => {
+        end = word_end(text, at)
+        visit(usual_spelling(text[at..end]))
+      }
+      :sign => visit(text[at..end])
+      :invisible | :gap => {}
+    }
+
+    at = end
+  }
+}
+
+fn word_end(text: Str, start: Size) -> Size {
+  var end = start, last = Kind.gap
+  while text.decode_char(end) is some((c, size)) {
+    kind = kind_of(c)
+    match kind {
+      :letter | :digit => last = kind
+      :invisible => {}
+      :sign => break
+      :gap => {
+        (next, _) = text.decode_char(end + size) else break
+        if not joins(last, c, kind_of(next)) { break }
+      }
+    }
+
+    end += size
+  }
+
+  end
+}
+
+// Whether a mark is part of a word. Without this, "500 pounds" would be found in "1,500 pounds".
+table joins(before: Kind, mark: Char, after: Kind) -> Bool {
+  :digit  | '.' or ','  | :digit  => true
+  :letter | '\'' or '’' | :letter => true
+  _       | _           | _       => false
+}
+
+fn kind_of(c: Char) -> Kind {
+  match c {
+    'a'..='z' | 'A'..='Z' => :letter
+    '0'..='9' => :digit
+    '$' | '%' | '&' | '§' => :sign
+    '\u{200b}' => :gap  // The zero-width space is invisible, but it's still a space.
+    else => if Int(c) < 128 { :gap } else { kind_of_category(unicode.category(c)) }
+  }
+}
+
+table kind_of_category(category: unicode.Category) -> Kind {
+  :uppercase_letter or :lowercase_letter or :titlecase_letter => :letter
+  :modifier_letter or :other_letter => :letter
+  :nonspacing_mark or :spacing_mark or :enclosing_mark => :letter
+  :decimal_number or :letter_number or :other_number => :digit
+  :currency_symbol                  => :sign
+  :format                           => :invisible
+  else                              => :gap
+}
+
+fn usual_spelling(word: Str) -> Text {
+  if word.is_ascii() { return word.lower_ascii() }
+  visible = word.char_list().filter(c => kind_of(c) is not :invisible)
+  unicode.name_key(Text.from_chars(visible)).replace("’", "'")
+}
