@@ -8,6 +8,12 @@ type Kind = letter | digit | sign | invisible | gap
 
 const plain_bytes = ascii_set_where(c => c is 'a'..='z' | '0'..='9')
 
+pub fn split(text: Str) -> List<Text> {
+  var words = List<Text>()
+  each_word(text, word => words.push(word))
+  words
+}
+
 // Calls `visit` with each word, in the one spelling that stands for all the ways of typing it.
 pub inline fn each_word(text: Str, visit: fn(Str)) {
   var at: Size = 0

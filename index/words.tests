@@ -1,10 +1,6 @@
-fn split(text: Str) -> Text {
-  var words = List<Text>()
-  each_word(text, word => words.push(word))
-  words.join("|")
-}
+fn shown(text: Str) -> Text { split(text).join("|") }
 
-test split {
+test shown {
   ""                                => ""
   " ;\n— "                          => ""
   "The Minister may, by ORDER,"     => "the|minister|may|by|order"
@@ -17,15 +13,15 @@ test split {
 }
 
 test "case and the way that an accent was typed don't count, but the accent does" {
-  expect split("ARRÊTÉ") == split("arre\u{302}te\u{301}")
-  expect split("STRASSE oﬃcer") == split("Straße officer")
-  expect split("arrêté") != split("arrete")
+  expect shown("ARRÊTÉ") == shown("arre\u{302}te\u{301}")
+  expect shown("STRASSE oﬃcer") == shown("Straße officer")
+  expect shown("arrêté") != shown("arrete")
 }
 
 test "any two texts with a space between them have the words of each" (a: Text, b: Text) {
-  expect split("{a} {b}") == [split(a), split(b)].filter(part => not part.is_empty()).join("|")
+  expect shown("{a} {b}") == [shown(a), shown(b)].filter(part => not part.is_empty()).join("|")
 }
 
 test "the shortcut at a space gives what the full rules give at a tab" (parts: List<Text>) {
-  expect split(parts.join(" ")) == split(parts.join(" ").replace(" ", "\t"))
+  expect shown(parts.join(" ")) == shown(parts.join(" ").replace(" ", "\t"))
 }
