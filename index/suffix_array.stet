@@ -38,6 +38,8 @@ fn sort_into(text: [u32], edit order: [u32]) {
   if text.is_empty() { return }
   bounds = bucket_bounds(text)
   valleys = sort_stretches(text, bounds, edit order)
+
+  // allow(may-not-terminate): each level at least halves the text, so there are at most 31.
   sort_valleys(text, edit order[..valleys], edit order[valleys..])
 
   // Move the sorted valleys to the ends of their buckets. None moves left, so none is overwritten.
