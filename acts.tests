@@ -1,0 +1,58 @@
+fn act(year: Int, take sections: List<Text>) -> Act {
+  Act { title: "Act of {year}", year, sections }
+}
+
+fn years_and_counts(hits: [Hit]) -> List<(Int, Int)> { hits.map(hit => (hit.year, Int(hit.count))) }
+
+fn harbour_laws() -> Index {
+  Index.new([
+    act(1990, ["Harbour dues are payable.", "The harbour dues, and the ferry tolls."]),
+    act(1850, ["HARBOUR DUES; harbour dues"]),
+    act(1920, ["harbour dues harbour dues harbour dues", "ferry tolls, ferry tolls"]),
+    act(1801, ["The harbour master collects dues and ferry tolls."]),
+    act(2004, ["No harbour dues."]),
+  ])
+}
+
+test "acts are ranked by their counts, and a tie goes to the older" {
+  index = harbour_laws()
+  ranking = index.top_acts("harbour dues", 10)
+  expect years_and_counts(ranking) == [(1920, 3), (1850, 2), (1990, 2), (2004, 1)]
+  expect ranking[0] == Hit { act: 2, title: "Act of 1920", year: 1920, count: 3 }
+  expect index.count("harbour dues") == 8
+  limit = each(0..=4)
+  expect index.top_acts("harbour dues", limit) == ranking[..limit]
+}
+
+test "a tie within one year goes to the act that was listed first" {
+  index = Index.new([act(1900, ["toll"]), act(1900, ["toll"]), act(1899, ["toll"])])
+  expect index.top_acts("toll", 3).map(hit => hit.act) == [2, 0, 1]
+}
+
+test "a phrase doesn't cross into the next section or act, whatever is typed between its words" {
+  index = Index.new([act(1900, ["pay the", "toll at"]), act(1901, ["once"])])
+  gap = each(" ", "\n", "\u{0}", " \u{0} ", " 0 ")
+  expect index.count("the{gap}toll") == 0 and index.count("at{gap}once") == 0
+  expect index.count("pay the") == 1 and index.count("toll at") == 1
+}
+
+test "only whole words match, and uses may overlap" {
+  index = Index.new([act(1900, ["that that that contract of 1,500 pounds"])])
+  expect index.count("that that") == 2
+  expect index.count(each("act", "contract o", "500 pounds", "that unheard")) == 0
+}
+
+test "an index may have no acts, no sections or no words" {
+  index = Index.new(each(List<Act>(), [act(1900, [])], [act(1900, ["", "..."])]))
+  expect index.top_acts("toll", 5).is_empty()
+}
+
+test "a phrase with no words is refused" {
+  expect harbour_laws().top_acts(each("", " ", "; —"), 5) fails NoWords {}
+}
+
+test "too many words and sections are refused" {
+  laws = [act(1900, ["one two", "three"])]
+  expect build(laws, 5).count("three") == 1
+  expect build(laws, 4) fails TooLarge { limit: 4 }
+}

@@ -1,0 +1,82 @@
+// Compares the package with counting by hand. The laws are drawn as lists of words and only then
+// typed out, so the model shares nothing with the package, not even the way that it splits words.
+
+import acts { Act, Hit, Index }
+import random { Rng }
+
+data Law { title: Text, year: Int, sections: List<List<Text>> }
+
+// With few words and years, long phrases recur and ties are common.
+const few_words: List<Text> = ["the", "the", "of", "of", "act", "acts", "1,500", "arrêté"]
+
+fn any_words(edit rng: Rng, size: Size) -> List<Text> {
+  List.filled_by(size, _ => few_words[rng.below(few_words.size)])
+}
+
+fn any_phrase(edit rng: Rng) -> List<Text> { any_words(edit rng, 1 + rng.below(4)) }
+
+fn any_year(edit rng: Rng) -> Int { 1900 + rng.below(12) }
+
+fn any_laws(edit rng: Rng) -> List<Law> {
+  List.filled_by(rng.below(40), number => Law {
+    title: "Law {number}",
+    year: any_year(edit rng),
+    sections: List.filled_by(rng.below(5), _ => any_words(edit rng, rng.below(20))),
+  })
+}
+
+fn typed(edit rng: Rng, words: [Text]) -> Text {
+  var text = ""
+  for word in words {
+    text.add(if rng.chance(0.2) { word.upper_ascii() } else { word })
+    text.add([" ", " ", ", ", ".\n", " (", "—"][rng.below(6)])
+  }
+
+  text
+}
+
+fn index_of(edit rng: Rng, laws: [Law]) -> Index {
+  Index.new(laws.map(law => Act {
+    title: law.title,
+    year: law.year,
+    sections: law.sections.map(words => typed(edit rng, words)),
+  }))
+}
+
+fn Law.count(self, phrase: [Text]) -> Size {
+  var count: Size = 0
+  for words in @sections {
+    for at in 0..words.size { count += Int(words[at..].starts_with(phrase)) }
+  }
+
+  count
+}
+
+fn users_oldest_first(laws: [Law], phrase: [Text]) -> List<Hit> {
+  var hits = List<Hit>()
+  for act, law in laws {
+    count = law.count(phrase)
+    if count > 0 {
+      hits.push(Hit { act, title: law.title, year: law.year, count })
+    }
+  }
+
+  hits.sorted_by(hit => (hit.year, hit.act))
+}
+
+fn plain_ranking(laws: [Law], phrase: [Text]) -> List<Hit> {
+  users_oldest_first(laws, phrase).sorted_by(hit => (-hit.count, hit.year, hit.act))
+}
+
+test "the ranking equals counting the phrase in every act" (seed: u32) {
+  var rng = random.new(seed)
+  laws = any_laws(edit rng)
+  index = index_of(edit rng, laws)
+  for _ in 0..10 {
+    phrase = any_phrase(edit rng)
+    limit = rng.below(laws.size + 2)
+    ranking = plain_ranking(laws, phrase)
+    expect index.top_acts(typed(edit rng, phrase), limit) == ranking.first_items(limit)
+    expect index.count(typed(edit rng, phrase)) == ranking.sum(hit => hit.count)
+  }
+}
