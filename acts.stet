@@ -17,6 +17,9 @@ import ./index/wavelet_tree { Tally, WaveletTree }
 // An act has a `title`, a `year` and a list of `sections`. Only the sections are searched.
 pub type Act = catalog.Act
 
+// The years from `first` to `last`, including both. `Years { first: 1950 }` is 1950 and later.
+pub type Years = catalog.Years
+
 // An act that uses a phrase `count` times. `act` is its position in the list given to `Index.new`.
 pub data Hit { act: Size, title: Str, year: Int, count: Size }
 
@@ -69,8 +72,9 @@ fn document_array(positions: [u32], act_ends: [Size]) -> List<u32> {
 pub fn Index.count(self, phrase: Str) -> Size fails NoWords { @find(phrase).length() }
 
 // Returns up to `limit` acts that use the phrase, most uses first, and oldest first in a tie.
-pub fn Index.top_acts(self, phrase: Str, limit: Size) -> List<Hit> fails NoWords {
-  @tree.most_frequent(@find(phrase), limit).map(tally => @hit(tally))
+pub fn Index.top_acts(self, phrase: Str, limit: Size, years: Years = Years {}) -> List<Hit>
+    fails NoWords {
+  @tree.most_frequent(@find(phrase), @catalog.passed_in(years), limit).map(tally => @hit(tally))
 }
 
 fn Index.find(self, phrase: Str) -> Span fails NoWords {

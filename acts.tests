@@ -29,6 +29,13 @@ test "a tie within one year goes to the act that was listed first" {
   expect index.top_acts("toll", 3).map(hit => hit.act) == [2, 0, 1]
 }
 
+test "the years narrow the ranking before the limit does" {
+  index = harbour_laws()
+  expect years_and_counts(index.top_acts("harbour dues", 1, Years { first: 1921 })) == [(1990, 2)]
+  expect years_and_counts(index.top_acts("harbour dues", 9, Years { last: 1850 })) == [(1850, 2)]
+  expect index.top_acts("harbour dues", 9, Years { first: 1990, last: 1850 }).is_empty()
+}
+
 test "a phrase doesn't cross into the next section or act, whatever is typed between its words" {
   index = Index.new([act(1900, ["pay the", "toll at"]), act(1901, ["once"])])
   gap = each(" ", "\n", "\u{0}", " \u{0} ", " 0 ")

@@ -62,9 +62,11 @@ fn partition(values: [u32], bit: Int, zeros: u32, edit out: [u32]) {
 }
 
 // Returns the `limit` values that occur most in `span`, commonest first, and lowest first in a tie.
-pub fn WaveletTree.most_frequent(self, span: Span, limit: Size) -> List<Tally> {
+// Only the values in `wanted` are considered.
+pub fn WaveletTree.most_frequent(self, span: Span, wanted: Span, limit: Size) -> List<Tally> {
   var found = List<Tally>(), waiting = Heap<Branch>()
-  if not span.is_empty() { waiting.push(@root(span), opens_before) }
+  root = @root(span)
+  if root.may_hold(wanted) { waiting.push(root, opens_before) }
   while found.size < limit and waiting.pop(opens_before) is some(branch) {
     if branch.height == 0 {
       found.push(branch.tally())
@@ -72,7 +74,7 @@ pub fn WaveletTree.most_frequent(self, span: Span, limit: Size) -> List<Tally> {
     }
 
     for half in @halves(branch) {
-      if not half.span.is_empty() { waiting.push(half, opens_before) }
+      if half.may_hold(wanted) { waiting.push(half, opens_before) }
     }
   }
 
@@ -102,6 +104,12 @@ inline fn WaveletTree.halves(self, branch: Branch) -> [Branch; 2] {
     Branch { lowest: branch.lowest, height, span: lower },
     Branch { lowest: branch.lowest | (u32(1) << height), height, span: upper },
   ]
+}
+
+// Whether a wanted value could occur in this branch. For a leaf, that's whether one does.
+fn Branch.may_hold(self, wanted: Span) -> Bool {
+  end = Int(@lowest) + (Int(1) << @height)
+  not @span.is_empty() and max(@lowest, wanted.start) < min(end, Int(wanted.end))
 }
 
 fn Branch.tally(self) -> Tally {

@@ -11,26 +11,35 @@ fn any_span(edit rng: random.Rng, size: Int) -> Span {
   Span { start: min(a, b), end: max(a, b) }
 }
 
-// Counts each value in the span by reading all of it, and lists them lowest first.
-fn plain_tallies(values: [u32], span: Span) -> List<Tally> {
-  sorted = values[span.start..span.end].sorted()
+// A range of values, which is often all of them.
+fn any_wanted(edit rng: random.Rng, values: [u32]) -> Span {
+  if rng.chance(0.4) { return Span { start: 0, end: u32.max_value() } }
+  any_span(edit rng, (values.max() else 0).saturating_add(2))
+}
+
+// Counts each wanted value in the span by reading all of it, and lists them lowest first.
+fn plain_tallies(values: [u32], span: Span, wanted: Span) -> List<Tally> {
+  sorted = values[span.start..span.end].filter(it => wanted.start <= it < wanted.end).sorted()
   sorted.chunks_by(value => value).map(run => Tally { value: run[0], count: u32(run.size) })
 }
 
 test "the commonest values come first, and the lower one wins a tie" {
   tree = WaveletTree.new([5, 2, 7, 5, 2, 0, 7, 7])
-  found = tree.most_frequent(Span { start: 0, end: 8 }, 3)
+  found = tree.most_frequent(Span { start: 0, end: 8 }, Span { start: 0, end: 8 }, 3)
   expect found.map(tally => (tally.value, tally.count)) == [(7, 3), (2, 2), (5, 2)]
 }
 
 test "an empty tree has no values" {
-  expect WaveletTree.new([]).most_frequent(Span { start: 0, end: 0 }, 3).is_empty()
+  expect WaveletTree.new([])
+    .most_frequent(Span { start: 0, end: 0 }, Span { start: 0, end: 8 }, 3)
+    .is_empty()
 }
 
 test "the most frequent values are those found by counting" (seed: u32, limit: u8) {
   var rng = random.new(seed)
   values = any_values(edit rng)
   span = any_span(edit rng, values.size)
-  ranked = plain_tallies(values, span).sorted_by(tally => (-Int(tally.count), tally.value))
-  expect WaveletTree.new(values).most_frequent(span, limit) == ranked.first_items(limit)
+  wanted = any_wanted(edit rng, values)
+  ranked = plain_tallies(values, span, wanted).sorted_by(tally => (-Int(tally.count), tally.value))
+  expect WaveletTree.new(values).most_frequent(span, wanted, limit) == ranked.first_items(limit)
 }

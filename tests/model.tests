@@ -1,7 +1,7 @@
 // Compares the package with counting by hand. The laws are drawn as lists of words and only then
 // typed out, so the model shares nothing with the package, not even the way that it splits words.
 
-import acts { Act, Hit, Index }
+import acts { Act, Hit, Index, Years }
 import random { Rng }
 
 data Law { title: Text, year: Int, sections: List<List<Text>> }
@@ -16,6 +16,15 @@ fn any_words(edit rng: Rng, size: Size) -> List<Text> {
 fn any_phrase(edit rng: Rng) -> List<Text> { any_words(edit rng, 1 + rng.below(4)) }
 
 fn any_year(edit rng: Rng) -> Int { 1900 + rng.below(12) }
+
+// The ends may be in the wrong order, and then no year is within them.
+fn any_years(edit rng: Rng) -> Years {
+  Years { first: any_year(edit rng) - 3, last: any_year(edit rng) + 3 }
+}
+
+fn only_in(years: Years, hits: [Hit]) -> List<Hit> {
+  hits.filter(hit => years.first <= hit.year <= years.last)
+}
 
 fn any_laws(edit rng: Rng) -> List<Law> {
   List.filled_by(rng.below(40), number => Law {
@@ -78,5 +87,18 @@ test "the ranking equals counting the phrase in every act" (seed: u32) {
     ranking = plain_ranking(laws, phrase)
     expect index.top_acts(typed(edit rng, phrase), limit) == ranking.first_items(limit)
     expect index.count(typed(edit rng, phrase)) == ranking.sum(hit => hit.count)
+  }
+}
+
+test "limiting the years only removes acts from the ranking" (seed: u32) {
+  var rng = random.new(seed)
+  laws = any_laws(edit rng)
+  index = index_of(edit rng, laws)
+  for _ in 0..10 {
+    phrase = any_phrase(edit rng)
+    years = any_years(edit rng)
+    limit = rng.below(laws.size + 2)
+    rest = only_in(years, plain_ranking(laws, phrase))
+    expect index.top_acts(phrase.join(" "), limit, years) == rest.first_items(limit)
   }
 }
