@@ -77,6 +77,11 @@ pub fn Index.top_acts(self, phrase: Str, limit: Size, years: Years = Years {}) -
   @tree.most_frequent(@find(phrase), @catalog.passed_in(years), limit).map(tally => @hit(tally))
 }
 
+// Returns the oldest act that uses the phrase, or none if no act of those years does.
+pub fn Index.earliest_use(self, phrase: Str, years: Years = Years {}) -> Hit? fails NoWords {
+  @hit(try @tree.lowest(@find(phrase), @catalog.passed_in(years)))
+}
+
 fn Index.find(self, phrase: Str) -> Span fails NoWords {
   words = @vocabulary.look_up(phrase) else return empty_span
   if words.is_empty() { fail NoWords {} }

@@ -36,6 +36,13 @@ test "the years narrow the ranking before the limit does" {
   expect index.top_acts("harbour dues", 9, Years { first: 1990, last: 1850 }).is_empty()
 }
 
+test "the earliest use is in the oldest act of the years asked for" {
+  index = harbour_laws()
+  expect index.earliest_use("harbour dues")?.year == 1850
+  expect index.earliest_use("harbour dues", Years { first: 1851 })?.year == 1920
+  expect index.earliest_use("harbour dues", Years { last: 1849 }) is none
+}
+
 test "a phrase doesn't cross into the next section or act, whatever is typed between its words" {
   index = Index.new([act(1900, ["pay the", "toll at"]), act(1901, ["once"])])
   gap = each(" ", "\n", "\u{0}", " \u{0} ", " 0 ")
@@ -52,10 +59,14 @@ test "only whole words match, and uses may overlap" {
 test "an index may have no acts, no sections or no words" {
   index = Index.new(each(List<Act>(), [act(1900, [])], [act(1900, ["", "..."])]))
   expect index.top_acts("toll", 5).is_empty()
+  expect index.earliest_use("toll") is none
 }
 
 test "a phrase with no words is refused" {
-  expect harbour_laws().top_acts(each("", " ", "; —"), 5) fails NoWords {}
+  index = harbour_laws()
+  blank = each("", " ", "; —")
+  expect index.top_acts(blank, 5) fails NoWords {}
+  expect index.earliest_use(blank) fails NoWords {}
 }
 
 test "too many words and sections are refused" {

@@ -87,6 +87,21 @@ fn opens_before(a: Branch, b: Branch) -> Bool {
   (a.span.length(), b.lowest) > (b.span.length(), a.lowest)
 }
 
+// Returns the lowest wanted value that occurs in `span`. Only a branch that straddles an end of
+// `wanted` can be a dead end, so this opens at most two branches in each row.
+pub fn WaveletTree.lowest(self, span: Span, wanted: Span) -> Tally? {
+  var waiting: List<Branch> = [@root(span)]
+  while waiting.pop() is some(branch) {
+    if not branch.may_hold(wanted) { continue }
+    if branch.height == 0 { return branch.tally() }
+    [lower, upper] = @halves(branch)
+    waiting.push(upper)
+    waiting.push(lower)
+  }
+
+  none
+}
+
 fn WaveletTree.root(self, span: Span) -> Branch {
   Branch { lowest: 0, height: u32(@rows.size), span }
 }

@@ -43,3 +43,11 @@ test "the most frequent values are those found by counting" (seed: u32, limit: u
   ranked = plain_tallies(values, span, wanted).sorted_by(tally => (-Int(tally.count), tally.value))
   expect WaveletTree.new(values).most_frequent(span, wanted, limit) == ranked.first_items(limit)
 }
+
+test "the lowest value is the one found by counting" (seed: u32) {
+  var rng = random.new(seed)
+  values = any_values(edit rng)
+  span = any_span(edit rng, values.size)
+  wanted = any_wanted(edit rng, values)
+  expect WaveletTree.new(values).lowest(span, wanted) == plain_tallies(values, span, wanted).first()
+}

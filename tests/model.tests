@@ -102,3 +102,16 @@ test "limiting the years only removes acts from the ranking" (seed: u32) {
     expect index.top_acts(phrase.join(" "), limit, years) == rest.first_items(limit)
   }
 }
+
+test "no act older than the earliest use has the phrase" (seed: u32) {
+  var rng = random.new(seed)
+  laws = any_laws(edit rng)
+  index = index_of(edit rng, laws)
+  for _ in 0..10 {
+    phrase = any_phrase(edit rng)
+    years = any_years(edit rng)
+    users = users_oldest_first(laws, phrase)
+    expect index.earliest_use(phrase.join(" ")) == users.first()
+    expect index.earliest_use(phrase.join(" "), years) == only_in(years, users).first()
+  }
+}
