@@ -23,6 +23,9 @@ pub type Years = catalog.Years
 // An act that uses a phrase `count` times. `act` is its position in the list given to `Index.new`.
 pub data Hit { act: Size, title: Str, year: Int, count: Size }
 
+// An act that uses two phrases, with the number of times that it uses each.
+pub data SharedHit { act: Size, title: Str, year: Int, first_count: Size, second_count: Size }
+
 // The phrase was empty, or had only spaces and punctuation, which aren't indexed.
 pub data NoWords {}
 
@@ -80,6 +83,16 @@ pub fn Index.top_acts(self, phrase: Str, limit: Size, years: Years = Years {}) -
 // Returns the oldest act that uses the phrase, or none if no act of those years does.
 pub fn Index.earliest_use(self, phrase: Str, years: Years = Years {}) -> Hit? fails NoWords {
   @hit(try @tree.lowest(@find(phrase), @catalog.passed_in(years)))
+}
+
+// Returns every act that uses both phrases, oldest first. They needn't be in the same section.
+pub fn Index.acts_sharing(self, first: Str, second: Str, years: Years = Years {}) -> List<SharedHit>
+    fails NoWords {
+  pairs = @tree.in_both(@find(first), @find(second), @catalog.passed_in(years))
+  pairs.map(((of_first, of_second)) => {
+    Hit { act, title, year, count } = @hit(of_first)
+    SharedHit { act, title, year, first_count: count, second_count: of_second.count }
+  })
 }
 
 fn Index.find(self, phrase: Str) -> Span fails NoWords {

@@ -43,6 +43,16 @@ test "the earliest use is in the oldest act of the years asked for" {
   expect index.earliest_use("harbour dues", Years { last: 1849 }) is none
 }
 
+test "acts share two phrases even in different sections" {
+  index = harbour_laws()
+  expect index.acts_sharing("harbour dues", "ferry tolls") == [
+    SharedHit { act: 2, title: "Act of 1920", year: 1920, first_count: 3, second_count: 2 },
+    SharedHit { act: 0, title: "Act of 1990", year: 1990, first_count: 2, second_count: 1 },
+  ]
+
+  expect index.acts_sharing("harbour dues", "harbour master").is_empty()
+}
+
 test "a phrase doesn't cross into the next section or act, whatever is typed between its words" {
   index = Index.new([act(1900, ["pay the", "toll at"]), act(1901, ["once"])])
   gap = each(" ", "\n", "\u{0}", " \u{0} ", " 0 ")
@@ -60,6 +70,7 @@ test "an index may have no acts, no sections or no words" {
   index = Index.new(each(List<Act>(), [act(1900, [])], [act(1900, ["", "..."])]))
   expect index.top_acts("toll", 5).is_empty()
   expect index.earliest_use("toll") is none
+  expect index.acts_sharing("toll", "toll").is_empty()
 }
 
 test "a phrase with no words is refused" {
@@ -67,6 +78,7 @@ test "a phrase with no words is refused" {
   blank = each("", " ", "; —")
   expect index.top_acts(blank, 5) fails NoWords {}
   expect index.earliest_use(blank) fails NoWords {}
+  expect index.acts_sharing("unheard", blank) fails NoWords {}
 }
 
 test "too many words and sections are refused" {

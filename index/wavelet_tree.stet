@@ -102,6 +102,31 @@ pub fn WaveletTree.lowest(self, span: Span, wanted: Span) -> Tally? {
   none
 }
 
+// Returns the wanted values that occur in both spans, lowest first, with a tally for each span.
+pub fn WaveletTree.in_both(self, a: Span, b: Span, wanted: Span) -> List<(Tally, Tally)> {
+  var pairs = List<(Branch, Branch)>(), next = List<(Branch, Branch)>()
+  keep_if_shared(edit pairs, @root(a), @root(b), wanted)
+
+  // Going a row at a time lets the processor wait for many lookups at once.
+  for _ in 0..@rows.size {
+    next.clear()
+    for (in_a, in_b) in pairs {
+      [lower_a, upper_a] = @halves(in_a)
+      [lower_b, upper_b] = @halves(in_b)
+      keep_if_shared(edit next, lower_a, lower_b, wanted)
+      keep_if_shared(edit next, upper_a, upper_b, wanted)
+    }
+
+    swap(edit pairs, edit next)
+  }
+
+  pairs.map(((in_a, in_b)) => (in_a.tally(), in_b.tally()))
+}
+
+fn keep_if_shared(edit pairs: List<(Branch, Branch)>, a: Branch, b: Branch, wanted: Span) {
+  if a.may_hold(wanted) and not b.span.is_empty() { pairs.push((a, b)) }
+}
+
 fn WaveletTree.root(self, span: Span) -> Branch {
   Branch { lowest: 0, height: u32(@rows.size), span }
 }

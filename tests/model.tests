@@ -1,7 +1,7 @@
 // Compares the package with counting by hand. The laws are drawn as lists of words and only then
 // typed out, so the model shares nothing with the package, not even the way that it splits words.
 
-import acts { Act, Hit, Index, Years }
+import acts { Act, Hit, Index, SharedHit, Years }
 import random { Rng }
 
 data Law { title: Text, year: Int, sections: List<List<Text>> }
@@ -113,5 +113,26 @@ test "no act older than the earliest use has the phrase" (seed: u32) {
     users = users_oldest_first(laws, phrase)
     expect index.earliest_use(phrase.join(" ")) == users.first()
     expect index.earliest_use(phrase.join(" "), years) == only_in(years, users).first()
+  }
+}
+
+test "the acts that share two phrases are those that use each" (seed: u32) {
+  var rng = random.new(seed)
+  laws = any_laws(edit rng)
+  index = index_of(edit rng, laws)
+  for _ in 0..10 {
+    first = any_phrase(edit rng)
+    second = any_phrase(edit rng)
+    years = if rng.chance(0.5) { any_years(edit rng) } else { Years {} }
+    users = only_in(years, users_oldest_first(laws, first)).map(hit => SharedHit {
+      act: hit.act,
+      title: hit.title,
+      year: hit.year,
+      first_count: hit.count,
+      second_count: laws[hit.act].count(second),
+    })
+
+    found = index.acts_sharing(first.join(" "), second.join(" "), years)
+    expect found == users.filter(hit => hit.second_count > 0)
   }
 }
