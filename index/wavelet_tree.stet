@@ -6,8 +6,14 @@
 // lower halves and then all the upper ones. Opening a branch then takes just two lookups, and no
 // table of where each branch starts.
 
+import parallel
 import ./bit_row { BitRow }
 import ./span { Span }
+
+// How many values one core handles at a time while the tree is built.
+const batch_size = 1 << 16
+
+type Bit = Int where 0 <= it < 32
 
 // `rows[n]` holds bit `n` of each value, so the root's row is the last.
 pub type WaveletTree { rows: List<Row> }
@@ -26,38 +32,55 @@ pub fn WaveletTree.new(take values: List<u32>) -> WaveletTree {
   height = (values.max() else 0).bit_width()
   var rows = List<Row>(), next = List<u32>.filled(values.size, 0)
   for bit in reverse 0..height {
-    bits = BitRow.new(values.chunks(64).map(chunk => gather_bits(chunk, bit)))
-    zeros = u32(values.size) - bits.ones_before(u32(values.size))
-    rows.push(Row { bits, zeros })
+    row = Row.new(values, bit)
     if bit > 0 {
-      partition(values, bit, zeros, edit next)
+      partition(values, bit, row, edit next)
       swap(edit values, edit next)
     }
+
+    rows.push(row)
   }
 
   rows.reverse()
   WaveletTree { rows }
 }
 
+fn Row.new(values: [u32], bit: Bit) -> Row {
+  word_count = values.size.ceil_div(64)
+  words = parallel.filled_by(word_count, at => gather_bits(values.chunk_up_to(at, 64), bit))
+  bits = BitRow.new(words)
+  Row { bits, zeros: u32(values.size) - bits.ones_before(u32(values.size)) }
+}
+
 // Packs one bit of each value into a word.
-fn gather_bits(values: [u32], bit: Int) -> u64 {
-  require values.size <= 64, 0 <= bit < 32
+simd fn gather_bits(values: [u32], bit: Bit) -> u64 {
+  require values.size <= 64
 
   var word: u64 = 0
   for at, value in values { word |= u64((value >> bit) & 1) << at }
   word
 }
 
-// Copies the values in which `bit` is 0 and then the rest, keeping each group in its order.
-fn partition(values: [u32], bit: Int, zeros: u32, edit out: [u32]) {
-  require 0 <= bit < 32
+// Copies the values in which `bit` is 0 and then the rest, keeping each group in its order. The row
+// says where each batch's zeros and ones belong, so the batches can be copied side by side.
+fn partition(values: [u32], bit: Bit, row: Row, edit out: [u32]) {
+  starts = List.filled_by(values.size.ceil_div(batch_size), batch => u32(batch * batch_size))
+  zero_bounds = starts.map(start => Int(start - row.bits.ones_before(start)))
+  one_bounds = starts.map(start => Int(row.zeros + row.bits.ones_before(start)))
+  parallel.parts(edit out, zero_bounds + one_bounds + [values.size], (number, edit part) => {
+    digit = u32(number / starts.size)
+    fill_with_matches(edit part, values[starts[number % starts.size]..], bit, digit)
+  })
+}
 
-  var next_zero = 0, next_one = Int(zeros)
+// Fills `out` with the first values in which `bit` is `digit`. A branch on that couldn't be
+// predicted, so every value is stored, and one that doesn't match is overwritten.
+fn fill_with_matches(edit out: [u32], values: [u32], bit: Bit, digit: u32) {
+  var filled: Size = 0
   for value in values {
-    one = Int((value >> bit) & 1)
-    out[next_zero + one * (next_one - next_zero)] = value  // A branch here can't be predicted.
-    next_zero += 1 - one
-    next_one += one
+    if filled >= out.size { break }
+    out[filled] = value
+    filled += Int((value >> bit) & 1 == digit)
   }
 }
 

@@ -51,3 +51,12 @@ test "the lowest value is the one found by counting" (seed: u32) {
   wanted = any_wanted(edit rng, values)
   expect WaveletTree.new(values).lowest(span, wanted) == plain_tallies(values, span, wanted).first()
 }
+
+test "a tree can be built from several batches" {
+  var rng = random.new(1)
+  values = List.filled_by(2 * batch_size + each(-1, 0, 1), _ => u32(rng.below(7)))
+  span = Span { start: 1000, end: u32(values.size) }
+  wanted = Span { start: 0, end: 7 }
+  found = WaveletTree.new(values).most_frequent(span, wanted, 7)
+  expect found.sorted_by(tally => tally.value) == plain_tallies(values, span, wanted)
+}
