@@ -9,6 +9,7 @@ pub module
 
 import ./index/catalog { Catalog }
 import ./index/concordance { Concordance }
+import ./index/document_array
 import ./index/span { Span, empty_span }
 import ./index/transcript { Transcript }
 import ./index/vocabulary { Vocabulary }
@@ -59,16 +60,8 @@ fn build(acts: [Act], limit: Size) -> Index fails TooLarge {
   if whole.text.size > limit { fail TooLarge { limit } }
 
   sorted = Concordance.new(take whole.text)
-  tree = WaveletTree.new(document_array(sorted.positions, whole.act_ends))
+  tree = WaveletTree.new(document_array.acts_at(sorted.positions, whole.act_ends))
   Index { catalog: by_age, vocabulary: whole.vocabulary, concordance: sorted, tree }
-}
-
-// Replaces each position of the text with the number of the act that it's in.
-fn document_array(positions: [u32], act_ends: [Size]) -> List<u32> {
-  var act_at = List<u32>()
-  act_at.reserve(positions.size)
-  for act, end in act_ends { act_at.grow_to(end, u32(act)) }
-  positions.map(position => act_at[position])
 }
 
 // Returns the number of times that the phrase is used, in all the acts together.

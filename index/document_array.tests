@@ -1,0 +1,19 @@
+type ActSize = Int where 0 <= it <= 600
+
+fn expect_each_position_in_its_act(sizes: [Int]) {
+  var expected = List<u32>(), act_ends = List<Size>()
+  for act, size in sizes {
+    expected.grow_by(size, u32(act))
+    act_ends.push(expected.size)
+  }
+
+  expect acts_at(List.filled_by(expected.size, at => u32(at)), act_ends) == expected
+}
+
+test "each position belongs to its own act" (sizes: List<ActSize>) {
+  expect_each_position_in_its_act(sizes.map(size => Int(size)))
+}
+
+test "an act may be empty, or end at the edge of a page" {
+  expect_each_position_in_its_act([0, page_size + each(-1, 0, 1), 0, 0, 1, 3 * page_size, 0])
+}
