@@ -55,8 +55,7 @@ pub fn Index.new(acts: [Act]) -> Index fails TooLarge { build(acts, concordance.
 
 fn build(acts: [Act], limit: Size) -> Index fails TooLarge {
   by_age = Catalog.new(acts)
-  var whole = Transcript {}
-  for entry in by_age.entries { whole.add_act(acts[entry.act].sections) }
+  var whole = Transcript.new(by_age.entries.map(entry => acts[entry.act].sections[..]))
   if whole.text.size > limit { fail TooLarge { limit } }
 
   sorted = Concordance.new(take whole.text)

@@ -17,6 +17,13 @@ pub fn Vocabulary.add(edit self, word: Str) -> u32 {
   @numbers.get_or_insert(word, u32(@numbers.size + 1))
 }
 
+// Adds the words of `other`, and returns a table from their numbers there to their numbers here.
+pub fn Vocabulary.add_all(edit self, other: Vocabulary) -> List<u32> {
+  var renumbered = List.filled(other.numbers.size + 1, section_end)
+  for word, number in other.numbers { renumbered[number] = @add(word) }
+  renumbered
+}
+
 // Returns the numbers of a phrase's words, or none if one of them was never added.
 pub fn Vocabulary.look_up(self, phrase: Str) -> List<u32>? {
   claim if result is some(found) { not found.has(section_end) }
