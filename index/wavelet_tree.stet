@@ -97,7 +97,9 @@ pub fn WaveletTree.most_frequent(self, span: Span, wanted: Span, limit: Size) ->
     }
 
     for half in @halves(branch) {
-      if half.may_hold(wanted) { waiting.push(half, opens_before) }
+      if not half.may_hold(wanted) { continue }
+      @prefetch(half)
+      waiting.push(half, opens_before)
     }
   }
 
@@ -106,9 +108,10 @@ pub fn WaveletTree.most_frequent(self, span: Span, wanted: Span, limit: Size) ->
 
 // No value in a branch is commoner than the whole branch, or lower than its lowest. So when a leaf
 // comes first in this order, it outranks every value in the branches that are still waiting.
-fn opens_before(a: Branch, b: Branch) -> Bool {
-  (a.span.length(), b.lowest) > (b.span.length(), a.lowest)
-}
+fn opens_before(a: Branch, b: Branch) -> Bool { a.priority() > b.priority() }
+
+// Larger branches come first, and then lower ones. One number takes just one comparison.
+fn Branch.priority(self) -> u64 { (u64(@span.length()) << 32) | u64(~@lowest) }
 
 // Returns the lowest wanted value that occurs in `span`. Only a branch that straddles an end of
 // `wanted` can be a dead end, so this opens at most two branches in each row.
@@ -167,6 +170,14 @@ inline fn WaveletTree.halves(self, branch: Branch) -> [Branch; 2] {
     Branch { lowest: branch.lowest, height, span: lower },
     Branch { lowest: branch.lowest | (u32(1) << height), height, span: upper },
   ]
+}
+
+// Starts loading what it will take to open a branch, while the branch waits for its turn.
+inline fn WaveletTree.prefetch(self, branch: Branch) {
+  if branch.height == 0 { return }
+  bits = @rows[branch.height - 1].bits
+  bits.prefetch(branch.span.start)
+  bits.prefetch(branch.span.end)
 }
 
 // Whether a wanted value could occur in this branch. For a leaf, that's whether one does.
