@@ -86,3 +86,6 @@ test "too many words and sections are refused" {
   expect build(laws, 5).count("three") == 1
   expect build(laws, 4) fails TooLarge { limit: 4 }
 }
+
+expect "{NoWords {}}" == "the phrase has no words"
+expect "{TooLarge { limit: 4000 }}" == "the acts have over 4,000 words and sections"

@@ -7,6 +7,7 @@ test shown {
   "a  b\r\n\tc\u{a0}d\u{200b}e"     => "a|b|c|d|e"
   "section 12(3)(a) by-law"         => "section|12|3|a|by|law"
   "1,500.25 in 1990, 1991. 5."      => "1,500.25|in|1990|1991|5"
+  "2½ per cent ٣.٥"                 => "2½|per|cent|٣.٥"
   "£5 $5 5% §5 A&B"                 => "£|5|$|5|5|%|§|5|a|&|b"
   "owner's owner’s owners' 'owner'" => "owner's|owner's|owners|owner"
   "har\u{ad}bour \u{feff}dues"      => "harbour|dues"
