@@ -12,3 +12,12 @@
 4. No act older than the earliest use has the phrase.
 5. The acts that share two phrases are all those that use both, and no others.
 6. A common phrase doesn't keep me waiting: no question visits each occurrence.
+
+## Other rules
+- A word is a run of letters and digits, in any script. A script that's written without spaces isn't split any further.
+- A hyphen separates words, so "by-law" and "by law" are the same phrase.
+- An apostrophe between letters is part of the word, whether it's straight or curly, so "owner" isn't found in "owner's".
+- A comma or a point between digits is part of the number, so "1,500" is neither "500" nor "1500".
+- A currency sign, %, & and § are each a word, so "£5" isn't found in "$5".
+- Accents count, but not how they were typed. Soft hyphens and other invisible formatting are ignored.
+- A range of years whose first is after its last holds no acts.
