@@ -1,34 +1,103 @@
 // Gives each different word a number.
 
+import ./word_key { WordKey, no_key }
 import ./words
 
 // This follows every section in the numbered text. No phrase contains it, so none can cross it.
 pub const section_end: u32 = 0
 
-pub type Vocabulary { numbers: Map<Text, u32> }
-  claim every _, number in @numbers { number != section_end }
+// No word has this number, so it marks an empty slot, or a word that wasn't found.
+pub const unknown = section_end
 
-pub fn Vocabulary.new() -> Vocabulary { Vocabulary { numbers: Map() } }
+// A key's fields are spelled out here, so that a slot takes 16 bytes.
+type Slot { low: u64 = 0, high: u32 = 0, number: u32 = unknown }
+
+pub type Vocabulary {
+  slots: List<Slot>,  // A hash table with linear probing. Its size is a power of two.
+  keyless: Map<Text, u32>,
+  pub readonly size: Size where it > section_end,  // Every number is below this.
+}
+  claim every _, number in @keyless { number != section_end }
+
+pub fn Vocabulary.new() -> Vocabulary {
+  Vocabulary { slots: List.filled(16, Slot {}), keyless: Map(), size: 1 }
+}
+
+inline fn Slot.holds(self, key: WordKey) -> Bool { (@low == key.low) & (@high == key.high) }
+
+fn Slot.key(self) -> WordKey { WordKey { low: @low, high: @high } }
+
+inline fn Vocabulary.home(self, key: WordKey) -> Int { Int(key.hash()) & (@slots.size - 1) }
+
+// Returns the slot that has the key, or else the empty one where it belongs.
+inline fn Vocabulary.slot_for(self, key: WordKey) -> Int {
+  var at = @home(key)
+  while not @slots[at].holds(key) and @slots[at].number != unknown {
+    at = (at + 1) & (@slots.size - 1)
+  }
+
+  at
+}
 
 // Returns a word's number, giving it the next one if it's new.
 pub fn Vocabulary.add(edit self, word: Str) -> u32 {
-  claim result != section_end
+  tested claim result != section_end
 
-  @numbers.get_or_insert(word, u32(@numbers.size + 1))
+  key = WordKey.of_word(word)
+  if key != no_key { return @add_key(key) }
+  number = @keyless.get_or_insert(word, u32(@size))
+  if number == @size { @size += 1 }
+  number
+}
+
+pub fn Vocabulary.add_key(edit self, key: WordKey) -> u32 {
+  at = @slot_for(key)
+  if @slots[at].number != unknown { return @slots[at].number }
+  number = u32(@size)
+  @slots[at] = Slot { low: key.low, high: key.high, number }
+  @size += 1
+  if (@size - @keyless.size) * 8 > @slots.size * 5 { @grow() }
+  number
+}
+
+// Of two words that want one slot, the earlier gets it, since that's likely the commoner.
+fn Vocabulary.grow(edit self) {
+  for slot in replace(edit @slots, List.filled(@slots.size * 2, Slot {})) {
+    var moving = copy slot, at = @home(slot.key())
+    while moving.number != unknown {
+      if not (unknown < @slots[at].number < moving.number) { swap(edit moving, edit @slots[at]) }
+      at = (at + 1) & (@slots.size - 1)
+    }
+  }
 }
 
 // Adds the words of `other`, and returns a table from their numbers there to their numbers here.
 pub fn Vocabulary.add_all(edit self, other: Vocabulary) -> List<u32> {
-  var renumbered = List.filled(other.numbers.size + 1, section_end)
-  for word, number in other.numbers { renumbered[number] = @add(word) }
+  var renumbered = List.filled(other.size, section_end), new_words = List<Slot>()
+  for slot in other.slots {
+    if slot.number == unknown { continue }
+    number = @slots[@slot_for(slot.key())].number
+    renumbered[slot.number] = number
+    if number == unknown { new_words.push(slot) }
+  }
+
+  // Adding them in the order of their slots would pile them up in one part of the table.
+  new_words.sort_by_int(slot => slot.number)
+  for slot in new_words { renumbered[slot.number] = @add_key(slot.key()) }
+  for word, number in other.keyless { renumbered[number] = @add(word) }
   renumbered
+}
+
+fn Vocabulary.number_of(self, word: Str) -> u32 {
+  key = WordKey.of_word(word)
+  if key == no_key { @keyless.get(word) else unknown } else { @slots[@slot_for(key)].number }
 }
 
 // Returns the numbers of a phrase's words, or none if one of them was never added.
 pub fn Vocabulary.look_up(self, phrase: Str) -> List<u32>? {
-  claim if result is some(found) { not found.has(section_end) }
+  tested claim if result is some(found) { not found.has(section_end) }
 
   var numbers = List<u32>()
-  for word in words.split(phrase) { numbers.push(try @numbers.get(word)) }
-  numbers
+  words.each_word(phrase, word => numbers.push(@number_of(word)))
+  if numbers.has(unknown) { none } else { numbers }
 }
