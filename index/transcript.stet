@@ -1,11 +1,11 @@
 // The text of all the acts, as one list of numbered words.
 
 import parallel
-import ./vocabulary { Vocabulary, section_end }
-import ./words { each_word }
+import ./reader { Reading }
+import ./vocabulary { Vocabulary }
 
 // Enough batches to keep the cores busy. Each one's vocabulary has to be merged, so more cost time.
-const batch_count = 16
+const batch_count = 4
 
 pub data Transcript {
   vocabulary: Vocabulary = Vocabulary.new(),
@@ -15,30 +15,23 @@ pub data Transcript {
 
 // Takes the sections of each act. Batches of acts are read side by side, and then joined.
 pub fn Transcript.new(acts: [[Text]]) -> Transcript {
-  batch_size = acts.size / batch_count + 1
-  parts = parallel.map(acts.chunks(batch_size).list(), batch => {
-    var part = Transcript {}
-    for sections in batch { part.add_act(sections) }
-    part
-  })
-
+  batches = acts.chunks(acts.size / batch_count + 1).list()
+  readings = parallel.map(batches, batch => reader.read_acts(batch))
   var whole = Transcript {}
-  whole.text.reserve(parts.sum(part => part.text.size))
-  for part in take parts { whole.append(part) }
+  whole.text.reserve(readings.sum(reading => reading.size))
+  for at, reading in readings { whole.append(batches[at], reading) }
   whole
 }
 
-fn Transcript.add_act(edit self, sections: [Text]) {
-  for section in sections {
-    each_word(section, word => @text.push(@vocabulary.add(word)))
-    @text.push(section_end)
+fn Transcript.append(edit self, acts: [[Text]], reading: Reading) {
+  var sections_read = 0
+  for sections in acts {
+    sections_read += sections.size
+    @act_ends.push(@text.size + (reading.section_ends[..sections_read].last() else 0))
   }
 
-  @act_ends.push(@text.size)
-}
-
-fn Transcript.append(edit self, other: Transcript) {
-  for end in other.act_ends { @act_ends.push(@text.size + end) }
-  renumbered = @vocabulary.add_all(other.vocabulary)
-  for number in other.text { @text.push(renumbered[number]) }
+  renumbered = @vocabulary.add_all(reading.vocabulary)
+  for page in reading.pages {
+    for number in page { @text.push(renumbered[number]) }
+  }
 }

@@ -1,6 +1,6 @@
 // Gives each different word a number.
 
-import ./word_key { WordKey, no_key }
+import ./word_key { WordKey, WordKeys, no_key }
 import ./words
 
 // This follows every section in the numbered text. No phrase contains it, so none can cross it.
@@ -9,11 +9,12 @@ pub const section_end: u32 = 0
 // No word has this number, so it marks an empty slot, or a word that wasn't found.
 pub const unknown = section_end
 
-// A key's fields are spelled out here, so that a slot takes 16 bytes.
-type Slot { low: u64 = 0, high: u32 = 0, number: u32 = unknown }
+// `rest` has the key's high part above the word's number.
+type Slot { low: u64 = 0, rest: u64 = 0 }
 
 pub type Vocabulary {
-  slots: List<Slot>,  // A hash table with linear probing. Its size is a power of two.
+  // A hash table with linear probing. Its size is a power of two, and it's never full.
+  slots: List<Slot> where it.size > 0,
   keyless: Map<Text, u32>,
   pub readonly size: Size where it > section_end,  // Every number is below this.
 }
@@ -23,20 +24,36 @@ pub fn Vocabulary.new() -> Vocabulary {
   Vocabulary { slots: List.filled(16, Slot {}), keyless: Map(), size: 1 }
 }
 
-inline fn Slot.holds(self, key: WordKey) -> Bool { (@low == key.low) & (@high == key.high) }
+fn Slot.number(self) -> u32 { u32.wrap(@rest) }
 
-fn Slot.key(self) -> WordKey { WordKey { low: @low, high: @high } }
+fn Slot.key(self) -> WordKey { WordKey { low: @low, high: u32(@rest >> 32) } }
 
 inline fn Vocabulary.home(self, key: WordKey) -> Int { Int(key.hash()) & (@slots.size - 1) }
 
 // Returns the slot that has the key, or else the empty one where it belongs.
 inline fn Vocabulary.slot_for(self, key: WordKey) -> Int {
   var at = @home(key)
-  while not @slots[at].holds(key) and @slots[at].number != unknown {
+  while @slots[at].key() != key and @slots[at].number() != unknown {
     at = (at + 1) & (@slots.size - 1)
   }
 
   at
+}
+
+// Writes each key's number if it's in the first slot that's tried, and otherwise `unknown`.
+pub simd fn Vocabulary.guess_numbers(self, keys: WordKeys, edit numbers: [u32]) {
+  lows = keys.lows[..numbers.size]
+  highs = keys.highs[..numbers.size]
+  hashes = keys.hashes[..numbers.size]
+  slots = @slots[..]
+  last = slots.size - 1
+  for hash in hashes { slots.prefetch(Int(hash) & last) }
+  for run in 0..numbers.size {
+    at = Int(hashes[run]) & last
+    rest = slots[at].rest
+    found = (slots[at].low == lows[run]) & (rest >> 32 == highs[run])
+    numbers[run] = if found { u32.wrap(rest) } else { unknown }
+  }
 }
 
 // Returns a word's number, giving it the next one if it's new.
@@ -52,9 +69,9 @@ pub fn Vocabulary.add(edit self, word: Str) -> u32 {
 
 pub fn Vocabulary.add_key(edit self, key: WordKey) -> u32 {
   at = @slot_for(key)
-  if @slots[at].number != unknown { return @slots[at].number }
+  if @slots[at].number() != unknown { return @slots[at].number() }
   number = u32(@size)
-  @slots[at] = Slot { low: key.low, high: key.high, number }
+  @slots[at] = Slot { low: key.low, rest: (u64(key.high) << 32) | u64(number) }
   @size += 1
   if (@size - @keyless.size) * 8 > @slots.size * 5 { @grow() }
   number
@@ -64,8 +81,11 @@ pub fn Vocabulary.add_key(edit self, key: WordKey) -> u32 {
 fn Vocabulary.grow(edit self) {
   for slot in replace(edit @slots, List.filled(@slots.size * 2, Slot {})) {
     var moving = copy slot, at = @home(slot.key())
-    while moving.number != unknown {
-      if not (unknown < @slots[at].number < moving.number) { swap(edit moving, edit @slots[at]) }
+    while moving.number() != unknown {
+      if not (unknown < @slots[at].number() < moving.number()) {
+        swap(edit moving, edit @slots[at])
+      }
+
       at = (at + 1) & (@slots.size - 1)
     }
   }
@@ -75,22 +95,22 @@ fn Vocabulary.grow(edit self) {
 pub fn Vocabulary.add_all(edit self, other: Vocabulary) -> List<u32> {
   var renumbered = List.filled(other.size, section_end), new_words = List<Slot>()
   for slot in other.slots {
-    if slot.number == unknown { continue }
-    number = @slots[@slot_for(slot.key())].number
-    renumbered[slot.number] = number
+    if slot.number() == unknown { continue }
+    number = @slots[@slot_for(slot.key())].number()
+    renumbered[slot.number()] = number
     if number == unknown { new_words.push(slot) }
   }
 
   // Adding them in the order of their slots would pile them up in one part of the table.
-  new_words.sort_by_int(slot => slot.number)
-  for slot in new_words { renumbered[slot.number] = @add_key(slot.key()) }
+  new_words.sort_by_int(slot => slot.number())
+  for slot in new_words { renumbered[slot.number()] = @add_key(slot.key()) }
   for word, number in other.keyless { renumbered[number] = @add(word) }
   renumbered
 }
 
 fn Vocabulary.number_of(self, word: Str) -> u32 {
   key = WordKey.of_word(word)
-  if key == no_key { @keyless.get(word) else unknown } else { @slots[@slot_for(key)].number }
+  if key == no_key { @keyless.get(word) else unknown } else { @slots[@slot_for(key)].number() }
 }
 
 // Returns the numbers of a phrase's words, or none if one of them was never added.

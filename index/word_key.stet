@@ -1,20 +1,13 @@
 // A short ASCII word packed into two numbers, so that it's hashed and compared without a loop.
 
-pub const max_length = 16
+import cpu/simd512
+
+const max_length = 16
 
 // Six bits are enough to tell these apart, and none of them becomes 0.
 const packable = ascii_set("abcdefghijklmnopqrstuvwxyz0123456789.,'$%&")
 
 const each_byte: u64 = 0x0101_0101_0101_0101
-
-// For each length, the masks that keep that many of sixteen bytes.
-const length_masks: List<(u64, u64)> = List.filled_by(max_length + 1, length => {
-  (low_bytes(min(length, 8)), low_bytes(max(length - 8, 0)))
-})
-
-fn low_bytes(count: Int) -> u64 {
-  if count == 0 { 0 } else { u64.max_value() >> (64 - 8 * count) }
-}
 
 pub data WordKey { low: u64, high: u32 }
 
@@ -25,17 +18,6 @@ pub const no_key = WordKey { low: 0, high: 1 }
 pub fn WordKey.of_word(word: Str) -> WordKey {
   if not (0 < word.size <= max_length) or word.skip(0, packable) < word.size { return no_key }
   pack(word.bytes.load_le64_padded(), word.bytes[min(word.size, 8)..].load_le64_padded())
-}
-
-// Takes the `length` bytes at `start`, whose ASCII ones are all packable or capitals. Reads
-// `max_length` bytes, whatever the length.
-pub inline fn WordKey.of_run(bytes: [u8], start: Size, length: Size) -> WordKey {
-  (first_mask, second_mask) = length_masks[min(length, max_length)]
-  sixteen = bytes[start..start + max_length]
-  first = sixteen.load_le64(0) & first_mask
-  second = sixteen.load_le64(8) & second_mask
-  fits = ((first | second) & (0x80 * each_byte) == 0) & (length <= max_length)
-  if fits { pack(first, second) } else { no_key }
 }
 
 // The first eight characters leave two bits of each byte free, and the second eight use those.
@@ -54,6 +36,64 @@ inline fn six_bits_each(bytes: u64) -> u64 {
 }
 
 pub inline fn WordKey.hash(self) -> u32 {
-  mixed = (@low ^ (@low >> 29)) *% 0x9e37_79b9_7f4a_7c15 +% u64(@high) *% 0xd6e8_feb8_6659_fd93
-  u32(mixed >> 32)
+  mixed = @low +% u64(@high) * 0xd6e8_feb9
+  u32(((mixed ^ (mixed >> 29)) *% 0x9e37_79b9_7f4a_7c15) >> 32)
+}
+
+// Many keys and their hashes, with each part in a list of its own, as vector code needs.
+pub type WordKeys {
+  pub readonly lows: List<u64> = [],
+  pub readonly highs: List<u64> = [],
+  pub readonly hashes: List<u32> = [],
+}
+
+pub fn WordKeys.new() -> WordKeys { WordKeys {} }
+
+pub fn WordKeys.at(self, run: Size) -> WordKey {
+  WordKey { low: @lows[run], high: u32(@highs[run]) }
+}
+
+// Makes a key for each run of `bytes`. A run's ASCII bytes must all be packable or capitals, and
+// `max_length` bytes are read from its start, however short it is.
+pub fn WordKeys.load(edit self, bytes: [u8], starts: [u16], ends: [u16]) {
+  count = starts.size
+  @lows.grow_to(count, 0)
+  @highs.grow_to(count, 0)
+  @hashes.grow_to(count, 0)
+  pack_runs(bytes, starts, ends, edit @lows[..count], edit @highs[..count], edit @hashes[..count])
+}
+
+simd fn pack_runs(
+  bytes: [u8],
+  starts: [u16],
+  ends: [u16],
+  edit lows: [u64],
+  edit highs: [u64],
+  edit hashes: [u32],
+) {
+  require starts.size == ends.size, starts.size == lows.size
+  require starts.size == highs.size, starts.size == hashes.size
+
+  simd512.enable()
+  for run, start in starts {
+    sixteen = bytes[start..Int(start) + max_length]
+    lows[run] = sixteen.load_le64(0)
+    highs[run] = sixteen.load_le64(8)
+  }
+
+  for run in 0..starts.size {
+    length = Int(ends[run]) - Int(starts[run])
+    first = lows[run] & low_bytes(length)
+    second = highs[run] & low_bytes(length - 8)
+    fits = ((first | second) & (0x80 * each_byte) == 0) & (length <= max_length)
+    key = pack(first, second)
+    lows[run] = if fits { key.low } else { no_key.low }
+    highs[run] = if fits { key.high } else { no_key.high }
+    hashes[run] = key.hash()
+  }
+}
+
+// A mask of the first `count` bytes, or of as many of them as there are.
+inline fn low_bytes(count: Int) -> u64 {
+  if count >= 8 { u64.max_value() } else { (u64(1) << (8 * max(count, 0))) - 1 }
 }

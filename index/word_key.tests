@@ -21,6 +21,12 @@ test "other words have no key" {
 test "a run has its word's key, whatever its case and whatever follows it" {
   text = " Owner's1,500ABCXYZabcxyz"
   length = each(1..20)
-  expect WordKey.of_run(text, 1, length) == WordKey.of_word(text[1..1 + length].lower_ascii())
-  expect WordKey.of_run("arrêté and so on", 0, 8) == no_key
+  expect key_of_run(text, 1, 1 + length) == WordKey.of_word(text[1..1 + length].lower_ascii())
+  expect key_of_run("arrêté and so on", 0, 8) == no_key
+}
+
+fn key_of_run(text: Str, start: Int, end: Int) -> WordKey {
+  var keys = WordKeys.new()
+  keys.load(text, [u16(start)], [u16(end)])
+  keys.at(0)
 }

@@ -90,6 +90,8 @@ table kind_of_category(category: unicode.Category) -> Kind {
 
 fn usual_spelling(word: Str) -> Text {
   if word.is_ascii() { return word.lower_ascii() }
-  visible = word.char_list().filter(c => kind_of(c) is not :invisible)
-  unicode.name_key(Text.from_chars(visible)).replace("’", "'")
+  straight = word.replace("’", "'")
+  if straight.is_ascii() { return straight.lower_ascii() }
+  visible = straight.char_list().filter(c => kind_of(c) is not :invisible)
+  unicode.name_key(Text.from_chars(visible))
 }

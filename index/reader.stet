@@ -1,0 +1,188 @@
+// Turns sections into numbered words, a few thousand bytes at a time.
+//
+// It cuts the text into *runs*, by applying the rules of ./words for ASCII to 64 bytes at once. A
+// run that's all ASCII is one word. A byte beyond ASCII is taken for both a letter and a digit, so
+// no word is ever cut in two, and ./words splits the runs that have one.
+
+import masks
+import cpu/filters
+import ./vocabulary { Vocabulary, section_end, unknown }
+import ./word_key { WordKeys, no_key }
+import ./words { each_word }
+
+// Small enough that every step finds the last one's work in the cache.
+const buffer_size = 4096
+
+// Spaces before and after the text, so that its ends need no special care.
+const lead_in = 2
+const margin = 128
+
+// Stands for the end of a section. UTF-8 never has this byte.
+const end_byte: u8 = 0xff
+
+// The numbered words come in pages, so that a growing list is never copied.
+pub data Reading {
+  vocabulary: Vocabulary = Vocabulary.new(),
+  pages: List<List<u32>> = [],
+  section_ends: List<Size> = [],  // The number of words and marks up to each section's end.
+  size: Size = 0,
+}
+
+type Reader {
+  reading: Reading = Reading {},
+  buffer: List<u8> = List.filled(lead_in, ' '),  // Text that waits to be numbered.
+
+  // These have an entry for each run in the buffer.
+  starts: List<u16> = [],
+  ends: List<u16> = [],
+  keys: WordKeys = WordKeys.new(),
+  numbers: List<u32> = [],
+  missed: List<u16> = [],
+}
+
+// Takes the sections of each act.
+pub fn read_acts(acts: [[Text]]) -> Reading {
+  var reader = Reader {}
+  for sections in acts {
+    for at, section in sections {
+      if sections.get(at + 4) is some(ahead) {
+        for offset in 0..min(ahead.size, 512) by 64 { ahead.bytes.prefetch(offset) }
+      }
+
+      reader.add_section(section)
+    }
+  }
+
+  reader.flush()
+  reader.reading
+}
+
+fn Reader.add_section(edit self, section: Str) {
+  var rest = section
+  while rest.size > buffer_size {
+    if rest.bytes[..buffer_size].find_last(' ') is some(space) {
+      @add_bytes(rest[..space])
+      rest = rest[space + 1..]
+    } else {
+      space = rest.find_or_end(' ')
+      @add_unbuffered(rest[..space])
+      rest = rest[space..]
+    }
+  }
+
+  @add_bytes(rest)
+  @buffer.extend([end_byte, ' '])
+}
+
+fn Reader.add_bytes(edit self, bytes: [u8]) {
+  if @buffer.size + bytes.size > buffer_size { @flush() }
+  @buffer.extend(bytes)
+  @buffer.push(' ')
+}
+
+fn Reader.add_unbuffered(edit self, text: Str) {
+  @flush()
+  var page = List<u32>()
+  each_word(text, word => page.push(@reading.vocabulary.add(word)))
+  @reading.add_page(page)
+}
+
+fn Reading.add_page(edit self, take page: List<u32>) {
+  @size += page.size
+  @pages.push(page)
+}
+
+fn Reader.flush(edit self) {
+  size = @buffer.size
+  @buffer.grow_by(margin, ' ')
+  @starts.grow_to(size + margin, 0)
+  @ends.grow_to(size + margin, 0)
+  count = find_runs(@buffer, size, edit @starts, edit @ends)
+
+  @numbers.grow_to(count + margin, unknown)
+  @missed.grow_to(count + margin, 0)
+  @keys.load(@buffer, @starts[..count], @ends[..count])
+  @reading.vocabulary.guess_numbers(@keys, edit @numbers[..count])
+  misses = find_missed(@numbers, count, edit @missed)
+  @reading.add_page(@finish_page(count, misses))
+  @buffer.truncate(lead_in)
+}
+
+// Numbers the runs that were missed. Each may have any number of words.
+fn Reader.finish_page(edit self, count: Size, misses: Size) -> List<u32> {
+  var page = List<u32>(), copied: Size = 0
+  page.reserve_exact(count + count / 32)
+  for run in @missed[..misses] {
+    page.extend(@numbers[copied..run])
+    copied = Int(run) + 1
+    key = @keys.at(run)
+    if key != no_key {
+      page.push(@reading.vocabulary.add_key(key))
+    } else if @buffer[@starts[run]] == end_byte {
+      page.push(section_end)
+      @reading.section_ends.push(@reading.size + page.size)
+    } else {
+      text = @buffer[@starts[run]..@ends[run]].utf8() else panic("a run ended inside a character")
+      each_word(text, word => page.push(@reading.vocabulary.add(word)))
+    }
+  }
+
+  page.extend(@numbers[copied..count])
+  page
+}
+
+// Writes where each run in the first `size` bytes starts and ends, and returns how many there are.
+simd fn find_runs(bytes: [u8], size: Size, edit starts: [u16], edit ends: [u16]) -> Size {
+  // Whether a byte starts or ends a run depends on the two before it and the one after. So a window
+  // decides only the bytes between those, and the windows overlap.
+  decided = (u64.max_value() >> 1) & ~3
+  var start_count = 0, end_count = 0
+  for at in 0..size by 61 {
+    window = bytes[at..at + 64]
+    in_word = word_bytes(window)
+    signs = masks.bitmask_x64(k => window[k] -% '$' <= '&' - '$')
+    first_bytes = (in_word & ~(in_word <<% 1)) | signs
+    next_bytes = ((in_word <<% 1) & ~in_word) | (signs <<% 1)
+    start_count = append_places(first_bytes & decided, u16(at), edit starts, start_count)
+    end_count = append_places(next_bytes & decided, u16(at), edit ends, end_count)
+  }
+
+  start_count
+}
+
+inline fn word_bytes(window: [u8]) -> u64 {
+  require window.size == 64
+
+  beyond_ascii = masks.bitmask_x64(k => window[k] >= 0x80)
+  letters = masks.bitmask_x64(k => (window[k] | 0x20) -% 'a' < 26) | beyond_ascii
+  digits = masks.bitmask_x64(k => window[k] -% '0' < 10) | beyond_ascii
+  points = masks.bitmask_x64(k => window[k] == '.') | masks.bitmask_x64(k => window[k] == ',')
+  apostrophes = masks.bitmask_x64(k => window[k] == '\'')
+  letters | digits | (points & between(digits)) | (apostrophes & between(letters))
+}
+
+inline fn between(mask: u64) -> u64 { (mask <<% 1) & (mask >> 1) }
+
+// Writes the places of a mask's set bits from `places[count]` on, and returns the new count.
+inline fn append_places(mask: u64, first: u16, edit places: [u16], count: Int) -> Int {
+  require first <= 2 * buffer_size
+
+  var low = [u16(0); 32], high = [u16(0); 32]
+  for k in 0..32 { low[k] = first + u16(k) }
+  for k in 0..32 { high[k] = first + 32 + u16(k) }
+  middle = filters.append_selected_u16(low, mask & 0xffff_ffff, edit places, count)
+  filters.append_selected_u16(high, mask >> 32, edit places, middle)
+}
+
+// Lists the runs whose numbers are still unknown, and returns how many those are.
+simd fn find_missed(numbers: [u32], count: Size, edit missed: [u16]) -> Size {
+  var misses = 0
+  for at in 0..count by 64 {
+    window = numbers[at..at + 64]
+    in_use = u64.max_value() >> max(at + 64 - count, 0)
+    unknowns = masks.bitmask_x64(k => window[k] == unknown)
+    misses = append_places(unknowns & in_use, u16(at), edit missed, misses)
+  }
+
+  misses
+}
