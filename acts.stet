@@ -56,9 +56,9 @@ pub fn Index.new(acts: [Act]) -> Index fails TooLarge { build(acts, concordance.
 fn build(acts: [Act], limit: Size) -> Index fails TooLarge {
   by_age = Catalog.new(acts)
   var whole = Transcript.new(by_age.entries.map(entry => acts[entry.act].sections[..]))
-  if whole.text.size > limit { fail TooLarge { limit } }
+  if whole.size > limit { fail TooLarge { limit } }
 
-  sorted = Concordance.new(take whole.text)
+  sorted = Concordance.new(whole.take_text())
   tree = WaveletTree.new(document_array.acts_at(sorted.positions, whole.act_ends))
   Index { catalog: by_age, vocabulary: whole.vocabulary, concordance: sorted, tree }
 }

@@ -3,7 +3,7 @@ type Word = u32 where it <= 3
 type Phrase = List<Word> where 1 <= it.size <= 4
 
 fn occurrences(text: [u32], phrase: [u32]) -> List<u32> {
-  concordance = Concordance.new(text)
+  concordance = Concordance.new(PackedList.of(text, 2))
   span = concordance.find(phrase)
   concordance.positions[span.start..span.end].sorted()
 }
