@@ -8,12 +8,11 @@
 pub module
 
 import ./index/catalog { Catalog }
-import ./index/concordance { Concordance }
-import ./index/document_array
-import ./index/span { Span, empty_span }
+import ./index/shelf { Shelf, Tuning }
 import ./index/transcript { Transcript }
 import ./index/vocabulary { Vocabulary }
-import ./index/wavelet_tree { Tally, WaveletTree }
+import ./index/volume { Uses }
+import ./index/wavelet_tree { Tally }
 
 // An act has a `title`, a `year` and a list of `sections`. Only the sections are searched.
 pub type Act = catalog.Act
@@ -43,54 +42,55 @@ TooLarge is Shown {
   }
 }
 
-pub type Index {
-  catalog: Catalog,
-  vocabulary: Vocabulary,
-  concordance: Concordance,
-  tree: WaveletTree,
-}
+pub type Index { catalog: Catalog, vocabulary: Vocabulary, shelf: Shelf }
 
 // Indexes the acts, which can be in any order. Of two in the same year, the first counts as older.
-pub fn Index.new(acts: [Act]) -> Index fails TooLarge { build(acts, concordance.max_size) }
+pub fn Index.new(acts: [Act]) -> Index fails TooLarge { build(acts, shelf.max_size) }
 
-fn build(acts: [Act], limit: Size) -> Index fails TooLarge {
+fn build(acts: [Act], limit: Size, tuning: Tuning = Tuning {}) -> Index fails TooLarge {
   by_age = Catalog.new(acts)
   var whole = Transcript.new(by_age.entries.map(entry => acts[entry.act].sections[..]))
   if whole.size > limit { fail TooLarge { limit } }
 
-  sorted = Concordance.new(whole.take_text())
-  tree = WaveletTree.new(document_array.acts_at(sorted.positions, whole.act_ends))
-  Index { catalog: by_age, vocabulary: whole.vocabulary, concordance: sorted, tree }
+  text = whole.take_text()
+  volumes = Shelf.new(text, whole.vocabulary.size, whole.act_ends, tuning)
+  Index { catalog: by_age, vocabulary: whole.vocabulary, shelf: volumes }
 }
 
 // Returns the number of times that the phrase is used, in all the acts together.
-pub fn Index.count(self, phrase: Str) -> Size fails NoWords { @find(phrase).length() }
+pub fn Index.count(self, phrase: Str) -> Size fails NoWords {
+  found = @find(phrase) else return 0
+  found.span.length()
+}
 
 // Returns up to `limit` acts that use the phrase, most uses first, and oldest first in a tie.
 pub fn Index.top_acts(self, phrase: Str, limit: Size, years: Years = Years {}) -> List<Hit>
     fails NoWords {
-  @tree.most_frequent(@find(phrase), @catalog.passed_in(years), limit).map(tally => @hit(tally))
+  found = @find(phrase) else return []
+  found.top_acts(@catalog.passed_in(years), limit).map(tally => @hit(tally))
 }
 
 // Returns the oldest act that uses the phrase, or none if no act of those years does.
 pub fn Index.earliest_use(self, phrase: Str, years: Years = Years {}) -> Hit? fails NoWords {
-  @hit(try @tree.lowest(@find(phrase), @catalog.passed_in(years)))
+  found = try @find(phrase)
+  @hit(try found.earliest(@catalog.passed_in(years)))
 }
 
 // Returns every act that uses both phrases, oldest first. They needn't be in the same section.
 pub fn Index.acts_sharing(self, first: Str, second: Str, years: Years = Years {}) -> List<SharedHit>
     fails NoWords {
-  pairs = @tree.in_both(@find(first), @find(second), @catalog.passed_in(years))
+  (some(first_uses), some(second_uses)) = (@find(first), @find(second)) else return []
+  pairs = first_uses.shared_with(second_uses, @catalog.passed_in(years))
   pairs.map(((of_first, of_second)) => {
     Hit { act, title, year, count } = @hit(of_first)
     SharedHit { act, title, year, first_count: count, second_count: of_second.count }
   })
 }
 
-fn Index.find(self, phrase: Str) -> Span fails NoWords {
-  words = @vocabulary.look_up(phrase) else return empty_span
+fn Index.find(self, phrase: Str) -> Uses? fails NoWords {
+  words = try @vocabulary.look_up(phrase)
   if words.is_empty() { fail NoWords {} }
-  @concordance.find(words)
+  @shelf.find(words)
 }
 
 fn Index.hit(self, tally: Tally) -> Hit {

@@ -89,3 +89,10 @@ test "too many words and sections are refused" {
 
 expect "{NoWords {}}" == "the phrase has no words"
 expect "{TooLarge { limit: 4000 }}" == "the acts have over 4,000 words and sections"
+
+test "a text that repeats itself at length is indexed too" {
+  laws = [act(1900, ["toll ".repeat(2000), "ferry dues"]), act(1901, ["toll toll ferry dues"])]
+  index = build(laws, shelf.max_size, Tuning { least_volume: each(1, 10_000) })
+  expect years_and_counts(index.top_acts("toll toll", 5)) == [(1900, 1999), (1901, 1)]
+  expect index.count("toll ".repeat(1500)) == 501 and index.count("ferry dues") == 2
+}

@@ -1,19 +1,26 @@
+import ./suffix_array
+
 // With so few words, a generated phrase often occurs.
 type Word = u32 where it <= 3
-type Phrase = List<Word> where 1 <= it.size <= 4
+type PhraseWord = u32 where 1 <= it <= 3
+type Phrase = List<PhraseWord> where 1 <= it.size <= 4
 
-fn occurrences(text: [u32], phrase: [u32]) -> List<u32> {
-  concordance = Concordance.new(PackedList.of(text, 2))
-  span = concordance.find(phrase)
-  concordance.positions[span.start..span.end].sorted()
+fn occurrences(words: [u32], phrase: [u32]) -> List<u32> {
+  // As in a transcript, the last section is closed.
+  closed = words.list() + [0]
+  var bounds = suffix_array.bucket_bounds(closed)
+  bounds.grow_to(5, u32(closed.size))
+  text = PackedList.of(closed, 2)
+  concordance = Concordance.new(text, 0, bounds, suffix_array.sort_suffixes(closed))
+  span = concordance.find(text, phrase)
+  concordance.positions.list()[span.start..span.end].sorted()
 }
 
 test occurrences {
   [1, 2, 1, 2, 1], [1, 2, 1] => [0, 2]
   [1, 2], [1, 2, 3]          => []
   [1, 3], [2]                => []
-  [1, 3], [0xffff_ffff]      => []
-  [], [0]                    => []
+  [], [1]                    => []
 }
 
 test "it finds what a scan of the text finds" (words: List<Word>, wanted: Phrase) {

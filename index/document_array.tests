@@ -7,7 +7,9 @@ fn expect_each_position_in_its_act(sizes: [Int]) {
     act_ends.push(expected.size)
   }
 
-  expect acts_at(List.filled_by(expected.size, at => u32(at)), act_ends) == expected
+  var found = List.filled_by(expected.size, at => u32(at))
+  ActFinder.new(act_ends).turn_into_acts(edit found)
+  expect found == expected
 }
 
 test "each position belongs to its own act" (sizes: List<ActSize>) {
@@ -15,5 +17,5 @@ test "each position belongs to its own act" (sizes: List<ActSize>) {
 }
 
 test "an act may be empty, or end at the edge of a page" {
-  expect_each_position_in_its_act([0, page_size + each(-1, 0, 1), 0, 0, 1, 3 * page_size, 0])
+  expect_each_position_in_its_act([0, 256 + each(-1, 0, 1), 0, 0, 1, 768, 0])
 }

@@ -1,8 +1,18 @@
 // The numbers from `start` up to `end`, which is left out.
 pub data Span { start: u32, end: u32 } where start <= end
 
-pub const empty_span = Span { start: 0, end: 0 }
-
 pub fn Span.length(self) -> u32 { @end - @start }
 
 pub fn Span.is_empty(self) -> Bool { @start == @end }
+
+// Returns the first number that isn't `before`, or else `end`. Those that are have to come first.
+pub inline fn Span.partition_point(self, before: fn(u32) -> Bool) -> u32 {
+  var first = Int(@start), left = Int(@length())
+  while left > 0 {
+    half = left / 2
+    first += (left - half) * Int(before(u32(first + half)))
+    left = half
+  }
+
+  u32(first)
+}

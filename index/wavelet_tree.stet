@@ -26,10 +26,11 @@ pub data Tally { value: u32, count: u32 }
 // The 2^height values from `lowest` up. Their occurrences are at `span` in row `height - 1`.
 type Branch { lowest: u32, height: u32, span: Span }
 
-pub fn WaveletTree.new(take values: List<u32>) -> WaveletTree {
+// Every value is below `limit`.
+pub fn WaveletTree.new(take values: List<u32>, limit: Size) -> WaveletTree {
   require values.size <= u32.max_value()
 
-  height = (values.max() else 0).bit_width()
+  height = max(limit - 1, 0).bit_width()
   var rows = List<Row>(), next = List<u32>.filled(values.size, 0)
   for bit in reverse 0..height {
     row = Row.new(values, bit)
@@ -129,16 +130,23 @@ pub fn WaveletTree.lowest(self, span: Span, wanted: Span) -> Tally? {
 }
 
 // Returns the wanted values that occur in both spans, lowest first, with a tally for each span.
-pub fn WaveletTree.in_both(self, a: Span, b: Span, wanted: Span) -> List<(Tally, Tally)> {
+// `b` is a span of `other`, which has the same limit.
+pub fn WaveletTree.in_both(
+  self,
+  a: Span,
+  other: WaveletTree,
+  b: Span,
+  wanted: Span,
+) -> List<(Tally, Tally)> {
   var pairs = List<(Branch, Branch)>(), next = List<(Branch, Branch)>()
-  keep_if_shared(edit pairs, @root(a), @root(b), wanted)
+  keep_if_shared(edit pairs, @root(a), other.root(b), wanted)
 
   // Going a row at a time lets the processor wait for many lookups at once.
   for _ in 0..@rows.size {
     next.clear()
     for (in_a, in_b) in pairs {
       [lower_a, upper_a] = @halves(in_a)
-      [lower_b, upper_b] = @halves(in_b)
+      [lower_b, upper_b] = other.halves(in_b)
       keep_if_shared(edit next, lower_a, lower_b, wanted)
       keep_if_shared(edit next, upper_a, upper_b, wanted)
     }

@@ -6,6 +6,8 @@ fn any_values(edit rng: random.Rng) -> List<u32> {
   List.filled_by(rng.below(600), _ => u32(rng.below(kinds)))
 }
 
+fn tree_of(values: [u32]) -> WaveletTree { WaveletTree.new(values, Int(values.max() else 0) + 1) }
+
 fn any_span(edit rng: random.Rng, size: Int) -> Span {
   (a, b) = (u32(rng.below(size + 1)), u32(rng.below(size + 1)))
   Span { start: min(a, b), end: max(a, b) }
@@ -24,13 +26,13 @@ fn plain_tallies(values: [u32], span: Span, wanted: Span) -> List<Tally> {
 }
 
 test "the commonest values come first, and the lower one wins a tie" {
-  tree = WaveletTree.new([5, 2, 7, 5, 2, 0, 7, 7])
+  tree = tree_of([5, 2, 7, 5, 2, 0, 7, 7])
   found = tree.most_frequent(Span { start: 0, end: 8 }, Span { start: 0, end: 8 }, 3)
   expect found.map(tally => (tally.value, tally.count)) == [(7, 3), (2, 2), (5, 2)]
 }
 
 test "an empty tree has no values" {
-  expect WaveletTree.new([])
+  expect tree_of([])
     .most_frequent(Span { start: 0, end: 0 }, Span { start: 0, end: 8 }, 3)
     .is_empty()
 }
@@ -41,7 +43,7 @@ test "the most frequent values are those found by counting" (seed: u32, limit: u
   span = any_span(edit rng, values.size)
   wanted = any_wanted(edit rng, values)
   ranked = plain_tallies(values, span, wanted).sorted_by(tally => (-Int(tally.count), tally.value))
-  expect WaveletTree.new(values).most_frequent(span, wanted, limit) == ranked.first_items(limit)
+  expect tree_of(values).most_frequent(span, wanted, limit) == ranked.first_items(limit)
 }
 
 test "the lowest value is the one found by counting" (seed: u32) {
@@ -49,7 +51,7 @@ test "the lowest value is the one found by counting" (seed: u32) {
   values = any_values(edit rng)
   span = any_span(edit rng, values.size)
   wanted = any_wanted(edit rng, values)
-  expect WaveletTree.new(values).lowest(span, wanted) == plain_tallies(values, span, wanted).first()
+  expect tree_of(values).lowest(span, wanted) == plain_tallies(values, span, wanted).first()
 }
 
 test "a tree can be built from several batches" {
@@ -57,6 +59,6 @@ test "a tree can be built from several batches" {
   values = List.filled_by(2 * batch_size + each(-1, 0, 1), _ => u32(rng.below(7)))
   span = Span { start: 1000, end: u32(values.size) }
   wanted = Span { start: 0, end: 7 }
-  found = WaveletTree.new(values).most_frequent(span, wanted, 7)
+  found = tree_of(values).most_frequent(span, wanted, 7)
   expect found.sorted_by(tally => tally.value) == plain_tallies(values, span, wanted)
 }

@@ -1,0 +1,68 @@
+// The sorted positions and their wavelet tree, cut into volumes by first word as a dictionary is.
+// All of a phrase's occurrences are in one volume, and each volume is built by one core.
+
+import parallel
+import ./document_array { ActFinder }
+import ./key_sort
+import ./packed_list { PackedList }
+import ./pile { Pile }
+import ./suffix_array
+import ./volume { Uses, Volume }
+
+pub const max_size = suffix_array.max_size
+
+pub type Shelf { text: PackedList, first_words: List<u32>, volumes: List<Volume> }
+
+// Sizes that change the speed, and never an answer. Tests make them small.
+pub data Tuning { least_volume: Size = 1 << 15 }
+
+// Every word of the text is below `word_count`.
+pub fn Shelf.new(
+  take text: PackedList,
+  word_count: Size,
+  act_ends: [Size],
+  tuning: Tuning,
+) -> Shelf {
+  require text.size <= max_size
+
+  finder = ActFinder.new(act_ends)
+  var piles = pile.deal(text, word_count, tuning.least_volume)
+  var built = List<Volume?>.filled(piles.size, none)
+  parallel.each_index(piles.size, at => { built[at] = sort_by_keys(text, finder, edit piles[at]) })
+  if built.any(it => it is none) { sort_the_rest(text, finder, piles, edit built) }
+
+  var volumes = List<Volume>()
+  for it in take built { volumes.push(it else panic("a volume wasn't built")) }
+  Shelf { text, first_words: piles.map(it => it.words.start), volumes }
+}
+
+// Returns none if the text repeats itself so much that sorting all its suffixes would be quicker.
+fn sort_by_keys(text: PackedList, finder: ActFinder, edit cards: Pile) -> Volume? {
+  var (positions, bounds) = cards.take_positions()
+  budget = min(64 * positions.size, 4 * Int(text.size))
+  if not key_sort.sort(text, edit positions, bounds, budget) { return none }
+  Volume.new(text, finder, cards.words.start, bounds, positions)
+}
+
+// This takes linear time whatever the text, but most of it is on one core.
+fn sort_the_rest(text: PackedList, finder: ActFinder, piles: [Pile], edit built: [Volume?]) {
+  words = text.list()
+  order = suffix_array.sort_suffixes(words)
+  all_bounds = suffix_array.bucket_bounds(words)
+  built.parallel_each((at, edit slot) => {
+    if slot is not none { return }
+    range = piles[at].words
+    start = all_bounds[range.start]
+    bounds = all_bounds[range.start..range.end + 1].map(bound => bound - start)
+    slot = Volume.new(text, finder, range.start, bounds, order[start..all_bounds[range.end]])
+  })
+}
+
+// Takes the numbers of a phrase's words, and returns none if it's never used.
+pub fn Shelf.find(self, take phrase: List<u32>) -> Uses? {
+  require not phrase.is_empty()
+
+  found = @volumes[@first_words.partition_point(word => word <= phrase[0]) - 1]
+  span = found.find(@text, phrase)
+  if span.is_empty() { none } else { Uses { volume: found, span } }
+}
