@@ -9,10 +9,10 @@ pub module
 
 import ./index/catalog { Catalog }
 import ./index/shelf { Shelf, Tuning }
+import ./index/tally { Tally }
 import ./index/transcript { Transcript }
 import ./index/vocabulary { Vocabulary }
 import ./index/volume { Uses }
-import ./index/wavelet_tree { Tally }
 
 // An act has a `title`, a `year` and a list of `sections`. Only the sections are searched.
 pub type Act = catalog.Act
@@ -81,9 +81,9 @@ pub fn Index.acts_sharing(self, first: Str, second: Str, years: Years = Years {}
     fails NoWords {
   (some(first_uses), some(second_uses)) = (@find(first), @find(second)) else return []
   pairs = first_uses.shared_with(second_uses, @catalog.passed_in(years))
-  pairs.map(((of_first, of_second)) => {
+  pairs.map(((of_first, second_count)) => {
     Hit { act, title, year, count } = @hit(of_first)
-    SharedHit { act, title, year, first_count: count, second_count: of_second.count }
+    SharedHit { act, title, year, first_count: count, second_count }
   })
 }
 

@@ -16,6 +16,7 @@ pub type BitRow { blocks: List<Block> }
 // Bit `i` of the row is bit `i % 64` of `words[i / 64]`.
 pub fn BitRow.new(words: [u64]) -> BitRow {
   var blocks = List<Block>(), ones = 0
+  blocks.reserve_exact(words.size / block_words + 1)
 
   // The last block is never full, so the position at the very end has a block too.
   for first in 0..=words.size by block_words {
@@ -34,7 +35,6 @@ pub fn BitRow.new(words: [u64]) -> BitRow {
     blocks.push(block)
   }
 
-  blocks.shrink_to_fit()
   BitRow { blocks }
 }
 

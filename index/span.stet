@@ -16,3 +16,14 @@ pub inline fn Span.partition_point(self, before: fn(u32) -> Bool) -> u32 {
 
   u32(first)
 }
+
+// Returns the numbers below `middle`, and the rest. Either part may be empty.
+pub fn Span.cut_at(self, middle: u32) -> (Span, Span) {
+  cut = middle.clamp(@start, @end)
+  (Span { start: @start, end: cut }, Span { start: cut, end: @end })
+}
+
+// Returns this span or an empty one.
+pub fn Span.kept_if(self, is_kept: Bool) -> Span {
+  Span { start: @start, end: if is_kept { @end } else { @start } }
+}

@@ -4,7 +4,8 @@ import ./concordance { Concordance }
 import ./document_array { ActFinder }
 import ./packed_list { PackedList }
 import ./span { Span }
-import ./wavelet_tree { Tally, WaveletTree }
+import ./tally { Tally }
+import ./wavelet_tree { WaveletTree }
 
 pub type Volume { concordance: Concordance, tree: WaveletTree }
 
@@ -34,6 +35,6 @@ pub fn Uses.top_acts(self, wanted: Span, limit: Size) -> List<Tally> {
 
 pub fn Uses.earliest(self, wanted: Span) -> Tally? { @volume.tree.lowest(@span, wanted) }
 
-pub fn Uses.shared_with(self, other: Uses, wanted: Span) -> List<(Tally, Tally)> {
+pub fn Uses.shared_with(self, other: Uses, wanted: Span) -> List<(Tally, u32)> {
   @volume.tree.in_both(@span, other.volume.tree, other.span, wanted)
 }

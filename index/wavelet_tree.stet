@@ -4,198 +4,286 @@
 // Each row holds one bit of every value, highest bit first, and so splits each branch's values into
 // a lower and an upper half. The rows are laid out as in a wavelet matrix: the next row has all the
 // lower halves and then all the upper ones. Opening a branch then takes just two lookups, and no
-// table of where each branch starts.
+// table of where each branch starts. The last four rows are opened together (./twig_rows).
 
-import parallel
+import masks
+import cpu/filters
+import cpu/simd512
+import sorted/numbers
 import ./bit_row { BitRow }
 import ./span { Span }
+import ./tally { Leaders, Tally }
+import ./twig_rows { Counts, TwigRows, twig_height, twig_size }
 
-// How many values one core handles at a time while the tree is built.
-const batch_size = 1 << 16
+// A branch of up to this height is opened a row at a time, right down to its twigs. That lets the
+// processor wait for many lookups at once.
+const sweep_height = 12
 
 type Bit = Int where 0 <= it < 32
+type Height = Int where twig_height <= it <= 32
 
-// `rows[n]` holds bit `n` of each value, so the root's row is the last.
-pub type WaveletTree { rows: List<Row> }
+// `rows[n]` holds bit `twig_height + n` of each value, so the root's row is the last.
+pub type WaveletTree { rows: List<Row>, twigs: TwigRows }
 
 type Row { bits: BitRow, zeros: u32 }
 
-// A value, and the number of times that it occurs.
-pub data Tally { value: u32, count: u32 }
+// The values from `lowest` up, as many as its height allows. They occur at `span` of its row.
+// `wanted` is the branch's share of whatever the question limits it to.
+type Branch { lowest: u32, span: Span, wanted: Span }
 
-// The 2^height values from `lowest` up. Their occurrences are at `span` in row `height - 1`.
-type Branch { lowest: u32, height: u32, span: Span }
+const no_branch = Branch {
+  lowest: 0,
+  span: Span { start: 0, end: 0 },
+  wanted: Span { start: 0, end: 0 },
+}
 
 // Every value is below `limit`.
 pub fn WaveletTree.new(take values: List<u32>, limit: Size) -> WaveletTree {
-  require values.size <= u32.max_value()
-
-  height = max(limit - 1, 0).bit_width()
-  var rows = List<Row>(), next = List<u32>.filled(values.size, 0)
-  for bit in reverse 0..height {
-    row = Row.new(values, bit)
-    if bit > 0 {
-      partition(values, bit, row, edit next)
-      swap(edit values, edit next)
-    }
-
-    rows.push(row)
+  // The zeros that fill the last word are in no span that can be asked about.
+  values.reserve_exact(values.size.round_up(64) - values.size)
+  values.grow_to(values.size.round_up(64), 0)
+  var rows = List<Row>(), words = List<u64>.filled(values.size / 64, 0)
+  var spare = List<u32>.filled(values.size, 0)
+  for bit in reverse twig_height..max(limit - 1, 0).bit_width() {
+    zeros = partition(edit values, bit, edit words, edit spare)
+    rows.push(Row { bits: BitRow.new(words), zeros: u32(zeros) })
   }
 
   rows.reverse()
-  WaveletTree { rows }
+  WaveletTree { rows, twigs: TwigRows.new(values) }
 }
 
-fn Row.new(values: [u32], bit: Bit) -> Row {
-  word_count = values.size.ceil_div(64)
-  words = parallel.filled_by(word_count, at => gather_bits(values.chunk_up_to(at, 64), bit))
-  bits = BitRow.new(words)
-  Row { bits, zeros: u32(values.size) - bits.ones_before(u32(values.size)) }
-}
+// Packs one bit of each value into `words`. Then moves the values in which it's 0 before the rest,
+// keeping each group in its order, and returns how many those are.
+simd fn partition(edit values: [u32], bit: Bit, edit words: [u64], edit spare: [u32]) -> Int {
+  var zeros = 0, ones = 0
+  tested_bit = u32(1) << bit
+  for at in 0..words.size {
+    var word: u64 = 0
+    for quarter in 0..4 {
+      var row = [u32(0); 16]
+      row.copy_from(values[at * 64 + quarter * 16..][..16])
+      mask = u64(masks.bitmask_x16(k => row[k] & tested_bit != 0))
+      zeros = filters.append_selected_u32(row, mask ^ 0xffff, edit values, zeros)
+      ones = filters.append_selected_u32(row, mask, edit spare, ones)
+      word |= mask << (quarter * 16)
+    }
 
-// Packs one bit of each value into a word.
-simd fn gather_bits(values: [u32], bit: Bit) -> u64 {
-  require values.size <= 64
-
-  var word: u64 = 0
-  for at, value in values { word |= u64((value >> bit) & 1) << at }
-  word
-}
-
-// Copies the values in which `bit` is 0 and then the rest, keeping each group in its order. The row
-// says where each batch's zeros and ones belong, so the batches can be copied side by side.
-fn partition(values: [u32], bit: Bit, row: Row, edit out: [u32]) {
-  starts = List.filled_by(values.size.ceil_div(batch_size), batch => u32(batch * batch_size))
-  zero_bounds = starts.map(start => Int(start - row.bits.ones_before(start)))
-  one_bounds = starts.map(start => Int(row.zeros + row.bits.ones_before(start)))
-  parallel.parts(edit out, zero_bounds + one_bounds + [values.size], (number, edit part) => {
-    digit = u32(number / starts.size)
-    fill_with_matches(edit part, values[starts[number % starts.size]..], bit, digit)
-  })
-}
-
-// Fills `out` with the first values in which `bit` is `digit`. A branch on that couldn't be
-// predicted, so every value is stored, and one that doesn't match is overwritten.
-fn fill_with_matches(edit out: [u32], values: [u32], bit: Bit, digit: u32) {
-  var filled: Size = 0
-  for value in values {
-    if filled >= out.size { break }
-    out[filled] = value
-    filled += Int((value >> bit) & 1 == digit)
+    words[at] = word
   }
+
+  values[zeros..].copy_from(spare[..ones])
+  zeros
 }
 
 // Returns the `limit` values that occur most in `span`, commonest first, and lowest first in a tie.
 // Only the values in `wanted` are considered.
 pub fn WaveletTree.most_frequent(self, span: Span, wanted: Span, limit: Size) -> List<Tally> {
-  var found = List<Tally>(), waiting = Heap<Branch>()
-  root = @root(span)
-  if root.may_hold(wanted) { waiting.push(root, opens_before) }
-  while found.size < limit and waiting.pop(opens_before) is some(branch) {
-    if branch.height == 0 {
-      found.push(branch.tally())
+  if limit == 0 { return [] }
+  var leaders = Leaders.new(limit), waiting = Heap<(Branch, Height)>()
+  waiting.push((Branch { lowest: 0, span, wanted }, @height()), opens_before)
+  while waiting.pop(opens_before) is some((branch, height)) and leaders.may_take(branch.at_best()) {
+    if height <= sweep_height {
+      @offer_twigs(@sweep(branch, height, (range, middle, _) => range.cut_at(middle)), edit leaders)
       continue
     }
 
-    for half in @halves(branch) {
-      if not half.may_hold(wanted) { continue }
-      @prefetch(half)
-      waiting.push(half, opens_before)
+    for half in @halves_in_range(branch, height) {
+      if half.is_live() { waiting.push((half, height - 1), opens_before) }
+    }
+  }
+
+  leaders.best_first()
+}
+
+// No value in a branch is commoner than the whole branch, or lower than its lowest.
+fn Branch.at_best(self) -> Tally { Tally { value: @lowest, count: @span.length() } }
+
+fn opens_before(a: (Branch, Height), b: (Branch, Height)) -> Bool {
+  a.0.at_best().rank() < b.0.at_best().rank()
+}
+
+// Opens the largest twigs first, until none of the rest could hold a leader.
+simd fn WaveletTree.offer_twigs(self, twigs: [Branch], edit leaders: Leaders) {
+  simd512.enable()
+  var order =
+    List.filled_by(twigs.size, at => Tally { ..twigs[at].at_best(), value: u32(at) }.rank())
+  numbers.sort_u64s(edit order)
+  for rank in order {
+    twig = twigs[Tally.of_rank(rank).value]
+    if not leaders.may_take(twig.at_best()) { break }
+    counts = @twigs.count(twig.span)
+    each_bit(at_least(counts, leaders.least_count()) & twig.range_mask(), k => {
+      leaders.offer(Tally { value: twig.lowest + k, count: counts[k] })
+    })
+  }
+}
+
+// Returns the lowest wanted value that occurs in `span`. Only a branch that straddles an end of
+// `wanted` can be a dead end, so this opens at most two branches in each row.
+pub simd fn WaveletTree.lowest(self, span: Span, wanted: Span) -> Tally? {
+  simd512.enable()
+  var waiting = List<(Branch, Height)>()
+  waiting.reserve(@height())
+  waiting.push((Branch { lowest: 0, span, wanted }, @height()))
+  while waiting.pop() is some((branch, height)) {
+    if not branch.is_live() { continue }
+    if height > twig_height {
+      [lower, upper] = @halves_in_range(branch, height)
+      waiting.push((upper, height - 1))
+      waiting.push((lower, height - 1))
+      continue
+    }
+
+    counts = @twigs.count(branch.span)
+    k = masks.first_set_bit(at_least(counts, 1) & branch.range_mask())
+    if k < twig_size {
+      return Tally { value: branch.lowest + u32(k), count: counts[k] }
+    }
+  }
+
+  none
+}
+
+// Returns the wanted values that occur both in `span` and in `other_span` of a tree with the same
+// limit, lowest first. Each has its tally here, and its count there.
+pub simd fn WaveletTree.in_both(
+  self,
+  span: Span,
+  other: WaveletTree,
+  other_span: Span,
+  range: Span,
+) -> List<(Tally, u32)> {
+  require other.height() == @height()
+
+  simd512.enable()
+  twigs = @sweep(
+    Branch { lowest: 0, span, wanted: other_span },
+    @height(),
+    (whole, middle, height) => {
+      (lower, upper) = other.split(whole, height)
+      (lower.kept_if(range.start < middle), upper.kept_if(range.end > middle))
+    },
+  )
+
+  var found = List<(Tally, u32)>()
+  found.reserve(twigs.size * twig_size)
+  for twig in twigs {
+    (counts, other_counts) = (@twigs.count(twig.span), other.twigs.count(twig.wanted))
+    in_range = Branch { ..twig, wanted: range }.range_mask()
+    each_bit(at_least(counts, 1) & at_least(other_counts, 1) & in_range, k => {
+      found.push((Tally { value: twig.lowest + k, count: counts[k] }, other_counts[k]))
+    })
+  }
+
+  found
+}
+
+// Takes tallies, lowest first, and returns those whose values occur in `span`, with their counts.
+pub simd fn WaveletTree.among(self, span: Span, tallies: [Tally]) -> List<(Tally, u32)> {
+  simd512.enable()
+  root = Branch { lowest: 0, span, wanted: Span { start: 0, end: u32(tallies.size) } }
+  twigs = @sweep(root, @height(), (whole, middle, _) => {
+    whole.cut_at(whole.partition_point(at => tallies[at].value < middle))
+  })
+
+  var found = List<(Tally, u32)>()
+  for twig in twigs {
+    counts = @twigs.count(twig.span)
+    for tally in tallies[twig.wanted.start..twig.wanted.end] {
+      count = counts[tally.value - twig.lowest]
+      if count > 0 { found.push((tally, count)) }
     }
   }
 
   found
 }
 
-// No value in a branch is commoner than the whole branch, or lower than its lowest. So when a leaf
-// comes first in this order, it outranks every value in the branches that are still waiting.
-fn opens_before(a: Branch, b: Branch) -> Bool { a.priority() > b.priority() }
-
-// Larger branches come first, and then lower ones. One number takes just one comparison.
-fn Branch.priority(self) -> u64 { (u64(@span.length()) << 32) | u64(~@lowest) }
-
-// Returns the lowest wanted value that occurs in `span`. Only a branch that straddles an end of
-// `wanted` can be a dead end, so this opens at most two branches in each row.
-pub fn WaveletTree.lowest(self, span: Span, wanted: Span) -> Tally? {
-  var waiting: List<Branch> = [@root(span)]
-  while waiting.pop() is some(branch) {
-    if not branch.may_hold(wanted) { continue }
-    if branch.height == 0 { return branch.tally() }
-    [lower, upper] = @halves(branch)
-    waiting.push(upper)
-    waiting.push(lower)
-  }
-
-  none
-}
-
-// Returns the wanted values that occur in both spans, lowest first, with a tally for each span.
-// `b` is a span of `other`, which has the same limit.
-pub fn WaveletTree.in_both(
+// Returns a branch's live twigs, lowest first. `share` splits a branch's `wanted` between its
+// halves, given the upper half's lowest value and the branch's height.
+inline fn WaveletTree.sweep(
   self,
-  a: Span,
-  other: WaveletTree,
-  b: Span,
-  wanted: Span,
-) -> List<(Tally, Tally)> {
-  var pairs = List<(Branch, Branch)>(), next = List<(Branch, Branch)>()
-  keep_if_shared(edit pairs, @root(a), other.root(b), wanted)
-
-  // Going a row at a time lets the processor wait for many lookups at once.
-  for _ in 0..@rows.size {
-    next.clear()
-    for (in_a, in_b) in pairs {
-      [lower_a, upper_a] = @halves(in_a)
-      [lower_b, upper_b] = other.halves(in_b)
-      keep_if_shared(edit next, lower_a, lower_b, wanted)
-      keep_if_shared(edit next, upper_a, upper_b, wanted)
+  top: Branch,
+  top_height: Height,
+  share: fn(Span, u32, Height) -> (Span, Span),
+) -> List<Branch> {
+  if not top.is_live() { return [] }
+  var branches = List.filled(32, top), next = List.filled(32, no_branch), count: Size = 1
+  for height in reverse twig_height + 1..=top_height {
+    next.grow_to(2 * count, no_branch)
+    var kept: Size = 0
+    for branch in branches[..count] {
+      middle = branch.middle(height)
+      for half in @halves(branch, height, share(branch.wanted, middle, height)) {
+        next[kept] = half
+        kept += Int(half.is_live())
+      }
     }
 
-    swap(edit pairs, edit next)
+    swap(edit branches, edit next)
+    count = kept
   }
 
-  pairs.map(((in_a, in_b)) => (in_a.tally(), in_b.tally()))
+  branches.truncate(count)
+  branches
 }
 
-fn keep_if_shared(edit pairs: List<(Branch, Branch)>, a: Branch, b: Branch, wanted: Span) {
-  if a.may_hold(wanted) and not b.span.is_empty() { pairs.push((a, b)) }
+fn WaveletTree.height(self) -> Height { @rows.size + twig_height }
+
+// Splits a branch whose `wanted` is a range of values.
+inline fn WaveletTree.halves_in_range(self, branch: Branch, height: Height) -> [Branch; 2] {
+  @halves(branch, height, branch.wanted.cut_at(branch.middle(height)))
 }
 
-fn WaveletTree.root(self, span: Span) -> Branch {
-  Branch { lowest: 0, height: u32(@rows.size), span }
-}
-
-// Splits a branch into its lower and upper values.
-inline fn WaveletTree.halves(self, branch: Branch) -> [Branch; 2] {
-  height = branch.height - 1
-  row = @rows[height]
-  Span { start, end } = branch.span
-  ones_to_start = row.bits.ones_before(start)
-  ones_to_end = row.bits.ones_before(end)
-  lower = Span { start: start - ones_to_start, end: end - ones_to_end }
-  upper = Span { start: row.zeros + ones_to_start, end: row.zeros + ones_to_end }
+inline fn WaveletTree.halves(
+  self,
+  branch: Branch,
+  height: Height,
+  wanted: (Span, Span),
+) -> [Branch; 2] {
+  (lower, upper) = @split(branch.span, height)
   [
-    Branch { lowest: branch.lowest, height, span: lower },
-    Branch { lowest: branch.lowest | (u32(1) << height), height, span: upper },
+    Branch { lowest: branch.lowest, span: lower, wanted: wanted.0 },
+    Branch { lowest: branch.middle(height), span: upper, wanted: wanted.1 },
   ]
 }
 
-// Starts loading what it will take to open a branch, while the branch waits for its turn.
-inline fn WaveletTree.prefetch(self, branch: Branch) {
-  if branch.height == 0 { return }
-  bits = @rows[branch.height - 1].bits
-  bits.prefetch(branch.span.start)
-  bits.prefetch(branch.span.end)
+// Returns where a span's lower and upper values are in the next row, and starts loading those.
+inline fn WaveletTree.split(self, span: Span, height: Height) -> (Span, Span) {
+  row = @rows[height - 1 - twig_height]
+  ones_to_start = row.bits.ones_before(span.start)
+  ones_to_end = row.bits.ones_before(span.end)
+  lower = Span { start: span.start - ones_to_start, end: span.end - ones_to_end }
+  upper = Span { start: row.zeros + ones_to_start, end: row.zeros + ones_to_end }
+  if @rows.get(height - 2 - twig_height) is some(below) {
+    for position in [lower.start, lower.end, upper.start, upper.end] {
+      below.bits.prefetch(position)
+    }
+  } else {
+    for position in [lower.start, upper.start] { @twigs.prefetch(position) }
+  }
+
+  (lower, upper)
 }
 
-// Whether a wanted value could occur in this branch. For a leaf, that's whether one does.
-fn Branch.may_hold(self, wanted: Span) -> Bool {
-  end = Int(@lowest) + (Int(1) << @height)
-  not @span.is_empty() and max(@lowest, wanted.start) < min(end, Int(wanted.end))
+fn Branch.middle(self, height: Height) -> u32 { @lowest | (u32(1) << (height - 1)) }
+
+// Whether a wanted value could occur in this branch.
+fn Branch.is_live(self) -> Bool { not (@span.is_empty() | @wanted.is_empty()) }
+
+// For a twig whose `wanted` is a range of values, a bit for each of its values in that range.
+fn Branch.range_mask(self) -> u64 {
+  start = (Int(@wanted.start) - @lowest).clamp(0, twig_size)
+  end = (Int(@wanted.end) - @lowest).clamp(0, twig_size)
+  (u64(1) << end) - (u64(1) << start)
 }
 
-fn Branch.tally(self) -> Tally {
-  require @height == 0
+inline fn at_least(counts: Counts, least: u32) -> u64 { masks.bitmask_x16(k => counts[k] >= least) }
 
-  Tally { value: @lowest, count: @span.length() }
+inline fn each_bit(mask: u64, visit: fn(u32)) {
+  var left = mask
+  while left != 0 {
+    visit(u32(masks.first_set_bit(left)))
+    left = masks.clear_first_set_bit(left)
+  }
 }

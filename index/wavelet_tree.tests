@@ -2,7 +2,7 @@ import random
 
 // A list to build a tree from. Few kinds of value make ties, and many make a tall tree.
 fn any_values(edit rng: random.Rng) -> List<u32> {
-  kinds = [1, 2, 3, 8, 9, 70, 1 << 32][rng.below(7)]
+  kinds = [1, 2, 3, 8, 9, 70, 600, 10_000, 1 << 32][rng.below(9)]
   List.filled_by(rng.below(600), _ => u32(rng.below(kinds)))
 }
 
@@ -54,11 +54,28 @@ test "the lowest value is the one found by counting" (seed: u32) {
   expect tree_of(values).lowest(span, wanted) == plain_tallies(values, span, wanted).first()
 }
 
-test "a tree can be built from several batches" {
+test "a tree can be large, and end anywhere in a word" {
   var rng = random.new(1)
-  values = List.filled_by(2 * batch_size + each(-1, 0, 1), _ => u32(rng.below(7)))
+  values = List.filled_by((1 << 17) + each(-1, 0, 1), _ => u32(rng.below(7)))
   span = Span { start: 1000, end: u32(values.size) }
   wanted = Span { start: 0, end: 7 }
   found = tree_of(values).most_frequent(span, wanted, 7)
   expect found.sorted_by(tally => tally.value) == plain_tallies(values, span, wanted)
+}
+
+test "the values that two spans share are those found by counting" (seed: u32) {
+  var rng = random.new(seed)
+  (ours, theirs) = (any_values(edit rng), any_values(edit rng))
+  (our_span, their_span) = (any_span(edit rng, ours.size), any_span(edit rng, theirs.size))
+  wanted = any_wanted(edit rng, ours)
+  tallies = plain_tallies(ours, our_span, wanted)
+  expected = tallies.filter_map(tally => {
+    count = theirs[their_span.start..their_span.end].count(value => value == tally.value)
+    if count > 0 { (tally, u32(count)) } else { none }
+  })
+
+  limit = Int((ours + theirs).max() else 0) + 1
+  (our_tree, their_tree) = (WaveletTree.new(ours, limit), WaveletTree.new(theirs, limit))
+  expect our_tree.in_both(our_span, their_tree, their_span, wanted) == expected
+  expect their_tree.among(their_span, tallies) == expected
 }
