@@ -1,14 +1,31 @@
 // The positions of a range of words, sorted by the text that follows them. That puts all the
 // occurrences of a phrase side by side, so a search for each end finds them.
+//
+// A search spends its time waiting for memory. So it first narrows its range by *guides*, which are
+// like the words at the top of a dictionary's pages, and then loads many positions' text at once.
 
-import ./packed_list { PackedList, width_for }
+import ./packed_list { PackedList, width_for, window_bits }
 import ./span { Span }
+
+// One position in 2^n has a guide of each kind.
+const coarse_bits = 9
+const fine_bits = 4
+
+// A round of the search looks at the text of up to 2^n positions for each end.
+const probe_bits = 4
+
+type Shift = Int where 0 <= it < 32
 
 pub type Concordance {
   first_word: u32,
-  word_bounds: List<u32>,  // Where each word's occurrences start in `positions`.
+  word_bounds: List<u32>,    // Where each word's occurrences start in `positions`.
+  coarse_guides: List<u64>,  // A guide is the window of text after a position's own word.
+  fine_guides: List<u64>,
   pub readonly positions: PackedList,
 }
+
+// A few words of a phrase, from `offset` on, as they'd be under `mask` in a window of the text.
+type Key { offset: u32, words: u64, mask: u64 }
 
 pub fn Concordance.new(
   text: PackedList,
@@ -16,25 +33,93 @@ pub fn Concordance.new(
   take word_bounds: List<u32>,
   sorted: [u32],
 ) -> Concordance {
-  Concordance { first_word, word_bounds, positions: PackedList.of(sorted, width_for(text.size)) }
+  fine_guides = List.filled_by(sorted.size.ceil_div(1 << fine_bits), at => {
+    text.window(sorted[at << fine_bits] + 1)
+  })
+
+  coarse_guides = fine_guides.chunks(1 << (coarse_bits - fine_bits)).map(guides => guides[0])
+  positions = PackedList.of(sorted, width_for(text.size))
+  Concordance { first_word, word_bounds, coarse_guides, fine_guides, positions }
 }
 
 // Returns the part of `positions` at which the phrase occurs. Its first word has to be in this
 // concordance's range, and none can be a section's end.
-pub fn Concordance.find(self, text: PackedList, phrase: [u32]) -> Span {
+pub simd fn Concordance.find(self, text: PackedList, phrase: [u32]) -> Span {
   word = phrase[0] - @first_word
   all = Span { start: @word_bounds[word], end: @word_bounds[word + 1] }
   if phrase.size == 1 { return all }
-  start = all.partition_point(at => compare(text, @positions.get(at), phrase) < 0)
-  rest = Span { start, end: all.end }
-  Span { start, end: rest.partition_point(at => compare(text, @positions.get(at), phrase) == 0) }
+
+  keys = keys_of(phrase, text)
+  var (starts, ends) = @follow_guides(all, keys)
+  while max(starts.length(), ends.length()) > 0 {
+    bits = max(max(starts.length(), ends.length()).bit_width() - probe_bits, 0)
+    @prefetch_probes(text, samples(starts, bits), samples(ends, bits), bits)
+    starts = narrow(starts, bits, at => compare(text, @positions.get(at << bits), keys) < 0)
+    ends = narrow(ends, bits, at => compare(text, @positions.get(at << bits), keys) <= 0)
+  }
+
+  Span { start: starts.start, end: ends.start }
 }
 
-// Returns a number below 0 if the text at `position` sorts before the phrase, and 0 if it matches.
-fn compare(text: PackedList, position: u32, phrase: [u32]) -> Int {
-  for at, word in phrase {
-    found = text.get(position + u32(at))
-    if found != word { return Int(found) - Int(word) }
+// Returns the keys of all but the first word.
+inline fn keys_of(phrase: [u32], text: PackedList) -> List<Key> {
+  var keys = List<Key>(), key = Key { offset: 1, words: 0, mask: 0 }, used = 0
+  for at in 1..phrase.size {
+    if used + text.width > window_bits {
+      keys.push(key)
+      (key, used) = (Key { offset: u32(at), words: 0, mask: 0 }, 0)
+    }
+
+    used += text.width
+    key.words |= u64(phrase[at]) << (64 - used)
+    key.mask = u64.max_value() <<% (64 - used)
+  }
+
+  keys.push(key)
+  keys
+}
+
+// Returns the positions that are left to search for the start of a phrase's span, and for its end.
+inline fn Concordance.follow_guides(self, all: Span, keys: [Key]) -> (Span, Span) {
+  Key { words, mask, .. } = keys[0]
+  var starts = narrow(all, coarse_bits, at => @coarse_guides[at] & mask < words)
+  var ends = narrow(all, coarse_bits, at => @coarse_guides[at] & mask <= words)
+  for range in [starts, ends] {
+    guides = samples(range, fine_bits)
+    for at in guides.start..guides.end + 7 by 8 { @fine_guides.prefetch(at) }
+  }
+
+  starts = narrow(starts, fine_bits, at => @fine_guides[at] & mask < words)
+  ends = narrow(ends, fine_bits, at => @fine_guides[at] & mask <= words)
+  if keys.size == 1 { return (starts, ends) }
+  between = Span { start: starts.start, end: ends.end }
+  (between, between)
+}
+
+inline fn Concordance.prefetch_probes(self, text: PackedList, a: Span, b: Span, bits: Shift) {
+  (_, rest) = b.cut_at(a.end)
+  for probes in [a, rest] {
+    for at in probes.start..probes.end { text.prefetch(@positions.get(at << bits) + 2) }
+  }
+}
+
+// The numbers of the samples in a range, if one position in 2^bits is sampled.
+inline fn samples(range: Span, bits: Shift) -> Span {
+  rounding = (u32(1) << bits) - 1
+  Span { start: (range.start + rounding) >> bits, end: (range.end + rounding) >> bits }
+}
+
+// Returns the part of a range between its last sample that's `before`, and its first that isn't.
+inline fn narrow(range: Span, bits: Shift, before: fn(u32) -> Bool) -> Span {
+  next = Int(samples(range, bits).partition_point(before)) << bits
+  Span { start: u32(max(next - (1 << bits) + 1, range.start)), end: u32(min(next, range.end)) }
+}
+
+// Returns a number below 0 if the text at `position` sorts before the keys, and 0 if it matches.
+inline fn compare(text: PackedList, position: u32, keys: [Key]) -> Int {
+  for at, key in keys {
+    difference = Int((text.window(position + key.offset) & key.mask) >> 1) - Int(key.words >> 1)
+    if at + 1 == keys.size or difference != 0 { return difference }
   }
 
   0

@@ -1,3 +1,4 @@
+import random
 import ./suffix_array
 
 // With so few words, a generated phrase often occurs.
@@ -28,4 +29,17 @@ test "it finds what a scan of the text finds" (words: List<Word>, wanted: Phrase
   phrase = wanted.map(word => u32(word))
   positions = List.filled_by(text.size, at => u32(at))
   expect occurrences(text, phrase) == positions.filter(at => text[at..].starts_with(phrase))
+}
+
+test "so it does in a text with many guides, for phrases longer than a guide" {
+  var rng = random.new(1)
+  words = List.filled_by(5000, _ => u32(if rng.chance(0.8) { 1 } else { rng.below(4) })) + [0]
+  text = PackedList.of(words, each(18, 32))
+  sorted = suffix_array.sort_suffixes(words)
+  concordance = Concordance.new(text, 0, suffix_array.bucket_bounds(words), sorted)
+  for _ in 0..100 {
+    phrase = List.filled_by(rng.between(1, 9), _ => u32([1, 1, 1, 1, 2, 3][rng.below(6)]))
+    span = concordance.find(text, phrase)
+    expect sorted[span.start..span.end] == sorted.filter(at => words[at..].starts_with(phrase))
+  }
 }
