@@ -21,7 +21,7 @@ pub type Concordance {
   word_bounds: List<u32>,    // Where each word's occurrences start in `positions`.
   coarse_guides: List<u64>,  // A guide is the window of text after a position's own word.
   fine_guides: List<u64>,
-  pub readonly positions: PackedList,
+  positions: PackedList,
 }
 
 // A few words of a phrase, from `offset` on, as they'd be under `mask` in a window of the text.
@@ -40,6 +40,20 @@ pub fn Concordance.new(
   coarse_guides = fine_guides.chunks(1 << (coarse_bits - fine_bits)).map(guides => guides[0])
   positions = PackedList.of(sorted, width_for(text.size))
   Concordance { first_word, word_bounds, coarse_guides, fine_guides, positions }
+}
+
+// Returns the positions in a span of the order that are in the `wanted` part of the text.
+pub simd fn Concordance.positions_in(self, span: Span, wanted: Span) -> List<u32> {
+  var found = List<u32>.filled(span.length(), 0), kept: Size = 0
+  for at in span.start..span.end by 16 { @positions.prefetch(at) }
+  for at in span.start..span.end {
+    position = @positions.get(at)
+    found[kept] = position
+    kept += Int(wanted.has(position))
+  }
+
+  found.truncate(kept)
+  found
 }
 
 // Returns the part of `positions` at which the phrase occurs. Its first word has to be in this

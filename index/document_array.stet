@@ -1,5 +1,7 @@
 // Turns positions in the text into the numbers of the acts that they're in.
 
+import ./span { Span }
+
 type Shift = Int where 0 <= it < 32
 
 // The positions come in no useful order, so a table with an entry for each would miss the cache
@@ -19,6 +21,11 @@ pub fn ActFinder.new(act_ends: [Size]) -> ActFinder {
 }
 
 pub fn ActFinder.act_count(self) -> Size { @ends.size }
+
+// Returns the part of the text that a range of acts takes up.
+pub fn ActFinder.positions_of(self, acts: Span) -> Span {
+  Span { start: @ends[..acts.start].last() else 0, end: @ends[..acts.end].last() else 0 }
+}
 
 // Replaces each position with its act. Every position is in some act.
 pub simd fn ActFinder.turn_into_acts(self, edit positions: [u32]) {

@@ -11,7 +11,12 @@ import ./volume { Uses, Volume }
 
 pub const max_size = suffix_array.max_size
 
-pub type Shelf { text: PackedList, first_words: List<u32>, volumes: List<Volume> }
+pub type Shelf {
+  text: PackedList,
+  finder: ActFinder,
+  first_words: List<u32>,
+  volumes: List<Volume>,
+}
 
 // Sizes that change the speed, and never an answer. Tests make them small.
 pub data Tuning { least_volume: Size = 1 << 15 }
@@ -33,7 +38,7 @@ pub fn Shelf.new(
 
   var volumes = List<Volume>()
   for it in take built { volumes.push(it else panic("a volume wasn't built")) }
-  Shelf { text, first_words: piles.map(it => it.words.start), volumes }
+  Shelf { text, finder, first_words: piles.map(it => it.words.start), volumes }
 }
 
 // Returns none if the text repeats itself so much that sorting all its suffixes would be quicker.
@@ -64,5 +69,5 @@ pub fn Shelf.find(self, take phrase: List<u32>) -> Uses? {
 
   found = @volumes[@first_words.partition_point(word => word <= phrase[0]) - 1]
   span = found.find(@text, phrase)
-  if span.is_empty() { none } else { Uses { volume: found, span } }
+  if span.is_empty() { none } else { Uses { volume: found, finder: @finder, span } }
 }

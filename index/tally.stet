@@ -1,6 +1,10 @@
 // Counts of values, and the order in which they rank.
 
 import sorted/numbers
+import ./span { Span }
+
+// Clearing this many counters takes about as long as sorting one value.
+const counters_per_sort = 64
 
 // A value, and the number of times that it occurs.
 pub data Tally { value: u32, count: u32 }
@@ -46,4 +50,53 @@ fn Leaders.drop_losers(edit self) {
 pub fn Leaders.best_first(take self) -> List<Tally> {
   numbers.sort_u64s(edit @ranks)
   @ranks.first_items(@limit).map(rank => Tally.of_rank(rank))
+}
+
+// Returns a tally of each different value, lowest first.
+pub fn count_each(take values: List<u32>) -> List<Tally> {
+  numbers.sort_u32s(edit values)
+  var tallies = List.filled(values.size, Tally { value: 0, count: 0 })
+  var last = -1, previous = -1, count: u32 = 0
+  for value in values {
+    is_repeat = value == previous
+    last += Int(not is_repeat)
+    count = count * u32(is_repeat) + 1
+    tallies[last] = Tally { value, count }
+    previous = value
+  }
+
+  tallies.truncate(last + 1)
+  tallies
+}
+
+// Returns the best `limit` tallies of the values, which are all in `range`.
+pub fn best_of(take values: List<u32>, range: Span, limit: Size) -> List<Tally> {
+  if limit == 0 { return [] }
+  if values.size <= 1 { return count_each(values) }
+  var leaders = Leaders.new(limit)
+  if range.length() > values.size * counters_per_sort {
+    for tally in count_each(values) { leaders.offer(tally) }
+  } else {
+    var counts = List<u32>.filled(range.length(), 0)
+    different = count_into(edit values, range.start, edit counts)
+    for value in values[..different] {
+      leaders.offer(Tally { value, count: counts[value - range.start] })
+    }
+  }
+
+  leaders.best_first()
+}
+
+// Also moves one of each value to the front, and returns how many different ones there are.
+fn count_into(edit values: [u32], lowest: u32, edit counts: [u32]) -> Size {
+  var different: Size = 0
+  for at in 0..values.size {
+    value = values[at]
+    edit count = counts[value - lowest]
+    values[different] = value
+    different += Int(count == 0)
+    count += 1
+  }
+
+  different
 }

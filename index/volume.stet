@@ -7,6 +7,10 @@ import ./span { Span }
 import ./tally { Tally }
 import ./wavelet_tree { WaveletTree }
 
+// Each row of the tree costs a wait for memory, so it's quicker to read this many uses, or fewer.
+const few_to_rank = 2048
+const few_to_list = 512
+
 pub type Volume { concordance: Concordance, tree: WaveletTree }
 
 // Takes the sorted positions of the words from `first_word` on, and where each word's start.
@@ -27,14 +31,48 @@ pub fn Volume.find(self, text: PackedList, phrase: [u32]) -> Span {
 }
 
 // The occurrences of one phrase. Each question about them considers only the acts in `wanted`.
-pub data Uses { volume: read Volume, span: Span }
+pub data Uses { volume: read Volume, finder: read ActFinder, span: Span }
 
 pub fn Uses.top_acts(self, wanted: Span, limit: Size) -> List<Tally> {
+  if @span.length() <= few_to_rank { return tally.best_of(@acts(wanted), wanted, limit) }
   @volume.tree.most_frequent(@span, wanted, limit)
 }
 
-pub fn Uses.earliest(self, wanted: Span) -> Tally? { @volume.tree.lowest(@span, wanted) }
+pub fn Uses.earliest(self, wanted: Span) -> Tally? {
+  if @span.length() > few_to_list { return @volume.tree.lowest(@span, wanted) }
+  acts = @acts(wanted)
+  oldest = try acts.min()
+  Tally { value: oldest, count: u32(acts.count(act => act == oldest)) }
+}
 
+// Returns each act that has both phrases, with its count of this one and then of the other.
 pub fn Uses.shared_with(self, other: Uses, wanted: Span) -> List<(Tally, u32)> {
-  @volume.tree.in_both(@span, other.volume.tree, other.span, wanted)
+  if min(@span.length(), other.span.length()) > few_to_list {
+    return @volume.tree.in_both(@span, other.volume.tree, other.span, wanted)
+  }
+
+  if @span.length() <= other.span.length() { return other.among(@tallies(wanted)) }
+  @among(other.tallies(wanted)).map(((theirs, count)) => (Tally { ..theirs, count }, theirs.count))
+}
+
+// Takes another phrase's tallies, oldest first, and returns those whose acts have this phrase too.
+fn Uses.among(self, tallies: [Tally]) -> List<(Tally, u32)> {
+  if tallies.is_empty() { return [] }
+  if @span.length() > few_to_list { return @volume.tree.among(@span, tallies) }
+  ours = @tallies(Span { start: tallies[0].value, end: tallies[tallies.size - 1].value + 1 })
+  tallies.filter_map(theirs => {
+    nearest = try ours.get(ours.partition_point(it => it.value < theirs.value))
+    if nearest.value == theirs.value { (theirs, nearest.count) } else { none }
+  })
+}
+
+fn Uses.tallies(self, wanted: Span) -> List<Tally> { tally.count_each(@acts(wanted)) }
+
+// Returns the act of each use, so it's only for a phrase that has few.
+fn Uses.acts(self, wanted: Span) -> List<u32> {
+  require @span.length() <= few_to_rank
+
+  var found = @volume.concordance.positions_in(@span, @finder.positions_of(wanted))
+  @finder.turn_into_acts(edit found)
+  found
 }

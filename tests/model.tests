@@ -26,8 +26,10 @@ fn only_in(years: Years, hits: [Hit]) -> List<Hit> {
   hits.filter(hit => years.first <= hit.year <= years.last)
 }
 
-fn any_laws(edit rng: Rng) -> List<Law> {
-  List.filled_by(rng.below(40), number => Law {
+fn any_laws(edit rng: Rng) -> List<Law> { laws_of_size(edit rng, rng.below(40)) }
+
+fn laws_of_size(edit rng: Rng, count: Size) -> List<Law> {
+  List.filled_by(count, number => Law {
     title: "Law {number}",
     year: any_year(edit rng),
     sections: List.filled_by(rng.below(5), _ => any_words(edit rng, rng.below(20))),
@@ -77,6 +79,18 @@ fn plain_ranking(laws: [Law], phrase: [Text]) -> List<Hit> {
   users_oldest_first(laws, phrase).sorted_by(hit => (-hit.count, hit.year, hit.act))
 }
 
+fn also_using(laws: [Law], hits: [Hit], second: [Text]) -> List<SharedHit> {
+  both = hits.map(hit => SharedHit {
+    act: hit.act,
+    title: hit.title,
+    year: hit.year,
+    first_count: hit.count,
+    second_count: laws[hit.act].count(second),
+  })
+
+  both.filter(hit => hit.second_count > 0)
+}
+
 test "the ranking equals counting the phrase in every act" (seed: u32) {
   var rng = random.new(seed)
   laws = any_laws(edit rng)
@@ -124,15 +138,43 @@ test "the acts that share two phrases are those that use each" (seed: u32) {
     first = any_phrase(edit rng)
     second = any_phrase(edit rng)
     years = if rng.chance(0.5) { any_years(edit rng) } else { Years {} }
-    users = only_in(years, users_oldest_first(laws, first)).map(hit => SharedHit {
-      act: hit.act,
-      title: hit.title,
-      year: hit.year,
-      first_count: hit.count,
-      second_count: laws[hit.act].count(second),
-    })
-
     found = index.acts_sharing(first.join(" "), second.join(" "), years)
-    expect found == users.filter(hit => hit.second_count > 0)
+    expect found == also_using(laws, only_in(years, users_oldest_first(laws, first)), second)
+  }
+}
+
+// Rare phrases and common ones are answered in different ways. These have from 10 to 5,000 uses.
+test "phrases are answered alike, however common they are" {
+  set_time_limit(120s)
+  var rng = random.new(1)
+  laws = laws_of_size(edit rng, 1100)
+  index = index_of(edit rng, laws)
+  phrases: List<List<Text>> = [
+    ["the"],
+    ["act"],
+    ["of", "the"],
+    ["act", "acts"],
+    ["act", "act", "act", "of"],
+  ]
+  for phrase in phrases {
+    text = phrase.join(" ")
+    all_users = users_oldest_first(laws, phrase)
+    for years in [
+      Years {},
+      Years { first: 1903, last: 1909 },
+      Years { first: 1911 },
+      Years { last: 0 },
+    ] {
+      users = only_in(years, all_users)
+      ranking = users.sorted_by(hit => -hit.count)
+      expect index.earliest_use(text, years) == users.first()
+      for limit in [0, 1, 10, 100, laws.size] {
+        expect index.top_acts(text, limit, years) == ranking.first_items(limit)
+      }
+
+      for second in phrases {
+        expect index.acts_sharing(text, second.join(" "), years) == also_using(laws, users, second)
+      }
+    }
   }
 }
