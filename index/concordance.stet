@@ -6,6 +6,7 @@
 
 import ./packed_list { PackedList, width_for, window_bits }
 import ./span { Span }
+import ./vocabulary { section_end }
 
 // One position in 2^n has a guide of each kind.
 const coarse_bits = 9
@@ -137,4 +138,52 @@ inline fn compare(text: PackedList, position: u32, keys: [Key]) -> Int {
   }
 
   0
+}
+
+// Returns the spans of the phrases of up to `longest` words that have at least `2 * step` uses, and
+// of some that have over `step`.
+pub fn Concordance.common_spans(self, text: PackedList, step: u32, longest: u32) -> List<Span> {
+  var spans = List<Span>(), found = List<Span>()
+  for at in 1..@word_bounds.size {
+    span = Span { start: @word_bounds[at - 1], end: @word_bounds[at] }
+    if span.length() > step { spans.push(span) }
+  }
+
+  found.extend(spans)
+  for depth in 1..longest {
+    spans = spans.flat_map(span => @common_parts(text, span, depth, step))
+    found.extend(spans)
+  }
+
+  Set.of(found).keys()
+}
+
+// Takes the span of a phrase of `depth` words, and looks at the next word of every `step`th use.
+// Returns the span of each word that it sees twice.
+fn Concordance.common_parts(
+  self,
+  text: PackedList,
+  span: Span,
+  depth: u32,
+  step: u32,
+) -> List<Span> {
+  probes = List.filled_by(span.length().ceil_div(step), number => {
+    at = span.start + u32(number) * step
+    (at, @word(text, at, depth))
+  })
+
+  probes.chunks_by(((_, word)) => word).filter_map(run => {
+    ((first, word), (last, _)) = (run[0], run[run.size - 1])
+    if first == last or word == section_end { return none }
+    before = Span { start: first - min(step, first - span.start), end: first }
+    after = Span { start: last, end: min(last + step, span.end) }
+    Span {
+      start: before.partition_point(at => @word(text, at, depth) < word),
+      end: after.partition_point(at => @word(text, at, depth) == word),
+    }
+  })
+}
+
+inline fn Concordance.word(self, text: PackedList, at: u32, depth: u32) -> u32 {
+  text.get(@positions.get(at) + depth)
 }

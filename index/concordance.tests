@@ -43,3 +43,17 @@ test "so it does in a text with many guides, for phrases longer than a guide" {
     expect sorted[span.start..span.end] == sorted.filter(at => words[at..].starts_with(phrase))
   }
 }
+
+test "the common spans are those of phrases, and include all with enough uses" (seed: u32) {
+  var rng = random.new(seed)
+  words = List.filled_by(rng.below(300), _ => u32(rng.below(3))) + [2, 0]
+  text = PackedList.of(words, 2)
+  bounds = suffix_array.bucket_bounds(words)[1..]
+  concordance = Concordance.new(text, 1, bounds, suffix_array.sort_suffixes(words))
+  phrases: List<List<u32>> = [[1], [2], [1, 1], [1, 2], [2, 1], [2, 2]]
+  spans = phrases.map(phrase => concordance.find(text, phrase))
+  step = u32(rng.between(1, 20))
+  common = concordance.common_spans(text, step, longest: 2)
+  expect common.all(span => spans.has(span) and span.length() > step)
+  expect spans.all(span => span.length() < 2 * step or common.has(span))
+}

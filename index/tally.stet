@@ -69,6 +69,11 @@ pub fn count_each(take values: List<u32>) -> List<Tally> {
   tallies
 }
 
+pub simd fn lowest_of(values: [u32]) -> Tally? {
+  lowest = try values.min()
+  Tally { value: lowest, count: u32(values.count(value => value == lowest)) }
+}
+
 // Returns the best `limit` tallies of the values, which are all in `range`.
 pub fn best_of(take values: List<u32>, range: Span, limit: Size) -> List<Tally> {
   if limit == 0 { return [] }

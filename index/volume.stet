@@ -3,6 +3,7 @@
 import ./concordance { Concordance }
 import ./document_array { ActFinder }
 import ./packed_list { PackedList }
+import ./shortlists { Shortlists }
 import ./span { Span }
 import ./tally { Tally }
 import ./wavelet_tree { WaveletTree }
@@ -11,7 +12,12 @@ import ./wavelet_tree { WaveletTree }
 const few_to_rank = 2048
 const few_to_list = 512
 
-pub type Volume { concordance: Concordance, tree: WaveletTree }
+// A phrase with more uses than this may get a shortlist, and one with twice as many does. Longer
+// phrases are left to the tree, since one word over and over would make too many.
+const common_uses = 1024
+const longest_common = 12
+
+pub type Volume { concordance: Concordance, shortlists: Shortlists, tree: WaveletTree }
 
 // Takes the sorted positions of the words from `first_word` on, and where each word's start.
 pub fn Volume.new(
@@ -23,7 +29,13 @@ pub fn Volume.new(
 ) -> Volume {
   sorted = Concordance.new(text, first_word, word_bounds, positions)
   finder.turn_into_acts(edit positions)
-  Volume { concordance: sorted, tree: WaveletTree.new(positions, finder.act_count()) }
+  common = sorted.common_spans(text, common_uses, longest_common)
+  lists = Shortlists.new(positions, finder.act_count(), common)
+  Volume {
+    concordance: sorted,
+    shortlists: lists,
+    tree: WaveletTree.new(positions, finder.act_count()),
+  }
 }
 
 pub fn Volume.find(self, text: PackedList, phrase: [u32]) -> Span {
@@ -34,15 +46,18 @@ pub fn Volume.find(self, text: PackedList, phrase: [u32]) -> Span {
 pub data Uses { volume: read Volume, finder: read ActFinder, span: Span }
 
 pub fn Uses.top_acts(self, wanted: Span, limit: Size) -> List<Tally> {
+  if @span.length() > common_uses
+      and @volume.shortlists.top_acts(@span, wanted, limit) is some(best) {
+    return best
+  }
+
   if @span.length() <= few_to_rank { return tally.best_of(@acts(wanted), wanted, limit) }
   @volume.tree.most_frequent(@span, wanted, limit)
 }
 
 pub fn Uses.earliest(self, wanted: Span) -> Tally? {
-  if @span.length() > few_to_list { return @volume.tree.lowest(@span, wanted) }
-  acts = @acts(wanted)
-  oldest = try acts.min()
-  Tally { value: oldest, count: u32(acts.count(act => act == oldest)) }
+  if @span.length() <= few_to_list { return tally.lowest_of(@acts(wanted)) }
+  @volume.shortlists.earliest(@span, wanted) else @volume.tree.lowest(@span, wanted)
 }
 
 // Returns each act that has both phrases, with its count of this one and then of the other.
