@@ -11,10 +11,30 @@ pub data Years { first: Int = Int.min_value(), last: Int = Int.max_value() }
 // `act` is the position that the act had in the caller's list.
 pub data Entry { act: Size, title: Text, year: Int }
 
-pub type Catalog { pub readonly entries: List<Entry> }
+// A year, and the place of its first act. There are few of these, so they stay in the cache.
+type YearStart { year: Int, place: Size }
+
+pub type Catalog { pub readonly entries: List<Entry>, year_starts: List<YearStart> }
   claim every later in 0..@entries.size {
     every earlier in 0..later { is_older(@entries[earlier], @entries[later]) }
   }
+  claim are_starts_of(@year_starts, @entries)
+
+// The starts are in order, and each is the first of a run of entries that have its year.
+spec fn are_starts_of(starts: [YearStart], entries: [Entry]) -> Bool {
+  place_at(starts, 0, entries.size) == 0
+    and every later in 0..starts.size {
+      every earlier in 0..later { starts[earlier].year < starts[later].year }
+    }
+    and every at, start in starts {
+      end = place_at(starts, at + 1, entries.size)
+      start.place < end <= entries.size
+        and entries[start.place].year == start.year
+        and entries[end - 1].year == start.year
+    }
+}
+
+fn place_at(starts: [YearStart], at: Int, size: Size) -> Size { starts.get(at)?.place else size }
 
 spec fn is_older(a: Entry, b: Entry) -> Bool {
   a.year < b.year or (a.year == b.year and a.act < b.act)
@@ -34,16 +54,29 @@ pub fn Catalog.new(acts: [Act]) -> Catalog {
   }
 
   entries.sort_by(entry => (entry.year, entry.act))
-  Catalog { entries }
+  Catalog { year_starts: year_starts(entries), entries }
+}
+
+fn year_starts(entries: [Entry]) -> List<YearStart> {
+  var starts = List<YearStart>()
+  for place, entry in entries {
+    if place == 0 or entries[place - 1].year != entry.year {
+      starts.push(YearStart { year: entry.year, place })
+    }
+  }
+
+  starts
 }
 
 // Returns the places of the acts that were passed in those years.
 pub fn Catalog.passed_in(self, years: Years) -> Span {
-  claim every at, entry in @entries {
+  tested claim every at, entry in @entries {
     (result.start <= at < result.end) == (years.first <= entry.year <= years.last)
   }
 
-  start = @entries.partition_point(entry => entry.year < years.first)
-  count = @entries[start..].partition_point(entry => entry.year <= years.last)
-  Span { start: u32(start), end: u32(start + count) }
+  first = @year_starts.partition_point(it => it.year < years.first)
+  after = @year_starts.partition_point(it => it.year <= years.last)
+  start = place_at(@year_starts, first, @entries.size)
+  end = place_at(@year_starts, after, @entries.size)
+  Span { start: u32(start), end: u32(max(start, end)) }
 }

@@ -45,8 +45,8 @@ pub fn Concordance.new(
 
 // Returns the positions in a span of the order that are in the `wanted` part of the text.
 pub simd fn Concordance.positions_in(self, span: Span, wanted: Span) -> List<u32> {
+  @positions.prefetch_all(span)
   var found = List<u32>.filled(span.length(), 0), kept: Size = 0
-  for at in span.start..span.end by 16 { @positions.prefetch(at) }
   for at in span.start..span.end {
     position = @positions.get(at)
     found[kept] = position
@@ -64,6 +64,7 @@ pub simd fn Concordance.find(self, text: PackedList, phrase: [u32]) -> Span {
   all = Span { start: @word_bounds[word], end: @word_bounds[word + 1] }
   if phrase.size == 1 { return all }
 
+  @prefetch_start(all)
   keys = keys_of(phrase, text)
   var (starts, ends) = @follow_guides(all, keys)
   while max(starts.length(), ends.length()) > 0 {
@@ -74,6 +75,21 @@ pub simd fn Concordance.find(self, text: PackedList, phrase: [u32]) -> Span {
   }
 
   Span { start: starts.start, end: ends.start }
+}
+
+// Starts loading as many steps of a word's search as fit in a few lines of the cache.
+inline fn Concordance.prefetch_start(self, all: Span) {
+  if all.length() <= 128 {
+    prefetch_guides(@fine_guides, samples(all, fine_bits))
+    @positions.prefetch_all(all)
+  } else if all.length() <= 64 << coarse_bits {
+    prefetch_guides(@coarse_guides, samples(all, coarse_bits))
+  }
+}
+
+inline fn prefetch_guides(guides: [u64], range: Span) {
+  for at in range.start..range.end by 8 { guides.prefetch(at) }
+  guides.prefetch(Int(range.end) - 1)
 }
 
 // Returns the keys of all but the first word.
@@ -99,13 +115,11 @@ inline fn Concordance.follow_guides(self, all: Span, keys: [Key]) -> (Span, Span
   Key { words, mask, .. } = keys[0]
   var starts = narrow(all, coarse_bits, at => @coarse_guides[at] & mask < words)
   var ends = narrow(all, coarse_bits, at => @coarse_guides[at] & mask <= words)
-  for range in [starts, ends] {
-    guides = samples(range, fine_bits)
-    for at in guides.start..guides.end + 7 by 8 { @fine_guides.prefetch(at) }
-  }
-
+  prefetch_guides(@fine_guides, samples(starts, fine_bits))
+  prefetch_guides(@fine_guides, samples(ends, fine_bits))
   starts = narrow(starts, fine_bits, at => @fine_guides[at] & mask < words)
   ends = narrow(ends, fine_bits, at => @fine_guides[at] & mask <= words)
+  for at in [starts.start, starts.end, ends.start, ends.end] { @positions.prefetch(at) }
   if keys.size == 1 { return (starts, ends) }
   between = Span { start: starts.start, end: ends.end }
   (between, between)
@@ -113,9 +127,9 @@ inline fn Concordance.follow_guides(self, all: Span, keys: [Key]) -> (Span, Span
 
 inline fn Concordance.prefetch_probes(self, text: PackedList, a: Span, b: Span, bits: Shift) {
   (_, rest) = b.cut_at(a.end)
-  for probes in [a, rest] {
-    for at in probes.start..probes.end { text.prefetch(@positions.get(at << bits) + 2) }
-  }
+  for at in rest.start..rest.end { @positions.prefetch(at << bits) }
+  for at in a.start..a.end { text.prefetch(@positions.get(at << bits) + 1) }
+  for at in rest.start..rest.end { text.prefetch(@positions.get(at << bits) + 1) }
 }
 
 // The numbers of the samples in a range, if one position in 2^bits is sampled.

@@ -1,6 +1,8 @@
 // A list of numbers that take `width` bits each. The bits go highest first, so several neighbors
 // can be read as one number, and such numbers sort as the runs of neighbors do.
 
+import ./span { Span }
+
 // One load of 8 bytes holds this many bits, wherever in a byte they start.
 pub const window_bits = 57
 
@@ -72,6 +74,17 @@ pub inline fn PackedList.window(self, at: u32) -> u64 {
 
 pub inline fn PackedList.get(self, at: u32) -> u32 { u32(@window(at) >> (64 - @width)) }
 
-pub inline fn PackedList.prefetch(self, at: u32) { @bytes.prefetch(Int(at) * @width / 8) }
+// Starts loading a window, which may lie across two lines of the cache.
+pub inline fn PackedList.prefetch(self, at: u32) {
+  byte = Int(at) * @width / 8
+  @bytes.prefetch(byte)
+  @bytes.prefetch(byte + 7)
+}
+
+pub inline fn PackedList.prefetch_all(self, span: Span) {
+  last = Int(span.end) * @width / 8 + 7
+  for byte in Int(span.start) * @width / 8..last by 64 { @bytes.prefetch(byte) }
+  @bytes.prefetch(last)
+}
 
 pub fn PackedList.list(self) -> List<u32> { List.filled_by(@size, at => @get(u32(at))) }

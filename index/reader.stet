@@ -112,6 +112,7 @@ fn Reader.flush(edit self) {
 fn Reader.finish_page(edit self, count: Size, misses: Size) -> List<u32> {
   var page = List<u32>(), copied: Size = 0
   page.reserve_exact(count + count / 32)
+  for run in @missed[..misses] { @reading.vocabulary.prefetch(@keys.at(run)) }
   for run in @missed[..misses] {
     page.extend(@numbers[copied..run])
     copied = Int(run) + 1

@@ -51,10 +51,9 @@ fn Shortlists.find(self, span: Span) -> Shortlist? {
 // Returns none if there's no list for that span, or if it ends too soon to tell.
 pub simd fn Shortlists.top_acts(self, span: Span, wanted: Span, limit: Size) -> List<Tally>? {
   list = try @find(span)
-  for at in list.entries.start..list.entries.start + shortest by 32 {
-    @acts.prefetch(at)
-    @counts.prefetch(at)
-  }
+  (first, _) = list.entries.cut_at(list.entries.start + 64)
+  @acts.prefetch_all(first)
+  @counts.prefetch_all(first)
 
   var chosen = List<u32>.filled(min(limit, list.entries.length()), 0), kept: Size = 0
   for at in list.entries.start..list.entries.end {

@@ -40,6 +40,13 @@ inline fn Vocabulary.slot_for(self, key: WordKey) -> Int {
   at
 }
 
+// Starts loading the first few slots that the key could be in.
+pub inline fn Vocabulary.prefetch(self, key: WordKey) {
+  home = @home(key)
+  @slots.prefetch(home)
+  @slots.prefetch(home + 4)
+}
+
 // Writes each key's number if it's in the first slot that's tried, and otherwise `unknown`.
 pub simd fn Vocabulary.guess_numbers(self, keys: WordKeys, edit numbers: [u32]) {
   lows = keys.lows[..numbers.size]
@@ -108,16 +115,24 @@ pub fn Vocabulary.add_all(edit self, other: Vocabulary) -> List<u32> {
   renumbered
 }
 
-fn Vocabulary.number_of(self, word: Str) -> u32 {
-  key = WordKey.of_word(word)
-  if key == no_key { @keyless.get(word) else unknown } else { @slots[@slot_for(key)].number() }
-}
-
 // Returns the numbers of a phrase's words, or none if one of them was never added.
 pub fn Vocabulary.look_up(self, phrase: Str) -> List<u32>? {
   tested claim if result is some(found) { not found.has(section_end) }
 
-  var numbers = List<u32>()
-  words.each_word(phrase, word => numbers.push(@number_of(word)))
+  // Every word's slot is on its way from memory before the first is read.
+  var numbers = List<u32>(), keys = List<WordKey>()
+  numbers.reserve(8)
+  keys.reserve(8)
+  words.each_word(phrase, word => {
+    key = WordKey.of_word(word)
+    @prefetch(key)
+    keys.push(key)
+    numbers.push(if key == no_key { @keyless.get(word) else unknown } else { unknown })
+  })
+
+  for at, key in keys {
+    if key != no_key { numbers[at] = @slots[@slot_for(key)].number() }
+  }
+
   if numbers.has(unknown) { none } else { numbers }
 }

@@ -5,6 +5,8 @@ fn any_words(edit rng: Rng) -> List<Text> {
   List.filled_by(rng.below(300), _ => "{stems[rng.below(stems.size)]}{rng.below(60)}")
 }
 
+fn Vocabulary.number_of(self, word: Str) -> u32 { (@look_up(word) else return unknown)[0] }
+
 test "words are numbered from 1, in the order that they first appear" (seed: u32) {
   var rng = random.new(seed), vocabulary = Vocabulary.new(), plain = Map<Text, u32>()
   for word in any_words(edit rng) {

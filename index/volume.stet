@@ -14,7 +14,7 @@ const few_to_list = 512
 
 // A phrase with more uses than this may get a shortlist, and one with twice as many does. Longer
 // phrases are left to the tree, since one word over and over would make too many.
-const common_uses = 1024
+const common_uses = 256
 const longest_common = 12
 
 pub type Volume { concordance: Concordance, shortlists: Shortlists, tree: WaveletTree }
