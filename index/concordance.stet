@@ -4,6 +4,7 @@
 // A search spends its time waiting for memory. So it first narrows its range by *guides*, which are
 // like the words at the top of a dictionary's pages, and then loads many positions' text at once.
 
+import ./fixed_table { FixedTable }
 import ./packed_list { PackedList, width_for, window_bits }
 import ./span { Span }
 import ./vocabulary { section_end }
@@ -15,6 +16,9 @@ const fine_bits = 4
 // A round of the search looks at the text of up to 2^n positions for each end.
 const probe_bits = 4
 
+// A phrase with more uses than this may be taken for *common*, and one with twice as many is.
+pub const common_uses = 128
+
 type Shift = Int where 0 <= it < 32
 
 pub type Concordance {
@@ -23,7 +27,17 @@ pub type Concordance {
   coarse_guides: List<u64>,  // A guide is the window of text after a position's own word.
   fine_guides: List<u64>,
   positions: PackedList,
+  bookmarks: FixedTable<Bookmark>,
 }
+
+// The span of a common phrase that has one or two keys, so that it needs no search.
+type Bookmark { label: Label, span: Span }
+
+// A whole phrase. No word is 0, so the zeros after its last can't be taken for more words.
+type Label { first_word: u32, first_key: u64, second_key: u64 }
+
+// A phrase of `length` words, and where it occurs.
+pub data Common { span: Span, length: u32 }
 
 // A few words of a phrase, from `offset` on, as they'd be under `mask` in a window of the text.
 type Key { offset: u32, words: u64, mask: u64 }
@@ -40,7 +54,32 @@ pub fn Concordance.new(
 
   coarse_guides = fine_guides.chunks(1 << (coarse_bits - fine_bits)).map(guides => guides[0])
   positions = PackedList.of(sorted, width_for(text.size))
-  Concordance { first_word, word_bounds, coarse_guides, fine_guides, positions }
+  bookmarks = table_of([])
+  Concordance { first_word, word_bounds, coarse_guides, fine_guides, positions, bookmarks }
+}
+
+fn table_of(bookmarks: [Bookmark]) -> FixedTable<Bookmark> {
+  FixedTable.new(bookmarks, bookmark => bookmark.label.hash())
+}
+
+pub fn Concordance.set_bookmarks(edit self, text: PackedList, phrases: [Common]) {
+  @bookmarks = table_of(phrases.filter_map(common => {
+    if common.length == 1 { return none }
+    phrase = List.filled_by(common.length, depth => @word(text, common.span.start, u32(depth)))
+    Bookmark { label: try Label.of(phrase[0], keys_of(phrase, text)), span: common.span }
+  }))
+}
+
+inline fn Label.of(first_word: u32, keys: [Key]) -> Label? {
+  match keys {
+    [only] => Label { first_word, first_key: only.words, second_key: 0 }
+    [first, second] => Label { first_word, first_key: first.words, second_key: second.words }
+    else => none
+  }
+}
+
+fn Label.hash(self) -> u64 {
+  (@first_key +% u64(@first_word)) ^ (@second_key.swap_bytes() *% 0xd6e8_feb8_6659_fd93)
 }
 
 // Returns the positions in a span of the order that are in the `wanted` part of the text.
@@ -66,6 +105,10 @@ pub simd fn Concordance.find(self, text: PackedList, phrase: [u32]) -> Span {
 
   @prefetch_start(all)
   keys = keys_of(phrase, text)
+  if all.length() > common_uses and Label.of(phrase[0], keys) is some(label) {
+    if @bookmarks.find(label.hash(), it => it.label == label) is some(found) { return found.span }
+  }
+
   var (starts, ends) = @follow_guides(all, keys)
   while max(starts.length(), ends.length()) > 0 {
     bits = max(max(starts.length(), ends.length()).bit_width() - probe_bits, 0)
@@ -154,22 +197,23 @@ inline fn compare(text: PackedList, position: u32, keys: [Key]) -> Int {
   0
 }
 
-// Returns the spans of the phrases of up to `longest` words that have at least `2 * step` uses, and
-// of some that have over `step`.
-pub fn Concordance.common_spans(self, text: PackedList, step: u32, longest: u32) -> List<Span> {
-  var spans = List<Span>(), found = List<Span>()
+// Returns the phrases of up to `longest` words that have at least `2 * step` uses, and some that
+// have over `step`.
+pub fn Concordance.common_phrases(self, text: PackedList, step: u32, longest: u32) -> List<Common> {
+  var spans = List<Span>(), found = List<Common>()
   for at in 1..@word_bounds.size {
     span = Span { start: @word_bounds[at - 1], end: @word_bounds[at] }
     if span.length() > step { spans.push(span) }
   }
 
-  found.extend(spans)
-  for depth in 1..longest {
-    spans = spans.flat_map(span => @common_parts(text, span, depth, step))
-    found.extend(spans)
+  for length in 1..=longest {
+    for span in spans { found.push(Common { span, length }) }
+    if length < longest {
+      spans = spans.flat_map(span => @common_parts(text, span, length, step))
+    }
   }
 
-  Set.of(found).keys()
+  found
 }
 
 // Takes the span of a phrase of `depth` words, and looks at the next word of every `step`th use.

@@ -31,12 +31,17 @@ test "it finds what a scan of the text finds" (words: List<Word>, wanted: Phrase
   expect occurrences(text, phrase) == positions.filter(at => text[at..].starts_with(phrase))
 }
 
-test "so it does in a text with many guides, for phrases longer than a guide" {
+test "so it does in a text with many guides, for long phrases, and with bookmarks" {
   var rng = random.new(1)
   words = List.filled_by(5000, _ => u32(if rng.chance(0.8) { 1 } else { rng.below(4) })) + [0]
   text = PackedList.of(words, each(18, 32))
   sorted = suffix_array.sort_suffixes(words)
-  concordance = Concordance.new(text, 0, suffix_array.bucket_bounds(words), sorted)
+  var concordance = Concordance.new(text, 0, suffix_array.bucket_bounds(words), sorted)
+  if each(false, true) {
+    common = concordance.common_phrases(text, step: 300, longest: 8)
+    concordance.set_bookmarks(text, common)
+  }
+
   for _ in 0..100 {
     phrase = List.filled_by(rng.between(1, 9), _ => u32([1, 1, 1, 1, 2, 3][rng.below(6)]))
     span = concordance.find(text, phrase)
@@ -53,7 +58,7 @@ test "the common spans are those of phrases, and include all with enough uses" (
   phrases: List<List<u32>> = [[1], [2], [1, 1], [1, 2], [2, 1], [2, 2]]
   spans = phrases.map(phrase => concordance.find(text, phrase))
   step = u32(rng.between(1, 20))
-  common = concordance.common_spans(text, step, longest: 2)
+  common = concordance.common_phrases(text, step, longest: 2).map(it => it.span)
   expect common.all(span => spans.has(span) and span.length() > step)
   expect spans.all(span => span.length() < 2 * step or common.has(span))
 }

@@ -37,6 +37,8 @@ fn Layout.new(text: PackedList) -> Layout {
   }
 }
 
+inline fn Layout.position(self, item: u64) -> u32 { u32.wrap(item & ~@key_mask) }
+
 // Whether two items have the same key, in which no section ends. A section's end is the word 0, and
 // subtracting 1 from each word only borrows if there's one of those.
 inline fn Layout.are_tied(self, a: u64, b: u64) -> Bool {
@@ -76,22 +78,21 @@ pub fn sort(text: PackedList, edit positions: [u32], bounds: [u32], budget: Int)
 
 // Gives each item of the groups the words from `depth` on as its key.
 simd fn load_keys(text: PackedList, depth: u32, layout: Layout, groups: [Span], edit items: [u64]) {
-  key_mask = layout.key_mask
   for number, group in groups {
     if groups.get(number + groups_ahead) is some(ahead) {
       for item in items[ahead.start..ahead.end].first_items(positions_ahead) {
-        text.prefetch(u32(item & ~key_mask) + depth)
+        text.prefetch(layout.position(item) + depth)
       }
     }
 
     edit members = items[group.start..group.end]
     for at in 0..members.size {
       if at + positions_ahead < members.size {
-        text.prefetch(u32(members[at + positions_ahead] & ~key_mask) + depth)
+        text.prefetch(layout.position(members[at + positions_ahead]) + depth)
       }
 
-      position = members[at] & ~key_mask
-      members[at] = (text.window(u32(position) + depth) & key_mask) | position
+      position = layout.position(members[at])
+      members[at] = (text.window(position + depth) & layout.key_mask) | u64(position)
     }
   }
 }
@@ -140,5 +141,5 @@ inline fn tied_with_next(items: [u64], layout: Layout) -> u64 {
 simd fn copy_positions(items: [u64], layout: Layout, edit positions: [u32]) {
   require items.size == positions.size
 
-  for at, item in items { positions[at] = u32.wrap(item & ~layout.key_mask) }
+  for at, item in items { positions[at] = layout.position(item) }
 }

@@ -11,6 +11,9 @@ const batch_size = 1 << 15
 
 pub type Width = Int where 1 <= it <= 32
 
+// Has room for a position plus an offset, so that adding them needs no check.
+pub type Place = Int where 0 <= it < 1 << 33
+
 pub type PackedList { bytes: List<u8>, pub readonly width: Width, pub readonly size: u32 }
 
 // The width that holds every number below `limit`.
@@ -67,16 +70,16 @@ simd fn pack(numbers: [u32], width: Width, edit out: [u8]) {
 }
 
 // Returns the numbers from `at` on, in the highest `window_bits` bits. Zeros follow the last.
-pub inline fn PackedList.window(self, at: u32) -> u64 {
-  bit = Int(at) * @width
+pub inline fn PackedList.window(self, at: Place) -> u64 {
+  bit = at * @width
   @bytes.load_be64(bit / 8) <<% (bit % 8)
 }
 
-pub inline fn PackedList.get(self, at: u32) -> u32 { u32(@window(at) >> (64 - @width)) }
+pub inline fn PackedList.get(self, at: Place) -> u32 { u32(@window(at) >> (64 - @width)) }
 
 // Starts loading a window, which may lie across two lines of the cache.
-pub inline fn PackedList.prefetch(self, at: u32) {
-  byte = Int(at) * @width / 8
+pub inline fn PackedList.prefetch(self, at: Place) {
+  byte = at * @width / 8
   @bytes.prefetch(byte)
   @bytes.prefetch(byte + 7)
 }
@@ -87,4 +90,4 @@ pub inline fn PackedList.prefetch_all(self, span: Span) {
   @bytes.prefetch(last)
 }
 
-pub fn PackedList.list(self) -> List<u32> { List.filled_by(@size, at => @get(u32(at))) }
+pub fn PackedList.list(self) -> List<u32> { List.filled_by(@size, at => @get(at)) }

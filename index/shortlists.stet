@@ -1,23 +1,23 @@
 // The start of each common phrase's ranking, worked out in advance. Such a phrase is spread over so
 // many acts that most branches of the tree are large, and would have to be opened.
 
+import ./fixed_table { FixedTable }
 import ./packed_list { PackedList, width_for }
 import ./span { Span }
 import ./tally { Tally }
 
 // A shortlist has one act for this many uses, within these bounds.
 const uses_per_entry = 8
-const shortest = 128
+const shortest = 32
 const longest = 1024
 
 // `entries` says where its ranking is in `acts` and `counts`. If it `is_whole`, no act is left out.
 type Shortlist { span: Span, entries: Span, earliest: Tally, is_whole: Bool }
 
-pub type Shortlists { lists: List<Shortlist>, acts: PackedList, counts: PackedList }
+pub type Shortlists { lists: FixedTable<Shortlist>, acts: PackedList, counts: PackedList }
 
 // `acts` has the act of each sorted position, and each of the `common` spans of it gets a list.
-pub fn Shortlists.new(acts: [u32], act_count: Size, take common: List<Span>) -> Shortlists {
-  common.sort_by(span => order(span))
+pub fn Shortlists.new(acts: [u32], act_count: Size, common: [Span]) -> Shortlists {
   var lists = List<Shortlist>(), all = List<Tally>()
   for span in common {
     users = acts[span.start..span.end]
@@ -35,17 +35,16 @@ pub fn Shortlists.new(acts: [u32], act_count: Size, take common: List<Span>) -> 
 
   counts = all.map(entry => entry.count)
   Shortlists {
-    lists,
+    lists: FixedTable.new(lists, list => hash(list.span)),
     acts: PackedList.of(all.map(entry => entry.value), width_for(act_count)),
     counts: PackedList.of(counts, width_for(Int(counts.max() else 0) + 1)),
   }
 }
 
-fn order(span: Span) -> u64 { (u64(span.start) << 32) | u64(span.end) }
+fn hash(span: Span) -> u64 { (u64(span.start) << 32) | u64(span.end) }
 
 fn Shortlists.find(self, span: Span) -> Shortlist? {
-  list = try @lists.get(@lists.partition_point(it => order(it.span) < order(span)))
-  if list.span == span { list } else { none }
+  @lists.find(hash(span), list => list.span == span)
 }
 
 // Returns none if there's no list for that span, or if it ends too soon to tell.

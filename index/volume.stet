@@ -1,6 +1,6 @@
 // The part of the index that covers the phrases which begin with some range of words.
 
-import ./concordance { Concordance }
+import ./concordance { Concordance, common_uses }
 import ./document_array { ActFinder }
 import ./packed_list { PackedList }
 import ./shortlists { Shortlists }
@@ -12,10 +12,8 @@ import ./wavelet_tree { WaveletTree }
 const few_to_rank = 2048
 const few_to_list = 512
 
-// A phrase with more uses than this may get a shortlist, and one with twice as many does. Longer
-// phrases are left to the tree, since one word over and over would make too many.
-const common_uses = 256
-const longest_common = 12
+// Longer phrases get no shortlists, since one word over and over would make too many.
+const longest_common = 8
 
 pub type Volume { concordance: Concordance, shortlists: Shortlists, tree: WaveletTree }
 
@@ -27,10 +25,11 @@ pub fn Volume.new(
   take word_bounds: List<u32>,
   take positions: List<u32>,
 ) -> Volume {
-  sorted = Concordance.new(text, first_word, word_bounds, positions)
+  var sorted = Concordance.new(text, first_word, word_bounds, positions)
   finder.turn_into_acts(edit positions)
-  common = sorted.common_spans(text, common_uses, longest_common)
-  lists = Shortlists.new(positions, finder.act_count(), common)
+  common = sorted.common_phrases(text, common_uses, longest_common)
+  sorted.set_bookmarks(text, common)
+  lists = Shortlists.new(positions, finder.act_count(), Set.of(common.map(it => it.span)).keys())
   Volume {
     concordance: sorted,
     shortlists: lists,
