@@ -1,11 +1,8 @@
 // Turns sections into numbered words, a few thousand bytes at a time.
-//
-// It cuts the text into *runs*, by applying the rules of ./words for ASCII to 64 bytes at once. A
-// run that's all ASCII is one word. A byte beyond ASCII is taken for both a letter and a digit, so
-// no word is ever cut in two, and ./words splits the runs that have one.
 
 import masks
 import cpu/filters
+import ./runs { lead_in }
 import ./vocabulary { Vocabulary, section_end, unknown }
 import ./word_key { WordKeys, no_key }
 import ./words { each_word }
@@ -13,8 +10,7 @@ import ./words { each_word }
 // Small enough that every step finds the last one's work in the cache.
 const buffer_size = 4096
 
-// Spaces before and after the text, so that its ends need no special care.
-const lead_in = 2
+// Room after the end of each list, so that a whole vector can be read or written there.
 const margin = 128
 
 // Stands for the end of a section. UTF-8 never has this byte.
@@ -134,35 +130,15 @@ fn Reader.finish_page(edit self, count: Size, misses: Size) -> List<u32> {
 
 // Writes where each run in the first `size` bytes starts and ends, and returns how many there are.
 simd fn find_runs(bytes: [u8], size: Size, edit starts: [u16], edit ends: [u16]) -> Size {
-  // Whether a byte starts or ends a run depends on the two before it and the one after. So a window
-  // decides only the bytes between those, and the windows overlap.
-  decided = (u64.max_value() >> 1) & ~3
   var start_count = 0, end_count = 0
-  for at in 0..size by 61 {
-    window = bytes[at..at + 64]
-    in_word = word_bytes(window)
-    signs = masks.bitmask_x64(k => window[k] -% '$' <= '&' - '$')
-    first_bytes = (in_word & ~(in_word <<% 1)) | signs
-    next_bytes = ((in_word <<% 1) & ~in_word) | (signs <<% 1)
-    start_count = append_places(first_bytes & decided, u16(at), edit starts, start_count)
-    end_count = append_places(next_bytes & decided, u16(at), edit ends, end_count)
+  for at in 0..size by runs.decided_bytes {
+    (start_bits, end_bits) = runs.edges(bytes[at..at + 64])
+    start_count = append_places(start_bits, u16(at), edit starts, start_count)
+    end_count = append_places(end_bits, u16(at), edit ends, end_count)
   }
 
   start_count
 }
-
-inline fn word_bytes(window: [u8]) -> u64 {
-  require window.size == 64
-
-  beyond_ascii = masks.bitmask_x64(k => window[k] >= 0x80)
-  letters = masks.bitmask_x64(k => (window[k] | 0x20) -% 'a' < 26) | beyond_ascii
-  digits = masks.bitmask_x64(k => window[k] -% '0' < 10) | beyond_ascii
-  points = masks.bitmask_x64(k => window[k] == '.') | masks.bitmask_x64(k => window[k] == ',')
-  apostrophes = masks.bitmask_x64(k => window[k] == '\'')
-  letters | digits | (points & between(digits)) | (apostrophes & between(letters))
-}
-
-inline fn between(mask: u64) -> u64 { (mask <<% 1) & (mask >> 1) }
 
 // Writes the places of a mask's set bits from `places[count]` on, and returns the new count.
 inline fn append_places(mask: u64, first: u16, edit places: [u16], count: Int) -> Int {

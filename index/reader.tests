@@ -1,41 +1,5 @@
-import random { Rng }
-
-const pieces: List<Text> = [
-  " ",
-  " ",
-  "a",
-  "Z",
-  "toll",
-  "Incomprehensible",
-  "0",
-  "9",
-  ".",
-  ",",
-  "'",
-  "’",
-  "$",
-  "%",
-  "&",
-  "£",
-  "é",
-  "٣",
-  "—",
-  "\u{ad}",
-  "\u{301}",
-  "\u{200b}",
-  "\n",
-  "法",
-]
-
-fn any_text(edit rng: Rng, length: Size) -> Text {
-  var text = ""
-  for _ in 0..length {
-    if rng.chance(0.1) { text.push_char(Char(u8(rng.below(128)))) }
-    text.add(pieces[rng.below(pieces.size)])
-  }
-
-  text
-}
+import random
+import ./typing { any_text }
 
 fn expect_plain_numbers(sections: [Text]) {
   var numbers = Map<Text, u32>(), expected = List<u32>(), ends = List<Size>()

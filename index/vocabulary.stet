@@ -1,5 +1,7 @@
 // Gives each different word a number.
 
+import masks
+import ./runs { lead_in }
 import ./word_key { WordKey, WordKeys, no_key }
 import ./words
 
@@ -119,20 +121,31 @@ pub fn Vocabulary.add_all(edit self, other: Vocabulary) -> List<u32> {
 pub fn Vocabulary.look_up(self, phrase: Str) -> List<u32>? {
   tested claim if result is some(found) { not found.has(section_end) }
 
-  // Every word's slot is on its way from memory before the first is read.
-  var numbers = List<u32>(), keys = List<WordKey>()
-  numbers.reserve(8)
-  keys.reserve(8)
-  words.each_word(phrase, word => {
-    key = WordKey.of_word(word)
-    @prefetch(key)
-    keys.push(key)
-    numbers.push(if key == no_key { @keyless.get(word) else unknown } else { unknown })
-  })
+  numbers = @look_up_short(phrase) else words.split(phrase).map(word => @number_of(word))
+  if numbers.has(unknown) { none } else { numbers }
+}
 
-  for at, key in keys {
-    if key != no_key { numbers[at] = @slots[@slot_for(key)].number() }
+fn Vocabulary.number_of(self, word: Str) -> u32 {
+  key = WordKey.of_word(word)
+  if key == no_key { @keyless.get(word) else unknown } else { @slots[@slot_for(key)].number() }
+}
+
+// Returns none unless the phrase fits in one window, and each of its runs has a key.
+simd fn Vocabulary.look_up_short(self, phrase: Str) -> List<u32>? {
+  if phrase.size >= runs.decided_bytes { return none }
+  var bytes = [u8(' '); 80]
+  bytes[lead_in..lead_in + phrase.size].copy_from(phrase)
+
+  // Every word's slot is on its way from memory before the first is read.
+  var (starts, ends) = runs.edges(bytes[..64])
+  var keys = List.filled(starts.count_ones(), no_key)
+  for edit key in keys {
+    (start, end) = (masks.first_set_bit(starts), masks.first_set_bit(ends))
+    (starts, ends) = (masks.clear_first_set_bit(starts), masks.clear_first_set_bit(ends))
+    key = WordKey.of_run(bytes.load_le64(start), bytes.load_le64(start + 8), end - start)
+    if key == no_key { return none }
+    @prefetch(key)
   }
 
-  if numbers.has(unknown) { none } else { numbers }
+  keys.map(key => @slots[@slot_for(key)].number())
 }

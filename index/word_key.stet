@@ -20,6 +20,15 @@ pub fn WordKey.of_word(word: Str) -> WordKey {
   pack(word.bytes.load_le64_padded(), word.bytes[min(word.size, 8)..].load_le64_padded())
 }
 
+// Takes the sixteen bytes that a run starts with (./runs), however short it is.
+pub inline fn WordKey.of_run(first_eight: u64, second_eight: u64, length: Int) -> WordKey {
+  first = first_eight & low_bytes(length)
+  second = second_eight & low_bytes(length - 8)
+  fits = ((first | second) & (0x80 * each_byte) == 0) & (length <= max_length)
+  WordKey { low, high } = pack(first, second)
+  WordKey { low: if fits { low } else { no_key.low }, high: if fits { high } else { no_key.high } }
+}
+
 // The first eight characters leave two bits of each byte free, and the second eight use those.
 inline fn pack(first: u64, second: u64) -> WordKey {
   rest = six_bits_each(second)
@@ -53,8 +62,7 @@ pub fn WordKeys.at(self, run: Size) -> WordKey {
   WordKey { low: @lows[run], high: u32(@highs[run]) }
 }
 
-// Makes a key for each run of `bytes`. A run's ASCII bytes must all be packable or capitals, and
-// `max_length` bytes are read from its start, however short it is.
+// Makes a key for each run of `bytes`. It reads `max_length` bytes from each one's start.
 pub fn WordKeys.load(edit self, bytes: [u8], starts: [u16], ends: [u16]) {
   count = starts.size
   @lows.grow_to(count, 0)
@@ -82,13 +90,9 @@ simd fn pack_runs(
   }
 
   for run in 0..starts.size {
-    length = Int(ends[run]) - Int(starts[run])
-    first = lows[run] & low_bytes(length)
-    second = highs[run] & low_bytes(length - 8)
-    fits = ((first | second) & (0x80 * each_byte) == 0) & (length <= max_length)
-    key = pack(first, second)
-    lows[run] = if fits { key.low } else { no_key.low }
-    highs[run] = if fits { key.high } else { no_key.high }
+    key = WordKey.of_run(lows[run], highs[run], Int(ends[run]) - Int(starts[run]))
+    lows[run] = key.low
+    highs[run] = key.high
     hashes[run] = key.hash()
   }
 }

@@ -1,0 +1,40 @@
+// Makes up text that is full of the marks that the rules for words are about.
+
+import random { Rng }
+
+const pieces: List<Text> = [
+  " ",
+  " ",
+  "a",
+  "Z",
+  "toll",
+  "Incomprehensible",
+  "0",
+  "9",
+  ".",
+  ",",
+  "'",
+  "’",
+  "$",
+  "%",
+  "&",
+  "£",
+  "é",
+  "٣",
+  "—",
+  "\u{ad}",
+  "\u{301}",
+  "\u{200b}",
+  "\n",
+  "法",
+]
+
+pub fn any_text(edit rng: Rng, length: Size) -> Text {
+  var text = ""
+  for _ in 0..length {
+    if rng.chance(0.1) { text.push_char(Char(u8(rng.below(128)))) }
+    text.add(pieces[rng.below(pieces.size)])
+  }
+
+  text
+}
