@@ -1,5 +1,7 @@
 // A row of bits that counts the ones before any position in constant time.
 
+import masks
+
 const word_bits = 64
 const block_words = 4
 const block_bits = word_bits * block_words
@@ -47,3 +49,12 @@ pub inline fn BitRow.ones_before(self, position: u32) -> u32 {
 
 // Starts loading what `ones_before(position)` will read.
 pub inline fn BitRow.prefetch(self, position: u32) { @blocks.prefetch(position / block_bits) }
+
+// Calls `visit` with the place of each bit that's set, lowest first.
+pub inline fn each_bit(mask: u64, visit: fn(u32)) {
+  var left = mask
+  while left != 0 {
+    visit(u32(masks.first_set_bit(left)))
+    left = masks.clear_first_set_bit(left)
+  }
+}

@@ -49,6 +49,7 @@ pub fn Concordance.new(
   sorted: [u32],
 ) -> Concordance {
   fine_guides = List.filled_by(sorted.size.ceil_div(1 << fine_bits), at => {
+    if sorted.get((at + 16) << fine_bits) is some(ahead) { text.prefetch(ahead + 1) }
     text.window(sorted[at << fine_bits] + 1)
   })
 

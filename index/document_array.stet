@@ -2,22 +2,37 @@
 
 import ./span { Span }
 
-type Shift = Int where 0 <= it < 32
+// So that an offset in a page, or its size, fits in a u16.
+const most_page_bits = 15
+
+type PageBits = Int where 0 <= it <= most_page_bits
+
+// The first act on a page of the text, and where it and the next act end on that page.
+type Page { act: u32, first_end: u16, second_end: u16 }
 
 // The positions come in no useful order, so a table with an entry for each would miss the cache
-// every time. This has one for each page of the text, and an average act has four to eight pages.
-pub type ActFinder { ends: List<u32>, page_bits: Shift, first_on_page: List<u32> }
+// every time. This has one for each page, and an average act has four to eight pages.
+pub type ActFinder { ends: List<u32>, page_bits: PageBits, pages: List<Page> }
 
 // `act_ends` has the position at which each act ends, in order.
 pub fn ActFinder.new(act_ends: [Size]) -> ActFinder {
   average = (act_ends.last() else 0) / max(act_ends.size, 1)
-  page_bits = max(average.bit_width() - 3, 0)
-  var first_on_page = List<u32>()
+  page_bits = (average.bit_width() - 3).clamp(0, most_page_bits)
+  page_size = Int(1) << page_bits
+  var pages = List<Page>()
   for act, end in act_ends {
-    first_on_page.grow_to(end.ceil_div(1 << page_bits), u32(act))
+    next_end = act_ends.get(act + 1) else end
+    for start in pages.size * page_size..end by page_size {
+      first_end = u16(min(end - start, page_size))
+      pages.push(Page {
+        act: u32(act),
+        first_end,
+        second_end: u16(min(next_end - start, page_size)),
+      })
+    }
   }
 
-  ActFinder { ends: act_ends.map(end => u32(end)), page_bits, first_on_page }
+  ActFinder { ends: act_ends.map(end => u32(end)), page_bits, pages }
 }
 
 pub fn ActFinder.act_count(self) -> Size { @ends.size }
@@ -29,17 +44,21 @@ pub fn ActFinder.positions_of(self, acts: Span) -> Span {
 
 // Replaces each position with its act. Every position is in some act.
 pub simd fn ActFinder.turn_into_acts(self, edit positions: [u32]) {
+  offset_mask = (u32(1) << @page_bits) - 1
   for edit position in positions {
-    var act = Int(@first_on_page[position >> @page_bits])
-    act += Int(@ends[act] <= position)
-    if @ends[act] <= position { act = @search(position) }
-    position = u32(act)
+    page = @pages[position >> @page_bits]
+    offset = position & offset_mask
+    position = if offset < page.second_end {
+      page.act + u32(offset >= page.first_end)
+    } else {
+      @search(position)
+    }
   }
 }
 
-fn ActFinder.search(self, position: u32) -> Int {
-  page = position >> @page_bits
-  first = @first_on_page[page]
-  last = @first_on_page.get(page + 1) else u32(@ends.size)
-  first + @ends[first..last].partition_point(end => end <= position)
+fn ActFinder.search(self, position: u32) -> u32 {
+  number = position >> @page_bits
+  first = @pages[number].act
+  last = @pages.get(number + 1)?.act else u32(@ends.size)
+  first + u32(@ends[first..last].partition_point(end => end <= position))
 }

@@ -56,7 +56,10 @@ fn plan(text: PackedList, word_count: Size, wanted: Size) -> List<(Span, Size)> 
   for word in section_end + 1..u32(word_count) {
     expected += Int(sampled[word]) * sample_step
     end = word + 1
-    if expected >= wanted or end - start == most_words or end == word_count {
+
+    // A very common word gets a pile to itself.
+    next_expected = Int(sampled.get(end) else 0) * sample_step
+    if max(expected, next_expected) >= wanted or end - start == most_words or end == word_count {
       plans.push((Span { start, end }, expected))
       (start, expected) = (end, 0)
     }
@@ -82,6 +85,7 @@ simd fn deal_stretch(text: PackedList, stretch: Span, labels: [u32], edit hand: 
 
 // Empties the pile. Returns its positions by word, and where each word's start and end among them.
 pub simd fn Pile.take_positions(edit self) -> (List<u32>, List<u32>) {
+  if @words.length() == 1 { return @take_one_word() }
   var bounds = List<u32>.filled(@words.length() + 1, 0)
   for cards in @stretches {
     for card in cards { bounds[(card >> offset_bits) + 1] += 1 }
@@ -99,4 +103,16 @@ pub simd fn Pile.take_positions(edit self) -> (List<u32>, List<u32>) {
   }
 
   (positions, bounds)
+}
+
+simd fn Pile.take_one_word(edit self) -> (List<u32>, List<u32>) {
+  size = @stretches.sum(cards => cards.size)
+  var positions = List<u32>()
+  positions.reserve_exact(size)
+  for stretch, cards in @stretches.take() {
+    start = u32(stretch * stretch_size)
+    for card in cards { positions.push(start | card) }
+  }
+
+  (positions, [0, u32(size)])
 }

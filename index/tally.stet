@@ -1,10 +1,12 @@
 // Counts of values, and the order in which they rank.
 
+import masks
 import sorted/numbers
+import ./bit_row { each_bit }
 import ./span { Span }
 
-// Clearing this many counters takes about as long as sorting one value.
-const counters_per_sort = 64
+// Clearing and scanning this many counters takes about as long as sorting one value.
+const counters_per_sort = 32
 
 // A value, and the number of times that it occurs.
 pub data Tally { value: u32, count: u32 }
@@ -75,33 +77,29 @@ pub simd fn lowest_of(values: [u32]) -> Tally? {
 }
 
 // Returns the best `limit` tallies of the values, which are all in `range`.
-pub fn best_of(take values: List<u32>, range: Span, limit: Size) -> List<Tally> {
+pub fn best_of(values: [u32], range: Span, limit: Size) -> List<Tally> {
   if limit == 0 { return [] }
   if values.size <= 1 { return count_each(values) }
   var leaders = Leaders.new(limit)
   if range.length() > values.size * counters_per_sort {
     for tally in count_each(values) { leaders.offer(tally) }
   } else {
-    var counts = List<u32>.filled(range.length(), 0)
-    different = count_into(edit values, range.start, edit counts)
-    for value in values[..different] {
-      leaders.offer(Tally { value, count: counts[value - range.start] })
-    }
+    var counts = List<u32>.filled(range.length().round_up(64), 0)
+    for value in values { counts[value - range.start] += 1 }
+    offer_counts(counts, range.start, edit leaders)
   }
 
   leaders.best_first()
 }
 
-// Also moves one of each value to the front, and returns how many different ones there are.
-fn count_into(edit values: [u32], lowest: u32, edit counts: [u32]) -> Size {
-  var different: Size = 0
-  for at in 0..values.size {
-    value = values[at]
-    edit count = counts[value - lowest]
-    values[different] = value
-    different += Int(count == 0)
-    count += 1
+// Takes the count of each value from `lowest` up.
+simd fn offer_counts(counts: [u32], lowest: u32, edit leaders: Leaders) {
+  for at in 0..counts.size by 64 {
+    // A later value loses a tie, so it has to beat the cutoff's count.
+    to_beat = Tally.of_rank(leaders.cutoff).count
+    window = counts[at..at + 64]
+    each_bit(masks.bitmask_x64(k => window[k] > to_beat), k => {
+      leaders.offer(Tally { value: lowest + u32(at) + k, count: window[k] })
+    })
   }
-
-  different
 }

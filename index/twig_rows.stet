@@ -1,6 +1,7 @@
 // The wavelet tree's last four rows. They stay in one order, side by side, so a *twig*, which is a
 // branch of sixteen values, is halved four times at once by masking their bits.
 
+import arrays
 import masks
 import cpu/simd512
 import ./span { Span }
@@ -10,6 +11,18 @@ pub const twig_size = 1 << twig_height
 
 // The totals so far are kept once in this many blocks.
 const blocks_per_total = 4
+
+// `flips[bit][value]` turns a row into the mask of the half that the value is in.
+const flips = arrays.map([0, 1, 2, 3], bit => flips_for(bit))
+
+fn flips_for(bit: Int) -> [u64; twig_size] {
+  var row = [u64(0); twig_size]
+  for value in 0..twig_size {
+    if (value >> bit) & 1 == 0 { row[value] = u64.max_value() }
+  }
+
+  row
+}
 
 // How often each of a twig's values occurs.
 pub type Counts = [u32; twig_size]
@@ -46,14 +59,10 @@ pub simd fn TwigRows.new(values: [u32]) -> TwigRows {
 inline fn add(block: Block, chosen: u64, edit sums: [u64; twig_size]) {
   [ones, twos, fours, eights] = block
   for value in 0..twig_size {
-    low = half(ones, value & 1) & half(twos, value & 2)
-    high = half(fours, value & 4) & half(eights, value & 8)
+    low = (ones ^ flips[0][value]) & (twos ^ flips[1][value])
+    high = (fours ^ flips[2][value]) & (eights ^ flips[3][value])
     sums[value] +%= u64((chosen & low & high).count_ones())
   }
-}
-
-inline fn half(row: u64, bit: Int) -> u64 {
-  row ^ (if bit == 0 { u64.max_value() } else { 0 })
 }
 
 // Reads at most `2 * blocks_per_total` blocks, however long the span is.

@@ -10,7 +10,7 @@ import masks
 import cpu/filters
 import cpu/simd512
 import sorted/numbers
-import ./bit_row { BitRow }
+import ./bit_row { BitRow, each_bit }
 import ./span { Span }
 import ./tally { Leaders, Tally }
 import ./twig_rows { Counts, TwigRows, twig_height, twig_size }
@@ -279,11 +279,3 @@ fn Branch.range_mask(self) -> u64 {
 }
 
 inline fn at_least(counts: Counts, least: u32) -> u64 { masks.bitmask_x16(k => counts[k] >= least) }
-
-inline fn each_bit(mask: u64, visit: fn(u32)) {
-  var left = mask
-  while left != 0 {
-    visit(u32(masks.first_set_bit(left)))
-    left = masks.clear_first_set_bit(left)
-  }
-}
