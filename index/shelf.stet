@@ -11,6 +11,10 @@ import ./volume { Uses, Volume }
 
 pub const max_size = suffix_array.max_size
 
+// A volume's sort by keys is given up once it has read this many, by either measure.
+const keys_per_position = 64
+const keys_per_word_of_text = 4
+
 pub type Shelf {
   text: PackedList,
   finder: ActFinder,
@@ -44,7 +48,9 @@ pub fn Shelf.new(
 // Returns none if the text repeats itself so much that sorting all its suffixes would be quicker.
 fn sort_by_keys(text: PackedList, finder: ActFinder, edit cards: Pile) -> Volume? {
   var (positions, bounds) = cards.take_positions()
-  budget = min(64 * positions.size, 4 * Int(text.size))
+  is_mostly_one_word = cards.words.length() == 1 and positions.size > text.size / 2
+  if is_mostly_one_word { return none }
+  budget = min(keys_per_position * positions.size, keys_per_word_of_text * Int(text.size))
   if not key_sort.sort(text, edit positions, bounds, budget) { return none }
   Volume.new(text, finder, cards.words.start, bounds, positions)
 }
