@@ -67,7 +67,7 @@ pub simd fn Vocabulary.guess_numbers(self, keys: WordKeys, edit numbers: [u32]) 
 
 // Returns a word's number, giving it the next one if it's new.
 pub fn Vocabulary.add(edit self, word: Str) -> u32 {
-  tested claim result != section_end
+  claim result != section_end
 
   key = WordKey.of_word(word)
   if key != no_key { return @add_key(key) }
@@ -119,7 +119,7 @@ pub fn Vocabulary.add_all(edit self, other: Vocabulary) -> List<u32> {
 
 // Returns the numbers of a phrase's words, or none if one of them was never added.
 pub fn Vocabulary.look_up(self, phrase: Str) -> List<u32>? {
-  tested claim if result is some(found) { not found.has(section_end) }
+  claim if result is some(found) { not found.has(section_end) }
 
   numbers = @look_up_short(phrase) else words.split(phrase).map(word => @number_of(word))
   if numbers.has(unknown) { none } else { numbers }
