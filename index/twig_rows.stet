@@ -1,7 +1,6 @@
 // The wavelet tree's last four rows. They stay in one order, side by side, so a *twig*, which is a
 // branch of sixteen values, is halved four times at once by masking their bits.
 
-import arrays
 import masks
 import cpu/simd512
 import ./span { Span }
@@ -13,7 +12,7 @@ pub const twig_size = 1 << twig_height
 const blocks_per_total = 4
 
 // `flips[bit][value]` turns a row into the mask of the half that the value is in.
-const flips = arrays.map([0, 1, 2, 3], bit => flips_for(bit))
+const flips = [flips_for(0), flips_for(1), flips_for(2), flips_for(3)]
 
 fn flips_for(bit: Int) -> [u64; twig_size] {
   var row = [u64(0); twig_size]

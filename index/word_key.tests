@@ -26,6 +26,8 @@ test "a run has its word's key, whatever its case and whatever follows it" {
 }
 
 fn key_of_run(text: Str, start: Int, end: Int) -> WordKey {
+  require 0 <= start < end <= text.size, start + max_length <= text.size
+
   var keys = WordKeys.new()
   keys.load(text, [u16(start)], [u16(end)])
   keys.at(0)

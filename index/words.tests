@@ -26,3 +26,9 @@ test "any two texts with a space between them have the words of each" (a: Text, 
 test "the shortcut at a space gives what the full rules give at a tab" (parts: List<Text>) {
   expect shown(parts.join(" ")) == shown(parts.join(" ").replace(" ", "\t"))
 }
+
+test "the shortcuts in spelling give what the full rule gives" {
+  word = "{each("Owner", "É", "ΟΣ", "a\u{ad}")}{each("", "'", "’")}{each("S", "\u{301}", "ß", "")}"
+  visible = word.char_list().filter(c => kind_of(c) is not :invisible)
+  expect usual_spelling(word) == unicode.name_key(Text.from_chars(visible)).replace("’", "'")
+}
