@@ -5,7 +5,8 @@
 // like the words at the top of a dictionary's pages, and then loads many positions' text at once.
 
 import ./fixed_table { FixedTable }
-import ./packed_list { PackedList, width_for, window_bits }
+import ./packed_list { PackedList, width_for }
+import ./phrase_key { Key, Label, compare, keys_of }
 import ./span { Span }
 import ./vocabulary { section_end }
 
@@ -15,6 +16,13 @@ const fine_bits = 4
 
 // A round of the search looks at the text of up to 2^n positions for each end.
 const probe_bits = 4
+
+// Each of these fills about eight lines of the cache.
+const few_positions = 128
+const few_guides = 64
+
+// While guides are made, the text for this many more is already loading.
+const guides_ahead = 16
 
 // A phrase with more uses than this may be taken for *common*, and one with twice as many is.
 pub const common_uses = 128
@@ -33,14 +41,8 @@ pub type Concordance {
 // The span of a common phrase that has one or two keys, so that it needs no search.
 type Bookmark { label: Label, span: Span }
 
-// A whole phrase. No word is 0, so the zeros after its last can't be taken for more words.
-type Label { first_word: u32, first_key: u64, second_key: u64 }
-
 // A phrase of `length` words, and where it occurs.
 pub data Common { span: Span, length: u32 }
-
-// A few words of a phrase, from `offset` on, as they'd be under `mask` in a window of the text.
-type Key { offset: u32, words: u64, mask: u64 }
 
 pub fn Concordance.new(
   text: PackedList,
@@ -49,7 +51,7 @@ pub fn Concordance.new(
   sorted: [u32],
 ) -> Concordance {
   fine_guides = List.filled_by(sorted.size.ceil_div(1 << fine_bits), at => {
-    if sorted.get((at + 16) << fine_bits) is some(ahead) { text.prefetch(ahead + 1) }
+    if sorted.get((at + guides_ahead) << fine_bits) is some(ahead) { text.prefetch(ahead + 1) }
     text.window(sorted[at << fine_bits] + 1)
   })
 
@@ -69,18 +71,6 @@ pub fn Concordance.set_bookmarks(edit self, text: PackedList, phrases: [Common])
     phrase = List.filled_by(common.length, depth => @word(text, common.span.start, u32(depth)))
     Bookmark { label: try Label.of(phrase[0], keys_of(phrase, text)), span: common.span }
   }))
-}
-
-inline fn Label.of(first_word: u32, keys: [Key]) -> Label? {
-  match keys {
-    [only] => Label { first_word, first_key: only.words, second_key: 0 }
-    [first, second] => Label { first_word, first_key: first.words, second_key: second.words }
-    else => none
-  }
-}
-
-fn Label.hash(self) -> u64 {
-  (@first_key +% u64(@first_word)) ^ (@second_key.swap_bytes() *% 0xd6e8_feb8_6659_fd93)
 }
 
 // Returns the positions in a span of the order that are in the `wanted` part of the text.
@@ -123,10 +113,10 @@ pub simd fn Concordance.find(self, text: PackedList, phrase: [u32]) -> Span {
 
 // Starts loading as many steps of a word's search as fit in a few lines of the cache.
 inline fn Concordance.prefetch_start(self, all: Span) {
-  if all.length() <= 128 {
+  if all.length() <= few_positions {
     prefetch_guides(@fine_guides, samples(all, fine_bits))
     @positions.prefetch_all(all)
-  } else if all.length() <= 64 << coarse_bits {
+  } else if all.length() <= few_guides << coarse_bits {
     prefetch_guides(@coarse_guides, samples(all, coarse_bits))
   }
 }
@@ -134,24 +124,6 @@ inline fn Concordance.prefetch_start(self, all: Span) {
 inline fn prefetch_guides(guides: [u64], range: Span) {
   for at in range.start..range.end by 8 { guides.prefetch(at) }
   guides.prefetch(Int(range.end) - 1)
-}
-
-// Returns the keys of all but the first word.
-inline fn keys_of(phrase: [u32], text: PackedList) -> List<Key> {
-  var keys = List<Key>(), key = Key { offset: 1, words: 0, mask: 0 }, used = 0
-  for at in 1..phrase.size {
-    if used + text.width > window_bits {
-      keys.push(key)
-      (key, used) = (Key { offset: u32(at), words: 0, mask: 0 }, 0)
-    }
-
-    used += text.width
-    key.words |= u64(phrase[at]) << (64 - used)
-    key.mask = u64.max_value() <<% (64 - used)
-  }
-
-  keys.push(key)
-  keys
 }
 
 // Returns the positions that are left to search for the start of a phrase's span, and for its end.
@@ -186,16 +158,6 @@ inline fn samples(range: Span, bits: Shift) -> Span {
 inline fn narrow(range: Span, bits: Shift, before: fn(u32) -> Bool) -> Span {
   next = Int(samples(range, bits).partition_point(before)) << bits
   Span { start: u32(max(next - (1 << bits) + 1, range.start)), end: u32(min(next, range.end)) }
-}
-
-// Returns a number below 0 if the text at `position` sorts before the keys, and 0 if it matches.
-inline fn compare(text: PackedList, position: u32, keys: [Key]) -> Int {
-  for at, key in keys {
-    difference = Int((text.window(position + key.offset) & key.mask) >> 1) - Int(key.words >> 1)
-    if at + 1 == keys.size or difference != 0 { return difference }
-  }
-
-  0
 }
 
 // Returns the phrases of up to `longest` words that have at least `2 * step` uses, and some that

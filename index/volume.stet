@@ -9,8 +9,7 @@ import ./tally { Tally }
 import ./wavelet_tree { WaveletTree }
 
 // Each row of the tree costs a wait for memory, so it's quicker to read this many uses, or fewer.
-const few_to_rank = 2048
-const few_to_list = 512
+const few_uses = 512
 
 // Longer phrases get no shortlists, since one word over and over would make too many.
 const longest_common = 8
@@ -50,18 +49,18 @@ pub fn Uses.top_acts(self, wanted: Span, limit: Size) -> List<Tally> {
     return best
   }
 
-  if @span.length() <= few_to_rank { return tally.best_of(@acts(wanted), wanted, limit) }
+  if @span.length() <= few_uses { return tally.best_of(@acts(wanted), wanted, limit) }
   @volume.tree.most_frequent(@span, wanted, limit)
 }
 
 pub fn Uses.earliest(self, wanted: Span) -> Tally? {
-  if @span.length() <= few_to_list { return tally.lowest_of(@acts(wanted)) }
+  if @span.length() <= few_uses { return tally.lowest_of(@acts(wanted)) }
   @volume.shortlists.earliest(@span, wanted) else @volume.tree.lowest(@span, wanted)
 }
 
 // Returns each act that has both phrases, with its count of this one and then of the other.
 pub fn Uses.shared_with(self, other: Uses, wanted: Span) -> List<(Tally, u32)> {
-  if min(@span.length(), other.span.length()) > few_to_list {
+  if min(@span.length(), other.span.length()) > few_uses {
     return @volume.tree.in_both(@span, other.volume.tree, other.span, wanted)
   }
 
@@ -72,7 +71,7 @@ pub fn Uses.shared_with(self, other: Uses, wanted: Span) -> List<(Tally, u32)> {
 // Takes another phrase's tallies, oldest first, and returns those whose acts have this phrase too.
 fn Uses.among(self, tallies: [Tally]) -> List<(Tally, u32)> {
   if tallies.is_empty() { return [] }
-  if @span.length() > few_to_list { return @volume.tree.among(@span, tallies) }
+  if @span.length() > few_uses { return @volume.tree.among(@span, tallies) }
   ours = @tallies(Span { start: tallies[0].value, end: tallies[tallies.size - 1].value + 1 })
   tallies.filter_map(theirs => {
     nearest = try ours.get(ours.partition_point(it => it.value < theirs.value))
@@ -84,7 +83,7 @@ fn Uses.tallies(self, wanted: Span) -> List<Tally> { tally.count_each(@acts(want
 
 // Returns the act of each use, so it's only for a phrase that has few.
 fn Uses.acts(self, wanted: Span) -> List<u32> {
-  require @span.length() <= few_to_rank
+  require @span.length() <= few_uses
 
   var found = @volume.concordance.positions_in(@span, @finder.positions_of(wanted))
   @finder.turn_into_acts(edit found)
