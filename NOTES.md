@@ -1,6 +1,7 @@
 # Notes
 
 ## Open questions
+- **May a rare phrase's occurrences be visited?** For now, yes: rule 6 and SPEC.md's "without visiting each occurrence" are taken to be about common phrases, and one with at most 512 uses is counted directly. If they're meant for every phrase, set `few_uses` to 0 in index/volume.stet. The answers are the same, and the benchmark's questions take 1.2 s in place of 0.8 s.
 - **How exact is an "exact phrase"?** For now it's the same whole words in the same order, whatever their case and the punctuation between them. So "may by order" finds "may, by Order", and a phrase can run past a full stop inside a section.
 - **Which of two acts of one year is older?** For now, the one that comes first in the caller's list.
 - **Should the earliest use name a section?** For now it names the oldest act that uses the phrase, since acts are all that the wavelet tree records.
