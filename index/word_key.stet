@@ -64,6 +64,8 @@ pub fn WordKeys.at(self, run: Size) -> WordKey {
 
 // Makes a key for each run of `bytes`. It reads `max_length` bytes from each one's start.
 pub fn WordKeys.load(edit self, bytes: [u8], starts: [u16], ends: [u16]) {
+  require starts.size == ends.size, Int(starts.max() else 0) + max_length <= bytes.size
+
   count = starts.size
   @lows.grow_to(count, 0)
   @highs.grow_to(count, 0)
