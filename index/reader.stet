@@ -97,6 +97,8 @@ fn Reader.flush(edit self) {
 
   @numbers.grow_to(count + margin, unknown)
   @missed.grow_to(count + margin, 0)
+
+  // allow(slow-guard): its check is one vector pass over a few hundred numbers.
   @keys.load(@buffer, @starts[..count], @ends[..count])
   @reading.vocabulary.guess_numbers(@keys, edit @numbers[..count])
   misses = find_missed(@numbers, count, edit @missed)
