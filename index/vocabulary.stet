@@ -19,22 +19,51 @@ pub type Vocabulary {
   slots: List<Slot> where it.size > 0,
   keyless: Map<Text, u32>,
   pub readonly size: Size where it > section_end,  // Every number is below this.
+
+  // The key of each number's word. The mark has an empty slot's, and a keyless word has `no_key`.
+  pub readonly keys: ProofOnly<List<WordKey>> = proof_only([WordKey { low: 0, high: 0 }]),
 }
-  claim every _, number in @keyless { number != section_end }
+  claim @keys.size == @size and @keys[section_end] == WordKey { low: 0, high: 0 }
+  // No word has the mark's number, and a word with a key shares its number with no other.
+  claim every slot in @slots { slot.agrees_with(@keys) }
+  claim every _, number in @keyless { section_end < number < @size and @keys[number] == no_key }
+  // Every other number has a word.
+  claim every number in 1..@size {
+    has_number(@slots, number) or any _, other in @keyless { other == number }
+  }
+
+spec fn has_number(slots: [Slot], number: Int) -> Bool {
+  any slot in slots { slot.number() == number }
+}
+
+spec fn Slot.agrees_with(self, keys: [WordKey]) -> Bool {
+  @key() != no_key and @number() < keys.size and keys[@number()] == @key()
+}
+
+// Whether a number stands for the word that has this key.
+pub spec fn Vocabulary.stands_for(self, number: u32, key: WordKey) -> Bool {
+  section_end < number < @keys.size and key != no_key and @keys[number] == key
+}
 
 pub fn Vocabulary.new() -> Vocabulary {
   Vocabulary { slots: List.filled(16, Slot {}), keyless: Map(), size: 1 }
+}
+
+fn Slot.new(key: WordKey, number: u32) -> Slot {
+  claim result.key() == key and result.number() == number
+
+  Slot { low: key.low, rest: (u64(key.high) << 32) | u64(number) }
 }
 
 fn Slot.number(self) -> u32 { u32.wrap(@rest) }
 
 fn Slot.key(self) -> WordKey { WordKey { low: @low, high: u32(@rest >> 32) } }
 
-inline fn Vocabulary.home(self, key: WordKey) -> Int { Int(key.hash()) & (@slots.size - 1) }
+inline fn home(slots: [Slot], key: WordKey) -> Int { Int(key.hash()) & (slots.size - 1) }
 
 // Returns the slot that has the key, or else the empty one where it belongs.
 inline fn Vocabulary.slot_for(self, key: WordKey) -> Int {
-  var at = @home(key)
+  var at = home(@slots, key)
   while @slots[at].key() != key and @slots[at].number() != unknown {
     at = (at + 1) & (@slots.size - 1)
   }
@@ -44,13 +73,15 @@ inline fn Vocabulary.slot_for(self, key: WordKey) -> Int {
 
 // Starts loading the first few slots that the key could be in.
 pub inline fn Vocabulary.prefetch(self, key: WordKey) {
-  home = @home(key)
-  @slots.prefetch(home)
-  @slots.prefetch(home + 4)
+  first = home(@slots, key)
+  @slots.prefetch(first)
+  @slots.prefetch(first + 4)
 }
 
 // Writes each key's number if it's in the first slot that's tried, and otherwise `unknown`.
 pub simd fn Vocabulary.guess_numbers(self, keys: WordKeys, edit numbers: [u32]) {
+  claim every run, number in numbers { number == unknown or @stands_for(number, keys.at(run)) }
+
   lows = keys.lows[..numbers.size]
   highs = keys.highs[..numbers.size]
   hashes = keys.hashes[..numbers.size]
@@ -67,20 +98,28 @@ pub simd fn Vocabulary.guess_numbers(self, keys: WordKeys, edit numbers: [u32]) 
 
 // Returns a word's number, giving it the next one if it's new.
 pub fn Vocabulary.add(edit self, word: Str) -> u32 {
-  claim result != section_end
+  claim section_end < result < @size and (old @keys).is_prefix_of(@keys)
 
   key = WordKey.of_word(word)
   if key != no_key { return @add_key(key) }
   number = @keyless.get_or_insert(word, u32(@size))
-  if number == @size { @size += 1 }
+  if number == @size {
+    @keys = proof_only(@keys + [no_key])
+    @size += 1
+  }
+
   number
 }
 
 pub fn Vocabulary.add_key(edit self, key: WordKey) -> u32 {
+  proved require key != no_key
+  claim @stands_for(result, key) and (old @keys).is_prefix_of(@keys)
+
   at = @slot_for(key)
   if @slots[at].number() != unknown { return @slots[at].number() }
   number = u32(@size)
-  @slots[at] = Slot { low: key.low, rest: (u64(key.high) << 32) | u64(number) }
+  @slots[at] = Slot.new(key, number)
+  @keys = proof_only(@keys + [key])
   @size += 1
   if (@size - @keyless.size) * 8 > @slots.size * 5 { @grow() }
   number
@@ -88,9 +127,20 @@ pub fn Vocabulary.add_key(edit self, key: WordKey) -> u32 {
 
 // Of two words that want one slot, the earlier gets it, since that's likely the commoner.
 fn Vocabulary.grow(edit self) {
-  for slot in replace(edit @slots, List.filled(@slots.size * 2, Slot {})) {
-    var moving = copy slot, at = @home(slot.key())
+  claim @keys == old @keys
+
+  smaller = replace(edit @slots, List.filled(@slots.size * 2, Slot {}))
+  for moved, slot in smaller {
+    invariant every it in smaller[..moved] {
+      it.number() == unknown or has_number(@slots, it.number())
+    }
+
+    var moving = copy slot, at = home(@slots, slot.key())
     while moving.number() != unknown {
+      invariant every it in smaller[..=moved] {
+        it.number() == unknown or it.number() == moving.number() or has_number(@slots, it.number())
+      }
+
       if not (unknown < @slots[at].number() < moving.number()) {
         swap(edit moving, edit @slots[at])
       }
@@ -102,8 +152,17 @@ fn Vocabulary.grow(edit self) {
 
 // Adds the words of `other`, and returns a table from their numbers there to their numbers here.
 pub fn Vocabulary.add_all(edit self, other: Vocabulary) -> List<u32> {
+  // The mark stays the mark, and no word becomes one.
+  claim every number, new in result { (new == section_end) == (number == section_end) }
+
   var renumbered = List.filled(other.size, section_end), new_words = List<Slot>()
-  for slot in other.slots {
+  for at, slot in other.slots {
+    invariant renumbered[section_end] == section_end
+    invariant every it in new_words { it.number() != unknown and it.agrees_with(other.keys) }
+    invariant every it in other.slots[..at] {
+      it.number() == unknown or renumbered[it.number()] != section_end or new_words.has(it)
+    }
+
     if slot.number() == unknown { continue }
     number = @slots[@slot_for(slot.key())].number()
     renumbered[slot.number()] = number
@@ -112,7 +171,15 @@ pub fn Vocabulary.add_all(edit self, other: Vocabulary) -> List<u32> {
 
   // Adding them in the order of their slots would pile them up in one part of the table.
   new_words.sort_by_int(slot => slot.number())
-  for slot in new_words { renumbered[slot.number()] = @add_key(slot.key()) }
+  for at, slot in new_words {
+    invariant renumbered[section_end] == section_end
+    invariant every it in other.slots {
+      it.number() == unknown or renumbered[it.number()] != section_end or new_words[at..].has(it)
+    }
+
+    renumbered[slot.number()] = @add_key(slot.key())
+  }
+
   for word, number in other.keyless { renumbered[number] = @add(word) }
   renumbered
 }
