@@ -50,11 +50,26 @@ pub inline fn BitRow.ones_before(self, position: u32) -> u32 {
 // Starts loading what `ones_before(position)` will read.
 pub inline fn BitRow.prefetch(self, position: u32) { @blocks.prefetch(position / block_bits) }
 
-// Calls `visit` with the place of each bit that's set, lowest first.
-pub inline fn each_bit(mask: u64, visit: fn(u32)) {
-  var left = mask
-  while left != 0 {
-    visit(u32(masks.first_set_bit(left)))
-    left = masks.clear_first_set_bit(left)
+// The places of a mask's set bits, lowest first. Those below `done` have been visited.
+pub type SetBits {
+  left: u64,
+  pub readonly mask: ProofOnly<u64>,
+  pub readonly done: ProofOnly<Int> = proof_only(0),
+}
+  claim 0 <= @done <= 64
+  claim every k in 0..64 { has_bit(@left, k) == (k >= @done and has_bit(@mask, k)) }
+
+pub inline fn set_bits(mask: u64) -> SetBits { SetBits { left: mask, mask: proof_only(mask) } }
+
+pub SetBits is Iterator {
+  inline fn next(edit self) -> u32? {
+    claim @mask == old @mask
+    claim every k in old @done..(result else 64) { not has_bit(@mask, k) }
+    claim if result is some(k) { has_bit(@mask, k) and old @done <= k and @done == k + 1 }
+
+    if @left == 0 { return none }
+    place = masks.first_set_bit(@left)
+    (@left, @done) = (masks.clear_first_set_bit(@left), proof_only(place + 1))
+    u32(place)
   }
 }

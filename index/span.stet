@@ -6,7 +6,11 @@ pub fn Span.length(self) -> u32 { @end - @start }
 pub fn Span.is_empty(self) -> Bool { @start == @end }
 
 // A number below `start` wraps round to a large one, so this takes one comparison.
-pub fn Span.has(self, number: u32) -> Bool { number -% @start < @length() }
+pub fn Span.has(self, number: u32) -> Bool {
+  claim result == (@start <= number < @end)
+
+  number -% @start < @length()
+}
 
 // Returns the first number that isn't `before`, or else `end`. Those that are have to come first.
 pub inline fn Span.partition_point(self, before: fn(u32) -> Bool) -> u32 {

@@ -1,8 +1,14 @@
 // Counts of values, and the order in which they rank.
 
+part proofs/tally
+
 import masks
 import sorted/numbers
-import ./bit_row { each_bit }
+import ./answers {
+  are_all_tallies, beats, is_best_first, is_listed, is_lowest, is_lowest_first, is_ranking,
+  is_tally, occurs, outranks,
+}
+import ./bit_row { set_bits }
 import ./span { Span }
 
 // Clearing and scanning this many counters takes about as long as sorting one value.
@@ -12,20 +18,59 @@ const counters_per_sort = 32
 pub data Tally { value: u32, count: u32 }
 
 // A lower rank is better: the commoner value comes first, and the lower one in a tie.
-pub fn Tally.rank(self) -> u64 { (u64(~@count) << 32) | u64(@value) }
+pub fn Tally.rank(self) -> u64 {
+  claim result == rank_of(@value, @count)
+
+  (u64(~@count) << 32) | u64(@value)
+}
+
+pub spec fn rank_of(value: Int, count: Int) -> Int { (u32.max_value() - count) * (1 << 32) + value }
 
 pub fn Tally.of_rank(rank: u64) -> Tally {
+  claim rank_of(result.value, result.count) == rank
+
   Tally { value: u32.wrap(rank), count: ~u32(rank >> 32) }
 }
 
 // Keeps the best `limit` of the tallies that it's offered.
 pub type Leaders {
-  limit: Size where it > 0,
+  pub readonly limit: Size where it > 0,
   ranks: List<u64> = [],
-  cutoff: u64 = u64.max_value(),  // At least `limit` tallies rank this well or better.
+  pub readonly cutoff: u64 = u64.max_value(),
+  pub readonly offered: ProofOnly<List<Tally>> = proof_only([]),
+}
+  claim if are_different(@offered) { are_distinct(@ranks) }
+  claim every rank in @ranks { @offered.has(Tally.of_rank(rank)) }
+  // A tally is only dropped if at least `limit` others rank better.
+  claim every it in @offered { @ranks.has(it.rank()) or it.rank() >= @cutoff }
+  claim @cutoff == u64.max_value()
+    or (@ranks.size >= @limit
+      and @ranks[@limit - 1] == @cutoff
+      and every at in 0..@limit { @ranks[at] <= @cutoff })
+
+pub spec fn are_different(tallies: [Tally]) -> Bool {
+  every later in 0..tallies.size {
+    every earlier in 0..later { tallies[earlier].value != tallies[later].value }
+  }
+}
+
+// Whether a value with this count has been offered, or would be turned away.
+pub spec fn Leaders.has_judged(self, value: u32, count: Int) -> Bool {
+  is_listed(@offered, value) or rank_of(value, count) >= @cutoff
+}
+
+// Whether all the offers were true counts, and no value that matters was passed over.
+pub spec fn Leaders.has_judged_all(self, values: [u32], wanted: Span) -> Bool {
+  are_different(@offered)
+    and (every it in @offered { is_tally(values, wanted, it) })
+    and every value: u32 {
+      if occurs(values, wanted, value) { @has_judged(value, values.count_of(value)) }
+    }
 }
 
 pub fn Leaders.new(limit: Size) -> Leaders {
+  claim result.limit == limit and result.offered.size == 0
+
   var leaders = Leaders { limit }
   leaders.ranks.reserve(64)
   leaders
@@ -38,28 +83,107 @@ pub fn Leaders.may_take(self, tally: Tally) -> Bool { tally.rank() < @cutoff }
 pub fn Leaders.least_count(self) -> u32 { max(Tally.of_rank(@cutoff).count, 1) }
 
 pub inline fn Leaders.offer(edit self, tally: Tally) {
-  if not @may_take(tally) { return }
+  claim @offered == old @offered + [tally]
+  claim @limit == old @limit and @cutoff <= old @cutoff
+
+  is_taken = @may_take(tally)
+  @offered = proof_only(@offered + [tally])
+  if not is_taken { return }
   @ranks.push(tally.rank())
   if @ranks.size >= max(2 * @limit, 32) { @drop_losers() }
 }
 
 fn Leaders.drop_losers(edit self) {
-  numbers.sort_u64s(edit @ranks)
+  claim @offered == old @offered and @limit == old @limit and @cutoff <= old @cutoff
+
+  sort_ranks(edit @ranks)
   @ranks.truncate(@limit)
   @cutoff = @ranks[@limit - 1]
 }
 
 pub fn Leaders.best_first(take self) -> List<Tally> {
-  numbers.sort_u64s(edit @ranks)
-  @ranks.first_items(@limit).map(rank => Tally.of_rank(rank))
+  claim every values: List<u32> {
+    every wanted: Span {
+      if @has_judged_all(values, wanted) { is_ranking(values, wanted, @limit, result) }
+    }
+  }
+
+  spec before = self
+  sort_ranks(edit @ranks)
+  best = @ranks.first_items(@limit).map(rank => Tally.of_rank(rank))
+  prove every at, it in best { it.rank() == @ranks[at] and it.rank() <= @cutoff }
+  prove every it in best { @offered.has(it) }
+  prove if are_different(@offered) { is_best_first(best) }
+  prove every it in @offered {
+    best.has(it)
+      or it.rank() >= @cutoff
+      or (best.size == @limit and every kept in best { kept.rank() <= it.rank() })
+  }
+
+  prove every values: List<u32> {
+    every wanted: Span {
+      if before.has_judged_all(values, wanted) { is_ranking(values, wanted, @limit, best) }
+    }
+  } by {
+    best_are_ranking(before, best, values, wanted)
+  }
+
+  best
+}
+
+fn sort_ranks(edit ranks: [u64]) {
+  claim is_permutation(ranks, old ranks)
+  claim every later in 0..ranks.size {
+    every earlier in 0..later { ranks[earlier] <= ranks[later] }
+  }
+
+  claim if are_distinct(old ranks) { are_distinct(ranks) }
+  claim every at in 0..ranks.size {
+    if every earlier in 0..at { (old ranks)[earlier] <= (old ranks)[at] } {
+      ranks[at] <= (old ranks)[at]
+    }
+  }
+
+  numbers.sort_u64s(edit ranks)
+  prove every later in 0..ranks.size {
+    every earlier in 0..later { ranks[earlier] <= ranks[later] }
+  }
+
+  prove every at in 0..ranks.size {
+    if every earlier in 0..at { (old ranks)[earlier] <= (old ranks)[at] } {
+      ranks[at] <= (old ranks)[at]
+    }
+  } by {
+    sorting_keeps_bound(old ranks, ranks, at)
+  }
 }
 
 // Returns a tally of each different value, lowest first.
 pub fn count_each(take values: List<u32>) -> List<Tally> {
+  claim is_lowest_first(result)
+  claim every it in result { 0 < it.count and it.count == values.count_of(it.value) }
+  claim every value in values { is_listed(result, value) }
+
   numbers.sort_u32s(edit values)
   var tallies = List.filled(values.size, Tally { value: 0, count: 0 })
   var last = -1, previous = -1, count: u32 = 0
-  for value in values {
+  for at, value in values {
+    invariant -1 <= last < at
+    invariant if at == 0 {
+      previous == -1
+    } else {
+      last >= 0
+        and previous == values[at - 1]
+        and tallies[last] == Tally { value: values[at - 1], count }
+    }
+
+    invariant is_lowest_first(tallies[..last + 1])
+    invariant every it in tallies[..last + 1] {
+      0 < it.count and it.count == values[..at].count_of(it.value)
+    }
+
+    invariant every it in values[..at] { it <= previous and is_listed(tallies[..last + 1], it) }
+
     is_repeat = value == previous
     last += Int(not is_repeat)
     count = count * u32(is_repeat) + 1
@@ -72,34 +196,72 @@ pub fn count_each(take values: List<u32>) -> List<Tally> {
 }
 
 pub simd fn lowest_of(values: [u32]) -> Tally? {
+  claim every range: Span {
+    if every value in values { range.has(value) } { is_lowest(values, range, result) }
+  }
+
   lowest = try values.min()
   Tally { value: lowest, count: u32(values.count(value => value == lowest)) }
 }
 
 // Returns the best `limit` tallies of the values, which are all in `range`.
 pub fn best_of(values: [u32], range: Span, limit: Size) -> List<Tally> {
+  claim if every value in values { range.has(value) } { is_ranking(values, range, limit, result) }
+
   if limit == 0 { return [] }
   if values.size <= 1 { return count_each(values) }
   var leaders = Leaders.new(limit)
   if range.length() > values.size * counters_per_sort {
-    for tally in count_each(values) { leaders.offer(tally) }
+    tallies = count_each(values)
+    for at, tally in tallies {
+      invariant leaders.offered == tallies[..at] and leaders.limit == limit
+
+      leaders.offer(tally)
+    }
   } else {
     var counts = List<u32>.filled(range.length().round_up(64), 0)
-    for value in values { counts[value - range.start] += 1 }
+    for at, value in values {
+      invariant every k, count in counts {
+        if u32.of(range.start + k) is some(it) { count == values[..at].count_of(it) }
+      }
+
+      counts[value - range.start] += 1
+    }
+
     offer_counts(counts, range.start, edit leaders)
   }
 
+  prove if every value in values { range.has(value) } { leaders.has_judged_all(values, range) }
   leaders.best_first()
 }
 
 // Takes the count of each value from `lowest` up.
 simd fn offer_counts(counts: [u32], lowest: u32, edit leaders: Leaders) {
+  proved require leaders.offered.size == 0, counts.size % 64 == 0
+  claim leaders.limit == old leaders.limit
+    and leaders.has_judged_counts(counts, lowest, counts.size)
+
   for at in 0..counts.size by 64 {
+    invariant leaders.limit == old leaders.limit and leaders.has_judged_counts(counts, lowest, at)
+
     // A later value loses a tie, so it has to beat the cutoff's count.
     to_beat = Tally.of_rank(leaders.cutoff).count
     window = counts[at..at + 64]
-    each_bit(masks.bitmask_x64(k => window[k] > to_beat), k => {
+    contenders = masks.bitmask_x64(k => window[k] > to_beat)
+    spec cutoff = leaders.cutoff
+    prove every value: u32 {
+      k = value - lowest - at
+      if 0 <= k < 64 and counts[value - lowest] > 0 and not has_bit(contenders, k) {
+        rank_of(value, counts[value - lowest]) >= cutoff
+      }
+    }
+
+    for k in set_bits(contenders) {
+      invariant _rest.mask == contenders and leaders.cutoff <= cutoff
+      invariant leaders.limit == old leaders.limit
+        and leaders.has_judged_counts(counts, lowest, at + _rest.done)
+
       leaders.offer(Tally { value: lowest + u32(at) + k, count: window[k] })
-    })
+    }
   }
 }

@@ -10,7 +10,7 @@ import masks
 import cpu/filters
 import cpu/simd512
 import sorted/numbers
-import ./bit_row { BitRow, each_bit }
+import ./bit_row { BitRow, set_bits }
 import ./span { Span }
 import ./tally { Leaders, Tally }
 import ./twig_rows { Counts, TwigRows, twig_height, twig_size }
@@ -113,9 +113,9 @@ simd fn WaveletTree.offer_twigs(self, twigs: [Branch], edit leaders: Leaders) {
     twig = twigs[Tally.of_rank(rank).value]
     if not leaders.may_take(twig.at_best()) { break }
     counts = @twigs.count(twig.span)
-    each_bit(at_least(counts, leaders.least_count()) & twig.range_mask(), k => {
+    for k in set_bits(at_least(counts, leaders.least_count()) & twig.range_mask()) {
       leaders.offer(Tally { value: twig.lowest + k, count: counts[k] })
-    })
+    }
   }
 }
 
@@ -171,9 +171,9 @@ pub simd fn WaveletTree.in_both(
   for twig in twigs {
     (counts, other_counts) = (@twigs.count(twig.span), other.twigs.count(twig.wanted))
     in_range = Branch { ..twig, wanted: range }.range_mask()
-    each_bit(at_least(counts, 1) & at_least(other_counts, 1) & in_range, k => {
+    for k in set_bits(at_least(counts, 1) & at_least(other_counts, 1) & in_range) {
       found.push((Tally { value: twig.lowest + k, count: counts[k] }, other_counts[k]))
-    })
+    }
   }
 
   found

@@ -1,0 +1,67 @@
+// What makes an answer right. Each way of answering a question is proved against these.
+//
+// `values` has the act of each use of a phrase, in any order, and a lower value is an older act.
+// Only the values in `wanted` are asked about.
+
+import ./span { Span }
+import ./tally { Tally }
+
+// The commoner value comes first, and the lower one in a tie.
+pub spec fn beats(a: Tally, b: Tally) -> Bool { outranks(a, b.value, b.count) }
+
+pub spec fn outranks(a: Tally, value: Int, count: Int) -> Bool {
+  a.count > count or (a.count == count and a.value < value)
+}
+
+pub spec fn occurs(values: [u32], wanted: Span, value: u32) -> Bool {
+  wanted.start <= value < wanted.end and values.count_of(value) > 0
+}
+
+pub spec fn is_tally(values: [u32], wanted: Span, found: Tally) -> Bool {
+  occurs(values, wanted, found.value) and found.count == values.count_of(found.value)
+}
+
+pub spec fn is_listed(tallies: [Tally], value: u32) -> Bool {
+  any it in tallies { it.value == value }
+}
+
+pub spec fn is_best_first(tallies: [Tally]) -> Bool {
+  every later in 0..tallies.size {
+    every earlier in 0..later { beats(tallies[earlier], tallies[later]) }
+  }
+}
+
+pub spec fn is_lowest_first(tallies: [Tally]) -> Bool {
+  every later in 0..tallies.size {
+    every earlier in 0..later { tallies[earlier].value < tallies[later].value }
+  }
+}
+
+// True counts, best first. A value is only left out if the list is full of better ones.
+pub spec fn is_ranking(values: [u32], wanted: Span, limit: Int, ranking: [Tally]) -> Bool {
+  ranking.size <= limit
+    and is_best_first(ranking)
+    and every it in ranking { is_tally(values, wanted, it) }
+    and every value: u32 {
+      if occurs(values, wanted, value) and not is_listed(ranking, value) {
+        ranking.size == limit
+          and every it in ranking { outranks(it, value, values.count_of(value)) }
+      }
+    }
+}
+
+// A true count, of a value with none below it. There's no answer only if no value occurs.
+pub spec fn is_lowest(values: [u32], wanted: Span, answer: Tally?) -> Bool {
+  (if answer is some(found) { is_tally(values, wanted, found) }) and every value: u32 {
+    if occurs(values, wanted, value) { answer is some(found) and found.value <= value }
+  }
+}
+
+// A true count of every value, lowest first.
+pub spec fn are_all_tallies(values: [u32], wanted: Span, tallies: [Tally]) -> Bool {
+  is_lowest_first(tallies)
+    and every it in tallies { is_tally(values, wanted, it) }
+    and every value: u32 {
+      if occurs(values, wanted, value) { is_listed(tallies, value) }
+    }
+}
