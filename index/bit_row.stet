@@ -1,5 +1,7 @@
 // A row of bits that counts the ones before any position in constant time.
 
+part proofs/bit_row
+
 import masks
 
 const word_bits = 64
@@ -13,15 +15,41 @@ type Block {
   words: [u64; block_words],
 }
 
-pub type BitRow { blocks: List<Block> }
+pub type BitRow { blocks: List<Block>, pub readonly words: ProofOnly<List<u64>> }
+  claim every at, block in @blocks { block.describes(@words, at * block_words, block_words) }
+
+// The ones among the first `end` bits. Zeros follow the last word.
+pub spec fn ones_in(words: [u64], end: Int) -> Int {
+  opaque
+  if end <= 0 { return 0 }
+  ones_in(words, end - 1) + Int(has_bit(words.get((end - 1) / 64) else 0, (end - 1) % 64))
+}
+
+// The word's lowest `count` bits.
+pub spec fn low_bits(word: u64, count: Int) -> u64 {
+  if count >= 64 { word } else if count <= 0 { 0 } else { word & ((u64(1) <<% count) -% 1) }
+}
+
+pub proof fn one_more_bit(word: u64, k: Int) {
+  require 0 <= k < 64
+  claim low_bits(word, k + 1).count_ones()
+      == low_bits(word, k).count_ones() + Int(has_bit(word, k)) by {
+    cases k
+  }
+}
 
 // Bit `i` of the row is bit `i % 64` of `words[i / 64]`.
 pub fn BitRow.new(words: [u64]) -> BitRow {
+  claim result.words == words
+
   var blocks = List<Block>(), ones = 0
   blocks.reserve_exact(words.size / block_words + 1)
 
   // The last block is never full, so the position at the very end has a block too.
   for first in 0..=words.size by block_words {
+    invariant first == blocks.size * block_words and ones == ones_in(words, 64 * first)
+    invariant every at, it in blocks { it.describes(words, at * block_words, block_words) }
+
     var block = Block {
       ones_before: u32(ones),
       ones_before_word: [0; block_words],
@@ -29,6 +57,10 @@ pub fn BitRow.new(words: [u64]) -> BitRow {
     }
 
     for slot in 0..block_words {
+      invariant ones == ones_in(words, 64 * (first + slot)) and block.describes(words, first, slot)
+      invariant every later in slot..block_words { block.words[later] == 0 }
+
+      proof ones_in_word(words, first + slot, 64)
       if words.get(first + slot) is some(word) { block.words[slot] = word }
       block.ones_before_word[slot] = u8(ones - block.ones_before)
       ones += block.words[slot].count_ones()
@@ -37,10 +69,13 @@ pub fn BitRow.new(words: [u64]) -> BitRow {
     blocks.push(block)
   }
 
-  BitRow { blocks }
+  BitRow { blocks, words: proof_only(words) }
 }
 
 pub inline fn BitRow.ones_before(self, position: u32) -> u32 {
+  claim result == ones_in(@words, position)
+
+  proof ones_in_word(@words, position / word_bits, position % word_bits)
   block = @blocks[position / block_bits]
   slot = position % block_bits / word_bits
   earlier = block.words[slot] & ((u64(1) << (position % word_bits)) - 1)

@@ -1,8 +1,11 @@
 // The wavelet tree's last four rows. They stay in one order, side by side, so a *twig*, which is a
 // branch of sixteen values, is halved four times at once by masking their bits.
 
+part proofs/twig_rows
+
 import masks
 import cpu/simd512
+import ./bit_row { low_bits, one_more_bit }
 import ./span { Span }
 
 pub const twig_height = 4
@@ -29,17 +32,48 @@ pub type Counts = [u32; twig_size]
 // 64 bits of each row.
 type Block = [u64; twig_height]
 
-pub type TwigRows { blocks: List<Block>, totals: List<Counts> }
+pub type TwigRows {
+  blocks: List<Block>,
+  totals: List<Counts>,
+  pub readonly values: ProofOnly<List<u32>>,
+}
+  claim @values.size == 64 * @blocks.size
+  claim every at, block in @blocks { has_bits_of(block, @values, at) }
+  claim every at, total in @totals {
+    every k in 0..twig_size {
+      total[k] == count_before(@values, k, at * 64 * blocks_per_total)
+    }
+  }
+
+// A bit for each of the block's positions that has the value.
+inline fn positions_of(block: Block, value: Int) -> u64 {
+  require 0 <= value < twig_size
+
+  [ones, twos, fours, eights] = block
+  low = (ones ^ flips[0][value]) & (twos ^ flips[1][value])
+  high = (fours ^ flips[2][value]) & (eights ^ flips[3][value])
+  low & high
+}
 
 // Keeps the lowest four bits of each value.
 pub simd fn TwigRows.new(values: [u32]) -> TwigRows {
   require values.size % 64 == 0
+  claim result.values == values
 
   simd512.enable()
   var blocks = List<Block>.filled(values.size / 64, [0; twig_height])
   for at in 0..blocks.size {
+    invariant every done in 0..at { has_bits_of(blocks[done], values, done) }
+
     window = values[at * 64..at * 64 + 64]
     for bit in 0..twig_height {
+      invariant every done in 0..at { has_bits_of(blocks[done], values, done) }
+      invariant every done in 0..bit { is_row_of(blocks[at][done], done, values, at) }
+
+      prove every k in 0..64 {
+        (window[k] & (u32(1) << bit) != 0) == has_bit(window[k], bit)
+      }
+
       blocks[at][bit] = masks.bitmask_x64(k => window[k] & (u32(1) << bit) != 0)
     }
   }
@@ -47,25 +81,61 @@ pub simd fn TwigRows.new(values: [u32]) -> TwigRows {
   var totals = List<Counts>.filled(blocks.size / blocks_per_total + 1, [0; twig_size])
   var sums = [u64(0); twig_size]
   for at in 1..totals.size {
-    for block in blocks.chunk(at - 1, blocks_per_total) { add(block, u64.max_value(), edit sums) }
+    invariant every k in 0..twig_size {
+      sums[k] == count_before(values, k, (at - 1) * 64 * blocks_per_total)
+    }
+
+    invariant every done in 0..at {
+      every k in 0..twig_size {
+        totals[done][k] == count_before(values, k, done * 64 * blocks_per_total)
+      }
+    }
+
+    for block in (at - 1) * blocks_per_total..at * blocks_per_total {
+      invariant every k in 0..twig_size { sums[k] == count_before(values, k, block * 64) }
+
+      prove every k in 0..twig_size { sums[k] <= block * 64 } by {
+        counts_between(values, k, 0, block * 64)
+      }
+
+      proof ones_count_values(blocks[block], values, block, u64.max_value(), 0, 64)
+      add(blocks[block], u64.max_value(), edit sums)
+    }
+
     for k in 0..twig_size { totals[at][k] = u32(sums[k]) }
   }
 
-  TwigRows { blocks, totals }
+  TwigRows { blocks, totals, values: proof_only(values) }
 }
 
 // Counts the values at the block's `chosen` positions.
 inline fn add(block: Block, chosen: u64, edit sums: [u64; twig_size]) {
-  [ones, twos, fours, eights] = block
+  claim every k in 0..twig_size {
+    sums[k] == (old sums)[k] +% u64((chosen & positions_of(block, k)).count_ones())
+  }
+
   for value in 0..twig_size {
-    low = (ones ^ flips[0][value]) & (twos ^ flips[1][value])
-    high = (fours ^ flips[2][value]) & (eights ^ flips[3][value])
-    sums[value] +%= u64((chosen & low & high).count_ones())
+    sums[value] +%= u64((chosen & positions_of(block, value)).count_ones())
   }
 }
 
 // Reads at most `2 * blocks_per_total` blocks, however long the span is.
 pub inline fn TwigRows.count(self, span: Span) -> Counts {
+  claim if span.end <= @values.size {
+    every k in 0..twig_size {
+      result[k] == @values[span.start..span.end].count(value => value % twig_size == k)
+    }
+  }
+
+  prove every k in 0..twig_size {
+    if span.end <= @values.size {
+      @values[span.start..span.end].count(value => value % twig_size == k)
+        == count_before(@values, k, span.end) - count_before(@values, k, span.start)
+    }
+  } by {
+    counts_between(@values, k, span.start, span.end)
+  }
+
   step: u32 = 64 * blocks_per_total
   if span.length() <= step { return @count_each_block(span.start, span.end) }
 
@@ -77,12 +147,36 @@ pub inline fn TwigRows.count(self, span: Span) -> Counts {
 }
 
 inline fn TwigRows.count_each_block(self, start: Int, end: Int) -> Counts {
+  proved require 0 <= start <= end <= u32.max_value()
+  claim every k in 0..twig_size {
+    result[k] == count_before(@values, k, end) - count_before(@values, k, start)
+  }
+
   var sums = [u64(0); twig_size], chosen = u64.max_value() <<% (start & 63)
   for at in start / 64..(end + 63) / 64 {
-    add(@blocks[at], chosen & (u64.max_value() >> max(at * 64 + 64 - end, 0)), edit sums)
+    spec done = min(max(at * 64, start), end)
+
+    invariant chosen == u64.max_value() <<% max(start - at * 64, 0)
+    invariant every k in 0..twig_size {
+      sums[k] == count_before(@values, k, done) - count_before(@values, k, start)
+    }
+
+    block = @blocks[at]
+    in_span = chosen & (u64.max_value() >> max(at * 64 + 64 - end, 0))
+    prove every k in 0..twig_size { sums[k] <= end } by { counts_between(@values, k, start, done) }
+    proof ones_count_values(
+      block,
+      @values,
+      at,
+      in_span,
+      max(start - at * 64, 0),
+      min(end - at * 64, 64),
+    )
+    add(block, in_span, edit sums)
     chosen = u64.max_value()
   }
 
+  prove every k in 0..twig_size { sums[k] <= end } by { counts_between(@values, k, start, end) }
   var counts = [u32(0); twig_size]
   for k in 0..twig_size { counts[k] = u32.wrap(sums[k]) }
   counts
