@@ -119,13 +119,15 @@ inline fn add(block: Block, chosen: u64, edit sums: [u64; twig_size]) {
   }
 }
 
+pub spec fn TwigRows.are_counts(self, span: Span, counts: Counts) -> Bool {
+  span.end > @values.size or every k in 0..twig_size {
+    counts[k] == @values[span.start..span.end].count(value => value % twig_size == k)
+  }
+}
+
 // Reads at most `2 * blocks_per_total` blocks, however long the span is.
 pub inline fn TwigRows.count(self, span: Span) -> Counts {
-  claim if span.end <= @values.size {
-    every k in 0..twig_size {
-      result[k] == @values[span.start..span.end].count(value => value % twig_size == k)
-    }
-  }
+  claim @are_counts(span, result)
 
   prove every k in 0..twig_size {
     if span.end <= @values.size {

@@ -6,11 +6,14 @@
 // lower halves and then all the upper ones. Opening a branch then takes just two lookups, and no
 // table of where each branch starts. The last four rows are opened together (./twig_rows).
 
+part proofs/wavelet_tree
+
 import masks
 import cpu/filters
 import cpu/simd512
 import sorted/numbers
-import ./bit_row { BitRow, set_bits }
+import ./answers { is_lowest, occurs }
+import ./bit_row { BitRow, low_bits, one_more_bit, ones_in, set_bits }
 import ./span { Span }
 import ./tally { Leaders, Tally }
 import ./twig_rows { Counts, TwigRows, twig_height, twig_size }
@@ -23,9 +26,21 @@ type Bit = Int where 0 <= it < 32
 type Height = Int where twig_height <= it <= 32
 
 // `rows[n]` holds bit `twig_height + n` of each value, so the root's row is the last.
-pub type WaveletTree { rows: List<Row>, twigs: TwigRows }
+pub type WaveletTree {
+  rows: List<Row>,
+  twigs: TwigRows,
+  pub readonly size: Size,
+  pub readonly values: ProofOnly<List<u32>>,
+}
+  claim @size == @values.size
+    and @values.is_prefix_of(level(@rows, @twigs, @rows.size + twig_height))
+  claim every value in @values { value < width(@rows.size + twig_height) }
+  claim @rows.size + twig_height <= 32
+  claim every at, row in @rows {
+    row.splits(twig_height + at, if at == 0 { @twigs.values } else { @rows[at - 1].values })
+  }
 
-type Row { bits: BitRow, zeros: u32 }
+type Row { bits: BitRow, zeros: u32, values: ProofOnly<List<u32>> }
 
 // The values from `lowest` up, as many as its height allows. They occur at `span` of its row.
 // `wanted` is the branch's share of whatever the question limits it to.
@@ -37,35 +52,79 @@ const no_branch = Branch {
   wanted: Span { start: 0, end: 0 },
 }
 
-// Every value is below `limit`.
 pub fn WaveletTree.new(take values: List<u32>, limit: Size) -> WaveletTree {
+  require every value in values { value < limit }
+  claim result.values == values
+
+  size = values.size
+  spec given = values
+
   // The zeros that fill the last word are in no span that can be asked about.
   values.reserve_exact(values.size.round_up(64) - values.size)
   values.grow_to(values.size.round_up(64), 0)
   var rows = List<Row>(), words = List<u64>.filled(values.size / 64, 0)
   var spare = List<u32>.filled(values.size, 0)
-  for bit in reverse twig_height..max(limit - 1, 0).bit_width() {
+  height = height_for(limit)
+  spec padded = values
+  for bit in reverse twig_height..height {
+    invariant rows.size == height - bit and values.size == 64 * words.size
+    invariant padded == if rows.size == 0 { values } else { rows[0].values }
+    invariant every at, row in rows {
+      row.splits(height - 1 - at, if at + 1 == rows.size { values } else { rows[at + 1].values })
+    }
+
+    spec before = values
     zeros = partition(edit values, bit, edit words, edit spare)
-    rows.push(Row { bits: BitRow.new(words), zeros: u32(zeros) })
+    row = Row { bits: BitRow.new(words), zeros: u32(zeros), values: proof_only(before) }
+    prove row.splits(bit, values) by { unfold row.splits(bit, values) }
+    rows.push(row)
   }
 
   rows.reverse()
-  WaveletTree { rows, twigs: TwigRows.new(values) }
+  WaveletTree { rows, twigs: TwigRows.new(values), size, values: proof_only(given) }
+}
+
+fn height_for(limit: Size) -> Height {
+  claim limit <= width(result)
+
+  height: Height = max(max(limit - 1, 0).bit_width(), twig_height)
+  proof width_is_power(height)
+  height
 }
 
 // Packs one bit of each value into `words`. Then moves the values in which it's 0 before the rest,
 // keeping each group in its order, and returns how many those are.
 simd fn partition(edit values: [u32], bit: Bit, edit words: [u64], edit spare: [u32]) -> Int {
+  proved require values.size == 64 * words.size
+  claim are_bits_of(words, old values, bit, values.size)
+  claim result == lower_half(old values, bit).size
+  claim values == lower_half(old values, bit) + upper_half(old values, bit)
+
   var zeros = 0, ones = 0
-  tested_bit = u32(1) << bit
   for at in 0..words.size {
+    invariant is_dealt(old values, bit, at * 64, values, zeros, spare, ones)
+    invariant are_bits_of(words, old values, bit, at * 64)
+
     var word: u64 = 0
     for quarter in 0..4 {
+      invariant is_dealt(old values, bit, at * 64 + quarter * 16, values, zeros, spare, ones)
+      invariant every k in 0..64 {
+        has_bit(word, k) == (k < quarter * 16 and has_bit((old values)[at * 64 + k], bit))
+      }
+
+      spec done = at * 64 + quarter * 16
       var row = [u32(0); 16]
       row.copy_from(values[at * 64 + quarter * 16..][..16])
-      mask = u64(masks.bitmask_x16(k => row[k] & tested_bit != 0))
-      zeros = filters.append_selected_u32(row, mask ^ 0xffff, edit values, zeros)
-      ones = filters.append_selected_u32(row, mask, edit spare, ones)
+      prove row == (old values)[done..done + 16]
+      prove (old values)[..done + 16] == (old values)[..done] + row
+      mask = bits_of(row, bit)
+      zeros = append_half(row, mask, bit, is_upper: false, edit values, zeros)
+      ones = append_half(row, mask, bit, is_upper: true, edit spare, ones)
+      prove every k in 0..64 {
+        has_bit(word | (mask <<% (quarter * 16)), k)
+          == (has_bit(word, k) or has_bit(mask, k - quarter * 16))
+      }
+
       word |= mask << (quarter * 16)
     }
 
@@ -74,6 +133,48 @@ simd fn partition(edit values: [u32], bit: Bit, edit words: [u64], edit spare: [
 
   values[zeros..].copy_from(spare[..ones])
   zeros
+}
+
+inline fn bits_of(row: [u32; 16], bit: Bit) -> u64 {
+  claim result <= 0xffff
+    and every k in 0..64 { has_bit(result, k) == (k < 16 and has_bit(row[k], bit)) }
+
+  tested_bit = u32(1) << bit
+  prove every k in 0..16 { (row[k] & tested_bit != 0) == has_bit(row[k], bit) }
+  masks.bitmask_x16(k => row[k] & tested_bit != 0)
+}
+
+// Writes one half of a row from `out[at]` on, and returns where that ends.
+inline fn append_half(
+  row: [u32; 16],
+  mask: u64,
+  bit: Bit,
+  is_upper: Bool,
+  edit out: [u32],
+  at: Int,
+) -> Int {
+  proved require 0 <= at <= out.size,
+    mask <= 0xffff,
+    every k in 0..16 { has_bit(mask, k) == has_bit(row[k], bit) }
+  claim at <= result <= out.size
+    and out[..result]
+      == (old out)[..at] + if is_upper { upper_half(row, bit) } else { lower_half(row, bit) }
+  claim every later in at + 16..out.size { out[later] == (old out)[later] }
+
+  chosen = if is_upper { mask } else { mask ^ 0xffff }
+  prove every k in 0..16 { has_bit(chosen, k) == (has_bit(mask, k) == is_upper) }
+  end = append_selected(row, chosen, edit out, at)
+  proof selecting_filters(out, at, row, chosen, bit, is_upper, 16)
+  end
+}
+
+inline fn append_selected(row: [u32; 16], mask: u64, edit out: [u32], at: Int) -> Int {
+  proved require 0 <= at <= out.size, mask <= 0xffff
+  claim result == at + low_bits(mask, 16).count_ones()
+  claim has_selected(out, at, row, mask)
+  claim every other in 0..out.size { at <= other < at + 16 or out[other] == (old out)[other] }
+
+  filters.append_selected_u32(row, mask, edit out, at)
 }
 
 // Returns the `limit` values that occur most in `span`, commonest first, and lowest first in a tie.
@@ -113,7 +214,7 @@ simd fn WaveletTree.offer_twigs(self, twigs: [Branch], edit leaders: Leaders) {
     twig = twigs[Tally.of_rank(rank).value]
     if not leaders.may_take(twig.at_best()) { break }
     counts = @twigs.count(twig.span)
-    for k in set_bits(at_least(counts, leaders.least_count()) & twig.range_mask()) {
+    for k in set_bits(twig.wanted_with(counts, leaders.least_count())) {
       leaders.offer(Tally { value: twig.lowest + k, count: counts[k] })
     }
   }
@@ -122,23 +223,59 @@ simd fn WaveletTree.offer_twigs(self, twigs: [Branch], edit leaders: Leaders) {
 // Returns the lowest wanted value that occurs in `span`. Only a branch that straddles an end of
 // `wanted` can be a dead end, so this opens at most two branches in each row.
 pub simd fn WaveletTree.lowest(self, span: Span, wanted: Span) -> Tally? {
+  require span.end <= @size
+  spec values = @values[span.start..span.end]
+  claim is_lowest(values, wanted, result)
+
   simd512.enable()
+  proof root_holds_all(self, span, values)
   var waiting = List<(Branch, Height)>()
   waiting.reserve(@height())
   waiting.push((Branch { lowest: 0, span, wanted }, @height()))
   while waiting.pop() is some((branch, height)) {
+    invariant every it in waiting {
+      @holds(it.0.lowest, it.0.span, it.1, values) and it.0.has_share_of(wanted, it.1)
+    }
+
+    invariant every later in 0..waiting.size {
+      every earlier in 0..later {
+        waiting[later].0.lowest + width(waiting[later].1) <= waiting[earlier].0.lowest
+      }
+    }
+
+    invariant every value: u32 {
+      if occurs(values, wanted, value) {
+        any it in waiting { it.0.covers(it.1, value) }
+      }
+    }
+
+    proof no_value_outnumbers_its_branch(self, branch.lowest, branch.span, height, values)
     if not branch.is_live() { continue }
     if height > twig_height {
       [lower, upper] = @halves_in_range(branch, height)
+      proof halves_hold(self, branch, height, lower.span, upper.span, values)
       waiting.push((upper, height - 1))
       waiting.push((lower, height - 1))
       continue
     }
 
     counts = @twigs.count(branch.span)
-    k = masks.first_set_bit(at_least(counts, 1) & branch.range_mask())
+    proof twig_counts_values(self, branch.lowest, branch.span, values, counts)
+    present = branch.wanted_with(counts, 1)
+    prove every value: u32 {
+      has_bit(present, value - branch.lowest)
+        == (branch.covers(height, value) and occurs(values, wanted, value))
+    }
+
+    k = masks.first_set_bit(present)
     if k < twig_size {
-      return Tally { value: branch.lowest + u32(k), count: counts[k] }
+      found = Tally { value: branch.lowest + u32(k), count: counts[k] }
+      prove has_bit(present, found.value - branch.lowest) and occurs(values, wanted, found.value)
+      prove every value: u32 {
+        if occurs(values, wanted, value) { found.value <= value }
+      }
+
+      return found
     }
   }
 
@@ -250,6 +387,8 @@ inline fn WaveletTree.halves(
 
 // Returns where a span's lower and upper values are in the next row, and starts loading those.
 inline fn WaveletTree.split(self, span: Span, height: Height) -> (Span, Span) {
+  claim @rows.get(height - 1 - twig_height) is some(it) and it.leads_to(span, result.0, result.1)
+
   row = @rows[height - 1 - twig_height]
   ones_to_start = row.bits.ones_before(span.start)
   ones_to_end = row.bits.ones_before(span.end)
@@ -273,9 +412,27 @@ fn Branch.is_live(self) -> Bool { not (@span.is_empty() | @wanted.is_empty()) }
 
 // For a twig whose `wanted` is a range of values, a bit for each of its values in that range.
 fn Branch.range_mask(self) -> u64 {
+  claim every k in 0..64 {
+    has_bit(result, k) == (k < twig_size and @wanted.start <= @lowest + k < @wanted.end)
+  }
+
   start = (Int(@wanted.start) - @lowest).clamp(0, twig_size)
   end = (Int(@wanted.end) - @lowest).clamp(0, twig_size)
   (u64(1) << end) - (u64(1) << start)
 }
 
-inline fn at_least(counts: Counts, least: u32) -> u64 { masks.bitmask_x16(k => counts[k] >= least) }
+// For such a twig, a bit for each wanted value that occurs at least `least` times.
+inline fn Branch.wanted_with(self, counts: Counts, least: u32) -> u64 {
+  claim every k in 0..64 {
+    has_bit(result, k)
+      == (k < twig_size and @wanted.start <= @lowest + k < @wanted.end and counts[k] >= least)
+  }
+
+  at_least(counts, least) & @range_mask()
+}
+
+inline fn at_least(counts: Counts, least: u32) -> u64 {
+  claim every k in 0..64 { has_bit(result, k) == (k < twig_size and counts[k] >= least) }
+
+  masks.bitmask_x16(k => counts[k] >= least)
+}
