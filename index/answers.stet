@@ -65,3 +65,35 @@ pub spec fn are_all_tallies(values: [u32], wanted: Span, tallies: [Tally]) -> Bo
       if occurs(values, wanted, value) { is_listed(tallies, value) }
     }
 }
+
+pub spec fn pairs_are_lowest_first(pairs: [(Tally, u32)]) -> Bool {
+  every later in 0..pairs.size {
+    every earlier in 0..later { pairs[earlier].0.value < pairs[later].0.value }
+  }
+}
+
+// Just the values that are in both lists, lowest first, each with its true count in both.
+pub spec fn are_shared(ours: [u32], theirs: [u32], wanted: Span, pairs: [(Tally, u32)]) -> Bool {
+  pairs_are_lowest_first(pairs)
+    and every it in pairs {
+      is_tally(ours, wanted, it.0) and it.1 > 0 and it.1 == theirs.count_of(it.0.value)
+    }
+    and every value: u32 {
+      if occurs(ours, wanted, value) and occurs(theirs, wanted, value) {
+        any it in pairs { it.0.value == value }
+      }
+    }
+}
+
+// Just the tallies whose values are in the list, lowest first, each with its true count there.
+pub spec fn are_matches(tallies: [Tally], values: [u32], pairs: [(Tally, u32)]) -> Bool {
+  pairs_are_lowest_first(pairs)
+    and every it in pairs {
+      tallies.has(it.0) and it.1 > 0 and it.1 == values.count_of(it.0.value)
+    }
+    and every tally in tallies {
+      if values.count_of(tally.value) > 0 {
+        any it in pairs { it.0.value == tally.value }
+      }
+    }
+}

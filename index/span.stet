@@ -14,8 +14,16 @@ pub fn Span.has(self, number: u32) -> Bool {
 
 // Returns the first number that isn't `before`, or else `end`. Those that are have to come first.
 pub inline fn Span.partition_point(self, before: fn(u32) -> Bool) -> u32 {
+  claim @start <= result <= @end
+  claim result == @start or before(result - 1)
+  claim result == @end or not before(result)
+
   var first = Int(@start), left = Int(@length())
   while left > 0 {
+    invariant @start <= first and 0 <= left and first + left <= @end
+    invariant first == @start or before(u32(first - 1)) or (left > 0 and before(u32(first)))
+    invariant first + left == @end or not before(u32(first + left))
+
     half = left / 2
     first += (left - half) * Int(before(u32(first + half)))
     left = half

@@ -1,5 +1,6 @@
 // The part of the index that covers the phrases which begin with some range of words.
 
+import ./answers { is_lowest_first }
 import ./concordance { Concordance, common_uses }
 import ./document_array { ActFinder }
 import ./packed_list { PackedList }
@@ -70,6 +71,8 @@ pub fn Uses.shared_with(self, other: Uses, wanted: Span) -> List<(Tally, u32)> {
 
 // Takes another phrase's tallies, oldest first, and returns those whose acts have this phrase too.
 fn Uses.among(self, tallies: [Tally]) -> List<(Tally, u32)> {
+  proved require is_lowest_first(tallies)
+
   if tallies.is_empty() { return [] }
   if @span.length() > few_uses { return @volume.tree.among(@span, tallies) }
   ours = @tallies(Span { start: tallies[0].value, end: tallies[tallies.size - 1].value + 1 })

@@ -6,13 +6,15 @@
 // lower halves and then all the upper ones. Opening a branch then takes just two lookups, and no
 // table of where each branch starts. The last four rows are opened together (./twig_rows).
 
-part proofs/wavelet_tree
+part proofs/wavelet_tree, proofs/sweep
 
 import masks
 import cpu/filters
 import cpu/simd512
 import sorted/numbers
-import ./answers { is_lowest, occurs }
+import ./answers {
+  are_matches, are_shared, is_listed, is_lowest, is_lowest_first, occurs, pairs_are_lowest_first,
+}
 import ./bit_row { BitRow, low_bits, one_more_bit, ones_in, set_bits }
 import ./span { Span }
 import ./tally { Leaders, Tally }
@@ -180,18 +182,29 @@ inline fn append_selected(row: [u32; 16], mask: u64, edit out: [u32], at: Int) -
 // Returns the `limit` values that occur most in `span`, commonest first, and lowest first in a tie.
 // Only the values in `wanted` are considered.
 pub fn WaveletTree.most_frequent(self, span: Span, wanted: Span, limit: Size) -> List<Tally> {
+  require span.end <= @size
+
+  spec values = @values[span.start..span.end]
+
   if limit == 0 { return [] }
+  proof root_holds_all(self, span, values)
   var leaders = Leaders.new(limit), waiting = Heap<(Branch, Height)>()
   waiting.push((Branch { lowest: 0, span, wanted }, @height()), opens_before)
   while waiting.pop(opens_before) is some((branch, height)) and leaders.may_take(branch.at_best()) {
+    invariant every it in waiting.items() {
+      @holds(it.0.lowest, it.0.span, it.1, values) and it.0.has_share_of(wanted, it.1)
+    }
+
     if height <= sweep_height {
-      @offer_twigs(@sweep(branch, height, (range, middle, _) => range.cut_at(middle)), edit leaders)
+      twigs = @sweep(branch, height, :in_range(wanted), proof_only(values))
+      @offer_twigs(twigs, edit leaders)
       continue
     }
 
-    for half in @halves_in_range(branch, height) {
-      if half.is_live() { waiting.push((half, height - 1), opens_before) }
-    }
+    [lower, upper] = @halves_in_range(branch, height)
+    proof halves_hold(self, branch, height, lower.span, upper.span, values)
+    if lower.is_live() { waiting.push((lower, height - 1), opens_before) }
+    if upper.is_live() { waiting.push((upper, height - 1), opens_before) }
   }
 
   leaders.best_first()
@@ -291,26 +304,52 @@ pub simd fn WaveletTree.in_both(
   other_span: Span,
   range: Span,
 ) -> List<(Tally, u32)> {
-  require other.height() == @height()
+  require other.height() == @height(), span.end <= @size, other_span.end <= other.size
+  spec ours = @values[span.start..span.end]
+  spec theirs = other.values[other_span.start..other_span.end]
+  claim are_shared(ours, theirs, range, result)
 
   simd512.enable()
-  twigs = @sweep(
-    Branch { lowest: 0, span, wanted: other_span },
-    @height(),
-    (whole, middle, height) => {
-      (lower, upper) = other.split(whole, height)
-      (lower.kept_if(range.start < middle), upper.kept_if(range.end > middle))
-    },
-  )
+  proof root_holds_all(self, span, ours)
+  proof root_holds_all(other, other_span, theirs)
+  sought = Sought.also_in(other, other_span, range)
+  twigs =
+    @sweep(Branch { lowest: 0, span, wanted: other_span }, @height(), sought, proof_only(ours))
 
   var found = List<(Tally, u32)>()
   found.reserve(twigs.size * twig_size)
-  for twig in twigs {
+  proof nothing_between(self, twigs, sought, ours, -1)
+  for at, twig in twigs {
+    invariant are_shared_below(ours, theirs, range, found, start_of(twigs, at))
+
+    proof nothing_between(self, twigs, sought, ours, at)
     (counts, other_counts) = (@twigs.count(twig.span), other.twigs.count(twig.wanted))
-    in_range = Branch { ..twig, wanted: range }.range_mask()
-    for k in set_bits(at_least(counts, 1) & at_least(other_counts, 1) & in_range) {
+    proof twig_counts_values(self, twig.lowest, twig.span, ours, counts)
+    proof twig_counts_values(other, twig.lowest, twig.wanted, theirs, other_counts)
+    present = Branch { ..twig, wanted: range }.wanted_with(counts, 1) & at_least(other_counts, 1)
+    prove every k in 0..64 {
+      has_bit(present, k)
+        == (k < twig_size
+          and range.start <= twig.lowest + k < range.end
+          and counts[k] > 0
+          and other_counts[k] > 0)
+    }
+
+    prove every value: u32 {
+      has_bit(present, value - twig.lowest)
+        == (twig.covers(twig_height, value)
+          and occurs(ours, range, value)
+          and occurs(theirs, range, value))
+    }
+
+    for k in set_bits(present) {
+      invariant _rest.mask == present and _rest.done <= twig_size
+      invariant are_shared_below(ours, theirs, range, found, twig.lowest + _rest.done)
+
       found.push((Tally { value: twig.lowest + k, count: counts[k] }, other_counts[k]))
     }
+
+    prove are_shared_below(ours, theirs, range, found, twig.lowest + twig_size)
   }
 
   found
@@ -318,51 +357,199 @@ pub simd fn WaveletTree.in_both(
 
 // Takes tallies, lowest first, and returns those whose values occur in `span`, with their counts.
 pub simd fn WaveletTree.among(self, span: Span, tallies: [Tally]) -> List<(Tally, u32)> {
+  require span.end <= @size
+  proved require is_lowest_first(tallies)
+  spec values = @values[span.start..span.end]
+  claim are_matches(tallies, values, result)
+
   simd512.enable()
+  proof root_holds_all(self, span, values)
   root = Branch { lowest: 0, span, wanted: Span { start: 0, end: u32(tallies.size) } }
-  twigs = @sweep(root, @height(), (whole, middle, _) => {
-    whole.cut_at(whole.partition_point(at => tallies[at].value < middle))
-  })
+  sought = Sought.listed(tallies)
+  twigs = @sweep(root, @height(), sought, proof_only(values))
 
   var found = List<(Tally, u32)>()
-  for twig in twigs {
+  proof nothing_between(self, twigs, sought, values, -1)
+  for at, twig in twigs {
+    invariant are_matches_below(tallies, values, found, start_of(twigs, at))
+
+    proof nothing_between(self, twigs, sought, values, at)
     counts = @twigs.count(twig.span)
-    for tally in tallies[twig.wanted.start..twig.wanted.end] {
+    proof twig_counts_values(self, twig.lowest, twig.span, values, counts)
+    spec var done = Int(twig.lowest)
+    for place in twig.wanted.start..twig.wanted.end {
+      invariant done
+        == if place == twig.wanted.start { Int(twig.lowest) } else { tallies[place - 1].value + 1 }
+      invariant done <= twig.lowest + twig_size and are_matches_below(tallies, values, found, done)
+
+      tally = tallies[place]
       count = counts[tally.value - twig.lowest]
+      prove every it in tallies { not (done <= it.value < tally.value) }
       if count > 0 { found.push((tally, count)) }
+      spec done = tally.value + 1
     }
+
+    prove every it in tallies { not (done <= it.value < twig.lowest + twig_size) }
+    prove are_matches_below(tallies, values, found, twig.lowest + twig_size)
   }
 
   found
 }
 
-// Returns a branch's live twigs, lowest first. `share` splits a branch's `wanted` between its
-// halves, given the upper half's lowest value and the branch's height.
+// Which values a question is about. That decides what a branch's `wanted` is a span of.
+type Sought =
+  | in_range(Span)  // Of the values themselves.
+  // Of a row of this tree. It has a span, and then a range.
+  | also_in(read WaveletTree, Span, Span)
+  | listed([Tally])  // Of these tallies, which are lowest first.
+
+// Splits a branch's `wanted` between its halves.
+inline fn Sought.share(self, branch: Branch, height: Height) -> (Span, Span) {
+  proved require twig_height < height, @is_share(branch.lowest, branch.wanted, height)
+  proved require branch.middle(height) == branch.lowest + width(height - 1)
+  claim @is_share_or_none(branch.lowest, result.0, height - 1)
+  claim @is_share_or_none(branch.middle(height), result.1, height - 1)
+
+  (whole, middle) = (branch.wanted, branch.middle(height))
+  match self {
+    :in_range(_) => whole.cut_at(middle)
+    :also_in(other, span, range) => {
+      (lower, upper) = other.split(whole, height)
+      proof halves_hold(
+        other,
+        Branch { ..branch, span: whole },
+        height,
+        lower,
+        upper,
+        other.values[span.start..span.end],
+      )
+      proof no_value_outnumbers_its_branch(
+        other,
+        branch.lowest,
+        lower,
+        height - 1,
+        other.values[span.start..span.end],
+      )
+      proof no_value_outnumbers_its_branch(
+        other,
+        middle,
+        upper,
+        height - 1,
+        other.values[span.start..span.end],
+      )
+      (lower.kept_if(range.start < middle), upper.kept_if(range.end > middle))
+    }
+    :listed(tallies) => whole.cut_at(whole.partition_point(at => tallies[at].value < middle))
+  }
+}
+
+// Returns a branch's live twigs, lowest first. `values` are those at the question's span.
 inline fn WaveletTree.sweep(
   self,
   top: Branch,
   top_height: Height,
-  share: fn(Span, u32, Height) -> (Span, Span),
+  sought: Sought,
+  values: ProofOnly<List<u32>>,
 ) -> List<Branch> {
+  proved require @holds(top.lowest, top.span, top_height, values),
+    sought.is_share(top.lowest, top.wanted, top_height)
+  spec end = top.lowest + width(top_height)
+  claim @is_row(result, twig_height, sought, values, top.lowest, end)
+
+  proof empty_row(self, top_height, sought, values, top.lowest)
+  proof empty_share_has_none(sought, top.lowest, top.wanted, top_height)
+  proof row_grows(self, [], top, top_height, sought, values, top.lowest, top.lowest)
+  proof if not top.is_live() {
+    empty_row_stays(self, top_height, twig_height, sought, values, top.lowest, end)
+  }
+
   if not top.is_live() { return [] }
   var branches = List.filled(32, top), next = List.filled(32, no_branch), count: Size = 1
-  for height in reverse twig_height + 1..=top_height {
-    next.grow_to(2 * count, no_branch)
-    var kept: Size = 0
-    for branch in branches[..count] {
-      middle = branch.middle(height)
-      for half in @halves(branch, height, share(branch.wanted, middle, height)) {
-        next[kept] = half
-        kept += Int(half.is_live())
-      }
-    }
+  prove branches[..count] == [top]
+  for height in reverse twig_height..top_height {
+    invariant count <= branches.size
+      and @is_row(branches[..count], height, sought, values, top.lowest, end)
 
+    next.grow_to(2 * count, no_branch)
+    count = @open_row(
+      branches[..count],
+      height + 1,
+      sought,
+      edit next,
+      values,
+      proof_only(Bounds { start: top.lowest, end }),
+    )
     swap(edit branches, edit next)
-    count = kept
   }
 
   branches.truncate(count)
   branches
+}
+
+// Writes the branches' live halves, and returns how many there are.
+inline fn WaveletTree.open_row(
+  self,
+  branches: [Branch],
+  height: Height,
+  sought: Sought,
+  edit next: [Branch],
+  values: ProofOnly<List<u32>>,
+  bounds: ProofOnly<Bounds>,
+) -> Size {
+  proved require twig_height < height,
+    @is_row(branches, height, sought, values, bounds.start, bounds.end)
+  claim result <= next.size
+    and @is_row(next[..result], height - 1, sought, values, bounds.start, bounds.end)
+
+  var kept: Size = 0
+  proof empty_row(self, height - 1, sought, values, bounds.start)
+  for at, branch in branches {
+    spec done = end_before(branches, at, height, bounds.start)
+
+    invariant kept <= next.size
+      and @is_row(next[..kept], height - 1, sought, values, bounds.start, done)
+
+    proof row_has(self, branches, at, height, sought, values, bounds.start, bounds.end)
+    proof holding_has_middle(self, branch, height, values)
+    [lower, upper] = @halves(branch, height, sought.share(branch, height))
+    proof halves_hold(self, branch, height, lower.span, upper.span, values)
+    proof row_grows(self, next[..kept], lower, height - 1, sought, values, bounds.start, done)
+    lower.keep_if_live(edit next, edit kept)
+    proof row_grows(
+      self,
+      next[..kept],
+      upper,
+      height - 1,
+      sought,
+      values,
+      bounds.start,
+      upper.lowest,
+    )
+    upper.keep_if_live(edit next, edit kept)
+  }
+
+  proof row_has(self, branches, branches.size, height, sought, values, bounds.start, bounds.end)
+  proof row_widens(
+    self,
+    next[..kept],
+    height - 1,
+    sought,
+    values,
+    bounds.start,
+    end_before(branches, branches.size, height, bounds.start),
+    bounds.end,
+  )
+  kept
+}
+
+// Writes it either way, so that the processor has no branch to guess.
+inline fn Branch.keep_if_live(self, edit row: [Branch], edit kept: Size) {
+  claim old kept < row.size
+    and kept <= row.size
+    and row[..kept] == with_live((old row)[..old kept], self)
+
+  row[kept] = self
+  kept += Int(@is_live())
 }
 
 fn WaveletTree.height(self) -> Height { @rows.size + twig_height }

@@ -1,0 +1,256 @@
+// Why opening a branch a row at a time loses none of the values that are sought.
+
+part of wavelet_tree
+
+spec fn Sought.has(self, value: u32) -> Bool {
+  match self {
+    :in_range(range) => range.start <= value < range.end
+    :also_in(other, span, range) =>
+      span.end <= other.values.size and occurs(other.values[span.start..span.end], range, value)
+    :listed(tallies) => is_listed(tallies, value)
+  }
+}
+
+// Whether `wanted` is right for the branch from `lowest`.
+spec fn Sought.is_share(self, lowest: u32, wanted: Span, height: Int) -> Bool {
+  match self {
+    :in_range(range) => Branch { ..no_branch, lowest, wanted }.has_share_of(range, height)
+    :also_in(other, span, _) => span.end <= other.values.size
+      and other.holds(lowest, wanted, height, other.values[span.start..span.end])
+    :listed(tallies) => is_lowest_first(tallies)
+      and wanted.end <= tallies.size
+      and every at, it in tallies {
+        (at < wanted.start) == (it.value < lowest)
+          and (at < wanted.end or it.value >= lowest + width(height))
+      }
+  }
+}
+
+spec fn Sought.is_share_or_none(self, lowest: u32, wanted: Span, height: Int) -> Bool {
+  if not wanted.is_empty() { return @is_share(lowest, wanted, height) }
+  every value: u32 {
+    not (lowest <= value < lowest + width(height) and @has(value))
+  }
+}
+
+proof fn empty_share_has_none(sought: Sought, lowest: u32, wanted: Span, height: Int) {
+  require sought.is_share(lowest, wanted, height)
+  claim sought.is_share_or_none(lowest, wanted, height)
+
+  if sought is :also_in(other, span, _) {
+    no_value_outnumbers_its_branch(
+      other,
+      lowest,
+      wanted,
+      height,
+      other.values[span.start..span.end],
+    )
+  }
+}
+
+// Whether none of the values from `start` up to `end` is sought.
+spec fn is_gap(sought: Sought, values: [u32], start: Int, end: Int) -> Bool {
+  start <= end and every value: u32 {
+    not (start <= value < end and values.count_of(value) > 0 and sought.has(value))
+  }
+}
+
+spec data Bounds { start: Int, end: Int }
+
+spec fn end_before(branches: [Branch], at: Int, height: Int, start: Int) -> Int {
+  if branches.get(at - 1) is some(it) { it.lowest + width(height) } else { start }
+}
+
+spec fn WaveletTree.is_branch(
+  self,
+  branch: Branch,
+  height: Int,
+  sought: Sought,
+  values: [u32],
+) -> Bool {
+  @holds(branch.lowest, branch.span, height, values)
+    and sought.is_share(branch.lowest, branch.wanted, height)
+}
+
+// Whether the branches are in order, and have all that's sought from `start` up to `end`.
+spec fn WaveletTree.is_row(
+  self,
+  branches: [Branch],
+  height: Int,
+  sought: Sought,
+  values: [u32],
+  start: Int,
+  end: Int,
+) -> Bool {
+  opaque
+  is_gap(sought, values, end_before(branches, branches.size, height, start), end)
+    and every at, it in branches {
+      @is_branch(it, height, sought, values)
+        and is_gap(sought, values, end_before(branches, at, height, start), it.lowest)
+    }
+}
+
+proof fn empty_row(tree: WaveletTree, height: Int, sought: Sought, values: [u32], start: Int) {
+  claim tree.is_row([], height, sought, values, start, start)
+}
+
+proof fn empty_row_stays(
+  tree: WaveletTree,
+  height: Int,
+  lower: Int,
+  sought: Sought,
+  values: [u32],
+  start: Int,
+  end: Int,
+) {
+  require tree.is_row([], height, sought, values, start, end)
+  claim tree.is_row([], lower, sought, values, start, end)
+}
+
+proof fn row_has(
+  tree: WaveletTree,
+  row: [Branch],
+  at: Int,
+  height: Int,
+  sought: Sought,
+  values: [u32],
+  start: Int,
+  end: Int,
+) {
+  require tree.is_row(row, height, sought, values, start, end), 0 <= at <= row.size
+  claim if at < row.size { tree.is_branch(row[at], height, sought, values) }
+  claim is_gap(
+    sought,
+    values,
+    end_before(row, at, height, start),
+    if at < row.size { Int(row[at].lowest) } else { end },
+  )
+
+  unfold tree.is_row(row, height, sought, values, start, end)
+}
+
+spec fn with_live(row: [Branch], branch: Branch) -> [Branch] {
+  if branch.is_live() { row + [branch] } else { row }
+}
+
+proof fn row_widens(
+  tree: WaveletTree,
+  row: [Branch],
+  height: Int,
+  sought: Sought,
+  values: [u32],
+  start: Int,
+  end: Int,
+  later: Int,
+) {
+  require tree.is_row(row, height, sought, values, start, end), is_gap(sought, values, end, later)
+  claim tree.is_row(row, height, sought, values, start, later)
+
+  unfold tree.is_row(row, height, sought, values, start, end)
+  unfold tree.is_row(row, height, sought, values, start, later)
+}
+
+proof fn row_grows(
+  tree: WaveletTree,
+  row: [Branch],
+  branch: Branch,
+  height: Int,
+  sought: Sought,
+  values: [u32],
+  start: Int,
+  end: Int,
+) {
+  require tree.is_row(row, height, sought, values, start, end),
+    is_gap(sought, values, end, branch.lowest)
+  require tree.holds(branch.lowest, branch.span, height, values),
+    sought.is_share_or_none(branch.lowest, branch.wanted, height)
+
+  spec later = branch.lowest + width(height)
+  claim tree.is_row(with_live(row, branch), height, sought, values, start, later)
+
+  if branch.is_live() {
+    unfold tree.is_row(row, height, sought, values, start, end)
+    unfold tree.is_row(row + [branch], height, sought, values, start, later)
+  } else {
+    no_value_outnumbers_its_branch(tree, branch.lowest, branch.span, height, values)
+    row_widens(tree, row, height, sought, values, start, end, later)
+  }
+}
+
+proof fn holding_has_middle(tree: WaveletTree, branch: Branch, height: Height, values: [u32]) {
+  require twig_height < height, tree.holds(branch.lowest, branch.span, height, values)
+  claim branch.middle(height) == branch.lowest + width(height - 1)
+
+  unfold tree.holds(branch.lowest, branch.span, height, values)
+  middle_is_halfway(branch, height)
+}
+
+// Where a twig's values start. After the last twig, that's above them all.
+spec fn start_of(twigs: [Branch], at: Int) -> Int {
+  if twigs.get(at) is some(twig) { twig.lowest } else { 1 << 33 }
+}
+
+proof fn nothing_between(
+  tree: WaveletTree,
+  twigs: [Branch],
+  sought: Sought,
+  values: [u32],
+  at: Int,
+) {
+  spec end = width(tree.rows.size + twig_height)
+
+  require tree.is_row(twigs, twig_height, sought, values, 0, end), -1 <= at < twigs.size
+  require every value in values { value < end }
+
+  claim if at >= 0 { tree.is_branch(twigs[at], twig_height, sought, values) }
+  claim is_gap(sought, values, end_before(twigs, at + 1, twig_height, 0), start_of(twigs, at + 1))
+
+  if at >= 0 {
+    row_has(tree, twigs, at, twig_height, sought, values, 0, end)
+  }
+
+  row_has(tree, twigs, at + 1, twig_height, sought, values, 0, end)
+  prove every value: u32 {
+    if values.count_of(value) > 0 { value < end }
+  } by {
+    count_of_positive(values, value)
+  }
+}
+
+spec fn are_shared_below(
+  ours: [u32],
+  theirs: [u32],
+  range: Span,
+  pairs: [(Tally, u32)],
+  end: Int,
+) -> Bool {
+  pairs_are_lowest_first(pairs)
+    and every it in pairs {
+      it.0.value < end
+        and answers.is_tally(ours, range, it.0)
+        and it.1 > 0
+        and it.1 == theirs.count_of(it.0.value)
+    }
+    and every value: u32 {
+      if value < end and occurs(ours, range, value) and occurs(theirs, range, value) {
+        any it in pairs { it.0.value == value }
+      }
+    }
+}
+
+spec fn are_matches_below(
+  tallies: [Tally],
+  values: [u32],
+  pairs: [(Tally, u32)],
+  end: Int,
+) -> Bool {
+  pairs_are_lowest_first(pairs)
+    and every it in pairs {
+      it.0.value < end and tallies.has(it.0) and it.1 > 0 and it.1 == values.count_of(it.0.value)
+    }
+    and every tally in tallies {
+      if tally.value < end and values.count_of(tally.value) > 0 {
+        any it in pairs { it.0.value == tally.value }
+      }
+    }
+}
