@@ -131,7 +131,7 @@ pub fn Leaders.best_first(take self) -> List<Tally> {
   best
 }
 
-fn sort_ranks(edit ranks: [u64]) {
+pub fn sort_ranks(edit ranks: [u64]) {
   claim is_permutation(ranks, old ranks)
   claim every later in 0..ranks.size {
     every earlier in 0..later { ranks[earlier] <= ranks[later] }

@@ -6,18 +6,18 @@
 // lower halves and then all the upper ones. Opening a branch then takes just two lookups, and no
 // table of where each branch starts. The last four rows are opened together (./twig_rows).
 
-part proofs/wavelet_tree, proofs/sweep
+part proofs/wavelet_tree, proofs/sweep, proofs/most_frequent
 
 import masks
 import cpu/filters
 import cpu/simd512
-import sorted/numbers
 import ./answers {
-  are_matches, are_shared, is_listed, is_lowest, is_lowest_first, occurs, pairs_are_lowest_first,
+  are_matches, are_shared, is_listed, is_lowest, is_lowest_first, is_ranking, is_tally, occurs,
+  pairs_are_lowest_first,
 }
 import ./bit_row { BitRow, low_bits, one_more_bit, ones_in, set_bits }
 import ./span { Span }
-import ./tally { Leaders, Tally }
+import ./tally { Leaders, Tally, are_different, rank_of, sort_ranks }
 import ./twig_rows { Counts, TwigRows, twig_height, twig_size }
 
 // A branch of up to this height is opened a row at a time, right down to its twigs. That lets the
@@ -185,29 +185,57 @@ pub fn WaveletTree.most_frequent(self, span: Span, wanted: Span, limit: Size) ->
   require span.end <= @size
 
   spec values = @values[span.start..span.end]
+  claim is_ranking(values, wanted, limit, result)
 
   if limit == 0 { return [] }
   proof root_holds_all(self, span, values)
   var leaders = Leaders.new(limit), waiting = Heap<(Branch, Height)>()
   waiting.push((Branch { lowest: 0, span, wanted }, @height()), opens_before)
+  proof search_starts(self, waiting.items(), leaders, values, wanted)
+  spec var items = waiting.items()
   while waiting.pop(opens_before) is some((branch, height)) and leaders.may_take(branch.at_best()) {
-    invariant every it in waiting.items() {
-      @holds(it.0.lowest, it.0.span, it.1, values) and it.0.has_share_of(wanted, it.1)
-    }
+    invariant items == waiting.items() and is_heap(items, opens_before) and leaders.limit == limit
+    invariant @is_search(items, leaders, values, wanted)
 
+    proof search_has(self, items, leaders, values, wanted, 0)
+    spec others = waiting.items()
     if height <= sweep_height {
       twigs = @sweep(branch, height, :in_range(wanted), proof_only(values))
-      @offer_twigs(twigs, edit leaders)
-      continue
+      spec before = leaders
+      spec bounds = Bounds { start: branch.lowest, end: branch.lowest + width(height) }
+      @offer_twigs(twigs, edit leaders, proof_only(values), proof_only(wanted), proof_only(bounds))
+      proof search_judges(self, items, others, before, leaders, values, wanted)
+    } else {
+      [lower, upper] = @halves_in_range(branch, height)
+      proof halves_hold(self, branch, height, lower.span, upper.span, values)
+      wait_if_live(edit waiting, lower, height - 1)
+      wait_if_live(edit waiting, upper, height - 1)
+      proof search_splits(
+        self,
+        items,
+        others,
+        waiting.items(),
+        lower,
+        upper,
+        leaders,
+        values,
+        wanted,
+      )
     }
 
-    [lower, upper] = @halves_in_range(branch, height)
-    proof halves_hold(self, branch, height, lower.span, upper.span, values)
-    if lower.is_live() { waiting.push((lower, height - 1), opens_before) }
-    if upper.is_live() { waiting.push((upper, height - 1), opens_before) }
+    spec items = waiting.items()
   }
 
+  proof search_ends(self, items, leaders, values, wanted)
   leaders.best_first()
+}
+
+inline fn wait_if_live(edit waiting: Heap<(Branch, Height)>, branch: Branch, height: Height) {
+  proved require is_heap(waiting.items(), opens_before)
+  claim is_heap(waiting.items(), opens_before)
+  claim is_permutation(waiting.items(), (old waiting).items() + if_live(branch, height))
+
+  if branch.is_live() { waiting.push((branch, height), opens_before) }
 }
 
 // No value in a branch is commoner than the whole branch, or lower than its lowest.
@@ -218,18 +246,91 @@ fn opens_before(a: (Branch, Height), b: (Branch, Height)) -> Bool {
 }
 
 // Opens the largest twigs first, until none of the rest could hold a leader.
-simd fn WaveletTree.offer_twigs(self, twigs: [Branch], edit leaders: Leaders) {
+simd fn WaveletTree.offer_twigs(
+  self,
+  twigs: [Branch],
+  edit leaders: Leaders,
+  values: ProofOnly<List<u32>>,
+  wanted: ProofOnly<Span>,
+  bounds: ProofOnly<Bounds>,
+) {
+  proved require @is_row(twigs, twig_height, :in_range(wanted), values, bounds.start, bounds.end)
+  proved require is_ready_for(leaders, values, wanted, bounds.start, bounds.end)
+  claim judges(old leaders, leaders, values, wanted, bounds.start, bounds.end)
+
   simd512.enable()
-  var order =
-    List.filled_by(twigs.size, at => Tally { ..twigs[at].at_best(), value: u32(at) }.rank())
-  numbers.sort_u64s(edit order)
-  for rank in order {
+  proof row_is_spread(self, twigs, wanted, values, bounds.start, bounds.end)
+  order = largest_first(twigs)
+  spec var opened = 0
+  for at, rank in order {
+    invariant opened == at and has_opened(twigs, order[..at], old leaders, leaders, values, wanted)
+
     twig = twigs[Tally.of_rank(rank).value]
     if not leaders.may_take(twig.at_best()) { break }
-    counts = @twigs.count(twig.span)
-    for k in set_bits(twig.wanted_with(counts, leaders.least_count())) {
-      leaders.offer(Tally { value: twig.lowest + k, count: counts[k] })
+    spec before = leaders
+    proof next_twig_is_new(twigs, order, at, old leaders, leaders, values, wanted)
+    @offer_twig(twig, edit leaders, values, wanted)
+    proof one_more_twig(twigs, order, at, old leaders, before, leaders, values, wanted)
+    spec opened += 1
+  }
+
+  proof the_rest_are_judged(
+    self,
+    twigs,
+    order,
+    opened,
+    old leaders,
+    leaders,
+    values,
+    wanted,
+    bounds.start,
+    bounds.end,
+  )
+}
+
+// Returns the rank of each twig's size and place, best first.
+inline fn largest_first(twigs: [Branch]) -> List<u64> {
+  claim is_order_of(result, twigs)
+
+  var order =
+    List.filled_by(twigs.size, at => Tally { ..twigs[at].at_best(), value: u32(at) }.rank())
+  prove every at, rank in order {
+    Tally.of_rank(rank).value == at and Tally.of_rank(rank).count == twigs[at].span.length()
+  }
+
+  spec unsorted = order
+  sort_ranks(edit order)
+  prove every at in 0..twigs.size { order.has(unsorted[at]) and names(order, at) }
+  order
+}
+
+inline fn WaveletTree.offer_twig(
+  self,
+  twig: Branch,
+  edit leaders: Leaders,
+  values: ProofOnly<List<u32>>,
+  wanted: ProofOnly<Span>,
+) {
+  proved require @is_branch(twig, twig_height, :in_range(wanted), values)
+  proved require is_ready_for(leaders, values, wanted, twig.lowest, twig.lowest + twig_size)
+  claim judges(old leaders, leaders, values, wanted, twig.lowest, twig.lowest + twig_size)
+
+  counts = @twigs.count(twig.span)
+  proof twig_counts_values(self, twig.lowest, twig.span, values, counts)
+  contenders = twig.wanted_with(counts, leaders.least_count())
+  prove every value: u32 {
+    if has_bit(contenders, value - twig.lowest) {
+      occurs(values, wanted, value)
+    } else if twig.covers(twig_height, value) and occurs(values, wanted, value) {
+      rank_of(value, values.count_of(value)) >= leaders.cutoff
     }
+  }
+
+  for k in set_bits(contenders) {
+    invariant _rest.mask == contenders and _rest.done <= twig_size
+    invariant judges(old leaders, leaders, values, wanted, twig.lowest, twig.lowest + _rest.done)
+
+    leaders.offer(Tally { value: twig.lowest + k, count: counts[k] })
   }
 }
 

@@ -227,7 +227,7 @@ spec fn are_shared_below(
   pairs_are_lowest_first(pairs)
     and every it in pairs {
       it.0.value < end
-        and answers.is_tally(ours, range, it.0)
+        and is_tally(ours, range, it.0)
         and it.1 > 0
         and it.1 == theirs.count_of(it.0.value)
     }

@@ -1,6 +1,6 @@
 part of tally
 
-spec fn are_distinct(ranks: [u64]) -> Bool {
+pub spec fn are_distinct(ranks: [u64]) -> Bool {
   every later in 0..ranks.size {
     every earlier in 0..later { ranks[earlier] != ranks[later] }
   }
