@@ -49,12 +49,13 @@ pub fn Index.new(acts: [Act]) -> Index fails TooLarge { build(acts, shelf.max_si
 
 fn build(acts: [Act], limit: Size, tuning: Tuning = Tuning {}) -> Index fails TooLarge {
   by_age = Catalog.new(acts)
-  var whole = Transcript.new(by_age.entries.map(entry => acts[entry.act].sections[..]))
+  whole = Transcript.new(by_age.entries.map(entry => acts[entry.act].sections[..]))
   if whole.size > limit { fail TooLarge { limit } }
 
-  text = whole.take_text()
-  volumes = Shelf.new(text, whole.vocabulary.size, whole.act_ends, tuning)
-  Index { catalog: by_age, vocabulary: whole.vocabulary, shelf: volumes }
+  act_ends = copy whole.act_ends
+  (text, words) = whole.finish()
+  volumes = Shelf.new(text, words.size, act_ends, tuning)
+  Index { catalog: by_age, vocabulary: words, shelf: volumes }
 }
 
 // Returns the number of times that the phrase is used, in all the acts together.

@@ -1,6 +1,8 @@
 // A list of numbers that take `width` bits each. The bits go highest first, so several neighbors
 // can be read as one number, and such numbers sort as the runs of neighbors do.
 
+part proofs/packed_list
+
 import ./span { Span }
 
 // One load of 8 bytes holds this many bits, wherever in a byte they start.
@@ -14,68 +16,182 @@ pub type Width = Int where 1 <= it <= 32
 // Has room for a position plus an offset, so that adding them needs no check.
 pub type Place = Int where 0 <= it < 1 << 33
 
-pub type PackedList { bytes: List<u8>, pub readonly width: Width, pub readonly size: u32 }
+pub type PackedList {
+  bytes: List<u8>,
+  pub readonly width: Width,
+  pub readonly size: u32,
+  pub readonly numbers: ProofOnly<List<u32>>,
+}
+  claim @size == @numbers.size and all_fit(@numbers, @width)
+  claim is_packed(@bytes, @numbers, @width, @bytes.size)
+
+// Zeros follow the last number.
+pub spec fn item(numbers: [u32], at: Int) -> u32 { numbers.get(at) else 0 }
+
+pub spec fn all_fit(numbers: [u32], width: Width) -> Bool {
+  every it in numbers { it < 1 << width }
+}
+
+// The number that starts `offset` bits from the top of a window.
+pub spec fn field(window: u64, offset: Int, width: Width) -> u64 {
+  if 0 <= offset < 64 { (window <<% offset) >> (64 - width) } else { 0 }
+}
 
 // The width that holds every number below `limit`.
-pub fn width_for(limit: Size) -> Width { max(limit - 1, 1).bit_width() }
+pub fn width_for(limit: Size) -> Width {
+  claim limit <= 1 << result
 
-fn PackedList.zeros(size: Size, width: Width) -> PackedList {
-  PackedList { bytes: List.filled(size * width / 8 + 8, 0), width, size: u32(size) }
+  max(limit - 1, 1).bit_width()
 }
+
+fn room_for(size: Size, width: Width) -> List<u8> { List.filled(size * width / 8 + 8, 0) }
 
 pub fn PackedList.of(numbers: [u32], width: Width) -> PackedList {
-  var list = PackedList.zeros(numbers.size, width)
-  pack(numbers, width, edit list.bytes)
-  list
+  claim result.numbers == numbers and result.width == width
+
+  var bytes = room_for(numbers.size, width)
+  pack(numbers, width, edit bytes)
+  PackedList { bytes, width, size: u32(numbers.size), numbers: proof_only(numbers) }
 }
 
-// Builds a list on every core. `fill` writes the numbers that start at a given position.
+// Builds a list of `numbers` on every core. `batch(start, count)` returns that part of them.
 pub fn PackedList.filled_by(
   size: Size,
   width: Width,
-  fill: pure fn(Size, edit [u32]),
+  numbers: ProofOnly<List<u32>>,
+  batch: pure fn(Size, Size) -> List<u32>,
 ) -> PackedList {
-  var list = PackedList.zeros(size, width)
-  list.bytes[..(size * width).ceil_div(8)].parallel_chunks(
-    batch_size / 8 * width,
-    (byte, edit out) => {
-      start = byte * 8 / width
-      var numbers = List<u32>.filled(min(batch_size, size - start), 0)
-      fill(start, edit numbers)
-      pack(numbers, width, edit out)
-    },
-  )
+  proved require numbers.size == size
+  proved require every start: Size {
+    every count: Size {
+      if start + count <= size and batch(start, count) returns part {
+        part == numbers[start..start + count]
+      }
+    }
+  }
 
-  list
+  claim result.numbers == numbers and result.width == width
+
+  var bytes = room_for(size, width)
+  used = (size * width).ceil_div(8)
+  bytes[..used].parallel_chunks(batch_size / 8 * width, (byte, edit out) => {
+    invariant is_packed(bytes, numbers, width, min(byte, used))
+    invariant every at, it in numbers { at * width >= 8 * min(byte, used) or it < 1 << width }
+
+    start = byte * 8 / width
+    count = min(batch_size, size - start)
+    part = batch(start, count)
+    prove byte * 8 == start * width
+    pack_part(part, width, edit out, numbers, start)
+    prove every at in start..start + count { numbers[at] == part[at - start] }
+  })
+
+  proof zeros_are_packed(bytes, numbers, width, used)
+  PackedList { bytes, width, size: u32(size), numbers }
+}
+
+inline fn pack_part(
+  part: [u32],
+  width: Width,
+  edit out: [u8],
+  all: ProofOnly<List<u32>>,
+  start: Size,
+) {
+  proved require 0 <= start, start + part.size <= all.size, part == all[start..start + part.size]
+  proved require 8 * out.size <= part.size * width or start + part.size == all.size
+  claim all_fit(part, width)
+  claim every bit in start * width..start * width + 8 * out.size {
+    byte_bit(out, bit - start * width) == packed_bit(all, width, bit)
+  }
+
+  pack(part, width, edit out)
+  prove every bit in start * width..start * width + 8 * out.size {
+    packed_bit(part, width, bit - start * width) == packed_bit(all, width, bit)
+  } by {
+    batch_is_part(all, width, start, part.size, bit - start * width)
+  }
 }
 
 simd fn pack(numbers: [u32], width: Width, edit out: [u8]) {
   require (numbers.max() else 0).bit_width() <= width
+  claim all_fit(numbers, width) and is_packed(out, numbers, width, out.size)
+
+  prove (numbers.max() else 0) < 1 << width
 
   // The lowest `held` bits of `recent` are still to be written.
   var recent: u64 = 0, held = 0, written: Size = 0
-  for number in numbers {
+  for at, number in numbers {
+    invariant 0 <= held < 32 and 8 * written + held == at * width and written <= out.size
+    invariant is_packed(out, numbers, width, written)
+      and ends_with_bits(recent, numbers, width, at * width, held)
+
+    proof shifts_in(recent, numbers, width, at, held)
     recent = (recent <<% width) | u64(number)
     held += width
     if held >= 32 {
       held -= 32
+      spec before = out
       out.store_be32(written, u32.wrap(recent >> held))
+      prove has_bytes_of(out, written, recent <<% (32 - held), 4) by {
+        prove every k in 0..4 {
+          out[written + k] == u8.wrap(u32.wrap(recent >> held) >> (24 - 8 * k))
+        } by {
+          cases k
+        }
+      }
+
+      proof writing_keeps_bits(before, out, numbers, width, written, recent, held + 32, 4)
       written += 4
     }
   }
 
-  if held == 0 { return }
-  rest = (recent <<% (64 - held)).be_bytes()
-  out[written..][..held.ceil_div(8)].copy_from(rest[..held.ceil_div(8)])
+  end = written + held.ceil_div(8)
+  if held > 0 {
+    spec before = out
+    rest = recent <<% (64 - held)
+    for k in 0..end - written { out[written + k] = u8.wrap(rest >> (56 - 8 * k)) }
+    proof writing_keeps_bits(before, out, numbers, width, written, recent, held, end - written)
+  }
+
+  spec before = out
+  out[end..].fill(0)
+  prove every bit in 0..8 * end { byte_bit(out, bit) == byte_bit(before, bit) }
+  proof zeros_are_packed(out, numbers, width, end)
 }
 
 // Returns the numbers from `at` on, in the highest `window_bits` bits. Zeros follow the last.
 pub inline fn PackedList.window(self, at: Place) -> u64 {
+  claim @is_window(at, result)
+
   bit = at * @width
-  @bytes.load_be64(bit / 8) <<% (bit % 8)
+  word = @bytes.load_be64(bit / 8)
+  prove every k in 0..8 { @bytes[bit / 8 + k] == u8.wrap(word >> (56 - 8 * k)) } by { cases k }
+  prove every later in 0..window_bits {
+    if later * @width + @width <= window_bits {
+      field(word <<% (bit % 8), later * @width, @width) == item(@numbers, at + later)
+    }
+  } by {
+    field_is_item(self, at, word, later)
+  }
+
+  word <<% (bit % 8)
 }
 
-pub inline fn PackedList.get(self, at: Place) -> u32 { u32(@window(at) >> (64 - @width)) }
+pub spec fn PackedList.is_window(self, at: Int, window: u64) -> Bool {
+  every later in 0..window_bits {
+    if later * @width + @width <= window_bits {
+      field(window, later * @width, @width) == item(@numbers, at + later)
+    }
+  }
+}
+
+pub inline fn PackedList.get(self, at: Place) -> u32 {
+  claim result == item(@numbers, at)
+
+  window = @window(at)
+  prove field(window, 0 * @width, @width) == item(@numbers, at + 0)
+  u32(window >> (64 - @width))
+}
 
 // Starts loading a window, which may lie across two lines of the cache.
 pub inline fn PackedList.prefetch(self, at: Place) {
@@ -90,4 +206,8 @@ pub inline fn PackedList.prefetch_all(self, span: Span) {
   @bytes.prefetch(last)
 }
 
-pub fn PackedList.list(self) -> List<u32> { List.filled_by(@size, at => @get(at)) }
+pub fn PackedList.list(self) -> List<u32> {
+  claim result == @numbers
+
+  List.filled_by(@size, at => @get(at))
+}

@@ -14,9 +14,9 @@ test "numbers of every width come back as they went in" {
 
 test "a list can be built from several batches" {
   numbers = List.filled_by(each(0, batch_size, batch_size + 3), at => u32(at % 31))
-  list = PackedList.filled_by(numbers.size, 5, (start, edit out) => {
-    out.copy_from(numbers[start..start + out.size])
+  list = PackedList.filled_by(numbers.size, 5, proof_only(numbers), (start, count) => {
+    numbers[start..start + count].list()
   })
 
-  expect list == PackedList.of(numbers, 5)
+  expect list.bytes == PackedList.of(numbers, 5).bytes and list.list() == numbers
 }

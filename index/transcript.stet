@@ -1,7 +1,9 @@
 // The text of all the acts, as one list of numbered words.
 
+part proofs/transcript
+
 import parallel
-import ./packed_list { PackedList, width_for }
+import ./packed_list { PackedList, item, width_for }
 import ./reader { Reading }
 import ./vocabulary { Vocabulary }
 
@@ -12,12 +14,14 @@ const batch_count = 4
 type Page { start: Size, batch: Size, numbers: List<u32> }
 
 pub type Transcript {
-  pub vocabulary: Vocabulary = Vocabulary.new(),
+  vocabulary: Vocabulary = Vocabulary.new(),
   pub readonly act_ends: List<Size> = [],  // Where each act ends in the text.
   pub readonly size: Size = 0,
   pages: List<Page> = [],
   renumbered: List<List<u32>> = [],  // For each batch, a table from its numbers to the final ones.
+  pub readonly text: ProofOnly<List<u32>> = proof_only([]),
 }
+  claim @size == @text.size and are_pages_of(@pages, @renumbered, @text)
 
 // Takes the sections of each act. Batches of acts are read side by side, and then joined.
 pub fn Transcript.new(acts: [[Text]]) -> Transcript {
@@ -35,36 +39,60 @@ fn Transcript.append(edit self, acts: [[Text]], take reading: Reading) {
     @act_ends.push(@size + (reading.section_ends[..sections_read].last() else 0))
   }
 
-  for numbers in take reading.pages {
-    start = @size
-    @size += numbers.size
-    @pages.push(Page { start, batch: @renumbered.size, numbers })
-  }
-
   if @renumbered.is_empty() {
     @vocabulary = take reading.vocabulary
     @renumbered.push(List.filled_by(@vocabulary.size, number => u32(number)))
   } else {
     @renumbered.push(@vocabulary.add_all(reading.vocabulary))
   }
+
+  batch = @renumbered.size - 1
+  for numbers in take reading.pages { @add_page(batch, numbers) }
 }
 
-// Returns the whole text, and frees the pages that it was made from.
-pub fn Transcript.take_text(edit self) -> PackedList {
-  pages = @pages.take()
-  PackedList.filled_by(@size, width_for(@vocabulary.size), (start, edit out) => {
-    var filled: Size = 0
-    for page in pages[pages.partition_point(it => it.start <= start) - 1..] {
-      if filled == out.size { break }
-      numbers = page.numbers[start + filled - page.start..].first_items(out.size - filled)
-      renumber(numbers, @renumbered[page.batch], edit out[filled..filled + numbers.size])
-      filled += numbers.size
-    }
+fn Transcript.add_page(edit self, batch: Size, take numbers: List<u32>) {
+  require batch < @renumbered.size
+
+  start = @size
+  @size += numbers.size
+  @text = proof_only(@text + numbers.map(number => item(@renumbered[batch], number)))
+  @pages.push(Page { start, batch, numbers })
+}
+
+// Returns the whole text and its vocabulary, and frees the pages that the text was made from.
+pub fn Transcript.finish(take self) -> (PackedList, Vocabulary) {
+  claim result.0.numbers == @text
+
+  text = PackedList.filled_by(@size, width_for(@vocabulary.size), @text, (start, count) => {
+    @part(start, count)
   })
+
+  (text, @vocabulary)
+}
+
+fn Transcript.part(self, start: Size, count: Size) -> List<u32> {
+  require start + count <= @size
+  claim result == @text[start..start + count]
+
+  var out = List<u32>.filled(count, 0), filled: Size = 0
+  first = @pages.partition_point(it => it.start <= start) - 1
+  for at in first..@pages.size {
+    invariant filled <= count and out[..filled] == @text[start..start + filled]
+    invariant at == first or filled == count or start + filled == end_before(@pages, at)
+
+    if filled == count { break }
+    page = @pages[at]
+    numbers = page.numbers[start + filled - page.start..].first_items(count - filled)
+    renumber(numbers, @renumbered[page.batch], edit out[filled..filled + numbers.size])
+    filled += numbers.size
+  }
+
+  out
 }
 
 fn renumber(numbers: [u32], renumbered: [u32], edit out: [u32]) {
   require out.size == numbers.size
+  claim every at, number in numbers { out[at] == item(renumbered, number) }
 
   for at, number in numbers { out[at] = renumbered[number] }
 }

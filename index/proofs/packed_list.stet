@@ -1,0 +1,180 @@
+part of packed_list
+
+// A bit of the numbers when they're written one after another.
+spec fn packed_bit(numbers: [u32], width: Width, bit: Int) -> Bool {
+  opaque
+  has_bit(item(numbers, bit / width), width - 1 - bit % width)
+}
+
+spec fn byte_bit(bytes: [u8], bit: Int) -> Bool { has_bit(bytes.get(bit / 8) else 0, 7 - bit % 8) }
+
+spec fn is_packed(bytes: [u8], numbers: [u32], width: Width, count: Int) -> Bool {
+  every bit in 0..8 * count { byte_bit(bytes, bit) == packed_bit(numbers, width, bit) }
+}
+
+proof fn bits_of_item(numbers: [u32], width: Width, at: Int) {
+  require at >= 0
+  claim every bit in at * width..at * width + width {
+    packed_bit(numbers, width, bit) == has_bit(item(numbers, at), at * width + width - 1 - bit)
+  } by {
+    prove bit / width == at
+    unfold packed_bit(numbers, width, bit)
+  }
+}
+
+proof fn zeros_follow(numbers: [u32], width: Width, end: Int) {
+  claim every bit in numbers.size * width..end { not packed_bit(numbers, width, bit) } by {
+    prove bit / width >= numbers.size
+    unfold packed_bit(numbers, width, bit)
+  }
+}
+
+// Whether the word's lowest `count` bits are those just before `end`.
+spec fn ends_with_bits(word: u64, numbers: [u32], width: Width, end: Int, count: Int) -> Bool {
+  every bit in end - count..end {
+    has_bit(word, end - 1 - bit) == packed_bit(numbers, width, bit)
+  }
+}
+
+proof fn shifts_in(word: u64, numbers: [u32], width: Width, at: Int, held: Int) {
+  require 0 <= at < numbers.size, 0 <= held < 32, all_fit(numbers, width)
+  require ends_with_bits(word, numbers, width, at * width, held)
+  claim ends_with_bits(
+    (word <<% width) | u64(numbers[at]),
+    numbers,
+    width,
+    at * width + width,
+    held + width,
+  )
+
+  bits_of_item(numbers, width, at)
+  number = numbers[at]
+  prove number < 1 << width
+  prove every k in 0..64 {
+    has_bit((word <<% width) | u64(number), k)
+      == if k < width { has_bit(number, k) } else { has_bit(word, k - width) }
+  }
+}
+
+// Whether `count` bytes from `at` on are the word's highest.
+spec fn has_bytes_of(bytes: [u8], at: Int, word: u64, count: Int) -> Bool {
+  0 <= at
+    and at + count <= bytes.size
+    and count <= 8
+    and every k in 0..count { bytes[at + k] == u8.wrap(word >> (56 - 8 * k)) }
+}
+
+proof fn byte_has_bit(word: u64, k: Int) {
+  require 0 <= k < 64
+  claim has_bit(u8.wrap(word >> (56 - 8 * (k / 8))), 7 - k % 8) == has_bit(word, 63 - k) by {
+    cases k
+  }
+}
+
+proof fn bytes_have_bits(bytes: [u8], at: Int, word: u64, count: Int) {
+  require has_bytes_of(bytes, at, word, count)
+  claim every bit in 8 * at..8 * (at + count) {
+    byte_bit(bytes, bit) == has_bit(word, 63 - (bit - 8 * at))
+  } by {
+    byte_has_bit(word, bit - 8 * at)
+    prove bytes[at + (bit - 8 * at) / 8] == u8.wrap(word >> (56 - 8 * ((bit - 8 * at) / 8)))
+  }
+}
+
+proof fn writing_keeps_bits(
+  before: [u8],
+  after: [u8],
+  numbers: [u32],
+  width: Width,
+  at: Int,
+  word: u64,
+  held: Int,
+  count: Int,
+) {
+  require 0 < held < 64, 0 <= count, has_bytes_of(after, at, word <<% (64 - held), count)
+  require before.size == after.size,
+    before[..at] == after[..at],
+    is_packed(before, numbers, width, at)
+  require ends_with_bits(word, numbers, width, 8 * at + held, held)
+  require 8 * count <= held or 8 * at + held == numbers.size * width
+  claim is_packed(after, numbers, width, at + count)
+
+  bytes_have_bits(after, at, word <<% (64 - held), count)
+  zeros_follow(numbers, width, 8 * (at + count))
+  prove every k in 0..64 {
+    has_bit(word <<% (64 - held), k) == has_bit(word, k + held - 64)
+  }
+
+  prove every bit in 0..8 * at { byte_bit(after, bit) == byte_bit(before, bit) }
+}
+
+proof fn zeros_are_packed(bytes: [u8], numbers: [u32], width: Width, count: Int) {
+  require is_packed(bytes, numbers, width, count), 8 * count >= numbers.size * width
+  require every at in count..bytes.size { bytes[at] == 0 }
+  claim is_packed(bytes, numbers, width, bytes.size)
+
+  zeros_follow(numbers, width, 8 * bytes.size)
+  prove every bit in 8 * count..8 * bytes.size { not byte_bit(bytes, bit) }
+}
+
+proof fn same_bits_are_equal(a: u64, b: u64) {
+  require every k in 0..64 { has_bit(a, k) == has_bit(b, k) }
+  claim a == b
+
+  prove a == b or has_bit(a, (a ^ b).trailing_zeros()) != has_bit(b, (a ^ b).trailing_zeros())
+}
+
+proof fn field_is_item(list: PackedList, at: Int, word: u64, later: Int) {
+  spec bit = at * list.width
+
+  require at >= 0,
+    has_bytes_of(list.bytes, bit / 8, word, 8),
+    0 <= later,
+    later * list.width + list.width <= window_bits
+
+  claim field(word <<% (bit % 8), later * list.width, list.width) == item(list.numbers, at + later)
+
+  (width, offset, number) = (list.width, later * list.width, item(list.numbers, at + later))
+  found = field(word <<% (bit % 8), offset, width)
+  bytes_have_bits(list.bytes, bit / 8, word, 8)
+  bits_of_item(list.numbers, width, at + later)
+  prove (at + later) * width == bit + offset
+  prove number < 1 << width
+  prove every k in 0..64 { has_bit(found, k) == has_bit(number, k) } by {
+    bit_of_field(word, bit % 8, offset, width, k)
+    prove k < width or not has_bit(number, k)
+    prove k >= width
+      or byte_bit(list.bytes, bit + offset + width - 1 - k)
+        == packed_bit(list.numbers, width, bit + offset + width - 1 - k)
+  }
+
+  same_bits_are_equal(found, number)
+}
+
+proof fn bit_of_field(word: u64, shift: Int, offset: Int, width: Width, k: Int) {
+  require 0 <= shift < 8, 0 <= offset, offset + width <= window_bits, 0 <= k < 64
+  claim has_bit(field(word <<% shift, offset, width), k)
+    == (k < width and has_bit(word, 64 - shift - offset - width + k))
+
+  (once, twice) = (word <<% shift, (word <<% shift) <<% offset)
+  prove has_bit(twice >> (64 - width), k) == has_bit(twice, k + 64 - width)
+  if k < width {
+    prove has_bit(twice, k + 64 - width) == has_bit(once, k + 64 - width - offset)
+    prove has_bit(once, k + 64 - width - offset) == has_bit(word, k + 64 - width - offset - shift)
+  }
+}
+
+// A batch's bytes are a part of the whole list's.
+proof fn batch_is_part(numbers: [u32], width: Width, start: Int, count: Int, bit: Int) {
+  require 0 <= start, 0 <= count, start + count <= numbers.size, 0 <= bit
+  require bit < count * width or start + count == numbers.size
+  claim packed_bit(numbers[start..start + count], width, bit)
+    == packed_bit(numbers, width, start * width + bit)
+
+  at = bit / width
+  prove at * width <= bit < at * width + width
+  prove at < count or start + count == numbers.size
+  prove (start + at) * width == start * width + at * width
+  bits_of_item(numbers[start..start + count], width, at)
+  bits_of_item(numbers, width, start + at)
+}
