@@ -1,11 +1,13 @@
 // Turns sections into numbered words, a few thousand bytes at a time.
 
+part proofs/reader
+
 import masks
-import cpu/filters
+import ./marks { are_section_ends, are_words, mark_ends_section, sections_in, words_end_no_section }
+import ./places { adds_places, append_places, rise_to }
 import ./runs { lead_in }
 import ./vocabulary { Vocabulary, section_end, unknown }
-import ./word_key { WordKeys, no_key }
-import ./words { each_word }
+import ./word_key { WordKey, WordKeys, no_key }
 
 // Small enough that every step finds the last one's work in the cache.
 const buffer_size = 4096
@@ -24,23 +26,49 @@ pub data Reading {
   size: Size = 0,
 }
 
+pub spec fn Reading.text(self) -> [u32] { @pages.flat_map(page => page) }
+
+// Whether the reading's section ends and vocabulary are right for that text.
+pub spec fn Reading.describes(self, text: [u32]) -> Bool {
+  are_section_ends(@section_ends, text) and every number in text { number < @vocabulary.size }
+}
+
+pub spec fn Reading.is_sound(self) -> Bool { @size == @text().size and @describes(@text()) }
+
+pub spec fn is_closed(text: [u32]) -> Bool { (text.last() else section_end) == section_end }
+
+// Whether it has one mark for each section of those acts, and no word after the last.
+pub spec fn Reading.is_of(self, acts: [[Text]]) -> Bool {
+  @is_sound() and @section_ends.size == sections_in(acts) and is_closed(@text())
+}
+
 type Reader {
   reading: Reading = Reading {},
   buffer: List<u8> = List.filled(lead_in, ' '),  // Text that waits to be numbered.
 
   // These have an entry for each run in the buffer.
-  starts: List<u16> = [],
-  ends: List<u16> = [],
+  starts: List<u32> = [],
+  ends: List<u32> = [],
   keys: WordKeys = WordKeys.new(),
   numbers: List<u32> = [],
-  missed: List<u16> = [],
+  missed: List<u32> = [],
 }
 
 // Takes the sections of each act.
 pub fn read_acts(acts: [[Text]]) -> Reading {
+  claim result.is_of(acts)
+
   var reader = Reader {}
-  for sections in acts {
+  for act, sections in acts {
+    invariant reader.is_sound()
+      and reader.is_closed()
+      and reader.section_count() == sections_in(acts[..act])
+
     for at, section in sections {
+      invariant reader.is_sound()
+        and reader.is_closed()
+        and reader.section_count() == sections_in(acts[..act]) + at
+
       if sections.get(at + 4) is some(ahead) {
         for offset in 0..min(ahead.size, 512) by 64 { ahead.bytes.prefetch(offset) }
       }
@@ -54,8 +82,13 @@ pub fn read_acts(acts: [[Text]]) -> Reading {
 }
 
 fn Reader.add_section(edit self, section: Str) {
+  proved require @is_sound()
+  claim @is_sound() and @is_closed() and @section_count() == (old self).section_count() + 1
+
   var rest = section
   while rest.size > buffer_size {
+    invariant @is_sound() and @section_count() == (old self).section_count()
+
     if rest.bytes[..buffer_size].find_last(' ') is some(space) {
       @add_bytes(rest[..space])
       rest = rest[space + 1..]
@@ -70,97 +103,185 @@ fn Reader.add_section(edit self, section: Str) {
   @buffer.extend([end_byte, ' '])
 }
 
-fn Reader.add_bytes(edit self, bytes: [u8]) {
-  if @buffer.size + bytes.size > buffer_size { @flush() }
-  @buffer.extend(bytes)
+fn Reader.add_bytes(edit self, text: Str) {
+  proved require @is_sound()
+  claim @is_sound() and @section_count() == (old self).section_count()
+
+  if @buffer.size + text.size > buffer_size { @flush() }
+  proof text_has_no_end_byte(text)
+  @buffer.extend(text)
   @buffer.push(' ')
 }
 
 fn Reader.add_unbuffered(edit self, text: Str) {
+  proved require @is_sound()
+  claim @is_sound() and @section_count() == (old self).section_count()
+
   @flush()
   var page = List<u32>()
-  each_word(text, word => page.push(@reading.vocabulary.add(word)))
+  @reading.add_words(text, edit page)
   @reading.add_page(page)
 }
 
 fn Reading.add_page(edit self, take page: List<u32>) {
+  proved require @size == @text().size, @describes(@text() + page)
+  claim @text() == (old self).text() + page and @is_sound()
+
   @size += page.size
   @pages.push(page)
 }
 
 fn Reader.flush(edit self) {
+  proved require @is_sound()
+  claim @is_sound()
+    and @buffer == [' ', ' ']
+    and @reading.section_ends.size == (old self).section_count()
+  claim if (old self).is_closed() { is_closed(@reading.text()) }
+
   size = @buffer.size
   @buffer.grow_by(margin, ' ')
   @starts.grow_to(size + margin, 0)
   @ends.grow_to(size + margin, 0)
   count = find_runs(@buffer, size, edit @starts, edit @ends)
+  proof runs_match_buffer(@starts[..count], old @buffer, @buffer)
 
   @numbers.grow_to(count + margin, unknown)
   @missed.grow_to(count + margin, 0)
 
-  // allow(slow-guard): its check is one vector pass over a few hundred numbers.
+  // allow(slow-guard): its checks are vector passes over a few hundred numbers.
   @keys.load(@buffer, @starts[..count], @ends[..count])
   @reading.vocabulary.guess_numbers(@keys, edit @numbers[..count])
   misses = find_missed(@numbers, count, edit @missed)
-  @reading.add_page(@finish_page(count, misses))
+  @add_runs(count, misses)
   @buffer.truncate(lead_in)
 }
 
 // Numbers the runs that were missed. Each may have any number of words.
-fn Reader.finish_page(edit self, count: Size, misses: Size) -> List<u32> {
+fn Reader.add_runs(edit self, count: Size, misses: Size) {
+  proved require @reading.is_sound(),
+    count <= @starts.size,
+    count <= @numbers.size,
+    misses <= @missed.size
+  proved require are_missed(@missed[..misses], @numbers[..count], count)
+  proved require every run in 0..count { @is_guessed(run) }
+  claim @reading.is_sound() and @buffer == old @buffer
+  claim @reading.follows(old @reading, @reading.text(), @buffer, (old @starts)[..count])
+
   var page = List<u32>(), copied: Size = 0
   page.reserve_exact(count + count / 32)
   for run in @missed[..misses] { @reading.vocabulary.prefetch(@keys.at(run)) }
-  for run in @missed[..misses] {
-    page.extend(@numbers[copied..run])
+  for at, run in @missed[..misses] {
+    invariant copied == (if at == 0 { 0 } else { @missed[at - 1] + 1 }) and copied <= count
+    invariant @reading.pages == old @reading.pages and @reading.size == old @reading.size
+    invariant @reading.vocabulary.size >= old @reading.vocabulary.size
+    invariant @reading.describes(@reading.text() + page)
+    invariant @reading.follows(old @reading, @reading.text() + page, @buffer, @starts[..copied])
+
+    proof guesses_are_words(old self, count, misses, at, copied, run)
+    @reading.copy_words(@numbers[copied..run], edit page)
+    prove @reading.follows(old @reading, @reading.text() + page, @buffer, @starts[..run])
     copied = Int(run) + 1
+    prove @starts[..copied] == @starts[..run] + [@starts[run]] and (old self).is_guessed(run)
     key = @keys.at(run)
     if key != no_key {
-      page.push(@reading.vocabulary.add_key(key))
+      @reading.add_key(key, edit page)
     } else if @buffer[@starts[run]] == end_byte {
-      page.push(section_end)
-      @reading.section_ends.push(@reading.size + page.size)
+      @reading.close_section(edit page)
     } else {
       text = @buffer[@starts[run]..@ends[run]].utf8() else panic("a run ended inside a character")
-      each_word(text, word => page.push(@reading.vocabulary.add(word)))
+      @reading.add_words(text, edit page)
     }
   }
 
-  page.extend(@numbers[copied..count])
-  page
+  proof guesses_are_words(old self, count, misses, misses, copied, count)
+  @reading.copy_words(@numbers[copied..count], edit page)
+  @reading.add_page(page)
+}
+
+// Each of these adds to `page`, which will be the reading's next.
+inline fn Reading.copy_words(self, numbers: [u32], edit page: List<u32>) {
+  proved require @describes(@text() + page), are_words(numbers, @vocabulary.size)
+  claim page == old page + numbers and @describes(@text() + page)
+
+  page.extend(numbers)
+  proof words_end_no_section(@section_ends, @text() + old page, @text() + page, @vocabulary.size)
+}
+
+inline fn Reading.add_key(edit self, key: WordKey, edit page: List<u32>) {
+  proved require @describes(@text() + page), key != no_key
+  claim @describes(@text() + page) and @has_more_words_than(old self)
+
+  page.push(@vocabulary.add_key(key))
+  proof words_end_no_section(@section_ends, @text() + old page, @text() + page, @vocabulary.size)
+}
+
+fn Reading.add_words(edit self, text: Str, edit page: List<u32>) {
+  proved require @describes(@text() + page)
+  claim @describes(@text() + page) and @has_more_words_than(old self)
+
+  @vocabulary.add_each(text, edit page)
+  proof words_end_no_section(@section_ends, @text() + old page, @text() + page, @vocabulary.size)
+}
+
+inline fn Reading.close_section(edit self, edit page: List<u32>) {
+  proved require @describes(@text() + page), @size == @text().size
+  claim page == old page + [section_end] and @describes(@text() + page)
+  claim @section_ends.size == old @section_ends.size + 1
+
+  page.push(section_end)
+  end: Size = @size + page.size
+  proof mark_ends_section(@section_ends, @text() + old page, end)
+  @section_ends.push(end)
 }
 
 // Writes where each run in the first `size` bytes starts and ends, and returns how many there are.
-simd fn find_runs(bytes: [u8], size: Size, edit starts: [u16], edit ends: [u16]) -> Size {
+simd fn find_runs(bytes: [u8], size: Size, edit starts: [u32], edit ends: [u32]) -> Size {
+  claim result <= starts.size and are_starts(starts[..result], bytes, size)
+
   var start_count = 0, end_count = 0
+  spec var done = lead_in
   for at in 0..size by runs.decided_bytes {
+    invariant done == at + lead_in
+    invariant 0 <= start_count <= starts.size and rise_to(starts[..start_count], done)
+    invariant 0 <= end_count <= ends.size and rise_to(ends[..end_count], done)
+    invariant are_starts(starts[..start_count], bytes, done)
+
     (start_bits, end_bits) = runs.edges(bytes[at..at + 64])
-    start_count = append_places(start_bits, u16(at), edit starts, start_count)
-    end_count = append_places(end_bits, u16(at), edit ends, end_count)
+    first = u32(at + lead_in)
+    spec (earlier_starts, earlier_ends) = (starts[..start_count], ends[..end_count])
+    start_count = append_places(start_bits >> lead_in, first, edit starts, start_count)
+    end_count = append_places(end_bits >> lead_in, first, edit ends, end_count)
+    proof window_adds_places(earlier_ends, ends[..end_count], end_bits, at)
+    proof window_adds_starts(earlier_starts, starts[..start_count], start_bits, bytes, at)
+    spec done += runs.decided_bytes
   }
 
   start_count
 }
 
-// Writes the places of a mask's set bits from `places[count]` on, and returns the new count.
-inline fn append_places(mask: u64, first: u16, edit places: [u16], count: Int) -> Int {
-  require first <= 2 * buffer_size
-
-  var low = [u16(0); 32], high = [u16(0); 32]
-  for k in 0..32 { low[k] = first + u16(k) }
-  for k in 0..32 { high[k] = first + 32 + u16(k) }
-  middle = filters.append_selected_u16(low, mask & 0xffff_ffff, edit places, count)
-  filters.append_selected_u16(high, mask >> 32, edit places, middle)
-}
-
 // Lists the runs whose numbers are still unknown, and returns how many those are.
-simd fn find_missed(numbers: [u32], count: Size, edit missed: [u16]) -> Size {
+simd fn find_missed(numbers: [u32], count: Size, edit missed: [u32]) -> Size {
+  require count <= numbers.size
+  claim result <= missed.size and are_missed(missed[..result], numbers[..count], count)
+
   var misses = 0
+  spec var done = 0
   for at in 0..count by 64 {
+    invariant done == at
+    invariant 0 <= misses <= missed.size
+      and are_missed(missed[..misses], numbers[..count], min(done, count))
+
     window = numbers[at..at + 64]
     in_use = u64.max_value() >> max(at + 64 - count, 0)
     unknowns = masks.bitmask_x64(k => window[k] == unknown)
-    misses = append_places(unknowns & in_use, u16(at), edit missed, misses)
+    prove every k in 0..64 { has_bit(in_use, k) == (at + k < count) }
+    prove every k in 0..64 {
+      has_bit(unknowns & in_use, k) == (at + k < count and window[k] == unknown)
+    }
+
+    misses = append_places(unknowns & in_use, u32(at), edit missed, misses)
+    prove every run in missed[..misses] { missed[..misses].has(run) and run < count }
+    spec done += 64
   }
 
   misses

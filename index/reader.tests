@@ -1,5 +1,6 @@
 import random
 import ./typing { any_text }
+import ./words { each_word }
 
 fn expect_plain_numbers(sections: [Text]) {
   var numbers = Map<Text, u32>(), expected = List<u32>(), ends = List<Size>()

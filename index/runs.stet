@@ -12,17 +12,43 @@ pub const decided_bytes = 61
 // Returns a bit for each decided byte that starts a run, and for each that comes just after one.
 pub inline fn edges(window: [u8]) -> (u64, u64) {
   require window.size == 64
+  claim are_start_bits(result.0, window) and is_decided(result.1)
 
   in_word = word_bytes(window)
   signs = masks.bitmask_x64(k => window[k] -% '$' <= '&' - '$')
   starts = (in_word & ~(in_word <<% 1)) | signs
   ends = ((in_word <<% 1) & ~in_word) | (signs <<% 1)
   decided = ((u64(1) << decided_bytes) - 1) << lead_in
+  prove every k in lead_in..lead_in + decided_bytes {
+    has_bit(starts & decided, k)
+      == ((has_bit(in_word, k) and not has_bit(in_word, k - 1)) or has_bit(signs, k))
+  }
+
   (starts & decided, ends & decided)
+}
+
+pub spec fn is_decided(mask: u64) -> Bool {
+  every k in 0..64 {
+    lead_in <= k < lead_in + decided_bytes or not has_bit(mask, k)
+  }
+}
+
+// No run starts at a space, and one does at each byte beyond ASCII that follows a space.
+pub spec fn are_start_bits(mask: u64, window: [u8]) -> Bool {
+  window.size == 64 and is_decided(mask) and every k in lead_in..lead_in + decided_bytes {
+    if has_bit(mask, k) {
+      window[k] != ' '
+    } else {
+      not (window[k] >= 0x80 and window[k - 1] == ' ')
+    }
+  }
 }
 
 inline fn word_bytes(window: [u8]) -> u64 {
   require window.size == 64
+  claim every k in 0..64 {
+    if has_bit(result, k) { window[k] != ' ' } else { window[k] < 0x80 }
+  }
 
   beyond_ascii = masks.bitmask_x64(k => window[k] >= 0x80)
   letters = masks.bitmask_x64(k => (window[k] | 0x20) -% 'a' < 26) | beyond_ascii

@@ -111,6 +111,20 @@ pub fn Vocabulary.add(edit self, word: Str) -> u32 {
   number
 }
 
+// Appends the number of each of a text's words.
+pub fn Vocabulary.add_each(edit self, text: Str, edit numbers: List<u32>) {
+  claim @size >= old @size and (old numbers).is_prefix_of(numbers)
+  claim every at in old numbers.size..numbers.size { section_end < numbers[at] < @size }
+
+  spec (before, size_before) = (numbers, @size)
+  words.each_word(text, word => {
+    invariant @size >= size_before and before.is_prefix_of(numbers)
+    invariant every at in before.size..numbers.size { section_end < numbers[at] < @size }
+
+    numbers.push(@add(word))
+  })
+}
+
 pub fn Vocabulary.add_key(edit self, key: WordKey) -> u32 {
   proved require key != no_key
   claim @stands_for(result, key) and (old @keys).is_prefix_of(@keys)

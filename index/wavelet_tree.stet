@@ -9,13 +9,13 @@
 part proofs/wavelet_tree, proofs/sweep, proofs/most_frequent
 
 import masks
-import cpu/filters
 import cpu/simd512
 import ./answers {
   are_matches, are_shared, is_listed, is_lowest, is_lowest_first, is_ranking, is_tally, occurs,
   pairs_are_lowest_first,
 }
 import ./bit_row { BitRow, low_bits, one_more_bit, ones_in, set_bits }
+import ./places { append_selected, has_selected }
 import ./span { Span }
 import ./tally { Leaders, Tally, are_different, rank_of, sort_ranks }
 import ./twig_rows { Counts, TwigRows, twig_height, twig_size }
@@ -168,15 +168,6 @@ inline fn append_half(
   end = append_selected(row, chosen, edit out, at)
   proof selecting_filters(out, at, row, chosen, bit, is_upper, 16)
   end
-}
-
-inline fn append_selected(row: [u32; 16], mask: u64, edit out: [u32], at: Int) -> Int {
-  proved require 0 <= at <= out.size, mask <= 0xffff
-  claim result == at + low_bits(mask, 16).count_ones()
-  claim has_selected(out, at, row, mask)
-  claim every other in 0..out.size { at <= other < at + 16 or out[other] == (old out)[other] }
-
-  filters.append_selected_u32(row, mask, edit out, at)
 }
 
 // Returns the `limit` values that occur most in `span`, commonest first, and lowest first in a tie.

@@ -22,6 +22,8 @@ pub fn WordKey.of_word(word: Str) -> WordKey {
 
 // Takes the sixteen bytes that a run starts with (./runs), however short it is.
 pub inline fn WordKey.of_run(first_eight: u64, second_eight: u64, length: Int) -> WordKey {
+  claim if length > 0 and u8.wrap(first_eight) >= 0x80 { result == no_key }
+
   first = first_eight & low_bytes(length)
   second = second_eight & low_bytes(length - 8)
   fits = ((first | second) & (0x80 * each_byte) == 0) & (length <= max_length)
@@ -62,9 +64,17 @@ pub fn WordKeys.at(self, run: Size) -> WordKey {
   WordKey { low: @lows[run], high: u32(@highs[run]) }
 }
 
+pub spec fn WordKeys.has_no_key(self, run: Int) -> Bool {
+  @lows.get(run) == no_key.low and @highs.get(run) == u64(no_key.high)
+}
+
 // Makes a key for each run of `bytes`. It reads `max_length` bytes from each one's start.
-pub fn WordKeys.load(edit self, bytes: [u8], starts: [u16], ends: [u16]) {
+pub fn WordKeys.load(edit self, bytes: [u8], starts: [u32], ends: [u32]) {
   require starts.size == ends.size, Int(starts.max() else 0) + max_length <= bytes.size
+  require are_all_filled(starts, ends)
+  claim every run, start in starts {
+    if (bytes.get(start) else 0) >= 0x80 { @has_no_key(run) }
+  }
 
   count = starts.size
   @lows.grow_to(count, 0)
@@ -73,25 +83,54 @@ pub fn WordKeys.load(edit self, bytes: [u8], starts: [u16], ends: [u16]) {
   pack_runs(bytes, starts, ends, edit @lows[..count], edit @highs[..count], edit @hashes[..count])
 }
 
+// Whether every run has at least one byte.
+simd fn are_all_filled(starts: [u32], ends: [u32]) -> Bool {
+  require starts.size == ends.size
+  claim result == every run, start in starts { start < ends[run] }
+
+  var all = true
+  for run, start in starts {
+    invariant all == every earlier in 0..run { starts[earlier] < ends[earlier] }
+
+    all &= start < ends[run]
+  }
+
+  all
+}
+
 simd fn pack_runs(
   bytes: [u8],
-  starts: [u16],
-  ends: [u16],
+  starts: [u32],
+  ends: [u32],
   edit lows: [u64],
   edit highs: [u64],
   edit hashes: [u32],
 ) {
   require starts.size == ends.size, starts.size == lows.size
   require starts.size == highs.size, starts.size == hashes.size
+  claim every run, start in starts {
+    if start < ends[run] and (bytes.get(start) else 0) >= 0x80 {
+      lows[run] == no_key.low and highs[run] == no_key.high
+    }
+  }
 
   simd512.enable()
   for run, start in starts {
+    invariant every done in 0..run { bytes.get(starts[done]) == u8.wrap(lows[done]) }
+
     sixteen = bytes[start..Int(start) + max_length]
     lows[run] = sixteen.load_le64(0)
     highs[run] = sixteen.load_le64(8)
   }
 
   for run in 0..starts.size {
+    invariant every later in run..starts.size { bytes.get(starts[later]) == u8.wrap(lows[later]) }
+    invariant every done in 0..run {
+      if starts[done] < ends[done] and (bytes.get(starts[done]) else 0) >= 0x80 {
+        lows[done] == no_key.low and highs[done] == no_key.high
+      }
+    }
+
     key = WordKey.of_run(lows[run], highs[run], Int(ends[run]) - Int(starts[run]))
     lows[run] = key.low
     highs[run] = key.high

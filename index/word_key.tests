@@ -29,6 +29,6 @@ fn key_of_run(text: Str, start: Int, end: Int) -> WordKey {
   require 0 <= start < end <= text.size, start + max_length <= text.size
 
   var keys = WordKeys.new()
-  keys.load(text, [u16(start)], [u16(end)])
+  keys.load(text, [u32(start)], [u32(end)])
   keys.at(0)
 }

@@ -241,13 +241,6 @@ proof fn twig_counts_values(
   }
 }
 
-// Whether `out` has the lanes that the mask selects, from `at` on.
-spec fn has_selected(out: [u32], at: Int, row: [u32; 16], mask: u64) -> Bool {
-  every k in 0..16 {
-    if has_bit(mask, k) { out.get(at + low_bits(mask, k).count_ones()) == row[k] }
-  }
-}
-
 proof fn selecting_filters(
   out: [u32],
   at: Int,
