@@ -77,3 +77,14 @@ pub proof fn mark_ends_section(ends: [Size], text: [u32], end: Size) {
 
   unfold are_section_ends(ends + [end], text + [section_end])
 }
+
+pub proof fn last_section_ends_text(ends: [Size], text: [u32]) {
+  require are_section_ends(ends, text), (text.last() else section_end) == section_end
+  claim (ends.last() else 0) == text.size
+  claim every at, end in ends { closes_sections(text, end, at + 1) }
+
+  unfold are_section_ends(ends, text)
+  last = ends.last() else 0
+  prove text == text[..last] + text[last..] and marks_in(text[last..]) == 0
+  count_of_positive(text[last..], section_end)
+}

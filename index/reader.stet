@@ -42,6 +42,29 @@ pub spec fn Reading.is_of(self, acts: [[Text]]) -> Bool {
   @is_sound() and @section_ends.size == sections_in(acts) and is_closed(@text())
 }
 
+// Takes the acts that were read, and returns where each ends.
+pub fn Reading.act_ends(self, acts: [[Text]]) -> List<Size> {
+  proved require @is_of(acts)
+  claim marks.are_act_ends(result, @text(), acts)
+
+  proof marks.last_section_ends_text(@section_ends, @text())
+  var ends = List<Size>(), sections_read = 0
+  for at, sections in acts {
+    invariant sections_read == sections_in(acts[..at])
+      and 0 <= sections_read <= @section_ends.size
+      and ends.size == at
+    invariant (ends.last() else 0) == (@section_ends[..sections_read].last() else 0)
+    invariant every act, end in ends {
+      marks.closes_sections(@text(), end, sections_in(acts[..act + 1]))
+    }
+
+    sections_read += sections.size
+    ends.push(@section_ends[..sections_read].last() else 0)
+  }
+
+  ends
+}
+
 type Reader {
   reading: Reading = Reading {},
   buffer: List<u8> = List.filled(lead_in, ' '),  // Text that waits to be numbered.

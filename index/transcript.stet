@@ -3,9 +3,13 @@
 part proofs/transcript
 
 import parallel
+import ./marks {
+  are_act_ends, closed_sections_add_up, closed_sections_stay, closes_sections, marks_in,
+  sections_in,
+}
 import ./packed_list { PackedList, item, width_for }
 import ./reader { Reading }
-import ./vocabulary { Vocabulary }
+import ./vocabulary { Vocabulary, section_end }
 
 // Enough batches to keep the cores busy. Each one's vocabulary has to be merged, so more cost time.
 const batch_count = 4
@@ -25,20 +29,35 @@ pub type Transcript {
 
 // Takes the sections of each act. Batches of acts are read side by side, and then joined.
 pub fn Transcript.new(acts: [[Text]]) -> Transcript {
+  claim are_act_ends(result.act_ends, result.text, acts)
+
   batches = acts.chunks(acts.size / batch_count + 1).list()
   readings = parallel.map(batches, batch => reader.read_acts(batch))
+  spec all = readings
+  prove every at, reading in all { reading.is_of(batches[at]) }
   var whole = Transcript {}
-  for at, reading in take readings { whole.append(batches[at], reading) }
+  for at, reading in take readings {
+    spec earlier = batches[..at].flat_map(batch => batch)
+
+    invariant are_act_ends(whole.act_ends, whole.text, earlier)
+
+    spec (ends, text) = (whole.act_ends, whole.text)
+    whole.append(batches[at], reading)
+    proof act_ends_join(ends, text, earlier, whole.act_ends, whole.text, batches[at])
+  }
+
+  prove batches.flat_map(batch => batch) == acts
   whole
 }
 
 fn Transcript.append(edit self, acts: [[Text]], take reading: Reading) {
-  var sections_read = 0
-  for sections in acts {
-    sections_read += sections.size
-    @act_ends.push(@size + (reading.section_ends[..sections_read].last() else 0))
-  }
+  proved require reading.is_of(acts)
+  claim adds_acts(old @act_ends, old @text, @act_ends, @text, acts)
 
+  spec (read_text, pages) = (reading.text(), reading.pages)
+  ends = reading.act_ends(acts)
+  start = @size
+  @act_ends.append(ends.map(end => Size(start + end)))
   if @renumbered.is_empty() {
     @vocabulary = take reading.vocabulary
     @renumbered.push(List.filled_by(@vocabulary.size, number => u32(number)))
@@ -47,15 +66,28 @@ fn Transcript.append(edit self, acts: [[Text]], take reading: Reading) {
   }
 
   batch = @renumbered.size - 1
-  for numbers in take reading.pages { @add_page(batch, numbers) }
+  spec table = @renumbered[batch]
+  prove every number in read_text {
+    (item(table, number) == section_end) == (number == section_end)
+  }
+
+  for at, numbers in take reading.pages {
+    invariant @text == old @text + renumbered_by(table, pages[..at].flat_map(page => page))
+
+    @add_page(batch, numbers)
+  }
+
+  prove @text[start..] == renumbered_by(table, read_text)
+  proof renumbering_keeps_ends(ends, read_text, @text[start..], acts)
 }
 
 fn Transcript.add_page(edit self, batch: Size, take numbers: List<u32>) {
   require batch < @renumbered.size
+  claim @text == old @text + renumbered_by(@renumbered[batch], numbers)
 
   start = @size
   @size += numbers.size
-  @text = proof_only(@text + numbers.map(number => item(@renumbered[batch], number)))
+  @text = proof_only(@text + renumbered_by(@renumbered[batch], numbers))
   @pages.push(Page { start, batch, numbers })
 }
 

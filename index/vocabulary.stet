@@ -166,6 +166,8 @@ fn Vocabulary.grow(edit self) {
 
 // Adds the words of `other`, and returns a table from their numbers there to their numbers here.
 pub fn Vocabulary.add_all(edit self, other: Vocabulary) -> List<u32> {
+  claim result.size == other.size
+
   // The mark stays the mark, and no word becomes one.
   claim every number, new in result { (new == section_end) == (number == section_end) }
 

@@ -17,3 +17,80 @@ spec fn Page.is_part_of(self, text: [u32], renumbered: [List<u32>]) -> Bool {
       text[at] == item(renumbered[@batch], @numbers[at - @start])
     }
 }
+
+spec fn renumbered_by(table: [u32], numbers: [u32]) -> [u32] {
+  numbers.map(number => item(table, number))
+}
+
+// Whether the later ends and text are the earlier ones, and then those of the acts.
+spec fn adds_acts(
+  ends: [Size],
+  text: [u32],
+  later_ends: [Size],
+  later_text: [u32],
+  acts: [[Text]],
+) -> Bool {
+  ends.is_prefix_of(later_ends)
+    and text.is_prefix_of(later_text)
+    and later_ends.size == ends.size + acts.size
+    and (if acts.size == 0 { text.size } else { later_ends[later_ends.size - 1] })
+      == later_text.size
+    and every at in ends.size..later_ends.size {
+      closes_sections(
+        later_text[text.size..],
+        later_ends[at] - text.size,
+        sections_in(acts[..at - ends.size + 1]),
+      )
+    }
+}
+
+proof fn act_ends_join(
+  ends: [Size],
+  text: [u32],
+  earlier: [[Text]],
+  later_ends: [Size],
+  later_text: [u32],
+  acts: [[Text]],
+) {
+  require are_act_ends(ends, text, earlier), adds_acts(ends, text, later_ends, later_text, acts)
+  claim are_act_ends(later_ends, later_text, earlier + acts)
+
+  more = later_text[text.size..]
+  prove later_text == text + more and closes_sections(text, text.size, sections_in(earlier))
+  prove every at, end in later_ends {
+    closes_sections(later_text, end, sections_in((earlier + acts)[..at + 1]))
+  } by {
+    if at < ends.size {
+      prove (earlier + acts)[..at + 1] == earlier[..at + 1]
+      closed_sections_stay(text, more, end, sections_in(earlier[..at + 1]))
+    } else {
+      prove (earlier + acts)[..at + 1] == earlier + acts[..at - ends.size + 1]
+      closed_sections_add_up(
+        text,
+        sections_in(earlier),
+        more,
+        end - text.size,
+        sections_in(acts[..at - ends.size + 1]),
+      )
+    }
+  }
+}
+
+proof fn same_marks(text: [u32], other: [u32], end: Int) {
+  require 0 <= end <= text.size, other.size == text.size
+  require every at, number in text { (number == section_end) == (other[at] == section_end) }
+  decreases end
+  claim marks_in(text[..end]) == marks_in(other[..end])
+
+  if end > 0 { same_marks(text, other, end - 1) }
+}
+
+proof fn renumbering_keeps_ends(ends: [Size], text: [u32], other: [u32], acts: [[Text]]) {
+  require are_act_ends(ends, text, acts), other.size == text.size
+  require every at, number in text { (number == section_end) == (other[at] == section_end) }
+  claim are_act_ends(ends, other, acts)
+
+  prove every end in ends { marks_in(text[..end]) == marks_in(other[..end]) } by {
+    same_marks(text, other, end)
+  }
+}
