@@ -3,7 +3,15 @@
 // At most half of the slots are used, so every search meets an empty one.
 pub type FixedTable<Entry: Plain + Copy> { slots: List<Entry?> }
 
+pub spec fn FixedTable.entries(self) -> [Entry?] { @slots }
+
 pub fn FixedTable.new(entries: [Entry], hash_of: fn(Entry) -> u64) -> FixedTable<Entry> {
+  claim every slot in result.entries() {
+    if slot is some(kept) {
+      any entry in entries { identical(entry, kept) }
+    }
+  }
+
   var made = FixedTable { slots: List<Entry?>.filled(2 * entries.size + 1, none) }
   for entry in entries {
     at = made.slot_for(hash_of(entry), _ => false)
@@ -28,5 +36,8 @@ inline fn FixedTable.slot_for(self, hash: u64, is_wanted: fn(Entry) -> Bool) -> 
 }
 
 pub inline fn FixedTable.find(self, hash: u64, is_wanted: fn(Entry) -> Bool) -> Entry? {
+  claim any slot in @entries() { identical(slot, result) }
+  claim if result is some(entry) { is_wanted(entry) }
+
   @slots[@slot_for(hash, is_wanted)]
 }
