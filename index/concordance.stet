@@ -34,7 +34,7 @@ pub type Concordance {
   word_bounds: List<u32>,    // Where each word's occurrences start in `positions`.
   coarse_guides: List<u64>,  // A guide is the window of text after a position's own word.
   fine_guides: List<u64>,
-  positions: PackedList,
+  pub readonly positions: PackedList,
   bookmarks: FixedTable<Bookmark>,
 }
 
@@ -50,6 +50,8 @@ pub fn Concordance.new(
   take word_bounds: List<u32>,
   sorted: [u32],
 ) -> Concordance {
+  claim result.positions.numbers == sorted
+
   fine_guides = List.filled_by(sorted.size.ceil_div(1 << fine_bits), at => {
     if sorted.get((at + guides_ahead) << fine_bits) is some(ahead) { text.prefetch(ahead + 1) }
     text.window(sorted[at << fine_bits] + 1)
@@ -75,9 +77,15 @@ pub fn Concordance.set_bookmarks(edit self, text: PackedList, phrases: [Common])
 
 // Returns the positions in a span of the order that are in the `wanted` part of the text.
 pub simd fn Concordance.positions_in(self, span: Span, wanted: Span) -> List<u32> {
+  require span.end <= @positions.size
+  claim result == @positions.numbers[span.start..span.end].filter(it => wanted.has(it))
+
   @positions.prefetch_all(span)
   var found = List<u32>.filled(span.length(), 0), kept: Size = 0
   for at in span.start..span.end {
+    invariant kept <= at - span.start
+    invariant found[..kept] == @positions.numbers[span.start..at].filter(it => wanted.has(it))
+
     position = @positions.get(at)
     found[kept] = position
     kept += Int(wanted.has(position))

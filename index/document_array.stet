@@ -12,17 +12,60 @@ type Page { act: u32, first_end: u16, second_end: u16 }
 
 // The positions come in no useful order, so a table with an entry for each would miss the cache
 // every time. This has one for each page, and an average act has four to eight pages.
-pub type ActFinder { ends: List<u32>, page_bits: PageBits, pages: List<Page> }
+pub type ActFinder { pub readonly ends: List<u32>, page_bits: PageBits, pages: List<Page> }
+  claim never_fall(@ends)
+  claim every number, page in @pages { page.is_right(@ends, number << @page_bits, 1 << @page_bits) }
+
+// The act that a position is in, which is the first that ends after it.
+pub spec fn act_at(ends: [u32], position: Int) -> Int {
+  opaque
+
+  claim 0 <= result <= ends.size
+  claim if never_fall(ends) {
+    every act, end in ends { (act < result) == (end <= position) }
+  }
+
+  ends.find_where(end => end > position) else ends.size
+}
+
+pub spec fn never_fall(ends: [u32]) -> Bool {
+  every later in 0..ends.size {
+    every earlier in 0..later { ends[earlier] <= ends[later] }
+  }
+}
+
+pub spec fn are_acts_of(acts: [u32], ends: [u32], positions: [u32]) -> Bool {
+  acts.size == positions.size and every at, act in acts { act == act_at(ends, positions[at]) }
+}
+
+spec fn Page.is_right(self, ends: [u32], start: Int, size: Int) -> Bool {
+  @act < ends.size
+    and (ends.get(@act - 1) else 0) <= start < ends[@act]
+    and @first_end == min(ends[@act] - start, size)
+    and @second_end == min((ends.get(@act + 1) else ends[@act]) - start, size)
+}
 
 // `act_ends` has the position at which each act ends, in order.
 pub fn ActFinder.new(act_ends: [Size]) -> ActFinder {
+  require act_ends.is_sorted()
+  claim result.ends.size == act_ends.size and every act, end in act_ends { result.ends[act] == end }
+
+  ends = act_ends.map(end => u32(end))
+  prove never_fall(ends)
   average = (act_ends.last() else 0) / max(act_ends.size, 1)
   page_bits = (average.bit_width() - 3).clamp(0, most_page_bits)
   page_size = Int(1) << page_bits
   var pages = List<Page>()
   for act, end in act_ends {
+    invariant pages.size << page_bits >= (ends.get(act - 1) else 0)
+    invariant every number, page in pages { page.is_right(ends, number << page_bits, page_size) }
+
     next_end = act_ends.get(act + 1) else end
-    for start in pages.size * page_size..end by page_size {
+    while pages.size << page_bits < end {
+      invariant pages.size << page_bits >= (ends.get(act - 1) else 0)
+      invariant every number, page in pages { page.is_right(ends, number << page_bits, page_size) }
+
+      start = pages.size << page_bits
       first_end = u16(min(end - start, page_size))
       pages.push(Page {
         act: u32(act),
@@ -32,32 +75,46 @@ pub fn ActFinder.new(act_ends: [Size]) -> ActFinder {
     }
   }
 
-  ActFinder { ends: act_ends.map(end => u32(end)), page_bits, pages }
+  ActFinder { ends, page_bits, pages }
 }
 
 pub fn ActFinder.act_count(self) -> Size { @ends.size }
 
 // Returns the part of the text that a range of acts takes up.
 pub fn ActFinder.positions_of(self, acts: Span) -> Span {
+  claim every position: u32 {
+    result.has(position) == (acts.start <= act_at(@ends, position) < acts.end)
+  }
+
   Span { start: @ends[..acts.start].last() else 0, end: @ends[..acts.end].last() else 0 }
 }
 
 // Replaces each position with its act. Every position is in some act.
 pub simd fn ActFinder.turn_into_acts(self, edit positions: [u32]) {
-  offset_mask = (u32(1) << @page_bits) - 1
-  for edit position in positions {
-    page = @pages[position >> @page_bits]
-    offset = position & offset_mask
-    position = if offset < page.second_end {
-      page.act + u32(offset >= page.first_end)
-    } else {
-      @search(position)
-    }
+  claim are_acts_of(positions, @ends, old positions)
+
+  for edit position in positions { position = @act(position) }
+}
+
+inline fn ActFinder.act(self, position: u32) -> u32 {
+  claim result == act_at(@ends, position)
+
+  page = @pages[position >> @page_bits]
+  offset = position & ((u32(1) << @page_bits) - 1)
+  prove position == (Int(position >> @page_bits) << @page_bits) + offset
+    and offset < 1 << @page_bits
+  if offset < page.second_end {
+    page.act + u32(offset >= page.first_end)
+  } else {
+    @search(position)
   }
 }
 
 fn ActFinder.search(self, position: u32) -> u32 {
+  claim result == act_at(@ends, position)
+
   number = position >> @page_bits
+  prove Int(number) << @page_bits <= position < (number + 1) << @page_bits
   first = @pages[number].act
   last = @pages.get(number + 1)?.act else u32(@ends.size)
   first + u32(@ends[first..last].partition_point(end => end <= position))

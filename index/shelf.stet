@@ -21,6 +21,7 @@ pub type Shelf {
   first_words: List<u32>,
   volumes: List<Volume>,
 }
+  claim every it in @volumes { it.act_ends == @finder.ends }
 
 // Sizes that change the speed, and never an answer. Tests make them small.
 pub data Tuning { least_volume: Size = 1 << 15 }
@@ -37,7 +38,12 @@ pub fn Shelf.new(
   finder = ActFinder.new(act_ends)
   var piles = pile.deal(text, word_count, tuning.least_volume)
   var built = List<Volume?>.filled(piles.size, none)
-  parallel.each_index(piles.size, at => { built[at] = sort_by_keys(text, finder, edit piles[at]) })
+  parallel.each_index(piles.size, at => {
+    invariant every it in built { it is none or it?.act_ends == finder.ends }
+
+    built[at] = sort_by_keys(text, finder, edit piles[at])
+  })
+
   if built.any(it => it is none) { sort_the_rest(text, finder, piles, edit built) }
 
   var volumes = List<Volume>()
@@ -47,6 +53,8 @@ pub fn Shelf.new(
 
 // Returns none if the text repeats itself so much that sorting all its suffixes would be quicker.
 fn sort_by_keys(text: PackedList, finder: ActFinder, edit cards: Pile) -> Volume? {
+  claim result is none or result?.act_ends == finder.ends
+
   var (positions, bounds) = cards.take_positions()
   is_mostly_one_word = cards.words.length() == 1 and positions.size > text.size / 2
   if is_mostly_one_word { return none }
@@ -57,6 +65,9 @@ fn sort_by_keys(text: PackedList, finder: ActFinder, edit cards: Pile) -> Volume
 
 // This takes linear time whatever the text, but most of it is on one core.
 fn sort_the_rest(text: PackedList, finder: ActFinder, piles: [Pile], edit built: [Volume?]) {
+  proved require every it in built { it is none or it?.act_ends == finder.ends }
+  claim every it in built { it is none or it?.act_ends == finder.ends }
+
   words = text.list()
   order = suffix_array.sort_suffixes(words)
   all_bounds = suffix_array.bucket_bounds(words)
@@ -74,6 +85,6 @@ pub fn Shelf.find(self, take phrase: List<u32>) -> Uses? {
   require not phrase.is_empty()
 
   found = @volumes[@first_words.partition_point(word => word <= phrase[0]) - 1]
-  span = found.find(@text, phrase)
-  if span.is_empty() { none } else { Uses { volume: found, finder: @finder, span } }
+  uses = found.find(@text, @finder, phrase)
+  if uses.span.is_empty() { none } else { uses }
 }

@@ -1,8 +1,12 @@
 // The part of the index that covers the phrases which begin with some range of words.
 
-import ./answers { is_lowest_first }
+part proofs/volume
+
+import ./answers {
+  are_all_tallies, are_matches, are_shared, is_lowest, is_lowest_first, is_ranking,
+}
 import ./concordance { Concordance, common_uses }
-import ./document_array { ActFinder }
+import ./document_array { ActFinder, act_at, are_acts_of }
 import ./packed_list { PackedList }
 import ./shortlists { Shortlists }
 import ./span { Span }
@@ -15,7 +19,15 @@ const few_uses = 512
 // Longer phrases get no shortlists, since one word over and over would make too many.
 const longest_common = 8
 
-pub type Volume { concordance: Concordance, shortlists: Shortlists, tree: WaveletTree }
+pub type Volume {
+  concordance: Concordance,
+  shortlists: Shortlists,
+  tree: WaveletTree,
+  pub readonly act_ends: ProofOnly<List<u32>>,
+}
+  // The three ways of answering all have the same act for each position.
+  claim are_acts_of(@tree.values, @act_ends, @concordance.positions.numbers)
+  claim @shortlists.users == @tree.values
 
 // Takes the sorted positions of the words from `first_word` on, and where each word's start.
 pub fn Volume.new(
@@ -25,6 +37,8 @@ pub fn Volume.new(
   take word_bounds: List<u32>,
   take positions: List<u32>,
 ) -> Volume {
+  claim result.act_ends == finder.ends
+
   var sorted = Concordance.new(text, first_word, word_bounds, positions)
   finder.turn_into_acts(edit positions)
   common = sorted.common_phrases(text, common_uses, longest_common)
@@ -34,17 +48,28 @@ pub fn Volume.new(
     concordance: sorted,
     shortlists: lists,
     tree: WaveletTree.new(positions, finder.act_count()),
+    act_ends: proof_only(finder.ends),
   }
 }
 
-pub fn Volume.find(self, text: PackedList, phrase: [u32]) -> Span {
-  @concordance.find(text, phrase)
+pub fn Volume.find(self, text: PackedList, finder: ActFinder, phrase: [u32]) -> Uses {
+  from self, finder
+  proved require finder.ends == @act_ends
+
+  Uses { volume: self, finder, span: @concordance.find(text, phrase) }
 }
 
 // The occurrences of one phrase. Each question about them considers only the acts in `wanted`.
-pub data Uses { volume: read Volume, finder: read ActFinder, span: Span }
+pub type Uses { volume: read Volume, finder: read ActFinder, pub readonly span: Span }
+  where span.end <= volume.tree.size
+  claim @finder.ends == @volume.act_ends
+
+// The act of each use.
+pub spec fn Uses.users(self) -> [u32] { @volume.tree.values[@span.start..@span.end] }
 
 pub fn Uses.top_acts(self, wanted: Span, limit: Size) -> List<Tally> {
+  claim is_ranking(@users(), wanted, limit, result)
+
   if @span.length() > common_uses
       and @volume.shortlists.top_acts(@span, wanted, limit) is some(best) {
     return best
@@ -55,12 +80,16 @@ pub fn Uses.top_acts(self, wanted: Span, limit: Size) -> List<Tally> {
 }
 
 pub fn Uses.earliest(self, wanted: Span) -> Tally? {
+  claim is_lowest(@users(), wanted, result)
+
   if @span.length() <= few_uses { return tally.lowest_of(@acts(wanted)) }
   @volume.shortlists.earliest(@span, wanted) else @volume.tree.lowest(@span, wanted)
 }
 
 // Returns each act that has both phrases, with its count of this one and then of the other.
 pub fn Uses.shared_with(self, other: Uses, wanted: Span) -> List<(Tally, u32)> {
+  claim are_shared(@users(), other.users(), wanted, result)
+
   if min(@span.length(), other.span.length()) > few_uses {
     return @volume.tree.in_both(@span, other.volume.tree, other.span, wanted)
   }
@@ -72,23 +101,50 @@ pub fn Uses.shared_with(self, other: Uses, wanted: Span) -> List<(Tally, u32)> {
 // Takes another phrase's tallies, oldest first, and returns those whose acts have this phrase too.
 fn Uses.among(self, tallies: [Tally]) -> List<(Tally, u32)> {
   proved require is_lowest_first(tallies)
+  claim are_matches(tallies, @users(), result)
 
   if tallies.is_empty() { return [] }
   if @span.length() > few_uses { return @volume.tree.among(@span, tallies) }
   ours = @tallies(Span { start: tallies[0].value, end: tallies[tallies.size - 1].value + 1 })
-  tallies.filter_map(theirs => {
-    nearest = try ours.get(ours.partition_point(it => it.value < theirs.value))
-    if nearest.value == theirs.value { (theirs, nearest.count) } else { none }
-  })
+  var found = List<(Tally, u32)>()
+  for at, theirs in tallies {
+    invariant are_matches(tallies[..at], @users(), found)
+
+    count = count_in(ours, theirs.value)
+    prove count == @users().count_of(theirs.value)
+    if count > 0 { found.push((theirs, count)) }
+  }
+
+  found
 }
 
-fn Uses.tallies(self, wanted: Span) -> List<Tally> { tally.count_each(@acts(wanted)) }
+fn count_in(tallies: [Tally], act: u32) -> u32 {
+  proved require is_lowest_first(tallies)
+  claim every it in tallies { it.value != act or it.count == result }
+  claim result == 0 or answers.is_listed(tallies, act)
+
+  nearest = tallies.get(tallies.partition_point(it => it.value < act)) else return 0
+  if nearest.value == act { nearest.count } else { 0 }
+}
+
+fn Uses.tallies(self, wanted: Span) -> List<Tally> {
+  claim are_all_tallies(@users(), wanted, result)
+
+  tally.count_each(@acts(wanted))
+}
 
 // Returns the act of each use, so it's only for a phrase that has few.
 fn Uses.acts(self, wanted: Span) -> List<u32> {
   require @span.length() <= few_uses
+  claim every act in result { wanted.has(act) }
+  claim every act: u32 {
+    if wanted.has(act) { result.count_of(act) == @users().count_of(act) }
+  }
 
-  var found = @volume.concordance.positions_in(@span, @finder.positions_of(wanted))
+  part = @finder.positions_of(wanted)
+  var found = @volume.concordance.positions_in(@span, part)
   @finder.turn_into_acts(edit found)
+  spec positions = @volume.concordance.positions.numbers[@span.start..@span.end]
+  proof picking_positions_picks_acts(@finder.ends, positions, @users(), part, wanted, found)
   found
 }
