@@ -43,6 +43,7 @@ TooLarge is Shown {
 }
 
 pub type Index { catalog: Catalog, vocabulary: Vocabulary, shelf: Shelf }
+  claim @shelf.word_count == @vocabulary.size
 
 // Indexes the acts, which can be in any order. Of two in the same year, the first counts as older.
 pub fn Index.new(acts: [Act]) -> Index fails TooLarge { build(acts, shelf.max_size) }

@@ -4,6 +4,7 @@
 import parallel
 import ./document_array { ActFinder }
 import ./key_sort
+import ./marks { are_words }
 import ./packed_list { PackedList }
 import ./pile { Pile }
 import ./suffix_array
@@ -20,8 +21,10 @@ pub type Shelf {
   finder: ActFinder,
   first_words: List<u32>,
   volumes: List<Volume>,
+  pub readonly word_count: ProofOnly<Size>,
 }
-  claim every it in @volumes { it.act_ends == @finder.ends }
+  claim @word_count <= 1 << @text.width
+  claim every it in @volumes { it.is_for(@text, @finder) }
 
 // Sizes that change the speed, and never an answer. Tests make them small.
 pub data Tuning { least_volume: Size = 1 << 15 }
@@ -33,13 +36,16 @@ pub fn Shelf.new(
   act_ends: [Size],
   tuning: Tuning,
 ) -> Shelf {
-  require text.size <= max_size
+  require text.size <= max_size, word_count <= Int(1) << text.width
+  claim result.word_count == word_count
 
   finder = ActFinder.new(act_ends)
   var piles = pile.deal(text, word_count, tuning.least_volume)
   var built = List<Volume?>.filled(piles.size, none)
   parallel.each_index(piles.size, at => {
-    invariant every it in built { it is none or it?.act_ends == finder.ends }
+    invariant every it in built {
+      if it is some(made) { made.is_for(text, finder) }
+    }
 
     built[at] = sort_by_keys(text, finder, edit piles[at])
   })
@@ -48,12 +54,18 @@ pub fn Shelf.new(
 
   var volumes = List<Volume>()
   for it in take built { volumes.push(it else panic("a volume wasn't built")) }
-  Shelf { text, finder, first_words: piles.map(it => it.words.start), volumes }
+  Shelf {
+    text,
+    finder,
+    first_words: piles.map(it => it.words.start),
+    volumes,
+    word_count: proof_only(word_count),
+  }
 }
 
 // Returns none if the text repeats itself so much that sorting all its suffixes would be quicker.
 fn sort_by_keys(text: PackedList, finder: ActFinder, edit cards: Pile) -> Volume? {
-  claim result is none or result?.act_ends == finder.ends
+  claim if result is some(made) { made.is_for(text, finder) }
 
   var (positions, bounds) = cards.take_positions()
   is_mostly_one_word = cards.words.length() == 1 and positions.size > text.size / 2
@@ -65,8 +77,13 @@ fn sort_by_keys(text: PackedList, finder: ActFinder, edit cards: Pile) -> Volume
 
 // This takes linear time whatever the text, but most of it is on one core.
 fn sort_the_rest(text: PackedList, finder: ActFinder, piles: [Pile], edit built: [Volume?]) {
-  proved require every it in built { it is none or it?.act_ends == finder.ends }
-  claim every it in built { it is none or it?.act_ends == finder.ends }
+  proved require every it in built {
+    if it is some(made) { made.is_for(text, finder) }
+  }
+
+  claim every it in built {
+    if it is some(made) { made.is_for(text, finder) }
+  }
 
   words = text.list()
   order = suffix_array.sort_suffixes(words)
@@ -83,6 +100,7 @@ fn sort_the_rest(text: PackedList, finder: ActFinder, piles: [Pile], edit built:
 // Takes the numbers of a phrase's words, and returns none if it's never used.
 pub fn Shelf.find(self, take phrase: List<u32>) -> Uses? {
   require not phrase.is_empty()
+  proved require are_words(phrase, @word_count)
 
   found = @volumes[@first_words.partition_point(word => word <= phrase[0]) - 1]
   uses = found.find(@text, @finder, phrase)

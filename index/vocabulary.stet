@@ -203,18 +203,27 @@ pub fn Vocabulary.add_all(edit self, other: Vocabulary) -> List<u32> {
 // Returns the numbers of a phrase's words, or none if one of them was never added.
 pub fn Vocabulary.look_up(self, phrase: Str) -> List<u32>? {
   claim if result is some(found) { not found.has(section_end) }
+  claim if result is some(found) {
+    every number in found { number < @size }
+  }
 
   numbers = @look_up_short(phrase) else words.split(phrase).map(word => @number_of(word))
   if numbers.has(unknown) { none } else { numbers }
 }
 
 fn Vocabulary.number_of(self, word: Str) -> u32 {
+  claim result < @size
+
   key = WordKey.of_word(word)
   if key == no_key { @keyless.get(word) else unknown } else { @slots[@slot_for(key)].number() }
 }
 
 // Returns none unless the phrase fits in one window, and each of its runs has a key.
 simd fn Vocabulary.look_up_short(self, phrase: Str) -> List<u32>? {
+  claim if result is some(found) {
+    every number in found { number < @size }
+  }
+
   if phrase.size >= runs.decided_bytes { return none }
   var bytes = [u8(' '); 80]
   bytes[lead_in..lead_in + phrase.size].copy_from(phrase)

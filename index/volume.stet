@@ -11,6 +11,7 @@ import ./packed_list { PackedList }
 import ./shortlists { Shortlists }
 import ./span { Span }
 import ./tally { Tally }
+import ./vocabulary { section_end }
 import ./wavelet_tree { WaveletTree }
 
 // Each row of the tree costs a wait for memory, so it's quicker to read this many uses, or fewer.
@@ -20,7 +21,7 @@ const few_uses = 512
 const longest_common = 8
 
 pub type Volume {
-  concordance: Concordance,
+  pub readonly concordance: Concordance,
   shortlists: Shortlists,
   tree: WaveletTree,
   pub readonly act_ends: ProofOnly<List<u32>>,
@@ -37,7 +38,7 @@ pub fn Volume.new(
   take word_bounds: List<u32>,
   take positions: List<u32>,
 ) -> Volume {
-  claim result.act_ends == finder.ends
+  claim result.is_for(text, finder)
 
   var sorted = Concordance.new(text, first_word, word_bounds, positions)
   finder.turn_into_acts(edit positions)
@@ -52,9 +53,15 @@ pub fn Volume.new(
   }
 }
 
+pub spec fn Volume.is_for(self, text: PackedList, finder: ActFinder) -> Bool {
+  identical(@concordance.text, text) and @act_ends == finder.ends
+}
+
 pub fn Volume.find(self, text: PackedList, finder: ActFinder, phrase: [u32]) -> Uses {
   from self, finder
-  proved require finder.ends == @act_ends
+  proved require @is_for(text, finder),
+    packed_list.all_fit(phrase, text.width),
+    not phrase.has(section_end)
 
   Uses { volume: self, finder, span: @concordance.find(text, phrase) }
 }

@@ -1,0 +1,100 @@
+// The order of a text's positions, and why comparing packed words as one number follows it.
+
+import ./packed_list { Width, field, item }
+
+// -1, 0 or 1, as the `count` words from `a` sort before those from `b`, with them or after them.
+pub spec fn order(xs: [u32], a: Int, ys: [u32], b: Int, count: Int) -> Int {
+  opaque
+
+  claim -1 <= result <= 1 and (count > 0 or result == 0)
+
+  if count <= 0 { return 0 }
+  so_far = order(xs, a, ys, b, count - 1)
+  if so_far != 0 { so_far } else { sign_of(item(xs, a + count - 1), item(ys, b + count - 1)) }
+}
+
+pub spec fn sign_of(a: Int, b: Int) -> Int {
+  if a < b { -1 } else if a == b { 0 } else { 1 }
+}
+
+pub spec fn top_mask(bits: Int) -> u64 {
+  if 0 < bits <= 64 { u64.max_value() <<% (64 - bits) } else { 0 }
+}
+
+pub proof fn order_joins(xs: [u32], a: Int, ys: [u32], b: Int, first: Int, rest: Int) {
+  require first >= 0, rest >= 0
+  decreases rest
+
+  spec so_far = order(xs, a, ys, b, first)
+  claim order(xs, a, ys, b, first + rest)
+    == if so_far != 0 { so_far } else { order(xs, a + first, ys, b + first, rest) }
+
+  if rest > 0 {
+    order_joins(xs, a, ys, b, first, rest - 1)
+    unfold order(xs, a, ys, b, first + rest)
+    unfold order(xs, a + first, ys, b + first, rest)
+  }
+}
+
+pub proof fn next_field_breaks_tie(x: u64, y: u64, bits: Int, width: Width) {
+  require 0 <= bits, bits + width < 64
+
+  spec so_far = sign_of(x & top_mask(bits), y & top_mask(bits))
+  claim sign_of(x & top_mask(bits + width), y & top_mask(bits + width))
+      == if so_far != 0 {
+        so_far
+      } else {
+        sign_of(field(x, bits, width), field(y, bits, width))
+      } by {
+    cases bits
+  }
+}
+
+// Whether the window starts with `count` of the words from `at` on.
+pub spec fn starts_with_words(
+  window: u64,
+  words: [u32],
+  at: Int,
+  count: Int,
+  width: Width,
+) -> Bool {
+  0 <= count
+    and count * width <= packed_list.window_bits
+    and every k in 0..count { field(window, k * width, width) == item(words, at + k) }
+}
+
+pub proof fn window_starts_with_words(
+  text: packed_list.PackedList,
+  at: Int,
+  window: u64,
+  count: Int,
+) {
+  require text.is_window(at, window), 0 <= count, count * text.width <= packed_list.window_bits
+  claim starts_with_words(window, text.numbers, at, count, text.width)
+
+  prove every k in 0..count {
+    k < packed_list.window_bits and k * text.width + text.width <= count * text.width
+  }
+}
+
+pub proof fn windows_sort_as_words(
+  x: u64,
+  xs: [u32],
+  a: Int,
+  y: u64,
+  ys: [u32],
+  b: Int,
+  count: Int,
+  width: Width,
+) {
+  require starts_with_words(x, xs, a, count, width), starts_with_words(y, ys, b, count, width)
+  decreases count
+  claim sign_of(x & top_mask(count * width), y & top_mask(count * width))
+    == order(xs, a, ys, b, count)
+
+  if count > 0 {
+    windows_sort_as_words(x, xs, a, y, ys, b, count - 1, width)
+    next_field_breaks_tie(x, y, (count - 1) * width, width)
+    unfold order(xs, a, ys, b, count)
+  }
+}
