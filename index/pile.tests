@@ -9,7 +9,7 @@ fn expect_each_position_once(text: [u32], word_count: Size, least: Size) {
   var piles = deal(PackedList.of(text, 14), word_count, least)
   for edit pile in piles {
     expect pile.words.start == dealt.size + 1
-    (positions, bounds) = pile.take_positions()
+    (positions, bounds) = pile.take_positions(proof_only(text))
     for at in 1..bounds.size { dealt.push(positions[bounds[at - 1]..bounds[at]]) }
   }
 

@@ -43,6 +43,7 @@ pub fn Shelf.new(
   var piles = pile.deal(text, word_count, tuning.least_volume)
   var built = List<Volume?>.filled(piles.size, none)
   parallel.each_index(piles.size, at => {
+    invariant every later in at..piles.size { piles[later].is_dealt_from(text.numbers) }
     invariant every it in built {
       if it is some(made) { made.is_for(text, finder) }
     }
@@ -65,9 +66,10 @@ pub fn Shelf.new(
 
 // Returns none if the text repeats itself so much that sorting all its suffixes would be quicker.
 fn sort_by_keys(text: PackedList, finder: ActFinder, edit cards: Pile) -> Volume? {
+  proved require cards.is_dealt_from(text.numbers)
   claim if result is some(made) { made.is_for(text, finder) }
 
-  var (positions, bounds) = cards.take_positions()
+  var (positions, bounds) = cards.take_positions(proof_only(text.numbers))
   is_mostly_one_word = cards.words.length() == 1 and positions.size > text.size / 2
   if is_mostly_one_word { return none }
   budget = min(keys_per_position * positions.size, keys_per_word_of_text * Int(text.size))
