@@ -24,13 +24,17 @@ fn expect_plain_order(text: [u32], width: Width) {
   before =
     List.filled_by(text.size, at => u32(at)).filter(at => text[at] != 0).sorted_by(at => text[at])
 
-  var bounds: List<u32> = [0]
-  for run in before.chunks_by(at => text[at]) {
-    bounds.push(bounds[bounds.size - 1] + u32(run.size))
-  }
+  bounds =
+    List.filled_by(Int(text.max() else 0) + 1, word => u32(before.count(at => text[at] <= word)))
 
   var positions = copy before
-  expect sort(PackedList.of(text, width), edit positions, bounds, budget: Int.max_value())
+  expect sort(
+    PackedList.of(text, width),
+    edit positions,
+    proof_only(1),
+    bounds,
+    budget: Int.max_value(),
+  )
   expect positions.sorted() == before.sorted()
   expect positions.map(at => rest_of_section(text, at)).is_sorted()
 }
@@ -52,5 +56,5 @@ test "a tie can end anywhere in a mask" {
 test "it gives up on a text that repeats itself for too long" {
   text = PackedList.of(List<u32>.filled(1000, 1) + [0], 18)
   var positions = List.filled_by(1000, at => u32(at))
-  expect not sort(text, edit positions, [0, 1000], budget: 5000)
+  expect not sort(text, edit positions, proof_only(1), [0, 1000], budget: 5000)
 }

@@ -166,22 +166,19 @@ pub inline fn PackedList.window(self, at: Place) -> u64 {
   bit = at * @width
   word = @bytes.load_be64(bit / 8)
   prove every k in 0..8 { @bytes[bit / 8 + k] == u8.wrap(word >> (56 - 8 * k)) } by { cases k }
-  prove every later in 0..window_bits {
-    if later * @width + @width <= window_bits {
-      field(word <<% (bit % 8), later * @width, @width) == item(@numbers, at + later)
-    }
-  } by {
-    field_is_item(self, at, word, later)
-  }
-
+  proof load_is_window(self, at, word)
   word <<% (bit % 8)
 }
 
-pub spec fn PackedList.is_window(self, at: Int, window: u64) -> Bool {
-  every later in 0..window_bits {
-    if later * @width + @width <= window_bits {
-      field(window, later * @width, @width) == item(@numbers, at + later)
-    }
+pub spec fn PackedList.is_window(self, at: Int, word: u64) -> Bool {
+  @starts_with(at, word, window_bits)
+}
+
+// Whether the numbers from `at` on start with the word's highest few bits.
+pub spec fn PackedList.starts_with(self, at: Int, word: u64, bits: Int) -> Bool {
+  opaque
+  at >= 0 and every k in 0..bits {
+    has_bit(word, 63 - k) == packed_bit(@numbers, @width, at * @width + k)
   }
 }
 
@@ -189,7 +186,7 @@ pub inline fn PackedList.get(self, at: Place) -> u32 {
   claim result == item(@numbers, at)
 
   window = @window(at)
-  prove field(window, 0 * @width, @width) == item(@numbers, at + 0)
+  proof field_is_item(self, at, window, window_bits, 0, @width)
   u32(window >> (64 - @width))
 }
 

@@ -73,7 +73,10 @@ fn sort_by_keys(text: PackedList, finder: ActFinder, edit cards: Pile) -> Volume
   is_mostly_one_word = cards.words.length() == 1 and positions.size > text.size / 2
   if is_mostly_one_word { return none }
   budget = min(keys_per_position * positions.size, keys_per_word_of_text * Int(text.size))
-  if not key_sort.sort(text, edit positions, bounds, budget) { return none }
+  if not key_sort.sort(text, edit positions, proof_only(cards.words.start), bounds, budget) {
+    return none
+  }
+
   Volume.new(text, finder, cards.words.start, bounds, positions)
 }
 

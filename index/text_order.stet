@@ -1,6 +1,24 @@
 // The order of a text's positions, and why comparing packed words as one number follows it.
 
-import ./packed_list { Width, field, item }
+import ./packed_list { PackedList, Width, field, item, window_bits }
+import ./vocabulary { section_end }
+
+// Whether the rest of the section from `a` sorts no later than the rest of the one from `b`.
+pub spec fn in_order(text: [u32], a: Int, b: Int) -> Bool {
+  opaque
+
+  decreases max(text.size - a, 0)
+  claim if item(text, a) != item(text, b) { result == (item(text, a) < item(text, b)) }
+
+  if item(text, a) != item(text, b) { return item(text, a) < item(text, b) }
+  item(text, a) == section_end or in_order(text, a + 1, b + 1)
+}
+
+pub spec fn are_in_order(text: [u32], positions: [u32]) -> Bool {
+  every later in 0..positions.size {
+    every earlier in 0..later { in_order(text, positions[earlier], positions[later]) }
+  }
+}
 
 // -1, 0 or 1, as the `count` words from `a` sort before those from `b`, with them or after them.
 pub spec fn order(xs: [u32], a: Int, ys: [u32], b: Int, count: Int) -> Int {
@@ -59,21 +77,25 @@ pub spec fn starts_with_words(
   width: Width,
 ) -> Bool {
   0 <= count
-    and count * width <= packed_list.window_bits
+    and count * width <= window_bits
     and every k in 0..count { field(window, k * width, width) == item(words, at + k) }
 }
 
 pub proof fn window_starts_with_words(
-  text: packed_list.PackedList,
+  text: PackedList,
   at: Int,
   window: u64,
+  bits: Int,
   count: Int,
 ) {
-  require text.is_window(at, window), 0 <= count, count * text.width <= packed_list.window_bits
+  require text.starts_with(at, window, bits), 0 <= count, count * text.width <= bits <= window_bits
   claim starts_with_words(window, text.numbers, at, count, text.width)
 
   prove every k in 0..count {
-    k < packed_list.window_bits and k * text.width + text.width <= count * text.width
+    field(window, k * text.width, text.width) == item(text.numbers, at + k)
+  } by {
+    prove k * text.width + text.width <= count * text.width
+    packed_list.field_is_item(text, at, window, bits, k, text.width)
   }
 }
 
@@ -96,5 +118,48 @@ pub proof fn windows_sort_as_words(
     windows_sort_as_words(x, xs, a, y, ys, b, count - 1, width)
     next_field_breaks_tie(x, y, (count - 1) * width, width)
     unfold order(xs, a, ys, b, count)
+  }
+}
+
+pub proof fn first_word_comes_first(xs: [u32], a: Int, ys: [u32], b: Int, count: Int) {
+  require count > 0
+
+  spec first = sign_of(item(xs, a), item(ys, b))
+  claim order(xs, a, ys, b, count)
+    == if first != 0 { first } else { order(xs, a + 1, ys, b + 1, count - 1) }
+
+  order_joins(xs, a, ys, b, 1, count - 1)
+  unfold order(xs, a, ys, b, 1)
+}
+
+pub spec fn agree(xs: [u32], a: Int, ys: [u32], b: Int, count: Int) -> Bool {
+  every k in 0..count { item(xs, a + k) == item(ys, b + k) }
+}
+
+pub proof fn ties_agree(xs: [u32], a: Int, ys: [u32], b: Int, count: Int) {
+  decreases max(count, 0)
+  claim (order(xs, a, ys, b, count) == 0) == agree(xs, a, ys, b, count)
+
+  if count > 0 {
+    ties_agree(xs, a, ys, b, count - 1)
+    unfold order(xs, a, ys, b, count)
+    prove agree(xs, a, ys, b, count)
+      == (agree(xs, a, ys, b, count - 1) and item(xs, a + (count - 1)) == item(ys, b + (count - 1)))
+  }
+}
+
+pub spec fn section_ends_within(text: [u32], start: Int, count: Int) -> Bool {
+  any at in start..start + count { item(text, at) == section_end }
+}
+
+pub proof fn first_words_settle_order(text: [u32], a: Int, b: Int, count: Int) {
+  require order(text, a, text, b, count) < Int(section_ends_within(text, a, count))
+  decreases max(count, 0)
+  claim in_order(text, a, b)
+
+  first_word_comes_first(text, a, text, b, count)
+  unfold in_order(text, a, b)
+  if item(text, a) == item(text, b) and item(text, a) != section_end {
+    first_words_settle_order(text, a + 1, b + 1, count - 1)
   }
 }

@@ -124,43 +124,86 @@ proof fn same_bits_are_equal(a: u64, b: u64) {
   prove a == b or has_bit(a, (a ^ b).trailing_zeros()) != has_bit(b, (a ^ b).trailing_zeros())
 }
 
-proof fn field_is_item(list: PackedList, at: Int, word: u64, later: Int) {
+proof fn load_is_window(list: PackedList, at: Int, word: u64) {
   spec bit = at * list.width
 
-  require at >= 0,
-    has_bytes_of(list.bytes, bit / 8, word, 8),
-    0 <= later,
-    later * list.width + list.width <= window_bits
+  require at >= 0, has_bytes_of(list.bytes, bit / 8, word, 8)
 
-  claim field(word <<% (bit % 8), later * list.width, list.width) == item(list.numbers, at + later)
+  claim list.is_window(at, word <<% (bit % 8))
 
-  (width, offset, number) = (list.width, later * list.width, item(list.numbers, at + later))
-  found = field(word <<% (bit % 8), offset, width)
+  (shift, window) = (bit % 8, word <<% (bit % 8))
   bytes_have_bits(list.bytes, bit / 8, word, 8)
-  bits_of_item(list.numbers, width, at + later)
-  prove (at + later) * width == bit + offset
-  prove number < 1 << width
-  prove every k in 0..64 { has_bit(found, k) == has_bit(number, k) } by {
-    bit_of_field(word, bit % 8, offset, width, k)
-    prove k < width or not has_bit(number, k)
-    prove k >= width
-      or byte_bit(list.bytes, bit + offset + width - 1 - k)
-        == packed_bit(list.numbers, width, bit + offset + width - 1 - k)
+  prove every k in 0..window_bits {
+    has_bit(window, 63 - k) == packed_bit(list.numbers, list.width, bit + k)
+  } by {
+    prove has_bit(word <<% shift, 63 - k) == has_bit(word, 63 - k - shift)
+    prove byte_bit(list.bytes, bit + k) == packed_bit(list.numbers, list.width, bit + k)
   }
 
-  same_bits_are_equal(found, number)
+  unfold list.starts_with(at, window, window_bits)
 }
 
-proof fn bit_of_field(word: u64, shift: Int, offset: Int, width: Width, k: Int) {
-  require 0 <= shift < 8, 0 <= offset, offset + width <= window_bits, 0 <= k < 64
-  claim has_bit(field(word <<% shift, offset, width), k)
-    == (k < width and has_bit(word, 64 - shift - offset - width + k))
+pub proof fn top_bits_still_start(list: PackedList, at: Int, window: u64, word: u64, bits: Int) {
+  require list.is_window(at, window),
+    0 < bits <= window_bits,
+    word >> (64 - bits) == window >> (64 - bits)
+  claim list.starts_with(at, word, bits)
 
-  (once, twice) = (word <<% shift, (word <<% shift) <<% offset)
-  prove has_bit(twice >> (64 - width), k) == has_bit(twice, k + 64 - width)
-  if k < width {
-    prove has_bit(twice, k + 64 - width) == has_bit(once, k + 64 - width - offset)
-    prove has_bit(once, k + 64 - width - offset) == has_bit(word, k + 64 - width - offset - shift)
+  unfold list.starts_with(at, window, window_bits)
+  prove every k in 0..bits { has_bit(word, 63 - k) == has_bit(window, 63 - k) } by {
+    prove has_bit(word >> (64 - bits), bits - 1 - k) == has_bit(word, 63 - k)
+    prove has_bit(window >> (64 - bits), bits - 1 - k) == has_bit(window, 63 - k)
+  }
+
+  unfold list.starts_with(at, word, bits)
+}
+
+// A field has a later number, or just its highest `size` bits.
+pub proof fn field_is_item(
+  list: PackedList,
+  at: Int,
+  word: u64,
+  bits: Int,
+  later: Int,
+  size: Width,
+) {
+  spec offset = later * list.width
+
+  require list.starts_with(at, word, bits),
+    0 <= later,
+    offset + size <= bits <= window_bits,
+    size <= list.width
+
+  claim field(word, offset, size) == item(list.numbers, at + later) >> (list.width - size)
+
+  (width, number) = (list.width, item(list.numbers, at + later))
+  unfold list.starts_with(at, word, bits)
+  bits_of_item(list.numbers, width, at + later)
+  prove (at + later) * width == at * width + offset
+  prove number < 1 << width
+  prove every k in 0..64 {
+    has_bit(field(word, offset, size), k) == has_bit(number >> (width - size), k)
+  } by {
+    bit_of_field(word, offset, size, k)
+    prove has_bit(number >> (width - size), k) == (k < size and has_bit(number, k + width - size))
+    if k < size {
+      prove has_bit(word, 63 - (offset + size - 1 - k))
+        == packed_bit(list.numbers, width, at * width + (offset + size - 1 - k))
+    }
+  }
+
+  same_bits_are_equal(field(word, offset, size), number >> (width - size))
+}
+
+proof fn bit_of_field(word: u64, offset: Int, size: Width, k: Int) {
+  require 0 <= offset, offset + size <= window_bits, 0 <= k < 64
+  claim has_bit(field(word, offset, size), k)
+    == (k < size and has_bit(word, 64 - offset - size + k))
+
+  shifted = word <<% offset
+  prove has_bit(shifted >> (64 - size), k) == has_bit(shifted, k + 64 - size)
+  if k < size {
+    prove has_bit(shifted, k + 64 - size) == has_bit(word, k + 64 - size - offset)
   }
 }
 

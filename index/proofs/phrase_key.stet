@@ -17,7 +17,7 @@ proof fn word_goes_below(words: u64, used: Int, word: u32, width: Width) {
   }
 }
 
-proof fn mask_keeps_field(words: u64, used: Int, offset: Int, width: Width) {
+pub proof fn mask_keeps_field(words: u64, used: Int, offset: Int, width: Width) {
   require 0 <= offset, 0 <= used <= window_bits
   claim if offset + width <= used {
     field(words & top_mask(used), offset, width) == field(words, offset, width)
@@ -61,7 +61,7 @@ pub proof fn key_sorts_as_words(
     == order(text.numbers, position + key.offset, phrase, key.offset, end - key.offset)
   claim key.mask & 1 == 0 and key.words & key.mask == key.words
 
-  window_starts_with_words(text, position + key.offset, window, end - key.offset)
+  window_starts_with_words(text, position + key.offset, window, window_bits, end - key.offset)
   windows_sort_as_words(
     window,
     text.numbers,
