@@ -9,6 +9,7 @@ import ./packed_list { PackedList }
 import ./pile { Pile }
 import ./suffix_array
 import ./volume { Uses, Volume }
+import ./whole_order { WholeOrder }
 
 pub const max_size = suffix_array.max_size
 
@@ -90,15 +91,12 @@ fn sort_the_rest(text: PackedList, finder: ActFinder, piles: [Pile], edit built:
     if it is some(made) { made.is_for(text, finder) }
   }
 
-  words = text.list()
-  order = suffix_array.sort_suffixes(words)
-  all_bounds = suffix_array.bucket_bounds(words)
+  whole = WholeOrder.new(text.list())
   built.parallel_each((at, edit slot) => {
     if slot is not none { return }
     range = piles[at].words
-    start = all_bounds[range.start]
-    bounds = all_bounds[range.start..range.end + 1].map(bound => bound - start)
-    slot = Volume.new(text, finder, range.start, bounds, order[start..all_bounds[range.end]])
+    (positions, bounds) = whole.part(range)
+    slot = Volume.new(text, finder, range.start, bounds, positions)
   })
 }
 
