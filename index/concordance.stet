@@ -7,11 +7,13 @@
 part proofs/concordance
 
 import ./fixed_table { FixedTable }
+import ./occurrences { occurs_at }
 import ./packed_list { PackedList, all_fit, item, width_for }
 import ./phrase_key { Key, Label, are_keys_of, compare, keys_of, offset_of }
 import ./span { Span }
 import ./text_order { order, order_joins, sign_of }
 import ./vocabulary { section_end }
+import ./word_positions { are_listed_by_word, words_at }
 
 // One position in 2^n has a guide of each kind.
 const coarse_bits = 9
@@ -44,6 +46,7 @@ pub type Concordance {
   bookmarks: FixedTable<Bookmark>,
   pub readonly text: ProofOnly<PackedList>,
 }
+  claim is_sorted(@positions.numbers, @text.numbers, @first_word, @word_bounds)
   claim are_guides(@coarse_guides, coarse_bits, @text, @positions.numbers)
   claim are_guides(@fine_guides, fine_bits, @text, @positions.numbers)
   claim every slot in @bookmarks.entries() {
@@ -51,6 +54,26 @@ pub type Concordance {
       it.is_right(@text, @positions.numbers, @first_word, @word_bounds)
     }
   }
+
+// Whether these are all the positions of the words that have bounds, in order.
+pub spec fn is_sorted(positions: [u32], text: [u32], first_word: u32, bounds: [u32]) -> Bool {
+  end = u32.of(first_word + bounds.size - 1) else return false
+  bounds.size > 0
+    and are_listed_by_word(positions, bounds, text, Span { start: first_word, end })
+    and text_order.are_in_order(text, positions)
+}
+
+spec fn Concordance.has_word(self, word: u32) -> Bool {
+  @first_word <= word < @first_word + @word_bounds.size - 1
+}
+
+// Whether the span has each position of the phrase once, and no others.
+pub spec fn Concordance.has_uses_at(self, span: Span, phrase: [u32]) -> Bool {
+  span.end <= @positions.size and every it: u32 {
+    @positions.numbers[span.start..span.end].count_of(it)
+      == Int(occurs_at(@text.numbers, phrase, it))
+  }
+}
 
 // The span of a common phrase that has one or two keys, so that it needs no search.
 type Bookmark { label: Label, span: Span, phrase: ProofOnly<List<u32>> }
@@ -64,6 +87,7 @@ pub fn Concordance.new(
   take word_bounds: List<u32>,
   sorted: [u32],
 ) -> Concordance {
+  proved require is_sorted(sorted, text.numbers, first_word, word_bounds)
   claim result.positions.numbers == sorted and identical(result.text, text)
   claim result.first_word == first_word and result.word_bounds == word_bounds
 
@@ -162,10 +186,19 @@ pub simd fn Concordance.positions_in(self, span: Span, wanted: Span) -> List<u32
 
 // Returns the part of `positions` at which the phrase occurs. Its first word has to be in this
 // concordance's range.
-pub simd fn Concordance.find(self, text: PackedList, phrase: [u32]) -> Span {
+pub fn Concordance.find(self, text: PackedList, phrase: [u32]) -> Span {
+  proved require identical(text, @text), all_fit(phrase, text.width), not phrase.has(section_end)
+  claim @has_uses_at(result, phrase)
+
+  span = @search(text, phrase)
+  proof edges_hold_every_use(self, phrase, span)
+  span
+}
+
+simd fn Concordance.search(self, text: PackedList, phrase: [u32]) -> Span {
   proved require identical(text, @text), all_fit(phrase, text.width), not phrase.has(section_end)
   spec search = @search_for(phrase)
-  claim search.ends_at(result)
+  claim phrase.size > 0 and @has_word(phrase[0]) and search.ends_at(result)
 
   all = @span_of(phrase[0])
   if phrase.size == 1 { return all }

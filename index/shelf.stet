@@ -5,6 +5,7 @@ import parallel
 import ./document_array { ActFinder }
 import ./key_sort
 import ./marks { are_words }
+import ./occurrences
 import ./packed_list { PackedList }
 import ./pile { Pile }
 import ./suffix_array
@@ -18,8 +19,8 @@ const keys_per_position = 64
 const keys_per_word_of_text = 4
 
 pub type Shelf {
-  text: PackedList,
-  finder: ActFinder,
+  pub readonly text: PackedList,
+  pub readonly finder: ActFinder,
   first_words: List<u32>,
   volumes: List<Volume>,
   pub readonly word_count: ProofOnly<Size>,
@@ -38,7 +39,8 @@ pub fn Shelf.new(
   tuning: Tuning,
 ) -> Shelf {
   require text.size <= max_size, word_count <= Int(1) << text.width
-  claim result.word_count == word_count
+  claim result.word_count == word_count and result.text.numbers == text.numbers
+  claim result.finder.ends.map(it => Size(it)) == act_ends
 
   finder = ActFinder.new(act_ends)
   var piles = pile.deal(text, word_count, tuning.least_volume)
@@ -104,6 +106,11 @@ fn sort_the_rest(text: PackedList, finder: ActFinder, piles: [Pile], edit built:
 pub fn Shelf.find(self, take phrase: List<u32>) -> Uses? {
   require not phrase.is_empty()
   proved require are_words(phrase, @word_count)
+  claim if result is some(uses) {
+    uses.are_of(@text.numbers, @finder.ends, phrase)
+  } else {
+    occurrences.uses_in_all(@text.numbers, phrase) == 0
+  }
 
   found = @volumes[@first_words.partition_point(word => word <= phrase[0]) - 1]
   uses = found.find(@text, @finder, phrase)

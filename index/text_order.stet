@@ -163,3 +163,21 @@ pub proof fn first_words_settle_order(text: [u32], a: Int, b: Int, count: Int) {
     first_words_settle_order(text, a + 1, b + 1, count - 1)
   }
 }
+
+// A phrase has no mark, so it doesn't matter how the text after a section's end is sorted.
+pub proof fn phrase_follows_order(text: [u32], a: Int, b: Int, phrase: [u32], from: Int) {
+  require in_order(text, a, b), not phrase.has(section_end), 0 <= from <= phrase.size
+  decreases phrase.size - from
+
+  spec count = phrase.size - from
+  claim order(text, a, phrase, from, count) <= order(text, b, phrase, from, count)
+
+  if count > 0 {
+    unfold in_order(text, a, b)
+    first_word_comes_first(text, a, phrase, from, count)
+    first_word_comes_first(text, b, phrase, from, count)
+    if item(text, a) == phrase[from] and item(text, b) == phrase[from] {
+      phrase_follows_order(text, a + 1, b + 1, phrase, from + 1)
+    }
+  }
+}

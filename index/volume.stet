@@ -7,6 +7,7 @@ import ./answers {
 }
 import ./concordance { Concordance, common_uses }
 import ./document_array { ActFinder, act_at, are_acts_of }
+import ./occurrences { occurs_at, uses_in, uses_in_all }
 import ./packed_list { PackedList }
 import ./shortlists { Shortlists }
 import ./span { Span }
@@ -38,6 +39,7 @@ pub fn Volume.new(
   take word_bounds: List<u32>,
   take positions: List<u32>,
 ) -> Volume {
+  proved require concordance.is_sorted(positions, text.numbers, first_word, word_bounds)
   claim result.is_for(text, finder)
 
   var sorted = Concordance.new(text, first_word, word_bounds, positions)
@@ -62,8 +64,12 @@ pub fn Volume.find(self, text: PackedList, finder: ActFinder, phrase: [u32]) -> 
   proved require @is_for(text, finder),
     packed_list.all_fit(phrase, text.width),
     not phrase.has(section_end)
+  require not phrase.is_empty()
+  claim result.are_of(text.numbers, finder.ends, phrase)
 
-  Uses { volume: self, finder, span: @concordance.find(text, phrase) }
+  uses = Uses { volume: self, finder, span: @concordance.find(text, phrase) }
+  proof uses_are_of_phrase(uses, phrase)
+  uses
 }
 
 // The occurrences of one phrase. Each question about them considers only the acts in `wanted`.
@@ -73,6 +79,13 @@ pub type Uses { volume: read Volume, finder: read ActFinder, pub readonly span: 
 
 // The act of each use.
 pub spec fn Uses.users(self) -> [u32] { @volume.tree.values[@span.start..@span.end] }
+
+// Whether each act has as many of these as a scan of the text for the phrase would find.
+pub spec fn Uses.are_of(self, text: [u32], act_ends: [u32], phrase: [u32]) -> Bool {
+  @span.length() == uses_in_all(text, phrase) and every act: u32 {
+    @users().count_of(act) == uses_in(text, act_ends, phrase, act)
+  }
+}
 
 pub fn Uses.top_acts(self, wanted: Span, limit: Size) -> List<Tally> {
   claim is_ranking(@users(), wanted, limit, result)

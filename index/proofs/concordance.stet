@@ -116,3 +116,73 @@ spec fn guide_order(guides: [u64], bits: Shift, key: Key, at: Int) -> Int? {
 spec fn Search.is_before(self, edge: Edge, at: Int) -> Bool {
   @order_at(at, @phrase.size) < Int(edge)
 }
+
+proof fn edges_decide_place(sorted: Concordance, phrase: [u32], span: Span, at: Int) {
+  spec search = sorted.search_for(phrase)
+
+  require phrase.size > 0, not phrase.has(section_end), sorted.has_word(phrase[0])
+  require search.ends_at(span), 0 <= at < search.positions.size
+
+  claim (span.start <= at < span.end) == occurs_at(search.text, phrase, search.positions[at])
+
+  (text, positions) = (search.text, search.positions)
+  here = positions[at]
+  prove every place, it in positions {
+    words_at(text, positions)[place] == item(text, it)
+      and (search.start <= place < search.end) == (item(text, it) == phrase[0])
+  }
+
+  occurrence_ties(text, phrase, here)
+  text_order.first_word_comes_first(text, here, phrase, 0, phrase.size)
+  if search.start <= at < search.end {
+    prove every other in search.start..search.end {
+      if other < at {
+        search.order_at(other, phrase.size) <= search.order_at(at, phrase.size)
+      } else {
+        search.order_at(other, phrase.size) >= search.order_at(at, phrase.size)
+      }
+    } by {
+      if other != at {
+        (a, b) = (positions[min(at, other)], positions[max(at, other)])
+        unfold text_order.in_order(text, a, b)
+        text_order.phrase_follows_order(text, a + 1, b + 1, phrase, 1)
+      }
+    }
+  }
+}
+
+proof fn occurrence_ties(text: [u32], phrase: [u32], position: u32) {
+  require phrase.size > 0, not phrase.has(section_end)
+  claim occurs_at(text, phrase, position) == (order(text, position, phrase, 0, phrase.size) == 0)
+
+  text_order.ties_agree(text, position, phrase, 0, phrase.size)
+  if text_order.agree(text, position, phrase, 0, phrase.size) {
+    prove item(text, position + (phrase.size - 1)) == item(phrase, 0 + (phrase.size - 1))
+    prove position + phrase.size <= text.size
+    prove every k, word in phrase {
+      item(text, position + k) == item(phrase, 0 + k) and text[position..][k] == word
+    }
+  }
+}
+
+proof fn edges_hold_every_use(sorted: Concordance, phrase: [u32], span: Span) {
+  require phrase.size > 0, not phrase.has(section_end), sorted.has_word(phrase[0])
+  require sorted.search_for(phrase).ends_at(span)
+  claim sorted.has_uses_at(span, phrase)
+
+  (text, all) = (sorted.text.numbers, sorted.positions.numbers)
+  prove every at, it in all { (span.start <= at < span.end) == occurs_at(text, phrase, it) } by {
+    edges_decide_place(sorted, phrase, span, at)
+  }
+
+  prove span.end <= all.size
+  prove all == all[..span.start] + all[span.start..span.end] + all[span.end..]
+  prove every it: u32 {
+    all[span.start..span.end].count_of(it) == Int(occurs_at(text, phrase, it))
+  } by {
+    count_of_positive(all[..span.start], it)
+    count_of_positive(all[span.start..span.end], it)
+    count_of_positive(all[span.end..], it)
+    if occurs_at(text, phrase, it) { prove item(text, it) == phrase[0] and all.count_of(it) == 1 }
+  }
+}

@@ -29,3 +29,66 @@ proof fn picking_positions_picks_acts(
     )
   }
 }
+
+// A list that has each use once has as many as a scan finds, in all and in any one act.
+proof fn list_counts_as_scan(
+  positions: [u32],
+  text: [u32],
+  ends: [u32],
+  phrase: [u32],
+  act: Int,
+  end: Int,
+) {
+  require 0 <= end <= u32.max_value(),
+    every it: u32 { positions.count_of(it) == Int(occurs_at(text, phrase, it)) }
+  decreases end
+  claim positions.count(it => it < end)
+    == range_list(0, end).count(it => occurs_at(text, phrase, it))
+  claim positions.count(it => it < end and act_at(ends, it) == act)
+    == range_list(0, end).count(it => occurs_at(text, phrase, it) and act_at(ends, it) == act)
+
+  if end > 0 {
+    list_counts_as_scan(positions, text, ends, phrase, act, end - 1)
+    one_more_position(positions, ends, act, end)
+    prove range_list(0, end) == range_list(0, end - 1) + [end - 1]
+  }
+}
+
+proof fn one_more_position(positions: [u32], ends: [u32], act: Int, end: Int) {
+  require 0 < end <= u32.max_value()
+
+  spec more = positions.count_of(u32(end - 1))
+  claim positions.count(it => it < end) == positions.count(it => it < end - 1) + more
+  claim positions.count(it => it < end and act_at(ends, it) == act)
+    == positions.count(it => it < end - 1 and act_at(ends, it) == act)
+      + if act_at(ends, end - 1) == act { more } else { 0 }
+
+  if positions.size > 0 {
+    one_more_position(positions[..positions.size - 1], ends, act, end)
+  }
+}
+
+proof fn uses_are_of_phrase(uses: Uses, phrase: [u32]) {
+  spec text = uses.volume.concordance.text.numbers
+
+  require uses.volume.concordance.has_uses_at(uses.span, phrase), phrase.size > 0
+
+  claim uses.are_of(text, uses.finder.ends, phrase)
+
+  (ends, positions) =
+    (uses.finder.ends, uses.volume.concordance.positions.numbers[uses.span.start..uses.span.end])
+  prove every it in positions { it < text.size } by { count_of_positive(positions, it) }
+  list_counts_as_scan(positions, text, ends, phrase, 0, text.size)
+  prove uses.users().map(it => Int(it)) == positions.map(it => act_at(ends, it))
+  prove every act: u32 {
+    uses.users().count_of(act) == uses_in(text, ends, phrase, act)
+  } by {
+    list_counts_as_scan(positions, text, ends, phrase, act, text.size)
+    count_same(
+      positions,
+      it => it < text.size and act_at(ends, it) == act,
+      it => act_at(ends, it) == act,
+    )
+    prove uses.users().map(it => Int(it)).count(it => it == act) == uses.users().count_of(act)
+  }
+}
