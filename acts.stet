@@ -7,8 +7,14 @@
 
 pub module
 
+part promises, proofs/acts
+
+import ./index/answers
 import ./index/catalog { Catalog }
+import ./index/marks
+import ./index/occurrences
 import ./index/shelf { Shelf, Tuning }
+import ./index/span { Span }
 import ./index/tally { Tally }
 import ./index/transcript { Transcript }
 import ./index/vocabulary { Vocabulary }
@@ -46,9 +52,15 @@ pub type Index { catalog: Catalog, vocabulary: Vocabulary, shelf: Shelf }
   claim @shelf.word_count == @vocabulary.size
 
 // Indexes the acts, which can be in any order. Of two in the same year, the first counts as older.
-pub fn Index.new(acts: [Act]) -> Index fails TooLarge { build(acts, shelf.max_size) }
+pub fn Index.new(acts: [Act]) -> Index fails TooLarge {
+  claim if succeeds { result.is_of(acts) }
+
+  build(acts, shelf.max_size)
+}
 
 fn build(acts: [Act], limit: Size, tuning: Tuning = Tuning {}) -> Index fails TooLarge {
+  claim if succeeds { result.is_of(acts) }
+
   by_age = Catalog.new(acts)
   whole = Transcript.new(by_age.entries.map(entry => acts[entry.act].sections[..]))
   if whole.size > limit { fail TooLarge { limit } }
@@ -61,6 +73,9 @@ fn build(acts: [Act], limit: Size, tuning: Tuning = Tuning {}) -> Index fails To
 
 // Returns the number of times that the phrase is used, in all the acts together.
 pub fn Index.count(self, phrase: Str) -> Size fails NoWords {
+  spec words = @vocabulary.look_up(phrase)
+  claim if words?.size == 0 { fails } else { succeeds and result == @all_uses(words) }
+
   found = @find(phrase) else return 0
   found.span.length()
 }
@@ -68,21 +83,44 @@ pub fn Index.count(self, phrase: Str) -> Size fails NoWords {
 // Returns up to `limit` acts that use the phrase, most uses first, and oldest first in a tie.
 pub fn Index.top_acts(self, phrase: Str, limit: Size, years: Years = Years {}) -> List<Hit>
     fails NoWords {
+  spec words = @vocabulary.look_up(phrase)
+  claim if words?.size == 0 { fails } else { succeeds and @is_ranking(words, years, limit, result) }
+
   found = @find(phrase) else return []
-  found.top_acts(@catalog.passed_in(years), limit).map(tally => @hit(tally))
+  wanted = @catalog.passed_in(years)
+  best = found.top_acts(wanted, limit)
+  hits = best.map(tally => @hit(tally))
+  proof ranked_tallies_rank_acts(self, words, years, found.users(), wanted, limit, best, hits)
+  hits
 }
 
 // Returns the oldest act that uses the phrase, or none if no act of those years does.
 pub fn Index.earliest_use(self, phrase: Str, years: Years = Years {}) -> Hit? fails NoWords {
+  spec words = @vocabulary.look_up(phrase)
+  claim if words?.size == 0 { fails } else { succeeds and @is_earliest(words, years, result) }
+
   found = try @find(phrase)
-  @hit(try found.earliest(@catalog.passed_in(years)))
+  wanted = @catalog.passed_in(years)
+  proof users_occur(self, words, years, found.users(), wanted)
+  @hit(try found.earliest(wanted))
 }
 
 // Returns every act that uses both phrases, oldest first. They needn't be in the same section.
 pub fn Index.acts_sharing(self, first: Str, second: Str, years: Years = Years {}) -> List<SharedHit>
     fails NoWords {
+  spec first_words = @vocabulary.look_up(first)
+  spec second_words = @vocabulary.look_up(second)
+  claim if first_words?.size == 0 or second_words?.size == 0 {
+    fails
+  } else {
+    succeeds and @are_sharing(first_words, second_words, years, result)
+  }
+
   (some(first_uses), some(second_uses)) = (@find(first), @find(second)) else return []
-  pairs = first_uses.shared_with(second_uses, @catalog.passed_in(years))
+  wanted = @catalog.passed_in(years)
+  proof users_occur(self, first_words, years, first_uses.users(), wanted)
+  proof users_occur(self, second_words, years, second_uses.users(), wanted)
+  pairs = first_uses.shared_with(second_uses, wanted)
   pairs.map(((of_first, second_count)) => {
     Hit { act, title, year, count } = @hit(of_first)
     SharedHit { act, title, year, first_count: count, second_count }
@@ -90,12 +128,25 @@ pub fn Index.acts_sharing(self, first: Str, second: Str, years: Years = Years {}
 }
 
 fn Index.find(self, phrase: Str) -> Uses? fails NoWords {
+  spec numbered = @vocabulary.look_up(phrase)
+  claim fails == (numbered?.size == 0)
+  claim if succeeds {
+    if result is some(found) {
+      @has_uses(numbered, found.users()) and found.span.length() == @all_uses(numbered)
+    } else {
+      @all_uses(numbered) == 0
+        and every place in 0..@catalog.entries.size { @uses(numbered, place) == 0 }
+    }
+  }
+
   words = try @vocabulary.look_up(phrase)
   if words.is_empty() { fail NoWords {} }
   @shelf.find(words)
 }
 
 fn Index.hit(self, tally: Tally) -> Hit {
+  claim @names(tally, result)
+
   entry = @catalog.entries[tally.value]
   Hit { act: entry.act, title: entry.title, year: entry.year, count: tally.count }
 }

@@ -40,13 +40,16 @@ spec fn is_older(a: Entry, b: Entry) -> Bool {
   a.year < b.year or (a.year == b.year and a.act < b.act)
 }
 
-pub fn Catalog.new(acts: [Act]) -> Catalog {
-  claim result.entries.size == acts.size
-  claim every entry in result.entries {
+pub spec fn Catalog.is_of(self, acts: [Act]) -> Bool {
+  @entries.size == acts.size and every entry in @entries {
     entry.act < acts.size
       and entry.title == acts[entry.act].title
       and entry.year == acts[entry.act].year
   }
+}
+
+pub fn Catalog.new(acts: [Act]) -> Catalog {
+  claim result.is_of(acts)
 
   var entries = List<Entry>()
   for at, act in acts {
@@ -58,8 +61,13 @@ pub fn Catalog.new(acts: [Act]) -> Catalog {
 }
 
 fn year_starts(entries: [Entry]) -> List<YearStart> {
+  proved require every at in 1..entries.size { entries[at - 1].year <= entries[at].year }
+  claim are_starts_of(result, entries)
+
   var starts = List<YearStart>()
   for place, entry in entries {
+    invariant are_starts_of(starts, entries[..place])
+
     if place == 0 or entries[place - 1].year != entry.year {
       starts.push(YearStart { year: entry.year, place })
     }

@@ -1,0 +1,110 @@
+// The terms in which acts.stet claims its answers.
+//
+// `words` is a phrase as the vocabulary numbered it, or none if no act has one of its words. An
+// act's *place* is its position in the catalog, which is oldest first.
+
+part of acts
+
+// Whether the index lists these acts, and its text has one mark for each of their sections.
+spec fn Index.is_of(self, acts: [Act]) -> Bool {
+  @catalog.is_of(acts)
+    and marks.are_act_ends(
+      @shelf.finder.ends.map(end => Size(end)),
+      @shelf.text.numbers,
+      @catalog.entries.map(entry => sections_of(acts, entry.act)),
+    )
+}
+
+spec fn sections_of(acts: [Act], act: Int) -> [Text] {
+  if acts.get(act) is some(it) { it.sections } else { [] }
+}
+
+// The uses that a scan of the whole text finds, in one act and in all of them.
+spec fn Index.uses(self, words: List<u32>?, place: Int) -> Int {
+  phrase = words else return 0
+  occurrences.uses_in(@shelf.text.numbers, @shelf.finder.ends, phrase, place)
+}
+
+spec fn Index.all_uses(self, words: List<u32>?) -> Int {
+  phrase = words else return 0
+  occurrences.uses_in_all(@shelf.text.numbers, phrase)
+}
+
+// Whether the act at that place is of those years, and uses the phrase.
+spec fn Index.is_user(self, words: List<u32>?, years: Years, place: Int) -> Bool {
+  @catalog.entries.get(place) is some(entry)
+    and years.first <= entry.year <= years.last
+    and @uses(words, place) > 0
+}
+
+// Whether the hit is that act's, with its true count.
+spec fn Index.is_hit_at(self, words: List<u32>?, years: Years, place: Int, hit: Hit) -> Bool {
+  @is_user(words, years, place)
+    and hit.count == @uses(words, place)
+    and @catalog.entries.get(place) is some(entry)
+    and hit.act == entry.act
+    and hit.title == entry.title
+    and hit.year == entry.year
+}
+
+spec fn Index.is_hit(self, words: List<u32>?, years: Years, hit: Hit) -> Bool {
+  any place in 0..@catalog.entries.size { @is_hit_at(words, years, place, hit) }
+}
+
+spec fn Hit.is_older_than(self, year: Int, act: Int) -> Bool {
+  @year < year or (@year == year and @act < act)
+}
+
+spec fn Hit.outranks(self, count: Int, year: Int, act: Int) -> Bool {
+  @count > count or (@count == count and @is_older_than(year, act))
+}
+
+// True hits, best first. An act that uses the phrase is only left out for `limit` better ones.
+spec fn Index.is_ranking(self, words: List<u32>?, years: Years, limit: Int, hits: [Hit]) -> Bool {
+  hits.size <= limit
+    and every at, hit in hits {
+      @is_hit(words, years, hit)
+        and every earlier in 0..at { hits[earlier].outranks(hit.count, hit.year, hit.act) }
+    }
+    and every place, entry in @catalog.entries {
+      if @is_user(words, years, place) and not (any hit in hits { hit.act == entry.act }) {
+        hits.size == limit
+          and every hit in hits { hit.outranks(@uses(words, place), entry.year, entry.act) }
+      }
+    }
+}
+
+// A true hit, with no older act of those years that uses the phrase. It's none only if no act does.
+spec fn Index.is_earliest(self, words: List<u32>?, years: Years, answer: Hit?) -> Bool {
+  (if answer is some(hit) { @is_hit(words, years, hit) })
+    and every place, entry in @catalog.entries {
+      if @is_user(words, years, place) {
+        answer is some(hit) and (hit.act == entry.act or hit.is_older_than(entry.year, entry.act))
+      }
+    }
+}
+
+spec fn SharedHit.with_count(self, count: Size) -> Hit {
+  Hit { act: @act, title: @title, year: @year, count }
+}
+
+// Every act that uses both phrases and no other, oldest first, with both of its true counts.
+spec fn Index.are_sharing(
+  self,
+  first: List<u32>?,
+  second: List<u32>?,
+  years: Years,
+  hits: [SharedHit],
+) -> Bool {
+  (every at, hit in hits {
+    (any place in 0..@catalog.entries.size {
+      @is_hit_at(first, years, place, hit.with_count(hit.first_count))
+        and @is_hit_at(second, years, place, hit.with_count(hit.second_count))
+    }) and every earlier in 0..at { hits[earlier].with_count(0).is_older_than(hit.year, hit.act) }
+  })
+    and every place, entry in @catalog.entries {
+      if @is_user(first, years, place) and @is_user(second, years, place) {
+        any hit in hits { hit.act == entry.act }
+      }
+    }
+}
