@@ -167,6 +167,9 @@ inline fn Concordance.compare(
 // Returns the positions in a span of the order that are in the `wanted` part of the text.
 pub simd fn Concordance.positions_in(self, span: Span, wanted: Span) -> List<u32> {
   require span.end <= @positions.size
+
+  // No question may list a common phrase's uses. This isn't `few_uses`, so that raising that fails.
+  proved require span.length() <= 512
   claim result == @positions.numbers[span.start..span.end].filter(it => wanted.has(it))
 
   @positions.prefetch_all(span)

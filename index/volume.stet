@@ -148,6 +148,7 @@ fn count_in(tallies: [Tally], act: u32) -> u32 {
 }
 
 fn Uses.tallies(self, wanted: Span) -> List<Tally> {
+  proved require @span.length() <= few_uses
   claim are_all_tallies(@users(), wanted, result)
 
   tally.count_each(@acts(wanted))
@@ -156,6 +157,7 @@ fn Uses.tallies(self, wanted: Span) -> List<Tally> {
 // Returns the act of each use, so it's only for a phrase that has few.
 fn Uses.acts(self, wanted: Span) -> List<u32> {
   require @span.length() <= few_uses
+  proved require @span.length() <= few_uses
   claim every act in result { wanted.has(act) }
   claim every act: u32 {
     if wanted.has(act) { result.count_of(act) == @users().count_of(act) }
