@@ -108,3 +108,26 @@ spec fn Index.are_sharing(
       }
     }
 }
+
+// No use of a phrase has the end of a section in it, or runs on into the next act.
+pub proof fn no_use_crosses_an_end(index: Index, acts: [Act], phrase: Str, position: Int) {
+  spec text = index.shelf.text.numbers
+  spec ends = index.shelf.finder.ends
+
+  require index.is_of(acts)
+
+  claim if index.vocabulary.look_up(phrase) is some(words)
+      and occurrences.occurs_at(text, words, position) {
+    occurrences.is_within_a_section(text, ends, position, position + words.size)
+  }
+
+  prove every at, end in ends {
+    ends.map(it => Size(it))[at] == end
+      and (end == 0 or text.get(end - 1) == vocabulary.section_end)
+  }
+
+  if index.vocabulary.look_up(phrase) is some(words)
+      and occurrences.occurs_at(text, words, position) {
+    occurrences.marks_stop_phrases(text, ends, words, position)
+  }
+}

@@ -97,3 +97,66 @@ pub spec fn are_matches(tallies: [Tally], values: [u32], pairs: [(Tally, u32)]) 
       }
     }
 }
+
+// Counting allows just one ranking, so every way of answering gives the same list. A shorter one is
+// the start of a longer one.
+pub proof fn rankings_agree(
+  values: [u32],
+  wanted: Span,
+  limit: Int,
+  short: [Tally],
+  larger: Int,
+  long: [Tally],
+) {
+  require is_ranking(values, wanted, limit, short),
+    is_ranking(values, wanted, larger, long),
+    limit <= larger
+  claim short == long[..min(limit, long.size)]
+
+  rankings_start_alike(values, wanted, limit, short, larger, long, min(short.size, long.size))
+  if short.size < long.size { prove not is_listed(short, long[short.size].value) }
+  if long.size < short.size { prove not is_listed(long, short[long.size].value) }
+}
+
+proof fn rankings_start_alike(
+  values: [u32],
+  wanted: Span,
+  limit: Int,
+  a: [Tally],
+  other_limit: Int,
+  b: [Tally],
+  count: Int,
+) {
+  require is_ranking(values, wanted, limit, a),
+    is_ranking(values, wanted, other_limit, b),
+    0 <= count <= min(a.size, b.size)
+  decreases count
+  claim every at in 0..count { a[at] == b[at] }
+
+  if count > 0 {
+    rankings_start_alike(values, wanted, limit, a, other_limit, b, count - 1)
+    prove not beats(a[count - 1], b[count - 1])
+    prove not beats(b[count - 1], a[count - 1])
+  }
+}
+
+// Wanting fewer values only removes them from a ranking. The rest keep their counts and order.
+pub proof fn narrowing_only_removes(
+  values: [u32],
+  wide: Span,
+  narrow: Span,
+  limit: Int,
+  whole: [Tally],
+  narrowed: [Tally],
+) {
+  require wide.start <= narrow.start, narrow.end <= wide.end
+  require is_ranking(values, wide, whole.size + 1, whole),
+    is_ranking(values, narrow, limit, narrowed)
+
+  spec rest = whole.filter(it => narrow.has(it.value))
+  claim narrowed == rest[..min(limit, rest.size)]
+
+  filter_is(whole, it => narrow.has(it.value))
+  prove is_best_first(rest)
+  rankings_agree(values, narrow, limit, narrowed, max(limit, rest.size), rest)
+}

@@ -17,13 +17,19 @@ pub spec fn uses_in(text: [u32], ends: [u32], phrase: [u32], act: Int) -> Int {
   range_list(0, text.size).count(it => occurs_at(text, phrase, it) and act_at(ends, it) == act)
 }
 
-// No occurrence has a section's end in it, and so none runs on into the next act either.
-pub proof fn no_use_crosses_an_end(text: [u32], ends: [u32], phrase: [u32], position: Int) {
+// Whether that part of the text has no section's end in it, and is all in one act.
+pub spec fn is_within_a_section(text: [u32], ends: [u32], start: Int, end: Int) -> Bool {
+  every at in start..end {
+    item(text, at) != section_end and act_at(ends, at) == act_at(ends, start)
+  }
+}
+
+pub proof fn marks_stop_phrases(text: [u32], ends: [u32], phrase: [u32], position: Int) {
   require occurs_at(text, phrase, position), not phrase.has(section_end)
   require never_fall(ends), every end in ends { item(text, end - 1) == section_end }
-  claim every at in position..position + phrase.size { text[at] != section_end } by {
-    prove text[at] == phrase[at - position]
-  }
+  claim is_within_a_section(text, ends, position, position + phrase.size)
 
-  claim every at in position..position + phrase.size { act_at(ends, at) == act_at(ends, position) }
+  prove every at in position..position + phrase.size {
+    text[at] == phrase[at - position] and text[at] != section_end
+  }
 }
