@@ -41,6 +41,12 @@ inline fn pack(first: u64, second: u64) -> WordKey {
   }
 }
 
+// Two words only share a key if each of their characters has the same six bits.
+pub proof fn packing_loses_nothing(a: (u64, u64), b: (u64, u64)) {
+  claim (pack(a.0, a.1) == pack(b.0, b.1))
+    == (six_bits_each(a.0) == six_bits_each(b.0) and six_bits_each(a.1) == six_bits_each(b.1))
+}
+
 // A letter of either case becomes 1 to 26, and the other characters stay as they are.
 inline fn six_bits_each(bytes: u64) -> u64 {
   bytes & (0x3f * each_byte) & ~((bytes & (0x40 * each_byte)) >> 1)
