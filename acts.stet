@@ -101,7 +101,6 @@ pub fn Index.earliest_use(self, phrase: Str, years: Years = Years {}) -> Hit? fa
 
   found = try @find(phrase)
   wanted = @catalog.passed_in(years)
-  proof users_occur(self, words, years, found.users(), wanted)
   @hit(try found.earliest(wanted))
 }
 

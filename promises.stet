@@ -125,9 +125,4 @@ pub proof fn no_use_crosses_an_end(index: Index, acts: [Act], phrase: Str, posit
     ends.map(it => Size(it))[at] == end
       and (end == 0 or text.get(end - 1) == vocabulary.section_end)
   }
-
-  if index.vocabulary.look_up(phrase) is some(words)
-      and occurrences.occurs_at(text, words, position) {
-    occurrences.marks_stop_phrases(text, ends, words, position)
-  }
 }

@@ -114,8 +114,6 @@ pub proof fn rankings_agree(
   claim short == long[..min(limit, long.size)]
 
   rankings_start_alike(values, wanted, limit, short, larger, long, min(short.size, long.size))
-  if short.size < long.size { prove not is_listed(short, long[short.size].value) }
-  if long.size < short.size { prove not is_listed(long, short[long.size].value) }
 }
 
 proof fn rankings_start_alike(
@@ -135,8 +133,6 @@ proof fn rankings_start_alike(
 
   if count > 0 {
     rankings_start_alike(values, wanted, limit, a, other_limit, b, count - 1)
-    prove not beats(a[count - 1], b[count - 1])
-    prove not beats(b[count - 1], a[count - 1])
   }
 }
 
@@ -156,7 +152,5 @@ pub proof fn narrowing_only_removes(
   spec rest = whole.filter(it => narrow.has(it.value))
   claim narrowed == rest[..min(limit, rest.size)]
 
-  filter_is(whole, it => narrow.has(it.value))
-  prove is_best_first(rest)
   rankings_agree(values, narrow, limit, narrowed, max(limit, rest.size), rest)
 }

@@ -33,10 +33,7 @@ pub spec fn low_bits(word: u64, count: Int) -> u64 {
 
 pub proof fn one_more_bit(word: u64, k: Int) {
   require 0 <= k < 64
-  claim low_bits(word, k + 1).count_ones()
-      == low_bits(word, k).count_ones() + Int(has_bit(word, k)) by {
-    cases k
-  }
+  claim low_bits(word, k + 1).count_ones() == low_bits(word, k).count_ones() + Int(has_bit(word, k))
 }
 
 // Bit `i` of the row is bit `i % 64` of `words[i / 64]`.
@@ -49,7 +46,6 @@ pub fn BitRow.new(words: [u64]) -> BitRow {
   // The last block is never full, so the position at the very end has a block too.
   for first in 0..=words.size by block_words {
     invariant first == blocks.size * block_words and ones == ones_in(words, 64 * first)
-    invariant every at, it in blocks { it.describes(words, at * block_words, block_words) }
 
     var block = Block {
       ones_before: u32(ones),
@@ -59,7 +55,6 @@ pub fn BitRow.new(words: [u64]) -> BitRow {
 
     for slot in 0..block_words {
       invariant ones == ones_in(words, 64 * (first + slot)) and block.describes(words, first, slot)
-      invariant every later in slot..block_words { block.words[later] == 0 }
 
       proof ones_in_word(words, first + slot, 64)
       if words.get(first + slot) is some(word) { block.words[slot] = word }

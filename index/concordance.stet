@@ -175,7 +175,6 @@ pub simd fn Concordance.positions_in(self, span: Span, wanted: Span) -> List<u32
   @positions.prefetch_all(span)
   var found = List<u32>.filled(span.length(), 0), kept: Size = 0
   for at in span.start..span.end {
-    invariant kept <= at - span.start
     invariant found[..kept] == @positions.numbers[span.start..at].filter(it => wanted.has(it))
 
     position = @positions.get(at)
@@ -219,6 +218,7 @@ simd fn Concordance.search(self, text: PackedList, phrase: [u32]) -> Span {
   words: ProofOnly<List<u32>> = proof_only(phrase)
   var (starts, ends) = @follow_guides(all, keys, words)
   while max(starts.length(), ends.length()) > 0 {
+    // Each range still has its edge of the span in it.
     invariant search.is_between(starts, ends, phrase.size)
 
     bits = max(max(starts.length(), ends.length()).bit_width() - probe_bits, 0)
@@ -270,7 +270,6 @@ inline fn Concordance.follow_guides(
   prefetch_guides(@fine_guides, samples(ends, fine_bits))
   starts = narrow_by_guides(@fine_guides, starts, :start, fine_bits, key)
   ends = narrow_by_guides(@fine_guides, ends, :end, fine_bits, key)
-  prove search.is_between(starts, ends, length)
   for at in [starts.start, starts.end, ends.start, ends.end] { @positions.prefetch(at) }
   if keys.size == 1 { return (starts, ends) }
   between = Span { start: starts.start, end: ends.end }

@@ -101,8 +101,6 @@ inline fn ActFinder.act(self, position: u32) -> u32 {
 
   page = @pages[position >> @page_bits]
   offset = position & ((u32(1) << @page_bits) - 1)
-  prove position == (Int(position >> @page_bits) << @page_bits) + offset
-    and offset < 1 << @page_bits
   if offset < page.second_end {
     page.act + u32(offset >= page.first_end)
   } else {
@@ -114,7 +112,6 @@ fn ActFinder.search(self, position: u32) -> u32 {
   claim result == act_at(@ends, position)
 
   number = position >> @page_bits
-  prove Int(number) << @page_bits <= position < (number + 1) << @page_bits
   first = @pages[number].act
   last = @pages.get(number + 1)?.act else u32(@ends.size)
   first + u32(@ends[first..last].partition_point(end => end <= position))

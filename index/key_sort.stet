@@ -7,11 +7,11 @@
 part proofs/keys, proofs/ties, proofs/rounds
 
 import masks
+import sorted/numbers
 import ./bit_row { set_bits }
 import ./packed_list { PackedList, Width, field, width_for, window_bits }
 import ./phrase_key
 import ./span { Span }
-import ./tally { sort_ranks }
 import ./text_order { are_in_order, in_order, order, top_mask }
 import ./word_positions { are_word_bounds, words_at }
 
@@ -144,7 +144,7 @@ inline fn Sorter.sort_block(
   proof first_round_starts(text.numbers, layout, positions, @items, @groups)
   var depth: u32 = 1
   while not @groups.is_empty() {
-    invariant is_permutation(layout.positions(@items), positions)
+    // Any two positions are in order, or else share a group and their first `depth` words.
     invariant is_round(text.numbers, layout.positions(@items), [], 0, @groups, depth)
 
     @keys_left -= @groups.sum(group => Int(group.length()))
@@ -166,11 +166,9 @@ inline fn Sorter.break_ties(edit self, text: PackedList, layout: Layout, depth: 
   claim is_permutation(layout.positions(@items), layout.positions(old @items))
   claim is_round(text.numbers, layout.positions(@items), [], 0, @groups, deeper)
 
-  proof round_starts(text.numbers, layout.positions(@items), @groups, depth, deeper)
   load_keys(text, depth, layout, @groups, edit @items)
   @ties.clear()
   for number, group in @groups {
-    invariant is_permutation(layout.positions(@items), layout.positions(old @items))
     invariant is_round(
       text.numbers,
       layout.positions(@items),
@@ -179,20 +177,10 @@ inline fn Sorter.break_ties(edit self, text: PackedList, layout: Layout, depth: 
       @groups[number..],
       depth,
     )
-    invariant layout.have_keys(@items, @groups[number..], text, depth)
 
     spec (items, ties) = (@items, @ties)
-    proof round_is_apart(
-      text.numbers,
-      layout.positions(items),
-      ties,
-      deeper,
-      @groups[number..],
-      depth,
-    )
     sort_group(edit @items, group, layout, edit @ties)
     proof group_is_sorted(text, layout, items, ties, @items, @ties, @groups[number..], depth)
-    prove @groups[number..][1..] == @groups[number + 1..]
   }
 
   proof round_ends(text.numbers, layout.positions(@items), @ties, depth, deeper)
@@ -205,9 +193,6 @@ simd fn load_keys(text: PackedList, depth: u32, layout: Layout, groups: [Span], 
     and layout.have_keys(items, groups, text, depth)
 
   for number, group in groups {
-    invariant layout.positions(items) == layout.positions(old items)
-    invariant layout.have_keys(items, groups[..number], text, depth)
-
     if groups.get(number + groups_ahead) is some(ahead) {
       for item in items[ahead.start..ahead.end].first_items(positions_ahead) {
         text.prefetch(layout.position(item) + depth)
@@ -224,11 +209,6 @@ inline fn load_group(text: PackedList, depth: u32, layout: Layout, edit items: [
   }
 
   for at in 0..items.size {
-    invariant every other, it in items {
-      layout.position(it) == layout.position((old items)[other])
-        and (other >= at or layout.has_key(it, text, depth))
-    }
-
     if at + positions_ahead < items.size {
       text.prefetch(layout.position(items[at + positions_ahead]) + depth)
     }
@@ -251,7 +231,7 @@ simd fn sort_group(edit items: [u64], group: Span, layout: Layout, edit ties: Li
     return
   }
 
-  sort_ranks(edit items[group.start..group.end])
+  numbers.sort_u64s(edit items[group.start..group.end])
   add_ties(items, group, layout, edit ties)
   proof ties_sort_group(layout, old items, old ties, items, ties, group)
 }
@@ -268,8 +248,6 @@ inline fn have_one_key(items: [u64], layout: Layout) -> Bool {
       every other in items[..at] { layout.key(other) == layout.key(items[0]) }
     }
 
-    prove (layout.key(differing | (it ^ items[0])) == 0)
-      == (layout.key(differing) == 0 and layout.key(it) == layout.key(items[0]))
     differing |= it ^ items[0]
   }
 
@@ -286,7 +264,6 @@ inline fn add_ties(items: [u64], group: Span, layout: Layout, edit ties: List<Sp
   spec var done = Int(group.start)
   for at in 0..members.size by 64 {
     invariant done == group.start + at and was_tied == Int(is_set(tied_at, done - 1))
-    invariant is_scan(old ties, ties, tied_at, group, start, done)
 
     tied = tied_with_next(members[at..], layout)
     changes = tied ^ ((tied <<% 1) | was_tied)
@@ -296,12 +273,7 @@ inline fn add_ties(items: [u64], group: Span, layout: Layout, edit ties: List<Sp
         == (has_bit(tied, k) != if k == 0 { was_tied == 1 } else { has_bit(tied, k - 1) })
     }
 
-    prove every place in done..done + 64 {
-      has_bit(changes, place - done) == changes_at(tied_at, place)
-    }
-
     was_tied = tied >> 63
-    prove was_tied == Int(has_bit(tied, (done + 63) - done))
     spec var scanned = done
     for bit in set_bits(changes) {
       invariant _rest.mask == changes and scanned == done + _rest.done
@@ -335,7 +307,6 @@ inline fn tied_with_next(items: [u64], layout: Layout) -> u64 {
       has_bit(tied, k) == (k + 1 < min(at, items.size) and layout.are_tied(items[k], items[k + 1]))
     }
 
-    proof set_bit_if(tied, at - 1, layout.are_tied(items[at - 1], items[at]))
     tied |= u64(layout.are_tied(items[at - 1], items[at])) << (at - 1)
   }
 

@@ -23,13 +23,3 @@ pub spec fn is_within_a_section(text: [u32], ends: [u32], start: Int, end: Int) 
     item(text, at) != section_end and act_at(ends, at) == act_at(ends, start)
   }
 }
-
-pub proof fn marks_stop_phrases(text: [u32], ends: [u32], phrase: [u32], position: Int) {
-  require occurs_at(text, phrase, position), not phrase.has(section_end)
-  require never_fall(ends), every end in ends { item(text, end - 1) == section_end }
-  claim is_within_a_section(text, ends, position, position + phrase.size)
-
-  prove every at in position..position + phrase.size {
-    text[at] == phrase[at - position] and text[at] != section_end
-  }
-}

@@ -81,12 +81,9 @@ pub fn PackedList.filled_by(
     start = byte * 8 / width
     count = min(batch_size, size - start)
     part = batch(start, count)
-    prove byte * 8 == start * width
     pack_part(part, width, edit out, numbers, start)
-    prove every at in start..start + count { numbers[at] == part[at - start] }
   })
 
-  proof zeros_are_packed(bytes, numbers, width, used)
   PackedList { bytes, width, size: u32(size), numbers }
 }
 
@@ -105,18 +102,11 @@ inline fn pack_part(
   }
 
   pack(part, width, edit out)
-  prove every bit in start * width..start * width + 8 * out.size {
-    packed_bit(part, width, bit - start * width) == packed_bit(all, width, bit)
-  } by {
-    batch_is_part(all, width, start, part.size, bit - start * width)
-  }
 }
 
 simd fn pack(numbers: [u32], width: Width, edit out: [u8]) {
   require (numbers.max() else 0).bit_width() <= width
   claim all_fit(numbers, width) and is_packed(out, numbers, width, out.size)
-
-  prove (numbers.max() else 0) < 1 << width
 
   // The lowest `held` bits of `recent` are still to be written.
   var recent: u64 = 0, held = 0, written: Size = 0
@@ -135,8 +125,6 @@ simd fn pack(numbers: [u32], width: Width, edit out: [u8]) {
       prove has_bytes_of(out, written, recent <<% (32 - held), 4) by {
         prove every k in 0..4 {
           out[written + k] == u8.wrap(u32.wrap(recent >> held) >> (24 - 8 * k))
-        } by {
-          cases k
         }
       }
 
@@ -153,10 +141,7 @@ simd fn pack(numbers: [u32], width: Width, edit out: [u8]) {
     proof writing_keeps_bits(before, out, numbers, width, written, recent, held, end - written)
   }
 
-  spec before = out
   out[end..].fill(0)
-  prove every bit in 0..8 * end { byte_bit(out, bit) == byte_bit(before, bit) }
-  proof zeros_are_packed(out, numbers, width, end)
 }
 
 // Returns the numbers from `at` on, in the highest `window_bits` bits. Zeros follow the last.
@@ -165,7 +150,6 @@ pub inline fn PackedList.window(self, at: Place) -> u64 {
 
   bit = at * @width
   word = @bytes.load_be64(bit / 8)
-  prove every k in 0..8 { @bytes[bit / 8 + k] == u8.wrap(word >> (56 - 8 * k)) } by { cases k }
   proof load_is_window(self, at, word)
   word <<% (bit % 8)
 }

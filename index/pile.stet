@@ -83,8 +83,6 @@ fn labels_for(ranges: [Span], word_count: Size) -> List<u32> {
     invariant are_labels(labels, ranges, end_before(ranges, number))
 
     for word in words.start..words.end {
-      invariant are_labels(labels, ranges, word)
-
       labels[word] = (word - words.start) * stretch_size + u32(number)
     }
   }
@@ -99,14 +97,7 @@ fn take_cards(edit hands: [List<List<u32>>], number: Size) -> List<List<u32>> {
   claim are_kept_from(hands, old hands, number + 1)
 
   var stretches = List<List<u32>>()
-  for at in 0..hands.size {
-    invariant stretches.size == at
-      and every done, cards in stretches { (old hands)[done].get(number) == cards }
-    invariant are_kept_from(hands, old hands, number + 1)
-      and every later in at..hands.size { hands[later] == (old hands)[later] }
-
-    stretches.push(hands[at][number].take())
-  }
+  for at in 0..hands.size { stretches.push(hands[at][number].take()) }
 
   stretches
 }
@@ -164,14 +155,9 @@ simd fn deal_stretch(
     invariant if has_labels { is_hand(hand, text.numbers, ranges, start, offset) }
 
     word = text.get(start + offset)
-    spec before = hand
     if word != section_end {
       label = labels[word]
       hand[label % stretch_size].push(card_for(label, offset))
-    }
-
-    proof if has_labels {
-      hand_grows(before, hand, text.numbers, ranges, labels, start, offset)
     }
   }
 
@@ -240,9 +226,6 @@ inline fn sort_by_word(stretches: [List<u32>], bounds: [u32]) -> List<u32> {
 
   var positions = List<u32>.filled(bounds[bounds.size - 1], 0)
   var next = copy bounds[..bounds.size - 1]
-  prove every later in 0..bounds.size {
-    every earlier in 0..later { bounds[earlier] <= bounds[later] }
-  }
 
   for stretch, cards in stretches {
     invariant are_buckets(positions, bounds, next, cards_in(stretches, stretch))
@@ -257,7 +240,6 @@ inline fn sort_by_word(stretches: [List<u32>], bounds: [u32]) -> List<u32> {
       edit slot = next[card / stretch_size]
       positions[slot] = start + card % stretch_size
       slot += 1
-      proof one_more_card(stretches, stretch, at)
       proof cards_come_first(stretches, stretch, at + 1, stretches.size)
       proof bucket_grows(
         earlier,
@@ -273,7 +255,6 @@ inline fn sort_by_word(stretches: [List<u32>], bounds: [u32]) -> List<u32> {
   }
 
   prove every word, end in next { end == bounds[word + 1] } by { counts_add_up(all, word) }
-  prove next == bounds[1..]
   positions
 }
 
@@ -289,7 +270,6 @@ inline fn list_positions(stretches: [List<u32>]) -> List<u32> {
     for at, card in cards {
       invariant positions == positions_of(cards_before(stretches, stretch, at))
 
-      proof one_more_card(stretches, stretch, at)
       positions.push(start + card % stretch_size)
     }
   }

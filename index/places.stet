@@ -29,13 +29,7 @@ pub inline fn append_places(mask: u64, first: u32, edit places: [u32], count: In
 
   var end = count
   for quarter in 0..4 {
-    invariant count <= end <= places.size
-      and adds_places((old places)[..count], places[..end], mask, first, 16 * quarter)
-
     part = (mask >> (16 * quarter)) & 0xffff
-    prove every k in 16 * quarter..16 * quarter + 16 {
-      has_bit(mask, k) == has_bit(part, k - 16 * quarter)
-    }
 
     end = append_sixteen(part, first + u32(16 * quarter), edit places, end)
   }

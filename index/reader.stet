@@ -3,7 +3,7 @@
 part proofs/reader
 
 import masks
-import ./marks { are_section_ends, are_words, mark_ends_section, sections_in, words_end_no_section }
+import ./marks { are_section_ends, are_words, sections_in }
 import ./places { adds_places, append_places, rise_to }
 import ./runs { lead_in }
 import ./vocabulary { Vocabulary, section_end, unknown }
@@ -53,10 +53,6 @@ pub fn Reading.act_ends(self, acts: [[Text]]) -> List<Size> {
     invariant sections_read == sections_in(acts[..at])
       and 0 <= sections_read <= @section_ends.size
       and ends.size == at
-    invariant (ends.last() else 0) == (@section_ends[..sections_read].last() else 0)
-    invariant every act, end in ends {
-      marks.closes_sections(@text(), end, sections_in(acts[..act + 1]))
-    }
 
     sections_read += sections.size
     ends.push(@section_ends[..sections_read].last() else 0)
@@ -110,8 +106,6 @@ fn Reader.add_section(edit self, section: Str) {
 
   var rest = section
   while rest.size > buffer_size {
-    invariant @is_sound() and @section_count() == (old self).section_count()
-
     if rest.bytes[..buffer_size].find_last(' ') is some(space) {
       @add_bytes(rest[..space])
       rest = rest[space + 1..]
@@ -194,17 +188,12 @@ fn Reader.add_runs(edit self, count: Size, misses: Size) {
   page.reserve_exact(count + count / 32)
   for run in @missed[..misses] { @reading.vocabulary.prefetch(@keys.at(run)) }
   for at, run in @missed[..misses] {
-    invariant copied == (if at == 0 { 0 } else { @missed[at - 1] + 1 }) and copied <= count
-    invariant @reading.pages == old @reading.pages and @reading.size == old @reading.size
     invariant @reading.vocabulary.size >= old @reading.vocabulary.size
-    invariant @reading.describes(@reading.text() + page)
     invariant @reading.follows(old @reading, @reading.text() + page, @buffer, @starts[..copied])
 
     proof guesses_are_words(old self, count, misses, at, copied, run)
     @reading.copy_words(@numbers[copied..run], edit page)
-    prove @reading.follows(old @reading, @reading.text() + page, @buffer, @starts[..run])
     copied = Int(run) + 1
-    prove @starts[..copied] == @starts[..run] + [@starts[run]] and (old self).is_guessed(run)
     key = @keys.at(run)
     if key != no_key {
       @reading.add_key(key, edit page)
@@ -227,7 +216,6 @@ inline fn Reading.copy_words(self, numbers: [u32], edit page: List<u32>) {
   claim page == old page + numbers and @describes(@text() + page)
 
   page.extend(numbers)
-  proof words_end_no_section(@section_ends, @text() + old page, @text() + page, @vocabulary.size)
 }
 
 inline fn Reading.add_key(edit self, key: WordKey, edit page: List<u32>) {
@@ -235,7 +223,6 @@ inline fn Reading.add_key(edit self, key: WordKey, edit page: List<u32>) {
   claim @describes(@text() + page) and @has_more_words_than(old self)
 
   page.push(@vocabulary.add_key(key))
-  proof words_end_no_section(@section_ends, @text() + old page, @text() + page, @vocabulary.size)
 }
 
 fn Reading.add_words(edit self, text: Str, edit page: List<u32>) {
@@ -243,7 +230,6 @@ fn Reading.add_words(edit self, text: Str, edit page: List<u32>) {
   claim @describes(@text() + page) and @has_more_words_than(old self)
 
   @vocabulary.add_each(text, edit page)
-  proof words_end_no_section(@section_ends, @text() + old page, @text() + page, @vocabulary.size)
 }
 
 inline fn Reading.close_section(edit self, edit page: List<u32>) {
@@ -253,7 +239,6 @@ inline fn Reading.close_section(edit self, edit page: List<u32>) {
 
   page.push(section_end)
   end: Size = @size + page.size
-  proof mark_ends_section(@section_ends, @text() + old page, end)
   @section_ends.push(end)
 }
 
@@ -265,9 +250,6 @@ simd fn find_runs(bytes: [u8], size: Size, edit starts: [u32], edit ends: [u32])
   spec var done = lead_in
   for at in 0..size by runs.decided_bytes {
     invariant done == at + lead_in
-    invariant 0 <= start_count <= starts.size and rise_to(starts[..start_count], done)
-    invariant 0 <= end_count <= ends.size and rise_to(ends[..end_count], done)
-    invariant are_starts(starts[..start_count], bytes, done)
 
     (start_bits, end_bits) = runs.edges(bytes[at..at + 64])
     first = u32(at + lead_in)
@@ -291,13 +273,10 @@ simd fn find_missed(numbers: [u32], count: Size, edit missed: [u32]) -> Size {
   spec var done = 0
   for at in 0..count by 64 {
     invariant done == at
-    invariant 0 <= misses <= missed.size
-      and are_missed(missed[..misses], numbers[..count], min(done, count))
 
     window = numbers[at..at + 64]
     in_use = u64.max_value() >> max(at + 64 - count, 0)
     unknowns = masks.bitmask_x64(k => window[k] == unknown)
-    prove every k in 0..64 { has_bit(in_use, k) == (at + k < count) }
     prove every k in 0..64 {
       has_bit(unknowns & in_use, k) == (at + k < count and window[k] == unknown)
     }

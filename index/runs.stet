@@ -19,10 +19,6 @@ pub inline fn edges(window: [u8]) -> (u64, u64) {
   starts = (in_word & ~(in_word <<% 1)) | signs
   ends = ((in_word <<% 1) & ~in_word) | (signs <<% 1)
   decided = ((u64(1) << decided_bytes) - 1) << lead_in
-  prove every k in lead_in..lead_in + decided_bytes {
-    has_bit(starts & decided, k)
-      == ((has_bit(in_word, k) and not has_bit(in_word, k - 1)) or has_bit(signs, k))
-  }
 
   (starts & decided, ends & decided)
 }

@@ -53,17 +53,10 @@ pub fn Shortlists.new(acts: [u32], act_count: Size, common: [Span]) -> Shortlist
       is_whole: best.size < length,
     })
 
-    prove every list in lists[..lists.size - 1] {
-      (all + best)[list.entries.start..list.entries.end]
-        == all[list.entries.start..list.entries.end]
-    }
-
-    prove (all + best)[all.size..all.size + best.size] == best
     all.append(best)
   }
 
   counts = all.map(entry => entry.count)
-  prove tallies_of(all.map(entry => entry.value), counts) == all
   Shortlists {
     lists: FixedTable.new(lists, list => hash(list.span)),
     acts: PackedList.of(all.map(entry => entry.value), width_for(act_count)),

@@ -108,24 +108,13 @@ pub fn Leaders.best_first(take self) -> List<Tally> {
     }
   }
 
-  spec before = self
   sort_ranks(edit @ranks)
   best = @ranks.first_items(@limit).map(rank => Tally.of_rank(rank))
   prove every at, it in best { it.rank() == @ranks[at] and it.rank() <= @cutoff }
-  prove every it in best { @offered.has(it) }
-  prove if are_different(@offered) { is_best_first(best) }
   prove every it in @offered {
     best.has(it)
       or it.rank() >= @cutoff
       or (best.size == @limit and every kept in best { kept.rank() <= it.rank() })
-  }
-
-  prove every values: List<u32> {
-    every wanted: Span {
-      if before.has_judged_all(values, wanted) { is_ranking(values, wanted, @limit, best) }
-    }
-  } by {
-    best_are_ranking(before, best, values, wanted)
   }
 
   best
@@ -145,9 +134,6 @@ pub fn sort_ranks(edit ranks: [u64]) {
   }
 
   numbers.sort_u64s(edit ranks)
-  prove every later in 0..ranks.size {
-    every earlier in 0..later { ranks[earlier] <= ranks[later] }
-  }
 
   prove every at in 0..ranks.size {
     if every earlier in 0..at { (old ranks)[earlier] <= (old ranks)[at] } {

@@ -47,11 +47,7 @@ pub proof fn order_joins(xs: [u32], a: Int, ys: [u32], b: Int, first: Int, rest:
   claim order(xs, a, ys, b, first + rest)
     == if so_far != 0 { so_far } else { order(xs, a + first, ys, b + first, rest) }
 
-  if rest > 0 {
-    order_joins(xs, a, ys, b, first, rest - 1)
-    unfold order(xs, a, ys, b, first + rest)
-    unfold order(xs, a + first, ys, b + first, rest)
-  }
+  if rest > 0 { order_joins(xs, a, ys, b, first, rest - 1) }
 }
 
 pub proof fn next_field_breaks_tie(x: u64, y: u64, bits: Int, width: Width) {
@@ -59,13 +55,7 @@ pub proof fn next_field_breaks_tie(x: u64, y: u64, bits: Int, width: Width) {
 
   spec so_far = sign_of(x & top_mask(bits), y & top_mask(bits))
   claim sign_of(x & top_mask(bits + width), y & top_mask(bits + width))
-      == if so_far != 0 {
-        so_far
-      } else {
-        sign_of(field(x, bits, width), field(y, bits, width))
-      } by {
-    cases bits
-  }
+    == if so_far != 0 { so_far } else { sign_of(field(x, bits, width), field(y, bits, width)) }
 }
 
 // Whether the window starts with `count` of the words from `at` on.
@@ -94,7 +84,6 @@ pub proof fn window_starts_with_words(
   prove every k in 0..count {
     field(window, k * text.width, text.width) == item(text.numbers, at + k)
   } by {
-    prove k * text.width + text.width <= count * text.width
     packed_list.field_is_item(text, at, window, bits, k, text.width)
   }
 }
@@ -117,7 +106,6 @@ pub proof fn windows_sort_as_words(
   if count > 0 {
     windows_sort_as_words(x, xs, a, y, ys, b, count - 1, width)
     next_field_breaks_tie(x, y, (count - 1) * width, width)
-    unfold order(xs, a, ys, b, count)
   }
 }
 
@@ -127,9 +115,6 @@ pub proof fn first_word_comes_first(xs: [u32], a: Int, ys: [u32], b: Int, count:
   spec first = sign_of(item(xs, a), item(ys, b))
   claim order(xs, a, ys, b, count)
     == if first != 0 { first } else { order(xs, a + 1, ys, b + 1, count - 1) }
-
-  order_joins(xs, a, ys, b, 1, count - 1)
-  unfold order(xs, a, ys, b, 1)
 }
 
 pub spec fn agree(xs: [u32], a: Int, ys: [u32], b: Int, count: Int) -> Bool {
@@ -140,12 +125,7 @@ pub proof fn ties_agree(xs: [u32], a: Int, ys: [u32], b: Int, count: Int) {
   decreases max(count, 0)
   claim (order(xs, a, ys, b, count) == 0) == agree(xs, a, ys, b, count)
 
-  if count > 0 {
-    ties_agree(xs, a, ys, b, count - 1)
-    unfold order(xs, a, ys, b, count)
-    prove agree(xs, a, ys, b, count)
-      == (agree(xs, a, ys, b, count - 1) and item(xs, a + (count - 1)) == item(ys, b + (count - 1)))
-  }
+  if count > 0 { ties_agree(xs, a, ys, b, count - 1) }
 }
 
 pub spec fn section_ends_within(text: [u32], start: Int, count: Int) -> Bool {
@@ -157,8 +137,6 @@ pub proof fn first_words_settle_order(text: [u32], a: Int, b: Int, count: Int) {
   decreases max(count, 0)
   claim in_order(text, a, b)
 
-  first_word_comes_first(text, a, text, b, count)
-  unfold in_order(text, a, b)
   if item(text, a) == item(text, b) and item(text, a) != section_end {
     first_words_settle_order(text, a + 1, b + 1, count - 1)
   }
@@ -173,7 +151,6 @@ pub proof fn phrase_follows_order(text: [u32], a: Int, b: Int, phrase: [u32], fr
   claim order(text, a, phrase, from, count) <= order(text, b, phrase, from, count)
 
   if count > 0 {
-    unfold in_order(text, a, b)
     first_word_comes_first(text, a, phrase, from, count)
     first_word_comes_first(text, b, phrase, from, count)
     if item(text, a) == phrase[from] and item(text, b) == phrase[from] {

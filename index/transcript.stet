@@ -3,10 +3,7 @@
 part proofs/transcript
 
 import parallel
-import ./marks {
-  are_act_ends, closed_sections_add_up, closed_sections_stay, closes_sections, marks_in,
-  sections_in,
-}
+import ./marks { are_act_ends, closes_sections, marks_in, sections_in }
 import ./packed_list { PackedList, item, width_for }
 import ./reader { Reading }
 import ./vocabulary { Vocabulary, section_end }
@@ -33,20 +30,15 @@ pub fn Transcript.new(acts: [[Text]]) -> Transcript {
 
   batches = acts.chunks(acts.size / batch_count + 1).list()
   readings = parallel.map(batches, batch => reader.read_acts(batch))
-  spec all = readings
-  prove every at, reading in all { reading.is_of(batches[at]) }
   var whole = Transcript {}
   for at, reading in take readings {
     spec earlier = batches[..at].flat_map(batch => batch)
-
-    invariant are_act_ends(whole.act_ends, whole.text, earlier)
 
     spec (ends, text) = (whole.act_ends, whole.text)
     whole.append(batches[at], reading)
     proof act_ends_join(ends, text, earlier, whole.act_ends, whole.text, batches[at])
   }
 
-  prove batches.flat_map(batch => batch) == acts
   whole
 }
 
@@ -67,9 +59,6 @@ fn Transcript.append(edit self, acts: [[Text]], take reading: Reading) {
 
   batch = @renumbered.size - 1
   spec table = @renumbered[batch]
-  prove every number in read_text {
-    (item(table, number) == section_end) == (number == section_end)
-  }
 
   for at, numbers in take reading.pages {
     invariant @text == old @text + renumbered_by(table, pages[..at].flat_map(page => page))
@@ -77,7 +66,6 @@ fn Transcript.append(edit self, acts: [[Text]], take reading: Reading) {
     @add_page(batch, numbers)
   }
 
-  prove @text[start..] == renumbered_by(table, read_text)
   proof renumbering_keeps_ends(ends, read_text, @text[start..], acts)
 }
 

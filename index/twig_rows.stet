@@ -64,16 +64,10 @@ pub simd fn TwigRows.new(values: [u32]) -> TwigRows {
   simd512.enable()
   var blocks = List<Block>.filled(values.size / 64, [0; twig_height])
   for at in 0..blocks.size {
-    invariant every done in 0..at { has_bits_of(blocks[done], values, done) }
-
     window = values[at * 64..at * 64 + 64]
     for bit in 0..twig_height {
       invariant every done in 0..at { has_bits_of(blocks[done], values, done) }
       invariant every done in 0..bit { is_row_of(blocks[at][done], done, values, at) }
-
-      prove every k in 0..64 {
-        (window[k] & (u32(1) << bit) != 0) == has_bit(window[k], bit)
-      }
 
       blocks[at][bit] = masks.bitmask_x64(k => window[k] & (u32(1) << bit) != 0)
     }
@@ -82,10 +76,6 @@ pub simd fn TwigRows.new(values: [u32]) -> TwigRows {
   var totals = List<Counts>.filled(blocks.size / blocks_per_total + 1, [0; twig_size])
   var sums = [u64(0); twig_size]
   for at in 1..totals.size {
-    invariant every k in 0..twig_size {
-      sums[k] == count_before(values, k, (at - 1) * 64 * blocks_per_total)
-    }
-
     invariant every done in 0..at {
       every k in 0..twig_size {
         totals[done][k] == count_before(values, k, done * 64 * blocks_per_total)
@@ -95,9 +85,7 @@ pub simd fn TwigRows.new(values: [u32]) -> TwigRows {
     for block in (at - 1) * blocks_per_total..at * blocks_per_total {
       invariant every k in 0..twig_size { sums[k] == count_before(values, k, block * 64) }
 
-      prove every k in 0..twig_size { sums[k] <= block * 64 } by {
-        counts_between(values, k, 0, block * 64)
-      }
+      prove every k in 0..twig_size { sums[k] <= block * 64 }
 
       proof ones_count_values(blocks[block], values, block, u64.max_value(), 0, 64)
       add(blocks[block], u64.max_value(), edit sums)
@@ -136,8 +124,6 @@ pub inline fn TwigRows.count(self, span: Span) -> Counts {
       @values[span.start..span.end].count(value => value % twig_size == k)
         == count_before(@values, k, span.end) - count_before(@values, k, span.start)
     }
-  } by {
-    counts_between(@values, k, span.start, span.end)
   }
 
   step: u32 = 64 * blocks_per_total
@@ -180,7 +166,6 @@ inline fn TwigRows.count_each_block(self, start: Int, end: Int) -> Counts {
     chosen = u64.max_value()
   }
 
-  prove every k in 0..twig_size { sums[k] <= end } by { counts_between(@values, k, start, end) }
   var counts = [u32(0); twig_size]
   for k in 0..twig_size { counts[k] = u32.wrap(sums[k]) }
   counts

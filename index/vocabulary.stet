@@ -116,13 +116,7 @@ pub fn Vocabulary.add_each(edit self, text: Str, edit numbers: List<u32>) {
   claim @size >= old @size and (old numbers).is_prefix_of(numbers)
   claim every at in old numbers.size..numbers.size { section_end < numbers[at] < @size }
 
-  spec (before, size_before) = (numbers, @size)
-  words.each_word(text, word => {
-    invariant @size >= size_before and before.is_prefix_of(numbers)
-    invariant every at in before.size..numbers.size { section_end < numbers[at] < @size }
-
-    numbers.push(@add(word))
-  })
+  words.each_word(text, word => numbers.push(@add(word)))
 }
 
 pub fn Vocabulary.add_key(edit self, key: WordKey) -> u32 {
@@ -145,10 +139,6 @@ fn Vocabulary.grow(edit self) {
 
   smaller = replace(edit @slots, List.filled(@slots.size * 2, Slot {}))
   for moved, slot in smaller {
-    invariant every it in smaller[..moved] {
-      it.number() == unknown or has_number(@slots, it.number())
-    }
-
     var moving = copy slot, at = home(@slots, slot.key())
     while moving.number() != unknown {
       invariant every it in smaller[..=moved] {
@@ -173,7 +163,6 @@ pub fn Vocabulary.add_all(edit self, other: Vocabulary) -> List<u32> {
 
   var renumbered = List.filled(other.size, section_end), new_words = List<Slot>()
   for at, slot in other.slots {
-    invariant renumbered[section_end] == section_end
     invariant every it in new_words { it.number() != unknown and it.agrees_with(other.keys) }
     invariant every it in other.slots[..at] {
       it.number() == unknown or renumbered[it.number()] != section_end or new_words.has(it)

@@ -131,7 +131,6 @@ fn Uses.among(self, tallies: [Tally]) -> List<(Tally, u32)> {
     invariant are_matches(tallies[..at], @users(), found)
 
     count = count_in(ours, theirs.value)
-    prove count == @users().count_of(theirs.value)
     if count > 0 { found.push((theirs, count)) }
   }
 

@@ -78,7 +78,6 @@ pub fn WaveletTree.new(take values: List<u32>, limit: Size) -> WaveletTree {
     spec before = values
     zeros = partition(edit values, bit, edit words, edit spare)
     row = Row { bits: BitRow.new(words), zeros: u32(zeros), values: proof_only(before) }
-    prove row.splits(bit, values) by { unfold row.splits(bit, values) }
     rows.push(row)
   }
 
@@ -90,7 +89,6 @@ fn height_for(limit: Size) -> Height {
   claim limit <= width(result)
 
   height: Height = max(max(limit - 1, 0).bit_width(), twig_height)
-  proof width_is_power(height)
   height
 }
 
@@ -258,10 +256,7 @@ simd fn WaveletTree.offer_twigs(
 
     twig = twigs[Tally.of_rank(rank).value]
     if not leaders.may_take(twig.at_best()) { break }
-    spec before = leaders
-    proof next_twig_is_new(twigs, order, at, old leaders, leaders, values, wanted)
     @offer_twig(twig, edit leaders, values, wanted)
-    proof one_more_twig(twigs, order, at, old leaders, before, leaders, values, wanted)
     spec opened += 1
   }
 
@@ -289,9 +284,7 @@ inline fn largest_first(twigs: [Branch]) -> List<u64> {
     Tally.of_rank(rank).value == at and Tally.of_rank(rank).count == twigs[at].span.length()
   }
 
-  spec unsorted = order
   sort_ranks(edit order)
-  prove every at in 0..twigs.size { order.has(unsorted[at]) and names(order, at) }
   order
 }
 
@@ -318,7 +311,6 @@ inline fn WaveletTree.offer_twig(
   }
 
   for k in set_bits(contenders) {
-    invariant _rest.mask == contenders and _rest.done <= twig_size
     invariant judges(old leaders, leaders, values, wanted, twig.lowest, twig.lowest + _rest.done)
 
     leaders.offer(Tally { value: twig.lowest + k, count: counts[k] })
@@ -402,15 +394,12 @@ pub simd fn WaveletTree.in_both(
   claim are_shared(ours, theirs, range, result)
 
   simd512.enable()
-  proof root_holds_all(self, span, ours)
-  proof root_holds_all(other, other_span, theirs)
   sought = Sought.also_in(other, other_span, range)
   twigs =
     @sweep(Branch { lowest: 0, span, wanted: other_span }, @height(), sought, proof_only(ours))
 
   var found = List<(Tally, u32)>()
   found.reserve(twigs.size * twig_size)
-  proof nothing_between(self, twigs, sought, ours, -1)
   for at, twig in twigs {
     invariant are_shared_below(ours, theirs, range, found, start_of(twigs, at))
 
@@ -419,13 +408,6 @@ pub simd fn WaveletTree.in_both(
     proof twig_counts_values(self, twig.lowest, twig.span, ours, counts)
     proof twig_counts_values(other, twig.lowest, twig.wanted, theirs, other_counts)
     present = Branch { ..twig, wanted: range }.wanted_with(counts, 1) & at_least(other_counts, 1)
-    prove every k in 0..64 {
-      has_bit(present, k)
-        == (k < twig_size
-          and range.start <= twig.lowest + k < range.end
-          and counts[k] > 0
-          and other_counts[k] > 0)
-    }
 
     prove every value: u32 {
       has_bit(present, value - twig.lowest)
@@ -440,8 +422,6 @@ pub simd fn WaveletTree.in_both(
 
       found.push((Tally { value: twig.lowest + k, count: counts[k] }, other_counts[k]))
     }
-
-    prove are_shared_below(ours, theirs, range, found, twig.lowest + twig_size)
   }
 
   found
@@ -455,13 +435,11 @@ pub simd fn WaveletTree.among(self, span: Span, tallies: [Tally]) -> List<(Tally
   claim are_matches(tallies, values, result)
 
   simd512.enable()
-  proof root_holds_all(self, span, values)
   root = Branch { lowest: 0, span, wanted: Span { start: 0, end: u32(tallies.size) } }
   sought = Sought.listed(tallies)
   twigs = @sweep(root, @height(), sought, proof_only(values))
 
   var found = List<(Tally, u32)>()
-  proof nothing_between(self, twigs, sought, values, -1)
   for at, twig in twigs {
     invariant are_matches_below(tallies, values, found, start_of(twigs, at))
 
@@ -476,13 +454,9 @@ pub simd fn WaveletTree.among(self, span: Span, tallies: [Tally]) -> List<(Tally
 
       tally = tallies[place]
       count = counts[tally.value - twig.lowest]
-      prove every it in tallies { not (done <= it.value < tally.value) }
       if count > 0 { found.push((tally, count)) }
       spec done = tally.value + 1
     }
-
-    prove every it in tallies { not (done <= it.value < twig.lowest + twig_size) }
-    prove are_matches_below(tallies, values, found, twig.lowest + twig_size)
   }
 
   found
@@ -515,20 +489,6 @@ inline fn Sought.share(self, branch: Branch, height: Height) -> (Span, Span) {
         upper,
         other.values[span.start..span.end],
       )
-      proof no_value_outnumbers_its_branch(
-        other,
-        branch.lowest,
-        lower,
-        height - 1,
-        other.values[span.start..span.end],
-      )
-      proof no_value_outnumbers_its_branch(
-        other,
-        middle,
-        upper,
-        height - 1,
-        other.values[span.start..span.end],
-      )
       (lower.kept_if(range.start < middle), upper.kept_if(range.end > middle))
     }
     :listed(tallies) => whole.cut_at(whole.partition_point(at => tallies[at].value < middle))
@@ -548,17 +508,10 @@ inline fn WaveletTree.sweep(
   spec end = top.lowest + width(top_height)
   claim @is_row(result, twig_height, sought, values, top.lowest, end)
 
-  proof empty_row(self, top_height, sought, values, top.lowest)
-  proof empty_share_has_none(sought, top.lowest, top.wanted, top_height)
-  proof row_grows(self, [], top, top_height, sought, values, top.lowest, top.lowest)
-  proof if not top.is_live() {
-    empty_row_stays(self, top_height, twig_height, sought, values, top.lowest, end)
-  }
-
   if not top.is_live() { return [] }
   var branches = List.filled(32, top), next = List.filled(32, no_branch), count: Size = 1
-  prove branches[..count] == [top]
   for height in reverse twig_height..top_height {
+    // The row's branches are in order, and nothing that's sought lies between them.
     invariant count <= branches.size
       and @is_row(branches[..count], height, sought, values, top.lowest, end)
 
@@ -594,43 +547,19 @@ inline fn WaveletTree.open_row(
     and @is_row(next[..result], height - 1, sought, values, bounds.start, bounds.end)
 
   var kept: Size = 0
-  proof empty_row(self, height - 1, sought, values, bounds.start)
   for at, branch in branches {
     spec done = end_before(branches, at, height, bounds.start)
 
     invariant kept <= next.size
       and @is_row(next[..kept], height - 1, sought, values, bounds.start, done)
 
-    proof row_has(self, branches, at, height, sought, values, bounds.start, bounds.end)
     proof holding_has_middle(self, branch, height, values)
     [lower, upper] = @halves(branch, height, sought.share(branch, height))
     proof halves_hold(self, branch, height, lower.span, upper.span, values)
-    proof row_grows(self, next[..kept], lower, height - 1, sought, values, bounds.start, done)
     lower.keep_if_live(edit next, edit kept)
-    proof row_grows(
-      self,
-      next[..kept],
-      upper,
-      height - 1,
-      sought,
-      values,
-      bounds.start,
-      upper.lowest,
-    )
     upper.keep_if_live(edit next, edit kept)
   }
 
-  proof row_has(self, branches, branches.size, height, sought, values, bounds.start, bounds.end)
-  proof row_widens(
-    self,
-    next[..kept],
-    height - 1,
-    sought,
-    values,
-    bounds.start,
-    end_before(branches, branches.size, height, bounds.start),
-    bounds.end,
-  )
   kept
 }
 

@@ -53,8 +53,6 @@ fn is_suffix_order(text: [u32], order: [u32]) -> Bool {
 
   var ranks = List<u32>.filled(text.size + 1, 0)
   for at, position in order {
-    invariant are_ranks_in(ranks, order) and every it in order[..at] { it < text.size }
-
     if order.get(at + lookahead) is some(ahead) { ranks.prefetch(ahead) }
     if position >= text.size { return false }
     ranks[position] = u32(at + 1)
@@ -82,7 +80,6 @@ fn keys_rise(text: [u32], ranks: [u32], order: [u32], start: Size) -> Bool {
 
   keys = order[start..].first_items(piece_size + 1)
     .map(it => u64(text[it]) * (1 << 32) + ranks[Int(it) + 1])
-  prove every at in start..=last { keys[at - start] == key_at(text, ranks, order[at]) }
   every at in 1..keys.size { keys[at - 1] < keys[at] }
 }
 
@@ -92,10 +89,6 @@ fn are_bounds(text: [u32], order: [u32], bounds: [u32]) -> Bool {
   }
 
   for word, bound in bounds {
-    invariant if are_in_order(text, order) {
-      every number in 0..word { divides(text, order, bounds[number], number) }
-    }
-
     if bound > order.size { return false }
     if bound > 0 and text[order[bound - 1]] >= word { return false }
     if bound < order.size and text[order[bound]] < word { return false }

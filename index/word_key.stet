@@ -95,11 +95,7 @@ simd fn are_all_filled(starts: [u32], ends: [u32]) -> Bool {
   claim result == every run, start in starts { start < ends[run] }
 
   var all = true
-  for run, start in starts {
-    invariant all == every earlier in 0..run { starts[earlier] < ends[earlier] }
-
-    all &= start < ends[run]
-  }
+  for run, start in starts { all &= start < ends[run] }
 
   all
 }
@@ -122,21 +118,12 @@ simd fn pack_runs(
 
   simd512.enable()
   for run, start in starts {
-    invariant every done in 0..run { bytes.get(starts[done]) == u8.wrap(lows[done]) }
-
     sixteen = bytes[start..Int(start) + max_length]
     lows[run] = sixteen.load_le64(0)
     highs[run] = sixteen.load_le64(8)
   }
 
   for run in 0..starts.size {
-    invariant every later in run..starts.size { bytes.get(starts[later]) == u8.wrap(lows[later]) }
-    invariant every done in 0..run {
-      if starts[done] < ends[done] and (bytes.get(starts[done]) else 0) >= 0x80 {
-        lows[done] == no_key.low and highs[done] == no_key.high
-      }
-    }
-
     key = WordKey.of_run(lows[run], highs[run], Int(ends[run]) - Int(starts[run]))
     lows[run] = key.low
     highs[run] = key.high

@@ -174,15 +174,4 @@ proof fn edges_hold_every_use(sorted: Concordance, phrase: [u32], span: Span) {
   prove every at, it in all { (span.start <= at < span.end) == occurs_at(text, phrase, it) } by {
     edges_decide_place(sorted, phrase, span, at)
   }
-
-  prove span.end <= all.size
-  prove all == all[..span.start] + all[span.start..span.end] + all[span.end..]
-  prove every it: u32 {
-    all[span.start..span.end].count_of(it) == Int(occurs_at(text, phrase, it))
-  } by {
-    count_of_positive(all[..span.start], it)
-    count_of_positive(all[span.start..span.end], it)
-    count_of_positive(all[span.end..], it)
-    if occurs_at(text, phrase, it) { prove item(text, it) == phrase[0] and all.count_of(it) == 1 }
-  }
 }

@@ -54,9 +54,7 @@ proof fn next_word_does_not_borrow(item: u64, low: u64, bits: Int, width: Width)
   prove less & ~above == item & ~above
   prove field(less, bits, width) != 0
   prove (low | one) == low +% one
-  prove item -% (low | one) == less -% one
   word_absorbs_one(less, bits, width)
-  prove (low <<% (width - 1)) & ~above == 0 and (one <<% (width - 1)) & above == 0
   prove (low | one) <<% (width - 1) == (low <<% (width - 1)) | (one <<% (width - 1))
   neither_part_borrows(item, less, less -% one, above, low <<% (width - 1), one <<% (width - 1))
 }
@@ -81,8 +79,8 @@ proof fn word_absorbs_one(item: u64, bits: Int, width: Width) {
 
 proof fn low_part_absorbs(item: u64, bits: Int, less: u64) {
   require 0 <= bits < 64, item & ~top_mask(bits) >= less
-  claim (item -% less) & top_mask(bits) == item & top_mask(bits) by { cases bits }
-  claim (item -% less) & ~item & bit_from_top(bits + 1) == 0 by { cases bits }
+  claim (item -% less) & top_mask(bits) == item & top_mask(bits)
+  claim (item -% less) & ~item & bit_from_top(bits + 1) == 0
 }
 
 proof fn words_do_not_borrow(item: u64, count: Int, width: Width) {
@@ -117,9 +115,7 @@ proof fn only_an_end_unties(layout: Layout, a: u64, b: u64) {
 
   width = layout.width
   if not layout.has_end(layout.key(a)) {
-    unfold layout.has_end(layout.key(a))
     prove every k in 0..Int(layout.whole_words) { field(a, k * width, width) != 0 } by {
-      prove k * width + width <= layout.whole_words * width
       phrase_key.mask_keeps_field(a, layout.key_bits, k * width, width)
     }
 
@@ -146,7 +142,6 @@ proof fn keys_follow_text(text: PackedList, layout: Layout, a: u64, b: u64, dept
   (words, width, count) = (text.numbers, text.width, Int(layout.whole_words))
   (x, y) = (layout.key(a), layout.key(b))
   text_order.window_starts_with_words(text, p + depth, x, layout.key_bits, count)
-  text_order.window_starts_with_words(text, q + depth, y, layout.key_bits, count)
   text_order.windows_sort_as_words(x, words, p + depth, y, words, q + depth, count, width)
   text_order.order_joins(words, p, words, q, depth, count)
   masks_keep_order(a, b, count * width, layout.key_bits)
@@ -158,12 +153,10 @@ proof fn keys_follow_text(text: PackedList, layout: Layout, a: u64, b: u64, dept
   } else if x < y {
     // They differ in the part of a word that ends the key.
     part = layout.key_bits - count * width
-    prove 0 < part < width
     text_order.next_field_breaks_tie(x, y, count * width, part)
     packed_list.field_is_item(text, p + depth, x, layout.key_bits, count, part)
     packed_list.field_is_item(text, q + depth, y, layout.key_bits, count, part)
     prove packed_list.item(words, p + depth + count) < packed_list.item(words, q + depth + count)
-    unfold order(words, p, words, q, depth + count + 1)
     text_order.first_words_settle_order(words, p, q, depth + count + 1)
   }
 }

@@ -36,15 +36,6 @@ spec fn follows(before: Leaders, after: Leaders, values: [u32], wanted: Span) ->
     and is_ready_for(after, values, wanted, 0, 0)
 }
 
-proof fn judgments_stand(before: Leaders, after: Leaders, values: [u32], wanted: Span) {
-  require follows(before, after, values, wanted)
-  claim every value: u32 {
-    if before.has_judged(value, values.count_of(value)) {
-      after.has_judged(value, values.count_of(value))
-    }
-  }
-}
-
 spec fn covering(waiting: [(Branch, Height)], value: u32) -> Int {
   waiting.count(it => it.0.covers(it.1, value))
 }
@@ -80,14 +71,6 @@ proof fn search_starts(
   require tree.is_branch(waiting[0].0, waiting[0].1, :in_range(wanted), values)
   require every value in values { waiting[0].0.covers(waiting[0].1, value) }
   claim tree.is_search(waiting, leaders, values, wanted)
-
-  prove every value: u32 {
-    if values.count_of(value) > 0 { covering(waiting, value) > 0 }
-  } by {
-    count_of_positive(values, value)
-  }
-
-  unfold tree.is_search(waiting, leaders, values, wanted)
 }
 
 proof fn search_has(
@@ -104,8 +87,6 @@ proof fn search_has(
   spec height = waiting[at].1
   claim tree.is_branch(branch, height, :in_range(wanted), values)
   claim is_ready_for(leaders, values, wanted, branch.lowest, branch.lowest + width(height))
-
-  unfold tree.is_search(waiting, leaders, values, wanted)
 }
 
 proof fn search_judges(
@@ -128,16 +109,6 @@ proof fn search_judges(
     waiting[0].0.lowest + width(waiting[0].1),
   )
   claim tree.is_search(others, after, values, wanted)
-
-  (branch, height) = waiting[0]
-  unfold tree.is_search(waiting, before, values, wanted)
-  judgments_stand(before, after, values, wanted)
-  prove every value: u32 {
-    covering(waiting, value) == covering(others, value) + Int(branch.covers(height, value))
-  }
-
-  prove every it in others { waiting.has(it) }
-  unfold tree.is_search(others, after, values, wanted)
 }
 
 spec fn if_live(branch: Branch, height: Height) -> [(Branch, Height)] {
@@ -169,7 +140,6 @@ proof fn search_splits(
 
   claim tree.is_search(next, leaders, values, wanted)
 
-  unfold tree.is_search(waiting, leaders, values, wanted)
   no_value_outnumbers_its_branch(tree, lower.lowest, lower.span, height, values)
   no_value_outnumbers_its_branch(tree, upper.lowest, upper.span, height, values)
   prove every value: u32 {
@@ -185,13 +155,6 @@ proof fn search_splits(
         + Int(lower.is_live() and lower.covers(height, value))
         + Int(upper.is_live() and upper.covers(height, value))
   }
-
-  prove every it in others { waiting.has(it) }
-  prove every it in next {
-    others.has(it) or it == (lower, height) or it == (upper, height)
-  }
-
-  unfold tree.is_search(next, leaders, values, wanted)
 }
 
 // If the largest waiting branch can't hold a leader, then nor can any other.
@@ -206,13 +169,10 @@ proof fn search_ends(
   require every it in waiting { not leaders.may_take(it.0.at_best()) }
   claim leaders.has_judged_all(values, wanted)
 
-  unfold tree.is_search(waiting, leaders, values, wanted)
   prove every it in waiting {
     every value: u32 {
       if it.0.covers(it.1, value) { leaders.has_judged(value, values.count_of(value)) }
     }
-  } by {
-    no_value_outnumbers_its_branch(tree, it.0.lowest, it.0.span, it.1, values)
   }
 }
 
@@ -255,14 +215,8 @@ proof fn row_is_spread(
   require tree.is_row(twigs, twig_height, :in_range(wanted), values, start, end)
   claim tree.is_spread(twigs, wanted, values, start, end)
 
-  row_has(tree, twigs, twigs.size, twig_height, :in_range(wanted), values, start, end)
   if twigs.last() is some(last) {
     rest = twigs[..twigs.size - 1]
-    row_has(tree, twigs, rest.size, twig_height, :in_range(wanted), values, start, end)
-    prove tree.is_row(rest, twig_height, :in_range(wanted), values, start, last.lowest) by {
-      unfold tree.is_row(twigs, twig_height, :in_range(wanted), values, start, end)
-      unfold tree.is_row(rest, twig_height, :in_range(wanted), values, start, last.lowest)
-    }
 
     row_is_spread(tree, rest, wanted, values, start, last.lowest)
   }
@@ -308,48 +262,6 @@ spec fn has_opened(
     }
 }
 
-proof fn next_twig_is_new(
-  twigs: [Branch],
-  order: [u64],
-  at: Int,
-  first: Leaders,
-  now: Leaders,
-  values: [u32],
-  wanted: Span,
-) {
-  require 0 <= at < order.size, is_order_of(order, twigs), are_apart(twigs)
-  require has_opened(twigs, order[..at], first, now, values, wanted)
-  claim every it in now.offered {
-    is_listed(first.offered, it.value)
-      or not twigs[Tally.of_rank(order[at]).value].covers(twig_height, it.value)
-  }
-
-  prove every rank in order[..at] { Tally.of_rank(rank).value != Tally.of_rank(order[at]).value }
-}
-
-proof fn one_more_twig(
-  twigs: [Branch],
-  order: [u64],
-  at: Int,
-  first: Leaders,
-  before: Leaders,
-  after: Leaders,
-  values: [u32],
-  wanted: Span,
-) {
-  require 0 <= at < order.size, has_opened(twigs, order[..at], first, before, values, wanted)
-  require twigs.get(Tally.of_rank(order[at]).value) is some(twig)
-    and judges(before, after, values, wanted, twig.lowest, twig.lowest + twig_size)
-  claim has_opened(twigs, order[..at + 1], first, after, values, wanted)
-
-  judgments_stand(before, after, values, wanted)
-  prove every value: u32 {
-    is_opened(twigs, order[..at + 1], value)
-      == (is_opened(twigs, order[..at], value)
-        or twigs[Tally.of_rank(order[at]).value].covers(twig_height, value))
-  }
-}
-
 proof fn the_rest_are_judged(
   tree: WaveletTree,
   twigs: [Branch],
@@ -382,7 +294,6 @@ proof fn the_rest_are_judged(
     }
   } by {
     prove names(order, place)
-    prove names(order[..opened], place) or not after.may_take(twig.at_best())
     no_value_outnumbers_its_branch(tree, twig.lowest, twig.span, twig_height, values)
   }
 }

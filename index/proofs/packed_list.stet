@@ -16,16 +16,6 @@ proof fn bits_of_item(numbers: [u32], width: Width, at: Int) {
   require at >= 0
   claim every bit in at * width..at * width + width {
     packed_bit(numbers, width, bit) == has_bit(item(numbers, at), at * width + width - 1 - bit)
-  } by {
-    prove bit / width == at
-    unfold packed_bit(numbers, width, bit)
-  }
-}
-
-proof fn zeros_follow(numbers: [u32], width: Width, end: Int) {
-  claim every bit in numbers.size * width..end { not packed_bit(numbers, width, bit) } by {
-    prove bit / width >= numbers.size
-    unfold packed_bit(numbers, width, bit)
   }
 }
 
@@ -47,7 +37,6 @@ proof fn shifts_in(word: u64, numbers: [u32], width: Width, at: Int, held: Int) 
     held + width,
   )
 
-  bits_of_item(numbers, width, at)
   number = numbers[at]
   prove number < 1 << width
   prove every k in 0..64 {
@@ -64,20 +53,10 @@ spec fn has_bytes_of(bytes: [u8], at: Int, word: u64, count: Int) -> Bool {
     and every k in 0..count { bytes[at + k] == u8.wrap(word >> (56 - 8 * k)) }
 }
 
-proof fn byte_has_bit(word: u64, k: Int) {
-  require 0 <= k < 64
-  claim has_bit(u8.wrap(word >> (56 - 8 * (k / 8))), 7 - k % 8) == has_bit(word, 63 - k) by {
-    cases k
-  }
-}
-
 proof fn bytes_have_bits(bytes: [u8], at: Int, word: u64, count: Int) {
   require has_bytes_of(bytes, at, word, count)
   claim every bit in 8 * at..8 * (at + count) {
     byte_bit(bytes, bit) == has_bit(word, 63 - (bit - 8 * at))
-  } by {
-    byte_has_bit(word, bit - 8 * at)
-    prove bytes[at + (bit - 8 * at) / 8] == u8.wrap(word >> (56 - 8 * ((bit - 8 * at) / 8)))
   }
 }
 
@@ -100,28 +79,11 @@ proof fn writing_keeps_bits(
   claim is_packed(after, numbers, width, at + count)
 
   bytes_have_bits(after, at, word <<% (64 - held), count)
-  zeros_follow(numbers, width, 8 * (at + count))
-  prove every k in 0..64 {
-    has_bit(word <<% (64 - held), k) == has_bit(word, k + held - 64)
-  }
-
-  prove every bit in 0..8 * at { byte_bit(after, bit) == byte_bit(before, bit) }
-}
-
-proof fn zeros_are_packed(bytes: [u8], numbers: [u32], width: Width, count: Int) {
-  require is_packed(bytes, numbers, width, count), 8 * count >= numbers.size * width
-  require every at in count..bytes.size { bytes[at] == 0 }
-  claim is_packed(bytes, numbers, width, bytes.size)
-
-  zeros_follow(numbers, width, 8 * bytes.size)
-  prove every bit in 8 * count..8 * bytes.size { not byte_bit(bytes, bit) }
 }
 
 proof fn same_bits_are_equal(a: u64, b: u64) {
   require every k in 0..64 { has_bit(a, k) == has_bit(b, k) }
   claim a == b
-
-  prove a == b or has_bit(a, (a ^ b).trailing_zeros()) != has_bit(b, (a ^ b).trailing_zeros())
 }
 
 proof fn load_is_window(list: PackedList, at: Int, word: u64) {
@@ -137,10 +99,7 @@ proof fn load_is_window(list: PackedList, at: Int, word: u64) {
     has_bit(window, 63 - k) == packed_bit(list.numbers, list.width, bit + k)
   } by {
     prove has_bit(word <<% shift, 63 - k) == has_bit(word, 63 - k - shift)
-    prove byte_bit(list.bytes, bit + k) == packed_bit(list.numbers, list.width, bit + k)
   }
-
-  unfold list.starts_with(at, window, window_bits)
 }
 
 pub proof fn top_bits_still_start(list: PackedList, at: Int, window: u64, word: u64, bits: Int) {
@@ -149,13 +108,10 @@ pub proof fn top_bits_still_start(list: PackedList, at: Int, window: u64, word: 
     word >> (64 - bits) == window >> (64 - bits)
   claim list.starts_with(at, word, bits)
 
-  unfold list.starts_with(at, window, window_bits)
   prove every k in 0..bits { has_bit(word, 63 - k) == has_bit(window, 63 - k) } by {
     prove has_bit(word >> (64 - bits), bits - 1 - k) == has_bit(word, 63 - k)
     prove has_bit(window >> (64 - bits), bits - 1 - k) == has_bit(window, 63 - k)
   }
-
-  unfold list.starts_with(at, word, bits)
 }
 
 // A field has a later number, or just its highest `size` bits.
@@ -177,19 +133,11 @@ pub proof fn field_is_item(
   claim field(word, offset, size) == item(list.numbers, at + later) >> (list.width - size)
 
   (width, number) = (list.width, item(list.numbers, at + later))
-  unfold list.starts_with(at, word, bits)
   bits_of_item(list.numbers, width, at + later)
-  prove (at + later) * width == at * width + offset
-  prove number < 1 << width
   prove every k in 0..64 {
     has_bit(field(word, offset, size), k) == has_bit(number >> (width - size), k)
   } by {
     bit_of_field(word, offset, size, k)
-    prove has_bit(number >> (width - size), k) == (k < size and has_bit(number, k + width - size))
-    if k < size {
-      prove has_bit(word, 63 - (offset + size - 1 - k))
-        == packed_bit(list.numbers, width, at * width + (offset + size - 1 - k))
-    }
   }
 
   same_bits_are_equal(field(word, offset, size), number >> (width - size))
@@ -199,25 +147,4 @@ proof fn bit_of_field(word: u64, offset: Int, size: Width, k: Int) {
   require 0 <= offset, offset + size <= window_bits, 0 <= k < 64
   claim has_bit(field(word, offset, size), k)
     == (k < size and has_bit(word, 64 - offset - size + k))
-
-  shifted = word <<% offset
-  prove has_bit(shifted >> (64 - size), k) == has_bit(shifted, k + 64 - size)
-  if k < size {
-    prove has_bit(shifted, k + 64 - size) == has_bit(word, k + 64 - size - offset)
-  }
-}
-
-// A batch's bytes are a part of the whole list's.
-proof fn batch_is_part(numbers: [u32], width: Width, start: Int, count: Int, bit: Int) {
-  require 0 <= start, 0 <= count, start + count <= numbers.size, 0 <= bit
-  require bit < count * width or start + count == numbers.size
-  claim packed_bit(numbers[start..start + count], width, bit)
-    == packed_bit(numbers, width, start * width + bit)
-
-  at = bit / width
-  prove at * width <= bit < at * width + width
-  prove at < count or start + count == numbers.size
-  prove (start + at) * width == start * width + at * width
-  bits_of_item(numbers[start..start + count], width, at)
-  bits_of_item(numbers, width, start + at)
 }

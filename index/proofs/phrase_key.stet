@@ -21,8 +21,6 @@ pub proof fn mask_keeps_field(words: u64, used: Int, offset: Int, width: Width) 
   require 0 <= offset, 0 <= used <= window_bits
   claim if offset + width <= used {
     field(words & top_mask(used), offset, width) == field(words, offset, width)
-  } by {
-    cases width
   }
 
   claim if offset >= used { field(words & top_mask(used), offset, width) == 0 }
@@ -43,7 +41,6 @@ proof fn key_grows(key: Key, phrase: [u32], at: Int, width: Width) {
   prove every k in 0..at - key.offset {
     field(words, k * width, width) == field(key.words, k * width, width)
   } by {
-    prove k * width + width <= used
     mask_keeps_field(words, used, k * width, width)
   }
 }
@@ -92,11 +89,6 @@ proof fn zeros_end_packed_words(
   claim b_end <= a_end and every at in start..b_end { item(a, at) == b[at] }
 
   mask_keeps_field(words, (a_end - start) * width, (a_end - start) * width, width)
-  prove b_end <= a_end
-  prove every at in start..b_end {
-    field(words, (at - start) * width, width) == b[at]
-      and field(words, (at - start) * width, width) == item(a, at)
-  }
 }
 
 proof fn cuts_spell_one_phrase(

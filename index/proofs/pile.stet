@@ -46,36 +46,6 @@ spec fn are_kept_from(hands: [List<List<u32>>], dealt: [List<List<u32>>], first:
   }
 }
 
-proof fn hand_grows(
-  before: [List<u32>],
-  hand: [List<u32>],
-  text: [u32],
-  ranges: [Span],
-  labels: [u32],
-  start: Int,
-  offset: u32,
-) {
-  spec word = item(text, start + offset)
-  spec number = item(labels, word) % stretch_size
-
-  require is_hand(before, text, ranges, start, offset), offset < stretch_size
-  require are_labels(labels, ranges, labels.size), every it in ranges { it.start > section_end }
-  require if word == section_end {
-    hand == before
-  } else {
-    word < labels.size
-      and hand == before.with_item_at(number, before[number] + [card_for(labels[word], offset)])
-  }
-
-  claim is_hand(hand, text, ranges, start, offset + 1)
-
-  prove every at, cards in hand { are_cards(cards, text, ranges[at], start, offset + 1) } by {
-    prove are_cards(before[at], text, ranges[at], start, offset)
-    prove ranges[at].has(word) == (word != section_end and at == number)
-    cases ranges[at].has(word)
-  }
-}
-
 // What a card stands for. Its word is counted from the pile's first.
 spec data Card { word: u32, position: u32 }
 
@@ -138,20 +108,6 @@ proof fn stretch_has_positions(cards: [u32], text: [u32], words: Span, stretch: 
   claim every position: u32 {
     positions_of(read_cards(cards, stretch)).count_of(position) == cards_at(cards, position - start)
   }
-
-  prove every card in cards {
-    read_card(card, stretch).position == start + card % stretch_size
-  }
-
-  prove every position: u32 {
-    positions_of(read_cards(cards, stretch)).count_of(position) == cards_at(cards, position - start)
-  } by {
-    count_same(
-      cards,
-      it => read_card(it, stretch).position == position,
-      it => it % stretch_size == position - start,
-    )
-  }
 }
 
 spec fn are_true_cards(cards: [Card], text: [u32], words: Span) -> Bool {
@@ -176,9 +132,6 @@ proof fn cards_have_positions(stretches: [List<u32>], text: [u32], words: Span, 
   if count > 0 {
     cards_have_positions(stretches, text, words, count - 1)
     stretch_has_positions(stretches[count - 1], text, words, count - 1)
-    prove positions_of(cards_in(stretches, count))
-      == positions_of(cards_in(stretches, count - 1))
-        + positions_of(read_cards(stretches[count - 1], count - 1))
   }
 }
 
@@ -214,25 +167,7 @@ proof fn bucket_grows(
   claim are_buckets(positions, bounds, ends, seen + [card])
 
   prove all == seen + [card] + all[seen.size + 1..]
-  prove every word, end in ends { end <= bounds[word + 1] } by {
-    counts_add_up(all, word)
-    prove positions_with(seen, word).size + Int(word == card.word) <= positions_with(all, word).size
-  }
-
-  prove every later in 0..bounds.size {
-    every earlier in 0..later { bounds[earlier] <= bounds[later] }
-  }
-
-  prove every word, end in ends {
-    positions[bounds[word]..end] == positions_with(seen + [card], word)
-  } by {
-    if word == card.word {
-      prove positions[bounds[word]..end] == before[bounds[word]..slot] + [card.position]
-    } else {
-      prove not (bounds[word] <= slot < end)
-      prove positions[bounds[word]..end] == before[bounds[word]..old_ends[word]]
-    }
-  }
+  prove every word, end in ends { end <= bounds[word + 1] } by { counts_add_up(all, word) }
 }
 
 proof fn bucket_has_word(cards: [Card], text: [u32], words: Span, word: Int, position: u32) {
@@ -246,7 +181,6 @@ proof fn bucket_has_word(cards: [Card], text: [u32], words: Span, word: Int, pos
 
   if cards.last() is some(last) {
     bucket_has_word(cards[..cards.size - 1], text, words, word, position)
-    prove cards == cards[..cards.size - 1] + [last]
   }
 }
 
@@ -275,9 +209,6 @@ proof fn first_buckets_have_words(
   if count > 0 {
     first_buckets_have_words(positions, bounds, cards, text, words, count - 1, position)
     bucket_has_word(cards, text, words, count - 1, position)
-    prove bounds[1..][count - 1] == bounds[count]
-    prove positions[..bounds[count]]
-      == positions[..bounds[count - 1]] + positions_with(cards, count - 1)
   }
 }
 
@@ -300,15 +231,10 @@ proof fn buckets_list_by_word(
     first_buckets_have_words(positions, bounds, cards, text, words, words.length(), it)
   }
 
-  prove every number, bound in bounds { bound <= positions.size } by {
-    first_buckets_have_words(positions, bounds, cards, text, words, number, 0)
-  }
-
   prove every number, bound in bounds {
     every at, it in positions { (bound <= at) == (words.start + number <= item(text, it)) }
   } by {
     first_buckets_have_words(positions, bounds, cards, text, words, number, it)
-    prove positions == positions[..bound] + positions[bound..]
     if at < bound {
       prove positions[..bound][at] == it and positions[..bound].count_of(it) > 0
     } else {

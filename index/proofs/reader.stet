@@ -25,15 +25,6 @@ proof fn window_adds_places(before: [u32], after: [u32], mask: u64, at: Int) {
   }
 
   claim rise_to(after, at + lead_in + runs.decided_bytes)
-
-  prove every k in 0..64 { has_bit(mask >> lead_in, k) == has_bit(mask, k + lead_in) }
-  prove every place: u32 {
-    after.has(place) == (before.has(place) or has_bit(mask, place - at))
-  }
-
-  prove every place in after {
-    after.has(place) and place < at + lead_in + runs.decided_bytes
-  }
 }
 
 proof fn window_adds_starts(before: [u32], after: [u32], mask: u64, bytes: [u8], at: Int) {
@@ -46,9 +37,6 @@ proof fn window_adds_starts(before: [u32], after: [u32], mask: u64, bytes: [u8],
 
   spec end = at + lead_in + runs.decided_bytes
   claim rise_to(after, end) and are_starts(after, bytes, end)
-
-  window_adds_places(before, after, mask, at)
-  prove every place in at..at + 64 { bytes[at..at + 64][place - at] == bytes[place] }
 }
 
 spec fn is_end(bytes: [u8], at: Int) -> Bool { bytes.get(at) == end_byte }
@@ -77,8 +65,6 @@ proof fn each_end_starts_a_run(starts: [u32], bytes: [u8], end: Int) {
   if starts.last() is some(last) {
     each_end_starts_a_run(starts[..starts.size - 1], bytes, last)
     prove every at in last + 1..end { not is_end(bytes, at) }
-    prove bytes[last + 1..end].count_of(end_byte) == 0
-    prove bytes[..end] == bytes[..last] + [bytes[last]] + bytes[last + 1..end]
   }
 }
 
@@ -91,14 +77,7 @@ proof fn runs_match_buffer(starts: [u32], buffer: [u8], padded: [u8]) {
   claim if buffer.size == lead_in { starts.size == 0 }
   claim if is_end(buffer, buffer.size - 2) { starts.last() is some(last) and is_end(padded, last) }
 
-  prove every start in starts { starts.has(start) and lead_in <= start < buffer.size - 1 }
-  prove every at in 0..buffer.size {
-    if is_end(padded, at) { starts.has(u32(at)) }
-  }
-
   each_end_starts_a_run(starts, padded, buffer.size)
-  prove padded[..buffer.size] == buffer
-  prove is_end(buffer, buffer.size - 2) == is_end(padded, buffer.size - 2)
 }
 
 // Whether the run's guess is in the vocabulary, and is no word if the run ends a section.
@@ -120,17 +99,6 @@ proof fn guesses_are_words(reader: Reader, count: Int, misses: Int, at: Int, sta
   claim start == end or not is_end(reader.buffer, reader.starts[end - 1])
   claim ends_among(reader.starts[..end], reader.buffer)
     == ends_among(reader.starts[..start], reader.buffer)
-
-  prove start <= end <= count
-  prove every run in start..end {
-    not reader.missed[..misses].has(u32(run))
-      and reader.is_guessed(run)
-      and reader.numbers[run] != unknown
-  }
-
-  prove every run in start..end { not is_end(reader.buffer, reader.starts[run]) }
-  prove ends_among(reader.starts[start..end], reader.buffer) == 0
-  prove reader.starts[..end] == reader.starts[..start] + reader.starts[start..end]
 }
 
 spec fn Reading.has_more_words_than(self, before: Reading) -> Bool {

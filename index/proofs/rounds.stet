@@ -49,22 +49,6 @@ proof fn next_word_is_a_run(
   require are_runs_of(groups, words[start..bounds[at - 1]])
   claim are_runs_of(groups + [group], words[start..bounds[at]])
     and word_changes_at(words, bounds[at])
-
-  (shorter, longer) = (words[start..bounds[at - 1]], words[start..bounds[at]])
-  prove every k, word in longer {
-    if k < group.start {
-      word == shorter[k] and word < first_word + at - 1
-    } else {
-      word == first_word + at - 1
-    }
-  }
-
-  prove every later in 0..longer.size {
-    every earlier in 0..later {
-      together(groups + [group], earlier, later)
-        == (together(groups, earlier, later) or group.start <= earlier)
-    }
-  }
 }
 
 proof fn sorted_block_joins(
@@ -84,14 +68,7 @@ proof fn sorted_block_joins(
   claim is_sorted_up_to(text, after, first, end)
 
   (done, block, words) = (after[..start], after[start..end], words_at(text, first))
-  prove before[start..end] == first[start..end] and after[end..] == first[end..]
   prove after[..end] == done + block and first[..end] == first[..start] + first[start..end]
-  prove words_at(text, done + block) == words_at(text, first[..end])
-  prove every at, it in done + block {
-    words_at(text, done + block)[at] == words[at] and packed_list.item(text, it) == words[at]
-  }
-
-  prove are_in_order(text, done + block)
 }
 
 // Whether any two positions are in order, unless they're in one group. Those in a group of `ties`
@@ -136,34 +113,11 @@ proof fn first_round_starts(
     every at, it in positions { items[at] == it and it < 1 << (64 - layout.key_bits) }
   require are_runs_of(groups, words_at(text, positions))
   claim layout.positions(items) == positions and is_round(text, positions, [], 0, groups, 1)
-
-  prove every it in positions { layout.position(it) == it }
-  prove every at, it in positions { words_at(text, positions)[at] == packed_list.item(text, it) }
-  prove every a in positions {
-    every b in positions {
-      tie(text, a, b, 1) == (packed_list.item(text, a) == packed_list.item(text, b))
-    }
-  } by {
-    text_order.first_word_comes_first(text, a, text, b, 1)
-  }
-
-  unfold is_round(text, positions, [], 0, groups, 1)
-}
-
-proof fn round_starts(text: [u32], positions: [u32], groups: [Span], depth: Int, deeper: Int) {
-  require is_round(text, positions, [], 0, groups, depth)
-  claim is_round(text, positions, [], deeper, groups, depth)
-
-  unfold is_round(text, positions, [], 0, groups, depth)
-  unfold is_round(text, positions, [], deeper, groups, depth)
 }
 
 proof fn round_ends(text: [u32], positions: [u32], ties: [Span], depth: Int, deeper: Int) {
   require is_round(text, positions, ties, deeper, [], depth)
   claim is_round(text, positions, [], 0, ties, deeper)
-
-  unfold is_round(text, positions, ties, deeper, [], depth)
-  unfold is_round(text, positions, [], 0, ties, deeper)
 }
 
 proof fn round_is_apart(
@@ -182,15 +136,6 @@ proof fn round_is_apart(
     and group.end <= positions.size
   claim every i in Int(group.start)..group.end {
     every j in Int(group.start)..group.end { tie(text, positions[i], positions[j], depth) }
-  }
-
-  unfold is_round(text, positions, ties, deeper, waiting, depth)
-  prove every i in Int(group.start)..group.end {
-    every j in Int(group.start)..group.end { tie(text, positions[i], positions[j], depth) }
-  } by {
-    prove together(waiting, min(i, j), max(i, j))
-    text_order.ties_agree(text, positions[i], text, positions[j], depth)
-    text_order.ties_agree(text, positions[j], text, positions[i], depth)
   }
 }
 
@@ -212,12 +157,8 @@ proof fn reordering_stays_in(layout: Layout, before: [u64], after: [u64], group:
   claim is_permutation(layout.positions(after), layout.positions(before))
 
   (start, end) = (group.start, group.end)
-  prove every at in Int(start)..end {
-    after[at] == after[start..end][at - start] and before[start..end].has(after[at])
-  }
 
   prove stays_in(before, after, group)
-  prove before == before[..start] + before[start..end] + before[end..]
   prove after == before[..start] + after[start..end] + before[end..]
   prove is_permutation(after, before)
 }
@@ -248,46 +189,6 @@ proof fn round_goes_on(
   }
 
   claim is_round(text, after, ties, deeper, waiting[1..], depth)
-
-  unfold is_round(text, before, old_ties, deeper, waiting, depth)
-  rest = waiting[1..]
-  prove are_apart(rest, group.end, after.size) and are_apart(old_ties, 0, group.start)
-  prove every j in 0..after.size {
-    every i in 0..j {
-      if (group.start <= i < group.end) != (group.start <= j < group.end) {
-        not (together(waiting, i, j)
-            or together(old_ties, i, j)
-            or together(ties, i, j)
-            or together(rest, i, j))
-          and in_order(text, before[i], before[j])
-      }
-    }
-  }
-
-  prove every j in 0..after.size {
-    every i in 0..j {
-      (a, b) = (after[i], after[j])
-      if together(rest, i, j) {
-        tie(text, a, b, depth)
-      } else if together(ties, i, j) {
-        tie(text, a, b, deeper)
-      } else {
-        in_order(text, a, b)
-      }
-    }
-  } by {
-    (has_i, has_j) = (group.start <= i < group.end, group.start <= j < group.end)
-    if has_i and has_j {
-      prove not together(rest, i, j)
-    } else if has_i or has_j {
-      prove in_order(text, after[i], after[j])
-    } else {
-      prove together(rest, i, j) == together(waiting, i, j)
-      prove together(ties, i, j) == together(old_ties, i, j)
-    }
-  }
-
-  unfold is_round(text, after, ties, deeper, rest, depth)
 }
 
 proof fn group_is_sorted(
@@ -316,7 +217,6 @@ proof fn group_is_sorted(
   (group, words) = (waiting[0], text.numbers)
   round_is_apart(words, layout.positions(before), old_ties, deeper, waiting, depth)
   reordering_stays_in(layout, before, items, group)
-  prove every at in Int(group.start)..group.end { layout.has_key(items[at], text, depth) }
   prove every j in Int(group.start)..group.end {
     every i in Int(group.start)..j {
       if together(ties, i, j) {
@@ -326,8 +226,6 @@ proof fn group_is_sorted(
       }
     }
   } by {
-    prove tie(words, positions[i], positions[j], depth)
-      and layout.ties_or_settles(items, ties, i, j)
     keys_follow_text(text, layout, items[i], items[j], depth)
   }
 
@@ -339,9 +237,8 @@ proof fn last_round_sorts(text: [u32], positions: [u32], before: [u32], runs: [S
   require are_runs_of(runs, words_at(text, before))
   claim is_sorted_from(text, positions, before)
 
-  unfold is_round(text, positions, [], 0, [], depth)
   prove are_in_order(text, positions)
+
   (words, earlier) = (words_at(text, positions), words_at(text, before))
-  prove words.is_sorted() and earlier.is_sorted() and is_permutation(words, earlier)
   permutation_sorted(words, earlier, (a, b) => a < b)
 }

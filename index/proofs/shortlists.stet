@@ -31,14 +31,6 @@ proof fn ranking_is_shortlist(
   require is_ranking(values, range, limit, best), is_lowest(values, all_acts, earliest)
   require every value in values { range.has(value) }
   claim is_shortlist(values, best, best.size < limit, earliest)
-
-  prove every value: u32 {
-    occurs(values, all_acts, value) == occurs(values, range, value)
-  } by {
-    count_of_positive(values, value)
-  }
-
-  unfold is_shortlist(values, best, best.size < limit, earliest)
 }
 
 // Whether `chosen` is the places from `start` up to `end` whose acts are wanted.
@@ -76,7 +68,6 @@ proof fn chosen_are_ranking(
   best = all[start..list.entries.end]
   unfold is_shortlist(values, best, list.is_whole, list.earliest)
   prove every k, it in ranking { it == best[chosen[k] - start] }
-  prove is_best_first(ranking)
   prove every k, it in best {
     if wanted.has(it.value) and start + k < end {
       chosen.has(u32(start + k)) and is_listed(ranking, it.value)

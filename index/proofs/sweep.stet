@@ -33,21 +33,6 @@ spec fn Sought.is_share_or_none(self, lowest: u32, wanted: Span, height: Int) ->
   }
 }
 
-proof fn empty_share_has_none(sought: Sought, lowest: u32, wanted: Span, height: Int) {
-  require sought.is_share(lowest, wanted, height)
-  claim sought.is_share_or_none(lowest, wanted, height)
-
-  if sought is :also_in(other, span, _) {
-    no_value_outnumbers_its_branch(
-      other,
-      lowest,
-      wanted,
-      height,
-      other.values[span.start..span.end],
-    )
-  }
-}
-
 // Whether none of the values from `start` up to `end` is sought.
 spec fn is_gap(sought: Sought, values: [u32], start: Int, end: Int) -> Bool {
   start <= end and every value: u32 {
@@ -90,99 +75,13 @@ spec fn WaveletTree.is_row(
     }
 }
 
-proof fn empty_row(tree: WaveletTree, height: Int, sought: Sought, values: [u32], start: Int) {
-  claim tree.is_row([], height, sought, values, start, start)
-}
-
-proof fn empty_row_stays(
-  tree: WaveletTree,
-  height: Int,
-  lower: Int,
-  sought: Sought,
-  values: [u32],
-  start: Int,
-  end: Int,
-) {
-  require tree.is_row([], height, sought, values, start, end)
-  claim tree.is_row([], lower, sought, values, start, end)
-}
-
-proof fn row_has(
-  tree: WaveletTree,
-  row: [Branch],
-  at: Int,
-  height: Int,
-  sought: Sought,
-  values: [u32],
-  start: Int,
-  end: Int,
-) {
-  require tree.is_row(row, height, sought, values, start, end), 0 <= at <= row.size
-  claim if at < row.size { tree.is_branch(row[at], height, sought, values) }
-  claim is_gap(
-    sought,
-    values,
-    end_before(row, at, height, start),
-    if at < row.size { Int(row[at].lowest) } else { end },
-  )
-
-  unfold tree.is_row(row, height, sought, values, start, end)
-}
-
 spec fn with_live(row: [Branch], branch: Branch) -> [Branch] {
   if branch.is_live() { row + [branch] } else { row }
-}
-
-proof fn row_widens(
-  tree: WaveletTree,
-  row: [Branch],
-  height: Int,
-  sought: Sought,
-  values: [u32],
-  start: Int,
-  end: Int,
-  later: Int,
-) {
-  require tree.is_row(row, height, sought, values, start, end), is_gap(sought, values, end, later)
-  claim tree.is_row(row, height, sought, values, start, later)
-
-  unfold tree.is_row(row, height, sought, values, start, end)
-  unfold tree.is_row(row, height, sought, values, start, later)
-}
-
-proof fn row_grows(
-  tree: WaveletTree,
-  row: [Branch],
-  branch: Branch,
-  height: Int,
-  sought: Sought,
-  values: [u32],
-  start: Int,
-  end: Int,
-) {
-  require tree.is_row(row, height, sought, values, start, end),
-    is_gap(sought, values, end, branch.lowest)
-  require tree.holds(branch.lowest, branch.span, height, values),
-    sought.is_share_or_none(branch.lowest, branch.wanted, height)
-
-  spec later = branch.lowest + width(height)
-  claim tree.is_row(with_live(row, branch), height, sought, values, start, later)
-
-  if branch.is_live() {
-    unfold tree.is_row(row, height, sought, values, start, end)
-    unfold tree.is_row(row + [branch], height, sought, values, start, later)
-  } else {
-    no_value_outnumbers_its_branch(tree, branch.lowest, branch.span, height, values)
-    row_widens(tree, row, height, sought, values, start, end, later)
-  }
 }
 
 proof fn holding_has_middle(tree: WaveletTree, branch: Branch, height: Height, values: [u32]) {
   require twig_height < height, tree.holds(branch.lowest, branch.span, height, values)
   claim branch.middle(height) == branch.lowest + width(height - 1)
-
-  unfold tree.holds(branch.lowest, branch.span, height, values)
-  middle_is_halfway(branch, height)
 }
 
 // Where a twig's values start. After the last twig, that's above them all.
@@ -204,17 +103,6 @@ proof fn nothing_between(
 
   claim if at >= 0 { tree.is_branch(twigs[at], twig_height, sought, values) }
   claim is_gap(sought, values, end_before(twigs, at + 1, twig_height, 0), start_of(twigs, at + 1))
-
-  if at >= 0 {
-    row_has(tree, twigs, at, twig_height, sought, values, 0, end)
-  }
-
-  row_has(tree, twigs, at + 1, twig_height, sought, values, 0, end)
-  prove every value: u32 {
-    if values.count_of(value) > 0 { value < end }
-  } by {
-    count_of_positive(values, value)
-  }
 }
 
 spec fn are_shared_below(

@@ -6,19 +6,6 @@ pub spec fn are_distinct(ranks: [u64]) -> Bool {
   }
 }
 
-proof fn best_are_ranking(leaders: Leaders, best: [Tally], values: [u32], wanted: Span) {
-  require leaders.has_judged_all(values, wanted), is_best_first(best), best.size <= leaders.limit
-  require leaders.cutoff == u64.max_value() or best.size == leaders.limit
-  require every it in best { leaders.offered.has(it) and it.rank() <= leaders.cutoff }
-  require every it in leaders.offered {
-    best.has(it)
-      or it.rank() >= leaders.cutoff
-      or (best.size == leaders.limit and every kept in best { kept.rank() <= it.rank() })
-  }
-
-  claim is_ranking(values, wanted, leaders.limit, best)
-}
-
 proof fn sorting_keeps_bound(before: [u64], after: [u64], at: Int) {
   require is_permutation(after, before), 0 <= at < before.size, after.size == before.size
   require every later in at..after.size { after[at] <= after[later] }
@@ -27,12 +14,7 @@ proof fn sorting_keeps_bound(before: [u64], after: [u64], at: Int) {
 
   bound = before[at]
   prove before[..at + 1].count(it => it <= bound) == at + 1
-  prove before.count(it => it <= bound) >= at + 1
   prove after.count(it => it <= bound) >= at + 1
-  if after[at] > bound {
-    prove after[at..].count(it => it <= bound) == 0
-    prove after[..at].count(it => it <= bound) <= at
-  }
 }
 
 // Whether just the first `done` of the counts have been judged.

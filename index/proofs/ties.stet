@@ -71,7 +71,6 @@ proof fn scan_skips(
 
   if done < later {
     scan_skips(before, ties, tied, group, start, done, later - 1)
-    prove not changes_at(tied, later - 1)
   }
 }
 
@@ -138,10 +137,6 @@ proof fn one_key_is_sorted(
   if group.length() >= 2 {
     only_an_end_unties(layout, items[group.start], items[group.start])
   }
-
-  prove every at in Int(group.start)..group.end {
-    items[at] == items[group.start..group.end][at - group.start]
-  }
 }
 
 proof fn neighbors_decide_pair(
@@ -163,11 +158,8 @@ proof fn neighbors_decide_pair(
   only_an_end_unties(layout, items[last], items[later])
   keys_sort_as_items(layout, items[last], items[last + 1])
   prove together(ties, last, last + 1) == is_set(layout.tied_in(items, group), last)
-  prove layout.ties_or_settles(items, ties, last, later)
   if earlier < last {
     neighbors_decide_pair(layout, items, before, ties, group, earlier, last)
-    prove together(ties, earlier, later)
-      == (together(ties, earlier, last) and together(ties, last, later))
   }
 }
 
@@ -182,11 +174,6 @@ proof fn ties_sort_group(
   require reorders(before, items, group), items[group.start..group.end].is_sorted()
   require has_ties(old_ties, ties, layout.tied_in(items, group), group.start, group.end)
   claim layout.sorts_group(before, old_ties, items, ties, group)
-
-  members = items[group.start..group.end]
-  prove every at in Int(group.start)..group.end - 1 {
-    members[at - group.start] <= members[at + 1 - group.start] and items[at] <= items[at + 1]
-  }
 
   prove every later in Int(group.start)..group.end {
     every earlier in Int(group.start)..later { layout.ties_or_settles(items, ties, earlier, later) }

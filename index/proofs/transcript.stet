@@ -54,35 +54,6 @@ proof fn act_ends_join(
 ) {
   require are_act_ends(ends, text, earlier), adds_acts(ends, text, later_ends, later_text, acts)
   claim are_act_ends(later_ends, later_text, earlier + acts)
-
-  more = later_text[text.size..]
-  prove later_text == text + more and closes_sections(text, text.size, sections_in(earlier))
-  prove every at, end in later_ends {
-    closes_sections(later_text, end, sections_in((earlier + acts)[..at + 1]))
-  } by {
-    if at < ends.size {
-      prove (earlier + acts)[..at + 1] == earlier[..at + 1]
-      closed_sections_stay(text, more, end, sections_in(earlier[..at + 1]))
-    } else {
-      prove (earlier + acts)[..at + 1] == earlier + acts[..at - ends.size + 1]
-      closed_sections_add_up(
-        text,
-        sections_in(earlier),
-        more,
-        end - text.size,
-        sections_in(acts[..at - ends.size + 1]),
-      )
-    }
-  }
-}
-
-proof fn same_marks(text: [u32], other: [u32], end: Int) {
-  require 0 <= end <= text.size, other.size == text.size
-  require every at, number in text { (number == section_end) == (other[at] == section_end) }
-  decreases end
-  claim marks_in(text[..end]) == marks_in(other[..end])
-
-  if end > 0 { same_marks(text, other, end - 1) }
 }
 
 proof fn renumbering_keeps_ends(ends: [Size], text: [u32], other: [u32], acts: [[Text]]) {
@@ -90,7 +61,5 @@ proof fn renumbering_keeps_ends(ends: [Size], text: [u32], other: [u32], acts: [
   require every at, number in text { (number == section_end) == (other[at] == section_end) }
   claim are_act_ends(ends, other, acts)
 
-  prove every end in ends { marks_in(text[..end]) == marks_in(other[..end]) } by {
-    same_marks(text, other, end)
-  }
+  prove every end in ends { marks_in(text[..end]) == marks_in(other[..end]) }
 }

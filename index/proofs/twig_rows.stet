@@ -29,10 +29,7 @@ proof fn counts_between(values: [u32], k: Int, start: Int, end: Int) {
     between == values[start..end].count(value => value % twig_size == k)
   }
 
-  if start < end {
-    counts_between(values, k, start, end - 1)
-    unfold count_before(values, k, end)
-  }
+  if start < end { counts_between(values, k, start, end - 1) }
 }
 
 proof fn position_has_value(block: Block, values: [u32], at: Int, value: Int, k: Int) {
@@ -41,8 +38,6 @@ proof fn position_has_value(block: Block, values: [u32], at: Int, value: Int, k:
     == (value_at(values, at * 64 + k) % twig_size == value)
 
   there = value_at(values, at * 64 + k)
-  prove is_row_of(block[0], 0, values, at) and is_row_of(block[1], 1, values, at)
-  prove is_row_of(block[2], 2, values, at) and is_row_of(block[3], 3, values, at)
   bits_pick_value(block, there, value, k)
 }
 
@@ -50,7 +45,7 @@ proof fn bits_pick_value(block: Block, there: u32, value: Int, k: Int) {
   require 0 <= value < twig_size, 0 <= k < 64
   require has_bit(block[0], k) == has_bit(there, 0), has_bit(block[1], k) == has_bit(there, 1)
   require has_bit(block[2], k) == has_bit(there, 2), has_bit(block[3], k) == has_bit(there, 3)
-  claim has_bit(positions_of(block, value), k) == (there % twig_size == value) by { cases value }
+  claim has_bit(positions_of(block, value), k) == (there % twig_size == value)
 }
 
 // Whether a mask has just the bits from `start` up to `end`.
@@ -80,9 +75,6 @@ proof fn ones_count_value(
     found = positions_of(block, value)
     one_more_bit(chosen & found, count - 1)
     position_has_value(block, values, at, value, count - 1)
-    prove has_bit(chosen & found, count - 1)
-      == (has_bit(chosen, count - 1) and has_bit(found, count - 1))
-    unfold count_before(values, value, at * 64 + count)
   }
 }
 

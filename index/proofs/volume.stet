@@ -18,7 +18,6 @@ proof fn picking_positions_picks_acts(
 
   if positions.last() is some(last) {
     rest = positions.size - 1
-    prove positions == positions[..rest] + [last] and acts == acts[..rest] + [acts[rest]]
     picking_positions_picks_acts(
       ends,
       positions[..rest],
@@ -50,7 +49,6 @@ proof fn list_counts_as_scan(
   if end > 0 {
     list_counts_as_scan(positions, text, ends, phrase, act, end - 1)
     one_more_position(positions, ends, act, end)
-    prove range_list(0, end) == range_list(0, end - 1) + [end - 1]
   }
 }
 

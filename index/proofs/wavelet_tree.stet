@@ -69,8 +69,6 @@ spec fn is_aligned(lowest: u32, height: Int) -> Bool { low_bits(lowest, height) 
 proof fn root_holds_all(tree: WaveletTree, span: Span, values: [u32]) {
   require span.end <= tree.size, values == tree.values[span.start..span.end]
   claim tree.holds(0, span, tree.rows.size + twig_height, values)
-
-  unfold tree.holds(0, span, tree.rows.size + twig_height, values)
 }
 
 proof fn no_value_outnumbers_its_branch(
@@ -84,8 +82,6 @@ proof fn no_value_outnumbers_its_branch(
   claim every value: u32 {
     if lowest <= value < lowest + width(height) { values.count_of(value) <= span.length() }
   }
-
-  unfold tree.holds(lowest, span, height, values)
 }
 
 proof fn ones_count_upper_half(words: [u64], values: [u32], bit: Int, end: Int) {
@@ -94,11 +90,7 @@ proof fn ones_count_upper_half(words: [u64], values: [u32], bit: Int, end: Int) 
   claim upper_half(values[..end], bit).size == ones_in(words, end)
   claim lower_half(values[..end], bit).size == end - ones_in(words, end)
 
-  unfold ones_in(words, end)
-  if end > 0 {
-    ones_count_upper_half(words, values, bit, end - 1)
-    prove values[..end] == values[..end - 1] + [values[end - 1]]
-  }
+  if end > 0 { ones_count_upper_half(words, values, bit, end - 1) }
 }
 
 // Whether two spans of the next row have the halves of the values.
@@ -152,16 +144,6 @@ proof fn middle_is_halfway(branch: Branch, height: Height) {
   require twig_height < height, is_aligned(branch.lowest, height)
   claim branch.middle(height) == branch.lowest + width(height - 1)
   claim is_aligned(branch.lowest, height - 1) and is_aligned(branch.middle(height), height - 1)
-
-  width_is_power(height - 1)
-  prove branch.middle(height) == branch.lowest + (1 << (height - 1)) by bits
-}
-
-proof fn halves_share_counts(values: [u32], bit: Int, value: u32) {
-  claim lower_half(values, bit).count_of(value)
-    == if has_bit(value, bit) { 0 } else { values.count_of(value) }
-  claim upper_half(values, bit).count_of(value)
-    == if has_bit(value, bit) { values.count_of(value) } else { 0 }
 }
 
 proof fn halves_hold(
@@ -179,7 +161,6 @@ proof fn halves_hold(
   claim tree.holds(branch.lowest, lower, height - 1, values)
   claim tree.holds(branch.middle(height), upper, height - 1, values)
 
-  unfold tree.holds(branch.lowest, branch.span, height, values)
   (next, middle) = (tree.level(height - 1), branch.middle(height))
   within = tree.level(height)[branch.span.start..branch.span.end]
   middle_is_halfway(branch, height)
@@ -191,11 +172,7 @@ proof fn halves_hold(
         == if middle <= value < middle + width(height - 1) { values.count_of(value) } else { 0 }
   } by {
     bit_picks_half(branch.lowest, height, value)
-    halves_share_counts(within, height - 1, value)
   }
-
-  unfold tree.holds(branch.lowest, lower, height - 1, values)
-  unfold tree.holds(middle, upper, height - 1, values)
 }
 
 proof fn twig_counts_value(tree: WaveletTree, lowest: u32, span: Span, values: [u32], value: u32) {
@@ -208,13 +185,8 @@ proof fn twig_counts_value(tree: WaveletTree, lowest: u32, span: Span, values: [
 
   unfold tree.holds(lowest, span, twig_height, values)
   within = tree.twigs.values[span.start..span.end]
-  prove lowest % twig_size == 0
   prove every it in within { lowest <= it < lowest + twig_size } by {
     count_of_positive(within, it)
-  }
-
-  if lowest <= value < lowest + twig_size {
-    count_same(within, it => it % twig_size == value - lowest, it => it == value)
   }
 }
 

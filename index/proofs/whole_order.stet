@@ -1,9 +1,5 @@
 part of whole_order
 
-spec fn divides(text: [u32], order: [u32], bound: Int, word: Int) -> Bool {
-  bound <= order.size and every at, it in order { (bound <= at) == (word <= item(text, it)) }
-}
-
 spec fn has_each_position(order: [u32], size: Int) -> Bool {
   every it: u32 { order.count_of(it) == Int(it < size) }
 }
@@ -43,10 +39,7 @@ proof fn neighbors_are_enough(text: [u32], ranks: [u32], order: [u32], end: Int)
   decreases end
   claim all_rise(text, ranks, order, end)
 
-  if end > 1 {
-    neighbors_are_enough(text, ranks, order, end - 1)
-    prove rises_at(text, ranks, order, end - 1)
-  }
+  if end > 1 { neighbors_are_enough(text, ranks, order, end - 1) }
 }
 
 proof fn lower_key_sorts_first(text: [u32], ranks: [u32], order: [u32], a: Int, b: Int) {
@@ -55,22 +48,9 @@ proof fn lower_key_sorts_first(text: [u32], ranks: [u32], order: [u32], a: Int, 
   decreases text.size - a
   claim in_order(text, a, b)
 
-  unfold in_order(text, a, b)
-  if a + 1 == text.size {
-    unfold in_order(text, a + 1, b + 1)
-  } else if text[a] == text[b] {
-    prove ranks[..text.size][a + 1] != 0 and ranks[a + 1] < ranks[b + 1]
-    prove order[ranks[a + 1] - 1] == a + 1 and order[ranks[b + 1] - 1] == b + 1
+  if a + 1 == text.size {} else if text[a] == text[b] {
     lower_key_sorts_first(text, ranks, order, a + 1, b + 1)
   }
-}
-
-proof fn different_items_count_once(order: [u32], position: u32) {
-  require every later in 0..order.size {
-    every earlier in 0..later { order[earlier] != order[later] }
-  }
-
-  claim order.count_of(position) == Int(order.has(position))
 }
 
 proof fn rising_keys_sort(text: [u32], ranks: [u32], order: [u32]) {
@@ -83,13 +63,6 @@ proof fn rising_keys_sort(text: [u32], ranks: [u32], order: [u32]) {
     every earlier in 0..later { in_order(text, order[earlier], order[later]) }
   } by {
     lower_key_sorts_first(text, ranks, order, order[earlier], order[later])
-  }
-
-  prove every it: u32 { order.count_of(it) == Int(it < text.size) } by {
-    different_items_count_once(order, it)
-    if it < text.size {
-      prove ranks[..text.size][it] != 0 and order[ranks[it] - 1] == it
-    }
   }
 }
 
@@ -105,17 +78,6 @@ proof fn part_has_its_words(whole: WholeOrder, words: Span) {
   claim every word in 0..words.end + 1 { whole.word_bounds[word] <= end }
 
   (all, text) = (whole.positions, whole.text)
-  prove every at, it in all {
-    words_at(text, all)[at] == item(text, it) and (start <= at < end) == words.has(item(text, it))
-  }
 
-  prove all == all[..start] + all[start..end] + all[end..]
   prove end == all.size or words_at(text, all)[end] >= words.end
-  prove every it: u32 {
-    all[start..end].count_of(it) == Int(words.has(item(text, it)))
-  } by {
-    count_of_positive(all[..start], it)
-    count_of_positive(all[start..end], it)
-    count_of_positive(all[end..], it)
-  }
 }
