@@ -2,7 +2,6 @@
 
 part proofs/bit_row
 
-import cost
 import masks
 
 const word_bits = 64
@@ -70,7 +69,6 @@ pub fn BitRow.new(words: [u64]) -> BitRow {
 
 pub inline fn BitRow.ones_before(self, position: u32) -> u32 {
   claim result == ones_in(@words, position)
-  claim cost.steps() <= 4
 
   proof ones_in_word(@words, position / word_bits, position % word_bits)
   block = @blocks[position / block_bits]

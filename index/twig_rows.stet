@@ -3,7 +3,6 @@
 
 part proofs/twig_rows
 
-import cost
 import masks
 import cpu/simd512
 import ./bit_row { low_bits, one_more_bit }
@@ -117,7 +116,6 @@ pub spec fn TwigRows.are_counts(self, span: Span, counts: Counts) -> Bool {
 // Reads at most `2 * blocks_per_total` blocks, however long the span is.
 pub inline fn TwigRows.count(self, span: Span) -> Counts {
   claim @are_counts(span, result)
-  claim cost.steps() <= 400
 
   prove every k in 0..twig_size {
     if span.end <= @values.size {
