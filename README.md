@@ -58,18 +58,29 @@ bench/load.stet indexes a statute book of 10,000 acts and some 20 million words,
 
 Ten times as many acts took 7 s to index, with a peak of 3.8 GB including their text. bench/main.stet times single questions.
 
-There are two slow cases. When all the acts use a phrase equally, a ranking that goes beyond its shortlist opens one twig for every 16 acts. And a text that repeats hundreds of words on end within its sections may be sorted mostly on one core, though still in linear time (suffix_array).
+There are two slow cases. When all the acts use a phrase equally, a ranking that goes beyond its shortlist opens one twig for every 16 acts. And a text that repeats hundreds of words on end within its sections may be sorted mostly on one core, though still in linear time (suffix_array, whole_order).
 
 ## What's proved, and what's only tested
 
-Proved, for calls that return:
-- The catalog lists each act once, with its own title and year, oldest first.
-- A range of years picks exactly the catalog's acts of those years.
-- No word of a phrase is ever given the number of the mark that ends a section.
+The proofs are about the *numbered text*, in which each word of the acts has become a number. promises.stet has the terms of the main claims, and the proofs/ folders have the lemmas.
 
-The rest is only tested, including that the mark is put after every section, that the search stops at it, and that an answer keeps to the acts that were picked.
-- Rankings, year limits, earliest uses and shared acts are compared with counting section by section, on generated laws (tests/model.tests), on 10,000 invented acts (test/full_size.stet), and for 4,000 of the benchmark's kind of questions (test/varied_questions.stet).
-- Both sorts, the phrase search, the tree, its rows and the shortlists are each compared with a plain version. The rules for words (index/words) are tested on examples and generated text, and the vector code that splits words is compared with them.
-- A phrase with 100,000 times the occurrences of another has to be answered in under 20 times as long.
+Proved, for calls that return:
+- `top_acts` gives what a scan of the whole numbered text would: true counts, most uses first, and ties to the older act. An act is only left out for `limit` better ones. `count` gives that scan's total.
+- `earliest_use` names the oldest act that has the phrase, and `acts_sharing` lists all the acts that have both and no others, oldest first. Their counts are true too.
+- Limiting the years only removes the acts of other years. The rest keep their counts and their order.
+- All of that holds whether a shortlist, direct counting or the tree answers. It covers packing the text, the sort by keys, the phrase search, and building and opening the tree.
+- Each act's text has one mark for each of its sections, and no word after the last. No word is ever given the mark's number, and no use of a phrase runs over a mark, or into the next act.
+- The catalog lists each act once, with its own title and year, oldest first.
+- A question is only refused if no words were found in its phrase.
+- The function that lists a phrase's uses is never called for one that has over 512.
+
+Checked each time that an index is built, by proved code that panics if they're wrong:
+- The order that SA-IS gives, for a text that falls back on it. That adds up to a fifth to such a text's time, and 4 bytes a word.
+- The span that's bookmarked for each common phrase.
+
+Only tested:
+- Turning text into numbers: what a word is, that the numbers between two marks are that section's words, and that a word has one number of its own in every act and phrase. The rules for words (index/words) are tested on examples and generated text, and the vector code and the vocabulary are compared with plain versions.
+- That calls do return, with no panic, and that only a text over the limit fails with `TooLarge`. Answers are compared with counting section by section, on generated laws (tests/model.tests), on 10,000 invented acts (test/full_size.stet), and for 4,000 of the benchmark's kind of questions (test/varied_questions.stet). Both sorts, the search, the tree, its rows and the shortlists are each compared with a plain version too.
+- That a common phrase is quick. Each kind of question is timed by itself on 5,000 acts, within and beyond the shortlists, and a thousand times the uses may take at most ten times as long (test/question_times.stet).
 
 Indexes and arithmetic that the compiler can't prove safe are checked at run time.
