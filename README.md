@@ -83,4 +83,4 @@ Only tested:
 - That calls do return, with no panic, and that only a text over the limit fails with `TooLarge`. Answers are compared with counting section by section, on generated laws (tests/model.tests), on 10,000 invented acts (test/full_size.stet), and for 4,000 of the benchmark's kind of questions (test/varied_questions.stet). Both sorts, the search, the tree, its rows and the shortlists are each compared with a plain version too.
 - That a common phrase is quick. Each kind of question is timed by itself on 5,000 acts, within and beyond the shortlists, and a thousand times the uses may take at most ten times as long (test/question_times.stet).
 
-Indexes and arithmetic that the compiler can't prove safe are checked at run time.
+Indexes and arithmetic that the compiler can't prove safe are checked at run time. The first `stet prove` of a program that imports this package repeats some of its proofs, which takes about a minute.
