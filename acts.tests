@@ -66,6 +66,18 @@ test "only whole words match, and uses may overlap" {
   expect index.count(each("act", "contract o", "500 pounds", "that unheard")) == 0
 }
 
+test "an invisible character after a comma or an apostrophe doesn't cut a word in two" {
+  index = Index.new([act(1900, ["the owner'\u{ad}s fine of 1,\u{2060}500 pounds"])])
+  expect index.count(each("owner's fine", "1,500 pounds")) == 1
+  expect index.count(each("owner", "500 pounds")) == 0
+}
+
+test "an invisible character isn't a word, or a letter of one" {
+  index = Index.new([act(1900, ["Acme™\u{fe0f} Limited pays har\u{34f}bour dues"])])
+  expect index.count(each("Acme Limited", "harbour dues")) == 1
+  expect index.count("™\u{fe0f}") fails NoWords {}
+}
+
 test "an index may have no acts, no sections or no words" {
   index = Index.new(each(List<Act>(), [act(1900, [])], [act(1900, ["", "..."])]))
   expect index.top_acts("toll", 5).is_empty()
