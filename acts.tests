@@ -1,3 +1,8 @@
+import random
+import unicode
+import ./index/typing { any_text, chars_where }
+import ./index/words
+
 fn act(year: Int, take sections: List<Text>) -> Act {
   Act { title: "Act of {year}", year, sections }
 }
@@ -76,6 +81,27 @@ test "an invisible character isn't a word, or a letter of one" {
   index = Index.new([act(1900, ["Acme™\u{fe0f} Limited pays har\u{34f}bour dues"])])
   expect index.count(each("Acme Limited", "harbour dues")) == 1
   expect index.count("™\u{fe0f}") fails NoWords {}
+}
+
+// Two acts have one text, typed in two ways. Either way of asking for it, or for any of its words,
+// has to find both acts equally.
+fn expect_same_uses(first: Str, second: Str) {
+  index = Index.new([act(1900, [first]), act(1901, [second])])
+  for phrase in words.split(first) + words.split(second) + [first, second] {
+    counts = index.top_acts(phrase, 2).map(hit => hit.count)
+    expect counts.size == 2 and counts[0] == counts[1]
+  }
+}
+
+test "no invisible character changes an answer, wherever it is" {
+  set_time_limit(120s)
+  var rng = random.new(1)
+  for invisible in chars_where(c => unicode.is_default_ignorable(c) and c != '\u{200b}') {
+    plain = "Owner's 1,500.25 l’arrêté £5 {any_text(edit rng, 10)}"
+    var retyped = ""
+    for c in plain.chars { retyped.add("{c}{"{invisible}".repeat(rng.below(3))}") }
+    expect_same_uses(plain, retyped)
+  }
 }
 
 test "an index may have no acts, no sections or no words" {

@@ -38,3 +38,13 @@ pub fn any_text(edit rng: Rng, length: Size) -> Text {
 
   text
 }
+
+// Searches the whole of Unicode.
+pub fn chars_where(is_wanted: fn(Char) -> Bool) -> List<Char> {
+  var found = List<Char>()
+  for code in 0..=0x10ffff {
+    if Char.of(u32(code)) is some(c) and is_wanted(c) { found.push(c) }
+  }
+
+  found
+}
