@@ -49,16 +49,23 @@ fn word_end(text: Str, start: Size) -> Size {
       :letter | :digit => last = kind
       :invisible => {}
       :sign => break
-      :gap => {
-        (next, _) = text.decode_char(end + size) else break
-        if not joins(last, c, kind_of(next)) { break }
-      }
+      :gap => if not joins(last, c, first_visible_kind(text[end + size..])) { break }
     }
 
     end += size
   }
 
   end
+}
+
+// The end of the text counts as a gap.
+fn first_visible_kind(text: Str) -> Kind {
+  for c in text.chars {
+    kind = kind_of(c)
+    if kind is not :invisible { return kind }
+  }
+
+  :gap
 }
 
 // Whether a mark is part of a word. Without this, "500 pounds" would be found in "1,500 pounds".
@@ -74,7 +81,9 @@ fn kind_of(c: Char) -> Kind {
     '0'..='9' => :digit
     '$' | '%' | '&' | '§' => :sign
     '\u{200b}' => :gap  // The zero-width space is invisible, but it's still a space.
-    else => if Int(c) < 128 { :gap } else { kind_of_category(unicode.category(c)) }
+    '\u{0}'..='\u{7f}' => :gap
+    _ if unicode.is_default_ignorable(c) => :invisible  // By category, some would be letters.
+    else => kind_of_category(unicode.category(c))
   }
 }
 
