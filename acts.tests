@@ -104,6 +104,12 @@ test "no invisible character changes an answer, wherever it is" {
   }
 }
 
+test "an accent or a stroke on a symbol isn't a word, or the start of one" {
+  index = Index.new([act(1900, ["where rate =\u{338} nil", "where rate=\u{338}nil"])])
+  expect index.count(each("rate ≠ nil", "nil")) == 2
+  expect index.count("=\u{338}") fails NoWords {}
+}
+
 test "an index may have no acts, no sections or no words" {
   index = Index.new(each(List<Act>(), [act(1900, [])], [act(1900, ["", "..."])]))
   expect index.top_acts("toll", 5).is_empty()
