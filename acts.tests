@@ -110,6 +110,16 @@ test "an accent or a stroke on a symbol isn't a word, or the start of one" {
   expect index.count("=\u{338}") fails NoWords {}
 }
 
+test "no answer depends on whether a character was typed whole or in parts" {
+  set_time_limit(120s)
+  var rng = random.new(1)
+  for group in chars_where(c => unicode.nfd("{c}") != "{c}").chunks(10) {
+    text = "toll {group.map(c => "{any_text(edit rng, 2)}{c}{any_text(edit rng, 2)}").join("")}"
+    expect_same_uses(text, unicode.nfd(text))
+    expect_same_uses(text, unicode.nfc(text))
+  }
+}
+
 test "an index may have no acts, no sections or no words" {
   index = Index.new(each(List<Act>(), [act(1900, [])], [act(1900, ["", "..."])]))
   expect index.top_acts("toll", 5).is_empty()
