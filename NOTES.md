@@ -20,6 +20,6 @@
 - An apostrophe between letters is part of the word, whether it's straight or curly, so "owner" isn't found in "owner's".
 - A comma or a point between digits is part of the number, so "1,500" is neither "500" nor "1500".
 - A currency sign, %, & and § are each a word, so "£5" isn't found in "$5".
-- Accents count, but not how they were typed.
+- Accents count, but not how they were typed. One that isn't on a letter or a digit is ignored.
 - Soft hyphens, variation selectors and other invisible characters are ignored, wherever they are. The exception is the zero-width space, which separates words.
 - A range of years whose first is after its last holds no acts.

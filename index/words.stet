@@ -4,7 +4,8 @@
 import unicode
 
 // A sign is a word by itself, since "£5" and "5%" aren't the same phrase. A gap separates words.
-type Kind = letter | digit | sign | invisible | gap
+// An accent belongs to the character before it, so it can't start a word.
+type Kind = letter | digit | accent | sign | invisible | gap
 
 const plain_bytes = ascii_set_where(c => c is 'a'..='z' | '0'..='9')
 
@@ -34,7 +35,7 @@ pub inline fn each_word(text: Str, visit: fn(Str)) {
         visit(usual_spelling(text[at..end]))
       }
       :sign => visit(text[at..end])
-      :invisible | :gap => {}
+      :accent | :invisible | :gap => {}
     }
 
     at = end
@@ -47,7 +48,7 @@ fn word_end(text: Str, start: Size) -> Size {
     kind = kind_of(c)
     match kind {
       :letter | :digit => last = kind
-      :invisible => {}
+      :accent | :invisible => {}
       :sign => break
       :gap => if not joins(last, c, first_visible_kind(text[end + size..])) { break }
     }
@@ -90,7 +91,7 @@ fn kind_of(c: Char) -> Kind {
 table kind_of_category(category: unicode.Category) -> Kind {
   :uppercase_letter or :lowercase_letter or :titlecase_letter => :letter
   :modifier_letter or :other_letter => :letter
-  :nonspacing_mark or :spacing_mark or :enclosing_mark => :letter
+  :nonspacing_mark or :spacing_mark or :enclosing_mark => :accent
   :decimal_number or :letter_number or :other_number => :digit
   :currency_symbol                  => :sign
   :format                           => :invisible
