@@ -58,7 +58,7 @@ bench/load.stet indexes a statute book of 10,000 acts and some 20 million words,
 
 Ten times as many acts took 7 s to index, with a peak of 3.8 GB including their text. bench/main.stet times single questions.
 
-There are two slow cases. When all the acts use a phrase equally, a ranking that goes beyond its shortlist opens one twig for every 16 acts. And a text that repeats hundreds of words on end within its sections may be sorted mostly on one core, though still in linear time (suffix_array, whole_order).
+There are two slow cases. When all the acts use a phrase equally, a ranking that goes beyond its shortlist opens one twig for every 16 acts. And a text that repeats hundreds of words on end within its sections may be sorted mostly on one core, though still in linear time (suffix_array, whole_order). Four copies each of a thousand 5,000-word sections took 8 s to index, where as many different ones took 1 s.
 
 ## What's proved, and what's only tested
 
@@ -79,8 +79,9 @@ Checked each time that an index is built, by proved code that panics if they're 
 - The span that's bookmarked for each common phrase.
 
 Only tested:
-- Turning text into numbers: what a word is, that the numbers between two marks are that section's words, and that a word has one number of its own in every act and phrase. The rules for words (index/words) are tested on examples and generated text, and the vector code and the vocabulary are compared with plain versions.
-- That calls do return, with no panic, and that only a text over the limit fails with `TooLarge`. Answers are compared with counting section by section, on generated laws (tests/model.tests), on 10,000 invented acts (test/full_size.stet), and for 4,000 of the benchmark's kind of questions (test/varied_questions.stet). Both sorts, the search, the tree, its rows and the shortlists are each compared with a plain version too.
+- Turning text into numbers: what a word is, that the numbers between two marks are that section's words, and that a word has one number of its own in every act and phrase. The rules for words (index/words) are tested on examples and generated text, and the vector code and the vocabulary are compared with plain versions. Every invisible character, and every one that can be typed in parts, is tested not to change an answer.
+- That only a text over the limit fails with `TooLarge`. The test uses a limit of a few words, and no test comes near the real one.
+- That calls do return, with no panic. Answers are compared with counting section by section, on generated laws (tests/model.tests), on 10,000 invented acts (test/full_size.stet), and for 4,000 of the benchmark's kind of questions (test/varied_questions.stet). Both sorts, the search, the tree, its rows and the shortlists are each compared with a plain version too.
 - That a common phrase is quick. Each kind of question is timed by itself on 5,000 acts, within and beyond the shortlists, and a thousand times the uses may take at most ten times as long (test/question_times.stet).
 
 Indexes and arithmetic that the compiler can't prove safe are checked at run time. The first `stet prove` of a program that imports this package repeats some of its proofs, which takes about a minute.
