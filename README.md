@@ -25,9 +25,9 @@ fn main() {
 
 | Call | Answer |
 |-|-|
-| `Index.new(acts)` | An index of the acts, which can be in any order. To change them, build a new one. |
+| `Index.new(acts)` | An index of the acts. The years can be in any order, but list each year's acts in chapter order, since the one listed first counts as older. To change them, build a new one. |
 | `top_acts(phrase, limit, years)` | The acts that use the phrase most. A tie goes to the older act, and within a year to the one listed first. |
-| `earliest_use(phrase, years)` | The oldest act that uses it, or none. |
+| `earliest_use(phrase, years)` | The oldest act that uses it, or none. It doesn't say which section. |
 | `acts_sharing(first, second, years)` | Every act that uses both phrases, oldest first, with both counts. |
 | `count(phrase)` | Its uses in all the acts together. |
 
@@ -35,6 +35,11 @@ fn main() {
 - A hit has the act's `title` and `year`, the phrase's `count`, and `act`, which is its position in your list.
 - A phrase matches whole words within one section, ignoring case and punctuation. Uses may overlap, and titles aren't searched. NOTES.md says just what a word is.
 - A phrase with no words fails with `NoWords`. An index holds 2^31 - 1 words and sections, and more fail with `TooLarge`.
+
+Some answers may surprise you:
+- A phrase can run past a full stop, so "not pay the toll" is found in "not pay. The toll".
+- Only a comma or a point between digits holds a number together, so "500 euros" is found in "1 500 euros", and "£50" in "£.50".
+- Case doesn't follow Turkish rules, so "ipek" isn't found in "İPEK".
 
 `law/acts/invented` makes up a body of law of any size. `stet run demo/main.stet` asks each kind of question of one.
 
