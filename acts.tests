@@ -120,6 +120,24 @@ test "no answer depends on whether a character was typed whole or in parts" {
   }
 }
 
+test "a footnote mark doesn't hide the phrase before it" {
+  index = Index.new([
+    act(1847, ["The master shall pay harbour dues¹ on arrival."]),
+    act(1964, ["Harbour dues rise."]),
+  ])
+
+  expect index.count("harbour dues") == 2
+  expect index.earliest_use("harbour dues")?.year == 1847
+  expect index.count("dues on arrival") == 1
+}
+
+test "a raised digit is no part of a number or a unit, and no word" {
+  index = Index.new([act(1900, ["A fine of £500¹² for 40 m²."])])
+  expect index.count(each("£500 for", "40 m", "40 m³")) == 1
+  expect index.count("£50012") == 0
+  expect index.count("²") fails NoWords {}
+}
+
 test "an index may have no acts, no sections or no words" {
   index = Index.new(each(List<Act>(), [act(1900, [])], [act(1900, ["", "..."])]))
   expect index.top_acts("toll", 5).is_empty()
