@@ -138,6 +138,26 @@ test "a raised digit is no part of a number or a unit, and no word" {
   expect index.count("²") fails NoWords {}
 }
 
+test "no footnote mark after a word changes an answer" (seed: u32) {
+  var rng = random.new(seed)
+  text = "Dues £1,500 {any_text(edit rng, 10)}"
+  digits = "⁰¹²³⁴⁵⁶⁷⁸⁹".char_list()
+  var at = 0
+  for c in text.chars {
+    at += c.utf8_size()
+    is_inside_a_word = words.split(text[..at]) + words.split(text[at..]) != words.split(text)
+    if is_inside_a_word { continue }
+    mark = Text.from_chars(List.filled_by(rng.between(1, 3), _ => digits[rng.below(digits.size)]))
+    expect_same_uses(text, "{text[..at]}{mark}{text[at..]}")
+  }
+}
+
+test "every raised digit separates words as a space does, wherever it is" {
+  var rng = random.new(1)
+  text = "toll 1 ,5 1, 5 a 's a' s {any_text(edit rng, 300)}"
+  for digit in "⁰¹²³⁴⁵⁶⁷⁸⁹".chars { expect_same_uses(text, text.replace(" ", "{digit}")) }
+}
+
 test "an index may have no acts, no sections or no words" {
   index = Index.new(each(List<Act>(), [act(1900, [])], [act(1900, ["", "..."])]))
   expect index.top_acts("toll", 5).is_empty()

@@ -21,6 +21,7 @@ const pieces: List<Text> = [
   "£",
   "é",
   "٣",
+  "²",
   "—",
   "\u{ad}",
   "\u{301}",

@@ -9,6 +9,8 @@ data Law { title: Text, year: Int, sections: List<List<Text>> }
 // With few words and years, long phrases recur and ties are common.
 const few_words: List<Text> = ["the", "the", "of", "of", "act", "acts", "1,500", "arrêté"]
 
+const gaps: List<Text> = [" ", " ", ", ", ".\n", " (", "—", "¹ ", "⁴⁰", ".²"]
+
 fn any_words(edit rng: Rng, size: Size) -> List<Text> {
   List.filled_by(size, _ => few_words[rng.below(few_words.size)])
 }
@@ -40,7 +42,7 @@ fn typed(edit rng: Rng, words: [Text]) -> Text {
   var text = ""
   for word in words {
     text.add(if rng.chance(0.2) { word.upper_ascii() } else { word })
-    text.add([" ", " ", ", ", ".\n", " (", "—"][rng.below(6)])
+    text.add(gaps[rng.below(gaps.size)])
   }
 
   text
