@@ -2,7 +2,6 @@
 
 ## Open questions
 - **Will there be laws in Chinese, Japanese or Thai?** For now a script that's written without spaces isn't split any further, so "法律" isn't found in "この法律は", and nothing warns of that. Making each of its characters a word would find it, but also inside longer words.
-- **Is a footnote's number part of the word before it?** For now, yes, as in "m²", so "harbour dues" isn't found in "harbour dues¹". Making raised digits a word of their own would find it, and "m" in "m²" too.
 - **Should other ways of writing signs and apostrophes count?** For now only those under "Other rules" do. So "5%" isn't found in "5％", nor "owner's" in "ownerʼs" (U+02BC). Each could be added to index/words.stet.
 
 ## Rules that must always hold
@@ -12,12 +11,14 @@
 4. No act older than the earliest use has the phrase.
 5. The acts that share two phrases are all those that use both, and no others.
 6. A common phrase doesn't keep me waiting: no question visits each occurrence of a phrase that has over 512. One with at most 512 may have them visited, since that wait doesn't grow with the book.
+7. Putting a footnote mark after a word never changes an answer.
 
 ## Other rules
 - A word is a run of letters and digits, in any script.
 - A phrase is the same whole words in the same order, whatever their case and the punctuation between them. It may run past a full stop within a section, because a sentence's end can't be told from "No. 5" or "St. John".
 - Case follows Unicode's default, and not Turkish rules.
 - A hyphen separates words, so "by-law" and "by law" are the same phrase.
+- A footnote mark is made of raised digits (⁰ to ⁹). Each separates words as a space does, in acts and phrases alike.
 - An apostrophe between letters is part of the word, whether it's straight or curly, so "owner" isn't found in "owner's".
 - A comma or a point between digits is part of the number, so "1,500" is neither "500" nor "1500". Nothing else joins digits, not even a no-break space or the Arabic "٬", and a point before the first digit is ignored.
 - A currency sign, %, & and § are each a word, so "£5" isn't found in "$5".

@@ -38,6 +38,7 @@ fn main() {
 
 Some answers may surprise you:
 - A phrase can run past a full stop, so "not pay the toll" is found in "not pay. The toll".
+- A raised digit separates words, so that a footnote mark can't hide a phrase. The price is that "m²" and "m³" are both "m".
 - Only a comma or a point between digits holds a number together, so "500 euros" is found in "1 500 euros", and "£50" in "£.50".
 - Case doesn't follow Turkish rules, so "ipek" isn't found in "İPEK".
 

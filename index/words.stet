@@ -83,6 +83,7 @@ fn kind_of(c: Char) -> Kind {
     '$' | '%' | '&' | '§' => :sign
     '\u{200b}' => :gap  // The zero-width space is invisible, but it's still a space.
     '\u{0}'..='\u{7f}' => :gap
+    '⁰' | '¹' | '²' | '³' | '⁴'..='⁹' => :gap           // A raised digit may be a footnote mark.
     _ if unicode.is_default_ignorable(c) => :invisible  // By category, some would be letters.
     else => kind_of_category(unicode.category(c))
   }
