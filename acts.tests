@@ -158,6 +158,25 @@ test "every raised digit separates words as a space does, wherever it is" {
   for digit in "⁰¹²³⁴⁵⁶⁷⁸⁹".chars { expect_same_uses(text, text.replace(" ", "{digit}")) }
 }
 
+test "a Japanese phrase is found within a section, and not across two" {
+  index =
+    Index.new([act(1900, ["この法律は、公布の日から施行する。"]), act(1901, ["この法", "律は"])])
+  phrase = each("法律", "公布の日")
+  expect index.count(phrase) == 1 and years_and_counts(index.top_acts(phrase, 2)) == [(1900, 1)]
+  expect index.count("この法") == 2 and index.count("律法") == 0
+}
+
+test "a run of digits in Chinese is one number" {
+  index = Index.new([act(2020, ["本法自２０２１年1月1日起施行"])])
+  expect index.count(each("２０２１年", "1月1日", "施行")) == 1
+  expect index.count(each("２１年", "21年")) == 0
+}
+
+test "a Thai phrase is found" {
+  index = Index.new([act(1900, ["พระราชบัญญัตินี้ให้ใช้บังคับ"])])
+  expect index.count(each("พระราชบัญญัติ", "บังคับ")) == 1
+}
+
 test "an index may have no acts, no sections or no words" {
   index = Index.new(each(List<Act>(), [act(1900, [])], [act(1900, ["", "..."])]))
   expect index.top_acts("toll", 5).is_empty()
