@@ -28,6 +28,9 @@ const pieces: List<Text> = [
   "\u{200b}",
   "\n",
   "法",
+  "か",
+  "\u{3099}",
+  "นี้",
 ]
 
 pub fn any_text(edit rng: Rng, length: Size) -> Text {
