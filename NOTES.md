@@ -1,7 +1,6 @@
 # Notes
 
 ## Open questions
-- **Will there be laws in Chinese, Japanese or Thai?** For now a script that's written without spaces isn't split any further, so "法律" isn't found in "この法律は", and nothing warns of that. Making each of its characters a word would find it, but also inside longer words.
 - **Should other ways of writing signs and apostrophes count?** For now only those under "Other rules" do. So "5%" isn't found in "5％", nor "owner's" in "ownerʼs" (U+02BC). Each could be added to index/words.stet.
 
 ## Rules that must always hold
@@ -12,9 +11,11 @@
 5. The acts that share two phrases are all those that use both, and no others.
 6. A common phrase doesn't keep me waiting: no question visits each occurrence of a phrase that has over 512. One with at most 512 may have them visited, since that wait doesn't grow with the book.
 7. Putting a footnote mark after a word never changes an answer.
+8. Any run of Chinese characters or kana within a section is found there, and never across two sections.
 
 ## Other rules
-- A word is a run of letters and digits, in any script.
+- A word is a run of letters and digits. But each Chinese character (〇 and 々 too), each kana (ー too), and each Thai, Lao, Khmer or Burmese letter is a word by itself, with any accents on it. A run of digits is one number in those scripts too.
+- A kana's voicing mark is an accent, so "カ" isn't found in "ガ", nor the half-width "ｶ" in "ｶﾞ".
 - A phrase is the same whole words in the same order, whatever their case and the punctuation between them. It may run past a full stop within a section, because a sentence's end can't be told from "No. 5" or "St. John".
 - Case follows Unicode's default, and not Turkish rules.
 - A hyphen separates words, so "by-law" and "by law" are the same phrase.

@@ -39,6 +39,7 @@ fn main() {
 Some answers may surprise you:
 - A phrase can run past a full stop, so "not pay the toll" is found in "not pay. The toll".
 - A raised digit separates words, so that a footnote mark can't hide a phrase. The price is that "m²" and "m³" are both "m".
+- In Chinese, Japanese, Thai, Lao, Khmer and Burmese, each character or letter is a word. So a phrase is also found inside a longer word, as "京都" is in "東京都".
 - Only a comma or a point between digits holds a number together, so "500 euros" is found in "1 500 euros", and "£50" in "£.50".
 - Case doesn't follow Turkish rules, so "ipek" isn't found in "İPEK".
 

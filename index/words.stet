@@ -4,8 +4,9 @@
 import unicode
 
 // A sign is a word by itself, since "£5" and "5%" aren't the same phrase. A gap separates words.
-// An accent belongs to the character before it, so it can't start a word.
-type Kind = letter | digit | accent | sign | invisible | gap
+// An accent belongs to the character before it, so it can't start a word. In a script that has no
+// spaces, nothing shows where a word ends, so each letter is taken for one.
+type Kind = letter | unspaced_letter | digit | accent | sign | invisible | gap
 
 const plain_bytes = ascii_set_where(c => c is 'a'..='z' | '0'..='9')
 
@@ -34,6 +35,10 @@ pub inline fn each_word(text: Str, visit: fn(Str)) {
         end = word_end(text, at)
         visit(usual_spelling(text[at..end]))
       }
+      :unspaced_letter => {
+        end = accents_end(text, end)
+        visit(usual_spelling(text[at..end]))
+      }
       :sign => visit(text[at..end])
       :accent | :invisible | :gap => {}
     }
@@ -49,10 +54,19 @@ fn word_end(text: Str, start: Size) -> Size {
     match kind {
       :letter | :digit => last = kind
       :accent | :invisible => {}
-      :sign => break
+      :unspaced_letter | :sign => break
       :gap => if not joins(last, c, first_visible_kind(text[end + size..])) { break }
     }
 
+    end += size
+  }
+
+  end
+}
+
+fn accents_end(text: Str, start: Size) -> Size {
+  var end = start
+  while text.decode_char(end) is some((c, size)) and kind_of(c) is :accent | :invisible {
     end += size
   }
 
@@ -83,9 +97,22 @@ fn kind_of(c: Char) -> Kind {
     '$' | '%' | '&' | '§' => :sign
     '\u{200b}' => :gap  // The zero-width space is invisible, but it's still a space.
     '\u{0}'..='\u{7f}' => :gap
-    '⁰' | '¹' | '²' | '³' | '⁴'..='⁹' => :gap           // A raised digit may be a footnote mark.
+    '⁰' | '¹' | '²' | '³' | '⁴'..='⁹' => :gap  // A raised digit may be a footnote mark.
+    'ﾞ' | 'ﾟ' => :accent  // These voice a half-width kana. By category, they'd be letters.
     _ if unicode.is_default_ignorable(c) => :invisible  // By category, some would be letters.
+    _ if is_unspaced_letter(c) => :unspaced_letter
     else => kind_of_category(unicode.category(c))
+  }
+}
+
+// These scripts have no case. 〇 is a letter number, and their other digits aren't letters.
+fn is_unspaced_letter(c: Char) -> Bool {
+  if c < 'ก' { return false }  // Thai comes first, so most alphabets needn't be looked up.
+  if unicode.category(c) is not :other_letter | :modifier_letter | :letter_number { return false }
+  match unicode.script(c) {
+    :han | :hiragana | :katakana | :thai | :lao | :khmer | :myanmar => true
+    :common => c is 'ー' | 'ｰ' | '〆' | '〼' | '〱'..='〵'  // Unicode gives these no one script.
+    else => false
   }
 }
 

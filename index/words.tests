@@ -13,6 +13,12 @@ test shown {
   "har\u{ad}bour \u{feff}dues"      => "harbour|dues"
 }
 
+test "a letter of an unspaced script joins nothing but its accents" {
+  expect shown("a法'a'法1.〇,5") == "a|法|a|法|1|〇|5"
+  expect shown("葛\u{e0100}か\u{ad}\u{3099}ｶﾞｰ") == "葛|が|ｶﾞ|ｰ"
+  expect shown("법률 कानून") == "법률|कानून"
+}
+
 test "case and the way that an accent was typed don't count, but the accent does" {
   expect shown("ARRÊTÉ") == shown("arre\u{302}te\u{301}")
   expect shown("STRASSE oﬃcer") == shown("Straße officer")
