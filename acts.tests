@@ -168,13 +168,19 @@ test "a Japanese phrase is found within a section, and not across two" {
 
 test "a run of digits in Chinese is one number" {
   index = Index.new([act(2020, ["本法自２０２１年1月1日起施行"])])
-  expect index.count(each("２０２１年", "1月1日", "施行")) == 1
+  expect index.count(each("2021年", "２０２１年", "1月1日", "施行")) == 1
   expect index.count(each("２１年", "21年")) == 0
 }
 
 test "a Thai phrase is found" {
   index = Index.new([act(1900, ["พระราชบัญญัตินี้ให้ใช้บังคับ"])])
   expect index.count(each("พระราชบัญญัติ", "บังคับ")) == 1
+}
+
+test "a full-width sign and a modifier apostrophe are the same as the plain ones" {
+  index = Index.new([act(1900, ["the ownerʼs 5％ share"])])
+  expect index.count(each("owner's 5% share", "5%", "owner's")) == 1
+  expect index.count("owner") == 0
 }
 
 test "an index may have no acts, no sections or no words" {
