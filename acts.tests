@@ -183,6 +183,32 @@ test "a full-width sign and a modifier apostrophe are the same as the plain ones
   expect index.count("owner") == 0
 }
 
+// Unicode's own tables say which characters are full-width, and what their plain forms are.
+fn is_full_width(c: Char) -> Bool { c is '\u{ff00}'..='\u{ffef}' and unicode.char_width(c) == 2 }
+
+test "each full-width letter, digit and sign is its plain form, and the rest separate words" {
+  set_time_limit(120s)
+  var rng = random.new(1)
+  for wide in chars_where(is_full_width) {
+    is_sign = unicode.category(wide) is :currency_symbol or wide is '％' | '＆'
+    is_kept = is_sign or unicode.is_letter(wide) or unicode.is_digit(wide)
+    plain: Text = if is_kept { unicode.nfkc("{wide}") } else { " " }
+    drawn = List.filled_by(5, _ => any_text(edit rng, 2)).join("#")
+    text = "# a#a 1#1 1,#.1 a'#'a #\u{301} é# 法#法 {drawn}"
+    expect_same_uses(text.replace("#", plain), text.replace("#", "{wide}"))
+  }
+}
+
+test "no answer depends on how an apostrophe was typed" (seed: u32) {
+  var rng = random.new(seed)
+  text = "'owner's' l'arrêté 5'5 a''a 法'法 {any_text(edit rng, 30)}"
+  expect_same_uses(text, text.replace("'", each("’", "ʼ")))
+}
+
+test "a letter that has an apostrophe built in still matches its capitals" {
+  expect_same_uses("ŉ wet", unicode.upper("ŉ wet"))
+}
+
 test "an index may have no acts, no sections or no words" {
   index = Index.new(each(List<Act>(), [act(1900, [])], [act(1900, ["", "..."])]))
   expect index.top_acts("toll", 5).is_empty()

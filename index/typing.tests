@@ -15,6 +15,7 @@ const pieces: List<Text> = [
   ",",
   "'",
   "’",
+  "ʼ",
   "$",
   "%",
   "&",
@@ -27,6 +28,10 @@ const pieces: List<Text> = [
   "\u{301}",
   "\u{200b}",
   "\n",
+  "Ａ",
+  "５",
+  "％",
+  "，",
   "法",
   "か",
   "\u{3099}",

@@ -7,7 +7,7 @@ import random { Rng }
 data Law { title: Text, year: Int, sections: List<List<Text>> }
 
 // With few words and years, long phrases recur and ties are common.
-const few_words: List<Text> = ["the", "the", "of", "of", "act", "acts", "1,500", "arrêté"]
+const few_words: List<Text> = ["the", "the", "of", "of", "act", "acts", "1,500", "l'arrêté"]
 
 const gaps: List<Text> = [" ", " ", ", ", ".\n", " (", "—", "¹ ", "⁴⁰", ".²"]
 
@@ -38,10 +38,21 @@ fn laws_of_size(edit rng: Rng, count: Size) -> List<Law> {
   })
 }
 
+table other_form(c: Char) -> Char {
+  'a'  => 'ａ'
+  'T'  => 'Ｔ'
+  '0'  => '０'
+  '\'' => 'ʼ'
+  else => c
+}
+
 fn typed(edit rng: Rng, words: [Text]) -> Text {
   var text = ""
   for word in words {
-    text.add(if rng.chance(0.2) { word.upper_ascii() } else { word })
+    for c in (if rng.chance(0.2) { word.upper_ascii() } else { word }).chars {
+      text.push_char(if rng.chance(0.1) { other_form(c) } else { c })
+    }
+
     text.add(gaps[rng.below(gaps.size)])
   }
 
