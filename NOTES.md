@@ -1,7 +1,9 @@
 # Notes
 
 ## Open questions
-- **Should other ways of writing signs and apostrophes count?** For now only those under "Other rules" do. So "5%" isn't found in "5％", nor "owner's" in "ownerʼs" (U+02BC). Each could be added to index/words.stet.
+- **Should half-width kana match the usual ones?** For now they don't, so "ガス" isn't found in "ｶﾞｽ". Only full-width forms were asked for.
+- **Should a radical match the Chinese character that it looks like?** For now it's a symbol, and separates words, so "一月" isn't found in "⼀月" (U+2F00). Text that's copied from a PDF can have these.
+- **Are there footnote marks besides raised digits?** For now a raised letter or a circled digit is part of the word before it, so "dues" isn't found in "duesᵃ" or "dues①". Symbols such as * and † do no harm.
 
 ## Rules that must always hold
 1. The ranking is what I'd get by counting the phrase in every act, with ties going to the older act.
@@ -20,9 +22,10 @@
 - Case follows Unicode's default, and not Turkish rules.
 - A hyphen separates words, so "by-law" and "by law" are the same phrase.
 - A footnote mark is made of raised digits (⁰ to ⁹). Each separates words as a space does, in acts and phrases alike.
-- An apostrophe between letters is part of the word, whether it's straight or curly, so "owner" isn't found in "owner's".
+- An apostrophe between letters is part of the word, whether it's typed as ', ’ or ʼ (U+02BC), so "owner" isn't found in "owner's".
 - A comma or a point between digits is part of the number, so "1,500" is neither "500" nor "1500". Nothing else joins digits, not even a no-break space or the Arabic "٬", and a point before the first digit is ignored.
 - A currency sign, %, & and § are each a word, so "£5" isn't found in "$5".
+- Full-width letters, digits, currency signs, ％ and ＆ are the same as the plain ones. A full-width comma, point or apostrophe separates words.
 - Accents count, but not how they were typed. One that isn't on a letter or a digit is ignored.
 - Soft hyphens, variation selectors and other invisible characters are ignored, wherever they are. The exception is the zero-width space, which separates words.
 - Of two acts of one year, the one listed first is older.

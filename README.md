@@ -41,6 +41,7 @@ Some answers may surprise you:
 - A raised digit separates words, so that a footnote mark can't hide a phrase. The price is that "m²" and "m³" are both "m".
 - In Chinese, Japanese, Thai, Lao, Khmer and Burmese, each character or letter is a word. So a phrase is also found inside a longer word, as "京都" is in "東京都".
 - Only a comma or a point between digits holds a number together, so "500 euros" is found in "1 500 euros", and "£50" in "£.50".
+- Full-width letters, digits and signs match the plain ones, but a full-width comma or point separates words, so "1,500" isn't found in "１，５００". Half-width kana only match other half-width kana.
 - Case doesn't follow Turkish rules, so "ipek" isn't found in "İPEK".
 
 `law/acts/invented` makes up a body of law of any size. `stet run demo/main.stet` asks each kind of question of one.

@@ -39,7 +39,7 @@ pub inline fn each_word(text: Str, visit: fn(Str)) {
         end = accents_end(text, end)
         visit(usual_spelling(text[at..end]))
       }
-      :sign => visit(text[at..end])
+      :sign => visit(plain_sign(text[at..end]))
       :accent | :invisible | :gap => {}
     }
 
@@ -85,16 +85,17 @@ fn first_visible_kind(text: Str) -> Kind {
 
 // Whether a mark is part of a word. Without this, "500 pounds" would be found in "1,500 pounds".
 table joins(before: Kind, mark: Char, after: Kind) -> Bool {
-  :digit  | '.' or ','  | :digit  => true
-  :letter | '\'' or '’' | :letter => true
-  _       | _           | _       => false
+  :digit  | '.' or ','         | :digit  => true
+  :letter | '\'' or '’' or 'ʼ' | :letter => true
+  _       | _                  | _       => false
 }
 
 fn kind_of(c: Char) -> Kind {
   match c {
     'a'..='z' | 'A'..='Z' => :letter
     '0'..='9' => :digit
-    '$' | '%' | '&' | '§' => :sign
+    '$' | '%' | '&' | '§' | '％' | '＆' => :sign
+    'ʼ' => :gap         // This is an apostrophe. By category, it would be a letter.
     '\u{200b}' => :gap  // The zero-width space is invisible, but it's still a space.
     '\u{0}'..='\u{7f}' => :gap
     '⁰' | '¹' | '²' | '³' | '⁴'..='⁹' => :gap  // A raised digit may be a footnote mark.
@@ -131,5 +132,26 @@ fn usual_spelling(word: Str) -> Text {
   straight = word.replace("’", "'")
   if straight.is_ascii() { return straight.lower_ascii() }
   visible = straight.char_list().filter(c => kind_of(c) is not :invisible)
-  unicode.name_key(Text.from_chars(visible))
+  key = unicode.name_key(Text.from_chars(visible.map(plain_width)))
+
+  // This comes last because "ŉ" folds to "ʼn", and an apostrophe can't start a word.
+  if key.contains("ʼ") { key.trim_prefix("ʼ").replace("ʼ", "'") } else { key }
+}
+
+fn plain_width(c: Char) -> Char {
+  match c {
+    '０'..='９' | 'Ａ'..='Ｚ' | 'ａ'..='ｚ' => Char(u8(Int(c) - Int('０') + Int('0')))
+    else => c
+  }
+}
+
+table plain_sign(sign: Str) -> Str {
+  "＄" => "$"
+  "％" => "%"
+  "＆" => "&"
+  "￠" => "¢"
+  "￡" => "£"
+  "￥" => "¥"
+  "￦" => "₩"
+  else => sign
 }
