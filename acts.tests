@@ -239,3 +239,14 @@ test "a text that repeats itself at length is indexed too" {
   expect years_and_counts(index.top_acts("toll toll", 5)) == [(1900, 1999), (1901, 1)]
   expect index.count("toll ".repeat(1500)) == 501 and index.count("ferry dues") == 2
 }
+
+test "a phrase of 5,000 words is found, and only in the act that has all of it" {
+  all = List.filled_by(5000, at => "w{at + 1}")
+  phrase = all.join(" ")
+  index = Index.new([act(1900, [phrase]), act(1901, [all[..4999].join(" ")])])
+  expect index.count(phrase) == 1
+  expect years_and_counts(index.top_acts(phrase, 10)) == [(1900, 1)]
+  expect index.earliest_use(phrase)?.year == 1900
+  expect index.acts_sharing(phrase, "w1")
+    == [SharedHit { act: 0, title: "Act of 1900", year: 1900, first_count: 1, second_count: 1 }]
+}
