@@ -31,6 +31,22 @@ pub type Vocabulary {
   claim every number in 1..@size {
     has_number(@slots, number) or any _, other in @keyless { other == number }
   }
+  // A search never stops at an empty slot before it gets to its word.
+  claim @slots.size & (@slots.size - 1) == 0 and are_reachable(@slots)
+
+spec fn are_reachable(slots: [Slot]) -> Bool {
+  slots.size > 0 and every at, slot in slots {
+    slot.number() == unknown or are_filled(slots, home(slots.size, slot.key()), at)
+  }
+}
+
+// Whether every slot from `start` up to `end` is in use. They may go around the end of the table.
+spec fn are_filled(slots: [Slot], start: Int, end: Int) -> Bool {
+  every at, slot in slots {
+    is_passed = if start <= end { start <= at < end } else { start <= at or at < end }
+    if is_passed { slot.number() != unknown }
+  }
+}
 
 spec fn has_number(slots: [Slot], number: Int) -> Bool {
   any slot in slots { slot.number() == number }
@@ -43,6 +59,26 @@ spec fn Slot.agrees_with(self, keys: [WordKey]) -> Bool {
 // Whether a number stands for the word that has this key.
 pub spec fn Vocabulary.stands_for(self, number: u32, key: WordKey) -> Bool {
   section_end < number < @keys.size and key != no_key and @keys[number] == key
+}
+
+pub spec fn Vocabulary.has(self, word: Str) -> Bool {
+  key = WordKey.of_word(word)
+  if key == no_key { @keyless.has(word) } else { @has_key(key) }
+}
+
+spec fn Vocabulary.has_key(self, key: WordKey) -> Bool {
+  any number in 1..@keys.size { @keys[number] == key }
+}
+
+pub spec fn Vocabulary.is_number_of(self, word: Str, number: u32) -> Bool {
+  key = WordKey.of_word(word)
+  if key == no_key { @keyless.get(word) == number } else { @stands_for(number, key) }
+}
+
+// Whether it has each word's number, in order. It's none only if some word was never added.
+pub spec fn Vocabulary.are_numbers_of(self, phrase: [Text], numbers: List<u32>?) -> Bool {
+  found = numbers else return any word in phrase { not @has(word) }
+  found.size == phrase.size and every at, word in phrase { @is_number_of(word, found[at]) }
 }
 
 pub fn Vocabulary.new() -> Vocabulary {
@@ -59,13 +95,28 @@ fn Slot.number(self) -> u32 { u32.wrap(@rest) }
 
 fn Slot.key(self) -> WordKey { WordKey { low: @low, high: u32(@rest >> 32) } }
 
-inline fn home(slots: [Slot], key: WordKey) -> Int { Int(key.hash()) & (slots.size - 1) }
+inline fn home(slot_count: Int, key: WordKey) -> Int { Int(key.hash()) & (slot_count - 1) }
+
+inline fn next_slot(slot_count: Int, at: Int) -> Int {
+  proved require 0 <= at < slot_count, slot_count & (slot_count - 1) == 0
+  claim result == if at + 1 == slot_count { 0 } else { at + 1 }
+
+  (at + 1) & (slot_count - 1)
+}
 
 // Returns the slot that has the key, or else the empty one where it belongs.
 inline fn Vocabulary.slot_for(self, key: WordKey) -> Int {
-  var at = home(@slots, key)
+  claim 0 <= result < @slots.size and are_filled(@slots, home(@slots.size, key), result)
+  claim @slots[result].key() == key or @slots[result].number() == unknown
+  claim if key != no_key and @has_key(key) { @slots[result].number() != unknown }
+
+  var at = home(@slots.size, key)
   while @slots[at].key() != key and @slots[at].number() != unknown {
-    at = (at + 1) & (@slots.size - 1)
+    invariant every end, slot in @slots {
+      if slot.number() != unknown and slot.key() == key { are_filled(@slots, at, end) }
+    }
+
+    at = next_slot(@slots.size, at)
   }
 
   at
@@ -73,7 +124,7 @@ inline fn Vocabulary.slot_for(self, key: WordKey) -> Int {
 
 // Starts loading the first few slots that the key could be in.
 pub inline fn Vocabulary.prefetch(self, key: WordKey) {
-  first = home(@slots, key)
+  first = home(@slots.size, key)
   @slots.prefetch(first)
   @slots.prefetch(first + 4)
 }
@@ -99,6 +150,7 @@ pub simd fn Vocabulary.guess_numbers(self, keys: WordKeys, edit numbers: [u32]) 
 // Returns a word's number, giving it the next one if it's new.
 pub fn Vocabulary.add(edit self, word: Str) -> u32 {
   claim section_end < result < @size and (old @keys).is_prefix_of(@keys)
+  claim @has(word) and @is_number_of(word, result)
 
   key = WordKey.of_word(word)
   if key != no_key { return @add_key(key) }
@@ -139,17 +191,24 @@ fn Vocabulary.grow(edit self) {
 
   smaller = replace(edit @slots, List.filled(@slots.size * 2, Slot {}))
   for moved, slot in smaller {
-    var moving = copy slot, at = home(@slots, slot.key())
+    invariant are_reachable(@slots) and every it in @slots { it.agrees_with(@keys) }
+
+    var moving = copy slot, at = home(@slots.size, slot.key())
     while moving.number() != unknown {
       invariant every it in smaller[..=moved] {
         it.number() == unknown or it.number() == moving.number() or has_number(@slots, it.number())
       }
 
+      invariant moving.agrees_with(@keys) and every it in @slots { it.agrees_with(@keys) }
+      invariant are_reachable(@slots)
+      invariant moving.number() == unknown
+        or are_filled(@slots, home(@slots.size, moving.key()), at)
+
       if not (unknown < @slots[at].number() < moving.number()) {
         swap(edit moving, edit @slots[at])
       }
 
-      at = (at + 1) & (@slots.size - 1)
+      at = next_slot(@slots.size, at)
     }
   }
 }
@@ -196,12 +255,16 @@ pub fn Vocabulary.look_up(self, phrase: Str) -> List<u32>? {
     every number in found { number < @size }
   }
 
+  // However long a phrase is, every word counts. A short one is only tested to be read this way.
+  claim if phrase.size > 60 { @are_numbers_of(words.split(phrase), result) }
+
   numbers = @look_up_short(phrase) else words.split(phrase).map(word => @number_of(word))
   if numbers.has(unknown) { none } else { numbers }
 }
 
 fn Vocabulary.number_of(self, word: Str) -> u32 {
   claim result < @size
+  claim if @has(word) { @is_number_of(word, result) } else { result == unknown }
 
   key = WordKey.of_word(word)
   if key == no_key { @keyless.get(word) else unknown } else { @slots[@slot_for(key)].number() }
@@ -210,7 +273,7 @@ fn Vocabulary.number_of(self, word: Str) -> u32 {
 // Returns none unless the phrase fits in one window, and each of its runs has a key.
 simd fn Vocabulary.look_up_short(self, phrase: Str) -> List<u32>? {
   claim if result is some(found) {
-    every number in found { number < @size }
+    phrase.size < runs.decided_bytes and every number in found { number < @size }
   }
 
   if phrase.size >= runs.decided_bytes { return none }
