@@ -64,7 +64,14 @@ fn time_to_answer(uses_per_act: Size) -> Duration {
   best
 }
 
+fn check_forty_million_words() {
+  sections = List<Text>.filled(1000, "harbour dues are payable")
+  index = Index.new(List.filled(10_000, Act { title: "Dues Act", year: 1900, sections }))
+  check(index.count("harbour dues") == 10_000_000, "the count in 40 million words")
+}
+
 fn main() {
   check_invented_law()
   check_time_ignores_occurrences()
+  check_forty_million_words()
 }
