@@ -14,6 +14,7 @@
 6. A common phrase doesn't keep me waiting: no question visits each occurrence of a phrase that has over 512. One with at most 512 may have them visited, since that wait doesn't grow with the book.
 7. Putting a footnote mark after a word never changes an answer.
 8. Any run of Chinese characters or kana within a section is found there, and never across two sections.
+9. Acts within the limit are never refused.
 
 ## Other rules
 - A word is a run of letters and digits. But each Chinese character (〇 and 々 too), each kana (ー too), and each Thai, Lao, Khmer or Burmese letter is a word by itself, with any accents on it. A run of digits is one number in those scripts too.

@@ -64,7 +64,7 @@ bench/load.stet indexes a statute book of 10,000 acts and some 20 million words,
 | All the questions | 0.8 s |
 | Peak memory | 420 MB, of which the caller's acts and questions are about 200 |
 
-Ten times as many acts took 7 s to index, with a peak of 3.8 GB including their text. bench/main.stet times single questions.
+Ten times as many acts took 7 s to index, with a peak of 3.8 GB including their text. Text beyond ASCII is slower to read: 20 million Chinese characters took 2 s to index, and 300 million took 39 s. bench/main.stet times single questions.
 
 There are two slow cases. When all the acts use a phrase equally, a ranking that goes beyond its shortlist opens one twig for every 16 acts. And a text that repeats hundreds of words on end within its sections may be sorted mostly on one core, though still in linear time (suffix_array, whole_order). Four copies each of a thousand 5,000-word sections took 8 s to index, where as many different ones took 1 s.
 
@@ -79,6 +79,7 @@ Proved, for calls that return:
 - All of that holds whether a shortlist, direct counting or the tree answers. It covers packing the text, the sort by keys, the phrase search, and building and opening the tree.
 - Each act's text has one mark for each of its sections, and no word after the last. No word is ever given the mark's number, and no use of a phrase runs over a mark, or into the next act.
 - The catalog lists each act once, with its own title and year, oldest first.
+- `Index.new` fails if the numbered text has over 2^31 - 1 words and sections, and for no other reason.
 - A question is only refused if no words were found in its phrase.
 - However long a phrase is, each word that it was split into is looked up, and it's only taken for unknown if one of those isn't in the vocabulary. That's for a phrase of over 60 bytes. A shorter one may go through vector code, which is only tested.
 - The function that lists a phrase's uses is never called for one that has over 512.
@@ -89,7 +90,7 @@ Checked each time that an index is built, by proved code that panics if they're 
 
 Only tested:
 - Turning text into numbers: what a word is, that the numbers between two marks are that section's words, and that a word has one number of its own in every act and phrase. The rules for words (index/words) are tested on examples and generated text, and the vector code and the vocabulary are compared with plain versions. Every invisible character, every one that can be typed in parts, every full-width letter, digit and sign, each apostrophe and each footnote mark is tested not to change an answer. Every letter of the unspaced scripts is tested to be a word, and runs of them are compared with counting by hand (tests/unspaced.tests). Phrases of up to 300,000 words are tested to be found whole (test/long_phrases.stet).
-- That only a text over the limit fails with `TooLarge`. The test uses a limit of a few words, and no test comes near the real one.
+- That a large text within the limit is indexed without a panic. The largest in a test has 40 million words (test/full_size.stet), so none comes near the limit.
 - That calls do return, with no panic. Answers are compared with counting section by section, on generated laws (tests/model.tests), on 10,000 invented acts (test/full_size.stet), and for 4,000 of the benchmark's kind of questions (test/varied_questions.stet). Both sorts, the search, the tree, its rows and the shortlists are each compared with a plain version too.
 - That a common phrase is quick. Each kind of question is timed by itself on 5,000 acts, within and beyond the shortlists, and a thousand times the uses may take at most ten times as long (test/question_times.stet).
 

@@ -54,21 +54,31 @@ pub type Index { catalog: Catalog, vocabulary: Vocabulary, shelf: Shelf }
 // Indexes the acts, which can be in any order. Of two in the same year, the first counts as older.
 pub fn Index.new(acts: [Act]) -> Index fails TooLarge {
   claim if succeeds { result.is_of(acts) }
+  claim if succeeds { result.shelf.text.size == text_size(acts) }
+
+  // The limit is README.md's. It's written out here, so that the code can't lower it.
+  claim fails == (text_size(acts) > 2_147_483_647)
 
   build(acts, shelf.max_size)
 }
 
 fn build(acts: [Act], limit: Size, tuning: Tuning = Tuning {}) -> Index fails TooLarge {
   claim if succeeds { result.is_of(acts) }
+  claim if succeeds { result.shelf.text.size == text_size(acts) }
+  claim fails == (text_size(acts) > limit)
 
   by_age = Catalog.new(acts)
-  whole = Transcript.new(by_age.entries.map(entry => acts[entry.act].sections[..]))
+  whole = transcribe(acts, by_age)
   if whole.size > limit { fail TooLarge { limit } }
 
   act_ends = copy whole.act_ends
   (text, words) = whole.finish()
   volumes = Shelf.new(text, words.size, act_ends, tuning)
   Index { catalog: by_age, vocabulary: words, shelf: volumes }
+}
+
+fn transcribe(acts: [Act], by_age: Catalog) -> Transcript {
+  Transcript.new(by_age.entries.map(entry => acts[entry.act].sections[..]))
 }
 
 // Returns the number of times that the phrase is used, in all the acts together.

@@ -15,6 +15,9 @@ spec fn Index.is_of(self, acts: [Act]) -> Bool {
     )
 }
 
+// The number of words that are read in the acts, and one more for each section.
+spec fn text_size(acts: [Act]) -> Int { transcribe(acts, Catalog.new(acts)).size }
+
 spec fn sections_of(acts: [Act], act: Int) -> [Text] {
   if acts.get(act) is some(it) { it.sections } else { [] }
 }
