@@ -244,7 +244,17 @@ pub fn Vocabulary.add_all(edit self, other: Vocabulary) -> List<u32> {
     renumbered[slot.number()] = @add_key(slot.key())
   }
 
-  for word, number in other.keyless { renumbered[number] = @add(word) }
+  for word, number in other.keyless {
+    invariant renumbered[section_end] == section_end
+    invariant every it in other.slots {
+      it.number() == unknown or renumbered[it.number()] != section_end
+    }
+
+    invariant every key, it in other.keyless { _rest.has(key) or renumbered[it] != section_end }
+
+    renumbered[number] = @add(word)
+  }
+
   renumbered
 }
 
