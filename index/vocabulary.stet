@@ -191,8 +191,6 @@ fn Vocabulary.grow(edit self) {
 
   smaller = replace(edit @slots, List.filled(@slots.size * 2, Slot {}))
   for moved, slot in smaller {
-    invariant are_reachable(@slots) and every it in @slots { it.agrees_with(@keys) }
-
     var moving = copy slot, at = home(@slots.size, slot.key())
     while moving.number() != unknown {
       invariant every it in smaller[..=moved] {
