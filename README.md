@@ -41,7 +41,7 @@ Some answers may surprise you:
 - A raised digit separates words, so that a footnote mark can't hide a phrase. The price is that "m²" and "m³" are both "m".
 - In Chinese, Japanese, Thai, Lao, Khmer and Burmese, each character or letter is a word. So a phrase is also found inside a longer word, as "京都" is in "東京都".
 - Only a comma or a point between digits holds a number together, so "500 euros" is found in "1 500 euros", and "£50" in "£.50".
-- Full-width letters, digits and signs match the plain ones, but a full-width comma or point separates words, so "1,500" isn't found in "１，５００". Half-width kana only match other half-width kana.
+- Full-width letters, digits, currency signs, ％ and ＆ match the plain ones, but a full-width comma or point separates words, so "1,500" isn't found in "１，５００". Half-width kana only match other half-width kana.
 - Case doesn't follow Turkish rules, so "ipek" isn't found in "İPEK".
 
 `law/acts/invented` makes up a body of law of any size. `stet run demo/main.stet` asks each kind of question of one.
@@ -81,7 +81,7 @@ Proved, for calls that return:
 - The catalog lists each act once, with its own title and year, oldest first.
 - `Index.new` fails if the numbered text has over 2^31 - 1 words and sections, and for no other reason.
 - A question is only refused if no words were found in its phrase.
-- However long a phrase is, each word that it was split into is looked up, and it's only taken for unknown if one of those isn't in the vocabulary. That's for a phrase of over 60 bytes. A shorter one may go through vector code, which is only tested.
+- A phrase of over 60 bytes, however long, is searched for by all the words that it was split into, and is only called unknown if one of those isn't in the vocabulary. The splitting is only tested, and so is looking up a shorter phrase, which has vector code of its own.
 - The function that lists a phrase's uses is never called for one that has over 512.
 
 Checked each time that an index is built, by proved code that panics if they're wrong:
