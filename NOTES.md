@@ -1,9 +1,7 @@
 # Notes
 
 ## Open questions
-- **Should half-width kana match the usual ones?** For now they don't, so "ガス" isn't found in "ｶﾞｽ". Only full-width forms were asked for.
-- **Should a radical match the Chinese character that it looks like?** For now it's a symbol, and separates words, so "一月" isn't found in "⼀月" (U+2F00). Text that's copied from a PDF can have these.
-- **Are there footnote marks besides raised digits?** For now a raised letter or a circled digit is part of the word before it, so "dues" isn't found in "duesᵃ" or "dues①". Symbols such as * and † do no harm.
+None.
 
 ## Rules that must always hold
 1. The ranking is what I'd get by counting the phrase in every act, with ties going to the older act.
@@ -11,18 +9,23 @@
 3. Limiting the years removes acts from the list, and doesn't change the counts or the order of the rest.
 4. No act older than the earliest use has the phrase.
 5. The acts that share two phrases are all those that use both, and no others.
-6. A common phrase doesn't keep me waiting: no question visits each occurrence of a phrase that has over 512. One with at most 512 may have them visited, since that wait doesn't grow with the book.
-7. Putting a footnote mark after a word never changes an answer.
+6. A common phrase doesn't keep me waiting: no question visits each occurrence of a phrase that has over 512. One with at most 512 may have them visited, since that wait doesn't grow with the book. The one exception is that listing an act's sections, or a page of uses, may read through the acts that it names or cites. Its wait doesn't grow with the uses in other acts, skipped or not.
+7. Putting a footnote mark after a word never changes an answer, except that a quotation shows the mark as it was typed, and its bytes are counted (rule 11).
 8. Any run of Chinese characters or kana within a section is found there, and never across two sections.
 9. Acts within the limit are never refused.
+10. Paging gives every use exactly once, and agrees with the other answers: an act has as many uses as its count in the ranking, and as its sections' counts add up to. The first is in the act that the earliest use names.
+11. I never misquote the law. A use's three texts, joined, are one unbroken piece of the section that it cites, and its words are the phrase's.
+12. Narrowing only removes uses. The rest keep their order, citations and texts.
 
 ## Other rules
 - A word is a run of letters and digits. But each Chinese character (〇 and 々 too), each kana (ー too), and each Thai, Lao, Khmer or Burmese letter is a word by itself, with any accents on it. A run of digits is one number in those scripts too.
 - A kana's voicing mark is an accent, so "カ" isn't found in "ガ", nor the half-width "ｶ" in "ｶﾞ".
+- Half-width kana match only their own kind, so "ガス" isn't found in "ｶﾞｽ".
+- A radical is a symbol, and separates words, so "一月" isn't found in "⼀月" (U+2F00).
 - A phrase is the same whole words in the same order, whatever their case and the punctuation between them. It may run past a full stop within a section, because a sentence's end can't be told from "No. 5" or "St. John".
 - Case follows Unicode's default, and not Turkish rules.
 - A hyphen separates words, so "by-law" and "by law" are the same phrase.
-- A footnote mark is made of raised digits (⁰ to ⁹). Each separates words as a space does, in acts and phrases alike.
+- A footnote mark is made of raised digits (⁰ to ⁹). Each separates words as a space does, in acts and phrases alike. Nothing else is a footnote mark: a raised letter or a circled digit is part of the word before it.
 - An apostrophe between letters is part of the word, whether it's typed as ', ’ or ʼ (U+02BC), so "owner" isn't found in "owner's".
 - A comma or a point between digits is part of the number, so "1,500" is neither "500" nor "1500". Nothing else joins digits, not even a no-break space or the Arabic "٬", and a point before the first digit is ignored.
 - A currency sign, %, & and § are each a word, so "£5" isn't found in "$5".
@@ -32,3 +35,11 @@
 - Of two acts of one year, the one listed first is older.
 - The earliest use names an act, and not a section.
 - A range of years whose first is after its last holds no acts.
+- A section is named by its position in its act, from 0, counting those with no words.
+- Uses come in reading order: oldest act first, then by section, then by place within it. Overlapping uses are each listed.
+- A page is narrowed, to some years or to one act, before any uses are skipped, and gives the total after narrowing. Any size of skip, limit or context is allowed.
+- A use runs from the first to the last visible character of its words, accents included. So an invisible character after its last word comes after the use, and so does an accent on a sign, which is no part of a word. A word of context has the same edges.
+- Each side of a use runs to the outer edge of its farthest word of context. A side that leaves out no word runs to the section's edge, even for a context of 0.
+- A phrase with no words is refused first. Otherwise an act that isn't in the list is refused, even for a phrase that's never used.
+- The index answers by itself, after the caller has changed or dropped its acts.
+- Quoting many uses from one section takes time in proportion to that section and the answer.
