@@ -32,11 +32,21 @@ pub data Hit { act: Size, title: Str, year: Int, count: Size }
 // An act that uses two phrases, with the number of times that it uses each.
 pub data SharedHit { act: Size, title: Str, year: Int, first_count: Size, second_count: Size }
 
+// A section that uses a phrase `count` times. `section` is its position in its act.
+pub data SectionHit { section: Size, count: Size }
+
 // The phrase was empty, or had only spaces and punctuation, which aren't indexed.
 pub data NoWords {}
 
 NoWords is Shown {
   fn text(self) -> Text { "the phrase has no words" }
+}
+
+// The list given to `Index.new` had no act at that position.
+pub data NoSuchAct { act: Int }
+
+NoSuchAct is Shown {
+  fn text(self) -> Text { "act {@act} isn't in the list" }
 }
 
 // The acts have more words and sections than the index has positions for.
@@ -136,6 +146,25 @@ pub fn Index.acts_sharing(self, first: Str, second: Str, years: Years = Years {}
   })
 }
 
+// Returns each section of an act that uses the phrase, in order. This reads through the act.
+pub fn Index.sections_using(self, phrase: Str, act: Int) -> List<SectionHit>
+    fails NoWords | NoSuchAct {
+  (some(words), place) = (@words_of(phrase), @place_of(act)) else return []
+  tallies = tally.count_each(@shelf.spots_of(words, place).map(spot => spot.section))
+  tallies.map(it => SectionHit { section: it.value, count: it.count })
+}
+
+fn Index.place_of(self, act: Int) -> u32 fails NoSuchAct {
+  @catalog.place_of(act) else fail NoSuchAct { act }
+}
+
+// Returns none if no act has one of the phrase's words.
+inline fn Index.words_of(self, phrase: Str) -> List<u32>? fails NoWords {
+  words = try @vocabulary.look_up(phrase)
+  if words.is_empty() { fail NoWords {} }
+  words
+}
+
 fn Index.find(self, phrase: Str) -> Uses? fails NoWords {
   spec numbered = @vocabulary.look_up(phrase)
   claim fails == (numbered?.size == 0)
@@ -148,9 +177,7 @@ fn Index.find(self, phrase: Str) -> Uses? fails NoWords {
     }
   }
 
-  words = try @vocabulary.look_up(phrase)
-  if words.is_empty() { fail NoWords {} }
-  @shelf.find(words)
+  @shelf.find(try @words_of(phrase))
 }
 
 fn Index.hit(self, tally: Tally) -> Hit {

@@ -14,7 +14,11 @@ pub data Entry { act: Size, title: Text, year: Int }
 // A year, and the place of its first act. There are few of these, so they stay in the cache.
 type YearStart { year: Int, place: Size }
 
-pub type Catalog { pub readonly entries: List<Entry>, year_starts: List<YearStart> }
+pub type Catalog {
+  pub readonly entries: List<Entry>,
+  year_starts: List<YearStart>,
+  places: List<u32>,  // The place of each act of the caller's list.
+}
   claim every later in 0..@entries.size {
     every earlier in 0..later { is_older(@entries[earlier], @entries[later]) }
   }
@@ -57,7 +61,13 @@ pub fn Catalog.new(acts: [Act]) -> Catalog {
   }
 
   entries.sort_by(entry => (entry.year, entry.act))
-  Catalog { year_starts: year_starts(entries), entries }
+  Catalog { year_starts: year_starts(entries), places: places_of(entries), entries }
+}
+
+fn places_of(entries: [Entry]) -> List<u32> {
+  var places = List<u32>.filled(entries.size, 0)
+  for place, entry in entries { places[entry.act] = u32(place) }
+  places
 }
 
 fn year_starts(entries: [Entry]) -> List<YearStart> {
@@ -88,3 +98,6 @@ pub fn Catalog.passed_in(self, years: Years) -> Span {
   end = place_at(@year_starts, after, @entries.size)
   Span { start: u32(start), end: u32(max(start, end)) }
 }
+
+// Takes a position in the caller's list, and returns none if there's no act there.
+pub fn Catalog.place_of(self, act: Int) -> u32? { @places.get(act) }

@@ -8,6 +8,8 @@ import ./marks { are_words }
 import ./occurrences
 import ./packed_list { PackedList }
 import ./pile { Pile }
+import ./scan { Spot }
+import ./span { Span }
 import ./suffix_array
 import ./volume { Uses, Volume }
 import ./whole_order { WholeOrder }
@@ -115,4 +117,10 @@ pub fn Shelf.find(self, take phrase: List<u32>) -> Uses? {
   found = @volumes[@first_words.partition_point(word => word <= phrase[0]) - 1]
   uses = found.find(@text, @finder, phrase)
   if uses.span.is_empty() { none } else { uses }
+}
+
+// Reads through one act, and returns where it uses the phrase, in order.
+pub fn Shelf.spots_of(self, phrase: [u32], act: u32) -> List<Spot> {
+  part = @finder.positions_of(Span { start: act, end: act + 1 })
+  scan.spots_of(phrase, List.filled_by(part.length(), at => @text.get(part.start + at)))
 }

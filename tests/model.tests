@@ -1,7 +1,7 @@
 // Compares the package with counting by hand. The laws are drawn as lists of words and only then
 // typed out, so the model shares nothing with the package, not even the way that it splits words.
 
-import acts { Act, Hit, Index, SharedHit, Years }
+import acts { Act, Hit, Index, SectionHit, SharedHit, Years }
 import random { Rng }
 
 data Law { title: Text, year: Int, sections: List<List<Text>> }
@@ -153,6 +153,24 @@ test "the acts that share two phrases are those that use each" (seed: u32) {
     years = if rng.chance(0.5) { any_years(edit rng) } else { Years {} }
     found = index.acts_sharing(first.join(" "), second.join(" "), years)
     expect found == also_using(laws, only_in(years, users_oldest_first(laws, first)), second)
+  }
+}
+
+fn Law.sections_using(self, phrase: [Text]) -> List<SectionHit> {
+  all = List.filled_by(@sections.size, section => {
+    SectionHit { section, count: Law { ..self, sections: [@sections[section]] }.count(phrase) }
+  })
+
+  all.filter(hit => hit.count > 0)
+}
+
+test "an act's sections are those found by counting the phrase in each" (seed: u32) {
+  var rng = random.new(seed)
+  laws = any_laws(edit rng)
+  index = index_of(edit rng, laws)
+  for act, law in laws {
+    phrase = any_phrase(edit rng)
+    expect index.sections_using(typed(edit rng, phrase), act) == law.sections_using(phrase)
   }
 }
 
