@@ -8,6 +8,12 @@ import unicode
 // spaces, nothing shows where a word ends, so each letter is taken for one.
 type Kind = letter | unspaced_letter | digit | accent | sign | invisible | gap
 
+// What a word needs to get its usual spelling. A plain one has it already.
+type Form = plain | mixed | sign
+
+// A word's bytes in a text, from its first visible character up to the end of its last.
+pub data Extent { start: Size, end: Size }
+
 const plain_bytes = ascii_set_where(c => c is 'a'..='z' | '0'..='9')
 
 pub fn split(text: Str) -> List<Text> {
@@ -18,12 +24,38 @@ pub fn split(text: Str) -> List<Text> {
 
 // Calls `visit` with each word, in the one spelling that stands for all the ways of typing it.
 pub inline fn each_word(text: Str, visit: fn(Str)) {
+  each_typed_word(text, (start, end, form) => match form {
+    :plain => visit(text[start..end])
+    :mixed => visit(usual_spelling(text[start..end]))
+    :sign => visit(plain_sign(text[start..end]))
+  })
+}
+
+// Returns where each of the words that `split` gives was typed.
+pub fn extents(text: Str) -> List<Extent> {
+  var found = List<Extent>()
+  each_typed_word(text, (start, end, _) => {
+    found.push(Extent { start, end: start + visible_size(text[start..end]) })
+  })
+
+  found
+}
+
+// Leaves out any invisible characters at the end.
+fn visible_size(word: Str) -> Size {
+  var rest = word, size = word.size
+  while rest.next_back() is some(c) and kind_of(c) is :invisible { size = rest.size }
+  size
+}
+
+// Calls `visit` with each word's start and end, which is after any invisible characters on it.
+inline fn each_typed_word(text: Str, visit: fn(Size, Size, Form)) {
   var at: Size = 0
   while at < text.size {
     // Most words are in lowercase ASCII and end at a space, and those need no more work.
     plain_end = text.skip(at, plain_bytes)
     if text.get(plain_end) == ' ' {
-      if plain_end > at { visit(text[at..plain_end]) }
+      if plain_end > at { visit(at, plain_end, :plain) }
       at = plain_end + 1
       continue
     }
@@ -33,13 +65,13 @@ pub inline fn each_word(text: Str, visit: fn(Str)) {
     match kind_of(first) {
       :letter | :digit => {
         end = word_end(text, at)
-        visit(usual_spelling(text[at..end]))
+        visit(at, end, :mixed)
       }
       :unspaced_letter => {
         end = accents_end(text, end)
-        visit(usual_spelling(text[at..end]))
+        visit(at, end, :mixed)
       }
-      :sign => visit(plain_sign(text[at..end]))
+      :sign => visit(at, end, :sign)
       :accent | :invisible | :gap => {}
     }
 

@@ -38,3 +38,13 @@ test "the shortcuts in spelling give what the full rule gives" {
   visible = word.char_list().filter(c => kind_of(c) is not :invisible)
   expect usual_spelling(word) == unicode.name_key(Text.from_chars(visible)).replace("’", "'")
 }
+
+fn as_typed(text: Str) -> Text { extents(text).map(it => text[it.start..it.end]).join("|") }
+
+test as_typed {
+  " ;\n— "                                    => ""
+  "the Owner’s £1,500.¹ 'dues'"               => "the|Owner’s|£|1,500|dues"
+  "\u{feff}har\u{ad}bour\u{ad}\u{2060} dues"  => "har\u{ad}bour|dues"
+  "cafe\u{ad}\u{301}\u{ad} \u{301}a £\u{301}" => "cafe\u{ad}\u{301}|a|£"
+  "葛\u{e0100}か\u{3099}ｶﾞนี้"                  => "葛|か\u{3099}|ｶﾞ|นี้"
+}

@@ -1,0 +1,33 @@
+import random
+import ./typing { any_text }
+
+fn shown(first: Size, length: Size, context: Amount) -> Text {
+  Quotation { before, text, after, .. } =
+    Passage.new("(1) Pay the toll, or else!").quote(first, length, context)
+  "{"…".repeat(Int(before.is_cut))}{before.text}[{text}]{after.text}{"…".repeat(Int(after.is_cut))}"
+}
+
+test "a side ends at its farthest word, or at the section's edge if it leaves no word out" {
+  expect shown(2, 2, 0) == "…[the toll]…"
+  expect shown(2, 2, 1) == "…Pay [the toll], or…"
+  expect shown(2, 2, each(2, 3, Int.max_value())) == "(1) Pay [the toll], or else!"
+  expect shown(0, 1, 0) == "([1]…"
+  expect shown(5, 1, 0) == "…[else]!"
+}
+
+test "each text of a quotation has just its own words, however they were typed" (seed: u32) {
+  var rng = random.new(seed)
+  section = any_text(edit rng, 40)
+  (passage, all) = (Passage.new(section), words.split(section))
+  for first in 0..all.size {
+    (length, context) = (rng.between(1, all.size - first), rng.below(4))
+    Quotation { start, end, before, text, after } = passage.quote(first, length, context)
+    (earlier, later) = (all[..first], all[first + length..])
+    expect words.split(text) == all[first..first + length]
+    expect words.split(before.text) == earlier.last_items(context)
+    expect words.split(after.text) == later.first_items(context)
+    expect before.is_cut == (earlier.size > context) and after.is_cut == (later.size > context)
+    expect "{before.text}{text}{after.text}"
+      == section[start - before.text.size..end + after.text.size]
+  }
+}
