@@ -379,6 +379,51 @@ pub simd fn WaveletTree.lowest(self, span: Span, wanted: Span) -> Tally? {
   none
 }
 
+// Returns how many of the values in `span` are below `bound`. This opens one branch in each row.
+pub fn WaveletTree.count_below(self, span: Span, bound: u32) -> Size {
+  require span.end <= @size
+
+  var branch = Branch { ..no_branch, span }, below: Size = 0
+  for height in reverse twig_height..@height() {
+    [lower, upper] = @halves_in_range(branch, height + 1)
+    if bound < upper.lowest {
+      branch = lower
+    } else {
+      below += lower.span.length()
+      branch = upper
+    }
+  }
+
+  for k, count in @twigs.count(branch.span) {
+    if branch.lowest + k < bound { below += count }
+  }
+
+  below
+}
+
+// Returns the value that would be at `rank`, from 0, if those in `span` were sorted.
+pub fn WaveletTree.nth_lowest(self, span: Span, rank: Size) -> u32 {
+  require span.end <= @size, rank < span.length()
+
+  var branch = Branch { ..no_branch, span }, below: Size = 0
+  for height in reverse twig_height..@height() {
+    [lower, upper] = @halves_in_range(branch, height + 1)
+    if rank < below + lower.span.length() {
+      branch = lower
+    } else {
+      below += lower.span.length()
+      branch = upper
+    }
+  }
+
+  for k, count in @twigs.count(branch.span) {
+    below += count
+    if rank < below { return branch.lowest + u32(k) }
+  }
+
+  panic("a twig has fewer values than its span")
+}
+
 // Returns the wanted values that occur both in `span` and in `other_span` of a tree with the same
 // limit, lowest first. Each has its tally here, and its count there.
 pub simd fn WaveletTree.in_both(
