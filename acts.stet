@@ -10,9 +10,12 @@ pub module
 part promises, proofs/acts
 
 import ./index/answers
+import ./index/archive { Archive }
 import ./index/catalog { Catalog }
 import ./index/marks
 import ./index/occurrences
+import ./index/passage { Passage, Quotation }
+import ./index/scan { Spot }
 import ./index/shelf { Shelf, Tuning }
 import ./index/span { Span }
 import ./index/tally { Tally }
@@ -34,6 +37,31 @@ pub data SharedHit { act: Size, title: Str, year: Int, first_count: Size, second
 
 // A section that uses a phrase `count` times. `section` is its position in its act.
 pub data SectionHit { section: Size, count: Size }
+
+// Any number from 0 up.
+pub type Amount = passage.Amount
+
+// The acts that a page is taken from: those of some years, or the one at a position in the list.
+pub type Scope = years(Years) | act(Int)
+
+// The `text` on one side of a use. If it `is_cut`, the section has more words on that side.
+pub type Side = passage.Side
+
+// One use of a phrase, as it was typed. `text` is its section's bytes from `start` up to `end`.
+pub data Use {
+  act: Size,
+  title: Str,
+  year: Int,
+  section: Size,
+  start: Size,
+  end: Size,
+  before: Side,
+  text: Str,
+  after: Side,
+}
+
+// `total` counts all the uses in the scope, whether or not they're on this page.
+pub data Page { total: Size, uses: List<Use> }
 
 // The phrase was empty, or had only spaces and punctuation, which aren't indexed.
 pub data NoWords {}
@@ -58,7 +86,7 @@ TooLarge is Shown {
   }
 }
 
-pub type Index { catalog: Catalog, vocabulary: Vocabulary, shelf: Shelf }
+pub type Index { catalog: Catalog, vocabulary: Vocabulary, shelf: Shelf, archive: Archive }
   claim @shelf.word_count == @vocabulary.size
 
 // Indexes the acts, which can be in any order. Of two in the same year, the first counts as older.
@@ -84,11 +112,20 @@ fn build(acts: [Act], limit: Size, tuning: Tuning = Tuning {}) -> Index fails To
   act_ends = copy whole.act_ends
   (text, words) = whole.finish()
   volumes = Shelf.new(text, words.size, act_ends, tuning)
-  Index { catalog: by_age, vocabulary: words, shelf: volumes }
+
+  // This comes last, so that it can use the memory that the sort has freed.
+  originals = Archive.new(sections_by_age(acts, by_age))
+  Index { catalog: by_age, vocabulary: words, shelf: volumes, archive: originals }
 }
 
 fn transcribe(acts: [Act], by_age: Catalog) -> Transcript {
-  Transcript.new(by_age.entries.map(entry => acts[entry.act].sections[..]))
+  Transcript.new(sections_by_age(acts, by_age))
+}
+
+fn sections_by_age(acts: [Act], by_age: Catalog) -> List<[Text]> {
+  from acts
+
+  by_age.entries.map(entry => acts[entry.act].sections[..])
 }
 
 // Returns the number of times that the phrase is used, in all the acts together.
@@ -152,6 +189,72 @@ pub fn Index.sections_using(self, phrase: Str, act: Int) -> List<SectionHit>
   (some(words), place) = (@words_of(phrase), @place_of(act)) else return []
   tallies = tally.count_each(@shelf.spots_of(words, place).map(spot => spot.section))
   tallies.map(it => SectionHit { section: it.value, count: it.count })
+}
+
+// Skips some of the phrase's uses in the scope, and quotes up to `limit` more, each with `context`
+// words on either side. They're in reading order, oldest act first. Only the cited acts are read.
+pub fn Index.page_of_uses(
+  self,
+  phrase: Str,
+  skip: Amount,
+  limit: Amount,
+  context: Amount,
+  scope: Scope = :years(Years {}),
+) -> Page fails NoWords | NoSuchAct {
+  empty = Page { total: 0, uses: [] }
+  (some(words), wanted) = (@words_of(phrase), @places_in(scope)) else return empty
+  found = @shelf.find(words) else return empty
+
+  // A use's *rank* is the number that come before it, in all the acts.
+  (first, end) = (found.count_before(wanted.start), found.count_before(wanted.end))
+  total = end - first
+  size = min(limit, total - skip)
+  var uses = List<Use>()
+  while uses.size < size {
+    rank = first + skip + uses.size
+    place = found.act_of(rank)
+    spots = @shelf.spots_of(words, place)
+    rest = spots[rank - found.count_before(place)..]
+    uses.append(@quote(place, rest.first_items(size - uses.size), words.size, context))
+  }
+
+  Page { total, uses }
+}
+
+// Returns a use of `length` words for each of the spots in one act. No section is split twice.
+fn Index.quote(self, place: u32, spots: [Spot], length: Size, context: Amount) -> List<Use> {
+  from self
+
+  entry = @catalog.entries[place]
+  sections = @archive.sections_of(place)
+  var uses = List<Use>()
+  for group in spots.chunks_by(spot => spot.section) {
+    section = group[0].section
+    source = Passage.new(sections[section])
+    for spot in group {
+      Quotation { start, end, before, text, after } = source.quote(spot.word, length, context)
+      uses.push(Use {
+        act: entry.act,
+        title: entry.title,
+        year: entry.year,
+        section,
+        start,
+        end,
+        before,
+        text,
+        after,
+      })
+    }
+  }
+
+  uses
+}
+
+fn Index.places_in(self, scope: Scope) -> Span fails NoSuchAct {
+  match scope {
+    :years(years) => @catalog.passed_in(years)
+    :act(act) => Span.only(@place_of(act))
+  }
 }
 
 fn Index.place_of(self, act: Int) -> u32 fails NoSuchAct {

@@ -121,6 +121,6 @@ pub fn Shelf.find(self, take phrase: List<u32>) -> Uses? {
 
 // Reads through one act, and returns where it uses the phrase, in order.
 pub fn Shelf.spots_of(self, phrase: [u32], act: u32) -> List<Spot> {
-  part = @finder.positions_of(Span { start: act, end: act + 1 })
+  part = @finder.positions_of(Span.only(act))
   scan.spots_of(phrase, List.filled_by(part.length(), at => @text.get(part.start + at)))
 }

@@ -1,6 +1,8 @@
 // The numbers from `start` up to `end`, which is left out.
 pub data Span { start: u32, end: u32 } where start <= end
 
+pub fn Span.only(number: u32) -> Span { Span { start: number, end: number + 1 } }
+
 pub fn Span.length(self) -> u32 { @end - @start }
 
 pub fn Span.is_empty(self) -> Bool { @start == @end }

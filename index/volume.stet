@@ -106,6 +106,12 @@ pub fn Uses.earliest(self, wanted: Span) -> Tally? {
   @volume.shortlists.earliest(@span, wanted) else @volume.tree.lowest(@span, wanted)
 }
 
+// Returns how many of the uses are in older acts.
+pub fn Uses.count_before(self, act: u32) -> Size { @volume.tree.count_below(@span, act) }
+
+// Returns the act of the use that has `rank` others before it in reading order.
+pub fn Uses.act_of(self, rank: Size) -> u32 { @volume.tree.nth_lowest(@span, rank) }
+
 // Returns each act that has both phrases, with its count of this one and then of the other.
 pub fn Uses.shared_with(self, other: Uses, wanted: Span) -> List<(Tally, u32)> {
   claim are_shared(@users(), other.users(), wanted, result)

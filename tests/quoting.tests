@@ -1,6 +1,6 @@
-// Examples of citing the sections that use a phrase.
+// Examples of citing the sections that use a phrase, and of quoting its uses.
 
-import acts { Act, Index, NoSuchAct, NoWords }
+import acts { Act, Index, NoSuchAct, NoWords, Page, Scope, Use, Years }
 
 fn harbour_laws() -> List<Act> {
   [
@@ -38,13 +38,101 @@ test "an act that isn't in the list is refused, even for a phrase that's never u
   phrase = each("harbour dues", "zebra", "dues harbour")
   act = each(3, -1, Int.max_value())
   expect index.sections_using(phrase, act) fails NoSuchAct { .. }
+  expect index.page_of_uses(phrase, 0, each(0, 10), 2, :act(act)) fails NoSuchAct { .. }
 }
 
 test "a phrase with no words is refused first" {
   index = Index.new(harbour_laws())
   act = each(0, 3)
   expect index.sections_using("—", act) fails NoWords {}
+  expect index.page_of_uses("—", 0, 10, 2, :act(act)) fails NoWords {}
+  expect index.page_of_uses("—", 0, 0, 2) fails NoWords {}
 }
 
 expect Index.new([]).sections_using("toll", 0) fails NoSuchAct { act: 0 }
 expect "{NoSuchAct { act: 3 }}" == "act 3 isn't in the list"
+
+fn shown(use: Use) -> Text {
+  (opening, closing) = ("…".repeat(Int(use.before.is_cut)), "…".repeat(Int(use.after.is_cut)))
+  "{opening}{use.before.text}[{use.text}]{use.after.text}{closing}"
+}
+
+fn cited(page: Page) -> List<Text> {
+  page.uses.map(it => "{it.act}.{it.section} {it.start}-{it.end} {shown(it)}")
+}
+
+fn index_of(take sections: List<Text>) -> Index {
+  Index.new([Act { title: "Law", year: 1900, sections }])
+}
+
+test "uses are cited and quoted in reading order" {
+  index = Index.new(harbour_laws())
+  page = index.page_of_uses("harbour dues", skip: 0, limit: 10, context: 2)
+  expect page.total == 5
+  expect cited(page) == [
+    "1.1 32-44 …ferry pays “[harbour dues]”.",
+    "0.0 0-12 [Harbour dues] rise.",
+    "0.2 3-15 No [harbour-dues], or HARBOUR…",
+    "0.2 20-32 …dues, or [HARBOUR DUES]¹ on ferries…",
+    "2.0 0-12 [harbour dues]",
+  ]
+
+  expect page.uses[0].title == "Ferries Act" and page.uses[0].year == 1847
+}
+
+test "narrowing comes before skipping" {
+  index = Index.new(harbour_laws())
+  late = index.page_of_uses("harbour dues", 2, 5, 0, :years(Years { first: 1900 }))
+  expect late.total == 4
+    and cited(late) == ["0.2 20-32 …[HARBOUR DUES]…", "2.0 0-12 [harbour dues]"]
+  ports = index.page_of_uses("harbour dues", 1, 1, 0, :act(0))
+  expect ports.total == 3 and cited(ports) == ["0.2 3-15 …[harbour-dues]…"]
+}
+
+test "a limit of 0, or skipping past the end, gives only the total" {
+  index = Index.new(harbour_laws())
+  (skip, limit) = each((0, 0), (5, 10), (6, 10), (Int.max_value(), Int.max_value()))
+  expect index.page_of_uses("harbour dues", skip, limit, 0) == Page { total: 5, uses: [] }
+}
+
+test "a phrase that isn't used in the scope has a total of 0" {
+  index = Index.new(harbour_laws())
+  scope = each(
+    Scope.act(0),
+    Scope.years(Years { first: 1900 }),
+    Scope.years(Years { first: 2000, last: 1800 }),
+  )
+  phrase = each("ferry", "zebra", "dues harbour")
+  expect index.page_of_uses(phrase, 0, 10, 2, scope) == Page { total: 0, uses: [] }
+}
+
+test "a limit and a context may be of any size" {
+  index = index_of(["(A toll, a toll!)"])
+  page = index.page_of_uses("toll", 1, Int.max_value(), Int.max_value())
+  expect cited(page) == ["0.0 11-15 (A toll, a [toll]!)"]
+}
+
+test "overlapping uses are each quoted" {
+  index = index_of(["Toll, toll, toll."])
+  expect cited(index.page_of_uses("toll toll", 0, 10, 0))
+    == ["0.0 0-10 [Toll, toll]…", "0.0 6-16 …[toll, toll]."]
+}
+
+test "each letter of an unspaced script is a word of context" {
+  index = index_of(["この法律は、公布の日から施行する。"])
+  expect cited(index.page_of_uses("公布の日", 0, 10, 2)) == ["0.0 18-30 …律は、[公布の日]から…"]
+}
+
+test "a use has its last accent, and not an invisible character after that" {
+  index = index_of(["The owner’s ５％ cafe\u{301}\u{ad} shut"])
+  expect cited(index.page_of_uses("owner's 5% café", 0, 10, 1))
+    == ["0.0 4-27 The [owner’s ５％ cafe\u{301}]\u{ad} shut"]
+}
+
+test "the index still quotes the acts after the caller has changed and dropped them" {
+  var laws = harbour_laws()
+  index = Index.new(laws)
+  laws[2].sections[0].insert(0, "no ")
+  laws.clear()
+  expect cited(index.page_of_uses("harbour dues", 4, 1, 1)) == ["2.0 0-12 [harbour dues]"]
+}
