@@ -250,3 +250,24 @@ test "a phrase of 5,000 words is found, and only in the act that has all of it" 
   expect index.acts_sharing(phrase, "w1")
     == [SharedHit { act: 0, title: "Act of 1900", year: 1900, first_count: 1, second_count: 1 }]
 }
+
+// A use is found among the words that the reader numbered, and quoted by splitting the text again.
+test "the law is never misquoted, whatever was typed" (seed: u32, other: Text) {
+  var rng = random.new(seed)
+  longest = if rng.chance(0.1) { 3000 } else { 40 }
+  sections = List.filled_by(3, _ => any_text(edit rng, rng.below(longest))) + [other]
+  index = Index.new([act(1900, sections)])
+  for number, section in sections {
+    all = words.split(section)
+    if all.is_empty() { continue }
+    phrase = all[rng.below(all.size)..].first_items(rng.between(1, 3))
+    page = index.page_of_uses(phrase.join(" "), 0, Int.max_value(), rng.below(4))
+    expect page.uses.any(use => use.section == number)
+    for use in page.uses {
+      Use { start, end, before, text, after, .. } = use
+      piece = sections[use.section][start - before.text.size..end + after.text.size]
+      expect "{before.text}{text}{after.text}" == piece
+      expect words.split(text) == phrase
+    }
+  }
+}
