@@ -1,0 +1,86 @@
+// Checks that citing and quoting only wait for the acts that they cite, and read those in linear
+// time.
+
+import acts { Act, Index, SectionHit, Years }
+
+const million = 1_000_000
+
+// The quickest questions take less than this, and are timed at 0.
+const clock_tick = 1us
+
+fn check(holds: Bool, what: Str) {
+  if not holds { panic("wrong: {what}") }
+}
+
+fn act(year: Int, take sections: List<Text>) -> Act { Act { title: "Law", year, sections } }
+
+// Returns the best of many tries, so that a busy machine doesn't matter.
+fn best_time<E>(tries: Size, ask: fn() fails E) -> Duration fails E {
+  var best = 1h
+  for _ in 0..tries {
+    start = Clock.monotonic()
+    ask()
+    best = min(best, Clock.monotonic() - start)
+  }
+
+  best + clock_tick
+}
+
+fn check_skipping_is_free() {
+  index = Index.new(List.filled(10_000, act(1900, List.filled(100, "harbour dues are payable"))))
+  near = best_time(200, () => check_page_between_acts(index, 99, 0))
+  far = best_time(200, () => check_page_between_acts(index, 654_399, 6543))
+  check(far < near * 3, "a far page took {far}, and a near one {near}")
+}
+
+fn check_page_between_acts(index: Index, skip: Size, first_act: Size) {
+  page = index.page_of_uses("harbour dues", skip, 2, 2)
+  cited = page.uses.map(it => "{it.act}.{it.section}").join(" ")
+  check(page.total == million and cited == "{first_act}.99 {first_act + 1}.0", "skipping {skip}")
+}
+
+fn check_other_acts_are_free() {
+  (few, many) = (time_between_acts(uses: 1), time_between_acts(uses: million))
+  check(many < few * 10, "an act took {many} beside long ones, and {few} beside short ones")
+}
+
+// Asks about an act that has one use. The acts before and after it have that many each.
+fn time_between_acts(uses: Size) -> Duration {
+  tolls = "toll ".repeat(uses)
+  index = Index.new([act(1900, [tolls]), act(1901, ["toll"]), act(1902, [tolls])])
+  best_time(200, () => {
+    check(index.sections_using("toll", 1).size == 1, "the sections of the middle act")
+    for page in [
+      index.page_of_uses("toll", uses, 1, 2),
+      index.page_of_uses("toll", 0, 1, 2, :years(Years { first: 1901 })),
+      index.page_of_uses("toll", 0, 10, 2, :act(1)),
+    ] {
+      check(page.uses.map(it => it.act) == [1], "the page of the middle act")
+    }
+
+    check(index.page_of_uses("toll", 0, 0, 2).total == 2 * uses + 1, "the total alone")
+  })
+}
+
+// Reading the section, the phrase or the context again for each use would take hours.
+fn check_one_long_section() {
+  index = Index.new([act(1900, ["toll ".repeat(million)])])
+  for (length, context) in [(1, 1), (1, million), (million / 2, 1)] {
+    (phrase, count) = ("toll ".repeat(length), million - length + 1)
+    time = best_time(3, () => {
+      page = index.page_of_uses(phrase, 0, million, context)
+      check(page.total == count and page.uses.size == count, "the number of tolls")
+      last = page.uses[count - 1]
+      check(last.start == 5 * (count - 1) and last.end == 4_999_999, "the last toll")
+      check(index.sections_using(phrase, 0) == [SectionHit { section: 0, count }], "its section")
+    })
+
+    check(time < 3s, "{length} words with a context of {context} took {time}")
+  }
+}
+
+fn main() {
+  check_skipping_is_free()
+  check_other_acts_are_free()
+  check_one_long_section()
+}
