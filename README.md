@@ -1,13 +1,13 @@
 # Most Relevant Acts
 
-A Stet package that ranks acts of law by how often they use a phrase, without visiting each occurrence. It can narrow the ranking by year, find a phrase's earliest use, and find the acts that share two phrases.
+A Stet package that ranks acts of law by how often they use a phrase, without visiting each occurrence. It can narrow the ranking by year, find a phrase's earliest use, find the acts that share two phrases, and cite and quote each use.
 
 ## Using it
 
 Add it to your project with `stet add PATH/TO/THIS/FOLDER law/acts`.
 
 ```stet
-import law/acts { Act, Index, Years }
+import law/acts { Act, Index, Use, Years }
 
 fn main() {
   index = Index.new([
@@ -20,28 +20,49 @@ fn main() {
 
   // Prints "Ferries Act".
   for hit in index.top_acts("harbour dues", 10, Years { last: 1900 }) { Console.print(hit.title) }
+
+  // Quotes the earliest use: "Ferries Act, section 0: boat pays [harbour dues]."
+  for use in index.page_of_uses("harbour dues", skip: 0, limit: 1, context: 2).uses { quote(use) }
+
+  // Quotes the top act's uses: "Ports Act, section 0: [Harbour dues] rise.", and then
+  // "Ports Act, section 1: No [harbour dues]."
+  for hit in index.top_acts("harbour dues", 1) {
+    for use in index.page_of_uses("harbour dues", 0, 20, 2, :act(hit.act)).uses { quote(use) }
+  }
+}
+
+fn quote(use: Use) {
+  Console.print("{use.title}, section {use.section}: {use.before.text}[{use.text}]{use.after.text}")
 }
 ```
 
 | Call | Answer |
 |-|-|
-| `Index.new(acts)` | An index of the acts. The years can be in any order, but list each year's acts in chapter order, since the one listed first counts as older. To change them, build a new one. |
+| `Index.new(acts)` | An index of the acts. The years can be in any order, but list each year's acts in chapter order, since the one listed first counts as older. It keeps its own copy of their text, so to change them, build a new one. |
 | `top_acts(phrase, limit, years)` | The acts that use the phrase most. A tie goes to the older act, and within a year to the one listed first. |
-| `earliest_use(phrase, years)` | The oldest act that uses it, or none. It doesn't say which section. |
+| `earliest_use(phrase, years)` | The oldest act that uses it, or none. To cite and quote that use, ask for a page of one. |
 | `acts_sharing(first, second, years)` | Every act that uses both phrases, oldest first, with both counts. |
 | `count(phrase)` | Its uses in all the acts together. |
+| `sections_using(phrase, act)` | Each `section` of that act that uses it, in order, with its `count`. |
+| `page_of_uses(phrase, skip, limit, context, scope)` | The `total` of its uses in the scope, and up to `limit` of those `uses`, after skipping `skip`. They come oldest act first, then by section, then by place. |
 
 - `years` is optional, and includes both its `first` and its `last`.
 - A hit has the act's `title` and `year`, the phrase's `count`, and `act`, which is its position in your list.
+- `scope` is optional, and is `:years(years)` or `:act(act)`. `skip`, `limit` and `context` may be any Int from 0 up.
+- A use has its `act`, `title` and `year`, its `section`, and the bytes of that section from `start` up to `end`. Sections and bytes count from 0, and a section with no words counts too.
+- A use's `text` is exactly as it was typed, and so are `before.text` and `after.text`, which have up to `context` words each. A side `is_cut` if it leaves words out, and otherwise runs to the section's edge. Like titles, these texts are borrowed from the index.
 - A phrase matches whole words within one section, ignoring case and punctuation. Uses may overlap, and titles aren't searched. NOTES.md says just what a word is.
-- A phrase with no words fails with `NoWords`. An index holds 2^31 - 1 words and sections, and more fail with `TooLarge`.
+- A phrase with no words fails with `NoWords`. Otherwise, an act that isn't in your list fails with `NoSuchAct`. An index holds 2^31 - 1 words and sections, and more fail with `TooLarge`.
 
 Some answers may surprise you:
 - A phrase can run past a full stop, so "not pay the toll" is found in "not pay. The toll".
 - A raised digit separates words, so that a footnote mark can't hide a phrase. The price is that "m²" and "m³" are both "m".
+- Only raised digits are footnote marks, so "dues" isn't found in "duesᵃ" or "dues①". Symbols such as * and † do no harm.
 - In Chinese, Japanese, Thai, Lao, Khmer and Burmese, each character or letter is a word. So a phrase is also found inside a longer word, as "京都" is in "東京都".
 - Only a comma or a point between digits holds a number together, so "500 euros" is found in "1 500 euros", and "£50" in "£.50".
-- Full-width letters, digits, currency signs, ％ and ＆ match the plain ones, but a full-width comma or point separates words, so "1,500" isn't found in "１，５００". Half-width kana only match other half-width kana.
+- Full-width letters, digits, currency signs, ％ and ＆ match the plain ones, but a full-width comma or point separates words, so "1,500" isn't found in "１，５００".
+- Half-width kana match only their own kind, so "ガス" isn't found in "ｶﾞｽ".
+- A radical is a symbol, and not the Chinese character that it looks like, so "一月" isn't found in "⼀月" (U+2F00). Text that's copied from a PDF can have these.
 - Case doesn't follow Turkish rules, so "ipek" isn't found in "İPEK".
 
 `law/acts/invented` makes up a body of law of any size. `stet run demo/main.stet` asks each kind of question of one.
@@ -53,6 +74,8 @@ The acts are numbered oldest first (index/catalog), and their words become one l
 The order is cut into volumes by first word, as a dictionary is, so that every core can build some (pile, shelf, volume). Two kinds of phrase have a shortcut:
 - A common one has its span, its earliest use and the start of its ranking worked out in advance (shortlists). The tree answers what those don't.
 - One with at most 512 uses has them counted directly, which is quicker than going down the tree.
+
+For a page, the tree counts the uses in the acts before any given one, and finds the act that has the nth use, so narrowing and skipping visit none. Each cited act's numbers are then read through for the phrase (scan). The text comes from the index's copy of the sections (archive), and each cited section is split into words once (passage).
 
 ## Speed
 
