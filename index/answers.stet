@@ -17,6 +17,8 @@ pub spec fn occurs(values: [u32], wanted: Span, value: u32) -> Bool {
   wanted.start <= value < wanted.end and values.count_of(value) > 0
 }
 
+pub spec fn number_below(values: [u32], bound: Int) -> Int { values.count(it => it < bound) }
+
 pub spec fn is_tally(values: [u32], wanted: Span, found: Tally) -> Bool {
   occurs(values, wanted, found.value) and found.count == values.count_of(found.value)
 }

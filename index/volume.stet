@@ -3,7 +3,7 @@
 part proofs/volume
 
 import ./answers {
-  are_all_tallies, are_matches, are_shared, is_lowest, is_lowest_first, is_ranking,
+  are_all_tallies, are_matches, are_shared, is_lowest, is_lowest_first, is_ranking, number_below,
 }
 import ./concordance { Concordance, common_uses }
 import ./document_array { ActFinder, act_at, are_acts_of }
@@ -107,10 +107,18 @@ pub fn Uses.earliest(self, wanted: Span) -> Tally? {
 }
 
 // Returns how many of the uses are in older acts.
-pub fn Uses.count_before(self, act: u32) -> Size { @volume.tree.count_below(@span, act) }
+pub fn Uses.count_before(self, act: u32) -> Size {
+  claim result == number_below(@users(), act)
+
+  @volume.tree.count_below(@span, act)
+}
 
 // Returns the act of the use that has `rank` others before it in reading order.
-pub fn Uses.act_of(self, rank: Size) -> u32 { @volume.tree.nth_lowest(@span, rank) }
+pub fn Uses.act_of(self, rank: Size) -> u32 {
+  claim number_below(@users(), result) <= rank < number_below(@users(), result + 1)
+
+  @volume.tree.nth_lowest(@span, rank)
+}
 
 // Returns each act that has both phrases, with its count of this one and then of the other.
 pub fn Uses.shared_with(self, other: Uses, wanted: Span) -> List<(Tally, u32)> {

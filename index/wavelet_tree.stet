@@ -6,13 +6,13 @@
 // lower halves and then all the upper ones. Opening a branch then takes just two lookups, and no
 // table of where each branch starts. The last four rows are opened together (./twig_rows).
 
-part proofs/wavelet_tree, proofs/sweep, proofs/most_frequent
+part proofs/wavelet_tree, proofs/sweep, proofs/most_frequent, proofs/ranks
 
 import masks
 import cpu/simd512
 import ./answers {
-  are_matches, are_shared, is_listed, is_lowest, is_lowest_first, is_ranking, is_tally, occurs,
-  pairs_are_lowest_first,
+  are_matches, are_shared, is_listed, is_lowest, is_lowest_first, is_ranking, is_tally,
+  number_below, occurs, pairs_are_lowest_first,
 }
 import ./bit_row { BitRow, low_bits, one_more_bit, ones_in, set_bits }
 import ./places { append_selected, has_selected }
@@ -382,19 +382,34 @@ pub simd fn WaveletTree.lowest(self, span: Span, wanted: Span) -> Tally? {
 // Returns how many of the values in `span` are below `bound`. This opens one branch in each row.
 pub fn WaveletTree.count_below(self, span: Span, bound: u32) -> Size {
   require span.end <= @size
+  spec values = @values[span.start..span.end]
+  claim result == number_below(values, bound)
 
+  proof root_holds_all(self, span, values)
   var branch = Branch { ..no_branch, span }, below: Size = 0
   for height in reverse twig_height..@height() {
+    invariant @holds(branch.lowest, branch.span, height, values)
+    invariant below == number_below(values, branch.lowest) and branch.lowest <= bound
+    invariant number_below(values, bound)
+      == number_below(values, min(bound, branch.lowest + width(height)))
+
     [lower, upper] = @halves_in_range(branch, height + 1)
+    proof halves_hold(self, branch, height + 1, lower.span, upper.span, values)
     if bound < upper.lowest {
       branch = lower
     } else {
+      proof span_counts_branch(self, lower.lowest, lower.span, height, values)
       below += lower.span.length()
       branch = upper
     }
   }
 
-  for k, count in @twigs.count(branch.span) {
+  counts = @twigs.count(branch.span)
+  proof twig_counts_values(self, branch.lowest, branch.span, values, counts)
+  for k, count in counts {
+    invariant below == number_below(values, min(bound, branch.lowest + k))
+
+    proof twig_counts_one_more(counts, branch.lowest, values, k)
     if branch.lowest + k < bound { below += count }
   }
 
@@ -404,19 +419,32 @@ pub fn WaveletTree.count_below(self, span: Span, bound: u32) -> Size {
 // Returns the value that would be at `rank`, from 0, if those in `span` were sorted.
 pub fn WaveletTree.nth_lowest(self, span: Span, rank: Size) -> u32 {
   require span.end <= @size, rank < span.length()
+  spec values = @values[span.start..span.end]
+  claim number_below(values, result) <= rank < number_below(values, result + 1)
 
+  proof root_holds_all(self, span, values)
   var branch = Branch { ..no_branch, span }, below: Size = 0
   for height in reverse twig_height..@height() {
+    invariant @holds(branch.lowest, branch.span, height, values)
+    invariant below == number_below(values, branch.lowest) and below <= rank
+
     [lower, upper] = @halves_in_range(branch, height + 1)
+    proof halves_hold(self, branch, height + 1, lower.span, upper.span, values)
     if rank < below + lower.span.length() {
       branch = lower
     } else {
+      proof span_counts_branch(self, lower.lowest, lower.span, height, values)
       below += lower.span.length()
       branch = upper
     }
   }
 
-  for k, count in @twigs.count(branch.span) {
+  counts = @twigs.count(branch.span)
+  proof twig_counts_values(self, branch.lowest, branch.span, values, counts)
+  for k, count in counts {
+    invariant below == number_below(values, branch.lowest + k) and below <= rank
+
+    proof twig_counts_one_more(counts, branch.lowest, values, k)
     below += count
     if rank < below { return branch.lowest + u32(k) }
   }
