@@ -88,6 +88,7 @@ TooLarge is Shown {
 
 pub type Index { catalog: Catalog, vocabulary: Vocabulary, shelf: Shelf, archive: Archive }
   claim @shelf.word_count == @vocabulary.size
+  claim @shelf.finder.ends.size == @catalog.entries.size
 
 // Indexes the acts, which can be in any order. Of two in the same year, the first counts as older.
 pub fn Index.new(acts: [Act]) -> Index fails TooLarge {
@@ -186,9 +187,22 @@ pub fn Index.acts_sharing(self, first: Str, second: Str, years: Years = Years {}
 // Returns each section of an act that uses the phrase, in order. This reads through the act.
 pub fn Index.sections_using(self, phrase: Str, act: Int) -> List<SectionHit>
     fails NoWords | NoSuchAct {
+  spec numbered = @vocabulary.look_up(phrase)
+  claim if numbered?.size == 0 {
+    fails NoWords
+  } else if not @has_act(act) {
+    fails NoSuchAct
+  } else {
+    succeeds and @catalog.place_of(act) is some(place) and @are_sections(numbered, place, result)
+  }
+
   (some(words), place) = (@words_of(phrase), @place_of(act)) else return []
-  tallies = tally.count_each(@shelf.spots_of(words, place).map(spot => spot.section))
-  tallies.map(it => SectionHit { section: it.value, count: it.count })
+  spots = @shelf.spots_of(words, place)
+  tallies = tally.count_each(spots.map(spot => spot.section))
+  hits = tallies.map(it => SectionHit { section: it.value, count: it.count })
+  proof shelf.reading_agrees_with_counting(@shelf, words, place)
+  proof tallied_spots_are_sections(self, numbered, place, spots, tallies, hits)
+  hits
 }
 
 // Skips some of the phrase's uses in the scope, and quotes up to `limit` more, each with `context`

@@ -112,6 +112,33 @@ spec fn Index.are_sharing(
     }
 }
 
+spec fn Index.has_act(self, act: Int) -> Bool { 0 <= act < @catalog.entries.size }
+
+// The positions in one act's text at which the phrase starts, in order.
+spec fn Index.starts(self, words: List<u32>?, place: Int) -> [Int] {
+  phrase = words else return []
+  scan.plain_starts(phrase, @shelf.text_of(place))
+}
+
+spec fn Index.section_uses(self, words: List<u32>?, place: Int, section: Int) -> Int {
+  @starts(words, place).map(it => scan.section_at(@shelf.text_of(place), it)).count_of(section)
+}
+
+// Just the sections that use the phrase, in order, with true counts that add up to the act's.
+spec fn Index.are_sections(self, words: List<u32>?, place: Int, hits: [SectionHit]) -> Bool {
+  hits.sum(hit => hit.count) == @uses(words, place)
+    and (every at, hit in hits {
+      hit.count > 0
+        and hit.count == @section_uses(words, place, hit.section)
+        and every earlier in 0..at { hits[earlier].section < hit.section }
+    })
+    and every section: u32 {
+      if @section_uses(words, place, section) > 0 {
+        any hit in hits { hit.section == section }
+      }
+    }
+}
+
 // No use of a phrase has the end of a section in it, or runs on into the next act.
 pub proof fn no_use_crosses_an_end(index: Index, acts: [Act], phrase: Str, position: Int) {
   spec text = index.shelf.text.numbers

@@ -23,6 +23,13 @@ pub type Catalog {
     every earlier in 0..later { is_older(@entries[earlier], @entries[later]) }
   }
   claim are_starts_of(@year_starts, @entries)
+  claim are_places_in(@places, @entries)
+
+spec fn are_places_in(places: [u32], entries: [Entry]) -> Bool {
+  places.size == entries.size
+    and (every act, place in places { entries.get(place)?.act == act })
+    and every place, entry in entries { places.get(entry.act) is some(it) and it == place }
+}
 
 // The starts are in order, and each is the first of a run of entries that have its year.
 spec fn are_starts_of(starts: [YearStart], entries: [Entry]) -> Bool {
@@ -60,13 +67,31 @@ pub fn Catalog.new(acts: [Act]) -> Catalog {
     entries.push(Entry { act: at, title: act.title, year: act.year })
   }
 
+  spec listed = entries
   entries.sort_by(entry => (entry.year, entry.act))
+  prove every act in 0..entries.size { listed[act].act == act and entries.has(listed[act]) }
   Catalog { year_starts: year_starts(entries), places: places_of(entries), entries }
 }
 
 fn places_of(entries: [Entry]) -> List<u32> {
+  proved require every act in 0..entries.size {
+    any entry in entries { entry.act == act }
+  }
+
+  proved require every later in 0..entries.size {
+    every earlier in 0..later { entries[earlier].act != entries[later].act }
+  }
+
+  claim are_places_in(result, entries)
+
   var places = List<u32>.filled(entries.size, 0)
-  for place, entry in entries { places[entry.act] = u32(place) }
+  for place, entry in entries {
+    invariant places.size == entries.size
+    invariant every done in 0..place { places.get(entries[done].act) is some(it) and it == done }
+
+    places[entry.act] = u32(place)
+  }
+
   places
 }
 
@@ -100,4 +125,11 @@ pub fn Catalog.passed_in(self, years: Years) -> Span {
 }
 
 // Takes a position in the caller's list, and returns none if there's no act there.
-pub fn Catalog.place_of(self, act: Int) -> u32? { @places.get(act) }
+pub fn Catalog.place_of(self, act: Int) -> u32? {
+  claim (result is none) == (act < 0 or act >= @entries.size)
+  claim if result is some(place) {
+    place < @entries.size and every at, entry in @entries { (entry.act == act) == (at == place) }
+  }
+
+  @places.get(act)
+}

@@ -23,3 +23,13 @@ pub spec fn is_within_a_section(text: [u32], ends: [u32], start: Int, end: Int) 
     item(text, at) != section_end and act_at(ends, at) == act_at(ends, start)
   }
 }
+
+// Whether each act's text ends with a mark, if it has any.
+pub spec fn are_closed(text: [u32], ends: [u32]) -> Bool {
+  every end in ends { end == 0 or text.get(end - 1) == section_end }
+}
+
+pub spec fn act_text(text: [u32], ends: [u32], act: Int) -> [u32] {
+  (start, end) = (ends.get(act - 1) else 0, ends.get(act) else 0)
+  if start <= end <= text.size { text[start..end] } else { [] }
+}

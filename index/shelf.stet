@@ -1,16 +1,19 @@
 // The sorted positions and their wavelet tree, cut into volumes by first word as a dictionary is.
 // All of a phrase's occurrences are in one volume, and each volume is built by one core.
 
+part proofs/shelf
+
 import parallel
-import ./document_array { ActFinder }
+import ./document_array { ActFinder, act_at, never_fall }
 import ./key_sort
 import ./marks { are_words }
-import ./occurrences
+import ./occurrences { act_text, are_closed, occurs_at, uses_in }
 import ./packed_list { PackedList }
 import ./pile { Pile }
-import ./scan { Spot }
+import ./scan { Spot, are_spots_at, plain_starts }
 import ./span { Span }
 import ./suffix_array
+import ./vocabulary { section_end }
 import ./volume { Uses, Volume }
 import ./whole_order { WholeOrder }
 
@@ -29,6 +32,7 @@ pub type Shelf {
 }
   claim @word_count <= 1 << @text.width
   claim every it in @volumes { it.is_for(@text, @finder) }
+  claim are_closed(@text.numbers, @finder.ends)
 
 // Sizes that change the speed, and never an answer. Tests make them small.
 pub data Tuning { least_volume: Size = 1 << 15 }
@@ -41,6 +45,7 @@ pub fn Shelf.new(
   tuning: Tuning,
 ) -> Shelf {
   require text.size <= max_size, word_count <= Int(1) << text.width
+  proved require every end in act_ends { end == 0 or text.numbers.get(end - 1) == section_end }
   claim result.word_count == word_count and result.text.numbers == text.numbers
   claim result.finder.ends.map(it => Size(it)) == act_ends
 
@@ -119,8 +124,21 @@ pub fn Shelf.find(self, take phrase: List<u32>) -> Uses? {
   if uses.span.is_empty() { none } else { uses }
 }
 
+pub spec fn Shelf.text_of(self, act: Int) -> [u32] { act_text(@text.numbers, @finder.ends, act) }
+
 // Reads through one act, and returns where it uses the phrase, in order.
 pub fn Shelf.spots_of(self, phrase: [u32], act: u32) -> List<Spot> {
+  claim act < @finder.ends.size
+  claim are_spots_at(result, @text_of(act), plain_starts(phrase, @text_of(act)))
+
   part = @finder.positions_of(Span.only(act))
   scan.spots_of(phrase, List.filled_by(part.length(), at => @text.get(part.start + at)))
+}
+
+pub proof fn reading_agrees_with_counting(shelf: Shelf, phrase: [u32], act: Int) {
+  require phrase.size > 0, not phrase.has(section_end), 0 <= act < shelf.finder.ends.size
+  claim plain_starts(phrase, shelf.text_of(act)).size
+    == uses_in(shelf.text.numbers, shelf.finder.ends, phrase, act)
+
+  act_has_its_uses(shelf.text.numbers, shelf.finder.ends, phrase, act, shelf.text.size)
 }

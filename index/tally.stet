@@ -149,12 +149,14 @@ pub fn count_each(take values: List<u32>) -> List<Tally> {
   claim is_lowest_first(result)
   claim every it in result { 0 < it.count and it.count == values.count_of(it.value) }
   claim every value in values { is_listed(result, value) }
+  claim result.sum(it => it.count) == values.size
 
   numbers.sort_u32s(edit values)
   var tallies = List.filled(values.size, Tally { value: 0, count: 0 })
   var last = -1, previous = -1, count: u32 = 0
   for at, value in values {
     invariant -1 <= last < at
+    invariant tallies[..last + 1].sum(it => it.count) == at
     invariant if at == 0 {
       previous == -1
     } else {

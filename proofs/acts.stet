@@ -49,3 +49,30 @@ proof fn ranked_tallies_rank_acts(
     index.is_hit_at(words, years, tallies[at].value, hit) and index.is_hit(words, years, hit)
   }
 }
+
+proof fn tallied_spots_are_sections(
+  index: Index,
+  words: List<u32>?,
+  place: Int,
+  spots: [Spot],
+  tallies: [Tally],
+  hits: [SectionHit],
+) {
+  spec sections = spots.map(spot => spot.section)
+
+  require scan.are_spots_at(spots, index.shelf.text_of(place), index.starts(words, place))
+  require answers.is_lowest_first(tallies), tallies.sum(it => it.count) == index.uses(words, place)
+  require every it in tallies { 0 < it.count and it.count == sections.count_of(it.value) }
+  require every section in sections { answers.is_listed(tallies, section) }
+  require hits == tallies.map(it => SectionHit { section: it.value, count: it.count })
+
+  claim index.are_sections(words, place, hits)
+
+  prove sections.map(it => Int(it))
+    == index.starts(words, place).map(it => scan.section_at(index.shelf.text_of(place), it))
+  prove every section: u32 {
+    index.section_uses(words, place, section) == sections.count_of(section)
+  } by {
+    prove sections.map(it => Int(it)).count(it => it == section) == sections.count_of(section)
+  }
+}
