@@ -1,22 +1,39 @@
 // The index's own copy of the sections, exactly as they were typed.
 
+part proofs/archive
+
 import parallel
 
 // Follows each section. UTF-8 never has this byte. A list of texts, or of where each one ends,
 // could take more room than short sections do themselves.
 const separator: u8 = 0xff
 
-pub type Archive { acts: List<List<u8>> }
+pub type Archive { acts: List<List<u8>>, pub readonly sections: ProofOnly<List<List<Text>>> }
+  claim @acts.size == @sections.size
+    and every act, bytes in @acts { splits_into(bytes, @sections[act]) }
+
+spec fn splits_into(bytes: [u8], sections: [Text]) -> Bool {
+  parts = bytes.parts(separator)
+  parts.size == sections.size + 1 and every at, section in sections { parts[at] == section.bytes }
+}
 
 // Takes the sections of each act.
 pub fn Archive.new(acts: [[Text]]) -> Archive {
-  Archive { acts: parallel.map(acts, sections => joined(sections)) }
+  claim result.sections.size == acts.size
+    and every act, sections in acts { result.sections[act] == sections }
+
+  Archive { acts: parallel.map(acts, sections => joined(sections)), sections: proof_only(acts) }
 }
 
 fn joined(sections: [Text]) -> List<u8> {
+  claim splits_into(result, sections)
+
   var bytes = List<u8>()
   bytes.reserve_exact(sections.sum(section => section.size + 1))
-  for section in sections {
+  for at, section in sections {
+    invariant splits_into(bytes, sections[..at]) and (bytes.last() else separator) == separator
+
+    proof one_more_part(bytes, section)
     bytes.extend(section)
     bytes.push(separator)
   }
@@ -26,7 +43,10 @@ fn joined(sections: [Text]) -> List<u8> {
 
 // This reads through the act.
 pub fn Archive.sections_of(self, act: u32) -> List<Str> {
-  var sections = @acts[act].split(separator).map(it => it.utf8() else panic("a section isn't text"))
-  _ = sections.pop()  // Nothing follows the last separator.
-  sections
+  claim act < @sections.size and result.size == @sections[act].size
+  claim every at, section in result { section == @sections[act][at] }
+
+  // Nothing follows the last separator.
+  parts = @acts[act].split(separator).list()
+  parts[..parts.size - 1].map(part => part.utf8() else panic("a section isn't text"))
 }

@@ -11,13 +11,51 @@ pub data Side { text: Str, is_cut: Bool }
 // `text` is the section's bytes from `start` up to `end`.
 pub data Quotation { start: Size, end: Size, before: Side, text: Str, after: Side }
 
-// A section that has been split into words once, so that each quotation takes constant time.
-pub type Passage { pub readonly text: Str, extents: List<Extent> }
+// Whether the three texts, joined, are the section's own bytes around those that it cites.
+pub spec fn Quotation.is_piece_of(self, section: [u8]) -> Bool {
+  (left, right) = (@start - @before.text.size, @end + @after.text.size)
+  0 <= left
+    and @start + @text.size == @end
+    and right <= section.size
+    and @before.text.bytes + @text.bytes + @after.text.bytes == section[left..right]
+}
 
-pub fn Passage.new(text: Str) -> Passage { Passage { text, extents: words.extents(text) } }
+// Whether it's of the words from `first` to `last`, with the right context. The section has `size`
+// bytes, and its words have those extents.
+pub spec fn Quotation.covers(
+  self,
+  extents: [Extent],
+  size: Int,
+  first: Int,
+  last: Int,
+  context: Int,
+) -> Bool {
+  (left, right) = (@start - @before.text.size, @end + @after.text.size)
+  0 <= first <= last < extents.size
+    and context >= 0
+    and @start == extents[first].start
+    and @end == extents[last].end
+    and @before.is_cut == (first - context > 0)
+    and @after.is_cut == (last + context < extents.size - 1)
+    and left == (if @before.is_cut { extents[first - context].start } else { 0 })
+    and right == (if @after.is_cut { extents[last + context].end } else { size })
+}
+
+// A section that has been split into words once, so that each quotation takes constant time.
+pub type Passage { pub readonly text: Str, pub readonly extents: List<Extent> }
+
+pub fn Passage.new(text: Str) -> Passage {
+  claim result.text == text and result.extents == words.extents(text)
+
+  Passage { text, extents: words.extents(text) }
+}
 
 // Quotes `length` words from word `first` on, with up to `context` more on each side.
 pub fn Passage.quote(self, first: Size, length: Size, context: Amount) -> Quotation {
+  require length > 0
+  claim result.is_piece_of(@text)
+  claim result.covers(@extents, @text.size, first, first + length - 1, context)
+
   last = first + length - 1
   (start, end) = (@extents[first].start, @extents[last].end)
   (cuts_before, cuts_after) = (context < first, context < @extents.size - 1 - last)
