@@ -7,7 +7,7 @@
 
 pub module
 
-part promises, proofs/acts
+part promises, proofs/acts, proofs/pages
 
 import ./index/answers
 import ./index/archive { Archive }
@@ -22,6 +22,7 @@ import ./index/tally { Tally }
 import ./index/transcript { Transcript }
 import ./index/vocabulary { Vocabulary }
 import ./index/volume { Uses }
+import ./index/words { extents }
 
 // An act has a `title`, a `year` and a list of `sections`. Only the sections are searched.
 pub type Act = catalog.Act
@@ -215,37 +216,99 @@ pub fn Index.page_of_uses(
   context: Amount,
   scope: Scope = :years(Years {}),
 ) -> Page fails NoWords | NoSuchAct {
+  spec numbered = @vocabulary.look_up(phrase)
+  claim if numbered?.size == 0 {
+    fails NoWords
+  } else if scope is :act(act) and not @has_act(act) {
+    fails NoSuchAct
+  } else {
+    succeeds and @is_page(numbered, skip, limit, context, scope, result)
+  }
+
+  (known, wanted) = (@words_of(phrase), @places_in(scope))
+  proof unused_phrase_has_no_sites(self, numbered, @catalog.entries.size)
   empty = Page { total: 0, uses: [] }
-  (some(words), wanted) = (@words_of(phrase), @places_in(scope)) else return empty
+  words = known else return empty
   found = @shelf.find(words) else return empty
+  prove every place: u32 {
+    if place < @catalog.entries.size {
+      @starts(numbered, place).size == found.users().count_of(place)
+    }
+  } by {
+    shelf.reading_agrees_with_counting(@shelf, words, place)
+  }
 
   // A use's *rank* is the number that come before it, in all the acts.
   (first, end) = (found.count_before(wanted.start), found.count_before(wanted.end))
+  proof tree_finds_scope(self, numbered, found.users(), scope, wanted)
   total = end - first
   size = min(limit, total - skip)
   var uses = List<Use>()
   while uses.size < size {
-    rank = first + skip + uses.size
-    place = found.act_of(rank)
-    spots = @shelf.spots_of(words, place)
-    rest = spots[rank - found.count_before(place)..]
-    uses.append(@quote(place, rest.first_items(size - uses.size), words.size, context))
+    invariant uses.size <= max(size, 0)
+    invariant every at, use in uses {
+      @quotes_site(@all_sites(numbered)[first + skip + at], words.size, context, use)
+    }
+
+    uses.append(@quote_from(found, words, first + skip + uses.size, size - uses.size, context))
   }
 
   Page { total, uses }
 }
 
+// Quotes up to `limit` uses from that rank on, and stops at the end of its act.
+fn Index.quote_from(
+  self,
+  found: Uses,
+  words: List<u32>,
+  rank: Size,
+  limit: Size,
+  context: Amount,
+) -> List<Use> {
+  from self
+  proved require @reads_as(words, found.users())
+  claim result.size <= limit and rank + result.size <= @all_sites(words).size
+  claim every at, use in result {
+    @quotes_site(@all_sites(words)[rank + at], words.size, context, use)
+  }
+
+  place = found.act_of(rank)
+  spots = @shelf.spots_of(words, place)
+  proof tree_finds_act(self, words, found.users(), place)
+  rest = spots[rank - found.count_before(place)..]
+  @quote(place, rest.first_items(limit), words.size, context)
+}
+
 // Returns a use of `length` words for each of the spots in one act. No section is split twice.
 fn Index.quote(self, place: u32, spots: [Spot], length: Size, context: Amount) -> List<Use> {
   from self
+  claim result.size == spots.size
+  claim every at, use in result {
+    @quotes(place, spots[at].section, spots[at].word, length, context, use)
+  }
 
   entry = @catalog.entries[place]
   sections = @archive.sections_of(place)
   var uses = List<Use>()
-  for group in spots.chunks_by(spot => spot.section) {
+  groups = spots.chunks_by(spot => spot.section)
+  for number, group in groups {
+    invariant uses.size == groups[..number].flat_map(it => it).size and uses.size <= spots.size
+    invariant every at, use in uses {
+      @quotes(place, spots[at].section, spots[at].word, length, context, use)
+    }
+
+    spec done = uses.size
+    prove spots
+      == groups[..number].flat_map(it => it) + group + groups[number + 1..].flat_map(it => it)
+    prove every it in group { it.section == group[0].section }
     section = group[0].section
     source = Passage.new(sections[section])
-    for spot in group {
+    for within, spot in group {
+      invariant uses.size == done + within
+      invariant every at, use in uses {
+        @quotes(place, spots[at].section, spots[at].word, length, context, use)
+      }
+
       Quotation { start, end, before, text, after } = source.quote(spot.word, length, context)
       uses.push(Use {
         act: entry.act,
@@ -265,6 +328,9 @@ fn Index.quote(self, place: u32, spots: [Spot], length: Size, context: Amount) -
 }
 
 fn Index.places_in(self, scope: Scope) -> Span fails NoSuchAct {
+  claim fails == (scope is :act(act) and not @has_act(act))
+  claim if succeeds { @picks_scope(scope, result) }
+
   match scope {
     :years(years) => @catalog.passed_in(years)
     :act(act) => Span.only(@place_of(act))

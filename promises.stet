@@ -5,9 +5,13 @@
 
 part of acts
 
-// Whether the index lists these acts, and its text has one mark for each of their sections.
+// Whether the index lists these acts, and has a copy of each section and one mark for it.
 spec fn Index.is_of(self, acts: [Act]) -> Bool {
   @catalog.is_of(acts)
+    and @archive.sections.size == acts.size
+    and (every place, entry in @catalog.entries {
+      @archive.sections[place] == sections_of(acts, entry.act)
+    })
     and marks.are_act_ends(
       @shelf.finder.ends.map(end => Size(end)),
       @shelf.text.numbers,
@@ -139,6 +143,88 @@ spec fn Index.are_sections(self, words: List<u32>?, place: Int, hits: [SectionHi
     }
 }
 
+// Where a use starts: its act's place, and its position in that act's text.
+spec data Site { place: Int, position: Int }
+
+spec fn Index.sites_in(self, words: List<u32>?, place: Int) -> [Site] {
+  opaque
+  @starts(words, place).map(position => Site { place, position })
+}
+
+spec fn Index.sites_before(self, words: List<u32>?, place: Int) -> [Site] {
+  if place <= 0 {
+    []
+  } else {
+    @sites_before(words, place - 1) + @sites_in(words, place - 1)
+  }
+}
+
+// Every use of the phrase, once each, in reading order.
+spec fn Index.all_sites(self, words: List<u32>?) -> [Site] {
+  @sites_before(words, @catalog.entries.size)
+}
+
+spec fn Index.is_in(self, scope: Scope, place: Int) -> Bool {
+  entry = @catalog.entries.get(place) else return false
+  match scope {
+    :years(years) => years.first <= entry.year <= years.last
+    :act(act) => entry.act == act
+  }
+}
+
+spec fn Index.only_in(self, scope: Scope, sites: [Site]) -> [Site] {
+  sites.filter(site => @is_in(scope, site.place))
+}
+
+// Whether the use cites that section of that act, and quotes `length` of its words from `word` on.
+// This leaves no choice in any of its fields, so they can't depend on the scope or on the page.
+spec fn Index.quotes(
+  self,
+  place: Int,
+  section: Int,
+  word: Int,
+  length: Int,
+  context: Int,
+  use: Use,
+) -> Bool {
+  opaque
+  Use { start, end, before, text, after, .. } = use
+  quotation = Quotation { start, end, before, text, after }
+  @catalog.entries.get(place) is some(entry)
+    and use.act == entry.act
+    and use.title == entry.title
+    and use.year == entry.year
+    and use.section == section
+    and @archive.sections.get(place) is some(sections)
+    and sections.get(section) is some(typed)
+    and quotation.is_piece_of(typed.bytes)
+    and quotation.covers(extents(typed), typed.size, word, word + length - 1, context)
+}
+
+spec fn Index.quotes_site(self, site: Site, length: Int, context: Int, use: Use) -> Bool {
+  text = @shelf.text_of(site.place)
+  (section, word) = (scan.section_at(text, site.position), scan.word_at(text, site.position))
+  @quotes(site.place, section, word, length, context, use)
+}
+
+// What's left of the list of all uses after narrowing it, then skipping, and then limiting.
+spec fn Index.is_page(
+  self,
+  words: List<u32>?,
+  skip: Amount,
+  limit: Amount,
+  context: Amount,
+  scope: Scope,
+  page: Page,
+) -> Bool {
+  sites = @only_in(scope, @all_sites(words))
+  page.total == sites.size
+    and page.uses.size == min(limit, max(sites.size - skip, 0))
+    and every at, use in page.uses {
+      @quotes_site(sites[skip + at], words?.size else 0, context, use)
+    }
+}
+
 // No use of a phrase has the end of a section in it, or runs on into the next act.
 pub proof fn no_use_crosses_an_end(index: Index, acts: [Act], phrase: Str, position: Int) {
   spec text = index.shelf.text.numbers
@@ -154,5 +240,17 @@ pub proof fn no_use_crosses_an_end(index: Index, acts: [Act], phrase: Str, posit
   prove every at, end in ends {
     ends.map(it => Size(it))[at] == end
       and (end == 0 or text.get(end - 1) == vocabulary.section_end)
+  }
+}
+
+// The list that's paged through has as many uses of each act as the ranking counts.
+pub proof fn pages_agree_with_counts(index: Index, phrase: Str, place: Int) {
+  require 0 <= place < index.catalog.entries.size
+
+  spec words = index.vocabulary.look_up(phrase)
+  claim words?.size == 0 or index.sites_in(words, place).size == index.uses(words, place)
+
+  if words is some(numbers) and numbers.size > 0 {
+    shelf.reading_agrees_with_counting(index.shelf, numbers, place)
   }
 }

@@ -156,3 +156,9 @@ pub proof fn narrowing_only_removes(
 
   rankings_agree(values, narrow, limit, narrowed, max(limit, rest.size), rest)
 }
+
+pub proof fn one_more_value(values: [u32], value: u32) {
+  claim number_below(values, value + 1) == number_below(values, value) + values.count_of(value)
+
+  if values.size > 0 { one_more_value(values[..values.size - 1], value) }
+}

@@ -113,6 +113,7 @@ fn year_starts(entries: [Entry]) -> List<YearStart> {
 
 // Returns the places of the acts that were passed in those years.
 pub fn Catalog.passed_in(self, years: Years) -> Span {
+  claim result.end <= @entries.size
   claim every at, entry in @entries {
     (result.start <= at < result.end) == (years.first <= entry.year <= years.last)
   }

@@ -12,7 +12,7 @@ import masks
 import cpu/simd512
 import ./answers {
   are_matches, are_shared, is_listed, is_lowest, is_lowest_first, is_ranking, is_tally,
-  number_below, occurs, pairs_are_lowest_first,
+  number_below, occurs, one_more_value, pairs_are_lowest_first,
 }
 import ./bit_row { BitRow, low_bits, one_more_bit, ones_in, set_bits }
 import ./places { append_selected, has_selected }

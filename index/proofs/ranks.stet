@@ -1,11 +1,5 @@
 part of wavelet_tree
 
-proof fn one_more_value(values: [u32], value: u32) {
-  claim number_below(values, value + 1) == number_below(values, value) + values.count_of(value)
-
-  if values.size > 0 { one_more_value(values[..values.size - 1], value) }
-}
-
 // Two lists that have as many of each value in a range have as many in the whole range.
 proof fn ranges_agree(a: [u32], b: [u32], start: Int, end: Int) {
   require 0 <= start <= end <= 1 << 32
