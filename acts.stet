@@ -246,6 +246,8 @@ pub fn Index.page_of_uses(
   var uses = List<Use>()
   while uses.size < size {
     invariant uses.size <= max(size, 0)
+
+    // The uses so far have the ranks that follow the skipped ones.
     invariant every at, use in uses {
       @quotes_site(@all_sites(numbered)[first + skip + at], words.size, context, use)
     }

@@ -236,11 +236,6 @@ pub proof fn no_use_crosses_an_end(index: Index, acts: [Act], phrase: Str, posit
       and occurrences.occurs_at(text, words, position) {
     occurrences.is_within_a_section(text, ends, position, position + words.size)
   }
-
-  prove every at, end in ends {
-    ends.map(it => Size(it))[at] == end
-      and (end == 0 or text.get(end - 1) == vocabulary.section_end)
-  }
 }
 
 // The list that's paged through has as many uses of each act as the ranking counts.

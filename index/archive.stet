@@ -30,9 +30,7 @@ fn joined(sections: [Text]) -> List<u8> {
 
   var bytes = List<u8>()
   bytes.reserve_exact(sections.sum(section => section.size + 1))
-  for at, section in sections {
-    invariant splits_into(bytes, sections[..at]) and (bytes.last() else separator) == separator
-
+  for section in sections {
     proof one_more_part(bytes, section)
     bytes.extend(section)
     bytes.push(separator)

@@ -67,9 +67,7 @@ pub fn Catalog.new(acts: [Act]) -> Catalog {
     entries.push(Entry { act: at, title: act.title, year: act.year })
   }
 
-  spec listed = entries
   entries.sort_by(entry => (entry.year, entry.act))
-  prove every act in 0..entries.size { listed[act].act == act and entries.has(listed[act]) }
   Catalog { year_starts: year_starts(entries), places: places_of(entries), entries }
 }
 
@@ -85,12 +83,7 @@ fn places_of(entries: [Entry]) -> List<u32> {
   claim are_places_in(result, entries)
 
   var places = List<u32>.filled(entries.size, 0)
-  for place, entry in entries {
-    invariant places.size == entries.size
-    invariant every done in 0..place { places.get(entries[done].act) is some(it) and it == done }
-
-    places[entry.act] = u32(place)
-  }
+  for place, entry in entries { places[entry.act] = u32(place) }
 
   places
 }

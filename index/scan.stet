@@ -70,6 +70,7 @@ fn starts_of(phrase: [u32], text: [u32]) -> List<Int> {
   borders = borders_of(phrase)
   var starts = List<Int>(), matched: Size = 0
   for at, number in text {
+    // No more of the phrase than this could still turn out to be a use.
     invariant is_longest_match(text[..at], phrase, matched)
     invariant starts == starts_ending_by(phrase, text, at)
 
@@ -93,7 +94,6 @@ fn borders_of(phrase: [u32]) -> List<Size> {
   for at in 1..phrase.size {
     invariant borders.size == at and are_borders(borders, phrase)
 
-    prove phrase[1..at + 1] == phrase[1..at] + [phrase[at]]
     borders.push(advance(phrase, borders, proof_only(phrase[1..at]), borders[at - 1], phrase[at]))
   }
 

@@ -385,9 +385,9 @@ pub fn WaveletTree.count_below(self, span: Span, bound: u32) -> Size {
   spec values = @values[span.start..span.end]
   claim result == number_below(values, bound)
 
-  proof root_holds_all(self, span, values)
   var branch = Branch { ..no_branch, span }, below: Size = 0
   for height in reverse twig_height..@height() {
+    // The branch has the values that are still in question, and `below` counts the lower ones.
     invariant @holds(branch.lowest, branch.span, height, values)
     invariant below == number_below(values, branch.lowest) and branch.lowest <= bound
     invariant number_below(values, bound)
@@ -409,7 +409,6 @@ pub fn WaveletTree.count_below(self, span: Span, bound: u32) -> Size {
   for k, count in counts {
     invariant below == number_below(values, min(bound, branch.lowest + k))
 
-    proof twig_counts_one_more(counts, branch.lowest, values, k)
     if branch.lowest + k < bound { below += count }
   }
 
@@ -425,6 +424,7 @@ pub fn WaveletTree.nth_lowest(self, span: Span, rank: Size) -> u32 {
   proof root_holds_all(self, span, values)
   var branch = Branch { ..no_branch, span }, below: Size = 0
   for height in reverse twig_height..@height() {
+    // The branch has the values that are still in question, and `below` counts the lower ones.
     invariant @holds(branch.lowest, branch.span, height, values)
     invariant below == number_below(values, branch.lowest) and below <= rank
 

@@ -29,7 +29,6 @@ proof fn tree_counts_sites(index: Index, words: List<u32>?, users: [u32], end: u
   if end > 0 {
     tree_counts_sites(index, words, users, end - 1)
     one_more_act(index, words, end - 1)
-    answers.one_more_value(users, end - 1)
   }
 }
 
@@ -38,10 +37,7 @@ proof fn older_sites_come_first(index: Index, words: List<u32>?, place: Int, end
   decreases end
   claim index.sites_before(words, place).is_prefix_of(index.sites_before(words, end))
 
-  if place < end {
-    older_sites_come_first(index, words, place, end - 1)
-    one_more_act(index, words, end - 1)
-  }
+  if place < end { older_sites_come_first(index, words, place, end - 1) }
 }
 
 // The scope's sites come just after those of the older acts.
@@ -54,10 +50,7 @@ proof fn scope_is_one_run(index: Index, words: List<u32>?, scope: Scope, wanted:
 
   if end > 0 {
     scope_is_one_run(index, words, scope, wanted, end - 1)
-    one_more_act(index, words, end - 1)
     more = index.sites_in(words, end - 1)
-    prove index.only_in(scope, index.sites_before(words, end))
-      == index.only_in(scope, index.sites_before(words, end - 1)) + index.only_in(scope, more)
     prove every site in more { site.place == end - 1 }
     prove index.only_in(scope, more) == if index.is_in(scope, end - 1) { more } else { [] }
   }
@@ -89,7 +82,6 @@ proof fn tree_finds_scope(
   scope_is_one_run(index, words, scope, wanted, index.catalog.entries.size)
   older_sites_come_first(index, words, wanted.end, index.catalog.entries.size)
   tree_counts_sites(index, words, users, wanted.start)
-  tree_counts_sites(index, words, users, wanted.end)
 }
 
 proof fn tree_finds_act(index: Index, words: List<u32>?, users: [u32], place: u32) {
@@ -102,7 +94,6 @@ proof fn tree_finds_act(index: Index, words: List<u32>?, users: [u32], place: u3
   }
 
   tree_counts_sites(index, words, users, place)
-  one_more_act(index, words, place)
   older_sites_come_first(index, words, place + 1, index.catalog.entries.size)
 }
 
@@ -117,7 +108,5 @@ proof fn unused_phrase_has_no_sites(index: Index, words: List<u32>?, end: Int) {
     if words is some(phrase) {
       shelf.reading_agrees_with_counting(index.shelf, phrase, end - 1)
     }
-
-    prove index.sites_in(words, end - 1).size <= index.all_uses(words)
   }
 }

@@ -14,7 +14,6 @@ proof fn ranges_agree(a: [u32], b: [u32], start: Int, end: Int) {
   if start < end {
     ranges_agree(a, b, start, end - 1)
     one_more_value(a, u32(end - 1))
-    one_more_value(b, u32(end - 1))
   }
 }
 
@@ -28,18 +27,13 @@ proof fn span_counts_branch(
   require tree.holds(lowest, span, height, values)
   claim number_below(values, lowest + width(height)) == number_below(values, lowest) + span.length()
 
-  unfold tree.holds(lowest, span, height, values)
   within = tree.level(height)[span.start..span.end]
   end = min(lowest + width(height), 1 << 32)
   prove every it in within { lowest <= it < end } by { count_of_positive(within, it) }
   ranges_agree(within, values, lowest, end)
-  prove number_below(within, lowest) == 0 and number_below(within, end) == within.size
-  prove number_below(values, end) == number_below(values, lowest + width(height))
 }
 
 proof fn twig_counts_one_more(counts: Counts, lowest: u32, values: [u32], k: Int) {
   require is_aligned(lowest, twig_height), are_counts_of(counts, lowest, values), 0 <= k < twig_size
   claim number_below(values, lowest + k + 1) == number_below(values, lowest + k) + counts[k]
-
-  one_more_value(values, u32(lowest + k))
 }

@@ -12,7 +12,6 @@ proof fn act_has_its_uses(text: [u32], ends: [u32], phrase: [u32], act: Int, don
 
   if done > 0 {
     act_has_its_uses(text, ends, phrase, act, done - 1)
-    prove (act_at(ends, done - 1) == act) == (start < done <= ends[act])
     if start < done <= ends[act] {
       use_ends_before_mark(text, phrase, start, ends[act], done - 1)
     }
@@ -24,6 +23,4 @@ proof fn use_ends_before_mark(text: [u32], phrase: [u32], start: Int, end: Int, 
     text[end - 1] == section_end,
     not phrase.has(section_end)
   claim occurs_at(text, phrase, position) == occurs_at(text[start..end], phrase, position - start)
-
-  prove phrase.get(end - 1 - position) != section_end
 }
