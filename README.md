@@ -83,11 +83,13 @@ bench/load.stet indexes a statute book of 10,000 acts and some 20 million words,
 
 | Part | Cost |
 |-|-|
-| Indexing | 0.7 s, or 1 s without AVX-512, or 2.7 s on one core |
+| Indexing | 0.8 s, or 1 s without AVX-512, or 2.7 s on one core |
 | All the questions | 0.8 s |
-| Peak memory | 420 MB, of which the caller's acts and questions are about 200 |
+| Peak memory | 550 MB, of which the caller's acts and questions are about 200, and the index's copy of the text 130 |
 
-Ten times as many acts took 7 s to index, with a peak of 3.8 GB including their text. Text beyond ASCII is slower to read: 20 million Chinese characters took 2 s to index, and 300 million took 39 s. bench/main.stet times single questions.
+Ten times as many acts took about ten times as long to index, with a peak of 5.1 GB including their text. Text beyond ASCII is slower to read: 20 million Chinese characters took 2 s to index, and 300 million took 39 s. bench/main.stet times single questions.
+
+On 10,000 invented acts, a page of 20 uses takes some 30 µs, however many are skipped. Each page reads the whole of each act that it cites, so a section of a million words costs some 25 ms a page, and 0.1 s for all of its million uses at once. The copy of the text takes one more byte for each section, and about 40 for each act.
 
 There are two slow cases. When all the acts use a phrase equally, a ranking that goes beyond its shortlist opens one twig for every 16 acts. And a text that repeats hundreds of words on end within its sections may be sorted mostly on one core, though still in linear time (suffix_array, whole_order). Four copies each of a thousand 5,000-word sections took 8 s to index, where as many different ones took 1 s.
 
@@ -100,12 +102,15 @@ Proved, for calls that return:
 - `earliest_use` names the oldest act that has the phrase, and `acts_sharing` lists all the acts that have both and no others, oldest first. Their counts are true too.
 - Limiting the years only removes the acts of other years. The rest keep their counts and their order.
 - All of that holds whether a shortlist, direct counting or the tree answers. It covers packing the text, the sort by keys, the phrase search, and building and opening the tree.
+- `sections_using` lists just the sections that have the phrase, in order, with true counts that add up to the act's count in the ranking.
+- A page is what's left of one list of all the phrase's uses, in reading order, after narrowing, skipping and limiting it, and its total is true. That list has each use once, and as many of each act as the ranking counts. Narrowing changes no use's citation or texts.
+- A use's three texts, joined, are an unbroken piece of the section that it cites, as that was given to `Index.new`, and its bytes are those of the middle one. It quotes the words at the positions where the phrase was found, with the context that was asked for. Where each word starts and ends in the typed text is only tested, and so is that the quoted words are the phrase's.
 - Each act's text has one mark for each of its sections, and no word after the last. No word is ever given the mark's number, and no use of a phrase runs over a mark, or into the next act.
 - The catalog lists each act once, with its own title and year, oldest first.
 - `Index.new` fails if the numbered text has over 2^31 - 1 words and sections, and for no other reason.
-- A question is only refused if no words were found in its phrase.
+- A question is only refused if no words were found in its phrase, or else if it names an act that isn't in the list.
 - A phrase of over 60 bytes, however long, is searched for by all the words that it was split into, and is only called unknown if one of those isn't in the vocabulary. The splitting is only tested, and so is looking up a shorter phrase, which has vector code of its own.
-- The function that lists a phrase's uses is never called for one that has over 512.
+- The function that lists a phrase's uses from the sorted order is never called for one that has over 512. That a page reads only the acts that it cites is only tested.
 
 Checked each time that an index is built, by proved code that panics if they're wrong:
 - The order that SA-IS gives, for a text that falls back on it. That adds up to a fifth to such a text's time, and 4 bytes a word.
@@ -113,8 +118,10 @@ Checked each time that an index is built, by proved code that panics if they're 
 
 Only tested:
 - Turning text into numbers: what a word is, that the numbers between two marks are that section's words, and that a word has one number of its own in every act and phrase. The rules for words (index/words) are tested on examples and generated text, and the vector code and the vocabulary are compared with plain versions. Every invisible character, every one that can be typed in parts, every full-width letter, digit and sign, each apostrophe and each footnote mark is tested not to change an answer. Every letter of the unspaced scripts is tested to be a word, and runs of them are compared with counting by hand (tests/unspaced.tests). Phrases of up to 300,000 words are tested to be found whole (test/long_phrases.stet).
+- That a quotation has the phrase's words, and ends at their visible edges. Pages are compared with quoting by hand (tests/paging.tests), and quotations of generated text are split into words again (acts.tests, index/passage.tests).
 - That a large text within the limit is indexed without a panic. The largest in a test has 40 million words (test/full_size.stet), so none comes near the limit.
 - That calls do return, with no panic. Answers are compared with counting section by section, on generated laws (tests/model.tests), on 10,000 invented acts (test/full_size.stet), and for 4,000 of the benchmark's kind of questions (test/varied_questions.stet). Both sorts, the search, the tree, its rows and the shortlists are each compared with a plain version too.
 - That a common phrase is quick. Each kind of question is timed by itself on 5,000 acts, within and beyond the shortlists, and a thousand times the uses may take at most ten times as long (test/question_times.stet).
+- That citing and quoting don't wait for skipped uses or for other acts, and take linear time in a long section, even for a long phrase or context (test/quoting_times.stet).
 
 Indexes and arithmetic that the compiler can't prove safe are checked at run time. The first `stet prove` of a program that imports this package repeats some of its proofs, which takes about a minute.
