@@ -1,7 +1,7 @@
 # Notes
 
 ## Open questions
-None.
+- What should a page do with a use that is itself longer than the width? The ticket doesn't say. For now it's given whole, with no text on either side, and so overruns the width. Shortening it would break rule 11, and leaving it out would break rule 10.
 
 ## Rules that must always hold
 1. The ranking is what I'd get by counting the phrase in every act, with ties going to the older act.
@@ -10,12 +10,14 @@ None.
 4. No act older than the earliest use has the phrase.
 5. The acts that share two phrases are all those that use both, and no others.
 6. A common phrase doesn't keep me waiting: no question visits each occurrence of a phrase that has over 512. One with at most 512 may have them visited, since that wait doesn't grow with the book. The one exception is that listing an act's sections, or a page of uses, may read through the acts that it names or cites. Its wait doesn't grow with the uses in other acts, skipped or not.
-7. Putting a footnote mark after a word never changes an answer, except that a quotation shows the mark as it was typed, and its bytes are counted (rule 11).
+7. Putting a footnote mark after a word never changes an answer, except that a quotation shows the mark as it was typed, and its bytes are counted (rule 11). It also counts towards a width, so it may change how much context fits.
 8. Any run of Chinese characters or kana within a section is found there, and never across two sections.
 9. Acts within the limit are never refused.
 10. Paging gives every use exactly once, and agrees with the other answers: an act has as many uses as its count in the ranking, and as its sections' counts add up to. The first is in the act that the earliest use names.
 11. I never misquote the law. A use's three texts, joined, are one unbroken piece of the section that it cites, and its words are the phrase's.
 12. Narrowing only removes uses. The rest keep their order, citations and texts.
+13. A width never cuts a word in two.
+14. A quotation that already fits the width is left as it is.
 
 ## Other rules
 - A word is a run of letters and digits. But each Chinese character (〇 and 々 too), each kana (ー too), and each Thai, Lao, Khmer or Burmese letter is a word by itself, with any accents on it. A run of digits is one number in those scripts too.
@@ -37,9 +39,12 @@ None.
 - A range of years whose first is after its last holds no acts.
 - A section is named by its position in its act, from 0, counting those with no words.
 - Uses come in reading order: oldest act first, then by section, then by place within it. Overlapping uses are each listed.
-- A page is narrowed, to some years or to one act, before any uses are skipped, and gives the total after narrowing. Any size of skip, limit or context is allowed.
+- A page is narrowed, to some years or to one act, before any uses are skipped, and gives the total after narrowing. Any size of skip, limit, context or width is allowed.
 - A use runs from the first to the last visible character of its words, accents included. So an invisible character after its last word comes after the use, and so does an accent on a sign, which is no part of a word. A word of context has the same edges.
-- Each side of a use runs to the outer edge of its farthest word of context. A side that leaves out no word runs to the section's edge, even for a context of 0.
+- Each side of a use runs to the outer edge of its farthest word of context. A side that leaves out no word runs to the section's edge, even for a context of 0, unless a width takes that text off.
+- A width is the most characters that a quotation's three texts may have together. Each Unicode code point is one, even a line break, an accent that's typed apart, a footnote mark or an invisible character, though a search ignores them.
+- A quotation starts with the context that was asked for. While it's too long, a word comes off the start if the text before has more characters than the text after, and otherwise off the end. None is put back, even if it would then fit.
+- The spaces and punctuation on both sides of that word go with it. A side that has text but no words loses all of it in one step, and still says that no word was left out.
 - A phrase with no words is refused first. Otherwise an act that isn't in the list is refused, even for a phrase that's never used.
 - The index answers by itself, after the caller has changed or dropped its acts.
 - Quoting many uses from one section takes time in proportion to that section and the answer.
