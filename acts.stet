@@ -208,6 +208,8 @@ pub fn Index.sections_using(self, phrase: Str, act: Int) -> List<SectionHit>
 
 // Skips some of the phrase's uses in the scope, and quotes up to `limit` more, each with `context`
 // words on either side. They're in reading order, oldest act first. Only the cited acts are read.
+//
+// A quotation of over `width` characters loses context until it fits. The use itself is never cut.
 pub fn Index.page_of_uses(
   self,
   phrase: Str,
@@ -215,6 +217,7 @@ pub fn Index.page_of_uses(
   limit: Amount,
   context: Amount,
   scope: Scope = :years(Years {}),
+  width: Amount? = none,
 ) -> Page fails NoWords | NoSuchAct {
   spec numbered = @vocabulary.look_up(phrase)
   claim if numbered?.size == 0 {
@@ -222,7 +225,7 @@ pub fn Index.page_of_uses(
   } else if scope is :act(act) and not @has_act(act) {
     fails NoSuchAct
   } else {
-    succeeds and @is_page(numbered, skip, limit, context, scope, result)
+    succeeds and @is_page(numbered, skip, limit, context, scope, width, result)
   }
 
   (known, wanted) = (@words_of(phrase), @places_in(scope))
@@ -249,10 +252,11 @@ pub fn Index.page_of_uses(
 
     // The uses so far have the ranks that follow the skipped ones.
     invariant every at, use in uses {
-      @quotes_site(@all_sites(numbered)[first + skip + at], words.size, context, use)
+      @quotes_site(@all_sites(numbered)[first + skip + at], words.size, context, width, use)
     }
 
-    uses.append(@quote_from(found, words, first + skip + uses.size, size - uses.size, context))
+    rank = first + skip + uses.size
+    uses.append(@quote_from(found, words, rank, size - uses.size, context, width))
   }
 
   Page { total, uses }
@@ -266,27 +270,35 @@ fn Index.quote_from(
   rank: Size,
   limit: Size,
   context: Amount,
+  width: Amount?,
 ) -> List<Use> {
   from self
   proved require @reads_as(words, found.users())
   claim result.size <= limit and rank + result.size <= @all_sites(words).size
   claim every at, use in result {
-    @quotes_site(@all_sites(words)[rank + at], words.size, context, use)
+    @quotes_site(@all_sites(words)[rank + at], words.size, context, width, use)
   }
 
   place = found.act_of(rank)
   spots = @shelf.spots_of(words, place)
   proof tree_finds_act(self, words, found.users(), place)
   rest = spots[rank - found.count_before(place)..]
-  @quote(place, rest.first_items(limit), words.size, context)
+  @quote(place, rest.first_items(limit), words.size, context, width)
 }
 
 // Returns a use of `length` words for each of the spots in one act. No section is split twice.
-fn Index.quote(self, place: u32, spots: [Spot], length: Size, context: Amount) -> List<Use> {
+fn Index.quote(
+  self,
+  place: u32,
+  spots: [Spot],
+  length: Size,
+  context: Amount,
+  width: Amount?,
+) -> List<Use> {
   from self
   claim result.size == spots.size
   claim every at, use in result {
-    @quotes(place, spots[at].section, spots[at].word, length, context, use)
+    @quotes(place, spots[at].section, spots[at].word, length, context, width, use)
   }
 
   entry = @catalog.entries[place]
@@ -296,7 +308,7 @@ fn Index.quote(self, place: u32, spots: [Spot], length: Size, context: Amount) -
   for number, group in groups {
     invariant uses.size == groups[..number].flat_map(it => it).size and uses.size <= spots.size
     invariant every at, use in uses {
-      @quotes(place, spots[at].section, spots[at].word, length, context, use)
+      @quotes(place, spots[at].section, spots[at].word, length, context, width, use)
     }
 
     spec done = uses.size
@@ -304,11 +316,11 @@ fn Index.quote(self, place: u32, spots: [Spot], length: Size, context: Amount) -
       == groups[..number].flat_map(it => it) + group + groups[number + 1..].flat_map(it => it)
     prove every it in group { it.section == group[0].section }
     section = group[0].section
-    source = Passage.new(sections[section])
+    source = Passage.new(sections[section], width)
     for within, spot in group {
       invariant uses.size == done + within
       invariant every at, use in uses {
-        @quotes(place, spots[at].section, spots[at].word, length, context, use)
+        @quotes(place, spots[at].section, spots[at].word, length, context, width, use)
       }
 
       Quotation { start, end, before, text, after } = source.quote(spot.word, length, context)

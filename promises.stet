@@ -185,6 +185,7 @@ spec fn Index.quotes(
   word: Int,
   length: Int,
   context: Int,
+  width: Amount?,
   use: Use,
 ) -> Bool {
   opaque
@@ -198,13 +199,22 @@ spec fn Index.quotes(
     and @archive.sections.get(place) is some(sections)
     and sections.get(section) is some(typed)
     and quotation.is_piece_of(typed.bytes)
-    and quotation.covers(extents(typed), typed.size, word, word + length - 1, context)
+    and if width is none {
+      quotation.covers(extents(typed), typed.size, word, word + length - 1, context)
+    }
 }
 
-spec fn Index.quotes_site(self, site: Site, length: Int, context: Int, use: Use) -> Bool {
+spec fn Index.quotes_site(
+  self,
+  site: Site,
+  length: Int,
+  context: Int,
+  width: Amount?,
+  use: Use,
+) -> Bool {
   text = @shelf.text_of(site.place)
   (section, word) = (scan.section_at(text, site.position), scan.word_at(text, site.position))
-  @quotes(site.place, section, word, length, context, use)
+  @quotes(site.place, section, word, length, context, width, use)
 }
 
 // What's left of the list of all uses after narrowing it, then skipping, and then limiting.
@@ -215,13 +225,14 @@ spec fn Index.is_page(
   limit: Amount,
   context: Amount,
   scope: Scope,
+  width: Amount?,
   page: Page,
 ) -> Bool {
   sites = @only_in(scope, @all_sites(words))
   page.total == sites.size
     and page.uses.size == min(limit, max(sites.size - skip, 0))
     and every at, use in page.uses {
-      @quotes_site(sites[skip + at], words?.size else 0, context, use)
+      @quotes_site(sites[skip + at], words?.size else 0, context, width, use)
     }
 }
 

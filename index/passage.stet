@@ -1,8 +1,9 @@
 // Quotes some of a section's words, with the words around them, exactly as they were typed.
 
+import ./ruler { Reach, Ruler, left_edge, right_edge }
 import ./words { Extent }
 
-// A number that a caller chooses, of words or of uses. Unlike a Size, it may be the largest Int.
+// A number that a caller chooses, of words, uses or characters. It may be the largest Int.
 pub type Amount = Int where it >= 0
 
 // The text on one side of a use. If it `is_cut`, the section has more words on that side.
@@ -41,31 +42,52 @@ pub spec fn Quotation.covers(
     and right == (if @after.is_cut { extents[last + context].end } else { size })
 }
 
-// A section that has been split into words once, so that each quotation takes constant time.
-pub type Passage { pub readonly text: Str, pub readonly extents: List<Extent> }
-
-pub fn Passage.new(text: Str) -> Passage {
-  claim result.text == text and result.extents == words.extents(text)
-
-  Passage { text, extents: words.extents(text) }
+// A section that has been split into words once, so that no quotation has to read it again. Its
+// characters are only counted if its quotations have a `width`.
+pub type Passage {
+  pub readonly text: Str,
+  pub readonly extents: List<Extent>,
+  pub readonly width: Amount?,
+  ruler: Ruler?,
 }
 
-// Quotes `length` words from word `first` on, with up to `context` more on each side.
+pub fn Passage.new(text: Str, width: Amount?) -> Passage {
+  claim result.text == text and result.extents == words.extents(text) and result.width == width
+
+  extents = words.extents(text)
+  ruler = width.map(_ => Ruler.new(text, extents))
+  Passage { text, extents, width, ruler }
+}
+
+// Quotes `length` words from word `first` on, with up to `context` more on each side, or as many
+// of those as are left when it has been shortened to the width.
 pub fn Passage.quote(self, first: Size, length: Size, context: Amount) -> Quotation {
   require length > 0
   claim result.is_piece_of(@text)
-  claim result.covers(@extents, @text.size, first, first + length - 1, context)
+  claim if @width is none {
+    result.covers(@extents, @text.size, first, first + length - 1, context)
+  }
 
   last = first + length - 1
   (start, end) = (@extents[first].start, @extents[last].end)
-  (cuts_before, cuts_after) = (context < first, context < @extents.size - 1 - last)
-  left_edge = if cuts_before { @extents[first - context].start } else { 0 }
-  right_edge = if cuts_after { @extents[last + context].end } else { @text.size }
+  following = @extents.size - 1 - last
+  var reach = Reach { before: reach_of(first, context), after: reach_of(following, context) }
+  if @width is some(width) and @ruler is some(ruler) {
+    reach = ruler.fit(first, last, reach, width)
+  }
+
+  left = left_edge(@extents, first, reach.before)
+  right = right_edge(@extents, @text.size, last, reach.after)
   Quotation {
     start,
     end,
-    before: Side { text: @text[left_edge..start], is_cut: cuts_before },
+    before: Side { text: @text[left..start], is_cut: reach.before < first },
     text: @text[start..end],
-    after: Side { text: @text[end..right_edge], is_cut: cuts_after },
+    after: Side { text: @text[end..right], is_cut: reach.after < following },
   }
+}
+
+// A side with no words to leave out runs to the section's edge, even for a context of 0.
+fn reach_of(words: Size, context: Amount) -> Size {
+  if words == 0 { 1 } else { min(words, context) }
 }

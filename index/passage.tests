@@ -3,7 +3,7 @@ import ./typing { any_text }
 
 fn shown(first: Size, length: Size, context: Amount) -> Text {
   Quotation { before, text, after, .. } =
-    Passage.new("(1) Pay the toll, or else!").quote(first, length, context)
+    Passage.new("(1) Pay the toll, or else!", none).quote(first, length, context)
   "{"…".repeat(Int(before.is_cut))}{before.text}[{text}]{after.text}{"…".repeat(Int(after.is_cut))}"
 }
 
@@ -18,7 +18,7 @@ test "a side ends at its farthest word, or at the section's edge if it leaves no
 test "each text of a quotation has just its own words, however they were typed" (seed: u32) {
   var rng = random.new(seed)
   section = any_text(edit rng, 40)
-  (passage, all) = (Passage.new(section), words.split(section))
+  (passage, all) = (Passage.new(section, none), words.split(section))
   for first in 0..all.size {
     (length, context) = (rng.between(1, all.size - first), rng.below(4))
     Quotation { start, end, before, text, after } = passage.quote(first, length, context)

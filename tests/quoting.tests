@@ -1,6 +1,6 @@
 // Examples of citing the sections that use a phrase, and of quoting its uses.
 
-import acts { Act, Index, NoSuchAct, NoWords, Page, Scope, Use, Years }
+import acts { Act, Amount, Index, NoSuchAct, NoWords, Page, Scope, Use, Years }
 
 fn harbour_laws() -> List<Act> {
   [
@@ -135,4 +135,73 @@ test "the index still quotes the acts after the caller has changed and dropped t
   laws[2].sections[0].insert(0, "no ")
   laws.clear()
   expect cited(index.page_of_uses("harbour dues", 4, 1, 1)) == ["2.0 0-12 [harbour dues]"]
+}
+
+// Quotes the one use of the phrase in a section.
+fn fitted(section: Str, phrase: Str, context: Amount, width: Amount?) -> Text {
+  index_of([section]).page_of_uses(phrase, 0, 10, context, width: width).uses.map(shown).join(" | ")
+}
+
+const ferry = "The owner of any ferry shall pay harbour dues to the collector on demand."
+
+test "a width takes words off the longer side, and doesn't move the use" {
+  index = index_of([ferry])
+  (width, quotation) = each(
+    (45, "…ferry shall pay [harbour dues] to the collector…"),
+    (Int.max_value(), "…ferry shall pay [harbour dues] to the collector…"),
+    (44, "…ferry shall pay [harbour dues] to the…"),
+    (34, "…shall pay [harbour dues] to the…"),
+    (20, "…pay [harbour dues] to…"),
+  )
+  expect cited(index.page_of_uses("harbour dues", 0, 10, 3, width: width))
+    == ["0.0 33-45 {quotation}"]
+  expect cited(index.page_of_uses("harbour dues", 0, 10, 3))
+    == ["0.0 33-45 …ferry shall pay [harbour dues] to the collector…"]
+}
+
+test "a whole section that's too long loses words, and the punctuation beyond them" {
+  expect fitted(ferry, "harbour dues", 100, 73)
+    == "The owner of any ferry shall pay [harbour dues] to the collector on demand."
+  expect fitted(ferry, "harbour dues", 100, 72)
+    == "…owner of any ferry shall pay [harbour dues] to the collector on demand."
+  expect fitted(ferry, "harbour dues", 100, 50)
+    == "…any ferry shall pay [harbour dues] to the collector…"
+}
+
+test "when the sides are as long as each other, the word comes off the end" {
+  expect fitted("one two toll six ten", "toll", 2, 19) == "one two [toll] six…"
+  expect fitted("one two toll six ten", "toll", 2, 15) == "…two [toll] six…"
+}
+
+test "one side may have the room that the other doesn't need" {
+  section = "Harbour dues are payable by the master of every vessel."
+  expect fitted(section, "harbour dues", 100, 35) == "[Harbour dues] are payable by the…"
+}
+
+test "a side with no words loses its text in one step, and isn't said to be cut" {
+  section = "A ferry pays “harbour dues”."
+  expect fitted(section, "harbour dues", 5, 28) == "A ferry pays “[harbour dues]”."
+  expect fitted(section, "harbour dues", 5, 20) == "…pays “[harbour dues]”."
+  expect fitted(section, "harbour dues", 5, 19) == "…[harbour dues]”."
+  expect fitted(section, "harbour dues", 5, 13) == "…[harbour dues]"
+  expect fitted("((toll)", "toll", each(0, 5), 6) == "[toll])"
+}
+
+test "a width counts characters, and not bytes" {
+  section = "この法律は、公布の日から施行する。"
+  expect fitted(section, "公布の日", 9, 17) == "この法律は、[公布の日]から施行する。"
+  expect fitted(section, "公布の日", 9, 10) == "…律は、[公布の日]から施…"
+}
+
+test "an accent, a footnote mark, a line break and an invisible character each count" {
+  expect fitted("Caf\u{e9} owners pay dues", "dues", 3, 20) == "Caf\u{e9} owners pay [dues]"
+  expect fitted("Cafe\u{301} owners pay dues", "dues", 3, 20) == "…owners pay [dues]"
+  extra = each("¹", "\n", "\u{ad}")
+  expect fitted("Caf\u{e9} owners{extra} pay dues", "dues", 3, 20) == "…owners{extra} pay [dues]"
+}
+
+test "a use that's longer than the width is given whole, with no context" {
+  width = each(0, 1, 11, 12)
+  expect fitted(ferry, "harbour dues", 3, width) == "…[harbour dues]…"
+  expect fitted("(Harbour dues)", "harbour dues", 3, width) == "[Harbour dues]"
 }
