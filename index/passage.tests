@@ -31,3 +31,25 @@ test "each text of a quotation has just its own words, however they were typed" 
       == section[start - before.text.size..end + after.text.size]
   }
 }
+
+test "a width never cuts a word, or changes a quotation that fits" (seed: u32) {
+  var rng = random.new(seed)
+  section = any_text(edit rng, 40)
+  (all, width) = (words.split(section), rng.below(60))
+  (passage, unlimited) = (Passage.new(section, width), Passage.new(section, none))
+  for first in 0..all.size {
+    (length, context) = (min(rng.between(1, 3), all.size - first), rng.below(12))
+    (fitted, whole) =
+      (passage.quote(first, length, context), unlimited.quote(first, length, context))
+    Quotation { before, text, after, .. } = fitted
+    (earlier, later) = (words.split(before.text).size, words.split(after.text).size)
+    expect text == whole.text
+    expect words.split(joined(fitted)) == all[first - earlier..first + length + later]
+    expect before.is_cut == (earlier < first)
+      and after.is_cut == (first + length + later < all.size)
+    expect joined(fitted).char_count() <= width or joined(fitted) == text
+    if joined(whole).char_count() <= width { expect fitted == whole }
+  }
+}
+
+fn joined(it: Quotation) -> Text { "{it.before.text}{it.text}{it.after.text}" }

@@ -1,7 +1,7 @@
 // Checks that citing and quoting only wait for the acts that they cite, and read those in linear
 // time.
 
-import acts { Act, Index, SectionHit, Years }
+import acts { Act, Index, SectionHit, Use, Years }
 
 const million = 1_000_000
 
@@ -79,8 +79,35 @@ fn check_one_long_section() {
   }
 }
 
+// So would taking the words off one at a time, or putting them on, or counting the use's
+// characters.
+fn check_widths_in_one_long_section() {
+  index = Index.new([act(1900, ["toll ".repeat(million)])])
+  narrow = index.page_of_uses("toll", 0, million, million, width: 20).uses
+  check(shown(narrow[0]) == "[toll] toll toll toll…", "the first toll in 20 characters")
+  check(shown(narrow[499_999]) == "…toll toll [toll] toll…", "the middle toll in 20 characters")
+  for (length, width) in [(1, 20), (1, million), (million / 2, 3 * million)] {
+    (phrase, count) = ("toll ".repeat(length), million - length + 1)
+    time = best_time(3, () => {
+      uses = index.page_of_uses(phrase, 0, million, million, width: width).uses
+      check(uses.size == count, "the number of tolls")
+      check(uses.all(it => width - 5 < size_of(it) <= width), "filling {width} characters")
+    })
+
+    check(time < 3s, "{length} words with a width of {width} took {time}")
+  }
+}
+
+fn size_of(use: Use) -> Int { use.before.text.size + use.text.size + use.after.text.size }
+
+fn shown(use: Use) -> Text {
+  (opening, closing) = ("…".repeat(Int(use.before.is_cut)), "…".repeat(Int(use.after.is_cut)))
+  "{opening}{use.before.text}[{use.text}]{use.after.text}{closing}"
+}
+
 fn main() {
   check_skipping_is_free()
   check_other_acts_are_free()
   check_one_long_section()
+  check_widths_in_one_long_section()
 }

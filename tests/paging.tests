@@ -97,6 +97,33 @@ fn Section.after(self, words: [Word], end: Size, context: Size) -> Side {
   Side { text: @text[end..(words.first_items(context).last()?.end else end)], is_cut: true }
 }
 
+fn length_of(use: Use) -> Size {
+  "{use.before.text}{use.text}{use.after.text}".char_list().size
+}
+
+// Takes one word off, so that the quotation stops at the next word in, which may be the use's own.
+fn Section.shorten(self, edit use: Use) {
+  from self
+
+  if use.before.text.char_list().size > use.after.text.char_list().size {
+    shown = @words.filter(word => use.start - use.before.text.size <= word.start < use.start)
+    edge = shown.get(1)?.start else use.start
+    use.before = Side { text: @text[edge..use.start], is_cut: @words.any(it => it.start < edge) }
+  } else {
+    shown = @words.filter(word => use.end < word.end <= use.end + use.after.text.size)
+    edge = shown.get(shown.size - 2)?.end else use.end
+    use.after = Side { text: @text[use.end..edge], is_cut: @words.any(it => it.end > edge) }
+  }
+}
+
+fn plain_fit(laws: [Law], take use: Use, width: Size) -> Use {
+  while length_of(use) > width and not (use.before.text.is_empty() and use.after.text.is_empty()) {
+    laws[use.act].sections[use.section].shorten(edit use)
+  }
+
+  use
+}
+
 fn plain_uses(laws: [Law], phrase: Section, context: Size) -> List<Use> {
   rows = phrase.words.map(word => word.row)
   var uses = List<Use>()
@@ -148,6 +175,23 @@ test "so it is when the acts just fill the tree, or a phrase has thousands of us
   var rng = random.new(1)
   laws = any_laws(edit rng, each(16, 32, 1024, 1100))
   expect_plain_pages(edit rng, laws)
+}
+
+test "a page with a width is what's left by taking words off by hand" (seed: u32) {
+  var rng = random.new(seed)
+  laws = any_laws(edit rng, rng.between(1, 20))
+  index = index_of(laws)
+  for length in [1, 1, 2, 3] {
+    (phrase, context) = (any_section(edit rng, length), rng.below(12))
+    (scope, skip) = (any_scope(edit rng, laws), rng.below(3))
+    rest = plain_uses(laws, phrase, context).filter(use => is_in(scope, use))
+    for _ in 0..5 {
+      width = rng.below(70)
+      uses = rest[min(skip, rest.size)..].map(use => plain_fit(laws, use, width))
+      expect index.page_of_uses(phrase.text, skip, rest.size, context, scope, width)
+        == Page { total: rest.size, uses }
+    }
+  }
 }
 
 test "paging gives every use once, and agrees with the other answers" (seed: u32) {
