@@ -63,7 +63,8 @@ fn Flank.length(self, words: Size) -> Int {
 // Returns the most words that it can have in `limit` characters. The search starts at the use and
 // doubles its stride, so its time depends on the answer, and not on the context that was asked for.
 fn Flank.most_within(self, limit: Int) -> Size {
-  var low: Size = 0, high = @most + 1
+  if @length(@most) <= limit { return @most }
+  var low: Size = 0, high = @most
   while high - low > 1 {
     middle = min(2 * low + 1, (low + high) / 2)
     if @length(middle) <= limit { low = middle } else { high = middle }
