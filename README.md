@@ -29,6 +29,9 @@ fn main() {
   for hit in index.top_acts("harbour dues", 1) {
     for use in index.page_of_uses("harbour dues", 0, 20, 2, :act(hit.act)).uses { quote(use) }
   }
+
+  // Fits a quotation in 20 characters: "Ferries Act, section 0: pays [harbour dues]."
+  for use in index.page_of_uses("harbour dues", 0, 1, context: 1000, width: 20).uses { quote(use) }
 }
 
 fn quote(use: Use) {
@@ -44,17 +47,20 @@ fn quote(use: Use) {
 | `acts_sharing(first, second, years)` | Every act that uses both phrases, oldest first, with both counts. |
 | `count(phrase)` | Its uses in all the acts together. |
 | `sections_using(phrase, act)` | Each `section` of that act that uses it, in order, with its `count`. |
-| `page_of_uses(phrase, skip, limit, context, scope)` | The `total` of its uses in the scope, and up to `limit` of those `uses`, after skipping `skip`. They come oldest act first, then by section, then by place. |
+| `page_of_uses(phrase, skip, limit, context, scope, width)` | The `total` of its uses in the scope, and up to `limit` of those `uses`, after skipping `skip`. They come oldest act first, then by section, then by place. |
 
 - `years` is optional, and includes both its `first` and its `last`.
 - A hit has the act's `title` and `year`, the phrase's `count`, and `act`, which is its position in your list.
-- `scope` is optional, and is `:years(years)` or `:act(act)`. `skip`, `limit` and `context` may be any Int from 0 up.
+- `scope` is optional, and is `:years(years)` or `:act(act)`. `width` is optional too. `skip`, `limit`, `context` and `width` may be any Int from 0 up.
 - A use has its `act`, `title` and `year`, its `section`, and the bytes of that section from `start` up to `end`. Sections and bytes count from 0, and a section with no words counts too.
-- A use's `text` is exactly as it was typed, and so are `before.text` and `after.text`, which have up to `context` words each. A side `is_cut` if it leaves words out, and otherwise runs to the section's edge. Like titles, these texts are borrowed from the index.
+- A use's `text` is exactly as it was typed, and so are `before.text` and `after.text`, which have up to `context` words each. A side `is_cut` if it leaves words out, and otherwise runs to the section's edge, unless a width took that text off. Like titles, these texts are borrowed from the index.
+- `width` is the most characters that a use's three texts may have together. To fill a line, ask for a very large `context` too. A quotation that's too long loses one word at a time, with the spaces and punctuation around it, from the side that has more characters, or from the end in a tie. Leave room for any "…" or brackets that you add.
 - A phrase matches whole words within one section, ignoring case and punctuation. Uses may overlap, and titles aren't searched. NOTES.md says just what a word is.
 - A phrase with no words fails with `NoWords`. Otherwise, an act that isn't in your list fails with `NoSuchAct`. An index holds 2^31 - 1 words and sections, and more fail with `TooLarge`.
 
 Some answers may surprise you:
+- A width counts Unicode code points, which isn't always the width on a screen. A line break, an accent that's typed apart, a footnote mark and an invisible character are one each, and so is a Chinese character that takes two columns. Line breaks are quoted as they were typed.
+- A use that is itself longer than the width is given whole, with no text on either side, so it overruns.
 - A phrase can run past a full stop, so "not pay the toll" is found in "not pay. The toll".
 - A raised digit separates words, so that a footnote mark can't hide a phrase. The price is that "m²" and "m³" are both "m".
 - Only raised digits are footnote marks, so "dues" isn't found in "duesᵃ" or "dues①". Symbols such as * and † do no harm.
@@ -75,7 +81,7 @@ The order is cut into volumes by first word, as a dictionary is, so that every c
 - A common one has its span, its earliest use and the start of its ranking worked out in advance (shortlists). The tree answers what those don't.
 - One with at most 512 uses has them counted directly, which is quicker than going down the tree.
 
-For a page, the tree counts the uses in the acts before any given one, and finds the act that has the nth use, so narrowing and skipping visit none. Each cited act's numbers are then read through for the phrase (scan). The text comes from the index's copy of the sections (archive), and each cited section is split into words once (passage).
+For a page, the tree counts the uses in the acts before any given one, and finds the act that has the nth use, so narrowing and skipping visit none. Each cited act's numbers are then read through for the phrase (scan). The text comes from the index's copy of the sections (archive), and each cited section is split into words once (passage). For a width, its characters are counted once too, and a search finds where taking off words would stop (ruler).
 
 ## Speed
 
@@ -89,7 +95,7 @@ bench/load.stet indexes a statute book of 10,000 acts and some 20 million words,
 
 Ten times as many acts took about ten times as long to index, with a peak of 5.1 GB including their text. Text beyond ASCII is slower to read: 20 million Chinese characters took 2 s to index, and 300 million took 39 s. bench/main.stet times single questions.
 
-On 10,000 invented acts, a page of 20 uses takes some 30 µs, however many are skipped. Each page reads the whole of each act that it cites, so a section of a million words costs some 25 ms a page, and 0.1 s for all of its million uses at once. The copy of the text takes one more byte for each section, and about 40 for each act.
+On 10,000 invented acts, a page of 20 uses takes some 30 µs, however many are skipped. Each page reads the whole of each act that it cites, so a section of a million words costs some 25 ms a page, and 0.1 s for all of its million uses at once. A width of 80 adds about a fifth to a page's time. Those million uses take 0.2 s with a width of 20, and 1.5 s with a width of a million. The copy of the text takes one more byte for each section, and about 40 for each act.
 
 There are two slow cases. When all the acts use a phrase equally, a ranking that goes beyond its shortlist opens one twig for every 16 acts. And a text that repeats hundreds of words on end within its sections may be sorted mostly on one core, though still in linear time (suffix_array, whole_order). Four copies each of a thousand 5,000-word sections took 8 s to index, where as many different ones took 1 s.
 

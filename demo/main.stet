@@ -5,6 +5,9 @@ import acts/invented
 
 const context_words = 4
 
+// With its label and marks, a quotation of this many characters fits a line of 80.
+const quotation_width = 60
+
 fn print_ranking(heading: Str, hits: [Hit]) {
   Console.print("\n{heading}:")
   for hit in hits {
@@ -27,6 +30,10 @@ fn report_on_act(index: Index, phrase: Str, hit: Hit) {
   Console.print("\nThe {hit.title} uses it in {sections.size.with_noun("section", "sections")}.")
   Console.print("Uses 1 to {page.uses.size} of {page.total.with_commas()}:")
   print_uses(page.uses)
+
+  fitted = index.page_of_uses(phrase, 0, 5, Int.max_value(), :act(hit.act), quotation_width)
+  Console.print("The same uses, with as much context as fits in {quotation_width} characters:")
+  print_uses(fitted.uses)
 }
 
 fn report(index: Index) {

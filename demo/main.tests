@@ -25,6 +25,9 @@ test "the report answers each question" {
     Uses 1 to 2 of 2:
       Section 0: A [steam engine].
       Section 1: Another [steam engine].
+    The same uses, with as much context as fits in 60 characters:
+      Section 0: A [steam engine].
+      Section 1: Another [steam engine].
 
     The acts of the 1850s that also use "passenger tolls":
       Railways Act (1 and 1 times)
@@ -39,4 +42,17 @@ test "a quotation shows where words were left out" {
   }
 
   expect stdout.out.utf8_lossy() == "  Section 0: …b c d e [toll] f g h i…\n"
+}
+
+test "an act's uses are also fitted to a line" {
+  section =
+    "No owner of a mine or of a quarry shall work a steam engine unless it has a safety valve."
+  index = Index.new([Act { title: "Law", year: 1900, sections: [section] }])
+  var stdout = FakeStdout.new()
+  with Console = edit stdout {
+    report_on_act(index, "steam engine", index.top_acts("steam engine", 1)[0])
+  }
+
+  expect stdout.out.utf8_lossy().lines().last()
+    == "  Section 0: …of a quarry shall work a [steam engine] unless it has a safety…"
 }
