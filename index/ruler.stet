@@ -3,6 +3,9 @@
 // The rule takes one word at a time off the longer side, which could be a million steps for each
 // use. This finds where those steps would stop, without taking them.
 
+part proofs/ruler
+
+import ./shortening { Typed }
 import ./words { Extent }
 
 // How many words a quotation has on each side of its use. A side with none has no text. So where
@@ -20,30 +23,65 @@ pub fn right_edge(extents: [Extent], size: Size, last: Size, words: Size) -> Siz
 }
 
 // A section's size and its words' extents, counted in characters instead of bytes.
-pub type Ruler { extents: List<Extent>, size: Size }
+pub type Ruler { extents: List<Extent>, size: Size, pub readonly typed: ProofOnly<Typed> }
+  claim @typed.is_in_order() and @size == @typed.chars(0, @typed.bytes.size)
+  claim @extents.size == @typed.extents.size and measures(@extents, @typed)
+
+// Whether those are the extents of the section's first words, in characters.
+spec fn measures(extents: [Extent], typed: Typed) -> Bool {
+  extents.size <= typed.extents.size and every at, extent in extents {
+    extent.start == typed.chars(0, typed.extents[at].start)
+      and extent.end == typed.chars(0, typed.extents[at].end)
+  }
+}
 
 pub fn Ruler.new(text: Str, extents: [Extent]) -> Ruler {
+  spec typed = Typed { bytes: text.bytes, extents }
+  claim result.typed == typed
+
   var measured = List<Extent>(), bytes: Size = 0, chars: Size = 0
-  for extent in extents {
+  for at, extent in extents {
+    invariant measured.size == at and measures(measured, typed)
+    invariant bytes <= text.size and chars == typed.chars(0, bytes)
+    invariant every done in 0..at {
+      extents[done].start <= extents[done].end <= bytes
+        and every earlier in 0..done { extents[earlier].end <= extents[done].start }
+    }
+
     start = chars + text[bytes..extent.start].char_count()
     chars = start + text[extent.start..extent.end].char_count()
+    proof chars_add_up(typed, bytes, extent.start)
+    proof chars_add_up(typed, extent.start, extent.end)
     bytes = extent.end
     measured.push(Extent { start, end: chars })
   }
 
-  Ruler { extents: measured, size: chars + text[bytes..].char_count() }
+  proof chars_add_up(typed, bytes, text.size)
+  Ruler { extents: measured, size: chars + text[bytes..].char_count(), typed: proof_only(typed) }
 }
 
 // Returns what's left of the reach that was asked for, around the words from `first` to `last`.
 // If those alone are too long, no text is left on either side.
 pub fn Ruler.fit(self, first: Size, last: Size, asked: Reach, width: Int) -> Reach {
+  require first <= last
+  spec spare = @typed.room(first, last, width)
+  claim (Int(result.before), Int(result.after))
+    == @typed.shortened(first, last, asked.before, asked.after, spare)
+  claim @typed.before(first, result.before) + @typed.after(last, result.after) <= spare
+
   room = max(width - (@extents[last].end - @extents[first].start), 0)
+  proof chars_add_up(@typed, @typed.left(first, 0), @typed.right(last, 0))
+  proof ordered_sides_grow(@typed, first, last)
+  prove room == spare
   before = Flank { ruler: self, direction: :backward, word: first, most: asked.before }
   after = Flank { ruler: self, direction: :forward, word: last, most: asked.after }
-  Reach {
+  stop = Reach {
     before: before.most_within(after.allowance(room)),
     after: after.most_within(before.allowance(room)),
   }
+
+  proof steps_reach_stop(@typed, first, last, asked, room, stop, asked.before, asked.after)
+  stop
 }
 
 type Direction = backward | forward
@@ -51,8 +89,22 @@ type Direction = backward | forward
 // One side of a use, which runs on from `word` for at `most` so many more.
 type Flank { ruler: read Ruler, direction: Direction, word: Size, most: Size }
 
+spec fn Flank.chars(self, words: Int) -> Int {
+  match @direction {
+    :backward => @ruler.typed.before(@word, words)
+    :forward => @ruler.typed.after(@word, words)
+  }
+}
+
 // Returns its number of characters, if it has that many words.
 fn Flank.length(self, words: Size) -> Int {
+  claim result == @chars(words)
+
+  proof if @word < @ruler.extents.size {
+    before_is_difference(@ruler.typed, @word, words)
+    after_is_difference(@ruler.typed, @word, words)
+  }
+
   extents = @ruler.extents[..]
   match @direction {
     :backward => extents[@word].start - left_edge(extents, @word, words)
@@ -63,9 +115,15 @@ fn Flank.length(self, words: Size) -> Int {
 // Returns the most words that it can have in `limit` characters. The search starts at the use and
 // doubles its stride, so its time depends on the answer, and not on the context that was asked for.
 fn Flank.most_within(self, limit: Int) -> Size {
+  claim result <= @most and (result == 0 or @chars(result) <= limit)
+  claim result == @most or @chars(result + 1) > limit
+
   if @length(@most) <= limit { return @most }
   var low: Size = 0, high = @most
   while high - low > 1 {
+    invariant (low < high or @most == 0) and low <= high <= @most
+    invariant (low == 0 or @chars(low) <= limit) and @chars(high) > limit
+
     middle = min(2 * low + 1, (low + high) / 2)
     if @length(middle) <= limit { low = middle } else { high = middle }
   }
