@@ -17,6 +17,7 @@ import ./index/occurrences
 import ./index/passage { Passage, Quotation }
 import ./index/scan { Spot }
 import ./index/shelf { Shelf, Tuning }
+import ./index/shortening { Typed }
 import ./index/span { Span }
 import ./index/tally { Tally }
 import ./index/transcript { Transcript }

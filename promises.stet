@@ -199,7 +199,15 @@ spec fn Index.quotes(
     and @archive.sections.get(place) is some(sections)
     and sections.get(section) is some(typed)
     and quotation.is_piece_of(typed.bytes)
-    and if width is none {
+    and if width is some(most) {
+      quotation.is_shortened(
+        Typed { bytes: typed.bytes, extents: extents(typed) },
+        word,
+        word + length - 1,
+        context,
+        most,
+      ) and quotation.is_printable(extents(typed), most)
+    } else {
       quotation.covers(extents(typed), typed.size, word, word + length - 1, context)
     }
 }

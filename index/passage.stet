@@ -1,6 +1,7 @@
 // Quotes some of a section's words, with the words around them, exactly as they were typed.
 
 import ./ruler { Reach, Ruler, left_edge, right_edge }
+import ./shortening { Typed }
 import ./words { Extent }
 
 // A number that a caller chooses, of words, uses or characters. It may be the largest Int.
@@ -42,6 +43,45 @@ pub spec fn Quotation.covers(
     and right == (if @after.is_cut { extents[last + context].end } else { size })
 }
 
+// Whether it's of the words from `first` to `last`, with what the rule leaves of that context.
+pub spec fn Quotation.is_shortened(
+  self,
+  typed: Typed,
+  first: Int,
+  last: Int,
+  context: Int,
+  width: Int,
+) -> Bool {
+  following = typed.extents.size - 1 - last
+  (before, after) = typed.shortened(
+    first,
+    last,
+    if first > 0 { min(first, context) } else { 1 },
+    if following > 0 { min(following, context) } else { 1 },
+    typed.room(first, last, width),
+  )
+
+  0 <= first <= last < typed.extents.size
+    and @start == typed.extents[first].start
+    and @end == typed.extents[last].end
+    and @before.is_cut == (before < first)
+    and @after.is_cut == (after < following)
+    and @start - @before.text.size == typed.left(first, before)
+    and @end + @after.text.size == typed.right(last, after)
+}
+
+pub spec fn Quotation.length(self) -> Int {
+  @before.text.bytes.char_count() + @text.bytes.char_count() + @after.text.bytes.char_count()
+}
+
+// Whether neither of its ends is inside a word, and only the use itself can overrun the width.
+pub spec fn Quotation.is_printable(self, extents: [Extent], width: Int) -> Bool {
+  (left, right) = (@start - @before.text.size, @end + @after.text.size)
+  @length() <= max(width, @text.bytes.char_count()) and every word in extents {
+    not (word.start < left < word.end or word.start < right < word.end)
+  }
+}
+
 // A section that has been split into words once, so that no quotation has to read it again. Its
 // characters are only counted if its quotations have a `width`.
 pub type Passage {
@@ -50,6 +90,10 @@ pub type Passage {
   pub readonly width: Amount?,
   ruler: Ruler?,
 }
+  claim (@width is none) == (@ruler is none)
+  claim if @ruler is some(ruler) {
+    ruler.typed == Typed { bytes: @text.bytes, extents: @extents }
+  }
 
 pub fn Passage.new(text: Str, width: Amount?) -> Passage {
   claim result.text == text and result.extents == words.extents(text) and result.width == width
@@ -64,7 +108,11 @@ pub fn Passage.new(text: Str, width: Amount?) -> Passage {
 pub fn Passage.quote(self, first: Size, length: Size, context: Amount) -> Quotation {
   require length > 0
   claim result.is_piece_of(@text)
-  claim if @width is none {
+  spec typed = Typed { bytes: @text.bytes, extents: @extents }
+  claim if @width is some(width) {
+    result.is_shortened(typed, first, first + length - 1, context, width)
+      and result.is_printable(@extents, width)
+  } else {
     result.covers(@extents, @text.size, first, first + length - 1, context)
   }
 
@@ -90,4 +138,38 @@ pub fn Passage.quote(self, first: Size, length: Size, context: Amount) -> Quotat
 // A side with no words to leave out runs to the section's edge, even for a context of 0.
 fn reach_of(words: Size, context: Amount) -> Size {
   if words == 0 { 1 } else { min(words, context) }
+}
+
+// A quotation that already fits is left as it is. `whole` is the one that's given with no width.
+pub proof fn what_fits_is_left_alone(
+  typed: Typed,
+  first: Int,
+  last: Int,
+  context: Int,
+  width: Int,
+  whole: Quotation,
+  fitted: Quotation,
+) {
+  require whole.is_piece_of(typed.bytes), fitted.is_piece_of(typed.bytes)
+  require whole.covers(typed.extents, typed.bytes.size, first, last, context)
+  require fitted.is_shortened(typed, first, last, context, width)
+  require whole.length() <= width
+  claim fitted == whole
+
+  following = typed.extents.size - 1 - last
+  before = if first > 0 { min(first, context) } else { 1 }
+  after = if following > 0 { min(following, context) } else { 1 }
+  (left, right) = (whole.start - whole.before.text.size, whole.end + whole.after.text.size)
+  prove typed.left(first, before) == left and typed.right(last, after) == right
+  prove whole.before.text.bytes == typed.bytes[left..whole.start]
+  prove whole.text.bytes == typed.bytes[whole.start..whole.end]
+  prove whole.after.text.bytes == typed.bytes[whole.end..right]
+  prove typed.before(first, before) == whole.before.text.bytes.char_count()
+  prove typed.after(last, after) == whole.after.text.bytes.char_count()
+  prove typed.chars(whole.start, whole.end) == whole.text.bytes.char_count()
+  prove typed.shortened(first, last, before, after, typed.room(first, last, width))
+    == (before, after)
+  prove fitted.before.text.bytes == typed.bytes[left..whole.start]
+  prove fitted.text.bytes == typed.bytes[whole.start..whole.end]
+  prove fitted.after.text.bytes == typed.bytes[whole.end..right]
 }
