@@ -161,15 +161,4 @@ pub proof fn what_fits_is_left_alone(
   after = if following > 0 { min(following, context) } else { 1 }
   (left, right) = (whole.start - whole.before.text.size, whole.end + whole.after.text.size)
   prove typed.left(first, before) == left and typed.right(last, after) == right
-  prove whole.before.text.bytes == typed.bytes[left..whole.start]
-  prove whole.text.bytes == typed.bytes[whole.start..whole.end]
-  prove whole.after.text.bytes == typed.bytes[whole.end..right]
-  prove typed.before(first, before) == whole.before.text.bytes.char_count()
-  prove typed.after(last, after) == whole.after.text.bytes.char_count()
-  prove typed.chars(whole.start, whole.end) == whole.text.bytes.char_count()
-  prove typed.shortened(first, last, before, after, typed.room(first, last, width))
-    == (before, after)
-  prove fitted.before.text.bytes == typed.bytes[left..whole.start]
-  prove fitted.text.bytes == typed.bytes[whole.start..whole.end]
-  prove fitted.after.text.bytes == typed.bytes[whole.end..right]
 }

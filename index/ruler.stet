@@ -41,7 +41,6 @@ pub fn Ruler.new(text: Str, extents: [Extent]) -> Ruler {
 
   var measured = List<Extent>(), bytes: Size = 0, chars: Size = 0
   for at, extent in extents {
-    invariant measured.size == at and measures(measured, typed)
     invariant bytes <= text.size and chars == typed.chars(0, bytes)
     invariant every done in 0..at {
       extents[done].start <= extents[done].end <= bytes
@@ -72,7 +71,6 @@ pub fn Ruler.fit(self, first: Size, last: Size, asked: Reach, width: Int) -> Rea
   room = max(width - (@extents[last].end - @extents[first].start), 0)
   proof chars_add_up(@typed, @typed.left(first, 0), @typed.right(last, 0))
   proof ordered_sides_grow(@typed, first, last)
-  prove room == spare
   before = Flank { ruler: self, direction: :backward, word: first, most: asked.before }
   after = Flank { ruler: self, direction: :forward, word: last, most: asked.after }
   stop = Reach {
@@ -100,6 +98,7 @@ spec fn Flank.chars(self, words: Int) -> Int {
 fn Flank.length(self, words: Size) -> Int {
   claim result == @chars(words)
 
+  // A side's length is the difference between the counts up to its two ends.
   proof if @word < @ruler.extents.size {
     before_is_difference(@ruler.typed, @word, words)
     after_is_difference(@ruler.typed, @word, words)
@@ -122,7 +121,6 @@ fn Flank.most_within(self, limit: Int) -> Size {
   var low: Size = 0, high = @most
   while high - low > 1 {
     invariant (low < high or @most == 0) and low <= high <= @most
-    invariant (low == 0 or @chars(low) <= limit) and @chars(high) > limit
 
     middle = min(2 * low + 1, (low + high) / 2)
     if @length(middle) <= limit { low = middle } else { high = middle }

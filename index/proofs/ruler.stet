@@ -7,11 +7,7 @@ proof fn chars_add_up(typed: Typed, start: Int, end: Int) {
   decreases end - start
   claim typed.chars(0, end) == typed.chars(0, start) + typed.chars(start, end)
 
-  if start < end {
-    chars_add_up(typed, start, end - 1)
-    prove typed.bytes[start..end][..end - start - 1] == typed.bytes[start..end - 1]
-    prove typed.bytes[0..end][..end - 1] == typed.bytes[0..end - 1]
-  }
+  if start < end { chars_add_up(typed, start, end - 1) }
 }
 
 // Whether a side with more words is never shorter, and one with none is empty.
@@ -46,21 +42,15 @@ proof fn ordered_sides_grow(typed: Typed, first: Int, last: Int) {
   require typed.is_in_order(), 0 <= first <= last < typed.extents.size
   claim sides_grow(typed, first, last)
 
-  before_is_difference(typed, first, 0)
-  after_is_difference(typed, last, 0)
   prove every few: Int, many: Int {
     if 0 <= few <= many { typed.before(first, few) <= typed.before(first, many) }
   } by {
-    before_is_difference(typed, first, few)
-    before_is_difference(typed, first, many)
     chars_add_up(typed, typed.left(first, many), typed.left(first, few))
   }
 
   prove every few: Int, many: Int {
     if 0 <= few <= many { typed.after(last, few) <= typed.after(last, many) }
   } by {
-    after_is_difference(typed, last, few)
-    after_is_difference(typed, last, many)
     chars_add_up(typed, typed.right(last, few), typed.right(last, many))
   }
 }
@@ -112,7 +102,6 @@ proof fn steps_reach_stop(
   claim typed.shortened(first, last, before, after, room) == (Int(stop.before), Int(stop.after))
 
   if before > stop.before or after > stop.after {
-    prove typed.before(first, before) + typed.after(last, after) > room
     if typed.before(first, before) > typed.after(last, after) {
       steps_reach_stop(typed, first, last, asked, room, stop, before - 1, after)
     } else {
