@@ -42,7 +42,7 @@
 - A page is narrowed, to some years or to one act, before any uses are skipped, and gives the total after narrowing. Any size of skip, limit, context or width is allowed.
 - A use runs from the first to the last visible character of its words, accents included. So an invisible character after its last word comes after the use, and so does an accent on a sign, which is no part of a word. A word of context has the same edges.
 - Each side of a use runs to the outer edge of its farthest word of context. A side that leaves out no word runs to the section's edge, even for a context of 0, unless a width takes that text off.
-- A width is the most characters that a quotation's three texts may have together. Each Unicode code point is one, even a line break, an accent that's typed apart, a footnote mark or an invisible character, though a search ignores them.
+- A width is the most characters that a quotation's three texts may have together. Each Unicode code point is one, even a line break, an accent that's typed apart, a footnote mark or an invisible character. So how a text was typed may change how much of it fits.
 - A quotation starts with the context that was asked for. While it's too long, a word comes off the start if the text before has more characters than the text after, and otherwise off the end. None is put back, even if it would then fit.
 - The spaces and punctuation on both sides of that word go with it. A side that has text but no words loses all of it in one step, and still says that no word was left out.
 - A phrase with no words is refused first. Otherwise an act that isn't in the list is refused, even for a phrase that's never used.

@@ -110,7 +110,8 @@ Proved, for calls that return:
 - All of that holds whether a shortlist, direct counting or the tree answers. It covers packing the text, the sort by keys, the phrase search, and building and opening the tree.
 - `sections_using` lists just the sections that have the phrase, in order, with true counts that add up to the act's count in the ranking.
 - A page is what's left of one list of all the phrase's uses, in reading order, after narrowing, skipping and limiting it, and its total is true. That list has each use once, and as many of each act as the ranking counts. Narrowing changes no use's citation or texts.
-- A use's three texts, joined, are an unbroken piece of the section that it cites, as that was given to `Index.new`, and its bytes are those of the middle one. It quotes the words at the positions where the phrase was found, with the context that was asked for. Where each word starts and ends in the typed text is only tested, and so is that the quoted words are the phrase's.
+- A use's three texts, joined, are an unbroken piece of the section that it cites, as that was given to `Index.new`, and its bytes are those of the middle one. It quotes the words at the positions where the phrase was found, with the context that was asked for, if the page has no width. Where each word starts and ends in the typed text is only tested, and so is that the quoted words are the phrase's.
+- With a width, a quotation is just what's left by taking off one word at a time, counting the code points of the typed text (index/shortening.stet). It fits, unless it's only the use itself. Neither of its ends is inside a word that was found, and one that already fits is left as it is. A width changes no total, citation or use's own text.
 - Each act's text has one mark for each of its sections, and no word after the last. No word is ever given the mark's number, and no use of a phrase runs over a mark, or into the next act.
 - The catalog lists each act once, with its own title and year, oldest first.
 - `Index.new` fails if the numbered text has over 2^31 - 1 words and sections, and for no other reason.
@@ -123,11 +124,11 @@ Checked each time that an index is built, by proved code that panics if they're 
 - The span that's bookmarked for each common phrase.
 
 Only tested:
-- Turning text into numbers: what a word is, that the numbers between two marks are that section's words, and that a word has one number of its own in every act and phrase. The rules for words (index/words) are tested on examples and generated text, and the vector code and the vocabulary are compared with plain versions. Every invisible character, every one that can be typed in parts, every full-width letter, digit and sign, each apostrophe and each footnote mark is tested not to change an answer. Every letter of the unspaced scripts is tested to be a word, and runs of them are compared with counting by hand (tests/unspaced.tests). Phrases of up to 300,000 words are tested to be found whole (test/long_phrases.stet).
-- That a quotation has the phrase's words, and ends at their visible edges. Pages are compared with quoting by hand (tests/paging.tests), and quotations of generated text are split into words again (acts.tests, index/passage.tests).
+- Turning text into numbers: what a word is, that the numbers between two marks are that section's words, and that a word has one number of its own in every act and phrase. The rules for words (index/words) are tested on examples and generated text, and the vector code and the vocabulary are compared with plain versions. Every invisible character, every one that can be typed in parts, every full-width letter, digit and sign, each apostrophe and each footnote mark is tested not to change what's found. Every letter of the unspaced scripts is tested to be a word, and runs of them are compared with counting by hand (tests/unspaced.tests). Phrases of up to 300,000 words are tested to be found whole (test/long_phrases.stet).
+- That a quotation has the phrase's words, and ends at their visible edges. Pages are compared with quoting and shortening by hand (tests/paging.tests), and quotations of generated text are split into words again (acts.tests, index/passage.tests).
 - That a large text within the limit is indexed without a panic. The largest in a test has 40 million words (test/full_size.stet), so none comes near the limit.
 - That calls do return, with no panic. Answers are compared with counting section by section, on generated laws (tests/model.tests), on 10,000 invented acts (test/full_size.stet), and for 4,000 of the benchmark's kind of questions (test/varied_questions.stet). Both sorts, the search, the tree, its rows and the shortlists are each compared with a plain version too.
 - That a common phrase is quick. Each kind of question is timed by itself on 5,000 acts, within and beyond the shortlists, and a thousand times the uses may take at most ten times as long (test/question_times.stet).
-- That citing and quoting don't wait for skipped uses or for other acts, and take linear time in a long section, even for a long phrase or context (test/quoting_times.stet).
+- That citing and quoting don't wait for skipped uses or for other acts, and take linear time in a long section, even for a long phrase or context, with or without a width (test/quoting_times.stet).
 
 Indexes and arithmetic that the compiler can't prove safe are checked at run time. The first `stet prove` of a program that imports this package repeats some of its proofs, which takes about a minute.
