@@ -95,7 +95,7 @@ bench/load.stet indexes a statute book of 10,000 acts and some 20 million words,
 
 Ten times as many acts took about ten times as long to index, with a peak of 5.1 GB including their text. Text beyond ASCII is slower to read: 20 million Chinese characters took 2 s to index, and 300 million took 39 s. bench/main.stet times single questions.
 
-On 10,000 invented acts, a page of 20 uses takes some 30 µs, however many are skipped. Each page reads the whole of each act that it cites, so a section of a million words costs some 25 ms a page, and 0.1 s for all of its million uses at once. A width of 80 adds about a fifth to a page's time. Those million uses take 0.2 s with a width of 20, and 1.5 s with a width of a million. The copy of the text takes one more byte for each section, and about 40 for each act.
+On 10,000 invented acts, a page of 20 uses takes some 30 µs, however many are skipped. Each page reads the whole of each act that it cites, so a section of a million words costs some 25 ms a page, and 0.1 s for all of its million uses at once. A width of 80 adds up to a fifth to a page's time. Those million uses take 0.2 s with a width of 20, and 1.5 s with a width of a million. The copy of the text takes one more byte for each section, and about 40 for each act.
 
 There are two slow cases. When all the acts use a phrase equally, a ranking that goes beyond its shortlist opens one twig for every 16 acts. And a text that repeats hundreds of words on end within its sections may be sorted mostly on one core, though still in linear time (suffix_array, whole_order). Four copies each of a thousand 5,000-word sections took 8 s to index, where as many different ones took 1 s.
 
