@@ -35,7 +35,9 @@ spec fn measures(extents: [Extent], typed: Typed) -> Bool {
   }
 }
 
+// Takes the extents of that same text's words, in bytes.
 pub fn Ruler.new(text: Str, extents: [Extent]) -> Ruler {
+  require every extent in extents { text.slice(extent.start, extent.end) is not none }
   spec typed = Typed { bytes: text.bytes, extents }
   claim result.typed == typed
 
