@@ -101,31 +101,47 @@ There are two slow cases. When all the acts use a phrase equally, a ranking that
 
 ## What's proved, and what's only tested
 
-The proofs are about the *numbered text*, in which each word of the acts has become a number. promises.stet has the terms of the main claims, and the proofs/ folders have the lemmas.
+The index first reads the acts into a *numbered text*, with a number for each word and a mark after each section. It reads a phrase in the same way. **That reading is only tested, and the proofs take it as given.** So if a word is misread, lost or put in the wrong section, an answer can be wrong although every proof holds. REVIEWS.md has some cases. The proofs also say nothing of how long a call takes, or of one that panics or runs out of memory.
 
-Proved, for calls that return:
-- `top_acts` gives what a scan of the whole numbered text would: true counts, most uses first, and ties to the older act. An act is only left out for `limit` better ones. `count` gives that scan's total.
-- `earliest_use` names the oldest act that has the phrase, and `acts_sharing` lists all the acts that have both and no others, oldest first. Their counts are true too.
+Proved, of counts and rankings:
+- `top_acts` gives what counting the phrase in every act would: true counts, most uses first, and ties to the older act. An act of the years asked for is only left out for `limit` better ones. `count` gives the true total.
+- `earliest_use` names the oldest act that has the phrase. `acts_sharing` lists just the acts that have both phrases, oldest first. Their counts are true too.
 - Limiting the years only removes the acts of other years. The rest keep their counts and their order.
-- All of that holds whether a shortlist, direct counting or the tree answers. It covers packing the text, the sort by keys, the phrase search, and building and opening the tree.
-- `sections_using` lists just the sections that have the phrase, in order, with true counts that add up to the act's count in the ranking.
-- A page is what's left of one list of all the phrase's uses, in reading order, after narrowing, skipping and limiting it, and its total is true. That list has each use once, and as many of each act as the ranking counts. Narrowing changes no use's citation or texts.
-- A use's three texts, joined, are an unbroken piece of the section that it cites, as that was given to `Index.new`, and its bytes are those of the middle one. It quotes the words at the positions where the phrase was found, with the context that was asked for, if the page has no width. Where each word starts and ends in the typed text is only tested, and so is that the quoted words are the phrase's.
-- With a width, a quotation is just what's left by taking off one word at a time, counting the code points of the typed text (index/shortening.stet). It fits, unless it's only the use itself. Neither of its ends is inside a word that was found, and one that already fits is left as it is. A width changes no total, citation or use's own text.
-- Each act's text has one mark for each of its sections, and no word after the last. No word is ever given the mark's number, and no use of a phrase runs over a mark, or into the next act.
-- The catalog lists each act once, with its own title and year, oldest first.
-- `Index.new` fails if the numbered text has over 2^31 - 1 words and sections, and for no other reason.
-- A question is only refused if no words were found in its phrase, or else if it names an act that isn't in the list.
-- A phrase of over 60 bytes, however long, is searched for by all the words that it was split into, and is only called unknown if one of those isn't in the vocabulary. The splitting is only tested, and so is looking up a shorter phrase, which has vector code of its own.
-- The function that lists a phrase's uses from the sorted order is never called for one that has over 512. That a page reads only the acts that it cites is only tested.
+- `sections_using` lists just the sections that have the phrase, in order. Their counts are true, and add up to the act's count in the ranking.
+- Every answer gives an act its own title and year.
+- Each act has one mark for each of its sections, and no use runs past a mark or into the next act.
+- All of that holds whether or not a question takes a shortcut.
 
-Checked each time that an index is built, by proved code that panics if they're wrong:
-- The order that SA-IS gives, for a text that falls back on it. That adds up to a fifth to such a text's time, and 4 bytes a word.
-- The span that's bookmarked for each common phrase.
+Proved, of pages:
+- Paging gives each use in the scope once, in reading order, with a true total. An act has as many uses as the ranking counts.
+- Narrowing or skipping changes no use's citation or texts.
+- A use's three texts, joined, are an unbroken piece of the section that it cites, just as you gave it to `Index.new`. `start` and `end` are the bytes of the middle text. That this text is the phrase is only tested.
+- With no width, a quotation has the context that was asked for.
+- With a width, it's just what's left by taking off one word at a time. It fits, unless it's only the use itself. No word is cut in two, and a quotation that already fits is left as it is.
+- A width changes no total, citation or use's own text.
+
+Proved, of refusals and long phrases:
+- `Index.new` fails if it reads over 2^31 - 1 words and sections, and for no other reason.
+- A question is only refused if no words were read in its phrase, or else if it names an act that isn't in your list.
+- A phrase of over 60 bytes, however long, is searched for by all the words that were read in it. Most phrases are shorter, and for those that's only tested.
+
+Proved, of the work that's done:
+- The shortcut that counts uses one by one is never taken for a phrase that has over 512. That the other ways of answering are quick is only tested.
+
+promises.stet has the terms of the main claims, and the proofs/ folders have the lemmas.
+
+Two things aren't proved, but are checked as an index is built, by proved code that panics if they're wrong:
+- The order from the fallback sort (suffix_array), which only a very repetitive text needs. The check adds up to a fifth to such a text's time, and 4 bytes a word.
+- The span that's worked out in advance for each common phrase.
 
 Only tested:
-- Turning text into numbers: what a word is, that the numbers between two marks are that section's words, and that a word has one number of its own in every act and phrase. The rules for words (index/words) are tested on examples and generated text, and the vector code and the vocabulary are compared with plain versions. Every invisible character, every one that can be typed in parts, every full-width letter, digit and sign, each apostrophe and each footnote mark is tested not to change what's found. Every letter of the unspaced scripts is tested to be a word, and runs of them are compared with counting by hand (tests/unspaced.tests). Phrases of up to 300,000 words are tested to be found whole (test/long_phrases.stet).
-- That a quotation has the phrase's words, and ends at their visible edges. Pages are compared with quoting and shortening by hand (tests/paging.tests), and quotations of generated text are split into words again (acts.tests, index/passage.tests).
+- Reading: what a word is, which section it's in, and that it has one number of its own in every act and phrase.
+  - The rules for words (index/words) are tested on examples and generated text. The fast code that reads and numbers words is compared with plain versions.
+  - What's found is tested not to change with any invisible character but the zero-width space, any full-width letter, digit or sign, any of the three apostrophes, or a footnote mark after a word.
+  - The same goes for every character that Unicode's NFD splits into parts. That leaves out other ways of typing one in parts, such as Thai "ำ" as U+0E4D U+0E32, and "ガ" as "カ゛". Those don't match.
+  - Every letter of the unspaced scripts is tested to be a word, and runs of them are compared with counting by hand (tests/unspaced.tests).
+  - Phrases of up to 300,000 words are tested to be found whole (test/long_phrases.stet).
+- Where each word starts and ends in the typed text, and so that a use's text is the phrase. The rules above for context and widths rely on those edges. Pages are compared with quoting and shortening by hand (tests/paging.tests), and quotations of generated text are split into words again (acts.tests, index/passage.tests).
 - That a large text within the limit is indexed without a panic. The largest in a test has 40 million words (test/full_size.stet), so none comes near the limit.
 - That calls do return, with no panic. Answers are compared with counting section by section, on generated laws (tests/model.tests), on 10,000 invented acts (test/full_size.stet), and for 4,000 of the benchmark's kind of questions (test/varied_questions.stet). Both sorts, the search, the tree, its rows and the shortlists are each compared with a plain version too.
 - That a common phrase is quick. Each kind of question is timed by itself on 5,000 acts, within and beyond the shortlists, and a thousand times the uses may take at most ten times as long (test/question_times.stet).
