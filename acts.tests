@@ -120,6 +120,14 @@ test "no answer depends on whether a character was typed whole or in parts" {
   }
 }
 
+test "no answer depends on whether am was typed whole or in parts, wherever it is" (seed: u32) {
+  var rng = random.new(seed)
+  am = each("\u{e33}", "\u{eb3}")
+  drawn = List.filled_by(10, _ => any_text(edit rng, rng.below(3))).join(am)
+  text = "{am}{am} 1,{am}5 a'{am}s £{am} {drawn}"
+  expect_same_uses(text, text.replace(am, unicode.nfkd(am)))
+}
+
 test "a footnote mark doesn't hide the phrase before it" {
   index = Index.new([
     act(1847, ["The master shall pay harbour dues¹ on arrival."]),

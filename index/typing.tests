@@ -36,6 +36,9 @@ const pieces: List<Text> = [
   "か",
   "\u{3099}",
   "นี้",
+  "\u{e33}",
+  "\u{e4d}",
+  "\u{e32}",
 ]
 
 pub fn any_text(edit rng: Rng, length: Size) -> Text {

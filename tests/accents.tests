@@ -1,6 +1,7 @@
 // Checks that a word is found however its accents were typed.
 
 import acts { Act, Index }
+import random { Rng }
 
 // The first text is an act of 1950, and the second one of 1990.
 fn two_acts(older: Str, newer: Str) -> Index {
@@ -37,4 +38,94 @@ test "a width counts each part of am, and never cuts it from its letter" {
   (width, older, newer) = each((4, "", ""), (5, "", "ก\u{e33}"), (6, "ก\u{e4d}\u{e32}", "ก\u{e33}"))
   uses = index.page_of_uses("หนด", 0, 10, 9, width: width).uses
   expect uses.size == 2 and uses[0].before.text == older and uses[1].before.text == newer
+}
+
+// The rest is a model. It draws each word as a letter and its accents, and only then types it out,
+// so it never has to split a text.
+
+// Each row is one accent, typed in different ways.
+const spellings: List<List<Text>> = [
+  ["\u{e33}", "\u{e4d}\u{e32}"],
+  ["\u{eb3}", "\u{ecd}\u{eb2}"],
+  ["\u{e4d}"],
+  ["\u{ecd}"],
+  ["\u{e35}"],
+  ["\u{e38}"],
+  ["\u{e48}"],
+  ["\u{eb5}"],
+  ["\u{ec8}"],
+  ["\u{301}"],
+]
+
+const letters = "กน\u{e32}ກ\u{eb2}かカｶa5๕"
+
+// `accents` has rows of the spellings, in order.
+data Word { letter: Char, accents: List<Size> }
+
+// `uses` cites and quotes each word.
+data Section { text: Text = "", uses: List<Text> = [] }
+
+// They have only a few different letters and accents, so that many are the same or nearly so.
+fn any_words(edit rng: Rng) -> List<Word> {
+  few_letters = rng.sample(letters.char_list(), 2)
+  few_rows = rng.sample(List<Size>.filled_by(spellings.size, row => row), 3)
+  List.filled_by(40, _ => Word {
+    letter: few_letters[rng.below(2)],
+    accents: List.filled_by(rng.below(4), _ => few_rows[rng.below(3)]).sorted(),
+  })
+}
+
+fn Word.typed(self, edit rng: Rng) -> Text {
+  var text = "{@letter}"
+  for row in @accents {
+    for part in spellings[row][rng.below(spellings[row].size)].chars {
+      if rng.chance(0.1) { text.add("\u{ad}") }
+      text.push_char(part)
+    }
+  }
+
+  text
+}
+
+// Without one, it would join the word before, or finish an am that that word seems to start.
+fn Word.needs_space_after(self, previous: Word) -> Bool {
+  match @letter {
+    'a' | '5' | '๕' => true
+    '\u{e32}' => previous.accents.any(row => spellings[row][0] == "\u{e4d}")
+    '\u{eb2}' => previous.accents.any(row => spellings[row][0] == "\u{ecd}")
+    else => false
+  }
+}
+
+fn typed(edit rng: Rng, words: [Word]) -> Section {
+  var section = Section {}
+  for at, word in words {
+    if rng.chance(0.2) or (at > 0 and word.needs_space_after(words[at - 1])) {
+      section.text.add(" ")
+    }
+
+    (start, text) = (section.text.size, word.typed(edit rng))
+    section.text.add(text)
+    section.uses.push("{start}-{section.text.size} {text}")
+  }
+
+  section
+}
+
+test "a word is found just where its letter has the same accents, and is quoted as typed" (
+  seed: u32,
+) {
+  var rng = random.new(seed)
+  words = any_words(edit rng)
+  section = typed(edit rng, words)
+  index = index_of(section.text)
+  expect index.count(typed(edit rng, words).text) == 1
+  for word in words {
+    var expected = List<Text>()
+    for at, other in words {
+      if other == word { expected.push(section.uses[at]) }
+    }
+
+    expect cited(index, word.typed(edit rng)) == expected
+  }
 }
