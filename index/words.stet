@@ -6,7 +6,10 @@ import unicode
 // A sign is a word by itself, since "£5" and "5%" aren't the same phrase. A gap separates words.
 // An accent belongs to the character before it, so it can't start a word. In a script that has no
 // spaces, nothing shows where a word ends, so each letter is taken for one.
-type Kind = letter | unspaced_letter | digit | accent | sign | invisible | gap
+//
+// The Thai and Lao vowel "am" is the same as its two parts, which are a ring and the letter "aa".
+// On a letter or a digit, they're one accent. Elsewhere the ring is ignored, and that leaves "aa".
+type Kind = letter | unspaced_letter | digit | accent | am | sign | invisible | gap
 
 // What a word needs to get its usual spelling. A plain one has it already.
 type Form = plain | mixed | sign
@@ -67,7 +70,7 @@ inline fn each_typed_word(text: Str, visit: fn(Size, Size, Form)) {
         end = word_end(text, at)
         visit(at, end, :mixed)
       }
-      :unspaced_letter => {
+      :unspaced_letter | :am => {
         end = accents_end(text, end)
         visit(at, end, :mixed)
       }
@@ -85,7 +88,11 @@ fn word_end(text: Str, start: Size) -> Size {
     kind = kind_of(c)
     match kind {
       :letter | :digit => last = kind
-      :accent | :invisible => {}
+      :accent | :am => {
+        end = accents_end(text, end)
+        continue
+      }
+      :invisible => {}
       :unspaced_letter | :sign => break
       :gap => if not joins(last, c, first_visible_kind(text[end + size..])) { break }
     }
@@ -96,9 +103,18 @@ fn word_end(text: Str, start: Size) -> Size {
   end
 }
 
+// Each ring waits for an "aa" of its own script, which makes it an "am".
 fn accents_end(text: Str, start: Size) -> Size {
-  var end = start
-  while text.decode_char(end) is some((c, size)) and kind_of(c) is :accent | :invisible {
+  var end = start, thai_rings = 0, lao_rings = 0
+  while text.decode_char(end) is some((c, size)) {
+    match c {
+      '\u{e4d}' => thai_rings += 1
+      '\u{ecd}' => lao_rings += 1
+      'า' if thai_rings > 0 => thai_rings -= 1
+      'າ' if lao_rings > 0 => lao_rings -= 1
+      else => if kind_of(c) is not :accent | :am | :invisible { break }
+    }
+
     end += size
   }
 
@@ -132,6 +148,7 @@ fn kind_of(c: Char) -> Kind {
     '\u{0}'..='\u{7f}' => :gap
     '⁰' | '¹' | '²' | '³' | '⁴'..='⁹' => :gap  // A raised digit may be a footnote mark.
     'ﾞ' | 'ﾟ' => :accent  // These voice a half-width kana. By category, they'd be letters.
+    '\u{e33}' | '\u{eb3}' => :am
     _ if unicode.is_default_ignorable(c) => :invisible  // By category, some would be letters.
     _ if is_unspaced_letter(c) => :unspaced_letter
     else => kind_of_category(unicode.category(c))
@@ -163,11 +180,28 @@ fn usual_spelling(word: Str) -> Text {
   if word.is_ascii() { return word.lower_ascii() }
   straight = word.replace("’", "'")
   if straight.is_ascii() { return straight.lower_ascii() }
-  visible = straight.char_list().filter(c => kind_of(c) is not :invisible)
-  key = unicode.name_key(Text.from_chars(visible.map(plain_width)))
+  key = unicode.name_key(plain_parts(straight))
 
   // This comes last because "ŉ" folds to "ʼn", and an apostrophe can't start a word.
   if key.contains("ʼ") { key.trim_prefix("ʼ").replace("ʼ", "'") } else { key }
+}
+
+// Returns the characters that count, each in its plain form.
+fn plain_parts(word: Str) -> Text {
+  var parts = ""
+  for c in word.chars {
+    match kind_of(c) {
+      :invisible => {}
+      :am => {
+        (ring, aa) = if c == '\u{e33}' { ('\u{e4d}', 'า') } else { ('\u{ecd}', 'າ') }
+        if not parts.is_empty() { parts.push_char(ring) }
+        parts.push_char(aa)
+      }
+      else => parts.push_char(plain_width(c))
+    }
+  }
+
+  parts
 }
 
 fn plain_width(c: Char) -> Char {

@@ -33,6 +33,23 @@ test "so is Lao's" {
   expect index_of("ກ\u{ecd}\u{eb2}ນົດ").count("ກ\u{eb3}ນົດ") == 1
 }
 
+test "am is an accent on any letter or digit, even with others between its parts" {
+  (letter, am) = (each("a", "5", "๕", "法", "ກ"), each("\u{e33}", "\u{e4d}\u{e49}\u{e32}"))
+  index = index_of("{letter}{am}")
+  expect index.count("{letter}{am}") == 1 and index.count(each("{letter}", "\u{e32}")) == 0
+}
+
+test "a ring makes an am of just one aa, on its own letter and of its own script" {
+  section = each("ก\u{e33}\u{e32}", "ก\u{e4d}\u{e32}\u{e32}", "ก\u{e4d}น\u{e32}", "ກ\u{ecd}\u{e32}")
+  expect index_of(section).count("\u{e32}") == 1
+}
+
+test "an am that's on no letter loses its ring, as it would any other accent" {
+  index = index_of("\u{e33} \u{e4d}\u{e32} \u{e32}")
+  expect cited(index, each("\u{e33}", "\u{e32}"))
+    == ["0-3 \u{e33}", "7-10 \u{e32}", "11-14 \u{e32}"]
+}
+
 test "a width counts each part of am, and never cuts it from its letter" {
   index = minister_prescribes()
   (width, older, newer) = each((4, "", ""), (5, "", "ก\u{e33}"), (6, "ก\u{e4d}\u{e32}", "ก\u{e33}"))

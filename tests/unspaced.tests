@@ -6,8 +6,8 @@ import unicode
 
 const scripts: List<Text> = ["Han", "Hiragana", "Katakana", "Thai", "Lao", "Khmer", "Myanmar"]
 
-// Includes the letters that the script shares, except the apostrophe and the two half-width
-// accents.
+// Includes the letters that the script shares, except the apostrophe, the two half-width accents
+// and the Thai and Lao "am".
 fn letters_of(script: Str) -> List<Char> {
   ranges = unicode.property_ranges("scx={script}") else panic("no such script")
   var letters = List<Char>()
@@ -15,7 +15,7 @@ fn letters_of(script: Str) -> List<Char> {
     for code in range[0]..=range[1] {
       c = Char.of(u32(code)) else panic("no such character")
       is_letter = unicode.is_letter(c) or unicode.category(c) is :letter_number
-      if is_letter and c is not 'ʼ' | 'ﾞ' | 'ﾟ' { letters.push(c) }
+      if is_letter and c is not 'ʼ' | 'ﾞ' | 'ﾟ' | '\u{e33}' | '\u{eb3}' { letters.push(c) }
     }
   }
 
@@ -43,7 +43,7 @@ test "a run of a script's own digits is still one number" {
 }
 
 // Some have accents, and are different words from the same letters without.
-const samples = "法 律 〇 々 𠮷 の か が は\u{309a} カ ー ｶ ｶﾞ ﾊﾟ ก น นี้ ำ ກ ກົ ច ច្ ဥ ဒ ဒေ"
+const samples = "法 律 〇 々 𠮷 の か が は\u{309a} カ ー ｶ ｶﾞ ﾊﾟ ก น นี้ กำ ກ ກົ ច ច្ ဥ ဒ ဒေ"
 
 // A section has only a few different letters, so that runs recur.
 fn any_sections(edit rng: Rng, longest: Size) -> List<List<Str>> {
