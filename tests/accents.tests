@@ -57,6 +57,37 @@ test "a width counts each part of am, and never cuts it from its letter" {
   expect uses.size == 2 and uses[0].before.text == older and uses[1].before.text == newer
 }
 
+test "a tone mark may be typed before or after the vowel above its letter" {
+  index = two_acts("เจ้าของท\u{e48}\u{e35}ดิน", "เจ้าของท\u{e35}\u{e48}ดิน")
+  phrase = each("ท\u{e35}\u{e48}ดิน", "ท\u{e48}\u{e35}ดิน")
+  expect index.count(phrase) == 2 and index.earliest_use(phrase)?.year == 1950
+  expect index.count(each("ท\u{e35}ดิน", "ท\u{e35}\u{e49}ดิน")) == 0
+}
+
+test "a tone mark may be typed before, within or after am" {
+  water: List<Text> = [
+    "น\u{e49}\u{e33}",
+    "น\u{e33}\u{e49}",
+    "น\u{e49}\u{e4d}\u{e32}",
+    "น\u{e4d}\u{e49}\u{e32}",
+    "น\u{e4d}\u{e32}\u{e49}",
+  ]
+  index = index_of(water.join(" "))
+  for phrase in water { expect index.count(phrase) == 5 }
+  expect index.count(each("น\u{e33}", "น\u{e49}\u{e32}")) == 0
+}
+
+test "Lao's accents may be typed in any order too" {
+  index = index_of("ກ\u{ecd}\u{eb2}ນົດ ທ\u{ec8}\u{eb5}ດິນ")
+  expect index.count(each("ກ\u{eb3}ນົດ", "ທ\u{eb5}\u{ec8}ດິນ")) == 1
+}
+
+test "on another script's letter, or on a digit, their order still counts" {
+  letter = each("a", "か", "ក", "က", "๕")
+  (first, second) = each(("\u{301}", "\u{308}"), ("\u{e48}", "\u{e35}"))
+  expect index_of("{letter}{first}{second}").count("{letter}{second}{first}") == 0
+}
+
 // The rest is a model. It draws each word as a letter and its accents, and only then types it out,
 // so it never has to split a text.
 
