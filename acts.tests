@@ -128,6 +128,28 @@ test "no answer depends on whether am was typed whole or in parts, wherever it i
   expect_same_uses(text, text.replace(am, unicode.nfkd(am)))
 }
 
+fn is_mark(c: Char) -> Bool {
+  unicode.category(c) is :nonspacing_mark | :spacing_mark | :enclosing_mark
+}
+
+fn is_thai_or_lao(c: Char) -> Bool { unicode.script(c) is :thai | :lao }
+
+test "no answer depends on the order of the accents on a Thai or Lao letter" {
+  set_time_limit(120s)
+  var rng = random.new(1)
+  marks = chars_where(is_mark)
+  own = marks.filter(is_thai_or_lao)
+  letters = chars_where(c => is_thai_or_lao(c) and unicode.is_letter(c))
+  for at, mark in marks {
+    letter = letters[at % letters.size]
+    var accents = rng.sample(own, 3) + [mark]
+    typed = "{letter}{Text.from_chars(accents)}"
+    rng.shuffle(edit accents)
+    retyped = unicode.nfd("{letter}{Text.from_chars(accents)}")
+    expect Index.new([act(1900, [typed])]).count(retyped) == 1
+  }
+}
+
 test "a footnote mark doesn't hide the phrase before it" {
   index = Index.new([
     act(1847, ["The master shall pay harbour dues¹ on arrival."]),

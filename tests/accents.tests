@@ -123,13 +123,16 @@ fn any_words(edit rng: Rng) -> List<Word> {
   })
 }
 
+// On a Thai or Lao letter, the accents come in any order, even between each other's parts.
 fn Word.typed(self, edit rng: Rng) -> Text {
+  is_any_order = @letter is 'ก' | 'น' | '\u{e32}' | 'ກ' | '\u{eb2}'
   var text = "{@letter}"
-  for row in @accents {
-    for part in spellings[row][rng.below(spellings[row].size)].chars {
-      if rng.chance(0.1) { text.add("\u{ad}") }
-      text.push_char(part)
-    }
+  var waiting = @accents.map(row => spellings[row][rng.below(spellings[row].size)].char_list())
+  while not waiting.is_empty() {
+    next = if is_any_order { rng.below(waiting.size) } else { 0 }
+    if rng.chance(0.1) { text.add("\u{ad}") }
+    text.push_char(waiting[next].remove(0))
+    waiting.retain(parts => not parts.is_empty())
   }
 
   text
