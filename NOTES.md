@@ -34,6 +34,7 @@
 - A comma or a point between digits is part of the number, so "1,500" is neither "500" nor "1500". Nothing else joins digits, not even a no-break space or the Arabic "٬", and a point before the first digit is ignored.
 - A currency sign, %, & and § are each a word, so "£5" isn't found in "$5".
 - Full-width letters, digits, currency signs, ％ and ＆ are the same as the plain ones. A full-width comma, point or apostrophe separates words.
+- The accents on one Thai or Lao letter may be typed in any order. On any other letter, or on a digit, their order counts unless Unicode's normal forms ignore it.
 - Accents count, but not how they were typed. One that isn't on a letter or a digit is ignored.
 - Soft hyphens, variation selectors and other invisible characters are ignored, wherever they are. The exception is the zero-width space, which separates words.
 - Of two acts of one year, the one listed first is older.
