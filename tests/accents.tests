@@ -88,6 +88,19 @@ test "on another script's letter, or on a digit, their order still counts" {
   expect index_of("{letter}{first}{second}").count("{letter}{second}{first}") == 0
 }
 
+test "a full-width voicing mark is an accent, so gas isn't taken for dregs" {
+  index = two_acts("カ\u{309b}ス事業", "ガス事業")
+  expect index.count("ガス") == 2 and index.count("カス") == 0
+  expect index.earliest_use("ガス")?.year == 1950
+  expect cited(index, "ガス") == ["0-9 カ\u{309b}ス", "0-6 ガス"]
+}
+
+test "a voicing mark's width doesn't count, though its kana's does" {
+  index = index_of("ハ\u{309c}ン カ\u{ff9e}ス ｶ\u{ff9e}ｽ")
+  expect index.count(each("パン", "ガス", "ｶ\u{ff9e}ｽ")) == 1
+  expect index.count(each("ハン", "バン")) == 0
+}
+
 // The rest is a model. It draws each word as a letter and its accents, and only then types it out,
 // so it never has to split a text.
 
