@@ -150,6 +150,18 @@ test "no answer depends on the order of the accents on a Thai or Lao letter" {
   }
 }
 
+// Unicode's own tables say which characters are forms of the two marks.
+test "no answer depends on how a voicing mark was typed, wherever it is" {
+  set_time_limit(120s)
+  var rng = random.new(1)
+  mark = each("\u{3099}", "\u{309a}")
+  for form in chars_where(c => unicode.nfkd("{c}").trim() == mark) {
+    drawn = List.filled_by(100, _ => any_text(edit rng, 2)).join("#")
+    text = "# は# ハ#ン ﾊ#ﾝ a#a 1#1 £# {drawn}"
+    expect_same_uses(text.replace("#", mark), text.replace("#", "{form}"))
+  }
+}
+
 test "a footnote mark doesn't hide the phrase before it" {
   index = Index.new([
     act(1847, ["The master shall pay harbour dues¹ on arrival."]),

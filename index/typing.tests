@@ -35,6 +35,7 @@ const pieces: List<Text> = [
   "法",
   "か",
   "\u{3099}",
+  "\u{309b}",
   "นี้",
   "\u{e33}",
   "\u{e4d}",

@@ -116,9 +116,11 @@ const spellings: List<List<Text>> = [
   ["\u{eb5}"],
   ["\u{ec8}"],
   ["\u{301}"],
+  ["\u{3099}", "\u{309b}", "\u{ff9e}"],
+  ["\u{309a}", "\u{309c}", "\u{ff9f}"],
 ]
 
-const letters = "กน\u{e32}ກ\u{eb2}かカｶa5๕"
+const letters = "กน\u{e32}ກ\u{eb2}かカハｶa5๕"
 
 // `accents` has rows of the spellings, in order.
 data Word { letter: Char, accents: List<Size> }
