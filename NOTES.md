@@ -21,7 +21,7 @@
 
 ## Other rules
 - A word is a run of letters and digits. But each Chinese character (〇 and 々 too), each kana (ー too), and each Thai, Lao, Khmer or Burmese letter is a word by itself, with any accents on it. A run of digits is one number in those scripts too.
-- A kana's voicing mark is an accent, so "カ" isn't found in "ガ", nor the half-width "ｶ" in "ｶﾞ".
+- A kana's voicing mark is an accent, so "カ" isn't found in "ガ", nor the half-width "ｶ" in "ｶﾞ". Each of the two marks is one accent, whether it's typed full-width (U+309B, U+309C), half-width (U+FF9E, U+FF9F) or combining (U+3099, U+309A).
 - The Thai and Lao "am" (U+0E33, U+0EB3) is the same as its two parts, a ring (U+0E4D, U+0ECD) and "aa" (U+0E32, U+0EB2). On a letter or a digit it's an accent, even with other accents between its parts, so "ก" isn't found in "กำ". Each ring takes one "aa", of its own script.
 - An "am" that isn't on a letter or a digit is the letter "aa", since its ring is ignored. So the phrase "ำหนด" is found in "กาหนด", and not in "กำหนด".
 - Half-width kana match only their own kind, so "ガス" isn't found in "ｶﾞｽ".

@@ -147,7 +147,8 @@ fn kind_of(c: Char) -> Kind {
     '\u{200b}' => :gap  // The zero-width space is invisible, but it's still a space.
     '\u{0}'..='\u{7f}' => :gap
     '⁰' | '¹' | '²' | '³' | '⁴'..='⁹' => :gap  // A raised digit may be a footnote mark.
-    'ﾞ' | 'ﾟ' => :accent  // These voice a half-width kana. By category, they'd be letters.
+    // These voice a kana. By category, they wouldn't be accents.
+    '゛' | '゜' | 'ﾞ' | 'ﾟ' => :accent
     '\u{e33}' | '\u{eb3}' => :am
     _ if unicode.is_default_ignorable(c) => :invisible  // By category, some would be letters.
     _ if is_unspaced_letter(c) => :unspaced_letter
@@ -218,6 +219,8 @@ fn is_thai_or_lao_letter(c: Char) -> Bool { c is '\u{e00}'..='\u{eff}' and is_un
 fn plain_width(c: Char) -> Char {
   match c {
     '０'..='９' | 'Ａ'..='Ｚ' | 'ａ'..='ｚ' => Char(u8(Int(c) - Int('０') + Int('0')))
+    '゛' | 'ﾞ' => '\u{3099}'
+    '゜' | 'ﾟ' => '\u{309a}'
     else => c
   }
 }

@@ -15,7 +15,7 @@ test shown {
 
 test "a letter of an unspaced script joins nothing but its accents" {
   expect shown("a法'a'法1.〇,5") == "a|法|a|法|1|〇|5"
-  expect shown("葛\u{e0100}か\u{ad}\u{3099}ｶﾞｰ") == "葛|が|ｶﾞ|ｰ"
+  expect shown("葛\u{e0100}か\u{ad}\u{3099}ｶﾞｰ") == "葛|が|ｶ\u{3099}|ｰ"
   expect shown("법률 कानून") == "법률|कानून"
 }
 
