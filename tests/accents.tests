@@ -101,6 +101,18 @@ test "a voicing mark's width doesn't count, though its kana's does" {
   expect index.count(each("ハン", "バン")) == 0
 }
 
+test "a stray accent after a comma or an apostrophe doesn't cut a word in two" {
+  index = index_of("a fine of 1,\u{301}500 pounds on the owner'\u{301}s toll")
+  expect cited(index, "1,500 pounds") == ["10-24 1,\u{301}500 pounds"]
+  expect cited(index, "owner's") == ["32-41 owner'\u{301}s"]
+  expect index.count(each("500 pounds", "owner")) == 0
+}
+
+test "nor does it join two words" {
+  index = index_of("1,\u{301} 500 and 2.\u{301}5")
+  expect index.count(each("500", "2.5")) == 1 and index.count("1,500") == 0
+}
+
 // The rest is a model. It draws each word as a letter and its accents, and only then types it out,
 // so it never has to split a text.
 
