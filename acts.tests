@@ -150,6 +150,29 @@ test "no answer depends on the order of the accents on a Thai or Lao letter" {
   }
 }
 
+// Puts up to two of the accent wherever there's surely no letter or digit for it to be on.
+fn with_strays(edit rng: random.Rng, text: Str, accent: Char) -> Text {
+  var retyped = "{accent}"
+  for c in text.chars {
+    retyped.push_char(c)
+    is_symbol = unicode.is_punctuation_or_symbol(c) and c is not '゛' | '゜'
+    if is_symbol or c.is_space() or c is 'ʼ' | '²' | '\u{200b}' {
+      retyped.add("{accent}".repeat(rng.below(3)))
+    }
+  }
+
+  retyped
+}
+
+test "no accent changes an answer unless it's on a letter or a digit" {
+  set_time_limit(120s)
+  var rng = random.new(1)
+  for accent in chars_where(c => is_mark(c) or c is '゛' | '゜' | 'ﾞ' | 'ﾟ') {
+    plain = "Owner's 1,500.25 l’arrêté ownerʼs 1, 5 a'' £5 \u{e32} \u{e33} 1,\u{eb2} {any_text(edit rng, 10)}"
+    expect_same_uses(plain, with_strays(edit rng, plain, accent))
+  }
+}
+
 // Unicode's own tables say which characters are forms of the two marks.
 test "no answer depends on how a voicing mark was typed, wherever it is" {
   set_time_limit(120s)
