@@ -35,7 +35,7 @@
 - A currency sign, %, & and § are each a word, so "£5" isn't found in "$5".
 - Full-width letters, digits, currency signs, ％ and ＆ are the same as the plain ones. A full-width comma, point or apostrophe separates words.
 - The accents on one Thai or Lao letter may be typed in any order. On any other letter, or on a digit, their order counts unless Unicode's normal forms ignore it.
-- Accents count, but not how they were typed. One that isn't on a letter or a digit is ignored.
+- Accents count, but not how they were typed. One that isn't on a letter or a digit is ignored, even after the comma or the apostrophe inside a word.
 - Soft hyphens, variation selectors and other invisible characters are ignored, wherever they are. The exception is the zero-width space, which separates words.
 - Of two acts of one year, the one listed first is older.
 - The earliest use names an act, and not a section.

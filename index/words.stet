@@ -94,7 +94,7 @@ fn word_end(text: Str, start: Size) -> Size {
       }
       :invisible => {}
       :unspaced_letter | :sign => break
-      :gap => if not joins(last, c, first_visible_kind(text[end + size..])) { break }
+      :gap => if not joins(last, c, kind_past_accents(text[end + size..])) { break }
     }
 
     end += size
@@ -121,11 +121,11 @@ fn accents_end(text: Str, start: Size) -> Size {
   end
 }
 
-// The end of the text counts as a gap.
-fn first_visible_kind(text: Str) -> Kind {
+// Passes over invisible characters too. The end of the text counts as a gap.
+fn kind_past_accents(text: Str) -> Kind {
   for c in text.chars {
     kind = kind_of(c)
-    if kind is not :invisible { return kind }
+    if kind is not :accent | :invisible { return kind }
   }
 
   :gap
@@ -187,19 +187,23 @@ fn usual_spelling(word: Str) -> Text {
   if key.contains("ʼ") { key.trim_prefix("ʼ").replace("ʼ", "'") } else { key }
 }
 
-// Returns the characters that count, each in its plain form.
+// Returns the characters that count, each in its plain form. An accent needs a letter or a digit.
 fn plain_parts(word: Str) -> Text {
-  var parts = ""
+  var parts = "", last = Kind.gap
   for c in word.chars {
-    match kind_of(c) {
-      :invisible => {}
+    kind = kind_of(c)
+    match kind {
+      :invisible => continue
+      :accent if last is :gap => continue
       :am => {
         (ring, aa) = if c == '\u{e33}' { ('\u{e4d}', 'า') } else { ('\u{ecd}', 'າ') }
-        if not parts.is_empty() { parts.push_char(ring) }
+        if last is not :gap { parts.push_char(ring) }
         parts.push_char(aa)
       }
       else => parts.push_char(plain_width(c))
     }
+
+    last = kind
   }
 
   parts
