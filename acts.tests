@@ -41,6 +41,15 @@ test "the years narrow the ranking before the limit does" {
   expect index.top_acts("harbour dues", 9, Years { first: 1990, last: 1850 }).is_empty()
 }
 
+test "a ranking takes any limit that a page takes" {
+  index = Index.new([act(1847, ["harbour dues"]), act(1964, ["harbour dues, harbour dues"])])
+  limit = each((1 << 56) + 1, Int.max_value())
+  expect years_and_counts(index.top_acts("harbour dues", limit)) == [(1964, 2), (1847, 1)]
+  expect years_and_counts(index.top_acts("harbour dues", limit, Years { last: 1900 }))
+    == [(1847, 1)]
+  expect index.top_acts("harbour dues", 0).is_empty()
+}
+
 test "the earliest use is in the oldest act of the years asked for" {
   index = harbour_laws()
   expect index.earliest_use("harbour dues")?.year == 1850
