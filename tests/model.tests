@@ -209,3 +209,24 @@ test "phrases are answered alike, however common they are" {
     }
   }
 }
+
+test "no limit from 0 up stops a ranking or a page, however common the phrase is" {
+  set_time_limit(120s)
+  var rng = random.new(1)
+  laws = laws_of_size(edit rng, 1100)
+  index = index_of(edit rng, laws)
+  phrases: List<List<Text>> = [["the"], ["act"], ["of", "the"], ["act", "act", "act", "of"]]
+  late = Years { first: 1911 }
+  for phrase in phrases {
+    (text, ranking) = (phrase.join(" "), plain_ranking(laws, phrase))
+    late_ranking = only_in(late, ranking)
+    for bits in 0..63 {
+      for limit in [(1 << bits) - 1, 1 << bits, Int.max_value() >> bits] {
+        expect index.top_acts(text, limit) == ranking[..min(limit, ranking.size)]
+        expect index.top_acts(text, limit, late) == late_ranking[..min(limit, late_ranking.size)]
+        expect index.page_of_uses(text, 0, limit, 0, :years(late)).uses.size
+          == min(limit, late_ranking.sum(hit => hit.count))
+      }
+    }
+  }
+}
