@@ -18,6 +18,9 @@
 12. Narrowing only removes uses. The rest keep their order, citations and texts.
 13. A width never cuts a word in two.
 14. A quotation that already fits the width is left as it is.
+15. A Thai, Lao or Japanese word is found however its accents were typed, in the act or in the phrase: "am" whole or in parts, a Thai or Lao letter's accents in any order, and a voicing mark of any width.
+16. An accent that isn't on a letter or a digit never changes what's found.
+17. No limit from 0 up stops a question.
 
 ## Other rules
 - A word is a run of letters and digits. But each Chinese character (〇 and 々 too), each kana (ー too), and each Thai, Lao, Khmer or Burmese letter is a word by itself, with any accents on it. A run of digits is one number in those scripts too.
@@ -42,7 +45,7 @@
 - A range of years whose first is after its last holds no acts.
 - A section is named by its position in its act, from 0, counting those with no words.
 - Uses come in reading order: oldest act first, then by section, then by place within it. Overlapping uses are each listed.
-- A page is narrowed, to some years or to one act, before any uses are skipped, and gives the total after narrowing. Any size of skip, limit, context or width is allowed.
+- A page is narrowed, to some years or to one act, before any uses are skipped, and gives the total after narrowing. Any size of skip, context or width is allowed.
 - A use runs from the first to the last visible character of its words, accents included. So an invisible character after its last word comes after the use, and so does an accent on a sign, which is no part of a word. A word of context has the same edges.
 - Each side of a use runs to the outer edge of its farthest word of context. A side that leaves out no word runs to the section's edge, even for a context of 0, unless a width takes that text off.
 - A width is the most characters that a quotation's three texts may have together. Each Unicode code point is one, even a line break, an accent that's typed apart, a footnote mark or an invisible character. So how a text was typed may change how much of it fits.

@@ -51,7 +51,8 @@ fn quote(use: Use) {
 
 - `years` is optional, and includes both its `first` and its `last`.
 - A hit has the act's `title` and `year`, the phrase's `count`, and `act`, which is its position in your list.
-- `scope` is optional, and is `:years(years)` or `:act(act)`. `width` is optional too. `skip`, `limit`, `context` and `width` may be any Int from 0 up.
+- `scope` is optional, and is `:years(years)` or `:act(act)`. `width` is optional too.
+- `skip`, `context`, `width` and the `limit` of a ranking or a page may each be any Int from 0 up.
 - A use has its `act`, `title` and `year`, its `section`, and the bytes of that section from `start` up to `end`. Sections and bytes count from 0, and a section with no words counts too.
 - A use's `text` is exactly as it was typed, and so are `before.text` and `after.text`, which have up to `context` words each. A side `is_cut` if it leaves words out, and otherwise runs to the section's edge, unless a width took that text off. Like titles, these texts are borrowed from the index.
 - `width` is the most characters that a use's three texts may have together. To fill a line, ask for a very large `context` too. A quotation that's too long loses one word at a time, with the spaces and punctuation around it, from the side that has more characters, or from the end in a tie. Leave room for any "…" or brackets that you add.

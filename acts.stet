@@ -9,6 +9,7 @@ pub module
 
 part promises, proofs/acts, proofs/pages
 
+import ./index/amount
 import ./index/answers
 import ./index/archive { Archive }
 import ./index/catalog { Catalog }
@@ -41,7 +42,7 @@ pub data SharedHit { act: Size, title: Str, year: Int, first_count: Size, second
 pub data SectionHit { section: Size, count: Size }
 
 // Any number from 0 up.
-pub type Amount = passage.Amount
+pub type Amount = amount.Amount
 
 // The acts that a page is taken from: those of some years, or the one at a position in the list.
 pub type Scope = years(Years) | act(Int)
@@ -141,7 +142,7 @@ pub fn Index.count(self, phrase: Str) -> Size fails NoWords {
 }
 
 // Returns up to `limit` acts that use the phrase, most uses first, and oldest first in a tie.
-pub fn Index.top_acts(self, phrase: Str, limit: Size, years: Years = Years {}) -> List<Hit>
+pub fn Index.top_acts(self, phrase: Str, limit: Amount, years: Years = Years {}) -> List<Hit>
     fails NoWords {
   spec words = @vocabulary.look_up(phrase)
   claim if words?.size == 0 { fails } else { succeeds and @is_ranking(words, years, limit, result) }

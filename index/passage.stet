@@ -1,11 +1,9 @@
 // Quotes some of a section's words, with the words around them, exactly as they were typed.
 
+import ./amount { Amount }
 import ./ruler { Reach, Ruler, left_edge, right_edge }
 import ./shortening { Typed }
 import ./words { Extent }
-
-// A number that a caller chooses, of words, uses or characters. It may be the largest Int.
-pub type Amount = Int where it >= 0
 
 // The text on one side of a use. If it `is_cut`, the section has more words on that side.
 pub data Side { text: Str, is_cut: Bool }

@@ -3,6 +3,7 @@
 
 part proofs/shortlists
 
+import ./amount { Amount }
 import ./answers { is_best_first, is_listed, is_lowest, is_ranking, occurs, outranks }
 import ./fixed_table { FixedTable }
 import ./packed_list { PackedList, item, width_for }
@@ -72,7 +73,7 @@ fn Shortlists.find(self, span: Span) -> Shortlist? {
 }
 
 // Returns none if there's no list for that span, or if it ends too soon to tell.
-pub simd fn Shortlists.top_acts(self, span: Span, wanted: Span, limit: Size) -> List<Tally>? {
+pub simd fn Shortlists.top_acts(self, span: Span, wanted: Span, limit: Amount) -> List<Tally>? {
   claim if result is some(best) {
     span.end <= @users.size and is_ranking(@users[span.start..span.end], wanted, limit, best)
   }

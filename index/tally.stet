@@ -4,6 +4,7 @@ part proofs/tally
 
 import masks
 import sorted/numbers
+import ./amount { Amount }
 import ./answers {
   are_all_tallies, beats, is_best_first, is_listed, is_lowest, is_lowest_first, is_ranking,
   is_tally, occurs, outranks,
@@ -34,7 +35,7 @@ pub fn Tally.of_rank(rank: u64) -> Tally {
 
 // Keeps the best `limit` of the tallies that it's offered.
 pub type Leaders {
-  pub readonly limit: Size where it > 0,
+  pub readonly limit: Amount where it > 0,
   ranks: List<u64> = [],
   pub readonly cutoff: u64 = u64.max_value(),
   pub readonly offered: ProofOnly<List<Tally>> = proof_only([]),
@@ -68,7 +69,7 @@ pub spec fn Leaders.has_judged_all(self, values: [u32], wanted: Span) -> Bool {
     }
 }
 
-pub fn Leaders.new(limit: Size) -> Leaders {
+pub fn Leaders.new(limit: Amount) -> Leaders {
   claim result.limit == limit and result.offered.size == 0
 
   var leaders = Leaders { limit }
@@ -90,7 +91,7 @@ pub inline fn Leaders.offer(edit self, tally: Tally) {
   @offered = proof_only(@offered + [tally])
   if not is_taken { return }
   @ranks.push(tally.rank())
-  if @ranks.size >= max(2 * @limit, 32) { @drop_losers() }
+  if @ranks.size / 2 >= max(@limit, 16) { @drop_losers() }
 }
 
 fn Leaders.drop_losers(edit self) {
@@ -193,7 +194,7 @@ pub simd fn lowest_of(values: [u32]) -> Tally? {
 }
 
 // Returns the best `limit` tallies of the values, which are all in `range`.
-pub fn best_of(values: [u32], range: Span, limit: Size) -> List<Tally> {
+pub fn best_of(values: [u32], range: Span, limit: Amount) -> List<Tally> {
   claim if every value in values { range.has(value) } { is_ranking(values, range, limit, result) }
 
   if limit == 0 { return [] }

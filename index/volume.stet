@@ -2,6 +2,7 @@
 
 part proofs/volume
 
+import ./amount { Amount }
 import ./answers {
   are_all_tallies, are_matches, are_shared, is_lowest, is_lowest_first, is_ranking, number_below,
 }
@@ -87,7 +88,7 @@ pub spec fn Uses.are_of(self, text: [u32], act_ends: [u32], phrase: [u32]) -> Bo
   }
 }
 
-pub fn Uses.top_acts(self, wanted: Span, limit: Size) -> List<Tally> {
+pub fn Uses.top_acts(self, wanted: Span, limit: Amount) -> List<Tally> {
   claim is_ranking(@users(), wanted, limit, result)
 
   if @span.length() > common_uses

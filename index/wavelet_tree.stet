@@ -10,6 +10,7 @@ part proofs/wavelet_tree, proofs/sweep, proofs/most_frequent, proofs/ranks
 
 import masks
 import cpu/simd512
+import ./amount { Amount }
 import ./answers {
   are_matches, are_shared, is_listed, is_lowest, is_lowest_first, is_ranking, is_tally,
   number_below, occurs, one_more_value, pairs_are_lowest_first,
@@ -170,7 +171,7 @@ inline fn append_half(
 
 // Returns the `limit` values that occur most in `span`, commonest first, and lowest first in a tie.
 // Only the values in `wanted` are considered.
-pub fn WaveletTree.most_frequent(self, span: Span, wanted: Span, limit: Size) -> List<Tally> {
+pub fn WaveletTree.most_frequent(self, span: Span, wanted: Span, limit: Amount) -> List<Tally> {
   require span.end <= @size
 
   spec values = @values[span.start..span.end]
