@@ -1,7 +1,7 @@
 # Notes
 
 ## Open questions
-- What should a page do with a use that is itself longer than the width? The ticket doesn't say. For now it's given whole, with no text on either side, and so overruns the width. Shortening it would break rule 11, and leaving it out would break rule 10.
+- What is an "am" that isn't on a letter or a digit, as at the start of a phrase? The ticket doesn't say outright. For now it's the letter "aa", since it's the same as its two parts, and rule 16 ignores the ring. So the phrase "ำหนด" is found in "กาหนด", and not in "กำหนด".
 
 ## Rules that must always hold
 1. The ranking is what I'd get by counting the phrase in every act, with ties going to the older act.
@@ -26,7 +26,6 @@
 - A word is a run of letters and digits. But each Chinese character (〇 and 々 too), each kana (ー too), and each Thai, Lao, Khmer or Burmese letter is a word by itself, with any accents on it. A run of digits is one number in those scripts too.
 - A kana's voicing mark is an accent, so "カ" isn't found in "ガ", nor the half-width "ｶ" in "ｶﾞ". Each of the two marks is one accent, whether it's typed full-width (U+309B, U+309C), half-width (U+FF9E, U+FF9F) or combining (U+3099, U+309A).
 - The Thai and Lao "am" (U+0E33, U+0EB3) is the same as its two parts, a ring (U+0E4D, U+0ECD) and "aa" (U+0E32, U+0EB2). On a letter or a digit it's an accent, even with other accents between its parts, so "ก" isn't found in "กำ". Each ring takes one "aa", of its own script.
-- An "am" that isn't on a letter or a digit is the letter "aa", since its ring is ignored. So the phrase "ำหนด" is found in "กาหนด", and not in "กำหนด".
 - Half-width kana match only their own kind, so "ガス" isn't found in "ｶﾞｽ".
 - A radical is a symbol, and separates words, so "一月" isn't found in "⼀月" (U+2F00).
 - A phrase is the same whole words in the same order, whatever their case and the punctuation between them. It may run past a full stop within a section, because a sentence's end can't be told from "No. 5" or "St. John".
@@ -40,6 +39,7 @@
 - The accents on one Thai or Lao letter may be typed in any order. On any other letter, or on a digit, their order counts unless Unicode's normal forms ignore it.
 - Accents count, but not how they were typed. One that isn't on a letter or a digit is ignored, even after the comma or the apostrophe inside a word.
 - Soft hyphens, variation selectors and other invisible characters are ignored, wherever they are. The exception is the zero-width space, which separates words.
+- A control character separates words, even Word's optional hyphen (U+001F).
 - Of two acts of one year, the one listed first is older.
 - The earliest use names an act, and not a section.
 - A range of years whose first is after its last holds no acts.
@@ -51,6 +51,7 @@
 - A width is the most characters that a quotation's three texts may have together. Each Unicode code point is one, even a line break, an accent that's typed apart, a footnote mark or an invisible character. So how a text was typed may change how much of it fits.
 - A quotation starts with the context that was asked for. While it's too long, a word comes off the start if the text before has more characters than the text after, and otherwise off the end. None is put back, even if it would then fit.
 - The spaces and punctuation on both sides of that word go with it. A side that has text but no words loses all of it in one step, and still says that no word was left out.
+- A use that's longer than the width is given whole, with no text on either side.
 - A phrase with no words is refused first. Otherwise an act that isn't in the list is refused, even for a phrase that's never used.
 - The index answers by itself, after the caller has changed or dropped its acts.
 - Quoting many uses from one section takes time in proportion to that section and the answer.

@@ -57,6 +57,7 @@ fn quote(use: Use) {
 - A use's `text` is exactly as it was typed, and so are `before.text` and `after.text`, which have up to `context` words each. A side `is_cut` if it leaves words out, and otherwise runs to the section's edge, unless a width took that text off. Like titles, these texts are borrowed from the index.
 - `width` is the most characters that a use's three texts may have together. To fill a line, ask for a very large `context` too. A quotation that's too long loses one word at a time, with the spaces and punctuation around it, from the side that has more characters, or from the end in a tie. Leave room for any "…" or brackets that you add.
 - A phrase matches whole words within one section, ignoring case and punctuation. Uses may overlap, and titles aren't searched. NOTES.md says just what a word is.
+- Accents count, but not how they were typed. That includes the Thai and Lao "am", whole or in two parts, the order of the accents on a Thai or Lao letter, and the width of a kana's voicing mark.
 - A phrase with no words fails with `NoWords`. Otherwise, an act that isn't in your list fails with `NoSuchAct`. An index holds 2^31 - 1 words and sections, and more fail with `TooLarge`.
 
 Some answers may surprise you:
@@ -71,6 +72,12 @@ Some answers may surprise you:
 - Half-width kana match only their own kind, so "ガス" isn't found in "ｶﾞｽ".
 - A radical is a symbol, and not the Chinese character that it looks like, so "一月" isn't found in "⼀月" (U+2F00). Text that's copied from a PDF can have these.
 - Case doesn't follow Turkish rules, so "ipek" isn't found in "İPEK".
+- Other uses are missed too, with no warning:
+  - A word that's joined to another, as in "l'arrêté", "Minister's", "①The" or Korean "법률은".
+  - A word that's broken by a hyphen at the end of a line, or by Word's optional hyphen (U+001F).
+  - A word that's spelled with other characters, as in older Malayalam, stretched Arabic, Greek capitals without their accents, "Ⅳ" for "IV", or text from a PDF.
+- Most symbols are ignored, so different amounts or provisions can count as one: "< 5" and "> 5", or "Art. 3¹" and "Art. 3²". And "2 per cent" is found in "1/2 per cent".
+- A quotation that's cut, by its context or its width, can show part of an amount, such as "500 euros" for "1 500 euros" or "5 degrees" for "-5 degrees". It can also show part of a Thai word, since each letter counts as one.
 
 `law/acts/invented` makes up a body of law of any size. `stet run demo/main.stet` asks each kind of question of one.
 
@@ -98,11 +105,11 @@ Ten times as many acts took about ten times as long to index, with a peak of 5.1
 
 On 10,000 invented acts, a page of 20 uses takes some 30 µs, however many are skipped. Each page reads the whole of each act that it cites, so a section of a million words costs some 25 ms a page, and 0.1 s for all of its million uses at once. A width of 80 adds up to a fifth to a page's time. Those million uses take 0.2 s with a width of 20, and 1.5 s with a width of a million. The copy of the text takes one more byte for each section, and about 40 for each act.
 
-There are two slow cases. When all the acts use a phrase equally, a ranking that goes beyond its shortlist opens one twig for every 16 acts. And a text that repeats hundreds of words on end within its sections may be sorted mostly on one core, though still in linear time (suffix_array, whole_order). Four copies each of a thousand 5,000-word sections took 8 s to index, where as many different ones took 1 s.
+There are three slow cases. When all the acts use a phrase equally, a ranking that goes beyond its shortlist opens one twig for every 16 acts. When two phrases are in alternate acts, `acts_sharing` takes time in proportion to the acts, though it finds none: 4 ms for a million. And a text that repeats hundreds of words on end within its sections may be sorted mostly on one core, though still in linear time (suffix_array, whole_order). Four copies each of a thousand 5,000-word sections took 8 s to index, where as many different ones took 1 s.
 
 ## What's proved, and what's only tested
 
-The index first reads the acts into a *numbered text*, with a number for each word and a mark after each section. It reads a phrase in the same way. **That reading is only tested, and the proofs take it as given.** So if a word is misread, lost or put in the wrong section, an answer can be wrong although every proof holds. REVIEWS.md has some cases. The proofs also say nothing of how long a call takes, or of one that panics or runs out of memory.
+The index first reads the acts into a *numbered text*, with a number for each word and a mark after each section. It reads a phrase in the same way. **That reading is only tested, and the proofs take it as given.** So if a word is misread, lost or put in the wrong section, an answer can be wrong although every proof holds. The proofs also say nothing of how long a call takes, or of one that panics or runs out of memory.
 
 Proved, of counts and rankings:
 - `top_acts` gives what counting the phrase in every act would: true counts, most uses first, and ties to the older act. An act of the years asked for is only left out for `limit` better ones. `count` gives the true total.
@@ -139,12 +146,13 @@ Only tested:
 - Reading: what a word is, which section it's in, and that it has one number of its own in every act and phrase.
   - The rules for words (index/words) are tested on examples and generated text. The fast code that reads and numbers words is compared with plain versions.
   - What's found is tested not to change with any invisible character but the zero-width space, any full-width letter, digit or sign, any of the three apostrophes, or a footnote mark after a word.
-  - The same goes for every character that Unicode's NFD splits into parts. That leaves out other ways of typing one in parts, such as Thai "ำ" as U+0E4D U+0E32, and "ガ" as "カ゛". Those don't match.
-  - Every letter of the unspaced scripts is tested to be a word, and runs of them are compared with counting by hand (tests/unspaced.tests).
+  - The same goes for every character that Unicode's NFD splits into parts. It also goes for "am" in parts, each form of a voicing mark, any order of a Thai or Lao letter's accents, and any accent that isn't on a letter or a digit. Words that are typed in those ways are compared with citing by hand (tests/accents.tests).
+  - Every letter of the unspaced scripts but "am" is tested to be a word, and runs of them are compared with counting by hand (tests/unspaced.tests).
   - Phrases of up to 300,000 words are tested to be found whole (test/long_phrases.stet).
 - Where each word starts and ends in the typed text, and so that a use's text is the phrase. The rules above for context and widths rely on those edges. Pages are compared with quoting and shortening by hand (tests/paging.tests), and quotations of generated text are split into words again (acts.tests, index/passage.tests).
 - That a large text within the limit is indexed without a panic. The largest in a test has 40 million words (test/full_size.stet), so none comes near the limit.
 - That calls do return, with no panic. Answers are compared with counting section by section, on generated laws (tests/model.tests), on 10,000 invented acts (test/full_size.stet), and for 4,000 of the benchmark's kind of questions (test/varied_questions.stet). Both sorts, the search, the tree, its rows and the shortlists are each compared with a plain version too.
+- That no limit stops a ranking or a page. Limits of every bit length are tried, on rare phrases and common ones (tests/model.tests).
 - That a common phrase is quick. Each kind of question is timed by itself on 5,000 acts, within and beyond the shortlists, and a thousand times the uses may take at most ten times as long (test/question_times.stet).
 - That citing and quoting don't wait for skipped uses or for other acts, and take linear time in a long section, even for a long phrase or context, with or without a width (test/quoting_times.stet).
 

@@ -1,5 +1,7 @@
 # Reviews
 
+Bugs 1 to 5 have since been fixed. The owner decided that the rest stays as it is, and README.md warns of it.
+
 ## 2027-01-08, of 9e885fb
 
 I found four small bugs. Three are in what counts as a word, and one is a panic on a huge limit. I found no fault in the ranking, paging or widths.

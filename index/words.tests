@@ -11,6 +11,7 @@ test shown {
   "£5 $5 5% §5 A&B"                 => "£|5|$|5|5|%|§|5|a|&|b"
   "owner's owner’s owners' 'owner'" => "owner's|owner's|owners|owner"
   "har\u{ad}bour \u{feff}dues"      => "harbour|dues"
+  "har\u{1f}bour"                   => "har|bour"
 }
 
 test "a letter of an unspaced script joins nothing but its accents" {
