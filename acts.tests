@@ -176,8 +176,9 @@ fn with_strays(edit rng: random.Rng, text: Str, accent: Char) -> Text {
 test "no accent changes an answer unless it's on a letter or a digit" {
   set_time_limit(120s)
   var rng = random.new(1)
+  start = "Owner's 1,500.25 l’arrêté ownerʼs 1, 5 a'' £5 \u{e32} \u{e33} 1,\u{eb2}"
   for accent in chars_where(c => is_mark(c) or c is '゛' | '゜' | 'ﾞ' | 'ﾟ') {
-    plain = "Owner's 1,500.25 l’arrêté ownerʼs 1, 5 a'' £5 \u{e32} \u{e33} 1,\u{eb2} {any_text(edit rng, 10)}"
+    plain = "{start} {any_text(edit rng, 10)}"
     expect_same_uses(plain, with_strays(edit rng, plain, accent))
   }
 }

@@ -212,7 +212,7 @@ fn plain_parts(word: Str) -> Text {
 // The accents on a Thai or Lao letter may be typed in any order, so this sorts them. Each "aa"
 // stays after the rings, so that the spelling is still read as one word.
 fn in_usual_order(take word: Text) -> Text {
-  (letter, size) = word.decode_char(0) else panic("a word has no characters")
+  (letter, size) = word.decode_char(0) else return word
   if size == word.size or not is_thai_or_lao_letter(letter) { return word }
   sorted = unicode.nfd(word[size..]).char_list().sorted_by(c => (c is 'า' | 'າ', c))
   "{letter}{Text.from_chars(sorted)}"
