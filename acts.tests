@@ -1,15 +1,12 @@
 import random
 import unicode
-import ./index/typing { any_text, chars_where }
 import ./index/words
-
-fn act(year: Int, take sections: List<Text>) -> Act {
-  Act { title: "Act of {year}", year, sections }
-}
+import ./tests/helpers/laws { act, one_act }
+import ./tests/helpers/typing { any_text, chars_where }
 
 fn years_and_counts(hits: [Hit]) -> List<(Int, Int)> { hits.map(hit => (hit.year, Int(hit.count))) }
 
-fn harbour_laws() -> Index {
+fn laws_to_rank() -> Index {
   Index.new([
     act(1990, ["Harbour dues are payable.", "The harbour dues, and the ferry tolls."]),
     act(1850, ["HARBOUR DUES; harbour dues"]),
@@ -20,7 +17,7 @@ fn harbour_laws() -> Index {
 }
 
 test "acts are ranked by their counts, and a tie goes to the older" {
-  index = harbour_laws()
+  index = laws_to_rank()
   ranking = index.top_acts("harbour dues", 10)
   expect years_and_counts(ranking) == [(1920, 3), (1850, 2), (1990, 2), (2004, 1)]
   expect ranking[0] == Hit { act: 2, title: "Act of 1920", year: 1920, count: 3 }
@@ -35,7 +32,7 @@ test "a tie within one year goes to the act that was listed first" {
 }
 
 test "the years narrow the ranking before the limit does" {
-  index = harbour_laws()
+  index = laws_to_rank()
   expect years_and_counts(index.top_acts("harbour dues", 1, Years { first: 1921 })) == [(1990, 2)]
   expect years_and_counts(index.top_acts("harbour dues", 9, Years { last: 1850 })) == [(1850, 2)]
   expect index.top_acts("harbour dues", 9, Years { first: 1990, last: 1850 }).is_empty()
@@ -51,14 +48,14 @@ test "a ranking takes any limit that a page takes" {
 }
 
 test "the earliest use is in the oldest act of the years asked for" {
-  index = harbour_laws()
+  index = laws_to_rank()
   expect index.earliest_use("harbour dues")?.year == 1850
   expect index.earliest_use("harbour dues", Years { first: 1851 })?.year == 1920
   expect index.earliest_use("harbour dues", Years { last: 1849 }) is none
 }
 
 test "acts share two phrases even in different sections" {
-  index = harbour_laws()
+  index = laws_to_rank()
   expect index.acts_sharing("harbour dues", "ferry tolls") == [
     SharedHit { act: 2, title: "Act of 1920", year: 1920, first_count: 3, second_count: 2 },
     SharedHit { act: 0, title: "Act of 1990", year: 1990, first_count: 2, second_count: 1 },
@@ -75,19 +72,19 @@ test "a phrase doesn't cross into the next section or act, whatever is typed bet
 }
 
 test "only whole words match, and uses may overlap" {
-  index = Index.new([act(1900, ["that that that contract of 1,500 pounds"])])
+  index = one_act(["that that that contract of 1,500 pounds"])
   expect index.count("that that") == 2
   expect index.count(each("act", "contract o", "500 pounds", "that unheard")) == 0
 }
 
 test "an invisible character after a comma or an apostrophe doesn't cut a word in two" {
-  index = Index.new([act(1900, ["the owner'\u{ad}s fine of 1,\u{2060}500 pounds"])])
+  index = one_act(["the owner'\u{ad}s fine of 1,\u{2060}500 pounds"])
   expect index.count(each("owner's fine", "1,500 pounds")) == 1
   expect index.count(each("owner", "500 pounds")) == 0
 }
 
 test "an invisible character isn't a word, or a letter of one" {
-  index = Index.new([act(1900, ["Acme™\u{fe0f} Limited pays har\u{34f}bour dues"])])
+  index = one_act(["Acme™\u{fe0f} Limited pays har\u{34f}bour dues"])
   expect index.count(each("Acme Limited", "harbour dues")) == 1
   expect index.count("™\u{fe0f}") fails NoWords {}
 }
@@ -114,7 +111,7 @@ test "no invisible character changes an answer, wherever it is" {
 }
 
 test "an accent or a stroke on a symbol isn't a word, or the start of one" {
-  index = Index.new([act(1900, ["where rate =\u{338} nil", "where rate=\u{338}nil"])])
+  index = one_act(["where rate =\u{338} nil", "where rate=\u{338}nil"])
   expect index.count(each("rate ≠ nil", "nil")) == 2
   expect index.count("=\u{338}") fails NoWords {}
 }
@@ -155,7 +152,7 @@ test "no answer depends on the order of the accents on a Thai or Lao letter" {
     typed = "{letter}{Text.from_chars(accents)}"
     rng.shuffle(edit accents)
     retyped = unicode.nfd("{letter}{Text.from_chars(accents)}")
-    expect Index.new([act(1900, [typed])]).count(retyped) == 1
+    expect one_act([typed]).count(retyped) == 1
   }
 }
 
@@ -207,7 +204,7 @@ test "a footnote mark doesn't hide the phrase before it" {
 }
 
 test "a raised digit is no part of a number or a unit, and no word" {
-  index = Index.new([act(1900, ["A fine of £500¹² for 40 m²."])])
+  index = one_act(["A fine of £500¹² for 40 m²."])
   expect index.count(each("£500 for", "40 m", "40 m³")) == 1
   expect index.count("£50012") == 0
   expect index.count("²") fails NoWords {}
@@ -248,12 +245,12 @@ test "a run of digits in Chinese is one number" {
 }
 
 test "a Thai phrase is found" {
-  index = Index.new([act(1900, ["พระราชบัญญัตินี้ให้ใช้บังคับ"])])
+  index = one_act(["พระราชบัญญัตินี้ให้ใช้บังคับ"])
   expect index.count(each("พระราชบัญญัติ", "บังคับ")) == 1
 }
 
 test "a full-width sign and a modifier apostrophe are the same as the plain ones" {
-  index = Index.new([act(1900, ["the ownerʼs 5％ share"])])
+  index = one_act(["the ownerʼs 5％ share"])
   expect index.count(each("owner's 5% share", "5%", "owner's")) == 1
   expect index.count("owner") == 0
 }
@@ -292,7 +289,7 @@ test "an index may have no acts, no sections or no words" {
 }
 
 test "a phrase with no words is refused" {
-  index = harbour_laws()
+  index = laws_to_rank()
   blank = each("", " ", "; —")
   expect index.top_acts(blank, 5) fails NoWords {}
   expect index.earliest_use(blank) fails NoWords {}
@@ -331,7 +328,7 @@ test "the law is never misquoted, whatever was typed" (seed: u32, other: Text) {
   var rng = random.new(seed)
   longest = if rng.chance(0.1) { 3000 } else { 40 }
   sections = List.filled_by(3, _ => any_text(edit rng, rng.below(longest))) + [other]
-  index = Index.new([act(1900, sections)])
+  index = one_act(sections)
   for number, section in sections {
     all = words.split(section)
     if all.is_empty() { continue }

@@ -1,5 +1,5 @@
 import random
-import ./typing { any_text }
+import ../tests/helpers/typing { any_text }
 
 fn shown(first: Size, length: Size, context: Amount) -> Text {
   Quotation { before, text, after, .. } =

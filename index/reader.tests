@@ -1,5 +1,5 @@
 import random
-import ./typing { any_text }
+import ../tests/helpers/typing { any_text }
 import ./words { each_word }
 
 fn expect_plain_numbers(sections: [Text]) {

@@ -1,5 +1,5 @@
 import random
-import ./typing { any_text }
+import ../tests/helpers/typing { any_text }
 
 fn ruler_of(text: Str) -> Ruler { Ruler.new(text, words.extents(text)) }
 

@@ -1,5 +1,5 @@
 import random { Rng }
-import ./typing { any_text }
+import ../tests/helpers/typing { any_text }
 
 fn any_words(edit rng: Rng) -> List<Text> {
   stems: List<Text> = ["", "toll", "é", "fifteenletterss"]

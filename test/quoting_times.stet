@@ -1,7 +1,8 @@
 // Checks that citing and quoting only wait for the acts that they cite, and read those in linear
 // time.
 
-import acts { Act, Index, SectionHit, Use, Years }
+import acts { Index, SectionHit, Use, Years }
+import ../tests/helpers/laws { act, one_act, shown }
 
 const million = 1_000_000
 
@@ -11,8 +12,6 @@ const clock_tick = 1us
 fn check(holds: Bool, what: Str) {
   if not holds { panic("wrong: {what}") }
 }
-
-fn act(year: Int, take sections: List<Text>) -> Act { Act { title: "Law", year, sections } }
 
 // Returns the best of many tries, so that a busy machine doesn't matter.
 fn best_time<E>(tries: Size, ask: fn() fails E) -> Duration fails E {
@@ -64,7 +63,7 @@ fn time_between_acts(uses: Size) -> Duration {
 
 // Reading the section, the phrase or the context again for each use would take hours.
 fn check_one_long_section() {
-  index = Index.new([act(1900, ["toll ".repeat(million)])])
+  index = one_act(["toll ".repeat(million)])
   for (length, context) in [(1, 1), (1, million), (million / 2, 1)] {
     (phrase, count) = ("toll ".repeat(length), million - length + 1)
     time = best_time(3, () => {
@@ -82,7 +81,7 @@ fn check_one_long_section() {
 // So would taking the words off one at a time, or putting them on, or counting the use's
 // characters.
 fn check_widths_in_one_long_section() {
-  index = Index.new([act(1900, ["toll ".repeat(million)])])
+  index = one_act(["toll ".repeat(million)])
   narrow = index.page_of_uses("toll", 0, million, million, width: 20).uses
   check(shown(narrow[0]) == "[toll] toll toll toll…", "the first toll in 20 characters")
   check(shown(narrow[499_999]) == "…toll toll [toll] toll…", "the middle toll in 20 characters")
@@ -103,11 +102,6 @@ fn check_widths_in_one_long_section() {
 }
 
 fn size_of(use: Use) -> Int { use.before.text.size + use.text.size + use.after.text.size }
-
-fn shown(use: Use) -> Text {
-  (opening, closing) = ("…".repeat(Int(use.before.is_cut)), "…".repeat(Int(use.after.is_cut)))
-  "{opening}{use.before.text}[{use.text}]{use.after.text}{closing}"
-}
 
 fn main() {
   check_skipping_is_free()

@@ -1,19 +1,10 @@
 // Checks that a word is found however its accents were typed.
 
-import acts { Act, Index }
+import acts { Index }
 import random { Rng }
+import ./helpers/laws { act, one_act }
 
-// The first text is an act of 1950, and the second one of 1990.
-fn two_acts(older: Str, newer: Str) -> Index {
-  Index.new([
-    Act { title: "Older", year: 1950, sections: [older] },
-    Act { title: "Newer", year: 1990, sections: [newer] },
-  ])
-}
-
-fn index_of(section: Str) -> Index {
-  Index.new([Act { title: "Law", year: 1900, sections: [section] }])
-}
+fn two_acts(older: Str, newer: Str) -> Index { Index.new([act(1950, [older]), act(1990, [newer])]) }
 
 fn cited(index: Index, phrase: Str) -> List<Text> {
   index.page_of_uses(phrase, 0, Int.max_value(), 0).uses.map(it => "{it.start}-{it.end} {it.text}")
@@ -30,22 +21,22 @@ test "am is one accent, whether it's typed whole or in its two parts" {
 }
 
 test "so is Lao's" {
-  expect index_of("ກ\u{ecd}\u{eb2}ນົດ").count("ກ\u{eb3}ນົດ") == 1
+  expect one_act(["ກ\u{ecd}\u{eb2}ນົດ"]).count("ກ\u{eb3}ນົດ") == 1
 }
 
 test "am is an accent on any letter or digit, even with others between its parts" {
   (letter, am) = (each("a", "5", "๕", "法", "ກ"), each("\u{e33}", "\u{e4d}\u{e49}\u{e32}"))
-  index = index_of("{letter}{am}")
+  index = one_act(["{letter}{am}"])
   expect index.count("{letter}{am}") == 1 and index.count(each("{letter}", "\u{e32}")) == 0
 }
 
 test "a ring makes an am of just one aa, on its own letter and of its own script" {
   section = each("ก\u{e33}\u{e32}", "ก\u{e4d}\u{e32}\u{e32}", "ก\u{e4d}น\u{e32}", "ກ\u{ecd}\u{e32}")
-  expect index_of(section).count("\u{e32}") == 1
+  expect one_act([section]).count("\u{e32}") == 1
 }
 
 test "an am that's on no letter loses its ring, as it would any other accent" {
-  index = index_of("\u{e33} \u{e4d}\u{e32} \u{e32}")
+  index = one_act(["\u{e33} \u{e4d}\u{e32} \u{e32}"])
   expect cited(index, each("\u{e33}", "\u{e32}"))
     == ["0-3 \u{e33}", "7-10 \u{e32}", "11-14 \u{e32}"]
 }
@@ -72,20 +63,20 @@ test "a tone mark may be typed before, within or after am" {
     "น\u{e4d}\u{e49}\u{e32}",
     "น\u{e4d}\u{e32}\u{e49}",
   ]
-  index = index_of(water.join(" "))
+  index = one_act([water.join(" ")])
   for phrase in water { expect index.count(phrase) == 5 }
   expect index.count(each("น\u{e33}", "น\u{e49}\u{e32}")) == 0
 }
 
 test "Lao's accents may be typed in any order too" {
-  index = index_of("ກ\u{ecd}\u{eb2}ນົດ ທ\u{ec8}\u{eb5}ດິນ")
+  index = one_act(["ກ\u{ecd}\u{eb2}ນົດ ທ\u{ec8}\u{eb5}ດິນ"])
   expect index.count(each("ກ\u{eb3}ນົດ", "ທ\u{eb5}\u{ec8}ດິນ")) == 1
 }
 
 test "on another script's letter, or on a digit, their order still counts" {
   letter = each("a", "か", "ក", "က", "๕")
   (first, second) = each(("\u{301}", "\u{308}"), ("\u{e48}", "\u{e35}"))
-  expect index_of("{letter}{first}{second}").count("{letter}{second}{first}") == 0
+  expect one_act(["{letter}{first}{second}"]).count("{letter}{second}{first}") == 0
 }
 
 test "a full-width voicing mark is an accent, so gas isn't taken for dregs" {
@@ -96,20 +87,20 @@ test "a full-width voicing mark is an accent, so gas isn't taken for dregs" {
 }
 
 test "a voicing mark's width doesn't count, though its kana's does" {
-  index = index_of("ハ\u{309c}ン カ\u{ff9e}ス ｶ\u{ff9e}ｽ")
+  index = one_act(["ハ\u{309c}ン カ\u{ff9e}ス ｶ\u{ff9e}ｽ"])
   expect index.count(each("パン", "ガス", "ｶ\u{ff9e}ｽ")) == 1
   expect index.count(each("ハン", "バン")) == 0
 }
 
 test "a stray accent after a comma or an apostrophe doesn't cut a word in two" {
-  index = index_of("a fine of 1,\u{301}500 pounds on the owner'\u{301}s toll")
+  index = one_act(["a fine of 1,\u{301}500 pounds on the owner'\u{301}s toll"])
   expect cited(index, "1,500 pounds") == ["10-24 1,\u{301}500 pounds"]
   expect cited(index, "owner's") == ["32-41 owner'\u{301}s"]
   expect index.count(each("500 pounds", "owner")) == 0
 }
 
 test "nor does it join two words" {
-  index = index_of("1,\u{301} 500 and 2.\u{301}5")
+  index = one_act(["1,\u{301} 500 and 2.\u{301}5"])
   expect index.count(each("500", "2.5")) == 1 and index.count("1,500") == 0
 }
 
@@ -196,7 +187,7 @@ test "a word is found just where its letter has the same accents, and is quoted 
   var rng = random.new(seed)
   words = any_words(edit rng)
   section = typed(edit rng, words)
-  index = index_of(section.text)
+  index = one_act([section.text])
   expect index.count(typed(edit rng, words).text) == 1
   for word in words {
     var expected = List<Text>()

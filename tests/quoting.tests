@@ -1,8 +1,9 @@
 // Examples of citing the sections that use a phrase, and of quoting its uses.
 
-import acts { Act, Amount, Index, NoSuchAct, NoWords, Page, Scope, Use, Years }
+import acts { Act, Amount, Index, NoSuchAct, NoWords, Page, Scope, Years }
+import ./helpers/laws { one_act, shown }
 
-fn harbour_laws() -> List<Act> {
+fn laws_to_quote() -> List<Act> {
   [
     Act {
       title: "Ports Act",
@@ -27,14 +28,14 @@ fn sections(index: Index, phrase: Str, act: Int) -> List<(Int, Int)> {
 }
 
 test "an act's sections that use a phrase are listed in order, with their counts" {
-  index = Index.new(harbour_laws())
+  index = Index.new(laws_to_quote())
   expect sections(index, "harbour dues", 0) == [(0, 1), (2, 2)]
   expect sections(index, "harbour dues", 1) == [(1, 1)]
   expect sections(index, each("ferry", "zebra", "dues harbour"), 0).is_empty()
 }
 
 test "an act that isn't in the list is refused, even for a phrase that's never used" {
-  index = Index.new(harbour_laws())
+  index = Index.new(laws_to_quote())
   phrase = each("harbour dues", "zebra", "dues harbour")
   act = each(3, -1, Int.max_value())
   expect index.sections_using(phrase, act) fails NoSuchAct { .. }
@@ -42,7 +43,7 @@ test "an act that isn't in the list is refused, even for a phrase that's never u
 }
 
 test "a phrase with no words is refused first" {
-  index = Index.new(harbour_laws())
+  index = Index.new(laws_to_quote())
   act = each(0, 3)
   expect index.sections_using("—", act) fails NoWords {}
   expect index.page_of_uses("—", 0, 10, 2, :act(act)) fails NoWords {}
@@ -52,21 +53,12 @@ test "a phrase with no words is refused first" {
 expect Index.new([]).sections_using("toll", 0) fails NoSuchAct { act: 0 }
 expect "{NoSuchAct { act: 3 }}" == "act 3 isn't in the list"
 
-fn shown(use: Use) -> Text {
-  (opening, closing) = ("…".repeat(Int(use.before.is_cut)), "…".repeat(Int(use.after.is_cut)))
-  "{opening}{use.before.text}[{use.text}]{use.after.text}{closing}"
-}
-
 fn cited(page: Page) -> List<Text> {
   page.uses.map(it => "{it.act}.{it.section} {it.start}-{it.end} {shown(it)}")
 }
 
-fn index_of(take sections: List<Text>) -> Index {
-  Index.new([Act { title: "Law", year: 1900, sections }])
-}
-
 test "uses are cited and quoted in reading order" {
-  index = Index.new(harbour_laws())
+  index = Index.new(laws_to_quote())
   page = index.page_of_uses("harbour dues", skip: 0, limit: 10, context: 2)
   expect page.total == 5
   expect cited(page) == [
@@ -81,7 +73,7 @@ test "uses are cited and quoted in reading order" {
 }
 
 test "narrowing comes before skipping" {
-  index = Index.new(harbour_laws())
+  index = Index.new(laws_to_quote())
   late = index.page_of_uses("harbour dues", 2, 5, 0, :years(Years { first: 1900 }))
   expect late.total == 4
     and cited(late) == ["0.2 20-32 …[HARBOUR DUES]…", "2.0 0-12 [harbour dues]"]
@@ -90,13 +82,13 @@ test "narrowing comes before skipping" {
 }
 
 test "a limit of 0, or skipping past the end, gives only the total" {
-  index = Index.new(harbour_laws())
+  index = Index.new(laws_to_quote())
   (skip, limit) = each((0, 0), (5, 10), (6, 10), (Int.max_value(), Int.max_value()))
   expect index.page_of_uses("harbour dues", skip, limit, 0) == Page { total: 5, uses: [] }
 }
 
 test "a phrase that isn't used in the scope has a total of 0" {
-  index = Index.new(harbour_laws())
+  index = Index.new(laws_to_quote())
   scope = each(
     Scope.act(0),
     Scope.years(Years { first: 1900 }),
@@ -107,30 +99,30 @@ test "a phrase that isn't used in the scope has a total of 0" {
 }
 
 test "a limit and a context may be of any size" {
-  index = index_of(["(A toll, a toll!)"])
+  index = one_act(["(A toll, a toll!)"])
   page = index.page_of_uses("toll", 1, Int.max_value(), Int.max_value())
   expect cited(page) == ["0.0 11-15 (A toll, a [toll]!)"]
 }
 
 test "overlapping uses are each quoted" {
-  index = index_of(["Toll, toll, toll."])
+  index = one_act(["Toll, toll, toll."])
   expect cited(index.page_of_uses("toll toll", 0, 10, 0))
     == ["0.0 0-10 [Toll, toll]…", "0.0 6-16 …[toll, toll]."]
 }
 
 test "each letter of an unspaced script is a word of context" {
-  index = index_of(["この法律は、公布の日から施行する。"])
+  index = one_act(["この法律は、公布の日から施行する。"])
   expect cited(index.page_of_uses("公布の日", 0, 10, 2)) == ["0.0 18-30 …律は、[公布の日]から…"]
 }
 
 test "a use has its last accent, and not an invisible character after that" {
-  index = index_of(["The owner’s ５％ cafe\u{301}\u{ad} shut"])
+  index = one_act(["The owner’s ５％ cafe\u{301}\u{ad} shut"])
   expect cited(index.page_of_uses("owner's 5% café", 0, 10, 1))
     == ["0.0 4-27 The [owner’s ５％ cafe\u{301}]\u{ad} shut"]
 }
 
 test "the index still quotes the acts after the caller has changed and dropped them" {
-  var laws = harbour_laws()
+  var laws = laws_to_quote()
   index = Index.new(laws)
   laws[2].sections[0].insert(0, "no ")
   laws.clear()
@@ -139,13 +131,13 @@ test "the index still quotes the acts after the caller has changed and dropped t
 
 // Quotes the one use of the phrase in a section.
 fn fitted(section: Str, phrase: Str, context: Amount, width: Amount?) -> Text {
-  index_of([section]).page_of_uses(phrase, 0, 10, context, width: width).uses.map(shown).join(" | ")
+  one_act([section]).page_of_uses(phrase, 0, 10, context, width: width).uses.map(shown).join(" | ")
 }
 
 const ferry = "The owner of any ferry shall pay harbour dues to the collector on demand."
 
 test "a width takes words off the longer side, and doesn't move the use" {
-  index = index_of([ferry])
+  index = one_act([ferry])
   (width, quotation) = each(
     (45, "…ferry shall pay [harbour dues] to the collector…"),
     (Int.max_value(), "…ferry shall pay [harbour dues] to the collector…"),

@@ -1,8 +1,8 @@
 // Checks the scripts that are written without spaces, in which each letter is a word.
 
-import acts { Act, Index }
 import random { Rng }
 import unicode
+import ./helpers/laws { one_act }
 
 const scripts: List<Text> = ["Han", "Hiragana", "Katakana", "Thai", "Lao", "Khmer", "Myanmar"]
 
@@ -22,14 +22,10 @@ fn letters_of(script: Str) -> List<Char> {
   letters
 }
 
-fn index_of(take sections: List<Text>) -> Index {
-  Index.new([Act { title: "Law", year: 1900, sections }])
-}
-
 test "every letter of these scripts is a word by itself, whatever is beside it" {
   set_time_limit(120s)
   for letters in letters_of(scripts[each(0..scripts.size)]).chunks(5000) {
-    index = index_of(letters.map(c => "a{c}{c}1"))
+    index = one_act(letters.map(c => "a{c}{c}1"))
     for c in letters { expect index.count("a {c} {c} 1") > 0 }
     expect index.count("a 1") == 0
   }
@@ -37,7 +33,7 @@ test "every letter of these scripts is a word by itself, whatever is beside it" 
 
 test "a run of a script's own digits is still one number" {
   digits = each("๒๕๖", "໒໕໖", "២៥៦", "၂၅၆")
-  index = index_of(["ปี{digits}ปี"])
+  index = one_act(["ปี{digits}ปี"])
   expect index.count(digits) == 1
   for digit in digits.chars { expect index.count("{digit}") == 0 }
 }
@@ -64,7 +60,7 @@ fn count_within(sections: [List<Str>], run: [Str]) -> Int {
 test "any run of letters is found within a section, and never across two" (seed: u32) {
   var rng = random.new(seed)
   sections = any_sections(edit rng, if rng.chance(0.1) { 2000 } else { 8 })
-  index = index_of(sections.map(section => section.join("")))
+  index = one_act(sections.map(section => section.join("")))
   all = sections.flatten()
   for section in sections {
     expect index.count(section.join("")) == count_within(sections, section)
@@ -77,6 +73,6 @@ test "any run of letters is found within a section, and never across two" (seed:
 }
 
 test "a letter keeps its accents" {
-  index = index_of([samples.replace(" ", "")])
+  index = one_act([samples.replace(" ", "")])
   for letter in samples.words() { expect index.count(letter) == 1 }
 }
