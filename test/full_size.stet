@@ -3,10 +3,7 @@
 
 import acts { Act, Hit, Index, Years }
 import acts/invented
-
-fn check(holds: Bool, what: Str) {
-  if not holds { panic("wrong: {what}") }
-}
+import ../tests/helpers/checks { best_time, check }
 
 // Searches the raw text, which is right for phrases that the invented laws only ever type one way.
 fn users_oldest_first(laws: [Act], phrase: Str) -> List<Hit> {
@@ -48,20 +45,14 @@ fn check_time_ignores_occurrences() {
   check(common < rare * 20, "a common phrase took {common}, and a rare one {rare}")
 }
 
-// Returns the best of many tries, so that a busy machine doesn't matter.
 fn time_to_answer(uses_per_act: Size) -> Duration {
   act = Act { title: "Tolls Act", year: 1900, sections: ["toll ".repeat(uses_per_act + 1)] }
   index = Index.new(List.filled(16, act))
-  var best = 1h
-  for _ in 0..200 {
-    start = Clock.monotonic()
+  best_time(200, () => {
     check(index.top_acts("toll toll", 3)[2].count == uses_per_act, "the ranking of tolls")
     check(index.earliest_use("toll toll")?.act == 0, "the earliest toll")
     check(index.acts_sharing("toll toll", "toll").size == 16, "the acts that share tolls")
-    best = min(best, Clock.monotonic() - start)
-  }
-
-  best
+  })
 }
 
 fn check_forty_million_words() {

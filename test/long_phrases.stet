@@ -1,6 +1,7 @@
 // Checks that no phrase is lost or cut short for its size, whether it has many words or long ones.
 
 import acts { Act, Index }
+import ../tests/helpers/checks { check }
 
 // Each way of typing takes its own path to a word's number.
 type Style = one_letter | numbered | accented | chinese | one_long_word
@@ -35,7 +36,7 @@ fn is_found_only_whole(style: Style, length: Size) -> Bool {
 fn main() {
   for style in Style.all {
     for length in List<Size>.filled_by(200, at => at + 1) + [4096, 300_000] {
-      if not is_found_only_whole(style, length) { panic("wrong: {length} pieces of {style}") }
+      check(is_found_only_whole(style, length), "{length} pieces of {style}")
     }
   }
 }

@@ -2,6 +2,7 @@
 // same acts, one of which uses the phrase a thousand times as often.
 
 import acts { Act, Index, Years }
+import ../tests/helpers/checks { best_time, check, is_within }
 
 // More than a shortlist holds, and more than the tree opens a row at a time.
 const act_count = 5000
@@ -9,9 +10,6 @@ const many_uses = 1000
 
 // The larger book takes up to twice as long, and visiting each occurrence at least a hundred times.
 const allowed_factor = 10
-
-// The quickest questions take less than this, and are timed at 0.
-const clock_tick = 1us
 
 // The acts use the phrase equally, and ties go to the older, so no shortlist reaches these.
 const late = Years { first: 4000 }
@@ -61,33 +59,23 @@ fn Book.answers_rightly(self, question: Question) -> Bool {
   }
 }
 
-// Returns the best of many tries, so that a busy machine doesn't matter.
 fn Book.time(self, question: Question) -> Duration {
-  var best = 1h
-  for _ in 0..20 {
-    start = Clock.monotonic()
-    for _ in 0..10 {
-      if not @answers_rightly(question) { panic("wrong answer: {question}") }
-    }
-
-    best = min(best, Clock.monotonic() - start)
-  }
-
-  best
+  what = "the answer to {question}"
+  best_time(20, () => {
+    for _ in 0..10 { check(@answers_rightly(question), what) }
+  })
 }
 
-fn main() -> u8 {
+fn main() {
   // One word needs no search, two have a bookmark, and twelve have neither that nor a shortlist.
   for length in [1, 2, 12] {
     (sparse, dense) = (Book.new(length, 1), Book.new(length, many_uses))
     for question in Question.all {
       (few, many) = (sparse.time(question), dense.time(question))
-      if many > (few + clock_tick) * allowed_factor {
-        Log.line("{question} of {length} words took {many} with many uses, and {few} with few")
-        return 1
-      }
+      check(
+        is_within(many, allowed_factor, few),
+        "{question} of {length} words took {many} with many uses, and {few} with few",
+      )
     }
   }
-
-  0
 }

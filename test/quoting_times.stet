@@ -2,34 +2,16 @@
 // time.
 
 import acts { Index, SectionHit, Use, Years }
+import ../tests/helpers/checks { best_time, check, is_within }
 import ../tests/helpers/laws { act, one_act, shown }
 
 const million = 1_000_000
-
-// The quickest questions take less than this, and are timed at 0.
-const clock_tick = 1us
-
-fn check(holds: Bool, what: Str) {
-  if not holds { panic("wrong: {what}") }
-}
-
-// Returns the best of many tries, so that a busy machine doesn't matter.
-fn best_time<E>(tries: Size, ask: fn() fails E) -> Duration fails E {
-  var best = 1h
-  for _ in 0..tries {
-    start = Clock.monotonic()
-    ask()
-    best = min(best, Clock.monotonic() - start)
-  }
-
-  best + clock_tick
-}
 
 fn check_skipping_is_free() {
   index = Index.new(List.filled(10_000, act(1900, List.filled(100, "harbour dues are payable"))))
   near = best_time(200, () => check_page_between_acts(index, 99, 0))
   far = best_time(200, () => check_page_between_acts(index, 654_399, 6543))
-  check(far < near * 3, "a far page took {far}, and a near one {near}")
+  check(is_within(far, 3, near), "a far page took {far}, and a near one {near}")
 }
 
 fn check_page_between_acts(index: Index, skip: Size, first_act: Size) {
@@ -40,7 +22,10 @@ fn check_page_between_acts(index: Index, skip: Size, first_act: Size) {
 
 fn check_other_acts_are_free() {
   (few, many) = (time_between_acts(uses: 1), time_between_acts(uses: million))
-  check(many < few * 10, "an act took {many} beside long ones, and {few} beside short ones")
+  check(
+    is_within(many, 10, few),
+    "an act took {many} beside long ones, and {few} beside short ones",
+  )
 }
 
 // Asks about an act that has one use. The acts before and after it have that many each.

@@ -6,6 +6,7 @@ import acts { Act, Hit, Index, SharedHit, Years }
 import random
 import ../bench/statute_book { Question }
 import ../index/words
+import ../tests/helpers/checks { check }
 
 type Section { act: Size, words: List<Text> }
 
@@ -65,20 +66,20 @@ fn agree(index: Index, plain: PlainIndex, laws: [Act], question: Question) -> Bo
   }
 }
 
-fn check(edit rng: random.Rng, laws: [Act], question_count: Size) {
+fn check_questions(edit rng: random.Rng, laws: [Act], question_count: Size) {
   (index, plain) = (Index.new(laws), read_plainly(laws))
   for _ in 0..question_count {
     question = statute_book.invent_question(edit rng, laws)
-    if not agree(index, plain, laws, question) { panic("wrong: {question}") }
+    check(agree(index, plain, laws, question), "{question}")
   }
 }
 
 fn main() {
   var rng = random.new(2)
   laws = statute_book.invent_acts(edit rng, 1500)
-  check(edit rng, laws, 3000)
+  check_questions(edit rng, laws, 3000)
 
   // Copies of very long sections make the index fall back on SA-IS.
   long_winded = laws[..50].map(law => Act { ..law, sections: [law.sections.join(" ")] })
-  check(edit rng, laws[50..200].list() + long_winded + long_winded, 1000)
+  check_questions(edit rng, laws[50..200].list() + long_winded + long_winded, 1000)
 }
