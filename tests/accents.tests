@@ -1,13 +1,26 @@
 // Checks that a word is found however its accents were typed.
 
-import acts { Index }
+import acts { Index, NoWords }
 import random { Rng }
+import unicode
 import ./helpers/laws { act, one_act }
+import ./helpers/typing { any_text, chars_where }
+import ./matching { expect_same_uses }
 
 fn two_acts(older: Str, newer: Str) -> Index { Index.new([act(1950, [older]), act(1990, [newer])]) }
 
 fn cited(index: Index, phrase: Str) -> List<Text> {
   index.page_of_uses(phrase, 0, Int.max_value(), 0).uses.map(it => "{it.start}-{it.end} {it.text}")
+}
+
+test "no answer depends on whether a character was typed whole or in parts" {
+  set_time_limit(120s)
+  var rng = random.new(1)
+  for group in chars_where(c => unicode.nfd("{c}") != "{c}").chunks(10) {
+    text = "toll {group.map(c => "{any_text(edit rng, 2)}{c}{any_text(edit rng, 2)}").join("")}"
+    expect_same_uses(text, unicode.nfd(text))
+    expect_same_uses(text, unicode.nfc(text))
+  }
 }
 
 fn minister_prescribes() -> Index { two_acts("รัฐมนตรีก\u{e4d}\u{e32}หนด", "รัฐมนตรีก\u{e33}หนด") }
@@ -48,6 +61,14 @@ test "a width counts each part of am, and never cuts it from its letter" {
   expect uses.size == 2 and uses[0].before.text == older and uses[1].before.text == newer
 }
 
+test "no answer depends on whether am was typed whole or in parts, wherever it is" (seed: u32) {
+  var rng = random.new(seed)
+  am = each("\u{e33}", "\u{eb3}")
+  drawn = List.filled_by(10, _ => any_text(edit rng, rng.below(3))).join(am)
+  text = "{am}{am} 1,{am}5 a'{am}s £{am} {drawn}"
+  expect_same_uses(text, text.replace(am, unicode.nfkd(am)))
+}
+
 test "a tone mark may be typed before or after the vowel above its letter" {
   index = two_acts("เจ้าของท\u{e48}\u{e35}ดิน", "เจ้าของท\u{e35}\u{e48}ดิน")
   phrase = each("ท\u{e35}\u{e48}ดิน", "ท\u{e48}\u{e35}ดิน")
@@ -79,6 +100,28 @@ test "on another script's letter, or on a digit, their order still counts" {
   expect one_act(["{letter}{first}{second}"]).count("{letter}{second}{first}") == 0
 }
 
+fn is_mark(c: Char) -> Bool {
+  unicode.category(c) is :nonspacing_mark | :spacing_mark | :enclosing_mark
+}
+
+fn is_thai_or_lao(c: Char) -> Bool { unicode.script(c) is :thai | :lao }
+
+test "no answer depends on the order of the accents on a Thai or Lao letter" {
+  set_time_limit(120s)
+  var rng = random.new(1)
+  marks = chars_where(is_mark)
+  own = marks.filter(is_thai_or_lao)
+  letters = chars_where(c => is_thai_or_lao(c) and unicode.is_letter(c))
+  for at, mark in marks {
+    letter = letters[at % letters.size]
+    var accents = rng.sample(own, 3) + [mark]
+    typed = "{letter}{Text.from_chars(accents)}"
+    rng.shuffle(edit accents)
+    retyped = unicode.nfd("{letter}{Text.from_chars(accents)}")
+    expect one_act([typed]).count(retyped) == 1
+  }
+}
+
 test "a full-width voicing mark is an accent, so gas isn't taken for dregs" {
   index = two_acts("カ\u{309b}ス事業", "ガス事業")
   expect index.count("ガス") == 2 and index.count("カス") == 0
@@ -92,6 +135,24 @@ test "a voicing mark's width doesn't count, though its kana's does" {
   expect index.count(each("ハン", "バン")) == 0
 }
 
+// Unicode's own tables say which characters are forms of the two marks.
+test "no answer depends on how a voicing mark was typed, wherever it is" {
+  set_time_limit(120s)
+  var rng = random.new(1)
+  mark = each("\u{3099}", "\u{309a}")
+  for form in chars_where(c => unicode.nfkd("{c}").trim() == mark) {
+    drawn = List.filled_by(100, _ => any_text(edit rng, 2)).join("#")
+    text = "# は# ハ#ン ﾊ#ﾝ a#a 1#1 £# {drawn}"
+    expect_same_uses(text.replace("#", mark), text.replace("#", "{form}"))
+  }
+}
+
+test "an accent or a stroke on a symbol isn't a word, or the start of one" {
+  index = one_act(["where rate =\u{338} nil", "where rate=\u{338}nil"])
+  expect index.count(each("rate ≠ nil", "nil")) == 2
+  expect index.count("=\u{338}") fails NoWords {}
+}
+
 test "a stray accent after a comma or an apostrophe doesn't cut a word in two" {
   index = one_act(["a fine of 1,\u{301}500 pounds on the owner'\u{301}s toll"])
   expect cited(index, "1,500 pounds") == ["10-24 1,\u{301}500 pounds"]
@@ -102,6 +163,30 @@ test "a stray accent after a comma or an apostrophe doesn't cut a word in two" {
 test "nor does it join two words" {
   index = one_act(["1,\u{301} 500 and 2.\u{301}5"])
   expect index.count(each("500", "2.5")) == 1 and index.count("1,500") == 0
+}
+
+// Puts up to two of the accent wherever there's surely no letter or digit for it to be on.
+fn with_strays(edit rng: Rng, text: Str, accent: Char) -> Text {
+  var retyped = "{accent}"
+  for c in text.chars {
+    retyped.push_char(c)
+    is_symbol = unicode.is_punctuation_or_symbol(c) and c is not '゛' | '゜'
+    if is_symbol or c.is_space() or c is 'ʼ' | '²' | '\u{200b}' {
+      retyped.add("{accent}".repeat(rng.below(3)))
+    }
+  }
+
+  retyped
+}
+
+test "no accent changes an answer unless it's on a letter or a digit" {
+  set_time_limit(120s)
+  var rng = random.new(1)
+  start = "Owner's 1,500.25 l’arrêté ownerʼs 1, 5 a'' £5 \u{e32} \u{e33} 1,\u{eb2}"
+  for accent in chars_where(c => is_mark(c) or c is '゛' | '゜' | 'ﾞ' | 'ﾟ') {
+    plain = "{start} {any_text(edit rng, 10)}"
+    expect_same_uses(plain, with_strays(edit rng, plain, accent))
+  }
 }
 
 // The rest is a model. It draws each word as a letter and its accents, and only then types it out,
@@ -123,7 +208,7 @@ const spellings: List<List<Text>> = [
   ["\u{309a}", "\u{309c}", "\u{ff9f}"],
 ]
 
-const letters = "กน\u{e32}ກ\u{eb2}かカハｶa5๕"
+const model_letters = "กน\u{e32}ກ\u{eb2}かカハｶa5๕"
 
 // `accents` has rows of the spellings, in order.
 data Word { letter: Char, accents: List<Size> }
@@ -133,7 +218,7 @@ data Section { text: Text = "", uses: List<Text> = [] }
 
 // They have only a few different letters and accents, so that many are the same or nearly so.
 fn any_words(edit rng: Rng) -> List<Word> {
-  few_letters = rng.sample(letters.char_list(), 2)
+  few_letters = rng.sample(model_letters.char_list(), 2)
   few_rows = rng.sample(List<Size>.filled_by(spellings.size, row => row), 3)
   List.filled_by(40, _ => Word {
     letter: few_letters[rng.below(2)],

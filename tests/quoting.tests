@@ -1,7 +1,10 @@
 // Examples of citing the sections that use a phrase, and of quoting its uses.
 
-import acts { Act, Amount, Index, NoSuchAct, NoWords, Page, Scope, Years }
+import acts { Act, Amount, Index, NoSuchAct, NoWords, Page, Scope, Use, Years }
+import random
+import ../index/words
 import ./helpers/laws { one_act, shown }
+import ./helpers/typing { any_text }
 
 fn laws_to_quote() -> List<Act> {
   [
@@ -127,6 +130,27 @@ test "the index still quotes the acts after the caller has changed and dropped t
   laws[2].sections[0].insert(0, "no ")
   laws.clear()
   expect cited(index.page_of_uses("harbour dues", 4, 1, 1)) == ["2.0 0-12 [harbour dues]"]
+}
+
+// A use is found among the words that the reader numbered, and quoted by splitting the text again.
+test "the law is never misquoted, whatever was typed" (seed: u32, other: Text) {
+  var rng = random.new(seed)
+  longest = if rng.chance(0.1) { 3000 } else { 40 }
+  sections = List.filled_by(3, _ => any_text(edit rng, rng.below(longest))) + [other]
+  index = one_act(sections)
+  for number, section in sections {
+    all = words.split(section)
+    if all.is_empty() { continue }
+    phrase = all[rng.below(all.size)..].first_items(rng.between(1, 3))
+    page = index.page_of_uses(phrase.join(" "), 0, Int.max_value(), rng.below(4))
+    expect page.uses.any(use => use.section == number)
+    for use in page.uses {
+      Use { start, end, before, text, after, .. } = use
+      piece = sections[use.section][start - before.text.size..end + after.text.size]
+      expect "{before.text}{text}{after.text}" == piece
+      expect words.split(text) == phrase
+    }
+  }
 }
 
 // Quotes the one use of the phrase in a section.

@@ -1,8 +1,29 @@
 // Checks the scripts that are written without spaces, in which each letter is a word.
 
+import acts { Index }
 import random { Rng }
 import unicode
-import ./helpers/laws { one_act }
+import ./helpers/laws { act, one_act }
+
+test "a Japanese phrase is found within a section, and not across two" {
+  index =
+    Index.new([act(1900, ["この法律は、公布の日から施行する。"]), act(1901, ["この法", "律は"])])
+  phrase = each("法律", "公布の日")
+  expect index.count(phrase) == 1
+  expect index.top_acts(phrase, 2).map(hit => (hit.year, Int(hit.count))) == [(1900, 1)]
+  expect index.count("この法") == 2 and index.count("律法") == 0
+}
+
+test "a run of digits in Chinese is one number" {
+  index = Index.new([act(2020, ["本法自２０２１年1月1日起施行"])])
+  expect index.count(each("2021年", "２０２１年", "1月1日", "施行")) == 1
+  expect index.count(each("２１年", "21年")) == 0
+}
+
+test "a Thai phrase is found" {
+  index = one_act(["พระราชบัญญัตินี้ให้ใช้บังคับ"])
+  expect index.count(each("พระราชบัญญัติ", "บังคับ")) == 1
+}
 
 const scripts: List<Text> = ["Han", "Hiragana", "Katakana", "Thai", "Lao", "Khmer", "Myanmar"]
 
