@@ -34,6 +34,16 @@ test "the years narrow the ranking before the limit does" {
   expect index.top_acts("harbour dues", 9, Years { first: 1990, last: 1850 }).is_empty()
 }
 
+test "a year may be any Int" {
+  (last, first) = (Int.max_value(), Int.min_value())
+  index = Index.new([act(last, ["toll toll"]), act(-44, ["toll toll"]), act(first, ["toll"])])
+  expect index.top_acts("toll", 9).map(hit => (hit.act, hit.count)) == [(1, 2), (0, 2), (2, 1)]
+  expect index.earliest_use("toll")?.act == 2
+  expect index.top_acts("toll", 9, Years { first: last }).map(hit => hit.act) == [0]
+  expect index.acts_sharing("toll", "toll toll", Years { last: 0 })
+    == [SharedHit { act: 1, title: "Act of -44", year: -44, first_count: 2, second_count: 1 }]
+}
+
 test "a ranking takes any limit that a page takes" {
   index = Index.new([act(1847, ["harbour dues"]), act(1964, ["harbour dues, harbour dues"])])
   limit = each((1 << 56) + 1, Int.max_value())
@@ -65,6 +75,12 @@ test "a phrase doesn't cross into the next section or act, whatever is typed bet
   gap = each(" ", "\n", "\u{0}", " \u{0} ", " 0 ")
   expect index.count("the{gap}toll") == 0 and index.count("at{gap}once") == 0
   expect index.count("pay the") == 1 and index.count("toll at") == 1
+}
+
+test "a title isn't searched" {
+  index = Index.new([Act { title: "Harbour Dues Act", year: 1900, sections: ["No toll is owed."] }])
+  expect index.count("harbour dues") == 0 and index.count("toll") == 1
+  expect index.top_acts("harbour dues", 9).is_empty() and index.earliest_use("harbour dues") is none
 }
 
 test "an index may have no acts, no sections or no words" {

@@ -54,6 +54,13 @@ test "an am that's on no letter loses its ring, as it would any other accent" {
     == ["0-3 \u{e33}", "7-10 \u{e32}", "11-14 \u{e32}"]
 }
 
+test "so a phrase that starts with am is found where the act has aa" {
+  index = two_acts("ก\u{e32}หนด", "ก\u{e33}หนด")
+  phrase = "\u{e33}หนด"
+  expect index.count(phrase) == 1 and index.page_of_uses(phrase, 0, 9, 0).uses[0].year == 1950
+  expect cited(index, phrase) == ["3-15 \u{e32}หนด"]
+}
+
 test "a width counts each part of am, and never cuts it from its letter" {
   index = minister_prescribes()
   (width, older, newer) = each((4, "", ""), (5, "", "ก\u{e33}"), (6, "ก\u{e4d}\u{e32}", "ก\u{e33}"))

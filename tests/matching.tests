@@ -14,6 +14,23 @@ test "only whole words match, and uses may overlap" {
   expect index.count(each("act", "contract o", "500 pounds", "that unheard")) == 0
 }
 
+test "a phrase runs past a full stop, and only a mark between digits holds a number together" {
+  index = one_act(["He shall not pay. The toll is 1 500 euros, or £.50 a day."])
+  expect index.count(each("not pay the toll", "500 euros", "£50")) == 1
+  expect index.count(each("1,500", "1500")) == 0
+}
+
+test "most symbols are ignored, so different amounts and provisions can count as one" {
+  index = one_act(["a load < 5 tons, at 1/2 per cent, under Art. 3¹"])
+  expect index.count(each("load > 5 tons", "2 per cent", "Art. 3²")) == 1
+}
+
+test "a radical, a Turkish capital and a Roman numeral aren't the letters that they look like" {
+  index = one_act(["東京都 \u{2f00}月 İPEK Part \u{2163}"])
+  expect index.count(each("京都", "月")) == 1
+  expect index.count(each("\u{4e00}月", "ipek", "Part IV")) == 0
+}
+
 // Two acts have one text, typed in two ways. Either way of asking for it, or for any of its words,
 // has to find both acts equally.
 pub fn expect_same_uses(first: Str, second: Str) {
@@ -63,6 +80,13 @@ test "a raised digit is no part of a number or a unit, and no word" {
   expect index.count(each("£500 for", "40 m", "40 m³")) == 1
   expect index.count("£50012") == 0
   expect index.count("²") fails NoWords {}
+}
+
+test "a raised letter or a circled digit is part of the word before it, and a symbol isn't" {
+  index = one_act(["duesᵃ dues① dues* dues†"])
+  expect index.count("dues") == 2
+  expect index.page_of_uses("dues", 0, 9, 0).uses.map(it => (it.start, it.end))
+    == [(16, 20), (22, 26)]
 }
 
 test "no footnote mark after a word changes an answer" (seed: u32) {

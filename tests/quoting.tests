@@ -221,3 +221,8 @@ test "a use that's longer than the width is given whole, with no context" {
   expect fitted(ferry, "harbour dues", 3, width) == "…[harbour dues]…"
   expect fitted("(Harbour dues)", "harbour dues", 3, width) == "[Harbour dues]"
 }
+
+test "a quotation that's cut can show part of an amount" {
+  expect fitted("a fine of 1 500 euros", "euros", 9, 10) == "…500 [euros]"
+  expect fitted("the rate at -5 degrees or less", "degrees", 1, none) == "…5 [degrees] or…"
+}
