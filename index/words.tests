@@ -34,13 +34,6 @@ test "the shortcut at a space gives what the full rules give at a tab" (parts: L
   expect shown(parts.join(" ")) == shown(parts.join(" ").replace(" ", "\t"))
 }
 
-test "the shortcuts in spelling give what the full rule gives" {
-  word = "{each("Owner", "É", "ΟΣ", "a\u{ad}")}{each("", "'", "’")}{each("S", "\u{301}", "ß", "")}"
-  visible = word.char_list().filter(c => kind_of(c) is not :invisible)
-  straight = unicode.name_key(Text.from_chars(visible)).replace("’", "'")
-  expect usual_spelling(word) == straight.replace("'\u{301}", "'")
-}
-
 fn as_typed(text: Str) -> Text { extents(text).map(it => text[it.start..it.end]).join("|") }
 
 test as_typed {

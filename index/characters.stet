@@ -1,0 +1,50 @@
+// Says what part each character plays in a word.
+
+import unicode
+
+// A sign is a word by itself, since "£5" and "5%" aren't the same phrase. A gap separates words.
+// An accent belongs to the character before it, so it can't start a word. In a script that has no
+// spaces, nothing shows where a word ends, so each letter is taken for one.
+//
+// The Thai and Lao vowel "am" is the same as its two parts, which are a ring and the letter "aa".
+// On a letter or a digit, they're one accent. Elsewhere the ring is ignored, and that leaves "aa".
+pub type Kind = letter | unspaced_letter | digit | accent | am | sign | invisible | gap
+
+pub fn kind_of(c: Char) -> Kind {
+  match c {
+    'a'..='z' | 'A'..='Z' => :letter
+    '0'..='9' => :digit
+    '$' | '%' | '&' | '§' | '％' | '＆' => :sign
+    'ʼ' => :gap         // This is an apostrophe. By category, it would be a letter.
+    '\u{200b}' => :gap  // The zero-width space is invisible, but it's still a space.
+    '\u{0}'..='\u{7f}' => :gap
+    '⁰' | '¹' | '²' | '³' | '⁴'..='⁹' => :gap  // A raised digit may be a footnote mark.
+    // These voice a kana. By category, they wouldn't be accents.
+    '゛' | '゜' | 'ﾞ' | 'ﾟ' => :accent
+    '\u{e33}' | '\u{eb3}' => :am
+    _ if unicode.is_default_ignorable(c) => :invisible  // By category, some would be letters.
+    _ if is_unspaced_letter(c) => :unspaced_letter
+    else => kind_of_category(unicode.category(c))
+  }
+}
+
+// These scripts have no case. 〇 is a letter number, and their other digits aren't letters.
+pub fn is_unspaced_letter(c: Char) -> Bool {
+  if c < 'ก' { return false }  // Thai comes first, so most alphabets needn't be looked up.
+  if unicode.category(c) is not :other_letter | :modifier_letter | :letter_number { return false }
+  match unicode.script(c) {
+    :han | :hiragana | :katakana | :thai | :lao | :khmer | :myanmar => true
+    :common => c is 'ー' | 'ｰ' | '〆' | '〼' | '〱'..='〵'  // Unicode gives these no one script.
+    else => false
+  }
+}
+
+table kind_of_category(category: unicode.Category) -> Kind {
+  :uppercase_letter or :lowercase_letter or :titlecase_letter => :letter
+  :modifier_letter or :other_letter => :letter
+  :nonspacing_mark or :spacing_mark or :enclosing_mark => :accent
+  :decimal_number or :letter_number or :other_number => :digit
+  :currency_symbol                  => :sign
+  :format                           => :invisible
+  else                              => :gap
+}
