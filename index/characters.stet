@@ -1,13 +1,12 @@
 // Says what part each character plays in a word.
 
 import unicode
+import ./thai_lao
 
 // A sign is a word by itself, since "£5" and "5%" aren't the same phrase. A gap separates words.
 // An accent belongs to the character before it, so it can't start a word. In a script that has no
-// spaces, nothing shows where a word ends, so each letter is taken for one.
-//
-// The Thai and Lao vowel "am" is the same as its two parts, which are a ring and the letter "aa".
-// On a letter or a digit, they're one accent. Elsewhere the ring is ignored, and that leaves "aa".
+// spaces, nothing shows where a word ends, so each letter is taken for one. A whole "am"
+// is an accent or a letter, depending on what comes before it (./thai_lao).
 pub type Kind = letter | unspaced_letter | digit | accent | am | sign | invisible | gap
 
 pub fn kind_of(c: Char) -> Kind {
@@ -21,7 +20,7 @@ pub fn kind_of(c: Char) -> Kind {
     '⁰' | '¹' | '²' | '³' | '⁴'..='⁹' => :gap  // A raised digit may be a footnote mark.
     // These voice a kana. By category, they wouldn't be accents.
     '゛' | '゜' | 'ﾞ' | 'ﾟ' => :accent
-    '\u{e33}' | '\u{eb3}' => :am
+    _ if thai_lao.is_am(c) => :am
     _ if unicode.is_default_ignorable(c) => :invisible  // By category, some would be letters.
     _ if is_unspaced_letter(c) => :unspaced_letter
     else => kind_of_category(unicode.category(c))
@@ -29,7 +28,7 @@ pub fn kind_of(c: Char) -> Kind {
 }
 
 // These scripts have no case. 〇 is a letter number, and their other digits aren't letters.
-pub fn is_unspaced_letter(c: Char) -> Bool {
+fn is_unspaced_letter(c: Char) -> Bool {
   if c < 'ก' { return false }  // Thai comes first, so most alphabets needn't be looked up.
   if unicode.category(c) is not :other_letter | :modifier_letter | :letter_number { return false }
   match unicode.script(c) {

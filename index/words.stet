@@ -3,6 +3,7 @@
 
 import ./characters { Kind, kind_of }
 import ./spelling { plain_sign, usual_spelling }
+import ./thai_lao { Rings }
 
 // What a word needs to get its usual spelling. A plain one has it already.
 type Form = plain | mixed | sign
@@ -96,18 +97,12 @@ fn word_end(text: Str, start: Size) -> Size {
   end
 }
 
-// Each ring waits for an "aa" of its own script, which makes it an "am".
+// Returns the end of the accents on the letter or digit that ends at `start`.
 fn accents_end(text: Str, start: Size) -> Size {
-  var end = start, thai_rings = 0, lao_rings = 0
+  var end = start, rings = Rings.new()
   while text.decode_char(end) is some((c, size)) {
-    match c {
-      '\u{e4d}' => thai_rings += 1
-      '\u{ecd}' => lao_rings += 1
-      'า' if thai_rings > 0 => thai_rings -= 1
-      'າ' if lao_rings > 0 => lao_rings -= 1
-      else => if kind_of(c) is not :accent | :am | :invisible { break }
-    }
-
+    is_part_of_am = rings.accept(c)
+    if not is_part_of_am and kind_of(c) is not :accent | :am | :invisible { break }
     end += size
   }
 
