@@ -14,17 +14,27 @@ pub fn kind_of(c: Char) -> Kind {
     'a'..='z' | 'A'..='Z' => :letter
     '0'..='9' => :digit
     '$' | '%' | '&' | '§' | '％' | '＆' => :sign
-    'ʼ' => :gap         // This is an apostrophe. By category, it would be a letter.
-    '\u{200b}' => :gap  // The zero-width space is invisible, but it's still a space.
     '\u{0}'..='\u{7f}' => :gap
-    '⁰' | '¹' | '²' | '³' | '⁴'..='⁹' => :gap  // A raised digit may be a footnote mark.
-    // These voice a kana. By category, they wouldn't be accents.
-    '゛' | '゜' | 'ﾞ' | 'ﾟ' => :accent
+    '\u{200b}' => :gap  // The zero-width space is invisible, but it's still a space.
+    // A raised digit may be a footnote mark.
+    '⁰' | '¹' | '²' | '³' | '⁴'..='⁹' => :gap
+    // By category, some of the characters in the next four arms would be letters.
+    _ if is_apostrophe(c) => :gap
+    _ if combining_voicing_mark(c) is not none => :accent
     _ if thai_lao.is_am(c) => :am
-    _ if unicode.is_default_ignorable(c) => :invisible  // By category, some would be letters.
+    _ if unicode.is_default_ignorable(c) => :invisible
     _ if is_unspaced_letter(c) => :unspaced_letter
     else => kind_of_category(unicode.category(c))
   }
+}
+
+pub fn is_apostrophe(c: Char) -> Bool { c is '\'' | '’' | 'ʼ' }
+
+// Takes a full-width or half-width mark that voices a kana, and returns its combining form.
+pub table combining_voicing_mark(c: Char) -> Char? {
+  '゛' or 'ﾞ' => '\u{3099}'
+  '゜' or 'ﾟ' => '\u{309a}'
+  else        => none
 }
 
 // These scripts have no case. 〇 is a letter number, and their other digits aren't letters.

@@ -4,3 +4,11 @@ test "the shortcuts in spelling give what the full rule gives" {
   straight = unicode.name_key(Text.from_chars(visible)).replace("’", "'")
   expect usual_spelling(word) == straight.replace("'\u{301}", "'")
 }
+
+test usual_spelling {
+  "Owner’s"  => "owner's"
+  "Ｏwnerʼs" => "owner's"
+  "L’ARRÊTÉ" => "l'arrêté"
+  "ŉ"        => "n"
+  "\u{e9}ŉŉ" => "é'n'n"
+}

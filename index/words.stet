@@ -1,7 +1,7 @@
 // Splits text into words. Sections and phrases both go through here, so they always agree on what
 // a word is.
 
-import ./characters { Kind, kind_of }
+import ./characters { Kind, is_apostrophe, kind_of }
 import ./spelling { plain_sign, usual_spelling }
 import ./thai_lao { Rings }
 
@@ -120,8 +120,10 @@ fn kind_past_accents(text: Str) -> Kind {
 }
 
 // Whether a mark is part of a word. Without this, "500 pounds" would be found in "1,500 pounds".
-table joins(before: Kind, mark: Char, after: Kind) -> Bool {
-  :digit  | '.' or ','         | :digit  => true
-  :letter | '\'' or '’' or 'ʼ' | :letter => true
-  _       | _                  | _       => false
+fn joins(before: Kind, mark: Char, after: Kind) -> Bool {
+  match (before, after) {
+    (:digit, :digit) => mark is '.' | ','
+    (:letter, :letter) => is_apostrophe(mark)
+    else => false
+  }
 }
