@@ -2,19 +2,21 @@
 
 import ./span { Span }
 
-// So that an offset in a page, or its size, fits in a u16.
-const most_page_bits = 15
+// So that an offset in a region, or its size, fits in a u16.
+const most_region_bits = 15
 
-type PageBits = Int where 0 <= it <= most_page_bits
+type RegionBits = Int where 0 <= it <= most_region_bits
 
-// The first act on a page of the text, and where it and the next act end on that page.
-type Page { act: u32, first_end: u16, second_end: u16 }
+// The first act in a region of the text, and where it and the next act end in that region.
+type Region { act: u32, first_end: u16, second_end: u16 }
 
 // The positions come in no useful order, so a table with an entry for each would miss the cache
-// every time. This has one for each page, and an average act has four to eight pages.
-pub type ActFinder { pub readonly ends: List<u32>, page_bits: PageBits, pages: List<Page> }
+// every time. This has one for each region, and an average act has four to eight regions.
+pub type ActFinder { pub readonly ends: List<u32>, region_bits: RegionBits, regions: List<Region> }
   claim never_fall(@ends)
-  claim every number, page in @pages { page.is_right(@ends, number << @page_bits, 1 << @page_bits) }
+  claim every number, region in @regions {
+    region.is_right(@ends, number << @region_bits, 1 << @region_bits)
+  }
 
 // The act that a position is in, which is the first that ends after it.
 pub spec fn act_at(ends: [u32], position: Int) -> Int {
@@ -38,7 +40,7 @@ pub spec fn are_acts_of(acts: [u32], ends: [u32], positions: [u32]) -> Bool {
   acts.size == positions.size and every at, act in acts { act == act_at(ends, positions[at]) }
 }
 
-spec fn Page.is_right(self, ends: [u32], start: Int, size: Int) -> Bool {
+spec fn Region.is_right(self, ends: [u32], start: Int, size: Int) -> Bool {
   @act < ends.size
     and (ends.get(@act - 1) else 0) <= start < ends[@act]
     and @first_end == min(ends[@act] - start, size)
@@ -53,29 +55,33 @@ pub fn ActFinder.new(act_ends: [Size]) -> ActFinder {
   ends = act_ends.map(end => u32(end))
   prove never_fall(ends)
   average = (act_ends.last() else 0) / max(act_ends.size, 1)
-  page_bits = (average.bit_width() - 3).clamp(0, most_page_bits)
-  page_size = Int(1) << page_bits
-  var pages = List<Page>()
+  region_bits = (average.bit_width() - 3).clamp(0, most_region_bits)
+  region_size = Int(1) << region_bits
+  var regions = List<Region>()
   for act, end in act_ends {
-    invariant pages.size << page_bits >= (ends.get(act - 1) else 0)
-    invariant every number, page in pages { page.is_right(ends, number << page_bits, page_size) }
+    invariant regions.size << region_bits >= (ends.get(act - 1) else 0)
+    invariant every number, region in regions {
+      region.is_right(ends, number << region_bits, region_size)
+    }
 
     next_end = act_ends.get(act + 1) else end
-    while pages.size << page_bits < end {
-      invariant pages.size << page_bits >= (ends.get(act - 1) else 0)
-      invariant every number, page in pages { page.is_right(ends, number << page_bits, page_size) }
+    while regions.size << region_bits < end {
+      invariant regions.size << region_bits >= (ends.get(act - 1) else 0)
+      invariant every number, region in regions {
+        region.is_right(ends, number << region_bits, region_size)
+      }
 
-      start = pages.size << page_bits
-      first_end = u16(min(end - start, page_size))
-      pages.push(Page {
+      start = regions.size << region_bits
+      first_end = u16(min(end - start, region_size))
+      regions.push(Region {
         act: u32(act),
         first_end,
-        second_end: u16(min(next_end - start, page_size)),
+        second_end: u16(min(next_end - start, region_size)),
       })
     }
   }
 
-  ActFinder { ends, page_bits, pages }
+  ActFinder { ends, region_bits, regions }
 }
 
 pub fn ActFinder.act_count(self) -> Size { @ends.size }
@@ -99,10 +105,10 @@ pub simd fn ActFinder.turn_into_acts(self, edit positions: [u32]) {
 inline fn ActFinder.act(self, position: u32) -> u32 {
   claim result == act_at(@ends, position)
 
-  page = @pages[position >> @page_bits]
-  offset = position & ((u32(1) << @page_bits) - 1)
-  if offset < page.second_end {
-    page.act + u32(offset >= page.first_end)
+  region = @regions[position >> @region_bits]
+  offset = position & ((u32(1) << @region_bits) - 1)
+  if offset < region.second_end {
+    region.act + u32(offset >= region.first_end)
   } else {
     @search(position)
   }
@@ -111,8 +117,8 @@ inline fn ActFinder.act(self, position: u32) -> u32 {
 fn ActFinder.search(self, position: u32) -> u32 {
   claim result == act_at(@ends, position)
 
-  number = position >> @page_bits
-  first = @pages[number].act
-  last = @pages.get(number + 1)?.act else u32(@ends.size)
+  number = position >> @region_bits
+  first = @regions[number].act
+  last = @regions.get(number + 1)?.act else u32(@ends.size)
   first + u32(@ends[first..last].partition_point(end => end <= position))
 }

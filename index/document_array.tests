@@ -16,6 +16,6 @@ test "each position belongs to its own act" (sizes: List<ActSize>) {
   expect_each_position_in_its_act(sizes.map(size => Int(size)))
 }
 
-test "an act may be empty, or end at the edge of a page" {
+test "an act may be empty, or end at the edge of a region" {
   expect_each_position_in_its_act([0, 256 + each(-1, 0, 1), 0, 0, 1, 768, 0])
 }

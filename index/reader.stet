@@ -18,15 +18,15 @@ const margin = 128
 // Stands for the end of a section. UTF-8 never has this byte.
 const end_byte: u8 = 0xff
 
-// The numbered words come in pages, so that a growing list is never copied.
+// The numbered words come in chunks, so that a growing list is never copied.
 pub data Reading {
   vocabulary: Vocabulary = Vocabulary.new(),
-  pages: List<List<u32>> = [],
+  chunks: List<List<u32>> = [],
   section_ends: List<Size> = [],  // The number of words and marks up to each section's end.
   size: Size = 0,
 }
 
-pub spec fn Reading.text(self) -> [u32] { @pages.flat_map(page => page) }
+pub spec fn Reading.text(self) -> [u32] { @chunks.flat_map(chunk => chunk) }
 
 // Whether the reading's section ends and vocabulary are right for that text.
 pub spec fn Reading.describes(self, text: [u32]) -> Bool {
@@ -135,17 +135,17 @@ fn Reader.add_unbuffered(edit self, text: Str) {
   claim @is_sound() and @section_count() == (old self).section_count()
 
   @flush()
-  var page = List<u32>()
-  @reading.add_words(text, edit page)
-  @reading.add_page(page)
+  var chunk = List<u32>()
+  @reading.add_words(text, edit chunk)
+  @reading.add_chunk(chunk)
 }
 
-fn Reading.add_page(edit self, take page: List<u32>) {
-  proved require @size == @text().size, @describes(@text() + page)
-  claim @text() == (old self).text() + page and @is_sound()
+fn Reading.add_chunk(edit self, take chunk: List<u32>) {
+  proved require @size == @text().size, @describes(@text() + chunk)
+  claim @text() == (old self).text() + chunk and @is_sound()
 
-  @size += page.size
-  @pages.push(page)
+  @size += chunk.size
+  @chunks.push(chunk)
 }
 
 fn Reader.flush(edit self) {
@@ -184,61 +184,61 @@ fn Reader.add_runs(edit self, count: Size, misses: Size) {
   claim @reading.is_sound() and @buffer == old @buffer
   claim @reading.follows(old @reading, @reading.text(), @buffer, (old @starts)[..count])
 
-  var page = List<u32>(), copied: Size = 0
-  page.reserve_exact(count + count / 32)
+  var chunk = List<u32>(), copied: Size = 0
+  chunk.reserve_exact(count + count / 32)
   for run in @missed[..misses] { @reading.vocabulary.prefetch(@keys.at(run)) }
   for at, run in @missed[..misses] {
     invariant @reading.vocabulary.size >= old @reading.vocabulary.size
-    invariant @reading.follows(old @reading, @reading.text() + page, @buffer, @starts[..copied])
+    invariant @reading.follows(old @reading, @reading.text() + chunk, @buffer, @starts[..copied])
 
     proof guesses_are_words(old self, count, misses, at, copied, run)
-    @reading.copy_words(@numbers[copied..run], edit page)
+    @reading.copy_words(@numbers[copied..run], edit chunk)
     copied = Int(run) + 1
     key = @keys.at(run)
     if key != no_key {
-      @reading.add_key(key, edit page)
+      @reading.add_key(key, edit chunk)
     } else if @buffer[@starts[run]] == end_byte {
-      @reading.close_section(edit page)
+      @reading.close_section(edit chunk)
     } else {
       text = @buffer[@starts[run]..@ends[run]].utf8() else panic("a run ended inside a character")
-      @reading.add_words(text, edit page)
+      @reading.add_words(text, edit chunk)
     }
   }
 
   proof guesses_are_words(old self, count, misses, misses, copied, count)
-  @reading.copy_words(@numbers[copied..count], edit page)
-  @reading.add_page(page)
+  @reading.copy_words(@numbers[copied..count], edit chunk)
+  @reading.add_chunk(chunk)
 }
 
-// Each of these adds to `page`, which will be the reading's next.
-inline fn Reading.copy_words(self, numbers: [u32], edit page: List<u32>) {
-  proved require @describes(@text() + page), are_words(numbers, @vocabulary.size)
-  claim page == old page + numbers and @describes(@text() + page)
+// Each of these adds to `chunk`, which will be the reading's next.
+inline fn Reading.copy_words(self, numbers: [u32], edit chunk: List<u32>) {
+  proved require @describes(@text() + chunk), are_words(numbers, @vocabulary.size)
+  claim chunk == old chunk + numbers and @describes(@text() + chunk)
 
-  page.extend(numbers)
+  chunk.extend(numbers)
 }
 
-inline fn Reading.add_key(edit self, key: WordKey, edit page: List<u32>) {
-  proved require @describes(@text() + page), key != no_key
-  claim @describes(@text() + page) and @has_more_words_than(old self)
+inline fn Reading.add_key(edit self, key: WordKey, edit chunk: List<u32>) {
+  proved require @describes(@text() + chunk), key != no_key
+  claim @describes(@text() + chunk) and @has_more_words_than(old self)
 
-  page.push(@vocabulary.add_key(key))
+  chunk.push(@vocabulary.add_key(key))
 }
 
-fn Reading.add_words(edit self, text: Str, edit page: List<u32>) {
-  proved require @describes(@text() + page)
-  claim @describes(@text() + page) and @has_more_words_than(old self)
+fn Reading.add_words(edit self, text: Str, edit chunk: List<u32>) {
+  proved require @describes(@text() + chunk)
+  claim @describes(@text() + chunk) and @has_more_words_than(old self)
 
-  @vocabulary.add_each(text, edit page)
+  @vocabulary.add_each(text, edit chunk)
 }
 
-inline fn Reading.close_section(edit self, edit page: List<u32>) {
-  proved require @describes(@text() + page), @size == @text().size
-  claim page == old page + [section_end] and @describes(@text() + page)
+inline fn Reading.close_section(edit self, edit chunk: List<u32>) {
+  proved require @describes(@text() + chunk), @size == @text().size
+  claim chunk == old chunk + [section_end] and @describes(@text() + chunk)
   claim @section_ends.size == old @section_ends.size + 1
 
-  page.push(section_end)
-  end: Size = @size + page.size
+  chunk.push(section_end)
+  end: Size = @size + chunk.size
   @section_ends.push(end)
 }
 

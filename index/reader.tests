@@ -11,7 +11,7 @@ fn expect_plain_numbers(sections: [Text]) {
   }
 
   reading = read_acts([sections])
-  expect reading.pages.flatten() == expected and reading.size == expected.size
+  expect reading.chunks.flatten() == expected and reading.size == expected.size
   expect reading.section_ends == ends
 }
 

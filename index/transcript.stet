@@ -12,17 +12,17 @@ import ./vocabulary { Vocabulary, section_end }
 const batch_count = 4
 
 // Words from position `start` on, as their batch numbered them.
-type Page { start: Size, batch: Size, numbers: List<u32> }
+type Chunk { start: Size, batch: Size, numbers: List<u32> }
 
 pub type Transcript {
   vocabulary: Vocabulary = Vocabulary.new(),
   pub readonly act_ends: List<Size> = [],  // Where each act ends in the text.
   pub readonly size: Size = 0,
-  pages: List<Page> = [],
+  chunks: List<Chunk> = [],
   renumbered: List<List<u32>> = [],  // For each batch, a table from its numbers to the final ones.
   pub readonly text: ProofOnly<List<u32>> = proof_only([]),
 }
-  claim @size == @text.size and are_pages_of(@pages, @renumbered, @text)
+  claim @size == @text.size and are_chunks_of(@chunks, @renumbered, @text)
 
 // Takes the sections of each act. Batches of acts are read side by side, and then joined.
 pub fn Transcript.new(acts: [[Text]]) -> Transcript {
@@ -46,7 +46,7 @@ fn Transcript.append(edit self, acts: [[Text]], take reading: Reading) {
   proved require reading.is_of(acts)
   claim adds_acts(old @act_ends, old @text, @act_ends, @text, acts)
 
-  spec (read_text, pages) = (reading.text(), reading.pages)
+  spec (read_text, chunks) = (reading.text(), reading.chunks)
   ends = reading.act_ends(acts)
   start = @size
   @act_ends.append(ends.map(end => Size(start + end)))
@@ -60,26 +60,26 @@ fn Transcript.append(edit self, acts: [[Text]], take reading: Reading) {
   batch = @renumbered.size - 1
   spec table = @renumbered[batch]
 
-  for at, numbers in take reading.pages {
-    invariant @text == old @text + renumbered_by(table, pages[..at].flat_map(page => page))
+  for at, numbers in take reading.chunks {
+    invariant @text == old @text + renumbered_by(table, chunks[..at].flat_map(chunk => chunk))
 
-    @add_page(batch, numbers)
+    @add_chunk(batch, numbers)
   }
 
   proof renumbering_keeps_ends(ends, read_text, @text[start..], acts)
 }
 
-fn Transcript.add_page(edit self, batch: Size, take numbers: List<u32>) {
+fn Transcript.add_chunk(edit self, batch: Size, take numbers: List<u32>) {
   require batch < @renumbered.size
   claim @text == old @text + renumbered_by(@renumbered[batch], numbers)
 
   start = @size
   @size += numbers.size
   @text = proof_only(@text + renumbered_by(@renumbered[batch], numbers))
-  @pages.push(Page { start, batch, numbers })
+  @chunks.push(Chunk { start, batch, numbers })
 }
 
-// Returns the whole text and its vocabulary, and frees the pages that the text was made from.
+// Returns the whole text and its vocabulary, and frees the chunks that the text was made from.
 pub fn Transcript.finish(take self) -> (PackedList, Vocabulary) {
   claim result.0.numbers == @text
 
@@ -95,15 +95,15 @@ fn Transcript.part(self, start: Size, count: Size) -> List<u32> {
   claim result == @text[start..start + count]
 
   var out = List<u32>.filled(count, 0), filled: Size = 0
-  first = @pages.partition_point(it => it.start <= start) - 1
-  for at in first..@pages.size {
+  first = @chunks.partition_point(it => it.start <= start) - 1
+  for at in first..@chunks.size {
     invariant filled <= count and out[..filled] == @text[start..start + filled]
-    invariant at == first or filled == count or start + filled == end_before(@pages, at)
+    invariant at == first or filled == count or start + filled == end_before(@chunks, at)
 
     if filled == count { break }
-    page = @pages[at]
-    numbers = page.numbers[start + filled - page.start..].first_items(count - filled)
-    renumber(numbers, @renumbered[page.batch], edit out[filled..filled + numbers.size])
+    chunk = @chunks[at]
+    numbers = chunk.numbers[start + filled - chunk.start..].first_items(count - filled)
+    renumber(numbers, @renumbered[chunk.batch], edit out[filled..filled + numbers.size])
     filled += numbers.size
   }
 

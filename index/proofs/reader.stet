@@ -103,7 +103,7 @@ proof fn guesses_are_words(reader: Reader, count: Int, misses: Int, at: Int, sta
 
 spec fn Reading.has_more_words_than(self, before: Reading) -> Bool {
   @vocabulary.size >= before.vocabulary.size
-    and @pages == before.pages
+    and @chunks == before.chunks
     and @size == before.size
     and @section_ends == before.section_ends
 }

@@ -1,16 +1,16 @@
 part of transcript
 
-spec fn are_pages_of(pages: [Page], renumbered: [List<u32>], text: [u32]) -> Bool {
-  end_before(pages, pages.size) == text.size and every at, page in pages {
-    page.start == end_before(pages, at) and page.is_part_of(text, renumbered)
+spec fn are_chunks_of(chunks: [Chunk], renumbered: [List<u32>], text: [u32]) -> Bool {
+  end_before(chunks, chunks.size) == text.size and every at, chunk in chunks {
+    chunk.start == end_before(chunks, at) and chunk.is_part_of(text, renumbered)
   }
 }
 
-spec fn end_before(pages: [Page], at: Int) -> Int {
-  if pages.get(at - 1) is some(page) { page.start + page.numbers.size } else { 0 }
+spec fn end_before(chunks: [Chunk], at: Int) -> Int {
+  if chunks.get(at - 1) is some(chunk) { chunk.start + chunk.numbers.size } else { 0 }
 }
 
-spec fn Page.is_part_of(self, text: [u32], renumbered: [List<u32>]) -> Bool {
+spec fn Chunk.is_part_of(self, text: [u32], renumbered: [List<u32>]) -> Bool {
   @batch < renumbered.size
     and @start + @numbers.size <= text.size
     and every at in @start..@start + @numbers.size {
