@@ -23,7 +23,7 @@ import ./index/span { Span }
 import ./index/tally { Tally }
 import ./index/transcript { Transcript }
 import ./index/vocabulary { Vocabulary }
-import ./index/volume { Uses }
+import ./index/volume { FoundPhrase }
 import ./index/words { extents }
 
 // An act has a `title`, a `year` and a list of `sections`. Only the sections are searched.
@@ -176,11 +176,11 @@ pub fn Index.acts_sharing(self, first: Str, second: Str, years: Years = Years {}
     succeeds and @are_sharing(first_words, second_words, years, result)
   }
 
-  (some(first_uses), some(second_uses)) = (@find(first), @find(second)) else return []
+  (some(first_found), some(second_found)) = (@find(first), @find(second)) else return []
   wanted = @catalog.passed_in(years)
-  proof users_occur(self, first_words, years, first_uses.users(), wanted)
-  proof users_occur(self, second_words, years, second_uses.users(), wanted)
-  pairs = first_uses.shared_with(second_uses, wanted)
+  proof users_occur(self, first_words, years, first_found.users(), wanted)
+  proof users_occur(self, second_words, years, second_found.users(), wanted)
+  pairs = first_found.shared_with(second_found, wanted)
   pairs.map(((of_first, second_count)) => {
     Hit { act, title, year, count } = @hit(of_first)
     SharedHit { act, title, year, first_count: count, second_count }
@@ -267,7 +267,7 @@ pub fn Index.page_of_uses(
 // Quotes up to `limit` uses from that rank on, and stops at the end of its act.
 fn Index.quote_from(
   self,
-  found: Uses,
+  found: FoundPhrase,
   words: List<u32>,
   rank: Size,
   limit: Size,
@@ -364,7 +364,7 @@ inline fn Index.words_of(self, phrase: Str) -> List<u32>? fails NoWords {
   words
 }
 
-fn Index.find(self, phrase: Str) -> Uses? fails NoWords {
+fn Index.find(self, phrase: Str) -> FoundPhrase? fails NoWords {
   spec numbered = @vocabulary.look_up(phrase)
   claim fails == (numbered?.size == 0)
   claim if succeeds {

@@ -14,7 +14,7 @@ import ./scan { Spot, are_spots_at, plain_starts }
 import ./span { Span }
 import ./suffix_array
 import ./vocabulary { section_end }
-import ./volume { Uses, Volume }
+import ./volume { FoundPhrase, Volume }
 import ./whole_order { WholeOrder }
 
 pub const max_size = suffix_array.max_size
@@ -110,18 +110,18 @@ fn sort_the_rest(text: PackedList, finder: ActFinder, piles: [Pile], edit built:
 }
 
 // Takes the numbers of a phrase's words, and returns none if it's never used.
-pub fn Shelf.find(self, take phrase: List<u32>) -> Uses? {
+pub fn Shelf.find(self, take phrase: List<u32>) -> FoundPhrase? {
   require not phrase.is_empty()
   proved require are_words(phrase, @word_count)
-  claim if result is some(uses) {
-    uses.are_of(@text.numbers, @finder.ends, phrase)
+  claim if result is some(found) {
+    found.are_of(@text.numbers, @finder.ends, phrase)
   } else {
     occurrences.uses_in_all(@text.numbers, phrase) == 0
   }
 
-  found = @volumes[@first_words.partition_point(word => word <= phrase[0]) - 1]
-  uses = found.find(@text, @finder, phrase)
-  if uses.span.is_empty() { none } else { uses }
+  its_volume = @volumes[@first_words.partition_point(word => word <= phrase[0]) - 1]
+  found = its_volume.find(@text, @finder, phrase)
+  if found.span.is_empty() { none } else { found }
 }
 
 pub spec fn Shelf.text_of(self, act: Int) -> [u32] { act_text(@text.numbers, @finder.ends, act) }

@@ -60,7 +60,7 @@ pub spec fn Volume.is_for(self, text: PackedList, finder: ActFinder) -> Bool {
   identical(@concordance.text, text) and @act_ends == finder.ends
 }
 
-pub fn Volume.find(self, text: PackedList, finder: ActFinder, phrase: [u32]) -> Uses {
+pub fn Volume.find(self, text: PackedList, finder: ActFinder, phrase: [u32]) -> FoundPhrase {
   from self, finder
   proved require @is_for(text, finder),
     packed_list.all_fit(phrase, text.width),
@@ -68,27 +68,28 @@ pub fn Volume.find(self, text: PackedList, finder: ActFinder, phrase: [u32]) -> 
   require not phrase.is_empty()
   claim result.are_of(text.numbers, finder.ends, phrase)
 
-  uses = Uses { volume: self, finder, span: @concordance.find(text, phrase) }
-  proof uses_are_of_phrase(uses, phrase)
-  uses
+  found = FoundPhrase { volume: self, finder, span: @concordance.find(text, phrase) }
+  proof uses_are_of_phrase(found, phrase)
+  found
 }
 
-// The occurrences of one phrase. Each question about them considers only the acts in `wanted`.
-pub type Uses { volume: read Volume, finder: read ActFinder, pub readonly span: Span }
+// Where a phrase's uses are in its volume. It doesn't list them, and answers questions about them
+// by that span. Each question considers only the acts in `wanted`.
+pub type FoundPhrase { volume: read Volume, finder: read ActFinder, pub readonly span: Span }
   where span.end <= volume.tree.size
   claim @finder.ends == @volume.act_ends
 
 // The act of each use.
-pub spec fn Uses.users(self) -> [u32] { @volume.tree.values[@span.start..@span.end] }
+pub spec fn FoundPhrase.users(self) -> [u32] { @volume.tree.values[@span.start..@span.end] }
 
-// Whether each act has as many of these as a scan of the text for the phrase would find.
-pub spec fn Uses.are_of(self, text: [u32], act_ends: [u32], phrase: [u32]) -> Bool {
+// Whether each act has as many uses here as a scan of the text for the phrase would find.
+pub spec fn FoundPhrase.are_of(self, text: [u32], act_ends: [u32], phrase: [u32]) -> Bool {
   @span.length() == uses_in_all(text, phrase) and every act: u32 {
     @users().count_of(act) == uses_in(text, act_ends, phrase, act)
   }
 }
 
-pub fn Uses.top_acts(self, wanted: Span, limit: Amount) -> List<Tally> {
+pub fn FoundPhrase.top_acts(self, wanted: Span, limit: Amount) -> List<Tally> {
   claim is_ranking(@users(), wanted, limit, result)
 
   if @span.length() > common_uses
@@ -100,7 +101,7 @@ pub fn Uses.top_acts(self, wanted: Span, limit: Amount) -> List<Tally> {
   @volume.tree.most_frequent(@span, wanted, limit)
 }
 
-pub fn Uses.earliest(self, wanted: Span) -> Tally? {
+pub fn FoundPhrase.earliest(self, wanted: Span) -> Tally? {
   claim is_lowest(@users(), wanted, result)
 
   if @span.length() <= few_uses { return tally.lowest_of(@acts(wanted)) }
@@ -108,21 +109,21 @@ pub fn Uses.earliest(self, wanted: Span) -> Tally? {
 }
 
 // Returns how many of the uses are in older acts.
-pub fn Uses.count_before(self, act: u32) -> Size {
+pub fn FoundPhrase.count_before(self, act: u32) -> Size {
   claim result == number_below(@users(), act)
 
   @volume.tree.count_below(@span, act)
 }
 
 // Returns the act of the use that has `rank` others before it in reading order.
-pub fn Uses.act_of(self, rank: Size) -> u32 {
+pub fn FoundPhrase.act_of(self, rank: Size) -> u32 {
   claim number_below(@users(), result) <= rank < number_below(@users(), result + 1)
 
   @volume.tree.nth_lowest(@span, rank)
 }
 
 // Returns each act that has both phrases, with its count of this one and then of the other.
-pub fn Uses.shared_with(self, other: Uses, wanted: Span) -> List<(Tally, u32)> {
+pub fn FoundPhrase.shared_with(self, other: FoundPhrase, wanted: Span) -> List<(Tally, u32)> {
   claim are_shared(@users(), other.users(), wanted, result)
 
   if min(@span.length(), other.span.length()) > few_uses {
@@ -134,7 +135,7 @@ pub fn Uses.shared_with(self, other: Uses, wanted: Span) -> List<(Tally, u32)> {
 }
 
 // Takes another phrase's tallies, oldest first, and returns those whose acts have this phrase too.
-fn Uses.among(self, tallies: [Tally]) -> List<(Tally, u32)> {
+fn FoundPhrase.among(self, tallies: [Tally]) -> List<(Tally, u32)> {
   proved require is_lowest_first(tallies)
   claim are_matches(tallies, @users(), result)
 
@@ -161,7 +162,7 @@ fn count_in(tallies: [Tally], act: u32) -> u32 {
   if nearest.value == act { nearest.count } else { 0 }
 }
 
-fn Uses.tallies(self, wanted: Span) -> List<Tally> {
+fn FoundPhrase.tallies(self, wanted: Span) -> List<Tally> {
   proved require @span.length() <= few_uses
   claim are_all_tallies(@users(), wanted, result)
 
@@ -169,7 +170,7 @@ fn Uses.tallies(self, wanted: Span) -> List<Tally> {
 }
 
 // Returns the act of each use, so it's only for a phrase that has few.
-fn Uses.acts(self, wanted: Span) -> List<u32> {
+fn FoundPhrase.acts(self, wanted: Span) -> List<u32> {
   require @span.length() <= few_uses
   proved require @span.length() <= few_uses
   claim every act in result { wanted.has(act) }

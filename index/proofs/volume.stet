@@ -66,20 +66,22 @@ proof fn one_more_position(positions: [u32], ends: [u32], act: Int, end: Int) {
   }
 }
 
-proof fn uses_are_of_phrase(uses: Uses, phrase: [u32]) {
-  spec text = uses.volume.concordance.text.numbers
+proof fn uses_are_of_phrase(found: FoundPhrase, phrase: [u32]) {
+  spec text = found.volume.concordance.text.numbers
 
-  require uses.volume.concordance.has_uses_at(uses.span, phrase), phrase.size > 0
+  require found.volume.concordance.has_uses_at(found.span, phrase), phrase.size > 0
 
-  claim uses.are_of(text, uses.finder.ends, phrase)
+  claim found.are_of(text, found.finder.ends, phrase)
 
-  (ends, positions) =
-    (uses.finder.ends, uses.volume.concordance.positions.numbers[uses.span.start..uses.span.end])
+  (ends, positions) = (
+    found.finder.ends,
+    found.volume.concordance.positions.numbers[found.span.start..found.span.end],
+  )
   prove every it in positions { it < text.size } by { count_of_positive(positions, it) }
   list_counts_as_scan(positions, text, ends, phrase, 0, text.size)
-  prove uses.users().map(it => Int(it)) == positions.map(it => act_at(ends, it))
+  prove found.users().map(it => Int(it)) == positions.map(it => act_at(ends, it))
   prove every act: u32 {
-    uses.users().count_of(act) == uses_in(text, ends, phrase, act)
+    found.users().count_of(act) == uses_in(text, ends, phrase, act)
   } by {
     list_counts_as_scan(positions, text, ends, phrase, act, text.size)
     count_same(
@@ -87,6 +89,6 @@ proof fn uses_are_of_phrase(uses: Uses, phrase: [u32]) {
       it => it < text.size and act_at(ends, it) == act,
       it => act_at(ends, it) == act,
     )
-    prove uses.users().map(it => Int(it)).count(it => it == act) == uses.users().count_of(act)
+    prove found.users().map(it => Int(it)).count(it => it == act) == found.users().count_of(act)
   }
 }
