@@ -243,7 +243,7 @@ pub fn Index.page_of_uses(
     shelf.reading_agrees_with_counting(@shelf, words, place)
   }
 
-  // A use's *rank* is the number that come before it, in all the acts.
+  // A use's *ordinal* is the number that come before it, in all the acts.
   (first, end) = (found.count_before(wanted.start), found.count_before(wanted.end))
   proof tree_finds_scope(self, numbered, found.users(), scope, wanted)
   total = end - first
@@ -252,39 +252,39 @@ pub fn Index.page_of_uses(
   while uses.size < size {
     invariant uses.size <= max(size, 0)
 
-    // The uses so far have the ranks that follow the skipped ones.
+    // The uses so far have the ordinals that follow the skipped ones.
     invariant every at, use in uses {
       @quotes_site(@all_sites(numbered)[first + skip + at], words.size, context, width, use)
     }
 
-    rank = first + skip + uses.size
-    uses.append(@quote_from(found, words, rank, size - uses.size, context, width))
+    ordinal = first + skip + uses.size
+    uses.append(@quote_from(found, words, ordinal, size - uses.size, context, width))
   }
 
   Page { total, uses }
 }
 
-// Quotes up to `limit` uses from that rank on, and stops at the end of its act.
+// Quotes up to `limit` uses from that ordinal on, and stops at the end of its act.
 fn Index.quote_from(
   self,
   found: FoundPhrase,
   words: List<u32>,
-  rank: Size,
+  ordinal: Size,
   limit: Size,
   context: Amount,
   width: Amount?,
 ) -> List<Use> {
   from self
   proved require @reads_as(words, found.users())
-  claim result.size <= limit and rank + result.size <= @all_sites(words).size
+  claim result.size <= limit and ordinal + result.size <= @all_sites(words).size
   claim every at, use in result {
-    @quotes_site(@all_sites(words)[rank + at], words.size, context, width, use)
+    @quotes_site(@all_sites(words)[ordinal + at], words.size, context, width, use)
   }
 
-  place = found.act_of(rank)
+  place = found.act_of(ordinal)
   spots = @shelf.spots_of(words, place)
   proof tree_finds_act(self, words, found.users(), place)
-  rest = spots[rank - found.count_before(place)..]
+  rest = spots[ordinal - found.count_before(place)..]
   @quote(place, rest.first_items(limit), words.size, context, width)
 }
 

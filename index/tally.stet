@@ -18,36 +18,38 @@ const counters_per_sort = 32
 // A value, and the number of times that it occurs.
 pub data Tally { value: u32, count: u32 }
 
-// A lower rank is better: the commoner value comes first, and the lower one in a tie.
-pub fn Tally.rank(self) -> u64 {
-  claim result == rank_of(@value, @count)
+// A lower key is better: the commoner value comes first, and the lower one in a tie.
+pub fn Tally.sort_key(self) -> u64 {
+  claim result == sort_key_of(@value, @count)
 
   (u64(~@count) << 32) | u64(@value)
 }
 
-pub spec fn rank_of(value: Int, count: Int) -> Int { (u32.max_value() - count) * (1 << 32) + value }
+pub spec fn sort_key_of(value: Int, count: Int) -> Int {
+  (u32.max_value() - count) * (1 << 32) + value
+}
 
-pub fn Tally.of_rank(rank: u64) -> Tally {
-  claim rank_of(result.value, result.count) == rank
+pub fn Tally.of_sort_key(key: u64) -> Tally {
+  claim sort_key_of(result.value, result.count) == key
 
-  Tally { value: u32.wrap(rank), count: ~u32(rank >> 32) }
+  Tally { value: u32.wrap(key), count: ~u32(key >> 32) }
 }
 
 // Keeps the best `limit` of the tallies that it's offered.
 pub type Leaders {
   pub readonly limit: Amount where it > 0,
-  ranks: List<u64> = [],
+  keys: List<u64> = [],
   pub readonly cutoff: u64 = u64.max_value(),
   pub readonly offered: ProofOnly<List<Tally>> = proof_only([]),
 }
-  claim if are_different(@offered) { are_distinct(@ranks) }
-  claim every rank in @ranks { @offered.has(Tally.of_rank(rank)) }
+  claim if are_different(@offered) { are_distinct(@keys) }
+  claim every key in @keys { @offered.has(Tally.of_sort_key(key)) }
   // A tally is only dropped if at least `limit` others rank better.
-  claim every it in @offered { @ranks.has(it.rank()) or it.rank() >= @cutoff }
+  claim every it in @offered { @keys.has(it.sort_key()) or it.sort_key() >= @cutoff }
   claim @cutoff == u64.max_value()
-    or (@ranks.size >= @limit
-      and @ranks[@limit - 1] == @cutoff
-      and every at in 0..@limit { @ranks[at] <= @cutoff })
+    or (@keys.size >= @limit
+      and @keys[@limit - 1] == @cutoff
+      and every at in 0..@limit { @keys[at] <= @cutoff })
 
 pub spec fn are_different(tallies: [Tally]) -> Bool {
   every later in 0..tallies.size {
@@ -57,7 +59,7 @@ pub spec fn are_different(tallies: [Tally]) -> Bool {
 
 // Whether a value with this count has been offered, or would be turned away.
 pub spec fn Leaders.has_judged(self, value: u32, count: Int) -> Bool {
-  is_listed(@offered, value) or rank_of(value, count) >= @cutoff
+  is_listed(@offered, value) or sort_key_of(value, count) >= @cutoff
 }
 
 // Whether all the offers were true counts, and no value that matters was passed over.
@@ -73,15 +75,15 @@ pub fn Leaders.new(limit: Amount) -> Leaders {
   claim result.limit == limit and result.offered.size == 0
 
   var leaders = Leaders { limit }
-  leaders.ranks.reserve(64)
+  leaders.keys.reserve(64)
   leaders
 }
 
 // If this is false, the tally isn't among the best.
-pub fn Leaders.may_take(self, tally: Tally) -> Bool { tally.rank() < @cutoff }
+pub fn Leaders.may_take(self, tally: Tally) -> Bool { tally.sort_key() < @cutoff }
 
 // A tally with a lower count than this isn't among the best.
-pub fn Leaders.least_count(self) -> u32 { max(Tally.of_rank(@cutoff).count, 1) }
+pub fn Leaders.least_count(self) -> u32 { max(Tally.of_sort_key(@cutoff).count, 1) }
 
 pub inline fn Leaders.offer(edit self, tally: Tally) {
   claim @offered == old @offered + [tally]
@@ -90,16 +92,16 @@ pub inline fn Leaders.offer(edit self, tally: Tally) {
   is_taken = @may_take(tally)
   @offered = proof_only(@offered + [tally])
   if not is_taken { return }
-  @ranks.push(tally.rank())
-  if @ranks.size / 2 >= max(@limit, 16) { @drop_losers() }
+  @keys.push(tally.sort_key())
+  if @keys.size / 2 >= max(@limit, 16) { @drop_losers() }
 }
 
 fn Leaders.drop_losers(edit self) {
   claim @offered == old @offered and @limit == old @limit and @cutoff <= old @cutoff
 
-  sort_ranks(edit @ranks)
-  @ranks.truncate(@limit)
-  @cutoff = @ranks[@limit - 1]
+  sort_best_first(edit @keys)
+  @keys.truncate(@limit)
+  @cutoff = @keys[@limit - 1]
 }
 
 pub fn Leaders.best_first(take self) -> List<Tally> {
@@ -109,39 +111,39 @@ pub fn Leaders.best_first(take self) -> List<Tally> {
     }
   }
 
-  sort_ranks(edit @ranks)
-  best = @ranks.first_items(@limit).map(rank => Tally.of_rank(rank))
-  prove every at, it in best { it.rank() == @ranks[at] and it.rank() <= @cutoff }
+  sort_best_first(edit @keys)
+  best = @keys.first_items(@limit).map(key => Tally.of_sort_key(key))
+  prove every at, it in best { it.sort_key() == @keys[at] and it.sort_key() <= @cutoff }
   prove every it in @offered {
     best.has(it)
-      or it.rank() >= @cutoff
-      or (best.size == @limit and every kept in best { kept.rank() <= it.rank() })
+      or it.sort_key() >= @cutoff
+      or (best.size == @limit and every kept in best { kept.sort_key() <= it.sort_key() })
   }
 
   best
 }
 
-pub fn sort_ranks(edit ranks: [u64]) {
-  claim is_permutation(ranks, old ranks)
-  claim every later in 0..ranks.size {
-    every earlier in 0..later { ranks[earlier] <= ranks[later] }
+pub fn sort_best_first(edit keys: [u64]) {
+  claim is_permutation(keys, old keys)
+  claim every later in 0..keys.size {
+    every earlier in 0..later { keys[earlier] <= keys[later] }
   }
 
-  claim if are_distinct(old ranks) { are_distinct(ranks) }
-  claim every at in 0..ranks.size {
-    if every earlier in 0..at { (old ranks)[earlier] <= (old ranks)[at] } {
-      ranks[at] <= (old ranks)[at]
+  claim if are_distinct(old keys) { are_distinct(keys) }
+  claim every at in 0..keys.size {
+    if every earlier in 0..at { (old keys)[earlier] <= (old keys)[at] } {
+      keys[at] <= (old keys)[at]
     }
   }
 
-  numbers.sort_u64s(edit ranks)
+  numbers.sort_u64s(edit keys)
 
-  prove every at in 0..ranks.size {
-    if every earlier in 0..at { (old ranks)[earlier] <= (old ranks)[at] } {
-      ranks[at] <= (old ranks)[at]
+  prove every at in 0..keys.size {
+    if every earlier in 0..at { (old keys)[earlier] <= (old keys)[at] } {
+      keys[at] <= (old keys)[at]
     }
   } by {
-    sorting_keeps_bound(old ranks, ranks, at)
+    sorting_keeps_bound(old keys, keys, at)
   }
 }
 
@@ -234,14 +236,14 @@ simd fn offer_counts(counts: [u32], lowest: u32, edit leaders: Leaders) {
     invariant leaders.limit == old leaders.limit and leaders.has_judged_counts(counts, lowest, at)
 
     // A later value loses a tie, so it has to beat the cutoff's count.
-    to_beat = Tally.of_rank(leaders.cutoff).count
+    to_beat = Tally.of_sort_key(leaders.cutoff).count
     window = counts[at..at + 64]
     contenders = masks.bitmask_x64(k => window[k] > to_beat)
     spec cutoff = leaders.cutoff
     prove every value: u32 {
       k = value - lowest - at
       if 0 <= k < 64 and counts[value - lowest] > 0 and not has_bit(contenders, k) {
-        rank_of(value, counts[value - lowest]) >= cutoff
+        sort_key_of(value, counts[value - lowest]) >= cutoff
       }
     }
 

@@ -115,11 +115,11 @@ pub fn FoundPhrase.count_before(self, act: u32) -> Size {
   @volume.tree.count_below(@span, act)
 }
 
-// Returns the act of the use that has `rank` others before it in reading order.
-pub fn FoundPhrase.act_of(self, rank: Size) -> u32 {
-  claim number_below(@users(), result) <= rank < number_below(@users(), result + 1)
+// Returns the act of the use that has `ordinal` others before it in reading order.
+pub fn FoundPhrase.act_of(self, ordinal: Size) -> u32 {
+  claim number_below(@users(), result) <= ordinal < number_below(@users(), result + 1)
 
-  @volume.tree.nth_lowest(@span, rank)
+  @volume.tree.nth_lowest(@span, ordinal)
 }
 
 // Returns each act that has both phrases, with its count of this one and then of the other.

@@ -6,7 +6,7 @@
 // lower halves and then all the upper ones. Opening a branch then takes just two lookups, and no
 // table of where each branch starts. The last four rows are opened together (./twig_rows).
 
-part proofs/wavelet_tree, proofs/sweep, proofs/most_frequent, proofs/ranks
+part proofs/wavelet_tree, proofs/sweep, proofs/most_frequent, proofs/counting_below
 
 import masks
 import cpu/simd512
@@ -18,7 +18,7 @@ import ./answers {
 import ./bit_row { BitRow, low_bits, one_more_bit, ones_in, set_bits }
 import ./places { append_selected, has_selected }
 import ./span { Span }
-import ./tally { Leaders, Tally, are_different, rank_of, sort_ranks }
+import ./tally { Leaders, Tally, are_different, sort_key_of, sort_best_first }
 import ./twig_rows { Counts, TwigRows, twig_height, twig_size }
 
 // A branch of up to this height is opened a row at a time, right down to its twigs. That lets the
@@ -232,7 +232,7 @@ inline fn wait_if_live(edit waiting: Heap<(Branch, Height)>, branch: Branch, hei
 fn Branch.at_best(self) -> Tally { Tally { value: @lowest, count: @span.length() } }
 
 fn opens_before(a: (Branch, Height), b: (Branch, Height)) -> Bool {
-  a.0.at_best().rank() < b.0.at_best().rank()
+  a.0.at_best().sort_key() < b.0.at_best().sort_key()
 }
 
 // Opens the largest twigs first, until none of the rest could hold a leader.
@@ -252,10 +252,10 @@ simd fn WaveletTree.offer_twigs(
   proof row_is_spread(self, twigs, wanted, values, bounds.start, bounds.end)
   order = largest_first(twigs)
   spec var opened = 0
-  for at, rank in order {
+  for at, key in order {
     invariant opened == at and has_opened(twigs, order[..at], old leaders, leaders, values, wanted)
 
-    twig = twigs[Tally.of_rank(rank).value]
+    twig = twigs[Tally.of_sort_key(key).value]
     if not leaders.may_take(twig.at_best()) { break }
     @offer_twig(twig, edit leaders, values, wanted)
     spec opened += 1
@@ -275,17 +275,17 @@ simd fn WaveletTree.offer_twigs(
   )
 }
 
-// Returns the rank of each twig's size and place, best first.
+// Returns the sort key of each twig's size and position, best first.
 inline fn largest_first(twigs: [Branch]) -> List<u64> {
   claim is_order_of(result, twigs)
 
   var order =
-    List.filled_by(twigs.size, at => Tally { ..twigs[at].at_best(), value: u32(at) }.rank())
-  prove every at, rank in order {
-    Tally.of_rank(rank).value == at and Tally.of_rank(rank).count == twigs[at].span.length()
+    List.filled_by(twigs.size, at => Tally { ..twigs[at].at_best(), value: u32(at) }.sort_key())
+  prove every at, key in order {
+    Tally.of_sort_key(key).value == at and Tally.of_sort_key(key).count == twigs[at].span.length()
   }
 
-  sort_ranks(edit order)
+  sort_best_first(edit order)
   order
 }
 
@@ -307,7 +307,7 @@ inline fn WaveletTree.offer_twig(
     if has_bit(contenders, value - twig.lowest) {
       occurs(values, wanted, value)
     } else if twig.covers(twig_height, value) and occurs(values, wanted, value) {
-      rank_of(value, values.count_of(value)) >= leaders.cutoff
+      sort_key_of(value, values.count_of(value)) >= leaders.cutoff
     }
   }
 
@@ -416,22 +416,22 @@ pub fn WaveletTree.count_below(self, span: Span, bound: u32) -> Size {
   below
 }
 
-// Returns the value that would be at `rank`, from 0, if those in `span` were sorted.
-pub fn WaveletTree.nth_lowest(self, span: Span, rank: Size) -> u32 {
-  require span.end <= @size, rank < span.length()
+// Returns the value that would be at `n`, from 0, if those in `span` were sorted.
+pub fn WaveletTree.nth_lowest(self, span: Span, n: Size) -> u32 {
+  require span.end <= @size, n < span.length()
   spec values = @values[span.start..span.end]
-  claim number_below(values, result) <= rank < number_below(values, result + 1)
+  claim number_below(values, result) <= n < number_below(values, result + 1)
 
   proof root_holds_all(self, span, values)
   var branch = Branch { ..no_branch, span }, below: Size = 0
   for height in reverse twig_height..@height() {
     // The branch has the values that are still in question, and `below` counts the lower ones.
     invariant @holds(branch.lowest, branch.span, height, values)
-    invariant below == number_below(values, branch.lowest) and below <= rank
+    invariant below == number_below(values, branch.lowest) and below <= n
 
     [lower, upper] = @halves_in_range(branch, height + 1)
     proof halves_hold(self, branch, height + 1, lower.span, upper.span, values)
-    if rank < below + lower.span.length() {
+    if n < below + lower.span.length() {
       branch = lower
     } else {
       proof span_counts_branch(self, lower.lowest, lower.span, height, values)
@@ -443,11 +443,11 @@ pub fn WaveletTree.nth_lowest(self, span: Span, rank: Size) -> u32 {
   counts = @twigs.count(branch.span)
   proof twig_counts_values(self, branch.lowest, branch.span, values, counts)
   for k, count in counts {
-    invariant below == number_below(values, branch.lowest + k) and below <= rank
+    invariant below == number_below(values, branch.lowest + k) and below <= n
 
     proof twig_counts_one_more(counts, branch.lowest, values, k)
     below += count
-    if rank < below { return branch.lowest + u32(k) }
+    if n < below { return branch.lowest + u32(k) }
   }
 
   panic("a twig has fewer values than its span")

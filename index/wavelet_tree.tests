@@ -80,12 +80,12 @@ test "the values that two spans share are those found by counting" (seed: u32) {
   expect their_tree.among(their_span, tallies) == expected
 }
 
-test "values are counted and picked by rank as if the span were sorted" (seed: u32) {
+test "values are counted and picked as if the span were sorted" (seed: u32) {
   var rng = random.new(seed)
   values = any_values(edit rng)
   (tree, span) = (tree_of(values), any_span(edit rng, values.size))
   sorted = values[span.start..span.end].sorted()
-  for rank, value in sorted { expect tree.nth_lowest(span, rank) == value }
+  for n, value in sorted { expect tree.nth_lowest(span, n) == value }
   for bound in values + [0, 16, 128, 1024, u32.max_value()] {
     expect tree.count_below(span, bound) == sorted.partition_point(it => it < bound)
   }

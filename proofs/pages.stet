@@ -56,8 +56,8 @@ proof fn scope_is_one_run(index: Index, words: List<u32>?, scope: Scope, wanted:
   }
 }
 
-// Whether the scope's sites are those whose ranks are from `first` up to `end`.
-spec fn Index.has_ranks(self, words: List<u32>?, scope: Scope, first: Int, end: Int) -> Bool {
+// Whether the scope's sites are those whose ordinals are from `first` up to `end`.
+spec fn Index.has_ordinals(self, words: List<u32>?, scope: Scope, first: Int, end: Int) -> Bool {
   (all, sites) = (@all_sites(words), @only_in(scope, @all_sites(words)))
   0 <= first <= end <= all.size
     and sites.size == end - first
@@ -72,7 +72,7 @@ proof fn tree_finds_scope(
   wanted: Span,
 ) {
   require index.reads_as(words, users), index.picks_scope(scope, wanted)
-  claim index.has_ranks(
+  claim index.has_ordinals(
     words,
     scope,
     answers.number_below(users, wanted.start),

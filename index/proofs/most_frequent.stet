@@ -223,23 +223,23 @@ proof fn row_is_spread(
 }
 
 spec fn names(order: [u64], place: Int) -> Bool {
-  any rank in order { Tally.of_rank(rank).value == place }
+  any key in order { Tally.of_sort_key(key).value == place }
 }
 
 spec fn is_order_of(order: [u64], twigs: [Branch]) -> Bool {
   (every later in 0..order.size {
     every earlier in 0..later { order[earlier] < order[later] }
   })
-    and every rank in order {
-      twigs.get(Tally.of_rank(rank).value) is some(twig)
-        and Tally.of_rank(rank).count == twig.span.length()
+    and every key in order {
+      twigs.get(Tally.of_sort_key(key).value) is some(twig)
+        and Tally.of_sort_key(key).count == twig.span.length()
     }
     and every place in 0..twigs.size { names(order, place) }
 }
 
 spec fn is_opened(twigs: [Branch], opened: [u64], value: u32) -> Bool {
-  any rank in opened {
-    twigs.get(Tally.of_rank(rank).value) is some(twig) and twig.covers(twig_height, value)
+  any key in opened {
+    twigs.get(Tally.of_sort_key(key).value) is some(twig) and twig.covers(twig_height, value)
   }
 }
 
@@ -279,11 +279,11 @@ proof fn the_rest_are_judged(
     tree.is_spread(twigs, wanted, values, start, end)
   require has_opened(twigs, order[..opened], before, after, values, wanted)
   require opened == order.size
-    or not after.may_take(twigs[Tally.of_rank(order[opened]).value].at_best())
+    or not after.may_take(twigs[Tally.of_sort_key(order[opened]).value].at_best())
   claim judges(before, after, values, wanted, start, end)
 
   prove every at in opened..order.size {
-    not after.may_take(twigs[Tally.of_rank(order[at]).value].at_best())
+    not after.may_take(twigs[Tally.of_sort_key(order[at]).value].at_best())
   }
 
   prove every place, twig in twigs {

@@ -1,8 +1,8 @@
 part of tally
 
-pub spec fn are_distinct(ranks: [u64]) -> Bool {
-  every later in 0..ranks.size {
-    every earlier in 0..later { ranks[earlier] != ranks[later] }
+pub spec fn are_distinct(keys: [u64]) -> Bool {
+  every later in 0..keys.size {
+    every earlier in 0..later { keys[earlier] != keys[later] }
   }
 }
 
