@@ -80,7 +80,7 @@ pub inline fn BitRow.ones_before(self, position: u32) -> u32 {
 // Starts loading what `ones_before(position)` will read.
 pub inline fn BitRow.prefetch(self, position: u32) { @blocks.prefetch(position / block_bits) }
 
-// The places of a mask's set bits, lowest first. Those below `done` have been visited.
+// The positions of a mask's set bits, lowest first. Those below `done` have been visited.
 pub type SetBits {
   left: u64,
   pub readonly mask: ProofOnly<u64>,
@@ -98,8 +98,8 @@ pub SetBits is Iterator {
     claim if result is some(k) { has_bit(@mask, k) and old @done <= k and @done == k + 1 }
 
     if @left == 0 { return none }
-    place = masks.first_set_bit(@left)
-    (@left, @done) = (masks.clear_first_set_bit(@left), proof_only(place + 1))
-    u32(place)
+    position = masks.first_set_bit(@left)
+    (@left, @done) = (masks.clear_first_set_bit(@left), proof_only(position + 1))
+    u32(position)
   }
 }

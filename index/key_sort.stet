@@ -267,7 +267,7 @@ inline fn add_ties(items: [u64], group: Span, layout: Layout, edit ties: List<Sp
 
     tied = tied_with_next(members[at..], layout)
     changes = tied ^ ((tied <<% 1) | was_tied)
-    prove every place in done..done + 64 { has_bit(tied, place - done) == is_set(tied_at, place) }
+    prove every slot in done..done + 64 { has_bit(tied, slot - done) == is_set(tied_at, slot) }
     prove every k in 0..64 {
       has_bit(changes, k)
         == (has_bit(tied, k) != if k == 0 { was_tied == 1 } else { has_bit(tied, k - 1) })
@@ -279,11 +279,11 @@ inline fn add_ties(items: [u64], group: Span, layout: Layout, edit ties: List<Sp
       invariant _rest.mask == changes and scanned == done + _rest.done
       invariant is_scan(old ties, ties, tied_at, group, start, scanned)
 
-      place = group.start + u32(at) + bit
-      proof scan_skips(old ties, ties, tied_at, group, start, scanned, place)
-      proof scan_turns(old ties, ties, tied_at, group, start, place)
-      if (tied >> bit) & 1 == 1 { start = place } else { ties.push(Span { start, end: place + 1 }) }
-      spec scanned = place + 1
+      slot = group.start + u32(at) + bit
+      proof scan_skips(old ties, ties, tied_at, group, start, scanned, slot)
+      proof scan_turns(old ties, ties, tied_at, group, start, slot)
+      if (tied >> bit) & 1 == 1 { start = slot } else { ties.push(Span { start, end: slot + 1 }) }
+      spec scanned = slot + 1
     }
 
     proof scan_skips(old ties, ties, tied_at, group, start, scanned, done + 64)

@@ -4,7 +4,7 @@ part proofs/reader
 
 import masks
 import ./marks { are_section_ends, are_words, sections_in }
-import ./places { adds_places, append_places, rise_to }
+import ./bit_positions { adds_positions, append_positions, rise_to }
 import ./runs { lead_in }
 import ./vocabulary { Vocabulary, section_end, unknown }
 import ./word_key { WordKey, WordKeys, no_key }
@@ -254,9 +254,9 @@ simd fn find_runs(bytes: [u8], size: Size, edit starts: [u32], edit ends: [u32])
     (start_bits, end_bits) = runs.edges(bytes[at..at + 64])
     first = u32(at + lead_in)
     spec (earlier_starts, earlier_ends) = (starts[..start_count], ends[..end_count])
-    start_count = append_places(start_bits >> lead_in, first, edit starts, start_count)
-    end_count = append_places(end_bits >> lead_in, first, edit ends, end_count)
-    proof window_adds_places(earlier_ends, ends[..end_count], end_bits, at)
+    start_count = append_positions(start_bits >> lead_in, first, edit starts, start_count)
+    end_count = append_positions(end_bits >> lead_in, first, edit ends, end_count)
+    proof window_adds_positions(earlier_ends, ends[..end_count], end_bits, at)
     proof window_adds_starts(earlier_starts, starts[..start_count], start_bits, bytes, at)
     spec done += runs.decided_bytes
   }
@@ -281,7 +281,7 @@ simd fn find_missed(numbers: [u32], count: Size, edit missed: [u32]) -> Size {
       has_bit(unknowns & in_use, k) == (at + k < count and window[k] == unknown)
     }
 
-    misses = append_places(unknowns & in_use, u32(at), edit missed, misses)
+    misses = append_positions(unknowns & in_use, u32(at), edit missed, misses)
     prove every run in missed[..misses] { missed[..misses].has(run) and run < count }
     spec done += 64
   }

@@ -16,7 +16,7 @@ import ./answers {
   number_below, occurs, one_more_value, pairs_are_lowest_first,
 }
 import ./bit_row { BitRow, low_bits, one_more_bit, ones_in, set_bits }
-import ./places { append_selected, has_selected }
+import ./bit_positions { append_selected, has_selected }
 import ./span { Span }
 import ./tally { Leaders, Tally, are_different, sort_key_of, sort_best_first }
 import ./twig_rows { Counts, TwigRows, twig_height, twig_size }
@@ -521,12 +521,17 @@ pub simd fn WaveletTree.among(self, span: Span, tallies: [Tally]) -> List<(Tally
     counts = @twigs.count(twig.span)
     proof twig_counts_values(self, twig.lowest, twig.span, values, counts)
     spec var done = Int(twig.lowest)
-    for place in twig.wanted.start..twig.wanted.end {
+    for listed in twig.wanted.start..twig.wanted.end {
       invariant done
-        == if place == twig.wanted.start { Int(twig.lowest) } else { tallies[place - 1].value + 1 }
+        == if listed == twig.wanted.start {
+          Int(twig.lowest)
+        } else {
+          tallies[listed - 1].value + 1
+        }
+
       invariant done <= twig.lowest + twig_size and are_matches_below(tallies, values, found, done)
 
-      tally = tallies[place]
+      tally = tallies[listed]
       count = counts[tally.value - twig.lowest]
       if count > 0 { found.push((tally, count)) }
       spec done = tally.value + 1

@@ -10,8 +10,8 @@ import ../tests/helpers/checks { check }
 
 type Section { act: Size, words: List<Text> }
 
-// For each word, `places` has the sections that it's in, and where.
-type PlainIndex { sections: List<Section> = [], places: Map<Text, List<(Size, Size)>> = Map() }
+// For each word, `locations` has the sections that it's in, and where.
+type PlainIndex { sections: List<Section> = [], locations: Map<Text, List<(Size, Size)>> = Map() }
 
 fn read_plainly(laws: [Act]) -> PlainIndex {
   var plain = PlainIndex {}
@@ -19,7 +19,7 @@ fn read_plainly(laws: [Act]) -> PlainIndex {
     for text in law.sections {
       section = Section { act, words: words.split(text) }
       for at, word in section.words {
-        plain.places.get_or_insert(word, []).push((plain.sections.size, at))
+        plain.locations.get_or_insert(word, []).push((plain.sections.size, at))
       }
 
       plain.sections.push(section)
@@ -32,8 +32,8 @@ fn read_plainly(laws: [Act]) -> PlainIndex {
 fn PlainIndex.users_oldest_first(self, laws: [Act], phrase: Str, years: Years) -> List<Hit> {
   wanted = words.split(phrase)
   var counts = List<Size>.filled(laws.size, 0), hits = List<Hit>()
-  places = @places.get(wanted[0]) else return []
-  for (number, at) in places {
+  locations = @locations.get(wanted[0]) else return []
+  for (number, at) in locations {
     section = @sections[number]
     counts[section.act] += Int(section.words[at..].starts_with(wanted))
   }

@@ -127,9 +127,9 @@ proof fn edges_decide_place(sorted: Concordance, phrase: [u32], span: Span, at: 
 
   (text, positions) = (search.text, search.positions)
   here = positions[at]
-  prove every place, it in positions {
-    words_at(text, positions)[place] == item(text, it)
-      and (search.start <= place < search.end) == (item(text, it) == phrase[0])
+  prove every slot, it in positions {
+    words_at(text, positions)[slot] == item(text, it)
+      and (search.start <= slot < search.end) == (item(text, it) == phrase[0])
   }
 
   occurrence_ties(text, phrase, here)

@@ -222,8 +222,8 @@ proof fn row_is_spread(
   }
 }
 
-spec fn names(order: [u64], place: Int) -> Bool {
-  any key in order { Tally.of_sort_key(key).value == place }
+spec fn names(order: [u64], position: Int) -> Bool {
+  any key in order { Tally.of_sort_key(key).value == position }
 }
 
 spec fn is_order_of(order: [u64], twigs: [Branch]) -> Bool {
@@ -234,7 +234,7 @@ spec fn is_order_of(order: [u64], twigs: [Branch]) -> Bool {
       twigs.get(Tally.of_sort_key(key).value) is some(twig)
         and Tally.of_sort_key(key).count == twig.span.length()
     }
-    and every place in 0..twigs.size { names(order, place) }
+    and every position in 0..twigs.size { names(order, position) }
 }
 
 spec fn is_opened(twigs: [Branch], opened: [u64], value: u32) -> Bool {
@@ -286,14 +286,14 @@ proof fn the_rest_are_judged(
     not after.may_take(twigs[Tally.of_sort_key(order[at]).value].at_best())
   }
 
-  prove every place, twig in twigs {
+  prove every position, twig in twigs {
     every value: u32 {
       if twig.covers(twig_height, value) and occurs(values, wanted, value) {
         after.has_judged(value, values.count_of(value))
       }
     }
   } by {
-    prove names(order, place)
+    prove names(order, position)
     no_value_outnumbers_its_branch(tree, twig.lowest, twig.span, twig_height, values)
   }
 }

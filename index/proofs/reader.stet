@@ -8,27 +8,27 @@ spec fn are_missed(missed: [u32], numbers: [u32], end: Int) -> Bool {
 
 // Whether the starts are in order, and include each end of a section below `end`, but no space.
 spec fn are_starts(starts: [u32], bytes: [u8], end: Int) -> Bool {
-  end <= 1 << 32 and rise_to(starts, bytes.size) and every place: u32 {
-    if starts.has(place) {
-      bytes.get(place) != ' '
+  end <= 1 << 32 and rise_to(starts, bytes.size) and every position: u32 {
+    if starts.has(position) {
+      bytes.get(position) != ' '
     } else {
-      not (lead_in <= place < end and is_end(bytes, place) and bytes.get(place - 1) == ' ')
+      not (lead_in <= position < end and is_end(bytes, position) and bytes.get(position - 1) == ' ')
     }
   }
 }
 
-proof fn window_adds_places(before: [u32], after: [u32], mask: u64, at: Int) {
-  require adds_places(before, after, mask >> lead_in, at + lead_in, 64), runs.is_decided(mask)
+proof fn window_adds_positions(before: [u32], after: [u32], mask: u64, at: Int) {
+  require adds_positions(before, after, mask >> lead_in, at + lead_in, 64), runs.is_decided(mask)
   require rise_to(before, at + lead_in)
-  claim every place: u32 {
-    after.has(place) == (before.has(place) or has_bit(mask, place - at))
+  claim every position: u32 {
+    after.has(position) == (before.has(position) or has_bit(mask, position - at))
   }
 
   claim rise_to(after, at + lead_in + runs.decided_bytes)
 }
 
 proof fn window_adds_starts(before: [u32], after: [u32], mask: u64, bytes: [u8], at: Int) {
-  require adds_places(before, after, mask >> lead_in, at + lead_in, 64),
+  require adds_positions(before, after, mask >> lead_in, at + lead_in, 64),
     0 <= at,
     at + 64 <= min(bytes.size, 1 << 32)
   require runs.are_start_bits(mask, bytes[at..at + 64]),

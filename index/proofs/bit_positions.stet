@@ -1,4 +1,4 @@
-part of places
+part of bit_positions
 
 // Whether `out` has the lanes that the mask selects, from `at` on.
 pub spec fn has_selected(out: [u32], at: Int, row: [u32; 16], mask: u64) -> Bool {
@@ -7,7 +7,7 @@ pub spec fn has_selected(out: [u32], at: Int, row: [u32; 16], mask: u64) -> Bool
   }
 }
 
-proof fn selecting_adds_places(
+proof fn selecting_adds_positions(
   out: [u32],
   at: Int,
   row: [u32; 16],
@@ -20,10 +20,10 @@ proof fn selecting_adds_places(
   decreases bits
 
   spec end = at + low_bits(mask, bits).count_ones()
-  claim end <= out.size and adds_places(out[..at], out[..end], mask, first, bits)
+  claim end <= out.size and adds_positions(out[..at], out[..end], mask, first, bits)
 
   if bits > 0 {
-    selecting_adds_places(out, at, row, mask, first, bits - 1)
+    selecting_adds_positions(out, at, row, mask, first, bits - 1)
     one_more_bit(mask, bits - 1)
     if has_bit(mask, bits - 1) {
       prove end <= out.size and out[..end] == out[..end - 1] + [row[bits - 1]]
