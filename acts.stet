@@ -12,7 +12,7 @@ part promises, proofs/acts, proofs/pages
 import ./index/amount
 import ./index/answers
 import ./index/archive { Archive }
-import ./index/catalog { Catalog }
+import ./index/catalog { Catalog, Place }
 import ./index/marks
 import ./index/occurrences
 import ./index/passage { Passage, Quotation }
@@ -196,15 +196,17 @@ pub fn Index.sections_using(self, phrase: Str, act: Int) -> List<SectionHit>
   } else if not @has_act(act) {
     fails NoSuchAct
   } else {
-    succeeds and @catalog.place_of(act) is some(place) and @are_sections(numbered, place, result)
+    succeeds
+      and @catalog.place_of(act) is some(place)
+      and @are_sections(numbered, Int(place), result)
   }
 
   (some(words), place) = (@words_of(phrase), @place_of(act)) else return []
   spots = @shelf.spots_of(words, place)
   tallies = tally.count_each(spots.map(spot => spot.section))
   hits = tallies.map(it => SectionHit { section: it.value, count: it.count })
-  proof shelf.reading_agrees_with_counting(@shelf, words, place)
-  proof tallied_spots_are_sections(self, numbered, place, spots, tallies, hits)
+  proof shelf.reading_agrees_with_counting(@shelf, words, Int(place))
+  proof tallied_spots_are_sections(self, numbered, Int(place), spots, tallies, hits)
   hits
 }
 
@@ -244,7 +246,7 @@ pub fn Index.page_of_uses(
   }
 
   // A use's *ordinal* is the number that come before it, in all the acts.
-  (first, end) = (found.count_before(wanted.start), found.count_before(wanted.end))
+  (first, end) = (found.count_before(Place(wanted.start)), found.count_before(Place(wanted.end)))
   proof tree_finds_scope(self, numbered, found.users(), scope, wanted)
   total = end - first
   size = min(limit, total - skip)
@@ -281,9 +283,9 @@ fn Index.quote_from(
     @quotes_site(@all_sites(words)[ordinal + at], words.size, context, width, use)
   }
 
-  place = found.act_of(ordinal)
+  place = found.place_of_use(ordinal)
   spots = @shelf.spots_of(words, place)
-  proof tree_finds_act(self, words, found.users(), place)
+  proof tree_finds_act(self, words, found.users(), u32(place))
   rest = spots[ordinal - found.count_before(place)..]
   @quote(place, rest.first_items(limit), words.size, context, width)
 }
@@ -291,7 +293,7 @@ fn Index.quote_from(
 // Returns a use of `length` words for each of the spots in one act. No section is split twice.
 fn Index.quote(
   self,
-  place: u32,
+  place: Place,
   spots: [Spot],
   length: Size,
   context: Amount,
@@ -300,17 +302,17 @@ fn Index.quote(
   from self
   claim result.size == spots.size
   claim every at, use in result {
-    @quotes(place, spots[at].section, spots[at].word, length, context, width, use)
+    @quotes(Int(place), spots[at].section, spots[at].word, length, context, width, use)
   }
 
-  entry = @catalog.entries[place]
+  entry = @catalog.at(place)
   sections = @archive.sections_of(place)
   var uses = List<Use>()
   groups = spots.chunks_by(spot => spot.section)
   for number, group in groups {
     invariant uses.size == groups[..number].flat_map(it => it).size and uses.size <= spots.size
     invariant every at, use in uses {
-      @quotes(place, spots[at].section, spots[at].word, length, context, width, use)
+      @quotes(Int(place), spots[at].section, spots[at].word, length, context, width, use)
     }
 
     spec done = uses.size
@@ -322,7 +324,7 @@ fn Index.quote(
     for within, spot in group {
       invariant uses.size == done + within
       invariant every at, use in uses {
-        @quotes(place, spots[at].section, spots[at].word, length, context, width, use)
+        @quotes(Int(place), spots[at].section, spots[at].word, length, context, width, use)
       }
 
       Quotation { start, end, before, text, after } = source.quote(spot.word, length, context)
@@ -349,11 +351,11 @@ fn Index.places_in(self, scope: Scope) -> Span fails NoSuchAct {
 
   match scope {
     :years(years) => @catalog.passed_in(years)
-    :act(act) => Span.only(@place_of(act))
+    :act(act) => Span.only(u32(@place_of(act)))
   }
 }
 
-fn Index.place_of(self, act: Int) -> u32 fails NoSuchAct {
+fn Index.place_of(self, act: Int) -> Place fails NoSuchAct {
   @catalog.place_of(act) else fail NoSuchAct { act }
 }
 
@@ -382,6 +384,6 @@ fn Index.find(self, phrase: Str) -> FoundPhrase? fails NoWords {
 fn Index.hit(self, tally: Tally) -> Hit {
   claim @names(tally, result)
 
-  entry = @catalog.entries[tally.value]
+  entry = @catalog.at(Place(tally.value))
   Hit { act: entry.act, title: entry.title, year: entry.year, count: tally.count }
 }

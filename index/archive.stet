@@ -3,6 +3,7 @@
 part proofs/archive
 
 import parallel
+import ./catalog { Place }
 
 // Follows each section. UTF-8 never has this byte. A list of texts, or of where each one ends,
 // could take more room than short sections do themselves.
@@ -10,17 +11,17 @@ const separator: u8 = 0xff
 
 pub type Archive { acts: List<List<u8>>, pub readonly sections: ProofOnly<List<List<Text>>> }
   claim @acts.size == @sections.size
-    and every act, bytes in @acts { splits_into(bytes, @sections[act]) }
+    and every place, bytes in @acts { splits_into(bytes, @sections[place]) }
 
 spec fn splits_into(bytes: [u8], sections: [Text]) -> Bool {
   parts = bytes.parts(separator)
   parts.size == sections.size + 1 and every at, section in sections { parts[at] == section.bytes }
 }
 
-// Takes the sections of each act.
+// Takes the sections of each act, oldest first.
 pub fn Archive.new(acts: [[Text]]) -> Archive {
   claim result.sections.size == acts.size
-    and every act, sections in acts { result.sections[act] == sections }
+    and every place, sections in acts { result.sections[place] == sections }
 
   Archive { acts: parallel.map(acts, sections => joined(sections)), sections: proof_only(acts) }
 }
@@ -40,11 +41,11 @@ fn joined(sections: [Text]) -> List<u8> {
 }
 
 // This reads through the act.
-pub fn Archive.sections_of(self, act: u32) -> List<Str> {
-  claim act < @sections.size and result.size == @sections[act].size
-  claim every at, section in result { section == @sections[act][at] }
+pub fn Archive.sections_of(self, place: Place) -> List<Str> {
+  claim Int(place) < @sections.size and result.size == @sections[Int(place)].size
+  claim every at, section in result { section == @sections[Int(place)][at] }
 
   // Nothing follows the last separator.
-  parts = @acts[act].split(separator).list()
+  parts = @acts[Int(place)].split(separator).list()
   parts[..parts.size - 1].map(part => part.utf8() else panic("a section isn't text"))
 }

@@ -1,5 +1,8 @@
-// The acts' titles and years, oldest first. The wavelet tree knows an act by its place here, so a
-// lower number is an older act, and a range of years is a span of numbers.
+// The acts' titles and years, oldest first.
+//
+// An act has two numbers. `act` is always its position in the caller's list, and `place` is its
+// position here. The rest of the index knows only places, so a lower number is an older act, and a
+// range of years is a span of numbers.
 
 import ./span { Span }
 
@@ -8,7 +11,10 @@ pub data Act { title: Text, year: Int, sections: List<Text> }
 // The years from `first` to `last`, including both. Leave either out for no limit on that side.
 pub data Years { first: Int = Int.min_value(), last: Int = Int.max_value() }
 
-// `act` is the position that the act had in the caller's list.
+// It has a type of its own, because taking it for an `act` would cite the wrong law. Spans, tallies
+// and the tree hold the plain numbers.
+pub type Place = distinct u32
+
 pub data Entry { act: Size, title: Text, year: Int }
 
 // A year, and the place of its first act. There are few of these, so they stay in the cache.
@@ -119,11 +125,14 @@ pub fn Catalog.passed_in(self, years: Years) -> Span {
 }
 
 // Takes a position in the caller's list, and returns none if there's no act there.
-pub fn Catalog.place_of(self, act: Int) -> u32? {
+pub fn Catalog.place_of(self, act: Int) -> Place? {
   claim (result is none) == (act < 0 or act >= @entries.size)
   claim if result is some(place) {
-    place < @entries.size and every at, entry in @entries { (entry.act == act) == (at == place) }
+    Int(place) < @entries.size
+      and every at, entry in @entries { (entry.act == act) == (at == Int(place)) }
   }
 
-  @places.get(act)
+  Place(try @places.get(act))
 }
+
+pub fn Catalog.at(self, place: Place) -> read Entry { @entries[Int(place)] }

@@ -5,7 +5,7 @@ fn catalog_of(years: [Int]) -> Catalog {
 test "acts are listed by year, and those of one year in the order given" {
   catalog = catalog_of([1990, Int.max_value(), 1850, 1990, -44, 1850])
   expect catalog.entries.map(entry => entry.act) == [4, 2, 5, 0, 3, 1]
-  for place, entry in catalog.entries { expect catalog.place_of(entry.act) == u32(place) }
+  for place, entry in catalog.entries { expect catalog.place_of(entry.act) == Place(place) }
   expect catalog.place_of(each(-1, 6)) is none
 }
 

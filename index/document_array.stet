@@ -1,4 +1,4 @@
-// Turns positions in the text into the numbers of the acts that they're in.
+// Turns positions in the text into the places (./catalog) of the acts that they're in.
 
 import ./span { Span }
 
@@ -7,8 +7,8 @@ const most_region_bits = 15
 
 type RegionBits = Int where 0 <= it <= most_region_bits
 
-// The first act in a region of the text, and where it and the next act end in that region.
-type Region { act: u32, first_end: u16, second_end: u16 }
+// The place of the first act in a region of the text, and where it and the next act end there.
+type Region { place: u32, first_end: u16, second_end: u16 }
 
 // The positions come in no useful order, so a table with an entry for each would miss the cache
 // every time. This has one for each region, and an average act has four to eight regions.
@@ -24,7 +24,7 @@ pub spec fn act_at(ends: [u32], position: Int) -> Int {
 
   claim 0 <= result <= ends.size
   claim if never_fall(ends) {
-    every act, end in ends { (act < result) == (end <= position) }
+    every place, end in ends { (place < result) == (end <= position) }
   }
 
   ends.find_where(end => end > position) else ends.size
@@ -37,20 +37,21 @@ pub spec fn never_fall(ends: [u32]) -> Bool {
 }
 
 pub spec fn are_acts_of(acts: [u32], ends: [u32], positions: [u32]) -> Bool {
-  acts.size == positions.size and every at, act in acts { act == act_at(ends, positions[at]) }
+  acts.size == positions.size and every at, place in acts { place == act_at(ends, positions[at]) }
 }
 
 spec fn Region.is_right(self, ends: [u32], start: Int, size: Int) -> Bool {
-  @act < ends.size
-    and (ends.get(@act - 1) else 0) <= start < ends[@act]
-    and @first_end == min(ends[@act] - start, size)
-    and @second_end == min((ends.get(@act + 1) else ends[@act]) - start, size)
+  @place < ends.size
+    and (ends.get(@place - 1) else 0) <= start < ends[@place]
+    and @first_end == min(ends[@place] - start, size)
+    and @second_end == min((ends.get(@place + 1) else ends[@place]) - start, size)
 }
 
 // `act_ends` has the position at which each act ends, in order.
 pub fn ActFinder.new(act_ends: [Size]) -> ActFinder {
   require act_ends.is_sorted()
-  claim result.ends.size == act_ends.size and every act, end in act_ends { result.ends[act] == end }
+  claim result.ends.size == act_ends.size
+    and every place, end in act_ends { result.ends[place] == end }
 
   ends = act_ends.map(end => u32(end))
   prove never_fall(ends)
@@ -58,15 +59,15 @@ pub fn ActFinder.new(act_ends: [Size]) -> ActFinder {
   region_bits = (average.bit_width() - 3).clamp(0, most_region_bits)
   region_size = Int(1) << region_bits
   var regions = List<Region>()
-  for act, end in act_ends {
-    invariant regions.size << region_bits >= (ends.get(act - 1) else 0)
+  for place, end in act_ends {
+    invariant regions.size << region_bits >= (ends.get(place - 1) else 0)
     invariant every number, region in regions {
       region.is_right(ends, number << region_bits, region_size)
     }
 
-    next_end = act_ends.get(act + 1) else end
+    next_end = act_ends.get(place + 1) else end
     while regions.size << region_bits < end {
-      invariant regions.size << region_bits >= (ends.get(act - 1) else 0)
+      invariant regions.size << region_bits >= (ends.get(place - 1) else 0)
       invariant every number, region in regions {
         region.is_right(ends, number << region_bits, region_size)
       }
@@ -74,7 +75,7 @@ pub fn ActFinder.new(act_ends: [Size]) -> ActFinder {
       start = regions.size << region_bits
       first_end = u16(min(end - start, region_size))
       regions.push(Region {
-        act: u32(act),
+        place: u32(place),
         first_end,
         second_end: u16(min(next_end - start, region_size)),
       })
@@ -99,16 +100,16 @@ pub fn ActFinder.positions_of(self, acts: Span) -> Span {
 pub simd fn ActFinder.turn_into_acts(self, edit positions: [u32]) {
   claim are_acts_of(positions, @ends, old positions)
 
-  for edit position in positions { position = @act(position) }
+  for edit position in positions { position = @place(position) }
 }
 
-inline fn ActFinder.act(self, position: u32) -> u32 {
+inline fn ActFinder.place(self, position: u32) -> u32 {
   claim result == act_at(@ends, position)
 
   region = @regions[position >> @region_bits]
   offset = position & ((u32(1) << @region_bits) - 1)
   if offset < region.second_end {
-    region.act + u32(offset >= region.first_end)
+    region.place + u32(offset >= region.first_end)
   } else {
     @search(position)
   }
@@ -118,7 +119,7 @@ fn ActFinder.search(self, position: u32) -> u32 {
   claim result == act_at(@ends, position)
 
   number = position >> @region_bits
-  first = @regions[number].act
-  last = @regions.get(number + 1)?.act else u32(@ends.size)
+  first = @regions[number].place
+  last = @regions.get(number + 1)?.place else u32(@ends.size)
   first + u32(@ends[first..last].partition_point(end => end <= position))
 }

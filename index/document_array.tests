@@ -2,8 +2,8 @@ type ActSize = Int where 0 <= it <= 600
 
 fn expect_each_position_in_its_act(sizes: [Int]) {
   var expected = List<u32>(), act_ends = List<Size>()
-  for act, size in sizes {
-    expected.grow_by(size, u32(act))
+  for place, size in sizes {
+    expected.grow_by(size, u32(place))
     act_ends.push(expected.size)
   }
 

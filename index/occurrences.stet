@@ -13,8 +13,8 @@ pub spec fn uses_in_all(text: [u32], phrase: [u32]) -> Int {
 }
 
 // `ends` has the position at which each act ends.
-pub spec fn uses_in(text: [u32], ends: [u32], phrase: [u32], act: Int) -> Int {
-  range_list(0, text.size).count(it => occurs_at(text, phrase, it) and act_at(ends, it) == act)
+pub spec fn uses_in(text: [u32], ends: [u32], phrase: [u32], place: Int) -> Int {
+  range_list(0, text.size).count(it => occurs_at(text, phrase, it) and act_at(ends, it) == place)
 }
 
 // Whether that part of the text has no section's end in it, and is all in one act.
@@ -29,7 +29,7 @@ pub spec fn are_closed(text: [u32], ends: [u32]) -> Bool {
   every end in ends { end == 0 or text.get(end - 1) == section_end }
 }
 
-pub spec fn act_text(text: [u32], ends: [u32], act: Int) -> [u32] {
-  (start, end) = (ends.get(act - 1) else 0, ends.get(act) else 0)
+pub spec fn act_text(text: [u32], ends: [u32], place: Int) -> [u32] {
+  (start, end) = (ends.get(place - 1) else 0, ends.get(place) else 0)
   if start <= end <= text.size { text[start..end] } else { [] }
 }

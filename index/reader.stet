@@ -78,15 +78,15 @@ pub fn read_acts(acts: [[Text]]) -> Reading {
   claim result.is_of(acts)
 
   var reader = Reader {}
-  for act, sections in acts {
+  for done, sections in acts {
     invariant reader.is_sound()
       and reader.is_closed()
-      and reader.section_count() == sections_in(acts[..act])
+      and reader.section_count() == sections_in(acts[..done])
 
     for at, section in sections {
       invariant reader.is_sound()
         and reader.is_closed()
-        and reader.section_count() == sections_in(acts[..act]) + at
+        and reader.section_count() == sections_in(acts[..done]) + at
 
       if sections.get(at + 4) is some(ahead) {
         for offset in 0..min(ahead.size, 512) by 64 { ahead.bytes.prefetch(offset) }

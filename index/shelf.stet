@@ -4,6 +4,7 @@
 part proofs/shelf
 
 import parallel
+import ./catalog { Place }
 import ./document_array { ActFinder, act_at, never_fall }
 import ./key_sort
 import ./marks { are_words }
@@ -124,21 +125,23 @@ pub fn Shelf.find(self, take phrase: List<u32>) -> FoundPhrase? {
   if found.span.is_empty() { none } else { found }
 }
 
-pub spec fn Shelf.text_of(self, act: Int) -> [u32] { act_text(@text.numbers, @finder.ends, act) }
+pub spec fn Shelf.text_of(self, place: Int) -> [u32] {
+  act_text(@text.numbers, @finder.ends, place)
+}
 
 // Reads through one act, and returns where it uses the phrase, in order.
-pub fn Shelf.spots_of(self, phrase: [u32], act: u32) -> List<Spot> {
-  claim act < @finder.ends.size
-  claim are_spots_at(result, @text_of(act), plain_starts(phrase, @text_of(act)))
+pub fn Shelf.spots_of(self, phrase: [u32], place: Place) -> List<Spot> {
+  claim Int(place) < @finder.ends.size
+  claim are_spots_at(result, @text_of(Int(place)), plain_starts(phrase, @text_of(Int(place))))
 
-  part = @finder.positions_of(Span.only(act))
+  part = @finder.positions_of(Span.only(u32(place)))
   scan.spots_of(phrase, List.filled_by(part.length(), at => @text.get(part.start + at)))
 }
 
-pub proof fn reading_agrees_with_counting(shelf: Shelf, phrase: [u32], act: Int) {
-  require phrase.size > 0, not phrase.has(section_end), 0 <= act < shelf.finder.ends.size
-  claim plain_starts(phrase, shelf.text_of(act)).size
-    == uses_in(shelf.text.numbers, shelf.finder.ends, phrase, act)
+pub proof fn reading_agrees_with_counting(shelf: Shelf, phrase: [u32], place: Int) {
+  require phrase.size > 0, not phrase.has(section_end), 0 <= place < shelf.finder.ends.size
+  claim plain_starts(phrase, shelf.text_of(place)).size
+    == uses_in(shelf.text.numbers, shelf.finder.ends, phrase, place)
 
-  act_has_its_uses(shelf.text.numbers, shelf.finder.ends, phrase, act, shelf.text.size)
+  act_has_its_uses(shelf.text.numbers, shelf.finder.ends, phrase, place, shelf.text.size)
 }

@@ -34,7 +34,7 @@ const all_acts = Span { start: 0, end: u32.max_value() }
 
 // `acts` has the act of each sorted position, and each of the `common` spans of it gets a list.
 pub fn Shortlists.new(acts: [u32], act_count: Size, common: [Span]) -> Shortlists {
-  require every act in acts { act < act_count }
+  require every place in acts { place < act_count }
   claim result.users == acts
 
   range = Span { start: 0, end: u32(act_count) }

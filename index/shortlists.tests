@@ -10,7 +10,7 @@ test "a shortlist gives the answer that counting does, or none" (seed: u32) {
   lists = Shortlists.new(acts, act_count, spans[..2])
   for span in spans {
     wanted = Span { start: u32(rng.below(act_count)), end: u32(act_count) }
-    plain = tally.count_each(acts[span.start..span.end].filter(act => act >= wanted.start))
+    plain = tally.count_each(acts[span.start..span.end].filter(place => place >= wanted.start))
     limit = rng.below(140)
     if lists.top_acts(span, wanted, limit) is some(found) {
       expect found == plain.sorted_by(it => -Int(it.count)).first_items(limit)

@@ -6,6 +6,7 @@ import ./amount { Amount }
 import ./answers {
   are_all_tallies, are_matches, are_shared, is_lowest, is_lowest_first, is_ranking, number_below,
 }
+import ./catalog { Place }
 import ./concordance { Concordance, common_uses }
 import ./document_array { ActFinder, act_at, are_acts_of }
 import ./occurrences { occurs_at, uses_in, uses_in_all }
@@ -79,13 +80,13 @@ pub type FoundPhrase { volume: read Volume, finder: read ActFinder, pub readonly
   where span.end <= volume.tree.size
   claim @finder.ends == @volume.act_ends
 
-// The act of each use.
+// The place of each use's act.
 pub spec fn FoundPhrase.users(self) -> [u32] { @volume.tree.values[@span.start..@span.end] }
 
 // Whether each act has as many uses here as a scan of the text for the phrase would find.
 pub spec fn FoundPhrase.are_of(self, text: [u32], act_ends: [u32], phrase: [u32]) -> Bool {
-  @span.length() == uses_in_all(text, phrase) and every act: u32 {
-    @users().count_of(act) == uses_in(text, act_ends, phrase, act)
+  @span.length() == uses_in_all(text, phrase) and every place: u32 {
+    @users().count_of(place) == uses_in(text, act_ends, phrase, place)
   }
 }
 
@@ -108,18 +109,18 @@ pub fn FoundPhrase.earliest(self, wanted: Span) -> Tally? {
   @volume.shortlists.earliest(@span, wanted) else @volume.tree.lowest(@span, wanted)
 }
 
-// Returns how many of the uses are in older acts.
-pub fn FoundPhrase.count_before(self, act: u32) -> Size {
-  claim result == number_below(@users(), act)
+// Returns how many of the uses are in older acts. The place may be just past the newest.
+pub fn FoundPhrase.count_before(self, place: Place) -> Size {
+  claim result == number_below(@users(), Int(place))
 
-  @volume.tree.count_below(@span, act)
+  @volume.tree.count_below(@span, u32(place))
 }
 
-// Returns the act of the use that has `ordinal` others before it in reading order.
-pub fn FoundPhrase.act_of(self, ordinal: Size) -> u32 {
-  claim number_below(@users(), result) <= ordinal < number_below(@users(), result + 1)
+// Finds the act of the use that has `ordinal` others before it in reading order.
+pub fn FoundPhrase.place_of_use(self, ordinal: Size) -> Place {
+  claim number_below(@users(), Int(result)) <= ordinal < number_below(@users(), Int(result) + 1)
 
-  @volume.tree.nth_lowest(@span, ordinal)
+  Place(@volume.tree.nth_lowest(@span, ordinal))
 }
 
 // Returns each act that has both phrases, with its count of this one and then of the other.
@@ -153,13 +154,13 @@ fn FoundPhrase.among(self, tallies: [Tally]) -> List<(Tally, u32)> {
   found
 }
 
-fn count_in(tallies: [Tally], act: u32) -> u32 {
+fn count_in(tallies: [Tally], place: u32) -> u32 {
   proved require is_lowest_first(tallies)
-  claim every it in tallies { it.value != act or it.count == result }
-  claim result == 0 or answers.is_listed(tallies, act)
+  claim every it in tallies { it.value != place or it.count == result }
+  claim result == 0 or answers.is_listed(tallies, place)
 
-  nearest = tallies.get(tallies.partition_point(it => it.value < act)) else return 0
-  if nearest.value == act { nearest.count } else { 0 }
+  nearest = tallies.get(tallies.partition_point(it => it.value < place)) else return 0
+  if nearest.value == place { nearest.count } else { 0 }
 }
 
 fn FoundPhrase.tallies(self, wanted: Span) -> List<Tally> {
@@ -173,9 +174,9 @@ fn FoundPhrase.tallies(self, wanted: Span) -> List<Tally> {
 fn FoundPhrase.acts(self, wanted: Span) -> List<u32> {
   require @span.length() <= few_uses
   proved require @span.length() <= few_uses
-  claim every act in result { wanted.has(act) }
-  claim every act: u32 {
-    if wanted.has(act) { result.count_of(act) == @users().count_of(act) }
+  claim every place in result { wanted.has(place) }
+  claim every place: u32 {
+    if wanted.has(place) { result.count_of(place) == @users().count_of(place) }
   }
 
   part = @finder.positions_of(wanted)

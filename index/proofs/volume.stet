@@ -35,7 +35,7 @@ proof fn list_counts_as_scan(
   text: [u32],
   ends: [u32],
   phrase: [u32],
-  act: Int,
+  place: Int,
   end: Int,
 ) {
   require 0 <= end <= u32.max_value(),
@@ -43,26 +43,26 @@ proof fn list_counts_as_scan(
   decreases end
   claim positions.count(it => it < end)
     == range_list(0, end).count(it => occurs_at(text, phrase, it))
-  claim positions.count(it => it < end and act_at(ends, it) == act)
-    == range_list(0, end).count(it => occurs_at(text, phrase, it) and act_at(ends, it) == act)
+  claim positions.count(it => it < end and act_at(ends, it) == place)
+    == range_list(0, end).count(it => occurs_at(text, phrase, it) and act_at(ends, it) == place)
 
   if end > 0 {
-    list_counts_as_scan(positions, text, ends, phrase, act, end - 1)
-    one_more_position(positions, ends, act, end)
+    list_counts_as_scan(positions, text, ends, phrase, place, end - 1)
+    one_more_position(positions, ends, place, end)
   }
 }
 
-proof fn one_more_position(positions: [u32], ends: [u32], act: Int, end: Int) {
+proof fn one_more_position(positions: [u32], ends: [u32], place: Int, end: Int) {
   require 0 < end <= u32.max_value()
 
   spec more = positions.count_of(u32(end - 1))
   claim positions.count(it => it < end) == positions.count(it => it < end - 1) + more
-  claim positions.count(it => it < end and act_at(ends, it) == act)
-    == positions.count(it => it < end - 1 and act_at(ends, it) == act)
-      + if act_at(ends, end - 1) == act { more } else { 0 }
+  claim positions.count(it => it < end and act_at(ends, it) == place)
+    == positions.count(it => it < end - 1 and act_at(ends, it) == place)
+      + if act_at(ends, end - 1) == place { more } else { 0 }
 
   if positions.size > 0 {
-    one_more_position(positions[..positions.size - 1], ends, act, end)
+    one_more_position(positions[..positions.size - 1], ends, place, end)
   }
 }
 
@@ -80,15 +80,15 @@ proof fn uses_are_of_phrase(found: FoundPhrase, phrase: [u32]) {
   prove every it in positions { it < text.size } by { count_of_positive(positions, it) }
   list_counts_as_scan(positions, text, ends, phrase, 0, text.size)
   prove found.users().map(it => Int(it)) == positions.map(it => act_at(ends, it))
-  prove every act: u32 {
-    found.users().count_of(act) == uses_in(text, ends, phrase, act)
+  prove every place: u32 {
+    found.users().count_of(place) == uses_in(text, ends, phrase, place)
   } by {
-    list_counts_as_scan(positions, text, ends, phrase, act, text.size)
+    list_counts_as_scan(positions, text, ends, phrase, place, text.size)
     count_same(
       positions,
-      it => it < text.size and act_at(ends, it) == act,
-      it => act_at(ends, it) == act,
+      it => it < text.size and act_at(ends, it) == place,
+      it => act_at(ends, it) == place,
     )
-    prove found.users().map(it => Int(it)).count(it => it == act) == found.users().count_of(act)
+    prove found.users().map(it => Int(it)).count(it => it == place) == found.users().count_of(place)
   }
 }
