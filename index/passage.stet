@@ -1,8 +1,9 @@
 // Quotes some of a section's words, with the words around them, exactly as they were typed.
 
 import ./amount { Amount }
-import ./ruler { Reach, Ruler, left_edge, right_edge }
-import ./shortening { Typed }
+import ./reach { Reach, runs_to_edge }
+import ./ruler { Ruler }
+import ./shortening { Typed, starting_words }
 import ./words { Extent }
 
 // The text on one side of a use. If it `is_cut`, the section has more words on that side.
@@ -54,8 +55,8 @@ pub spec fn Quotation.is_shortened(
   (before, after) = typed.shortened(
     first,
     last,
-    if first > 0 { min(first, context) } else { 1 },
-    if following > 0 { min(following, context) } else { 1 },
+    starting_words(context, first),
+    starting_words(context, following),
     typed.room(first, last, width),
   )
 
@@ -117,25 +118,23 @@ pub fn Passage.quote(self, first: Size, length: Size, context: Amount) -> Quotat
   last = first + length - 1
   (start, end) = (@extents[first].start, @extents[last].end)
   following = @extents.size - 1 - last
-  var reach = Reach { before: reach_of(first, context), after: reach_of(following, context) }
-  if @width is some(width) and @ruler is some(ruler) {
-    reach = ruler.fit(first, last, reach, width)
+  var kept = Reach.of_context(context, first, following)
+  if @width is some(width) and @ruler is some(ruler) { kept = ruler.fit(first, last, kept, width) }
+
+  left = if runs_to_edge(kept.before, first) { 0 } else { @extents[first - kept.before].start }
+  right = if runs_to_edge(kept.after, following) {
+    @text.size
+  } else {
+    @extents[last + kept.after].end
   }
 
-  left = left_edge(@extents, first, reach.before)
-  right = right_edge(@extents, @text.size, last, reach.after)
   Quotation {
     start,
     end,
-    before: Side { text: @text[left..start], is_cut: reach.before < first },
+    before: Side { text: @text[left..start], is_cut: kept.before < first },
     text: @text[start..end],
-    after: Side { text: @text[end..right], is_cut: reach.after < following },
+    after: Side { text: @text[end..right], is_cut: kept.after < following },
   }
-}
-
-// A side with no words to leave out runs to the section's edge, even for a context of 0.
-fn reach_of(words: Size, context: Amount) -> Size {
-  if words == 0 { 1 } else { min(words, context) }
 }
 
 // A quotation that already fits is left as it is. `whole` is the one that's given with no width.
@@ -155,8 +154,8 @@ pub proof fn what_fits_is_left_alone(
   claim fitted == whole
 
   following = typed.extents.size - 1 - last
-  before = if first > 0 { min(first, context) } else { 1 }
-  after = if following > 0 { min(following, context) } else { 1 }
+  before = starting_words(context, first)
+  after = starting_words(context, following)
   (left, right) = (whole.start - whole.before.text.size, whole.end + whole.after.text.size)
   prove typed.left(first, before) == left and typed.right(last, after) == right
 }

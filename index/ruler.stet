@@ -5,30 +5,20 @@
 
 part proofs/ruler
 
+import ./reach { Reach, runs_to_edge }
 import ./shortening { Typed }
 import ./words { Extent }
 
-// How many words a quotation has on each side of its use. A side with none has no text. So where
-// the section has no word on one side, the text up to its edge counts as one.
-pub data Reach { before: Size, after: Size }
-
-// Where a quotation starts, if it has that many words before word `first`.
-pub fn left_edge(extents: [Extent], first: Size, words: Size) -> Size {
-  if words == 0 or words < first { extents[first - words].start } else { 0 }
-}
-
-// Where it ends, if it has that many after word `last`, in a section of that size.
-pub fn right_edge(extents: [Extent], size: Size, last: Size, words: Size) -> Size {
-  if words == 0 or words < extents.size - 1 - last { extents[last + words].end } else { size }
-}
+// How many of a section's characters come before a word's start, and before its end.
+type CharExtent { start: Size, end: Size }
 
 // A section's size and its words' extents, counted in characters instead of bytes.
-pub type Ruler { extents: List<Extent>, size: Size, pub readonly typed: ProofOnly<Typed> }
+pub type Ruler { extents: List<CharExtent>, size: Size, pub readonly typed: ProofOnly<Typed> }
   claim @typed.is_in_order() and @size == @typed.chars(0, @typed.bytes.size)
   claim @extents.size == @typed.extents.size and measures(@extents, @typed)
 
 // Whether those are the extents of the section's first words, in characters.
-spec fn measures(extents: [Extent], typed: Typed) -> Bool {
+spec fn measures(extents: [CharExtent], typed: Typed) -> Bool {
   extents.size <= typed.extents.size and every at, extent in extents {
     extent.start == typed.chars(0, typed.extents[at].start)
       and extent.end == typed.chars(0, typed.extents[at].end)
@@ -41,7 +31,7 @@ pub fn Ruler.new(text: Str, extents: [Extent]) -> Ruler {
   spec typed = Typed { bytes: text.bytes, extents }
   claim result.typed == typed
 
-  var measured = List<Extent>(), bytes: Size = 0, chars: Size = 0
+  var measured = List<CharExtent>(), bytes: Size = 0, chars: Size = 0
   for at, extent in extents {
     invariant bytes <= text.size and chars == typed.chars(0, bytes)
     invariant every done in 0..at {
@@ -54,7 +44,7 @@ pub fn Ruler.new(text: Str, extents: [Extent]) -> Ruler {
     proof chars_add_up(typed, bytes, extent.start)
     proof chars_add_up(typed, extent.start, extent.end)
     bytes = extent.end
-    measured.push(Extent { start, end: chars })
+    measured.push(CharExtent { start, end: chars })
   }
 
   proof chars_add_up(typed, bytes, text.size)
@@ -106,11 +96,21 @@ fn Flank.length(self, words: Size) -> Int {
     after_is_difference(@ruler.typed, @word, words)
   }
 
-  extents = @ruler.extents[..]
   match @direction {
-    :backward => extents[@word].start - left_edge(extents, @word, words)
-    :forward => right_edge(extents, @ruler.size, @word, words) - extents[@word].end
+    :backward => @ruler.chars_before(@word, words)
+    :forward => @ruler.chars_after(@word, words)
   }
+}
+
+inline fn Ruler.chars_before(self, first: Size, words: Size) -> Int {
+  left = if runs_to_edge(words, first) { 0 } else { @extents[first - words].start }
+  @extents[first].start - left
+}
+
+inline fn Ruler.chars_after(self, last: Size, words: Size) -> Int {
+  following = @extents.size - 1 - last
+  right = if runs_to_edge(words, following) { @size } else { @extents[last + words].end }
+  right - @extents[last].end
 }
 
 // Returns the most words that it can have in `limit` characters. The search starts at the use and

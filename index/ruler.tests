@@ -19,10 +19,17 @@ test "a word that has come off isn't put back, even if it would then fit" {
 fn plain_fit(text: Str, first: Size, last: Size, asked: Reach, width: Int) -> Reach {
   extents = words.extents(text)
   (start, end) = (extents[first].start, extents[last].end)
+  following = extents.size - 1 - last
   var reach = asked
   loop {
-    before = text[left_edge(extents, first, reach.before)..start].char_count()
-    after = text[end..right_edge(extents, text.size, last, reach.after)].char_count()
+    left = if reach.before < max(first, 1) { extents[first - reach.before].start } else { 0 }
+    right = if reach.after < max(following, 1) {
+      extents[last + reach.after].end
+    } else {
+      text.size
+    }
+
+    (before, after) = (text[left..start].char_count(), text[end..right].char_count())
     if before + after == 0 or before + text[start..end].char_count() + after <= width {
       return reach
     }

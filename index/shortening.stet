@@ -49,6 +49,11 @@ pub spec fn Typed.after(self, last: Int, words: Int) -> Int {
   @chars(@right(last, 0), @right(last, words))
 }
 
+// How many words a side has before it's shortened, if the section has `available` on that side.
+pub spec fn starting_words(context: Int, available: Int) -> Int {
+  if available > 0 { min(available, context) } else { 1 }
+}
+
 // The characters that a width leaves for the two sides of the words from `first` to `last`.
 pub spec fn Typed.room(self, first: Int, last: Int, width: Int) -> Int {
   max(width - @chars(@left(first, 0), @right(last, 0)), 0)
