@@ -15,7 +15,7 @@ import ./index/archive { Archive }
 import ./index/catalog { Catalog, Place }
 import ./index/marks
 import ./index/occurrences
-import ./index/passage { Passage, Quotation }
+import ./index/passage { Framing, Passage, Quotation }
 import ./index/scan { Spot }
 import ./index/shelf { Shelf, Tuning }
 import ./index/shortening { Typed }
@@ -250,17 +250,18 @@ pub fn Index.page_of_uses(
   proof tree_finds_scope(self, numbered, found.users(), scope, wanted)
   total = end - first
   size = min(limit, total - skip)
+  framing = Framing { context, width }
   var uses = List<Use>()
   while uses.size < size {
     invariant uses.size <= max(size, 0)
 
     // The uses so far have the ordinals that follow the skipped ones.
     invariant every at, use in uses {
-      @quotes_site(@all_sites(numbered)[first + skip + at], words.size, context, width, use)
+      @quotes_site(@all_sites(numbered)[first + skip + at], words.size, framing, use)
     }
 
     ordinal = first + skip + uses.size
-    uses.append(@quote_from(found, words, ordinal, size - uses.size, context, width))
+    uses.append(@quote_from(found, words, ordinal, size - uses.size, framing))
   }
 
   Page { total, uses }
@@ -273,36 +274,28 @@ fn Index.quote_from(
   words: List<u32>,
   ordinal: Size,
   limit: Size,
-  context: Amount,
-  width: Amount?,
+  framing: Framing,
 ) -> List<Use> {
   from self
   proved require @reads_as(words, found.users())
   claim result.size <= limit and ordinal + result.size <= @all_sites(words).size
   claim every at, use in result {
-    @quotes_site(@all_sites(words)[ordinal + at], words.size, context, width, use)
+    @quotes_site(@all_sites(words)[ordinal + at], words.size, framing, use)
   }
 
   place = found.place_of_use(ordinal)
   spots = @shelf.spots_of(words, place)
   proof tree_finds_act(self, words, found.users(), u32(place))
   rest = spots[ordinal - found.count_before(place)..]
-  @quote(place, rest.first_items(limit), words.size, context, width)
+  @quote(place, rest.first_items(limit), words.size, framing)
 }
 
 // Returns a use of `length` words for each of the spots in one act. No section is split twice.
-fn Index.quote(
-  self,
-  place: Place,
-  spots: [Spot],
-  length: Size,
-  context: Amount,
-  width: Amount?,
-) -> List<Use> {
+fn Index.quote(self, place: Place, spots: [Spot], length: Size, framing: Framing) -> List<Use> {
   from self
   claim result.size == spots.size
   claim every at, use in result {
-    @quotes(Int(place), spots[at].section, spots[at].word, length, context, width, use)
+    @quotes(Int(place), spots[at].section, spots[at].word, length, framing, use)
   }
 
   entry = @catalog.at(place)
@@ -312,7 +305,7 @@ fn Index.quote(
   for number, group in groups {
     invariant uses.size == groups[..number].flat_map(it => it).size and uses.size <= spots.size
     invariant every at, use in uses {
-      @quotes(Int(place), spots[at].section, spots[at].word, length, context, width, use)
+      @quotes(Int(place), spots[at].section, spots[at].word, length, framing, use)
     }
 
     spec done = uses.size
@@ -320,14 +313,14 @@ fn Index.quote(
       == groups[..number].flat_map(it => it) + group + groups[number + 1..].flat_map(it => it)
     prove every it in group { it.section == group[0].section }
     section = group[0].section
-    source = Passage.new(sections[section], width)
+    source = Passage.new(sections[section], framing)
     for within, spot in group {
       invariant uses.size == done + within
       invariant every at, use in uses {
-        @quotes(Int(place), spots[at].section, spots[at].word, length, context, width, use)
+        @quotes(Int(place), spots[at].section, spots[at].word, length, framing, use)
       }
 
-      Quotation { start, end, before, text, after } = source.quote(spot.word, length, context)
+      Quotation { start, end, before, text, after } = source.quote(spot.word, length)
       uses.push(Use {
         act: entry.act,
         title: entry.title,

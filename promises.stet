@@ -184,12 +184,12 @@ spec fn Index.quotes(
   section: Int,
   word: Int,
   length: Int,
-  context: Int,
-  width: Amount?,
+  framing: Framing,
   use: Use,
 ) -> Bool {
   opaque
   Use { start, end, before, text, after, .. } = use
+  Framing { context, width } = framing
   quotation = Quotation { start, end, before, text, after }
   @catalog.entries.get(place) is some(entry)
     and use.act == entry.act
@@ -212,17 +212,10 @@ spec fn Index.quotes(
     }
 }
 
-spec fn Index.quotes_site(
-  self,
-  site: Site,
-  length: Int,
-  context: Int,
-  width: Amount?,
-  use: Use,
-) -> Bool {
+spec fn Index.quotes_site(self, site: Site, length: Int, framing: Framing, use: Use) -> Bool {
   text = @shelf.text_of(site.place)
   (section, word) = (scan.section_at(text, site.position), scan.word_at(text, site.position))
-  @quotes(site.place, section, word, length, context, width, use)
+  @quotes(site.place, section, word, length, framing, use)
 }
 
 // What's left of the list of all uses after narrowing it, then skipping, and then limiting.
@@ -240,7 +233,7 @@ spec fn Index.is_page(
   page.total == sites.size
     and page.uses.size == min(limit, max(sites.size - skip, 0))
     and every at, use in page.uses {
-      @quotes_site(sites[skip + at], words?.size else 0, context, width, use)
+      @quotes_site(sites[skip + at], words?.size else 0, Framing { context, width }, use)
     }
 }
 

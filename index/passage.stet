@@ -6,6 +6,10 @@ import ./ruler { Ruler }
 import ./shortening { Typed, starting_words }
 import ./words { Extent }
 
+// What the caller asked for around each use: `context` words on each side, and then at most `width`
+// characters in all.
+pub data Framing { context: Amount, width: Amount? = none }
+
 // The text on one side of a use. If it `is_cut`, the section has more words on that side.
 pub data Side { text: Str, is_cut: Bool }
 
@@ -81,34 +85,38 @@ pub spec fn Quotation.is_printable(self, extents: [Extent], width: Int) -> Bool 
   }
 }
 
-// A section that has been split into words once, so that no quotation has to read it again. Its
-// characters are only counted if its quotations have a `width`.
+// A section's characters are only counted if its quotations have a width.
+type WidthLimit { width: Amount, ruler: Ruler }
+
+// A section that has been split into words once, so that no quotation has to read it again.
 pub type Passage {
   pub readonly text: Str,
   pub readonly extents: List<Extent>,
-  pub readonly width: Amount?,
-  ruler: Ruler?,
+  context: Amount,
+  limit: WidthLimit?,
 }
-  claim (@width is none) == (@ruler is none)
-  claim if @ruler is some(ruler) {
-    ruler.typed == Typed { bytes: @text.bytes, extents: @extents }
+  claim if @limit is some(limit) {
+    limit.ruler.typed == Typed { bytes: @text.bytes, extents: @extents }
   }
 
-pub fn Passage.new(text: Str, width: Amount?) -> Passage {
-  claim result.text == text and result.extents == words.extents(text) and result.width == width
+pub spec fn Passage.framing(self) -> Framing { Framing { context: @context, width: @limit?.width } }
+
+pub fn Passage.new(text: Str, framing: Framing) -> Passage {
+  claim result.text == text and result.extents == words.extents(text)
+  claim result.framing() == framing
 
   extents = words.extents(text)
-  ruler = width.map(_ => Ruler.new(text, extents))
-  Passage { text, extents, width, ruler }
+  limit = framing.width.map(width => WidthLimit { width, ruler: Ruler.new(text, extents) })
+  Passage { text, extents, context: framing.context, limit }
 }
 
-// Quotes `length` words from word `first` on, with up to `context` more on each side, or as many
-// of those as are left when it has been shortened to the width.
-pub fn Passage.quote(self, first: Size, length: Size, context: Amount) -> Quotation {
+// Quotes `length` words from word `first` on, with as much of the context as the width leaves.
+pub fn Passage.quote(self, first: Size, length: Size) -> Quotation {
   require length > 0
   claim result.is_piece_of(@text)
   spec typed = Typed { bytes: @text.bytes, extents: @extents }
-  claim if @width is some(width) {
+  spec context = @framing().context
+  claim if @framing().width is some(width) {
     result.is_shortened(typed, first, first + length - 1, context, width)
       and result.is_printable(@extents, width)
   } else {
@@ -118,16 +126,10 @@ pub fn Passage.quote(self, first: Size, length: Size, context: Amount) -> Quotat
   last = first + length - 1
   (start, end) = (@extents[first].start, @extents[last].end)
   following = @extents.size - 1 - last
-  var kept = Reach.of_context(context, first, following)
-  if @width is some(width) and @ruler is some(ruler) { kept = ruler.fit(first, last, kept, width) }
+  var kept = Reach.of_context(@context, first, following)
+  if @limit is some(limit) { kept = limit.ruler.fit(first, last, kept, limit.width) }
 
-  left = if runs_to_edge(kept.before, first) { 0 } else { @extents[first - kept.before].start }
-  right = if runs_to_edge(kept.after, following) {
-    @text.size
-  } else {
-    @extents[last + kept.after].end
-  }
-
+  (left, right) = (@left_edge(first, kept.before), @right_edge(last, kept.after))
   Quotation {
     start,
     end,
@@ -135,6 +137,17 @@ pub fn Passage.quote(self, first: Size, length: Size, context: Amount) -> Quotat
     text: @text[start..end],
     after: Side { text: @text[end..right], is_cut: kept.after < following },
   }
+}
+
+// Where a quotation starts, if it reaches that many words before word `first`.
+inline fn Passage.left_edge(self, first: Size, words: Size) -> Size {
+  if runs_to_edge(words, first) { 0 } else { @extents[first - words].start }
+}
+
+// Where it ends, if it reaches that many after word `last`.
+inline fn Passage.right_edge(self, last: Size, words: Size) -> Size {
+  following = @extents.size - 1 - last
+  if runs_to_edge(words, following) { @text.size } else { @extents[last + words].end }
 }
 
 // A quotation that already fits is left as it is. `whole` is the one that's given with no width.

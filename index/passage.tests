@@ -3,7 +3,7 @@ import ../tests/helpers/typing { any_text }
 
 fn shown(first: Size, length: Size, context: Amount) -> Text {
   Quotation { before, text, after, .. } =
-    Passage.new("(1) Pay the toll, or else!", none).quote(first, length, context)
+    Passage.new("(1) Pay the toll, or else!", Framing { context }).quote(first, length)
   "{"…".repeat(Int(before.is_cut))}{before.text}[{text}]{after.text}{"…".repeat(Int(after.is_cut))}"
 }
 
@@ -18,10 +18,11 @@ test "a side ends at its farthest word, or at the section's edge if it leaves no
 test "each text of a quotation has just its own words, however they were typed" (seed: u32) {
   var rng = random.new(seed)
   section = any_text(edit rng, 40)
-  (passage, all) = (Passage.new(section, none), words.split(section))
+  all = words.split(section)
   for first in 0..all.size {
     (length, context) = (rng.between(1, all.size - first), rng.below(4))
-    Quotation { start, end, before, text, after } = passage.quote(first, length, context)
+    Quotation { start, end, before, text, after } =
+      Passage.new(section, Framing { context }).quote(first, length)
     (earlier, later) = (all[..first], all[first + length..])
     expect words.split(text) == all[first..first + length]
     expect words.split(before.text) == earlier.last_items(context)
@@ -36,11 +37,10 @@ test "a width never cuts a word, or changes a quotation that fits" (seed: u32) {
   var rng = random.new(seed)
   section = any_text(edit rng, 40)
   (all, width) = (words.split(section), rng.below(60))
-  (passage, unlimited) = (Passage.new(section, width), Passage.new(section, none))
   for first in 0..all.size {
     (length, context) = (min(rng.between(1, 3), all.size - first), rng.below(12))
-    (fitted, whole) =
-      (passage.quote(first, length, context), unlimited.quote(first, length, context))
+    fitted = Passage.new(section, Framing { context, width }).quote(first, length)
+    whole = Passage.new(section, Framing { context }).quote(first, length)
     Quotation { before, text, after, .. } = fitted
     (earlier, later) = (words.split(before.text).size, words.split(after.text).size)
     expect text == whole.text
