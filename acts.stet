@@ -7,7 +7,7 @@
 
 pub module
 
-part promises, proofs/acts, proofs/pages
+part paging, promises, proofs/acts, proofs/pages
 
 import ./index/amount
 import ./index/answers
@@ -223,129 +223,21 @@ pub fn Index.page_of_uses(
   scope: Scope = :years(Years {}),
   width: Amount? = none,
 ) -> Page fails NoWords | NoSuchAct {
-  spec numbered = @vocabulary.look_up(phrase)
-  claim if numbered?.size == 0 {
+  spec words = @vocabulary.look_up(phrase)
+  claim if words?.size == 0 {
     fails NoWords
   } else if scope is :act(act) and not @has_act(act) {
     fails NoSuchAct
   } else {
-    succeeds and @is_page(numbered, skip, limit, context, scope, width, result)
+    succeeds and @is_page(words, skip, limit, context, scope, width, result)
   }
 
-  (known, wanted) = (@words_of(phrase), @places_in(scope))
-  proof unused_phrase_has_no_sites(self, numbered, @catalog.entries.size)
   empty = Page { total: 0, uses: [] }
-  words = known else return empty
-  found = @shelf.find(words) else return empty
-  prove every place: u32 {
-    if place < @catalog.entries.size {
-      @starts(numbered, place).size == found.users().count_of(place)
-    }
-  } by {
-    shelf.reading_agrees_with_counting(@shelf, words, place)
-  }
-
-  // A use's *ordinal* is the number that come before it, in all the acts.
-  (first, end) = (found.count_before(Place(wanted.start)), found.count_before(Place(wanted.end)))
-  proof tree_finds_scope(self, numbered, found.users(), scope, wanted)
-  total = end - first
-  size = min(limit, total - skip)
-  framing = Framing { context, width }
-  var uses = List<Use>()
-  while uses.size < size {
-    invariant uses.size <= max(size, 0)
-
-    // The uses so far have the ordinals that follow the skipped ones.
-    invariant every at, use in uses {
-      @quotes_site(@all_sites(numbered)[first + skip + at], words.size, framing, use)
-    }
-
-    ordinal = first + skip + uses.size
-    uses.append(@quote_from(found, words, ordinal, size - uses.size, framing))
-  }
-
-  Page { total, uses }
-}
-
-// Quotes up to `limit` uses from that ordinal on, and stops at the end of its act.
-fn Index.quote_from(
-  self,
-  found: FoundPhrase,
-  words: List<u32>,
-  ordinal: Size,
-  limit: Size,
-  framing: Framing,
-) -> List<Use> {
-  from self
-  proved require @reads_as(words, found.users())
-  claim result.size <= limit and ordinal + result.size <= @all_sites(words).size
-  claim every at, use in result {
-    @quotes_site(@all_sites(words)[ordinal + at], words.size, framing, use)
-  }
-
-  place = found.place_of_use(ordinal)
-  spots = @shelf.spots_of(words, place)
-  proof tree_finds_act(self, words, found.users(), u32(place))
-  rest = spots[ordinal - found.count_before(place)..]
-  @quote(place, rest.first_items(limit), words.size, framing)
-}
-
-// Returns a use of `length` words for each of the spots in one act. No section is split twice.
-fn Index.quote(self, place: Place, spots: [Spot], length: Size, framing: Framing) -> List<Use> {
-  from self
-  claim result.size == spots.size
-  claim every at, use in result {
-    @quotes(Int(place), spots[at].section, spots[at].word, length, framing, use)
-  }
-
-  entry = @catalog.at(place)
-  sections = @archive.sections_of(place)
-  var uses = List<Use>()
-  groups = spots.chunks_by(spot => spot.section)
-  for number, group in groups {
-    invariant uses.size == groups[..number].flat_map(it => it).size and uses.size <= spots.size
-    invariant every at, use in uses {
-      @quotes(Int(place), spots[at].section, spots[at].word, length, framing, use)
-    }
-
-    spec done = uses.size
-    prove spots
-      == groups[..number].flat_map(it => it) + group + groups[number + 1..].flat_map(it => it)
-    prove every it in group { it.section == group[0].section }
-    section = group[0].section
-    source = Passage.new(sections[section], framing)
-    for within, spot in group {
-      invariant uses.size == done + within
-      invariant every at, use in uses {
-        @quotes(Int(place), spots[at].section, spots[at].word, length, framing, use)
-      }
-
-      Quotation { start, end, before, text, after } = source.quote(spot.word, length)
-      uses.push(Use {
-        act: entry.act,
-        title: entry.title,
-        year: entry.year,
-        section,
-        start,
-        end,
-        before,
-        text,
-        after,
-      })
-    }
-  }
-
-  uses
-}
-
-fn Index.places_in(self, scope: Scope) -> Span fails NoSuchAct {
-  claim fails == (scope is :act(act) and not @has_act(act))
-  claim if succeeds { @picks_scope(scope, result) }
-
-  match scope {
-    :years(years) => @catalog.passed_in(years)
-    :act(act) => Span.only(u32(@place_of(act)))
-  }
+  (some(used), places) = (@used_phrase(phrase), @places_in(scope)) else return empty
+  (first, end) = @ordinals_in(used, places, proof_only(scope))
+  start = first + min(skip, end - first)
+  uses = @quote_across_acts(used, start, min(limit, end - start), Framing { context, width })
+  Page { total: end - first, uses }
 }
 
 fn Index.place_of(self, act: Int) -> Place fails NoSuchAct {

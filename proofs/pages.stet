@@ -15,6 +15,32 @@ spec fn Index.reads_as(self, words: List<u32>?, users: [u32]) -> Bool {
   }
 }
 
+// Whether the uses are those whose ordinals are from `first` on.
+spec fn Index.quotes_from(
+  self,
+  words: List<u32>,
+  first: Int,
+  framing: Framing,
+  uses: [Use],
+) -> Bool {
+  every at, use in uses {
+    @all_sites(words).get(first + at) is some(site) and @quotes_site(site, words.size, framing, use)
+  }
+}
+
+proof fn reading_finds_users(index: Index, words: List<u32>, users: [u32]) {
+  require words.size > 0, not words.has(vocabulary.section_end), index.has_uses(words, users)
+  claim index.reads_as(words, users)
+
+  prove every place: u32 {
+    if place < index.catalog.entries.size {
+      index.starts(words, place).size == users.count_of(place)
+    }
+  } by {
+    shelf.reading_agrees_with_counting(index.shelf, words, place)
+  }
+}
+
 proof fn one_more_act(index: Index, words: List<u32>?, place: Int) {
   require place >= 0
   claim index.sites_before(words, place + 1)
