@@ -1,4 +1,4 @@
-import ./tests/helpers/laws { act, one_act }
+import ./tests/helpers/laws { act }
 
 fn years_and_counts(hits: [Hit]) -> List<(Int, Int)> { hits.map(hit => (hit.year, Int(hit.count))) }
 

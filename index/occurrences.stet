@@ -1,6 +1,6 @@
 // Where a phrase occurs in the numbered text, as a scan of the whole text would find.
 
-import ./document_array { act_at, never_fall }
+import ./document_array { act_at }
 import ./packed_list { item }
 import ./vocabulary { section_end }
 

@@ -7,7 +7,7 @@ import parallel
 import ./packed_list { PackedList, item }
 import ./span { Span }
 import ./vocabulary { section_end }
-import ./word_positions { are_listed_by_word, are_positions_of, words_at }
+import ./word_positions { are_listed_by_word, are_positions_of }
 
 // A pile should fit the cache, and so should the ends of all of them while they're dealt.
 const usual_pile_count = 256

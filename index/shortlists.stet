@@ -4,7 +4,7 @@
 part proofs/shortlists
 
 import ./amount { Amount }
-import ./answers { is_best_first, is_listed, is_lowest, is_ranking, occurs, outranks }
+import ./answers { is_listed, is_lowest, is_ranking, occurs, outranks }
 import ./fixed_table { FixedTable }
 import ./packed_list { PackedList, item, width_for }
 import ./span { Span }
@@ -14,6 +14,10 @@ import ./tally { Tally }
 const uses_per_entry = 8
 const shortest = 32
 const longest = 1024
+
+// Most questions stop within this many entries, which take only a few lines of the cache. So a
+// question starts loading those at once, and not a whole long list.
+const prefetched_entries = 64
 
 // `entries` says where its ranking is in `acts` and `counts`. If it `is_whole`, no act is left out.
 type Shortlist { span: Span, entries: Span, earliest: Tally, is_whole: Bool }
@@ -79,7 +83,7 @@ pub simd fn Shortlists.top_acts(self, span: Span, wanted: Span, limit: Amount) -
   }
 
   list = try @find(span)
-  (first, _) = list.entries.cut_at(list.entries.start + 64)
+  (first, _) = list.entries.cut_at(list.entries.start + prefetched_entries)
   @acts.prefetch_all(first)
   @counts.prefetch_all(first)
 

@@ -5,10 +5,7 @@ part proofs/tally
 import masks
 import sorted/numbers
 import ./amount { Amount }
-import ./answers {
-  are_all_tallies, beats, is_best_first, is_listed, is_lowest, is_lowest_first, is_ranking,
-  is_tally, occurs, outranks,
-}
+import ./answers { is_listed, is_lowest, is_lowest_first, is_ranking, is_tally, occurs }
 import ./bit_row { set_bits }
 import ./span { Span }
 

@@ -11,6 +11,11 @@ pub const section_end: u32 = 0
 // No word has this number, so it marks an empty slot, or a word that wasn't found.
 pub const unknown = section_end
 
+// A phrase of up to this many bytes fits in one window (./runs), so vector code may read it. Only
+// `look_up`'s claim uses this. It's README.md's number, written out so that the code can't raise
+// it.
+const longest_short_phrase = 60
+
 // `rest` has the key's high part above the word's number.
 type Slot { low: u64 = 0, rest: u64 = 0 }
 
@@ -264,7 +269,7 @@ pub fn Vocabulary.look_up(self, phrase: Str) -> List<u32>? {
   }
 
   // However long a phrase is, every word counts. A short one is only tested to be read this way.
-  claim if phrase.size > 60 { @are_numbers_of(words.split(phrase), result) }
+  claim if phrase.size > longest_short_phrase { @are_numbers_of(words.split(phrase), result) }
 
   numbers = @look_up_short(phrase) else words.split(phrase).map(word => @number_of(word))
   if numbers.has(unknown) { none } else { numbers }
