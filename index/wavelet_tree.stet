@@ -46,13 +46,13 @@ pub type WaveletTree {
 type Row { bits: BitRow, zeros: u32, values: ProofOnly<List<u32>> }
 
 // The values from `lowest` up, as many as its height allows. They occur at `span` of its row.
-// `wanted` is the branch's share of whatever the question limits it to.
-type Branch { lowest: u32, span: Span, wanted: Span }
+// `share` is the branch's part of whatever the question limits it to, which `Sought` says.
+type Branch { lowest: u32, span: Span, share: Span }
 
 const no_branch = Branch {
   lowest: 0,
   span: Span { start: 0, end: 0 },
-  wanted: Span { start: 0, end: 0 },
+  share: Span { start: 0, end: 0 },
 }
 
 pub fn WaveletTree.new(take values: List<u32>, limit: Size) -> WaveletTree {
@@ -180,7 +180,7 @@ pub fn WaveletTree.most_frequent(self, span: Span, wanted: Span, limit: Amount) 
   if limit == 0 { return [] }
   proof root_holds_all(self, span, values)
   var leaders = Leaders.new(limit), waiting = Heap<(Branch, Height)>()
-  waiting.push((Branch { lowest: 0, span, wanted }, @height()), opens_before)
+  waiting.push((Branch { lowest: 0, span, share: wanted }, @height()), opens_before)
   proof search_starts(self, waiting.items(), leaders, values, wanted)
   spec var items = waiting.items()
   while waiting.pop(opens_before) is some((branch, height)) and leaders.may_take(branch.at_best()) {
@@ -302,7 +302,7 @@ inline fn WaveletTree.offer_twig(
 
   counts = @twigs.count(twig.span)
   proof twig_counts_values(self, twig.lowest, twig.span, values, counts)
-  contenders = twig.wanted_with(counts, leaders.least_count())
+  contenders = twig.wanted_with(twig.share, counts, leaders.least_count())
   prove every value: u32 {
     if has_bit(contenders, value - twig.lowest) {
       occurs(values, wanted, value)
@@ -329,7 +329,7 @@ pub simd fn WaveletTree.lowest(self, span: Span, wanted: Span) -> Tally? {
   proof root_holds_all(self, span, values)
   var waiting = List<(Branch, Height)>()
   waiting.reserve(@height())
-  waiting.push((Branch { lowest: 0, span, wanted }, @height()))
+  waiting.push((Branch { lowest: 0, span, share: wanted }, @height()))
   while waiting.pop() is some((branch, height)) {
     invariant every it in waiting {
       @holds(it.0.lowest, it.0.span, it.1, values) and it.0.has_share_of(wanted, it.1)
@@ -359,7 +359,7 @@ pub simd fn WaveletTree.lowest(self, span: Span, wanted: Span) -> Tally? {
 
     counts = @twigs.count(branch.span)
     proof twig_counts_values(self, branch.lowest, branch.span, values, counts)
-    present = branch.wanted_with(counts, 1)
+    present = branch.wanted_with(branch.share, counts, 1)
     prove every value: u32 {
       has_bit(present, value - branch.lowest)
         == (branch.covers(height, value) and occurs(values, wanted, value))
@@ -460,39 +460,38 @@ pub simd fn WaveletTree.in_both(
   span: Span,
   other: WaveletTree,
   other_span: Span,
-  range: Span,
+  wanted: Span,
 ) -> List<(Tally, u32)> {
   require other.height() == @height(), span.end <= @size, other_span.end <= other.size
   spec ours = @values[span.start..span.end]
   spec theirs = other.values[other_span.start..other_span.end]
-  claim are_shared(ours, theirs, range, result)
+  claim are_shared(ours, theirs, wanted, result)
 
   simd512.enable()
-  sought = Sought.also_in(other, other_span, range)
-  twigs =
-    @sweep(Branch { lowest: 0, span, wanted: other_span }, @height(), sought, proof_only(ours))
+  sought = Sought.also_in(other, other_span, wanted)
+  twigs = @sweep(Branch { lowest: 0, span, share: other_span }, @height(), sought, proof_only(ours))
 
   var found = List<(Tally, u32)>()
   found.reserve(twigs.size * twig_size)
   for at, twig in twigs {
-    invariant are_shared_below(ours, theirs, range, found, start_of(twigs, at))
+    invariant are_shared_below(ours, theirs, wanted, found, start_of(twigs, at))
 
     proof nothing_between(self, twigs, sought, ours, at)
-    (counts, other_counts) = (@twigs.count(twig.span), other.twigs.count(twig.wanted))
+    (counts, other_counts) = (@twigs.count(twig.span), other.twigs.count(twig.share))
     proof twig_counts_values(self, twig.lowest, twig.span, ours, counts)
-    proof twig_counts_values(other, twig.lowest, twig.wanted, theirs, other_counts)
-    present = Branch { ..twig, wanted: range }.wanted_with(counts, 1) & at_least(other_counts, 1)
+    proof twig_counts_values(other, twig.lowest, twig.share, theirs, other_counts)
+    present = twig.wanted_with(wanted, counts, 1) & at_least(other_counts, 1)
 
     prove every value: u32 {
       has_bit(present, value - twig.lowest)
         == (twig.covers(twig_height, value)
-          and occurs(ours, range, value)
-          and occurs(theirs, range, value))
+          and occurs(ours, wanted, value)
+          and occurs(theirs, wanted, value))
     }
 
     for k in set_bits(present) {
       invariant _rest.mask == present and _rest.done <= twig_size
-      invariant are_shared_below(ours, theirs, range, found, twig.lowest + _rest.done)
+      invariant are_shared_below(ours, theirs, wanted, found, twig.lowest + _rest.done)
 
       found.push((Tally { value: twig.lowest + k, count: counts[k] }, other_counts[k]))
     }
@@ -509,7 +508,7 @@ pub simd fn WaveletTree.among(self, span: Span, tallies: [Tally]) -> List<(Tally
   claim are_matches(tallies, values, result)
 
   simd512.enable()
-  root = Branch { lowest: 0, span, wanted: Span { start: 0, end: u32(tallies.size) } }
+  root = Branch { lowest: 0, span, share: Span { start: 0, end: u32(tallies.size) } }
   sought = Sought.listed(tallies)
   twigs = @sweep(root, @height(), sought, proof_only(values))
 
@@ -521,13 +520,9 @@ pub simd fn WaveletTree.among(self, span: Span, tallies: [Tally]) -> List<(Tally
     counts = @twigs.count(twig.span)
     proof twig_counts_values(self, twig.lowest, twig.span, values, counts)
     spec var done = Int(twig.lowest)
-    for listed in twig.wanted.start..twig.wanted.end {
+    for listed in twig.share.start..twig.share.end {
       invariant done
-        == if listed == twig.wanted.start {
-          Int(twig.lowest)
-        } else {
-          tallies[listed - 1].value + 1
-        }
+        == if listed == twig.share.start { Int(twig.lowest) } else { tallies[listed - 1].value + 1 }
 
       invariant done <= twig.lowest + twig_size and are_matches_below(tallies, values, found, done)
 
@@ -541,24 +536,24 @@ pub simd fn WaveletTree.among(self, span: Span, tallies: [Tally]) -> List<(Tally
   found
 }
 
-// Which values a question is about. That decides what a branch's `wanted` is a span of.
+// Which values a question is about. That decides what a branch's `share` is a span of.
 type Sought =
   | in_range(Span)  // Of the values themselves.
-  // Of a row of this tree. It has a span, and then a range.
+  // Of a row of this other tree. It has the question's span there, and then the wanted values.
   | also_in(read WaveletTree, Span, Span)
   | listed([Tally])  // Of these tallies, which are lowest first.
 
-// Splits a branch's `wanted` between its halves.
-inline fn Sought.share(self, branch: Branch, height: Height) -> (Span, Span) {
-  proved require twig_height < height, @is_share(branch.lowest, branch.wanted, height)
+// Splits a branch's `share` between its halves.
+inline fn Sought.divide(self, branch: Branch, height: Height) -> (Span, Span) {
+  proved require twig_height < height, @is_share(branch.lowest, branch.share, height)
   proved require branch.middle(height) == branch.lowest + width(height - 1)
   claim @is_share_or_none(branch.lowest, result.0, height - 1)
   claim @is_share_or_none(branch.middle(height), result.1, height - 1)
 
-  (whole, middle) = (branch.wanted, branch.middle(height))
+  (whole, middle) = (branch.share, branch.middle(height))
   match self {
     :in_range(_) => whole.cut_at(middle)
-    :also_in(other, span, range) => {
+    :also_in(other, span, wanted) => {
       (lower, upper) = other.split(whole, height)
       proof halves_hold(
         other,
@@ -568,7 +563,7 @@ inline fn Sought.share(self, branch: Branch, height: Height) -> (Span, Span) {
         upper,
         other.values[span.start..span.end],
       )
-      (lower.kept_if(range.start < middle), upper.kept_if(range.end > middle))
+      (lower.kept_if(wanted.start < middle), upper.kept_if(wanted.end > middle))
     }
     :listed(tallies) => whole.cut_at(whole.partition_point(at => tallies[at].value < middle))
   }
@@ -583,7 +578,7 @@ inline fn WaveletTree.sweep(
   values: ProofOnly<List<u32>>,
 ) -> List<Branch> {
   proved require @holds(top.lowest, top.span, top_height, values),
-    sought.is_share(top.lowest, top.wanted, top_height)
+    sought.is_share(top.lowest, top.share, top_height)
   spec end = top.lowest + width(top_height)
   claim @is_row(result, twig_height, sought, values, top.lowest, end)
 
@@ -633,7 +628,7 @@ inline fn WaveletTree.open_row(
       and @is_row(next[..kept], height - 1, sought, values, bounds.start, done)
 
     proof holding_has_middle(self, branch, height, values)
-    [lower, upper] = @halves(branch, height, sought.share(branch, height))
+    [lower, upper] = @halves(branch, height, sought.divide(branch, height))
     proof halves_hold(self, branch, height, lower.span, upper.span, values)
     lower.keep_if_live(edit next, edit kept)
     upper.keep_if_live(edit next, edit kept)
@@ -654,21 +649,21 @@ inline fn Branch.keep_if_live(self, edit row: [Branch], edit kept: Size) {
 
 fn WaveletTree.height(self) -> Height { @rows.size + twig_height }
 
-// Splits a branch whose `wanted` is a range of values.
+// Splits a branch whose `share` is a range of values.
 inline fn WaveletTree.halves_in_range(self, branch: Branch, height: Height) -> [Branch; 2] {
-  @halves(branch, height, branch.wanted.cut_at(branch.middle(height)))
+  @halves(branch, height, branch.share.cut_at(branch.middle(height)))
 }
 
 inline fn WaveletTree.halves(
   self,
   branch: Branch,
   height: Height,
-  wanted: (Span, Span),
+  shares: (Span, Span),
 ) -> [Branch; 2] {
   (lower, upper) = @split(branch.span, height)
   [
-    Branch { lowest: branch.lowest, span: lower, wanted: wanted.0 },
-    Branch { lowest: branch.middle(height), span: upper, wanted: wanted.1 },
+    Branch { lowest: branch.lowest, span: lower, share: shares.0 },
+    Branch { lowest: branch.middle(height), span: upper, share: shares.1 },
   ]
 }
 
@@ -695,27 +690,27 @@ inline fn WaveletTree.split(self, span: Span, height: Height) -> (Span, Span) {
 fn Branch.middle(self, height: Height) -> u32 { @lowest | (u32(1) << (height - 1)) }
 
 // Whether a wanted value could occur in this branch.
-fn Branch.is_live(self) -> Bool { not (@span.is_empty() | @wanted.is_empty()) }
+fn Branch.is_live(self) -> Bool { not (@span.is_empty() | @share.is_empty()) }
 
-// For a twig whose `wanted` is a range of values, a bit for each of its values in that range.
-fn Branch.range_mask(self) -> u64 {
+// For a twig, a bit for each of its values that's wanted.
+fn Branch.wanted_mask(self, wanted: Span) -> u64 {
   claim every k in 0..64 {
-    has_bit(result, k) == (k < twig_size and @wanted.start <= @lowest + k < @wanted.end)
+    has_bit(result, k) == (k < twig_size and wanted.start <= @lowest + k < wanted.end)
   }
 
-  start = (Int(@wanted.start) - @lowest).clamp(0, twig_size)
-  end = (Int(@wanted.end) - @lowest).clamp(0, twig_size)
+  start = (Int(wanted.start) - @lowest).clamp(0, twig_size)
+  end = (Int(wanted.end) - @lowest).clamp(0, twig_size)
   (u64(1) << end) - (u64(1) << start)
 }
 
-// For such a twig, a bit for each wanted value that occurs at least `least` times.
-inline fn Branch.wanted_with(self, counts: Counts, least: u32) -> u64 {
+// For a twig, a bit for each wanted value that occurs at least `least` times.
+inline fn Branch.wanted_with(self, wanted: Span, counts: Counts, least: u32) -> u64 {
   claim every k in 0..64 {
     has_bit(result, k)
-      == (k < twig_size and @wanted.start <= @lowest + k < @wanted.end and counts[k] >= least)
+      == (k < twig_size and wanted.start <= @lowest + k < wanted.end and counts[k] >= least)
   }
 
-  at_least(counts, least) & @range_mask()
+  at_least(counts, least) & @wanted_mask(wanted)
 }
 
 inline fn at_least(counts: Counts, least: u32) -> u64 {

@@ -4,30 +4,30 @@ part of wavelet_tree
 
 spec fn Sought.has(self, value: u32) -> Bool {
   match self {
-    :in_range(range) => range.start <= value < range.end
-    :also_in(other, span, range) =>
-      span.end <= other.values.size and occurs(other.values[span.start..span.end], range, value)
+    :in_range(wanted) => wanted.start <= value < wanted.end
+    :also_in(other, span, wanted) =>
+      span.end <= other.values.size and occurs(other.values[span.start..span.end], wanted, value)
     :listed(tallies) => is_listed(tallies, value)
   }
 }
 
-// Whether `wanted` is right for the branch from `lowest`.
-spec fn Sought.is_share(self, lowest: u32, wanted: Span, height: Int) -> Bool {
+// Whether `share` is right for the branch from `lowest`.
+spec fn Sought.is_share(self, lowest: u32, share: Span, height: Int) -> Bool {
   match self {
-    :in_range(range) => Branch { ..no_branch, lowest, wanted }.has_share_of(range, height)
+    :in_range(wanted) => Branch { ..no_branch, lowest, share }.has_share_of(wanted, height)
     :also_in(other, span, _) => span.end <= other.values.size
-      and other.holds(lowest, wanted, height, other.values[span.start..span.end])
+      and other.holds(lowest, share, height, other.values[span.start..span.end])
     :listed(tallies) => is_lowest_first(tallies)
-      and wanted.end <= tallies.size
+      and share.end <= tallies.size
       and every at, it in tallies {
-        (at < wanted.start) == (it.value < lowest)
-          and (at < wanted.end or it.value >= lowest + width(height))
+        (at < share.start) == (it.value < lowest)
+          and (at < share.end or it.value >= lowest + width(height))
       }
   }
 }
 
-spec fn Sought.is_share_or_none(self, lowest: u32, wanted: Span, height: Int) -> Bool {
-  if not wanted.is_empty() { return @is_share(lowest, wanted, height) }
+spec fn Sought.is_share_or_none(self, lowest: u32, share: Span, height: Int) -> Bool {
+  if not share.is_empty() { return @is_share(lowest, share, height) }
   every value: u32 {
     not (lowest <= value < lowest + width(height) and @has(value))
   }
@@ -54,7 +54,7 @@ spec fn WaveletTree.is_branch(
   values: [u32],
 ) -> Bool {
   @holds(branch.lowest, branch.span, height, values)
-    and sought.is_share(branch.lowest, branch.wanted, height)
+    and sought.is_share(branch.lowest, branch.share, height)
 }
 
 // Whether the branches are in order, and have all that's sought from `start` up to `end`.
@@ -108,19 +108,19 @@ proof fn nothing_between(
 spec fn are_shared_below(
   ours: [u32],
   theirs: [u32],
-  range: Span,
+  wanted: Span,
   pairs: [(Tally, u32)],
   end: Int,
 ) -> Bool {
   pairs_are_lowest_first(pairs)
     and every it in pairs {
       it.0.value < end
-        and is_tally(ours, range, it.0)
+        and is_tally(ours, wanted, it.0)
         and it.1 > 0
         and it.1 == theirs.count_of(it.0.value)
     }
     and every value: u32 {
-      if value < end and occurs(ours, range, value) and occurs(theirs, range, value) {
+      if value < end and occurs(ours, wanted, value) and occurs(theirs, wanted, value) {
         any it in pairs { it.0.value == value }
       }
     }

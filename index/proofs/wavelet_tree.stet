@@ -7,11 +7,11 @@ spec fn level(rows: [Row], twigs: TwigRows, height: Int) -> [u32] {
 
 spec fn WaveletTree.level(self, height: Int) -> [u32] { level(@rows, @twigs, height) }
 
-// Whether the branch's `wanted` has just those of its values that are in the range.
-spec fn Branch.has_share_of(self, range: Span, height: Int) -> Bool {
+// Whether the branch's `share` has just those of its values that are wanted.
+spec fn Branch.has_share_of(self, wanted: Span, height: Int) -> Bool {
   every value: u32 {
     if @covers(height, value) {
-      (@wanted.start <= value < @wanted.end) == (range.start <= value < range.end)
+      (@share.start <= value < @share.end) == (wanted.start <= value < wanted.end)
     }
   }
 }
