@@ -26,6 +26,8 @@ inline fn Index.used_phrase(self, phrase: Str) -> UsedPhrase? fails NoWords {
 
   words = try @words_of(phrase)
   found = try @shelf.find(words)
+
+  // The tree counts as many uses in an act as reading that act will find.
   proof reading_finds_users(self, words, found.users())
   UsedPhrase { words, found }
 }
@@ -68,6 +70,7 @@ fn Index.quote_across_acts(
 
   var uses = List<Use>()
   while uses.size < count {
+    // The uses so far have the ordinals from `first` on.
     invariant uses.size <= count and @quotes_from(used.words, first, framing, uses)
 
     uses.append(@quote_within_act(used, first + uses.size, count - uses.size, framing))

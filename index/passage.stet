@@ -165,10 +165,4 @@ pub proof fn what_fits_is_left_alone(
   require fitted.is_shortened(typed, first, last, context, width)
   require whole.length() <= width
   claim fitted == whole
-
-  following = typed.extents.size - 1 - last
-  before = starting_words(context, first)
-  after = starting_words(context, following)
-  (left, right) = (whole.start - whole.before.text.size, whole.end + whole.after.text.size)
-  prove typed.left(first, before) == left and typed.right(last, after) == right
 }
