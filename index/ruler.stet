@@ -103,14 +103,14 @@ fn Flank.length(self, words: Size) -> Int {
 }
 
 inline fn Ruler.chars_before(self, first: Size, words: Size) -> Int {
-  left = if runs_to_edge(words, first) { 0 } else { @extents[first - words].start }
-  @extents[first].start - left
+  start = @extents[first].start
+  start - if runs_to_edge(words, first) { 0 } else { @extents[first - words].start }
 }
 
 inline fn Ruler.chars_after(self, last: Size, words: Size) -> Int {
-  following = @extents.size - 1 - last
+  (end, following) = (@extents[last].end, @extents.size - 1 - last)
   right = if runs_to_edge(words, following) { @size } else { @extents[last + words].end }
-  right - @extents[last].end
+  right - end
 }
 
 // Returns the most words that it can have in `limit` characters. The search starts at the use and
